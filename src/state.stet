@@ -1,8 +1,11 @@
 // What the server saves, and the rules that it follows. Rows are held in memory, and each change is
 // synced to a log on disk before the reply is sent.
+import tzdata
+import zone
 import server/members
 import server/saved_state
 import server/store
+import ../share/wall_time { WallTime }
 import ./roles { Role }
 
 // A form shows the message that follows each `where`.
@@ -16,11 +19,23 @@ pub type Phone = Text
 
 pub data Volunteer { name: UserName, phone: Phone = "" }
 
+pub type Title = Text
+  where not it.is_blank() and it.char_count() <= 80, "Enter a name of up to 80 characters."
+
+pub data Museum { name: Title = "Village Museum", zone: Text = "UTC" }
+
 pub type State {
+  pub museum: Museum = Museum {},
   pub volunteers: store.Table<Text, Volunteer> = store.Table(),  // by account id
 }
 
 pub fn State.name_of(self, volunteer: Str) -> Text { @volunteers.get(volunteer)?.name else "" }
+
+// What the museum's clock shows at this moment.
+pub fn State.wall_time(self, moment: Moment) -> WallTime {
+  local = (tzdata.load(@museum.zone) else zone.Zone.new_utc()).to_local(moment)
+  WallTime(local.date, local.time)
+}
 
 pub State is store.Tables
 
@@ -45,8 +60,10 @@ pub State is saved_state.Stored {
   // This runs after every change, whichever mutation, job or sign-up made it. If a rule is broken,
   // nothing is saved.
   fn rules(before: State, after: State, edit tx: saved_state.Tx) {
-    State { volunteers } = after
+    State { museum, volunteers } = after
     is_secretary = tx.role >= Role.secretary.rank()
+
+    tx.guard_rule("only the secretary changes the museum", museum == before.museum or is_secretary)
 
     only_own_profile = volunteers.all_changes(before.volunteers, (id, _, _) => id == tx.user_id)
     tx.guard_rule(

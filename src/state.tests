@@ -1,5 +1,6 @@
 // These tests break each rule in `State.rules` on purpose. The mutations never do, so nothing else
 // would notice if a rule were weakened or removed.
+import ../share/wall_time { at, clock, day }
 
 // Sue is the secretary, and Ann and Bo are volunteers.
 fn sample_state() -> State {
@@ -23,4 +24,16 @@ test "only the secretary changes someone else's profile" {
   expect broken_rule(each("ann", "sue"), db => db.volunteers.put("ann", renamed)) is none
   expect broken_rule("bo", db => db.volunteers.put("ann", renamed))
     == "only the secretary changes someone else's profile"
+}
+
+test "only the secretary changes the museum" {
+  expect broken_rule("sue", db => db.museum.name = "The Old Forge") is none
+  expect broken_rule("ann", db => db.museum.name = "The Old Forge")
+    == "only the secretary changes the museum"
+}
+
+test "the museum's clock follows its time zone into summer time" {
+  london = State { museum: Museum { zone: "Europe/London" } }
+  expect london.wall_time(day("03-27").at(clock("23:30"))) == at("03-27 23:30")
+  expect london.wall_time(day("03-28").at(clock("23:30"))) == at("03-29 00:30")
 }

@@ -5,6 +5,7 @@ import router
 import widgets/dialog
 import widgets/toasts
 import ../../src/account
+import ../../src/museum
 import ./sign_in { SignInAgain }
 
 // Goes around every screen.
@@ -27,12 +28,13 @@ pub view Doorstep(children: view()) in Layout {
 // Goes around the screens of someone who is signed in.
 pub view Shell(children: view()) in Layout {
   live me = await Server.account.me()
+  live settings = await Server.museum.settings()
 
   task live { await Server.follow_changes() }
 
   <div class="shell">
     <header>
-      <a class="brand" href="/"><Icon name={icons.key_round}/>"Village Museum"</a>
+      <a class="brand" href="/"><Icon name={icons.key_round}/>{@settings.name}</a>
       <nav>
         <a href="/" aria-current={page_if_in("")}><Icon name={icons.house}/>"Home"</a>
         if @me.is_secretary {

@@ -1,13 +1,16 @@
 // The secretary's office. For anyone else the queries are refused, and they get the error page.
 import avatar { Avatar }
 import ../../src/account
+import ../../src/museum
 import ../../src/people { Person }
 import ../../src/roles { Role }
 import ./layout { Field, Shell }
+import ./museum_form { MuseumForm }
 
 view OfficeScreen() at "/office" in Shell {
   live everyone = await Server.people.list()
   live me = await Server.account.me()
+  live settings = await Server.museum.settings()
 
   <title>"Office"</title>
   <h1>"Office"</h1>
@@ -20,6 +23,7 @@ view OfficeScreen() at "/office" in Shell {
     </section>
     <div class="stack">
       <InviteForm is_admin={@me.is_admin}/>
+      <MuseumForm saved={@settings}/>
     </div>
   </div>
 }
