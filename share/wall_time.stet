@@ -33,6 +33,12 @@ pub fn Span.on(date: Date, from: TimeOfDay, until: TimeOfDay) -> Span? {
 }
 
 pub fn Span.date(self) -> Date { @starts.date() }
+
+// The same hours on another date.
+pub fn Span.moved_to(self, date: Date) -> Span? {
+  Span.on(date, @starts.time_of_day(), @ends.time_of_day())
+}
+
 pub fn Span.is_over(self, now: WallTime) -> Bool { @ends <= now }
 pub fn Span.overlaps(self, other: Span) -> Bool { @starts < other.ends and other.starts < @ends }
 

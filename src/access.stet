@@ -1,12 +1,42 @@
 // Who may do what. Queries and mutations get their rows from these functions, and don't test the
 // user themselves. An export that's only for the secretary takes `Staff` instead.
+import calls
 import server/backend { User }
 import ./roles { Role }
-import ./state { State, Volunteer }
+import ./state { Occasion, State, Volunteer }
 
 pub fn is_secretary(user: User) -> Bool { user.role >= Role.secretary.rank() }
 pub fn is_admin(user: User) -> Bool { user.role >= Role.admin.rank() }
 
 pub fn own_volunteer(db: State, user: User) -> Volunteer {
   db.volunteers.get(user.id) else panic("an invitation saves a volunteer")
+}
+
+// The secretary may speak for volunteers who'd rather ring than use the app.
+pub fn check_speaks_for(db: State, user: User, volunteer: Str) {
+  if volunteer != user.id and not is_secretary(user) {
+    fail calls.forbidden("Only they or the secretary can say where they'll be.")
+  }
+
+  if not db.volunteers.has(volunteer) { fail calls.not_found("There's no such volunteer.") }
+}
+
+// Every volunteer may see every occasion.
+pub fn occasion(db: State, id: Str) -> Occasion {
+  saved = db.occasions.get(id) else fail calls.not_found()
+  if saved.is_removed { fail calls.not_found("That occasion has been removed.") }
+  saved
+}
+
+pub fn may_change_occasion(user: User, saved: Occasion) -> Bool {
+  saved.added_by == user.id or is_secretary(user)
+}
+
+pub fn occasion_to_change(db: State, user: User, id: Str) -> Occasion {
+  saved = occasion(db, id)
+  if not may_change_occasion(user, saved) {
+    fail calls.forbidden("Only whoever added this occasion, or the secretary, can change it.")
+  }
+
+  saved
 }

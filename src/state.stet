@@ -1,11 +1,15 @@
-// What the server saves, and the rules that it follows. Rows are held in memory, and each change is
-// synced to a log on disk before the reply is sent.
+// What the server saves. Rows are held in memory, and each change is synced to a log on disk before
+// the reply is sent. The rules for changing them are in rules.stet.
+part rules
+
+import time { Date }
 import tzdata
 import zone
 import server/members
 import server/saved_state
 import server/store
-import ../share/wall_time { WallTime }
+import ../share/recurrence { Repeat }
+import ../share/wall_time { Span, WallTime }
 import ./roles { Role }
 
 // A form shows the message that follows each `where`.
@@ -24,9 +28,28 @@ pub type Title = Text
 
 pub data Museum { name: Title = "Village Museum", zone: Text = "UTC" }
 
+pub type Place = Text where it.char_count() <= 80, "Keep the place to 80 characters."
+
+// Something like choir practice. A removed one is kept, since a handover may still name it.
+pub data Occasion {
+  title: Title,
+  place: Place,
+  first: Span,
+  repeat: Repeat,
+  last_date: Date? = none,
+  called_off: List<Date> = [],
+  added_by: Text,
+  is_removed: Bool = false,
+}
+
+// A volunteer goes to an occasion every time, apart from the dates that they skip.
+pub data Attendance { skipped: List<Date> = [] }
+
 pub type State {
   pub museum: Museum = Museum {},
   pub volunteers: store.Table<Text, Volunteer> = store.Table(),  // by account id
+  pub occasions: store.Table<Text, Occasion> = store.Table(),
+  pub attendance: store.Table<(Text, Text), Attendance> = store.Table(),  // by occasion, volunteer
 }
 
 pub fn State.name_of(self, volunteer: Str) -> Text { @volunteers.get(volunteer)?.name else "" }
@@ -36,6 +59,8 @@ pub fn State.wall_time(self, moment: Moment) -> WallTime {
   local = (tzdata.load(@museum.zone) else zone.Zone.new_utc()).to_local(moment)
   WallTime(local.date, local.time)
 }
+
+pub fn State.today(self, now: Moment) -> Date { @wall_time(now).date() }
 
 pub State is store.Tables
 
@@ -50,25 +75,4 @@ pub const store_options: saved_state.Options = saved_state.Options {
     // the rest, so say that in your README.
     top_role: Role.admin.rank(),
   },
-}
-
-pub State is saved_state.Stored {
-  keeps_members = true
-  keeps_jobs = true
-  staff_role = Role.secretary.rank()  // The lowest rank for an export that takes `Staff`.
-
-  // This runs after every change, whichever mutation, job or sign-up made it. If a rule is broken,
-  // nothing is saved.
-  fn rules(before: State, after: State, edit tx: saved_state.Tx) {
-    State { museum, volunteers } = after
-    is_secretary = tx.role >= Role.secretary.rank()
-
-    tx.guard_rule("only the secretary changes the museum", museum == before.museum or is_secretary)
-
-    only_own_profile = volunteers.all_changes(before.volunteers, (id, _, _) => id == tx.user_id)
-    tx.guard_rule(
-      "only the secretary changes someone else's profile",
-      only_own_profile or is_secretary,
-    )
-  }
 }

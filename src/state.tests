@@ -1,11 +1,21 @@
 // These tests break each rule in `State.rules` on purpose. The mutations never do, so nothing else
 // would notice if a rule were weakened or removed.
-import ../share/wall_time { at, clock, day }
+import ../share/wall_time { at, clock, day, span }
 
-// Sue is the secretary, and Ann and Bo are volunteers.
+// Sue is the secretary, and Ann and Bo are volunteers who sing on Tuesdays.
 fn sample_state() -> State {
   var sample = State {}
   for id in ["sue", "ann", "bo"] { sample.volunteers.insert(id, Volunteer { name: "Someone" }) }
+  choir = Occasion {
+    title: "Choir",
+    place: "",
+    first: span("03-02 19:30-21:00"),
+    repeat: :weekly,
+    added_by: "ann",
+  }
+
+  sample.occasions.insert("choir", choir)
+  for id in ["ann", "bo"] { sample.attendance.insert(("choir", id), Attendance {}) }
   sample
 }
 
@@ -36,4 +46,16 @@ test "the museum's clock follows its time zone into summer time" {
   london = State { museum: Museum { zone: "Europe/London" } }
   expect london.wall_time(day("03-27").at(clock("23:30"))) == at("03-27 23:30")
   expect london.wall_time(day("03-28").at(clock("23:30"))) == at("03-29 00:30")
+}
+
+test "only whoever added an occasion, or the secretary, changes it" {
+  expect broken_rule(each("ann", "sue"), db => db.occasions.remove("choir")) is none
+  expect broken_rule("bo", db => db.occasions.remove("choir"))
+    == "only whoever added an occasion, or the secretary, changes it"
+}
+
+test "only you or the secretary say where you'll be" {
+  expect broken_rule(each("bo", "sue"), db => db.attendance.remove(("choir", "bo"))) is none
+  expect broken_rule("ann", db => db.attendance.remove(("choir", "bo")))
+    == "only you or the secretary say where you'll be"
 }

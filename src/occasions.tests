@@ -1,0 +1,77 @@
+import server/scenarios
+import ../share/wall_time { clock, day }
+import ./main { play }
+import ./village { add_occasion, occasion_details, villager }
+
+with scenarios
+
+const choir = occasion_details("Choir practice", "03-02 19:30-21:00")
+
+test "an occasion whose dates make no sense is refused" {
+  play(() => {
+    ann = villager("Ann").client
+    for (details, reason) in [
+      (
+        Details { ..choir, until: clock("19:30") },
+        "It has to end after it starts, on the same day.",
+      ),
+      (Details { ..choir, last_date: day("03-01") }, "The last date is before the first."),
+      (Details { ..choir, date: day("02-28"), repeat: :once }, "That date has already passed."),
+    ] {
+      expect ann.send(Server.occasions.add(details, true)) fails e and e.message == reason
+    }
+  })
+}
+
+test "only whoever added an occasion, or the secretary, can change it" {
+  play(() => {
+    (sue, ann, bo) = (villager("Sue", :secretary), villager("Ann"), villager("Bo"))
+    id = add_occasion(choir, [copy ann, copy bo])
+    moved = Details { ..choir, place: "The vestry" }
+    changing = Server.occasions.change(id, Edit.of(choir, moved))
+    calling_off = Server.occasions.set_called_off(id, day("03-09"), true)
+    expect bo.client.send(changing) fails e and e.kind is :forbidden
+    expect bo.client.send(calling_off) fails e and e.kind is :forbidden
+    expect bo.client.send(Server.occasions.remove(id, Seen.of(choir))) fails e
+      and e.kind is :forbidden
+
+    sue.client.send(calling_off)
+    expect sue.client.send(changing) == moved
+    expect ann.client.send(Server.occasions.remove(id, Seen.of(choir))) fails e
+      and e.code == "changed_elsewhere"
+    ann.client.send(Server.occasions.remove(id, Seen.of(moved)))
+    expect sue.client.send(calling_off) fails e and e.message == "That occasion has been removed."
+  })
+}
+
+test "only you or the secretary can say where you'll be" {
+  play(() => {
+    (sue, ann, bo) = (villager("Sue", :secretary), villager("Ann"), villager("Bo"))
+    id = add_occasion(choir, [copy ann])
+    for call in [
+      Server.occasions.set_regular(id, bo.id, true),
+      Server.occasions.set_skipping(id, bo.id, day("03-09"), true),
+    ] {
+      expect ann.client.send(call) fails e and e.kind is :forbidden
+      sue.client.send(call)
+    }
+
+    expect sue.client.send(Server.occasions.set_regular(id, "nobody", true)) fails e
+      and e.kind is :not_found
+  })
+}
+
+test "only a date that's still to come can be skipped" {
+  play(() => {
+    ann = villager("Ann")
+    id = add_occasion(occasion_details("Swimming", "02-22 07:00-08:00"), [copy ann])
+    for (date, reason) in [
+      (day("03-01"), "That's already over."),
+      (day("03-02"), "Swimming isn't on that day."),
+      (days_after(day("03-01"), 7 * 53), "That's more than a year away."),
+    ] {
+      expect ann.client.send(Server.occasions.set_skipping(id, ann.id, date, true)) fails e
+        and e.message == reason
+    }
+  })
+}

@@ -1,0 +1,31 @@
+// The village in which most scenes are played. It's Monday 1 March 2027, just after 09:00.
+import server/scenarios { TestClient }
+import ../share/recurrence { Repeat }
+import ../share/wall_time
+import ./occasions
+import ./people { invited }
+import ./roles { Role }
+
+pub data Villager { client: TestClient, id: Text }
+
+pub fn villager(name: Str, role: Role = :volunteer) -> Villager {
+  (client, id) = invited(name, role)
+  Villager { client, id }
+}
+
+// `first` is written as in "03-02 19:30-21:00".
+pub fn occasion_details(title: Str, first: Str, repeat: Repeat = :weekly) -> occasions.Details {
+  span = wall_time.span(first)
+  (from, until) = (span.starts.time_of_day(), span.ends.time_of_day())
+  occasions.Details { title, date: span.date(), from, until, repeat }
+}
+
+// The first of the regulars adds the occasion, and the rest say that they go too.
+pub fn add_occasion(details: occasions.Details, regulars: [Villager]) -> Text {
+  id = regulars[0].client.send(Server.occasions.add(details, true))
+  for regular in regulars[1..] {
+    regular.client.send(Server.occasions.set_regular(id, regular.id, true))
+  }
+
+  id
+}
