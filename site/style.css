@@ -20,6 +20,28 @@
 }
 .emblem svg { width: 1.75rem; height: 1.75rem }
 
+/* Pieces that several screens use. */
+.cards { display: grid; grid-template-columns: repeat(auto-fill, minmax(min(19rem, 100%), 1fr)); gap: 1rem; padding: 0; list-style: none }
+.cards > li { align-content: start; margin: 0 }
+.cards h2 a { color: inherit; text-decoration: none }
+.cards h2 a:hover { text-decoration: underline }
+.sheet { max-width: 36rem }
+.fields { display: grid; grid-template-columns: repeat(auto-fit, minmax(8.5rem, 1fr)); gap: 1rem }
+.dated { display: flex; gap: 1rem; align-items: start }
+.dated > div { flex: 1; min-width: 0; overflow-wrap: anywhere }
+.leaf {
+  display: grid; flex: none; width: 3.25rem; overflow: hidden; text-align: center; line-height: 1.25;
+  border: 1px solid var(--border); border-radius: .5rem; background: var(--card);
+}
+.leaf small { font-size: .7rem; color: var(--muted-foreground); padding-bottom: .15rem }
+.leaf small:first-child { padding: .1rem; background: var(--primary); color: var(--primary-foreground) }
+.leaf b { font: 600 1.3rem/1.25 var(--font-heading) }
+.people { display: flex; flex-wrap: wrap; gap: .4rem .9rem }
+.person { display: inline-flex; align-items: center; gap: .4rem }
+.person .avatar { width: 1.6rem; height: 1.6rem; font-size: .65rem }
+.regulars { display: grid; gap: .6rem; align-content: start }
+.off .leaf, .off p { opacity: .6 }
+
 .doorstep { padding-top: 10vh }
 .sign-in { width: 100%; max-width: 24rem; margin-inline: auto }
 .signed-out { visibility: hidden }

@@ -13,8 +13,10 @@ pub fn own_volunteer(db: State, user: User) -> Volunteer {
 }
 
 // The secretary may speak for volunteers who'd rather ring than use the app.
+pub fn speaks_for(user: User, volunteer: Str) -> Bool { volunteer == user.id or is_secretary(user) }
+
 pub fn check_speaks_for(db: State, user: User, volunteer: Str) {
-  if volunteer != user.id and not is_secretary(user) {
+  if not speaks_for(user, volunteer) {
     fail calls.forbidden("Only they or the secretary can say where they'll be.")
   }
 

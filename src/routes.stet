@@ -4,6 +4,7 @@ import server/http
 import ./account
 import ./account_mail
 import ./museum
+import ./occasion_lists
 import ./occasions
 import ./people
 import ./reset
@@ -20,6 +21,7 @@ pub fn config() -> http.Config {
 pub fn add(edit router: backend.Router) {
   account.add_routes(edit router)
   museum.add_routes(edit router)
+  occasion_lists.add_routes(edit router)
   occasions.add_routes(edit router)
   people.add_routes(edit router)
   reset.add_routes(edit router)

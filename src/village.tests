@@ -1,5 +1,5 @@
 // The village in which most scenes are played. It's Monday 1 March 2027, just after 09:00.
-import server/scenarios { TestClient }
+import server/scenarios { TestClient, move_clock, wait }
 import ../share/recurrence { Repeat }
 import ../share/wall_time
 import ./occasions
@@ -28,4 +28,12 @@ pub fn add_occasion(details: occasions.Details, regulars: [Villager]) -> Text {
   }
 
   id
+}
+
+// Jumps to a time such as "03-02 20:00". A query's clock may lag by a second, and an open page runs
+// its queries again every two, so this also waits for those.
+pub fn skip_to(text: Str) {
+  wall = wall_time.at(text)
+  move_clock(wall.date().at(wall.time_of_day()) - Clock.now())
+  wait(4s)
 }

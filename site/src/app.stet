@@ -5,6 +5,8 @@ import site
 import ./layout { Doorstep }
 import ./account_screen
 import ./home_screen
+import ./occasion_screen
+import ./occasions_screen
 import ./office_screen
 import ./reset_screens
 import ./sign_in { SignInForm }

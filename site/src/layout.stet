@@ -37,6 +37,9 @@ pub view Shell(children: view()) in Layout {
       <a class="brand" href="/"><Icon name={icons.key_round}/>{@settings.name}</a>
       <nav>
         <a href="/" aria-current={page_if_in("")}><Icon name={icons.house}/>"Home"</a>
+        <a href="/occasions" aria-current={page_if_in("occasions")}>
+          <Icon name={icons.coffee}/>"Occasions"
+        </a>
         if @me.is_secretary {
           <a href="/office" aria-current={page_if_in("office")}>
             <Icon name={icons.users}/>

@@ -2,7 +2,7 @@
 import avatar { Avatar }
 import ../../src/account
 import ../../src/museum
-import ../../src/people { Person }
+import ../../src/people { Account }
 import ../../src/roles { Role }
 import ./layout { Field, Shell }
 import ./museum_form { MuseumForm }
@@ -54,7 +54,7 @@ view InviteForm(is_admin: Bool) {
   </form>
 }
 
-view PersonRow(person: Person, is_admin: Bool) {
+view PersonRow(person: Account, is_admin: Bool) {
   <li tabindex="-1">
     <Avatar name={person.name}/>
     <div>

@@ -1,0 +1,116 @@
+// One occasion, with its regulars and who is coming on each of its next dates.
+import calls
+import router
+import widgets/dialog
+import ../../share/words
+import ../../src/account
+import ../../src/occasion_lists { OccasionPage, Upcoming }
+import ../../src/occasions
+import ./layout { Shell }
+import ./occasions_screen { when_and_where }
+import ./parts { DateLeaf, PersonChip, names }
+
+view OccasionScreen(id: Text) at "/occasions/{id}" in Shell {
+  live occasion = await Server.occasion_lists.one(id)
+  live me = await Server.account.me()
+  live decision = calls.deciding_on(@occasion.details)
+
+  fn remove() {
+    is_sure = await dialog.confirm(
+      "Remove {@occasion.details.title}?",
+      detail: "Any visit whose key was to change hands there will be flagged.",
+      accept: "Remove it",
+      is_destructive: true,
+    )
+
+    if not is_sure { return }
+    await Server.occasions.remove(id, @decision.seen)
+    router.push("/occasions")
+  }
+
+  <title>{@occasion.details.title}</title>
+  <header>
+    <hgroup>
+      <h1>{@occasion.details.title}</h1>
+      <p>{when_and_where(@occasion.details)}</p>
+    </hgroup>
+    if @occasion.may_change {
+      <a class="button" href="/occasions/{id}/edit">"Change"</a>
+      <button on.click={await remove()}>"Remove"</button>
+    }
+  </header>
+  <div class="columns">
+    <section class="wide">
+      <h2>"Next dates"</h2>
+      if @occasion.dates.is_empty() { <p class="empty">"It has no dates in the coming year."</p> }
+      <ul class="list dates">
+        for date in @occasion.dates key date.span.starts.minutes {
+          <DateRow id={id} upcoming={date} my_id={@me.id} may_change={@occasion.may_change}/>
+        }
+      </ul>
+    </section>
+    <Regulars id={id} occasion={@occasion} my_id={@me.id}/>
+  </div>
+}
+
+view DateRow(id: Str, upcoming: Upcoming, my_id: Str, may_change: Bool) {
+  live date = upcoming.span.date()
+  live is_coming = upcoming.coming.any(it => it.id == my_id)
+  live is_regular = @is_coming or upcoming.missing.any(it => it.id == my_id)
+
+  <li class.off={upcoming.is_called_off}>
+    <DateLeaf date={@date}/>
+    <div>
+      if upcoming.is_called_off {
+        <p>"Called off"</p>
+      } else {
+        <p>
+          if upcoming.coming.is_empty() { "Nobody is coming" } else { {names(upcoming.coming)} }
+        </p>
+        if not upcoming.missing.is_empty() {
+          <small>"Not coming: {names(upcoming.missing)}"</small>
+        }
+      }
+    </div>
+    if @is_regular and not upcoming.is_called_off {
+      label = if @is_coming { "I can't make it" } else { "I'll be there" }
+      <button
+        class="small"
+        aria-label="{label} on {words.day(@date)}"
+        on.click={await Server.occasions.set_skipping(id, my_id, @date, @is_coming)}
+      >
+        {label}
+      </button>
+    }
+    if may_change {
+      label = if upcoming.is_called_off { "Put back" } else { "Call off" }
+      <button
+        class="small ghost"
+        aria-label="{label} {words.day(@date)}"
+        on.click={await Server.occasions.set_called_off(id, @date, not upcoming.is_called_off)}
+      >
+        {label}
+      </button>
+    }
+  </li>
+}
+
+view Regulars(id: Str, occasion: OccasionPage, my_id: Str) {
+  <section class="regulars">
+    <h2>"Who goes"</h2>
+    for person in occasion.regulars if not occasion.speaks_for.has(person) {
+      <PersonChip person={person}/>
+    }
+    for person in occasion.speaks_for {
+      <label class="tick">
+        <input
+          type="checkbox"
+          aria-label="{person.name} goes"
+          checked={occasion.regulars.has(person)}
+          on.change={await Server.occasions.set_regular(id, person.id, checked)}
+        />
+        if person.id == my_id { "I go to this" } else { {person.name} }
+      </label>
+    }
+  </section>
+}

@@ -1,0 +1,22 @@
+// Small pieces that several screens draw.
+import avatar { Avatar }
+import time { Date }
+import ../../share/words
+import ../../src/directory { Person }
+
+// A date, drawn like the leaf of a tear-off calendar.
+pub view DateLeaf(date: Date) {
+  <span class="leaf" role="img" aria-label={words.day(date)}>
+    <small>{words.weekday(date).first_bytes(3)}</small>
+    <b>{date.day}</b>
+    <small>{words.month(date).first_bytes(3)}</small>
+  </span>
+}
+
+pub view PersonChip(person: Person) {
+  <span class="person">
+    <Avatar name={person.name} aria-hidden="true"/><span>{person.name}</span>
+  </span>
+}
+
+pub fn names(people: [Person]) -> Text { people.map(it => copy it.name).join(", ") }

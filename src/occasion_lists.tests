@@ -1,0 +1,80 @@
+import test_tabs { css }
+import server/scenarios
+import ./main { play }
+import ./village { add_occasion, occasion_details, skip_to, villager }
+
+with scenarios, test_tabs
+
+const choir = occasion_details("Choir practice", "03-02 19:30-21:00")
+
+test "one volunteer adds an occasion, and another says that they go too" {
+  play(() => {
+    (ann, bo) = (villager("Ann").client.open_tab("/occasions"), villager("Bo").client)
+    expect ann.count(css(".empty")) == 1
+    ann.click("Add an occasion")
+    ann.type("What is it?", "Market day")
+    ann.type("Where?", "The square")
+    ann.type("How often?", "monthly")
+    ann.type("First date", "2027-02-13")
+    ann.type("From", "09:00")
+    ann.type("Until", "08:00")
+    ann.click("Add")
+    expect ann.is_visible("It has to end after it starts, on the same day.")
+    ann.type("Until", "12:00")
+    ann.click("Add")
+    expect ann.texts(css(".card p"))
+      == ["The second Saturday of the month, 09:00–12:00 · The square"]
+    expect ann.attribute(css(".leaf"), "aria-label") == "Sat 13 Mar"
+
+    tab = bo.open_tab("/occasions")
+    tab.click("I go to Market day")
+    expect tab.texts(css(".person > span:last-child")) == ["Ann", "Bo"]
+    tab.click("I go to Market day")
+    expect tab.texts(css(".person > span:last-child")) == ["Ann"]
+  })
+}
+
+test "occasions are listed soonest first, and go once they're over" {
+  play(() => {
+    ann = villager("Ann")
+    _ = add_occasion(occasion_details("Market", "02-27 09:00-12:00"), [copy ann])
+    _ = add_occasion(choir, [copy ann])
+    _ = add_occasion(occasion_details("Coffee", "03-01 10:00-11:00", :once), [copy ann])
+    expect ann.client.open_tab("/occasions").texts(css("h2"))
+      == ["Coffee", "Choir practice", "Market"]
+    skip_to("03-01 11:00")
+    expect ann.client.open_tab("/occasions").texts(css("h2")) == ["Choir practice", "Market"]
+  })
+}
+
+test "each date shows who is coming, who isn't, and whether it's called off" {
+  play(() => {
+    (ann, bo) = (villager("Ann"), villager("Bo"))
+    id = add_occasion(choir, [copy ann, copy bo])
+    ann.client.open_tab("/occasions/{id}").click("Call off Tue 16 Mar")
+    tab = bo.client.open_tab("/occasions/{id}")
+    tab.click("I can't make it on Tue 9 Mar")
+    expect tab.texts(css(".dates p"))[..4] == ["Ann, Bo", "Ann", "Called off", "Ann, Bo"]
+    expect tab.texts(css(".dates div small")) == ["Not coming: Bo"]
+    expect not tab.is_visible("Call off Tue 2 Mar") and not tab.is_visible("Ann goes")
+    tab.click("I'll be there on Tue 9 Mar")
+    expect tab.texts(css(".dates p"))[1] == "Ann, Bo"
+  })
+}
+
+test "the secretary adds a regular, changes the occasion and removes it" {
+  play(() => {
+    (sue, ann, _) = (villager("Sue", :secretary), villager("Ann"), villager("Bo"))
+    tab = sue.client.open_tab("/occasions/{add_occasion(choir, [ann])}")
+    tab.click("Bo goes")
+    expect tab.texts(css(".dates p"))[0] == "Ann, Bo" and tab.is_visible("Ann goes")
+    tab.click("Change")
+    tab.type("Last date, if it has one", "2027-03-09")
+    tab.click("Save")
+    expect tab.is_visible("Every Tuesday until Tue 9 Mar, 19:30–21:00")
+      and tab.count(css(".dates li")) == 2
+    tab.click("Remove")
+    tab.click("Remove it")
+    expect tab.address() == "/occasions" and tab.count(css(".empty")) == 1
+  })
+}
