@@ -41,6 +41,5 @@ pub fn meetings(db: State, first: Date, last: Date) -> List<Meeting> {
     }
   }
 
-  found.sort_by(meeting => meeting.span.starts.minutes)
-  found
+  found.sorted_by(meeting => meeting.span.starts)
 }
