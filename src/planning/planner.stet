@@ -1,0 +1,141 @@
+// Makes plans for the whole calendar. The key has to be with each guide in turn, so a plan is a
+// chain from the holder to the first guide, then one from that guide to the next, and so on.
+import ./chain { Handover, Meeting, Position, delivers, is_sound, position_after }
+import ./search { Preferences, find_chain }
+import ./situation { Situation, Stop, needed_for }
+
+// The first visit that the key couldn't reach.
+pub data Stranded { stop: Stop }
+
+// Returns a plan that gets the key to a new visit, and to each one that `plan` gets it to.
+pub fn add_visit(
+  situation: Situation,
+  booked: [Stop],
+  plan: [Handover],
+  new: Stop,
+) -> List<Handover> {
+  claim if succeeds { situation.reaches(result, new) }
+  claim if succeeds { strands_none(situation, booked, plan, result) }
+
+  route(situation, on_track(situation, booked, plan) + [new], agreed: plan)
+}
+
+// Returns a plan without needless handovers, which rescues as many flagged visits as it can. If it
+// has to choose between two, it takes the sooner.
+pub fn repair(situation: Situation, booked: [Stop], plan: [Handover]) -> List<Handover> {
+  claim strands_none(situation, booked, plan, result)
+
+  var served = on_track(situation, booked, plan)
+  var best = route(situation, served, agreed: plan) catch _ { copy plan }
+  for stop in booked.sorted_by(it => it.span.starts) {
+    invariant every kept in on_track(situation, booked, plan) { served.has(kept) }
+    invariant every kept in served { situation.reaches(best, kept) }
+
+    if served.has(stop) { continue }
+    best = route(situation, copy served + [stop], agreed: plan) catch _ { continue }
+    served.push(stop)
+  }
+
+  best
+}
+
+// The key still reaches every visit that it was going to.
+spec fn strands_none(
+  situation: Situation,
+  booked: [Stop],
+  before: [Handover],
+  after: [Handover],
+) -> Bool {
+  every stop in booked {
+    if situation.reaches(before, stop) { situation.reaches(after, stop) }
+  }
+}
+
+pub fn on_track(situation: Situation, booked: [Stop], plan: [Handover]) -> List<Stop> {
+  booked.filter(stop => situation.is_on_track(plan, stop))
+}
+
+// Returns a plan that gets the key to all of these visits, or fails with the first that it can't.
+fn route(situation: Situation, stops: [Stop], agreed: [Handover] = []) -> List<Handover> {
+  claim if succeeds {
+    every stop in stops { situation.reaches(result, stop) }
+  }
+
+  preferences = Preferences { agreed: copy agreed, now: situation.now }
+  in_order = stops.sorted_by(stop => stop.span.starts)
+  var plan = List<Handover>(), free = situation.start
+  for done, stop in in_order {
+    invariant leads_to(situation, plan, free)
+    invariant every i in 0..done {
+      situation.reaches(plan, in_order[i]) and in_order[i].span.ends <= free.since
+    }
+
+    leg = find_chain(situation.meetings, free, stop.guide, stop.span.starts, preferences)
+      else fail Stranded { stop }
+
+    spec shorter = plan
+    plan.extend(leg)
+    proof reaches_next(situation, shorter, free, leg, plan, stop)
+    prove every i in 0..done { situation.reaches(plan, in_order[i]) } by {
+      still_reaches(situation, shorter, free, leg, plan, in_order[i])
+    }
+
+    free = Position { holder: stop.guide, since: stop.span.ends }
+  }
+
+  plan
+}
+
+// ## Why it's right
+
+// The plan is sound, and is over by the time that the key is free to go on.
+spec fn leads_to(situation: Situation, plan: [Handover], free: Position) -> Bool {
+  delivers(situation.meetings, situation.start, plan, free.holder, free.since)
+}
+
+// Time only moves forward along a sound chain.
+proof fn runs_forward(meetings: [Meeting], start: Position, links: [Handover], count: Int) {
+  require is_sound(meetings, start, links) and 0 <= count <= links.size
+
+  spec end = position_after(start, links, count)
+  claim start.since <= end.since
+  claim every i in 0..count {
+    start.since <= links[i].span.starts and links[i].span.ends <= end.since
+  }
+
+  if count > 0 { runs_forward(meetings, start, links, count - 1) }
+}
+
+proof fn reaches_next(
+  situation: Situation,
+  plan: [Handover],
+  free: Position,
+  leg: [Handover],
+  longer: [Handover],
+  stop: Stop,
+) {
+  require longer == plan + leg and leads_to(situation, plan, free)
+  require delivers(situation.meetings, free, leg, stop.guide, stop.span.starts)
+  claim situation.reaches(longer, stop) and free.since <= stop.span.starts
+  claim leads_to(situation, longer, Position { holder: stop.guide, since: stop.span.ends })
+
+  runs_forward(situation.meetings, free, leg, leg.size)
+  prove delivers(situation.meetings, situation.start, longer, stop.guide, stop.span.starts)
+  runs_forward(situation.meetings, situation.start, longer, longer.size)
+}
+
+// Handovers that come after a visit make no difference to it.
+proof fn still_reaches(
+  situation: Situation,
+  plan: [Handover],
+  free: Position,
+  leg: [Handover],
+  longer: [Handover],
+  stop: Stop,
+) {
+  require situation.reaches(plan, stop) and stop.span.ends <= free.since
+  require longer == plan + leg and is_sound(situation.meetings, free, leg)
+  claim situation.reaches(longer, stop)
+
+  runs_forward(situation.meetings, free, leg, leg.size)
+}
