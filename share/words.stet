@@ -2,7 +2,7 @@
 // day is always written in the same way.
 import time { Date, TimeOfDay }
 import ./recurrence { Repeat }
-import ./wall_time { Span }
+import ./wall_time { Span, WallTime }
 
 const weekdays: [Str; 7] = [
   "Monday", "Tuesday", "Wednesday", "Thursday", "Friday", "Saturday", "Sunday",
@@ -24,6 +24,8 @@ pub fn clock(of_day: TimeOfDay) -> Text { "{of_day.hour.zero_pad(2)}:{of_day.min
 pub fn hours(span: Span) -> Text {
   "{clock(span.starts.time_of_day())}–{clock(span.ends.time_of_day())}"
 }
+
+pub fn day_and_time(at: WallTime) -> Text { "{day(at.date())}, {clock(at.time_of_day())}" }
 
 pub fn day_and_hours(span: Span) -> Text { "{day(span.date())}, {hours(span)}" }
 

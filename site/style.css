@@ -11,7 +11,6 @@
 }
 
 .brand { font-family: var(--font-heading) }
-.brand svg { color: var(--brass) }
 .own-account { color: inherit; text-decoration: none; flex-wrap: nowrap }
 
 .emblem {
@@ -41,6 +40,21 @@
 .person .avatar { width: 1.6rem; height: 1.6rem; font-size: .65rem }
 .regulars { display: grid; gap: .6rem; align-content: start }
 .off .leaf, .off p { opacity: .6 }
+
+.phone { display: inline-flex; align-items: center; gap: .3rem; white-space: nowrap }
+
+.holder {
+  display: flex; flex-wrap: wrap; align-items: center; gap: 1rem; padding: 1.25rem;
+  border-radius: 1rem; background: var(--brass-wash);
+}
+.holder > .emblem + div { flex: 1; min-width: 0 }
+.holder h2 { font: 600 1.5rem/1.25 var(--font-heading) }
+.holder h2 + p { display: flex; flex-wrap: wrap; gap: 0 1rem; margin-top: .2rem }
+.announcement {
+  display: flex; flex-wrap: wrap; align-items: center; gap: .5rem; width: 100%;
+  padding-top: 1rem; border-top: 1px dashed var(--brass);
+}
+.announcement p { flex: 1 1 16rem; font-weight: 600 }
 
 .doorstep { padding-top: 10vh }
 .sign-in { width: 100%; max-width: 24rem; margin-inline: auto }

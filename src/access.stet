@@ -12,15 +12,19 @@ pub fn own_volunteer(db: State, user: User) -> Volunteer {
   db.volunteers.get(user.id) else panic("an invitation saves a volunteer")
 }
 
-// The secretary may speak for volunteers who'd rather ring than use the app.
-pub fn speaks_for(user: User, volunteer: Str) -> Bool { volunteer == user.id or is_secretary(user) }
+pub fn volunteer(db: State, id: Str) -> Volunteer {
+  db.volunteers.get(id) else fail calls.not_found("There's no such volunteer.")
+}
 
-pub fn check_speaks_for(db: State, user: User, volunteer: Str) {
-  if not speaks_for(user, volunteer) {
+// The secretary may speak for volunteers who'd rather ring than use the app.
+pub fn speaks_for(user: User, id: Str) -> Bool { id == user.id or is_secretary(user) }
+
+pub fn check_speaks_for(db: State, user: User, id: Str) {
+  if not speaks_for(user, id) {
     fail calls.forbidden("Only they or the secretary can say where they'll be.")
   }
 
-  if not db.volunteers.has(volunteer) { fail calls.not_found("There's no such volunteer.") }
+  _ = volunteer(db, id)
 }
 
 // Every volunteer may see every occasion.
@@ -41,4 +45,12 @@ pub fn occasion_to_change(db: State, user: User, id: Str) -> Occasion {
   }
 
   saved
+}
+
+pub fn may_announce(db: State, user: User) -> Bool {
+  db.key.holder == user.id or is_secretary(user)
+}
+
+pub fn may_withdraw(db: State, user: User, receiver: Str) -> Bool {
+  receiver == user.id or may_announce(db, user)
 }

@@ -1,5 +1,6 @@
 // Volunteers as the others see them. Their email addresses are left out.
 import unicode
+import server/backend { User }
 import ./state { State }
 
 pub data Person { key id: Text, name: Text, phone: Text }
@@ -15,3 +16,5 @@ pub fn people(db: State, ids: [Text]) -> List<Person> {
 }
 
 pub fn everyone(db: State) -> List<Person> { people(db, db.volunteers.all().keys()) }
+
+export query volunteers(_user: User, db: State) -> List<Person> { everyone(db) }

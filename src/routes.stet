@@ -3,6 +3,8 @@ import server/backend
 import server/http
 import ./account
 import ./account_mail
+import ./custody
+import ./directory
 import ./museum
 import ./occasion_lists
 import ./occasions
@@ -20,6 +22,8 @@ pub fn config() -> http.Config {
 // A file's add_routes serves its queries and mutations.
 pub fn add(edit router: backend.Router) {
   account.add_routes(edit router)
+  custody.add_routes(edit router)
+  directory.add_routes(edit router)
   museum.add_routes(edit router)
   occasion_lists.add_routes(edit router)
   occasions.add_routes(edit router)

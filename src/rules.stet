@@ -8,7 +8,7 @@ pub State is saved_state.Stored {
   staff_role = Role.secretary.rank()  // The lowest rank for an export that takes `Staff`.
 
   fn rules(before: State, after: State, edit tx: saved_state.Tx) {
-    State { museum, volunteers, occasions, attendance } = after
+    State { museum, volunteers, occasions, attendance, key, key_log } = after
     is_secretary = tx.role >= Role.secretary.rank()
 
     tx.guard_rule("only the secretary changes the museum", museum == before.museum or is_secretary)
@@ -25,7 +25,33 @@ pub State is saved_state.Stored {
       only_own_occasions or is_secretary,
     )
 
-    only_own_plans = attendance.all_changes(before.attendance, (key, _, _) => key.1 == tx.user_id)
+    only_own_plans = attendance.all_changes(before.attendance, (ids, _, _) => ids.1 == tx.user_id)
     tx.guard_rule("only you or the secretary say where you'll be", only_own_plans or is_secretary)
+
+    has_moved = key.holder != before.key.holder
+    is_confirmed = key.holder == tx.user_id and before.expects_key_at(tx.user_id)
+    kept_holder = tx.keeps_rule(
+      "the holder changes only when the receiver confirms",
+      not has_moved or is_confirmed,
+    )
+    proved require kept_holder
+
+    is_announcing = key.announced_to is not none and key.announced_to != before.key.announced_to
+    tx.guard_rule(
+      "only the holder or the secretary announces a handover",
+      not is_announcing or before.key.holder == tx.user_id or is_secretary,
+    )
+
+    is_logged = key_log.size() == before.key_log.size() + 1
+      and key_log.get(key_log.size()) is some(receipt)
+      and receipt.giver == before.key.holder
+      and key.holder == receipt.receiver
+    is_log_right = key_log.all_old_rows(before.key_log, _ => false)
+      and (if has_moved { is_logged } else { key_log.size() == before.key_log.size() })
+    kept_log =
+      tx.keeps_rule("the log has each change of holder, and is never altered", is_log_right)
+    proved require kept_log
   }
 }
+
+fn State.expects_key_at(self, volunteer: Str) -> Bool { @key.announced_to == volunteer }

@@ -45,11 +45,20 @@ pub data Occasion {
 // A volunteer goes to an occasion every time, apart from the dates that they skip.
 pub data Attendance { skipped: List<Date> = [] }
 
+// The key has no holder until the first one confirms. `announced_to` may confirm that they have it,
+// whatever the plan says.
+pub data Key { holder: Text? = none, announced_to: Text? = none }
+
+// A line in the key's log. `occasion` is its title at the time.
+pub data Receipt { giver: Text?, receiver: Text, at: WallTime, occasion: Text? }
+
 pub type State {
   pub museum: Museum = Museum {},
   pub volunteers: store.Table<Text, Volunteer> = store.Table(),  // by account id
   pub occasions: store.Table<Text, Occasion> = store.Table(),
   pub attendance: store.Table<(Text, Text), Attendance> = store.Table(),  // by occasion, volunteer
+  pub key: Key = Key {},
+  pub key_log: store.Table<Int, Receipt> = store.Table(),  // numbered from 1
 }
 
 pub fn State.name_of(self, volunteer: Str) -> Text { @volunteers.get(volunteer)?.name else "" }

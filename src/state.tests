@@ -2,7 +2,8 @@
 // would notice if a rule were weakened or removed.
 import ../share/wall_time { at, clock, day, span }
 
-// Sue is the secretary, and Ann and Bo are volunteers who sing on Tuesdays.
+// Sue is the secretary, and Ann and Bo are volunteers who sing on Tuesdays. Ann has the key,
+// and has said that she is giving it to Bo.
 fn sample_state() -> State {
   var sample = State {}
   for id in ["sue", "ann", "bo"] { sample.volunteers.insert(id, Volunteer { name: "Someone" }) }
@@ -16,7 +17,15 @@ fn sample_state() -> State {
 
   sample.occasions.insert("choir", choir)
   for id in ["ann", "bo"] { sample.attendance.insert(("choir", id), Attendance {}) }
+  hand_over(edit sample, "ann")
+  sample.key.announced_to = "bo"
   sample
+}
+
+fn hand_over(edit db: State, receiver: Str) {
+  receipt = Receipt { giver: db.key.holder, receiver, at: at("03-01 09:00"), occasion: none }
+  db.key_log.insert(db.key_log.size() + 1, receipt)
+  db.key = Key { holder: receiver }
 }
 
 // Returns the rule that this person would break by making this edit to the sample.
@@ -58,4 +67,25 @@ test "only you or the secretary say where you'll be" {
   expect broken_rule(each("bo", "sue"), db => db.attendance.remove(("choir", "bo"))) is none
   expect broken_rule("ann", db => db.attendance.remove(("choir", "bo")))
     == "only you or the secretary say where you'll be"
+}
+
+test "the holder changes only when the receiver confirms" {
+  rule = "the holder changes only when the receiver confirms"
+  expect broken_rule("bo", db => hand_over(edit db, "bo")) is none
+  expect broken_rule(each("ann", "sue"), db => hand_over(edit db, "bo")) == rule
+  expect broken_rule("sue", db => hand_over(edit db, "sue")) == rule
+  expect broken_rule("bo", db => db.key = Key {}) == rule
+}
+
+test "only the holder or the secretary announces a handover" {
+  expect broken_rule(each("ann", "sue"), db => db.key.announced_to = "sue") is none
+  expect broken_rule("bo", db => db.key.announced_to = "sue")
+    == "only the holder or the secretary announces a handover"
+}
+
+test "the log has each change of holder, and is never altered" {
+  rule = "the log has each change of holder, and is never altered"
+  forged = Receipt { giver: none, receiver: "bo", at: at("03-01 09:00"), occasion: none }
+  expect broken_rule("bo", db => db.key.holder = "bo") == rule
+  expect broken_rule("sue", db => db.key_log.put(each(1, 2), forged)) == rule
 }

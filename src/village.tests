@@ -2,6 +2,7 @@
 import server/scenarios { TestClient, move_clock, wait }
 import ../share/recurrence { Repeat }
 import ../share/wall_time
+import ./custody
 import ./occasions
 import ./people { invited }
 import ./roles { Role }
@@ -36,4 +37,10 @@ pub fn skip_to(text: Str) {
   wall = wall_time.at(text)
   move_clock(wall.date().at(wall.time_of_day()) - Clock.now())
   wait(4s)
+}
+
+// An extra handover, which the holder or the secretary announces.
+pub fn give_key(announcer: Villager, receiver: Villager) {
+  announcer.client.send(Server.custody.announce(receiver.id))
+  receiver.client.send(Server.custody.confirm_announced())
 }

@@ -40,6 +40,7 @@ pub view Shell(children: view()) in Layout {
         <a href="/occasions" aria-current={page_if_in("occasions")}>
           <Icon name={icons.coffee}/>"Occasions"
         </a>
+        <a href="/key" aria-current={page_if_in("key")}><Icon name={icons.key_round}/>"Key"</a>
         if @me.is_secretary {
           <a href="/office" aria-current={page_if_in("office")}>
             <Icon name={icons.users}/>

@@ -1,5 +1,6 @@
 // Small pieces that several screens draw.
 import avatar { Avatar }
+import icons { Icon }
 import time { Date }
 import ../../share/words
 import ../../src/directory { Person }
@@ -17,6 +18,19 @@ pub view PersonChip(person: Person) {
   <span class="person">
     <Avatar name={person.name} aria-hidden="true"/><span>{person.name}</span>
   </span>
+}
+
+pub view PhoneLink(person: Person) {
+  if not person.phone.is_blank() {
+    <a
+      class="phone"
+      href="tel:{person.phone.replace(" ", "")}"
+      aria-label="Ring {person.name} on {person.phone}"
+    >
+      <Icon name={icons.phone}/>
+      {person.phone}
+    </a>
+  }
 }
 
 pub fn names(people: [Person]) -> Text { people.map(it => copy it.name).join(", ") }

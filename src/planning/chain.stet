@@ -51,7 +51,8 @@ pub spec fn delivers(
   guide: Str,
   deadline: WallTime,
 ) -> Bool {
-  is_sound(meetings, start, chain) and position_after(start, chain, chain.size).is_with(guide, deadline)
+  is_sound(meetings, start, chain)
+    and position_after(start, chain, chain.size).is_with(guide, deadline)
 }
 
 pub spec fn are_in_order(meetings: [Meeting]) -> Bool {

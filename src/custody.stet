@@ -1,0 +1,90 @@
+// Who holds the key. That changes only when the receiver confirms, so the most that anyone else can
+// do is to announce a handover for them to confirm.
+import calls
+import server/backend { Tx, User }
+import ../share/wall_time { WallTime }
+import ./access
+import ./directory { Person }
+import ./state { Key, Receipt, State }
+
+pub data Whereabouts {
+  holder: Person?,
+  since: WallTime?,
+  announced_to: Person?,
+  is_mine: Bool,
+  is_announced_to_me: Bool,
+  may_announce: Bool,
+}
+
+export query whereabouts(user: User, db: State) -> Whereabouts {
+  Whereabouts {
+    holder: db.key.holder.map(id => directory.person(db, id)),
+    since: db.key_log.get(db.key_log.size())?.at,
+    announced_to: db.key.announced_to.map(id => directory.person(db, id)),
+    is_mine: db.key.holder == user.id,
+    is_announced_to_me: db.key.announced_to == user.id,
+    may_announce: access.may_announce(db, user),
+  }
+}
+
+// Announces a handover that isn't in the plan. This also names the key's first holder.
+export mutation announce(user: User, edit db: State, receiver: Text) {
+  if not access.may_announce(db, user) {
+    fail calls.forbidden("Only the key's holder or the secretary can say who is getting it.")
+  }
+
+  name = access.volunteer(db, receiver).name
+  if db.key.holder == receiver { fail calls.invalid("{name} already has the key.") }
+  db.key.announced_to = receiver
+}
+
+// The receiver may say no to an announced handover, and those who may announce one may withdraw it.
+export mutation withdraw(user: User, edit db: State, receiver: Text) {
+  if not access.may_withdraw(db, user, receiver) {
+    fail calls.forbidden("Only the two of them or the secretary can call that off.")
+  }
+
+  if db.key.announced_to != receiver { fail calls.invalid("That handover is no longer expected.") }
+  db.key.announced_to = none
+}
+
+export mutation confirm_announced(edit db: State, edit tx: Tx) {
+  if db.key.holder == tx.user_id {
+    fail calls.invalid("You've already confirmed that you have the key.")
+  }
+
+  if db.key.announced_to != tx.user_id {
+    fail calls.forbidden("Nobody is handing the key to you. If you do have it, tell the secretary.")
+  }
+
+  receive(edit db, tx, occasion: none)
+}
+
+fn receive(edit db: State, tx: Tx, occasion: Text? = none) {
+  receipt = Receipt {
+    giver: db.key.holder,
+    receiver: tx.user_id,
+    at: db.wall_time(tx.now),
+    occasion,
+  }
+
+  db.key_log.insert(db.key_log.size() + 1, receipt)
+  db.key = Key { holder: tx.user_id, announced_to: none }
+}
+
+pub data LogLine { number: Int, at: WallTime, giver: Text, receiver: Text, occasion: Text }
+
+const log_lines_shown = 1000
+
+export query log(_user: User, db: State) -> List<LogLine> {
+  db.key_log.all().reversed().limit(log_lines_shown).map(row => {
+    Receipt { giver, receiver, at, occasion } = row.value()
+    LogLine {
+      number: row.key(),
+      at,
+      giver: db.name_of(giver else ""),
+      receiver: db.name_of(receiver),
+      occasion: occasion else "",
+    }
+  })
+}

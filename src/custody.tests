@@ -1,0 +1,73 @@
+import test_tabs { css }
+import server/scenarios { becomes_true, wait }
+import ./main { play }
+import ./village { Villager, give_key, skip_to, villager }
+
+with scenarios
+
+pub fn holder_seen_by(someone: Villager) -> Text? {
+  someone.client.send(Server.custody.whereabouts()).holder?.name
+}
+
+test "the secretary names the first holder, who has the key once they confirm" with test_tabs {
+  play(() => {
+    (sue, ann) = (villager("Sue", :secretary), villager("Ann"))
+    (office, home) = (sue.client.open_tab("/key"), ann.client.open_tab("/"))
+    office.type("Who is getting it?", ann.id)
+    office.click("Ask them to confirm")
+    expect office.is_visible("Waiting for Ann to confirm that they have it.")
+    expect office.is_visible("Nobody has signed for the key yet")
+
+    wait(1s)
+    home.click("Yes, I have the key")
+    expect home.texts(css(".holder > div > *")) == ["You have the key", "Since Mon 1 Mar, 09:00"]
+    expect becomes_true(3s, () => office.is_visible("Ann has the key"))
+  })
+}
+
+test "the log lists each change of holder, newest first" with test_tabs {
+  play(() => {
+    (sue, ann, bo) = (villager("Sue", :secretary), villager("Ann"), villager("Bo"))
+    give_key(sue, ann)
+    skip_to("03-03 15:30")
+    give_key(ann, bo)
+    tab = ann.client.open_tab("/key")
+    expect tab.texts(css("tbody tr > *"))
+      == ["Wed 3 Mar 2027, 15:30", "Bo", "Ann", "—", "Mon 1 Mar 2027, 09:00", "Ann", "—", "—"]
+    expect tab.is_visible("Since Wed 3 Mar, 15:30") and not tab.is_visible("Ask them to confirm")
+  })
+}
+
+test "nobody can take the key, or confirm for someone else" {
+  play(() => {
+    (sue, ann, bo, cy) =
+      (villager("Sue", :secretary), villager("Ann"), villager("Bo"), villager("Cy"))
+    give_key(sue, ann)
+    expect bo.client.send(Server.custody.announce(bo.id)) fails e and e.kind is :forbidden
+    expect ann.client.send(Server.custody.announce(ann.id)) fails e
+      and e.message == "Ann already has the key."
+
+    ann.client.send(Server.custody.announce(bo.id))
+    for other in [copy sue, copy cy] {
+      expect other.client.send(Server.custody.confirm_announced()) fails e and e.kind is :forbidden
+    }
+
+    expect cy.client.send(Server.custody.withdraw(bo.id)) fails e and e.kind is :forbidden
+    expect holder_seen_by(cy) == "Ann"
+  })
+}
+
+test "a handover that's been withdrawn can't be confirmed, nor a confirmed one withdrawn" {
+  play(() => {
+    (sue, ann, bo) = (villager("Sue", :secretary), villager("Ann"), villager("Bo"))
+    give_key(sue, ann)
+    ann.client.send(Server.custody.announce(bo.id))
+    each(copy ann, copy bo).client.send(Server.custody.withdraw(bo.id))
+    expect bo.client.send(Server.custody.confirm_announced()) fails e and e.kind is :forbidden
+
+    give_key(ann, bo)
+    expect sue.client.send(Server.custody.withdraw(bo.id)) fails e
+      and e.message == "That handover is no longer expected."
+    expect holder_seen_by(ann) == "Bo"
+  })
+}
