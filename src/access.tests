@@ -12,6 +12,7 @@ test "each route keeps users apart" with scenarios {
   set_time_limit(5m)
   access_test.run(play, set_up_users, [
     :shared("/_calls/reset/*"), :shared("/_calls/museum/settings"),
+    :shared("/_calls/journey/*"),
     :shared("/_calls/custody/*"),
     :shared("/_calls/directory/*"),
     :shared("/_calls/occasion_lists/*"),
@@ -50,7 +51,9 @@ fn set_up_users(name: Str) -> Customer {
   Customer {
     people: [user],
     staff: [copy admin, copy clerk],  // They may see every user's data.
-    staff_only: ["/_calls/people/*", "/_calls/museum/change", "/_calls/museum/zone_names"],
+    staff_only: [
+      "/_calls/people/*", "/_calls/museum/change", "/_calls/museum/zone_names", "/_calls/visits/*",
+    ],
     refused: [(signed_out, "/_calls/account/me"), (clerk, only_for_admins)],
     leavers: [(leaver, admin.new_call(Server.people.set_disabled(leaver_id, true)))],
   }

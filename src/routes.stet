@@ -5,12 +5,14 @@ import ./account
 import ./account_mail
 import ./custody
 import ./directory
+import ./journey
 import ./museum
 import ./occasion_lists
 import ./occasions
 import ./people
 import ./reset
 import ./state { database }
+import ./visits
 
 // To keep one user from filling the server, add `calls_per_tenant` (`stet doc OVERLOAD`).
 pub fn config() -> http.Config {
@@ -24,11 +26,13 @@ pub fn add(edit router: backend.Router) {
   account.add_routes(edit router)
   custody.add_routes(edit router)
   directory.add_routes(edit router)
+  journey.add_routes(edit router)
   museum.add_routes(edit router)
   occasion_lists.add_routes(edit router)
   occasions.add_routes(edit router)
   people.add_routes(edit router)
   reset.add_routes(edit router)
+  visits.add_routes(edit router)
   backend.add_sign_out(edit router, database)
   router.background(() => account_mail.send_links(database))
 }

@@ -8,7 +8,8 @@ pub State is saved_state.Stored {
   staff_role = Role.secretary.rank()  // The lowest rank for an export that takes `Staff`.
 
   fn rules(before: State, after: State, edit tx: saved_state.Tx) {
-    State { museum, volunteers, occasions, attendance, key, key_log } = after
+    State { museum, volunteers, occasions, attendance, key, key_log, visits, contacts, plan } =
+      after
     is_secretary = tx.role >= Role.secretary.rank()
 
     tx.guard_rule("only the secretary changes the museum", museum == before.museum or is_secretary)
@@ -51,7 +52,40 @@ pub State is saved_state.Stored {
     kept_log =
       tx.keeps_rule("the log has each change of holder, and is never altered", is_log_right)
     proved require kept_log
+
+    are_visits_unchanged = visits.all_changes(before.visits, (_, _, _) => false)
+      and contacts.all_changes(before.contacts, (_, _, _) => false)
+    kept_visits =
+      tx.keeps_rule("only the secretary changes visits", are_visits_unchanged or is_secretary)
+    proved require kept_visits
+
+    tx.guard_rule(
+      "only the secretary or a new holder changes the plan",
+      plan == before.plan or is_secretary or has_moved,
+    )
+
+    // A confirmation is saved even if it strands a visit, since it says where the key really is.
+    if not are_visits_unchanged or (plan != before.plan and not has_moved) {
+      guard_calendar(before, after, edit tx)
+    }
   }
 }
 
 fn State.expects_key_at(self, volunteer: Str) -> Bool { @key.announced_to == volunteer }
+
+// The planner is proved to keep these. They're checked again on the rows as they're saved, which
+// also covers the code that feeds the planner and uses its answer.
+fn guard_calendar(before: State, after: State, edit tx: saved_state.Tx) {
+  (was, is_now) = (Forecast(before, tx.now), Forecast(after, tx.now))
+  on_track = is_now.on_track()
+
+  are_reached = is_now.booked.all(stop => was.booked.has(stop) or on_track.has(stop))
+  tx.guard_rule("a visit is booked only if the key can reach its guide", are_reached)
+
+  strands_none = was.on_track().all(stop => on_track.has(stop) or not is_now.booked.has(stop))
+  tx.guard_rule("no visit is stranded by a change to the calendar", strands_none)
+
+  spans = after.visits_to_come(is_now.situation.now).map(((_, visit)) => visit.span)
+  are_apart = spans.all(span => spans.count(other => other.overlaps(span)) == 1)
+  tx.guard_rule("no two visits overlap", are_apart)
+}

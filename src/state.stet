@@ -6,10 +6,13 @@ import time { Date }
 import tzdata
 import zone
 import server/members
+import server/private_rows { Private }
 import server/saved_state
 import server/store
 import ../share/recurrence { Repeat }
 import ../share/wall_time { Span, WallTime }
+import ./forecast { Forecast }
+import ./planning/chain { Handover }
 import ./roles { Role }
 
 // A form shows the message that follows each `where`.
@@ -52,6 +55,31 @@ pub data Key { holder: Text? = none, announced_to: Text? = none }
 // A line in the key's log. `occasion` is its title at the time.
 pub data Receipt { giver: Text?, receiver: Text, at: WallTime, occasion: Text? }
 
+pub type PartySize = Int where 1 <= it <= 999, "Enter a number from 1 to 999."
+
+pub data Visit {
+  party: Title,
+  size: PartySize,
+  guide: Text,
+  span: Span,
+  is_cancelled: Bool = false,
+}
+
+// A visit that stands is indexed by its end, in minutes.
+pub data VisitIndexes { ends: store.Index<Int> }
+
+pub VisitIndexes is store.Indexes<Text, Visit> {
+  fn add_keys(edit self, _id: Text, visit: Visit) {
+    if not visit.is_cancelled { @ends.add(visit.span.ends.minutes) }
+  }
+}
+
+pub type ContactLine = Text where it.char_count() <= 200, "Keep this to 200 characters."
+pub type Notes = Text where it.char_count() <= 2000, "Keep the notes to 2,000 characters."
+
+// How to reach the visitors, and what their guide should know. Its owner is that guide.
+pub data Contact { line: ContactLine, notes: Notes }
+
 pub type State {
   pub museum: Museum = Museum {},
   pub volunteers: store.Table<Text, Volunteer> = store.Table(),  // by account id
@@ -59,6 +87,11 @@ pub type State {
   pub attendance: store.Table<(Text, Text), Attendance> = store.Table(),  // by occasion, volunteer
   pub key: Key = Key {},
   pub key_log: store.Table<Int, Receipt> = store.Table(),  // numbered from 1
+  pub visits: store.Table<Text, Visit, store.InMemory, VisitIndexes> = store.Table(),
+  pub contacts: store.Table<Text, Private<Contact>> = store.Table(),  // by visit
+
+  // The handovers that haven't been confirmed, in order.
+  pub plan: List<Handover> = [],
 }
 
 pub fn State.name_of(self, volunteer: Str) -> Text { @volunteers.get(volunteer)?.name else "" }
@@ -70,6 +103,11 @@ pub fn State.wall_time(self, moment: Moment) -> WallTime {
 }
 
 pub fn State.today(self, now: Moment) -> Date { @wall_time(now).date() }
+
+// The visits that are neither over nor cancelled, in order, with their ids.
+pub fn State.visits_to_come(self, now: WallTime) -> List<(Text, Visit)> {
+  @visits.all_by(it => it.ends).after(now.minutes).map(row => (row.key(), row.value()))
+}
 
 pub State is store.Tables
 

@@ -3,7 +3,7 @@
 import ../share/wall_time { at, clock, day, span }
 
 // Sue is the secretary, and Ann and Bo are volunteers who sing on Tuesdays. Ann has the key,
-// and has said that she is giving it to Bo.
+// and has said that she is giving it to Bo. She guides a visit on Friday.
 fn sample_state() -> State {
   var sample = State {}
   for id in ["sue", "ann", "bo"] { sample.volunteers.insert(id, Volunteer { name: "Someone" }) }
@@ -17,9 +17,18 @@ fn sample_state() -> State {
 
   sample.occasions.insert("choir", choir)
   for id in ["ann", "bo"] { sample.attendance.insert(("choir", id), Attendance {}) }
+  sample.visits.insert("scouts", visit("ann", "03-05 10:00-11:00"))
   hand_over(edit sample, "ann")
   sample.key.announced_to = "bo"
   sample
+}
+
+fn visit(guide: Str, when: Str) -> Visit {
+  Visit { party: "A party", size: 2, guide, span: span(when) }
+}
+
+fn to_bo_at_choir(when: Str) -> Handover {
+  Handover { giver: "ann", receiver: "bo", occasion: "choir", span: span(when) }
 }
 
 fn hand_over(edit db: State, receiver: Str) {
@@ -32,7 +41,8 @@ fn hand_over(edit db: State, receiver: Str) {
 fn broken_rule(user_id: Str, make_edit: fn(edit State)) -> Text? {
   before = sample_state()
   role = if user_id == "sue" { Role.secretary } else { Role.volunteer }
-  var after = copy before, tx = saved_state.fake_tx(user_id, Moment.epoch(), role.rank())
+  var after = copy before
+  var tx = saved_state.fake_tx(user_id, day("03-01").start_of_day(), role.rank())
   make_edit(edit after)
   saved_state.run_rules(before, after, edit tx)
   tx.broken_rule.map(rule => "{rule.text()}")
@@ -88,4 +98,42 @@ test "the log has each change of holder, and is never altered" {
   forged = Receipt { giver: none, receiver: "bo", at: at("03-01 09:00"), occasion: none }
   expect broken_rule("bo", db => db.key.holder = "bo") == rule
   expect broken_rule("sue", db => db.key_log.put(each(1, 2), forged)) == rule
+}
+
+test "only the secretary changes visits" {
+  contact = Private("ann", Contact { line: "01632 960123", notes: "" })
+  expect broken_rule("sue", db => db.visits.remove("scouts")) is none
+  expect broken_rule("ann", db => db.visits.remove("scouts")) == "only the secretary changes visits"
+  expect broken_rule("ann", db => db.contacts.put("scouts", contact))
+    == "only the secretary changes visits"
+}
+
+test "only the secretary or a new holder changes the plan" {
+  plan: List<Handover> = [to_bo_at_choir("03-09 19:30-21:00")]
+  expect broken_rule("sue", db => db.plan = plan) is none
+  expect broken_rule("bo", db => db.plan = plan)
+    == "only the secretary or a new holder changes the plan"
+}
+
+test "a visit is booked only if the key can reach its guide" {
+  rule = "a visit is booked only if the key can reach its guide"
+  later = visit("bo", "03-10 10:00-11:00")
+  expect broken_rule("sue", db => db.visits.put(each("new", "scouts"), later)) == rule
+  expect broken_rule("sue", db => {
+    db.visits.put("new", later)
+    db.plan = [to_bo_at_choir("03-09 19:30-21:00")]
+  }) is none
+}
+
+test "no visit is stranded by a change to the calendar" {
+  expect broken_rule("sue", db => {
+    db.visits.put("new", visit("bo", "03-03 10:00-11:00"))
+    db.plan = [to_bo_at_choir("03-02 19:30-21:00")]
+  }) == "no visit is stranded by a change to the calendar"
+}
+
+test "no two visits overlap" {
+  expect broken_rule("sue", db => db.visits.put("new", visit("ann", "03-05 11:00-12:00"))) is none
+  expect broken_rule("sue", db => db.visits.put("new", visit("ann", "03-05 10:30-12:00")))
+    == "no two visits overlap"
 }

@@ -2,12 +2,65 @@
 import server/scenarios { TestClient, move_clock, wait }
 import ../share/recurrence { Repeat }
 import ../share/wall_time
+import ./booking { Hours, Slot }
 import ./custody
+import ./journey
 import ./occasions
 import ./people { invited }
 import ./roles { Role }
+import ./visits { Party }
 
 pub data Villager { client: TestClient, id: Text }
+
+// Sue is the secretary, and Ann has the key. Each week Ann and Bo sing on Tuesday evening, Bo and
+// Cy ring bells on Thursday evening, and Cy and Ann are at the market on Saturday morning.
+pub data Village {
+  sue: Villager,
+  ann: Villager,
+  bo: Villager,
+  cy: Villager,
+  choir: Text,
+  bells: Text,
+  market: Text,
+}
+
+pub fn Village.new() -> Village {
+  (sue, ann, bo, cy) =
+    (villager("Sue", :secretary), villager("Ann"), villager("Bo"), villager("Cy"))
+  give_key(sue, ann)
+  choir = add_occasion(occasion_details("Choir", "03-02 19:30-21:00"), [copy ann, copy bo])
+  bells = add_occasion(occasion_details("Bells", "03-04 19:00-20:00"), [copy bo, copy cy])
+  market = add_occasion(occasion_details("Market", "03-06 09:00-12:00"), [copy cy, copy ann])
+  Village { sue, ann, bo, cy, choir, bells, market }
+}
+
+pub fn slot(guide: Villager, when: Str) -> Slot {
+  Slot { hours: Hours(wall_time.span(when)), guide: guide.id }
+}
+
+pub fn Village.book(self, name: Str, guide: Villager, when: Str) -> Text {
+  @sue.client.send(Server.visits.book(slot(guide, when), Party { name, size: 12 }))
+}
+
+// Each handover and visit to come, after its day of the month.
+pub fn Village.journey(self) -> List<Text> {
+  @sue.client.send(Server.journey.to_come()).map(step => {
+    what = match step {
+      :handover(it) => "{it.giver.name}>{it.receiver.name}: {it.status.name}"
+      :visit(it) => "{it.party}: {status_word(it.status)}"
+    }
+
+    "{step.span().date().day} {what}"
+  })
+}
+
+table status_word(status: journey.VisitStatus) -> Str {
+  :key_in_hand => "key_in_hand"
+  :on_track    => "on_track"
+  :flagged(_)  => "flagged"
+  :over        => "over"
+  :cancelled   => "cancelled"
+}
 
 pub fn villager(name: Str, role: Role = :volunteer) -> Villager {
   (client, id) = invited(name, role)

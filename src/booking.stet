@@ -1,0 +1,65 @@
+// Decides whether a visit can be booked, and says why if it can't.
+import calls
+import time { Date, TimeOfDay }
+import ../share/wall_time { Span, days_after }
+import ../share/words
+import ./access
+import ./forecast { Forecast }
+import ./planning/chain { Handover }
+import ./planning/planner
+import ./planning/situation { Stop }
+import ./schedule
+import ./state { State }
+
+pub data Hours { date: Date, from: TimeOfDay, until: TimeOfDay }
+pub data Slot { hours: Hours, guide: Text }
+
+pub fn Hours.new(span: Span) -> Hours {
+  Hours { date: span.date(), from: span.starts.time_of_day(), until: span.ends.time_of_day() }
+}
+
+// The calendar that a visit has to fit into. It leaves out the visit itself, which may be moving.
+// The plan is repaired first, so a new visit can't take the last chance of one that's flagged.
+pub fn room_for(db: State, now: Moment, visit: Str, through: Date) -> Forecast {
+  last = min(through, days_after(db.today(now), schedule.days_ahead))
+  Forecast(db, now, through: last).without(visit).repaired()
+}
+
+// Refuses hours that wouldn't do for any guide.
+pub fn free_span(db: State, room: Forecast, visit: Str, hours: Hours) -> Span {
+  now = room.situation.now
+  if db.key.holder is none {
+    fail calls.invalid("Nobody has signed for the key yet. Say who has it on the Key page first.")
+  }
+
+  span = Span.on(hours.date, hours.from, hours.until)
+    else fail calls.invalid("A visit has to end after it starts.")
+  if span.starts < now { fail calls.invalid("That time has already passed.") }
+  if hours.date > days_after(now.date(), schedule.days_ahead) {
+    fail calls.invalid("Visits can be booked up to a year ahead.")
+  }
+
+  for (id, other) in db.visits_to_come(now) {
+    if id != visit and other.span.overlaps(span) {
+      fail calls.invalid("That overlaps the visit by {other.party}, {words.hours(other.span)}.")
+    }
+  }
+
+  span
+}
+
+// Returns the whole plan with this visit in it, or refuses if the key can't serve them all.
+pub fn plan_with(db: State, room: Forecast, new: Stop) -> List<Handover> {
+  guide = access.volunteer(db, new.guide).name
+  planner.add_visit(room.situation, room.booked, room.plan, new) catch stranded {
+    later = stranded.stop
+    if later == new {
+      fail calls.invalid("No chain of handovers gets the key to {guide} in time.")
+    }
+
+    party = db.visits.get(later.visit)?.party else ""
+    fail calls.invalid(
+      "That would strand {party} on {words.day(later.span.date())}: the key couldn't get from {guide} to {db.name_of(later.guide)} in time."
+    )
+  }
+}
