@@ -5,6 +5,7 @@ import server/backend { Tx, User }
 import ../share/wall_time { WallTime }
 import ./access
 import ./directory { Person }
+import ./forecast { Forecast }
 import ./state { Key, Receipt, State }
 
 pub data Whereabouts {
@@ -49,18 +50,23 @@ export mutation withdraw(user: User, edit db: State, receiver: Text) {
 }
 
 export mutation confirm_announced(edit db: State, edit tx: Tx) {
-  if db.key.holder == tx.user_id {
-    fail calls.invalid("You've already confirmed that you have the key.")
-  }
-
+  check_is_not_holder(db, tx.user_id)
   if db.key.announced_to != tx.user_id {
     fail calls.forbidden("Nobody is handing the key to you. If you do have it, tell the secretary.")
   }
 
-  receive(edit db, tx, occasion: none)
+  receive(edit db, tx)
+
+  // The old plan began with someone who no longer has the key.
+  db.plan = Forecast(db, tx.now).repaired().plan
 }
 
-fn receive(edit db: State, tx: Tx, occasion: Text? = none) {
+pub fn check_is_not_holder(db: State, volunteer: Str) {
+  if db.key.holder == volunteer { fail calls.invalid("You already have the key.") }
+}
+
+// Makes whoever is calling the holder, and logs that.
+pub fn receive(edit db: State, tx: Tx, occasion: Text? = none) {
   receipt = Receipt {
     giver: db.key.holder,
     receiver: tx.user_id,

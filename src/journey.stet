@@ -53,6 +53,16 @@ pub fn steps(db: State, ahead: Forecast) -> List<Step> {
   (handovers + visits).sorted_by(step => step.span().starts)
 }
 
+// How a proposed plan differs from the saved one.
+pub data Changes { added: List<ShownHandover>, dropped: List<ShownHandover> }
+
+pub fn changes(db: State, ahead: Forecast, proposed: [Handover]) -> Changes {
+  Changes {
+    added: proposed.filter(it => not db.plan.has(it)).map(it => show_handover(db, ahead, it)),
+    dropped: db.plan.filter(it => not proposed.has(it)).map(it => show_handover(db, ahead, it)),
+  }
+}
+
 pub fn show_handover(db: State, ahead: Forecast, handover: Handover) -> ShownHandover {
   occasion = db.occasions.get(handover.occasion) else panic("an occasion's row is never removed")
   ShownHandover {

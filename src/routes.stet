@@ -5,11 +5,13 @@ import ./account
 import ./account_mail
 import ./custody
 import ./directory
+import ./handovers
 import ./journey
 import ./museum
 import ./occasion_lists
 import ./occasions
 import ./people
+import ./repairs
 import ./reset
 import ./state { database }
 import ./visits
@@ -26,11 +28,13 @@ pub fn add(edit router: backend.Router) {
   account.add_routes(edit router)
   custody.add_routes(edit router)
   directory.add_routes(edit router)
+  handovers.add_routes(edit router)
   journey.add_routes(edit router)
   museum.add_routes(edit router)
   occasion_lists.add_routes(edit router)
   occasions.add_routes(edit router)
   people.add_routes(edit router)
+  repairs.add_routes(edit router)
   reset.add_routes(edit router)
   visits.add_routes(edit router)
   backend.add_sign_out(edit router, database)

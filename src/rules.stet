@@ -71,7 +71,11 @@ pub State is saved_state.Stored {
   }
 }
 
-fn State.expects_key_at(self, volunteer: Str) -> Bool { @key.announced_to == volunteer }
+// Whether a handover to them has been announced, or is next in the plan and is from the holder.
+fn State.expects_key_at(self, volunteer: Str) -> Bool {
+  @key.announced_to == volunteer
+    or (@plan.first() is some(next) and next.receiver == volunteer and @key.holder == next.giver)
+}
 
 // The planner is proved to keep these. They're checked again on the rows as they're saved, which
 // also covers the code that feeds the planner and uses its answer.

@@ -1,9 +1,11 @@
 // The village in which most scenes are played. It's Monday 1 March 2027, just after 09:00.
+import calls { ExportCall }
 import server/scenarios { TestClient, move_clock, wait }
 import ../share/recurrence { Repeat }
 import ../share/wall_time
 import ./booking { Hours, Slot }
 import ./custody
+import ./handovers
 import ./journey
 import ./occasions
 import ./people { invited }
@@ -96,4 +98,9 @@ pub fn skip_to(text: Str) {
 pub fn give_key(announcer: Villager, receiver: Villager) {
   announcer.client.send(Server.custody.announce(receiver.id))
   receiver.client.send(Server.custody.confirm_announced())
+}
+
+// The call that confirms the planned handover from this giver at a meeting that starts then.
+pub fn confirming(giver: Villager, starts: Str) -> ExportCall<()> {
+  Server.handovers.confirm(giver.id, wall_time.at(starts))
 }
