@@ -2,8 +2,9 @@
 // user themselves. An export that's only for the secretary takes `Staff` instead.
 import calls
 import server/backend { User }
+import server/private_rows
 import ./roles { Role }
-import ./state { Occasion, State, Volunteer }
+import ./state { Contact, Occasion, State, Visit, Volunteer }
 
 pub fn is_secretary(user: User) -> Bool { user.role >= Role.secretary.rank() }
 pub fn is_admin(user: User) -> Bool { user.role >= Role.admin.rank() }
@@ -53,4 +54,17 @@ pub fn may_announce(db: State, user: User) -> Bool {
 
 pub fn may_withdraw(db: State, user: User, receiver: Str) -> Bool {
   receiver == user.id or may_announce(db, user)
+}
+
+// Every volunteer may see every visit, apart from its contact details.
+pub fn visit(db: State, id: Str) -> Visit { db.visits.get(id) else fail calls.not_found() }
+
+pub fn contact(db: State, user: User, visit_id: Str) -> Contact? {
+  claim if result is not none {
+    user.role >= Role.secretary.rank() or db.contacts.row(visit_id)?.owner == user.id
+  }
+
+  stored = try db.contacts.get(visit_id)
+  if stored.owner != user.id and not is_secretary(user) { return none }
+  copy stored.read(private_rows.read_as(stored.owner))
 }

@@ -14,6 +14,7 @@ import ./people
 import ./repairs
 import ./reset
 import ./state { database }
+import ./visit_lists
 import ./visits
 
 // To keep one user from filling the server, add `calls_per_tenant` (`stet doc OVERLOAD`).
@@ -36,6 +37,7 @@ pub fn add(edit router: backend.Router) {
   people.add_routes(edit router)
   repairs.add_routes(edit router)
   reset.add_routes(edit router)
+  visit_lists.add_routes(edit router)
   visits.add_routes(edit router)
   backend.add_sign_out(edit router, database)
   router.background(() => account_mail.send_links(database))

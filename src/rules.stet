@@ -68,6 +68,16 @@ pub State is saved_state.Stored {
     if not are_visits_unchanged or (plan != before.plan and not has_moved) {
       guard_calendar(before, after, edit tx)
     }
+
+    are_with_guides = visits.all_changes(
+      before.visits,
+      (id, _, visit) => visit is none or contacts.get(id)?.owner == visit?.guide,
+    )
+      and contacts.all_changes(
+        before.contacts,
+        (id, _, contact) => contact?.owner == visits.get(id)?.guide,
+      )
+    tx.guard_rule("a visit's contact details belong to its guide", are_with_guides)
   }
 }
 

@@ -27,6 +27,11 @@ fn visit(guide: Str, when: Str) -> Visit {
   Visit { party: "A party", size: 2, guide, span: span(when) }
 }
 
+fn book(edit db: State, new: Visit) {
+  db.visits.put("new", new)
+  db.contacts.put("new", Private(new.guide, Contact { line: "", notes: "" }))
+}
+
 fn to_bo_at_choir(when: Str) -> Handover {
   Handover { giver: "ann", receiver: "bo", occasion: "choir", span: span(when) }
 }
@@ -120,7 +125,7 @@ test "a visit is booked only if the key can reach its guide" {
   later = visit("bo", "03-10 10:00-11:00")
   expect broken_rule("sue", db => db.visits.put(each("new", "scouts"), later)) == rule
   expect broken_rule("sue", db => {
-    db.visits.put("new", later)
+    book(edit db, later)
     db.plan = [to_bo_at_choir("03-09 19:30-21:00")]
   }) is none
 }
@@ -133,7 +138,14 @@ test "no visit is stranded by a change to the calendar" {
 }
 
 test "no two visits overlap" {
-  expect broken_rule("sue", db => db.visits.put("new", visit("ann", "03-05 11:00-12:00"))) is none
+  expect broken_rule("sue", db => book(edit db, visit("ann", "03-05 11:00-12:00"))) is none
   expect broken_rule("sue", db => db.visits.put("new", visit("ann", "03-05 10:30-12:00")))
     == "no two visits overlap"
+}
+
+test "a visit's contact details belong to its guide" {
+  contact = Contact { line: "01632 960123", notes: "" }
+  expect broken_rule("sue", db => db.contacts.put("scouts", Private("ann", contact))) is none
+  expect broken_rule("sue", db => db.contacts.put("scouts", Private("bo", contact)))
+    == "a visit's contact details belong to its guide"
 }

@@ -1,12 +1,21 @@
 // What the secretary does to visits.
-import server/backend { Staff, Tx }
+import calls { Edit, Seen }
+import server/backend { Staff, Tx, User }
 import server/private_rows { Private }
 import ../share/wall_time { Span }
-import ./booking { Slot }
+import ./access
+import ./booking { Hours, Slot }
+import ./forecast { Forecast }
 import ./planning/situation { Stop }
 import ./state { Contact, ContactLine, Notes, PartySize, State, Title, Visit }
 
 pub data Party { name: Title, size: PartySize, contact: ContactLine = "", notes: Notes = "" }
+
+pub fn party_of(visit: Visit, contact: Contact) -> Party {
+  Party { name: visit.party, size: visit.size, contact: contact.line, notes: contact.notes }
+}
+
+pub fn slot_of(visit: Visit) -> Slot { Slot { hours: Hours(visit.span), guide: visit.guide } }
 
 export mutation book(_: Staff, edit db: State, edit tx: Tx, slot: Slot, party: Party) -> Text {
   id = tx.new_id()
@@ -14,6 +23,51 @@ export mutation book(_: Staff, edit db: State, edit tx: Tx, slot: Slot, party: P
   db.visits.insert(id, Visit { party: party.name, size: party.size, guide: slot.guide, span })
   db.contacts.insert(id, Private(slot.guide, Contact { line: party.contact, notes: party.notes }))
   id
+}
+
+// Gives a visit another time or guide, on the same terms as a new booking.
+export mutation move(
+  staff: Staff,
+  edit db: State,
+  edit tx: Tx,
+  id: Text,
+  seen: Seen<Slot>,
+  slot: Slot,
+) {
+  saved = visit_to_come(db, tx.now, id, seen)
+  span = make_room(edit db, tx.now, id, slot)
+  db.visits.put(id, Visit { ..saved, guide: slot.guide, span })
+  db.contacts.put(id, Private(slot.guide, contact_for(staff, db, id)))
+}
+
+export mutation cancel(_: Staff, edit db: State, edit tx: Tx, id: Text, seen: Seen<Slot>) {
+  db.visits.put(id, Visit { ..visit_to_come(db, tx.now, id, seen), is_cancelled: true })
+
+  // This drops the handovers that only this visit needed. If others are flagged, the plan waits for
+  // the secretary to look at a repair.
+  rest = Forecast(db, tx.now)
+  if rest.on_track() == rest.booked { db.plan = rest.repaired().plan }
+}
+
+export mutation change_party(staff: Staff, edit db: State, id: Text, change: Edit<Party>) -> Party {
+  saved = access.visit(db, id)
+  party = change.over(party_of(saved, contact_for(staff, db, id)))
+  db.visits.put(id, Visit { ..saved, party: party.name, size: party.size })
+  db.contacts.put(id, Private(saved.guide, Contact { line: party.contact, notes: party.notes }))
+  party
+}
+
+fn contact_for(staff: Staff, db: State, id: Str) -> Contact {
+  access.contact(db, User.of_staff(staff), id)
+    else panic("the secretary sees every visit's contact")
+}
+
+fn visit_to_come(db: State, now: Moment, id: Str, seen: Seen<Slot>) -> Visit {
+  saved = access.visit(db, id)
+  if saved.is_cancelled { fail calls.invalid("That visit has been cancelled.") }
+  if saved.span.is_over(db.wall_time(now)) { fail calls.invalid("That visit is over.") }
+  seen.check_unchanged(slot_of(saved))
+  saved
 }
 
 // Saves a plan that gets the key to the visit in this slot, and returns the slot's span.

@@ -2,7 +2,8 @@ import tasks
 import server/scenarios { kill, start }
 import ../share/wall_time
 import ./main { play }
-import ./village { Village, slot, villager }
+import ./village { Village, Villager, skip_to, slot, villager }
+import ./visit_lists
 
 with scenarios
 
@@ -98,5 +99,80 @@ test "a booking and its handovers are saved together and once, whatever happens 
     kill()
     start([])
     expect village.journey() == ["2 Ann>Bo: planned", "3 Scouts: on_track"]
+  })
+}
+
+// ## Moving and cancelling
+
+fn seen_slot(village: Village, id: Str) -> Seen<Slot> {
+  Seen.of(village.sue.client.send(Server.visit_lists.one(id)).slot)
+}
+
+fn move_to(village: Village, id: Str, guide: Villager, when: Str) {
+  village.sue.client.send(Server.visits.move(id, seen_slot(village, id), slot(guide, when)))
+}
+
+test "a visit moves on the same terms as a new one, and isn't in its own way" {
+  play(() => {
+    village = Village()
+    rotary = village.book("Rotary", village.ann, "03-03 10:00-11:00")
+    _ = village.book("Scouts", village.ann, "03-05 10:00-11:00")
+    expect move_to(village, rotary, village.bo, "03-03 10:00-11:00") fails e
+      and e.message.starts_with("That would strand Scouts")
+    move_to(village, rotary, village.ann, "03-03 10:30-11:30")
+    move_to(village, rotary, village.cy, "03-07 10:00-11:00")
+    expect village.journey() == ["5 Scouts: key_in_hand", "6 Ann>Cy: planned", "7 Rotary: on_track"]
+  })
+}
+
+test "cancelling drops the handovers that nobody else needs, and keeps the rest" {
+  play(() => {
+    village = Village()
+    rotary = village.book("Rotary", village.bo, "03-03 10:00-11:00")
+    _ = village.book("Scouts", village.cy, "03-05 10:00-11:00")
+    smiths = village.book("The Smiths", village.ann, "03-07 14:00-15:00")
+    for id in [rotary, smiths] {
+      village.sue.client.send(Server.visits.cancel(id, seen_slot(village, id)))
+    }
+
+    expect village.journey() == ["2 Ann>Bo: planned", "4 Bo>Cy: planned", "5 Scouts: on_track"]
+  })
+}
+
+test "cancelling one flagged visit doesn't clear the flag on another" {
+  play(() => {
+    village = Village()
+    rotary = village.book("Rotary", village.bo, "03-03 10:00-11:00")
+    _ = village.book("Scouts", village.cy, "03-07 10:00-11:00")
+    skip_to("03-02 22:00")
+    village.sue.client.send(Server.visits.cancel(rotary, seen_slot(village, rotary)))
+    expect village.journey() == ["2 Ann>Bo: missed", "4 Bo>Cy: planned", "7 Scouts: flagged"]
+  })
+}
+
+test "a visit isn't cancelled by a volunteer, from a screen that's behind, or once it's over" {
+  play(() => {
+    village = Village()
+    id = village.book("Rotary", village.ann, "03-03 10:00-11:00")
+    cancelling = Server.visits.cancel(id, seen_slot(village, id))
+    expect village.ann.client.send(cancelling) fails e and e.kind is :forbidden
+    move_to(village, id, village.ann, "03-02 10:00-11:00")
+    expect village.sue.client.send(cancelling) fails e and e.code == "changed_elsewhere"
+    skip_to("03-02 11:00")
+    expect village.sue.client.send(cancelling) fails e and e.message == "That visit is over."
+  })
+}
+
+test "the contact details go to the new guide, and no longer to the old one" {
+  play(() => {
+    village = Village()
+    party = Party { name: "Scouts", size: 12, contact: "Akela, 01632 960123" }
+    id = village.sue.client.send(Server.visits.book(slot(village.ann, "03-03 10:00-11:00"), party))
+    reading = Server.visit_lists.one(id)
+    expect village.ann.client.send(reading).party == party
+      and village.bo.client.send(reading).party is none
+    move_to(village, id, village.bo, "03-03 10:00-11:00")
+    expect village.bo.client.send(reading).party == party
+      and village.ann.client.send(reading).party is none
   })
 }

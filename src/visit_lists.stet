@@ -1,0 +1,42 @@
+// What the screens about visits show.
+import server/backend { Now, User }
+import ./access
+import ./booking { Slot }
+import ./forecast { Forecast, stop_of }
+import ./journey { ShownVisit, Step }
+import ./state { State }
+import ./visits { Party }
+
+// `party` is none for someone who may not see the contact details. `way` is the key's journey from
+// now to this visit.
+pub data VisitPage {
+  visit: ShownVisit,
+  slot: Slot,
+  party: Party?,
+  way: List<Step>,
+  may_change: Bool,
+}
+
+export query one(user: User, db: State, now: Now, id: Text) -> VisitPage {
+  saved = access.visit(db, id)
+  ahead = Forecast(db, now)
+  is_to_come = ahead.booked.has(stop_of(id, saved))
+  VisitPage {
+    visit: journey.show_visit(db, ahead, id, saved),
+    slot: visits.slot_of(saved),
+    party: access.contact(db, user, id).map(contact => visits.party_of(saved, contact)),
+    way: journey.steps(db, ahead)
+      .filter(step => is_to_come and step.span().starts < saved.span.ends),
+    may_change: is_to_come and access.is_secretary(user),
+  }
+}
+
+// Every visit there has been. Those to come are first, soonest first, and then the latest.
+export query all(_user: User, db: State, now: Now) -> List<ShownVisit> {
+  ahead = Forecast(db, now)
+  shown = db.visits.all().map(row => journey.show_visit(db, ahead, row.key(), row.value()))
+  shown.sorted_by(visit => {
+    is_past = visit.span.is_over(ahead.situation.now)
+    (is_past, if is_past { -visit.span.starts.minutes } else { Int(visit.span.starts.minutes) })
+  })
+}
