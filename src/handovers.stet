@@ -9,14 +9,13 @@ import ./state { State }
 
 // The giver and the start pick out a handover. Its receiver is always whoever calls.
 export mutation confirm(edit db: State, edit tx: Tx, giver: Text, starts: WallTime) {
+  custody.check_is_not_holder(db, tx.user_id)
   handover = db.plan.first_where(
     it => it.giver == giver and it.receiver == tx.user_id and it.span.starts == starts
-  ) else {
-    custody.check_is_not_holder(db, tx.user_id)
-    fail calls.forbidden(
+  )
+    else fail calls.forbidden(
       "No such handover to you is planned now. If you do have the key, tell the secretary."
     )
-  }
 
   if why_not_yet(db, db.wall_time(tx.now), handover) is some(reason) { fail calls.invalid(reason) }
   custody.receive(edit db, tx, occasion: db.occasions.get(handover.occasion)?.title)
