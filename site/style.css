@@ -6,7 +6,8 @@
 :root {
   --font-size: 16px;
   --font-heading: "Iowan Old Style", "Palatino Linotype", Palatino, Charter, Georgia, serif;
-  --brass: light-dark(#946409, #e5b95a);
+  --brass: light-dark(#a9740e, #e5b95a);
+  --brass-text: light-dark(#6f4a03, #f0cf86);
   --brass-wash: light-dark(#faf0d7, #372c14);
 }
 
@@ -55,6 +56,35 @@
   padding-top: 1rem; border-top: 1px dashed var(--brass);
 }
 .announcement p { flex: 1 1 16rem; font-weight: 600 }
+
+.halves { display: grid; grid-template-columns: repeat(auto-fit, minmax(min(22rem, 100%), 1fr)); gap: 2.5rem; align-items: start }
+.badge.brass { background: var(--brass-wash); color: var(--brass-text) }
+
+.duties { display: grid; gap: .75rem; padding: 0; list-style: none }
+.duties > li { margin: 0; padding: 1rem }
+.duties h3 { font-size: 1.1rem }
+.duties .row { margin-top: .75rem }
+.duties .row:empty { display: none }
+.troubled { border-color: var(--destructive) }
+.note { margin-top: .5rem; color: var(--destructive) }
+
+.journey { padding: 0; list-style: none }
+.journey > li { position: relative; display: flex; gap: .9rem; margin: 0; padding-bottom: 1.1rem; overflow-wrap: anywhere }
+.journey > li:last-child { padding-bottom: 0 }
+.journey > li:not(:last-child)::before {
+  content: ""; position: absolute; inset-block: 2.25rem 0; inset-inline-start: calc(1.125rem - 1.5px);
+  border-inline-start: 3px solid var(--brass);
+}
+.journey > .broken:not(:last-child)::before { border-inline-start: 3px dotted var(--muted-foreground) }
+.journey p { display: flex; flex-wrap: wrap; align-items: center; gap: .1rem .6rem }
+.journey small { color: var(--muted-foreground); font-size: .875rem }
+.stop {
+  display: grid; place-items: center; flex: none; width: 2.25rem; height: 2.25rem;
+  border: 3px solid var(--brass); border-radius: 50%; background: var(--background); color: var(--brass);
+}
+.broken .stop { border-color: var(--muted-foreground); color: var(--muted-foreground) }
+.journey .stop.museum { border: 0; border-radius: .6rem; background: var(--primary); color: var(--primary-foreground) }
+.journey .stop.flagged { background: var(--destructive); color: var(--background) }
 
 .doorstep { padding-top: 10vh }
 .sign-in { width: 100%; max-width: 24rem; margin-inline: auto }

@@ -1,7 +1,8 @@
 // The museum's name and time zone.
 import calls { Edit }
+import time { Date }
 import tzdata
-import server/backend { Staff, User }
+import server/backend { Now, Staff, User }
 import ./state { Museum, State, Title }
 
 pub data Settings { name: Title, zone: Text }
@@ -9,6 +10,8 @@ pub data Settings { name: Title, zone: Text }
 fn settings_of(museum: Museum) -> Settings { Settings { name: museum.name, zone: museum.zone } }
 
 export query settings(_user: User, db: State) -> Settings { settings_of(db.museum) }
+
+export query today(_user: User, db: State, now: Now) -> Date { db.today(now) }
 
 export query zone_names(_: Staff) -> List<Text> { tzdata.names() }
 

@@ -5,6 +5,7 @@ import ./account
 import ./account_mail
 import ./custody
 import ./directory
+import ./duties
 import ./handovers
 import ./journey
 import ./museum
@@ -29,6 +30,7 @@ pub fn add(edit router: backend.Router) {
   account.add_routes(edit router)
   custody.add_routes(edit router)
   directory.add_routes(edit router)
+  duties.add_routes(edit router)
   handovers.add_routes(edit router)
   journey.add_routes(edit router)
   museum.add_routes(edit router)

@@ -4,19 +4,31 @@ import extra/data_table
 import ../../share/words
 import ../../src/custody { LogLine, Whereabouts }
 import ../../src/directory
+import ../../src/journey
 import ./holder_card { HolderCard }
+import ./journey_line { JourneyLine }
 import ./layout { Shell }
 
 view KeyScreen() at "/key" in Shell {
   live whereabouts = await Server.custody.whereabouts()
   live log = await Server.custody.log()
+  live steps = await Server.journey.to_come()
 
   <title>"The key"</title>
   <h1>"The key"</h1>
   <HolderCard whereabouts={@whereabouts}/>
-  if @whereabouts.may_announce and @whereabouts.announced_to is none {
-    <AnnounceForm whereabouts={@whereabouts}/>
-  }
+  <div class="halves">
+    <section>
+      <h2>"Where it's going"</h2>
+      if @steps.is_empty() {
+        <p class="empty">"No visits are booked, so it stays where it is."</p>
+      }
+      <JourneyLine steps={@steps}/>
+    </section>
+    if @whereabouts.may_announce and @whereabouts.announced_to is none {
+      <AnnounceForm whereabouts={@whereabouts}/>
+    }
+  </div>
   <section>
     <h2>"Where it's been"</h2>
     <KeyLog lines={@log}/>

@@ -1,0 +1,77 @@
+// Draws the key's journey like a railway line, with a stop for each handover and visit.
+import icons { Icon }
+import ../../share/words
+import ../../src/journey { ShownHandover, ShownVisit, Step, VisitStatus }
+
+pub view JourneyLine(steps: [Step]) {
+  // The line is drawn as broken from the first handover that has gone wrong.
+  live break_at =
+    steps.find_where(step => step is :handover(it) and it.status != :planned) else steps.size
+
+  <ol class="journey">
+    for i, step in steps key i {
+      match step {
+        :handover(handover) => <HandoverStop handover={handover} class.broken={i >= @break_at}/>
+        :visit(visit) => <VisitStop visit={visit} class.broken={i >= @break_at}/>
+      }
+    }
+  </ol>
+}
+
+view HandoverStop(handover: ShownHandover, ...li) {
+  <li ...>
+    <span class="stop"><Icon name={icons.key_round}/></span>
+    <div>
+      <p>
+        <b>"{handover.giver.name} → {handover.receiver.name}"</b>
+        match handover.status {
+          :missed => <span class="badge danger">"Missed"</span>
+          :called_off => <span class="badge danger">"Can't happen"</span>
+          :planned => {}
+        }
+      </p>
+      <small>"{words.day_and_hours(handover.span)} · {handover.occasion}"</small>
+    </div>
+  </li>
+}
+
+view VisitStop(visit: ShownVisit, ...li) {
+  <li ...>
+    <span class="stop museum" class.flagged={visit.status is :flagged(_)}>
+      <Icon name={icons.landmark}/>
+    </span>
+    <div>
+      <p>
+        <b><a href="/visits/{visit.id}">{visit.party}</a></b><VisitBadge status={visit.status}/>
+      </p>
+      <small>"{words.day_and_hours(visit.span)} · guided by {visit.guide.name}"</small>
+    </div>
+  </li>
+}
+
+pub view VisitBadge(status: VisitStatus) {
+  <span class="badge {tone(status)}">{status_label(status)}</span>
+}
+
+pub table status_label(status: VisitStatus) -> Str {
+  :key_in_hand => "Guide has the key"
+  :on_track    => "Key on its way"
+  :flagged(_)  => "Flagged"
+  :over        => "Over"
+  :cancelled   => "Cancelled"
+}
+
+table tone(status: VisitStatus) -> Literal {
+  :key_in_hand        => "success"
+  :on_track           => "brass"
+  :flagged(_)         => "danger"
+  :over or :cancelled => "past"
+}
+
+pub fn where_held(handover: ShownHandover) -> Text {
+  if handover.place.is_blank() {
+    copy handover.occasion
+  } else {
+    "{handover.occasion}, {handover.place}"
+  }
+}
