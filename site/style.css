@@ -86,6 +86,20 @@
 .journey .stop.museum { border: 0; border-radius: .6rem; background: var(--primary); color: var(--primary-foreground) }
 .journey .stop.flagged { background: var(--destructive); color: var(--background) }
 
+.wide-form { max-width: none }
+.guides { display: grid; grid-template-columns: repeat(auto-fill, minmax(min(14rem, 100%), 1fr)); gap: .5rem }
+.guide {
+  display: flex; align-items: center; gap: .6rem; padding: .5rem .75rem; cursor: pointer;
+  border: 1px solid var(--border); border-radius: .6rem; background: var(--card);
+}
+.guide:has(:checked) { border-color: var(--primary); box-shadow: 0 0 0 1px var(--primary) }
+.guide small { display: block; color: var(--primary-text) }
+.guide.refused { background: none; border-style: dashed }
+.guide.refused :is(b, small) { color: var(--muted-foreground); font-weight: 400 }
+.guide.refused .avatar { filter: grayscale(1) }
+.outcome .note { margin: 0 }
+.dropped { color: var(--muted-foreground); font-size: .875rem }
+
 .doorstep { padding-top: 10vh }
 .sign-in { width: 100%; max-width: 24rem; margin-inline: auto }
 .signed-out { visibility: hidden }

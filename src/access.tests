@@ -54,8 +54,8 @@ fn set_up_users(name: Str) -> Customer {
     people: [user],
     staff: [copy admin, copy clerk],  // They may see every user's data.
     staff_only: [
-      "/_calls/people/*", "/_calls/museum/change", "/_calls/museum/zone_names", "/_calls/repairs/*",
-      "/_calls/visits/*",
+      "/_calls/people/*", "/_calls/museum/change", "/_calls/museum/zone_names",
+      "/_calls/availability/*", "/_calls/repairs/*", "/_calls/visits/*",
     ],
     refused: [(signed_out, "/_calls/account/me"), (clerk, only_for_admins)],
     leavers: [(leaver, admin.new_call(Server.people.set_disabled(leaver_id, true)))],

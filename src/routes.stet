@@ -3,6 +3,7 @@ import server/backend
 import server/http
 import ./account
 import ./account_mail
+import ./availability
 import ./custody
 import ./directory
 import ./duties
@@ -28,6 +29,7 @@ pub fn config() -> http.Config {
 // A file's add_routes serves its queries and mutations.
 pub fn add(edit router: backend.Router) {
   account.add_routes(edit router)
+  availability.add_routes(edit router)
   custody.add_routes(edit router)
   directory.add_routes(edit router)
   duties.add_routes(edit router)

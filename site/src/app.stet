@@ -4,6 +4,7 @@ import calls { CallError }
 import site
 import ./layout { Doorstep }
 import ./account_screen
+import ./booking_screen
 import ./home_screen
 import ./key_screen
 import ./occasion_screen

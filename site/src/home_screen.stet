@@ -9,6 +9,7 @@ import ./duty_cards { DutyCards }
 import ./holder_card { HolderCard }
 import ./journey_line { JourneyLine }
 import ./layout { Shell }
+import ./parts { BookButton }
 
 const steps_shown = 10
 
@@ -24,6 +25,7 @@ view HomeScreen() at "/" in Shell {
       <h1>"Hello, {@me.profile.name}"</h1>
       <p>{words.full_day(@today)}</p>
     </hgroup>
+    if @me.is_secretary { <BookButton/> }
   </header>
   <HolderCard whereabouts={@whereabouts}/>
   <div class="halves">

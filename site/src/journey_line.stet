@@ -1,7 +1,7 @@
 // Draws the key's journey like a railway line, with a stop for each handover and visit.
 import icons { Icon }
 import ../../share/words
-import ../../src/journey { ShownHandover, ShownVisit, Step, VisitStatus }
+import ../../src/journey { Changes, ShownHandover, ShownVisit, Step, VisitStatus }
 
 pub view JourneyLine(steps: [Step]) {
   // The line is drawn as broken from the first handover that has gone wrong.
@@ -16,6 +16,32 @@ pub view JourneyLine(steps: [Step]) {
       }
     }
   </ol>
+}
+
+// What a booking or a repair would ask of people.
+pub view PlanChanges(changes: Changes) {
+  if changes.added.is_empty() {
+    <p>"No new handovers are needed."</p>
+  } else {
+    <JourneyLine steps={changes.added.map(it => Step.handover(copy it))}/>
+  }
+  if changes.added.first_where(it => it.is_short_notice) is some(soon) {
+    <p class="alert warning">
+      "That's short notice, so ring {soon.giver.name} to make sure that they bring it."
+    </p>
+  }
+  if not changes.dropped.is_empty() {
+    <div class="dropped">
+      <p>"No longer planned:"</p>
+      <ul>
+        for i, it in changes.dropped key i {
+          <li>
+            "{it.giver.name} → {it.receiver.name} at {it.occasion} on {words.day(it.span.date())}"
+          </li>
+        }
+      </ul>
+    </div>
+  }
 }
 
 view HandoverStop(handover: ShownHandover, ...li) {

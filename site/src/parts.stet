@@ -20,6 +20,10 @@ pub view PersonChip(person: Person) {
   </span>
 }
 
+pub view BookButton() {
+  <a class="button primary" href="/visits/new"><Icon name={icons.plus}/>"Book a visit"</a>
+}
+
 pub view PhoneLink(person: Person) {
   if not person.phone.is_blank() {
     <a

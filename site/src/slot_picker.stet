@@ -1,0 +1,132 @@
+// The fields for a visit's time and guide, which show at once whom the key can reach, and how.
+import avatar { Avatar }
+import calls
+import time { Date, TimeOfDay }
+import ../../share/words
+import ../../src/availability { GuideOption, Verdict }
+import ../../src/booking { Hours, Slot }
+import ./journey_line { PlanChanges }
+import ./layout { Field }
+
+// A slot that may not be filled in yet.
+pub data Choice {
+  date: Date? = none,
+  from: TimeOfDay? = TimeOfDay.of(14, 0, 0),
+  until: TimeOfDay? = TimeOfDay.of(15, 0, 0),
+  guide: Text? = none,
+}
+
+pub fn Choice.of(slot: Slot) -> Choice {
+  Hours { date, from, until } = slot.hours
+  Choice { date, from, until, guide: slot.guide }
+}
+
+fn Choice.hours(self) -> Hours? {
+  Hours { date: try @date, from: try @from, until: try @until }
+}
+
+pub fn Choice.slot(self) -> Slot {
+  hours = @hours() else fail calls.invalid("Choose a day and a time.")
+  Slot { hours, guide: @guide else fail calls.invalid("Choose a guide.") }
+}
+
+// `visit` is the id of the one that's being moved. `children` is the rest of the form.
+pub view SlotPicker(edit choice: Choice, visit: Str = "", children: view()) {
+  live found = Server.availability.guides(visit, @choice.hours())
+  live chosen = @found?.guides.first_where(option => option.guide.id == @choice.guide)
+
+  // The end moves along with the start.
+  fn start_at(start: TimeOfDay?) {
+    if (@choice.from, @choice.until, start) is (some(from), some(until), some(new)) {
+      @choice.until =
+        new.plus(Duration.from_ms(until.ms_since_midnight() - from.ms_since_midnight()))
+    }
+
+    @choice.from = start
+  }
+
+  <div class="halves">
+    <section class="stack">
+      <h2>"When, and with whom?"</h2>
+      <div class="fields">
+        <Field label="Date" type="date" value={edit @choice.date} required/>
+        <Field label="From" type="time" value={@choice.from} on.change={start_at(value)} required/>
+        <Field label="Until" type="time" value={edit @choice.until} required/>
+      </div>
+      if @found?.problem is some(problem) { <p class="empty" role="status">{problem}</p> }
+      <div class="guides" role="radiogroup" aria-label="Guide">
+        for option in @found?.guides else [] key option.guide.id {
+          <GuideRadio
+            option={option}
+            is_chosen={option.guide.id == @choice.guide}
+            on.pick={@choice.guide = option.guide.id}
+          />
+        }
+      </div>
+      if @chosen is some(option) and @choice.hours() is some(hours) {
+        <Outcome
+          verdict={option.verdict}
+          visit={visit}
+          slot={Slot { hours, guide: option.guide.id }}
+          on.day={@choice.date = value}
+        />
+      }
+    </section>
+    <section class="stack">children()</section>
+  </div>
+}
+
+view GuideRadio(option: GuideOption, is_chosen: Bool, on.pick) {
+  <label class="guide" class.refused={option.verdict is :refused(_)}>
+    <input
+      type="radio"
+      name="guide"
+      aria-label={option.guide.name}
+      checked={is_chosen}
+      on.change={on.pick()}
+    />
+    <Avatar name={option.guide.name} aria-hidden="true"/>
+    <span><b>{option.guide.name}</b><small>{summary(option.verdict)}</small></span>
+  </label>
+}
+
+fn summary(verdict: Verdict) -> Text {
+  :possible(changes) = verdict else return "Not possible"
+  if changes.added.is_empty() { return "No new handovers" }
+  changes.added.size.with_noun("new handover", "new handovers")
+}
+
+view Outcome(verdict: Verdict, visit: Str, slot: Slot, on.day: Date) {
+  <div class="card stack outcome" role="status">
+    match verdict {
+      :possible(changes) => {
+        <h3>"The key can get there"</h3>
+        <PlanChanges changes={changes}/>
+      }
+      :refused(reason) => {
+        <h3>"That won't work"</h3>
+        <p class="note">{reason}</p>
+        <OtherDays visit={visit} slot={slot} on.day={on.day(value)}/>
+      }
+    }
+  </div>
+}
+
+view OtherDays(visit: Str, slot: Slot, on.day: Date) {
+  live found = Server.availability.other_days(visit, slot)
+
+  dates = @found else return
+
+  if dates.is_empty() {
+    <p>
+      "Nor would any day within three weeks. Try another guide, or add an occasion that they go to."
+    </p>
+  } else {
+    <p>"These days would work, with the same guide and hours:"</p>
+    <div class="row">
+      for date in dates key date.day_number() {
+        <button type="button" on.click={on.day(date)}>{words.day(date)}</button>
+      }
+    </div>
+  }
+}

@@ -1,0 +1,58 @@
+// What the booking form shows as it's filled in. It tries the very checks that a booking makes.
+import time { Date }
+import server/backend { Now, Staff }
+import ../share/wall_time { days_after }
+import ./booking { Hours, Slot }
+import ./directory { Person }
+import ./forecast { Forecast }
+import ./journey { Changes }
+import ./planning/situation { Stop }
+import ./state { State }
+
+pub type Verdict = possible(Changes) | refused(reason: Text)
+
+pub data GuideOption { guide: Person, verdict: Verdict }
+
+// If there's a problem with the hours themselves, no guides are listed.
+pub data Availability { problem: Text? = none, guides: List<GuideOption> = [] }
+
+// `visit` is the id of the one that's being moved, or "" for a new one.
+export query guides(_: Staff, db: State, now: Now, visit: Text, wanted: Hours?) -> Availability {
+  hours = wanted
+    else return Availability { problem: "Choose a day and a time to see who can guide." }
+  room = booking.room_for(db, now, visit, hours.date)
+  span = booking.free_span(db, room, visit, hours) catch refusal {
+    return Availability { problem: refusal.message }
+  }
+
+  options = directory.everyone(db).map(guide => {
+    GuideOption { guide, verdict: verdict(db, room, Stop { visit, guide: guide.id, span }) }
+  })
+
+  Availability { guides: options.sorted_by(option => option.verdict is :refused(_)) }
+}
+
+fn verdict(db: State, room: Forecast, stop: Stop) -> Verdict {
+  plan = booking.plan_with(db, room, stop) catch refusal { return :refused(refusal.message) }
+  :possible(journey.changes(db, room, plan))
+}
+
+const days_searched = 21
+const days_suggested = 4
+
+// The nearest other days on which this guide could have the key at the same hours.
+export query other_days(_: Staff, db: State, now: Now, visit: Text, slot: Slot) -> List<Date> {
+  wanted = slot.hours.date
+  (first, last) = (days_after(wanted, -days_searched), days_after(wanted, days_searched))
+  room = booking.room_for(db, now, visit, last)
+  var found = List<Date>()
+  for date in first.through(last).sorted_by(it => time.days_between(wanted, it).abs()) {
+    if date == wanted { continue }
+    span = booking.free_span(db, room, visit, Hours { ..slot.hours, date }) catch _ { continue }
+    _ = booking.plan_with(db, room, Stop { visit, guide: slot.guide, span }) catch _ { continue }
+    found.push(date)
+    if found.size == days_suggested { break }
+  }
+
+  found.sorted()
+}

@@ -1,0 +1,97 @@
+import test_tabs { BrowserTab, css }
+import server/scenarios { wait }
+import ./main { play }
+import ./village { Village, skip_to }
+
+with scenarios, test_tabs
+
+fn booking_form(village: Village, date: Str) -> BrowserTab {
+  tab = village.sue.client.open_tab("/")
+  tab.click("Book a visit")
+  tab.type("Name of the party", "Rotary")
+  tab.type("How many people?", "8")
+  tab.type("Date", date)
+  tab
+}
+
+test "the form shows whom the key can reach, and the handovers that a booking then makes" {
+  play(() => {
+    village = Village()
+    tab = booking_form(village, "2027-03-05")
+    expect tab.texts(css(".guide :is(b, small)")) == [
+      "Ann", "No new handovers", "Bo", "1 new handover", "Cy", "2 new handovers",
+      "Admin", "Not possible", "Sue", "Not possible",
+    ]
+
+    tab.click("Book it")
+    expect tab.is_visible("Choose a guide.")
+    tab.click("Cy")
+    expect tab.texts(css(".outcome .journey b")) == ["Ann → Bo", "Bo → Cy"]
+    tab.click("Book it")
+    expect village.journey() == ["2 Ann>Bo: planned", "4 Bo>Cy: planned", "5 Rotary: on_track"]
+  })
+}
+
+test "it shows the handovers that a booking would replace, and warns of short notice" {
+  play(() => {
+    village = Village()
+    _ = village.book("Scouts", village.cy, "03-07 10:00-11:00")
+    skip_to("03-02 09:00")
+    tab = booking_form(village, "2027-03-03")
+    tab.click("Bo")
+    expect tab.texts(css(".outcome .journey b")) == ["Ann → Bo", "Bo → Cy"]
+    expect tab.texts(css(".dropped li")) == ["Ann → Cy at Market on Sat 6 Mar"]
+    expect tab.is_visible("That's short notice, so ring Ann to make sure that they bring it.")
+  })
+}
+
+test "a guide who can't have the key comes with the reason, and the nearest days that would work" {
+  play(() => {
+    village = Village()
+    _ = village.book("Scouts", village.ann, "03-05 10:00-11:00")
+    tab = booking_form(village, "2027-03-03")
+    tab.click("Bo")
+    expect tab.texts(css(".outcome .note"))[0].starts_with("That would strand Scouts on Fri 5 Mar")
+    expect tab.texts(css(".outcome button"))
+      == ["Wed 10 Mar", "Thu 11 Mar", "Fri 12 Mar", "Sat 13 Mar"]
+    tab.click("Wed 10 Mar")
+    expect tab.value("Date") == "2027-03-10" and tab.is_visible("The key can get there")
+  })
+}
+
+test "hours that are taken are explained, and the end moves with the start" {
+  play(() => {
+    village = Village()
+    _ = village.book("Scouts", village.ann, "03-05 14:30-15:30")
+    tab = booking_form(village, "2027-03-05")
+    expect tab.is_visible("That overlaps the visit by Scouts, 14:30–15:30.")
+      and tab.count(css(".guide")) == 0
+    tab.type("From", "15:30")
+    tab.focus("Until")
+    expect tab.value("Until") == "16:30" and tab.count(css(".guide")) == 5
+  })
+}
+
+test "a booking that's overtaken on its way is refused, and what was typed stays" {
+  play(() => {
+    village = Village()
+    tab = booking_form(village, "2027-03-03")
+    tab.click("Bo")
+    tab.set_network(:late_request(2s))
+    tab.click("Book it")
+    _ = village.book("Scouts", village.ann, "03-05 10:00-11:00")
+    wait(5s)
+    expect tab.texts(css(".form-error"))[0].starts_with("That would strand Scouts")
+    expect tab.value("Name of the party") == "Rotary"
+      and village.journey() == ["5 Scouts: key_in_hand"]
+  })
+}
+
+test "a volunteer isn't offered the form" {
+  play(() => {
+    tab = Village().ann.client.open_tab("/")
+    expect not tab.is_visible("Book a visit")
+    tab.visit("/visits/new")
+    expect not tab.is_visible("Book it")
+  })
+}
