@@ -100,6 +100,10 @@
 .outcome .note { margin: 0 }
 .dropped { color: var(--muted-foreground); font-size: .875rem }
 
+.facts { display: grid; grid-template-columns: auto 1fr; gap: .75rem 1.5rem; align-items: baseline }
+.facts dt { color: var(--muted-foreground) }
+.facts dd { margin: 0; white-space: pre-line; overflow-wrap: anywhere }
+
 .doorstep { padding-top: 10vh }
 .sign-in { width: 100%; max-width: 24rem; margin-inline: auto }
 .signed-out { visibility: hidden }

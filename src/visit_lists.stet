@@ -14,7 +14,8 @@ pub data VisitPage {
   slot: Slot,
   party: Party?,
   way: List<Step>,
-  may_change: Bool,
+  may_edit: Bool,
+  may_move: Bool,
 }
 
 export query one(user: User, db: State, now: Now, id: Text) -> VisitPage {
@@ -27,7 +28,8 @@ export query one(user: User, db: State, now: Now, id: Text) -> VisitPage {
     party: access.contact(db, user, id).map(contact => visits.party_of(saved, contact)),
     way: journey.steps(db, ahead)
       .filter(step => is_to_come and step.span().starts < saved.span.ends),
-    may_change: is_to_come and access.is_secretary(user),
+    may_edit: access.is_secretary(user),
+    may_move: is_to_come and access.is_secretary(user),
   }
 }
 

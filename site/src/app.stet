@@ -12,6 +12,8 @@ import ./occasions_screen
 import ./office_screen
 import ./reset_screens
 import ./sign_in { SignInForm }
+import ./visit_screen
+import ./visits_screen
 
 // The page's settings, which an ordinary app leaves as they are.
 const config = site.Config {}

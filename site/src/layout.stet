@@ -37,6 +37,9 @@ pub view Shell(children: view()) in Layout {
       <a class="brand" href="/"><Icon name={icons.key_round}/>{@settings.name}</a>
       <nav>
         <a href="/" aria-current={page_if_in("")}><Icon name={icons.house}/>"Home"</a>
+        <a href="/visits" aria-current={page_if_in("visits")}>
+          <Icon name={icons.landmark}/>"Visits"
+        </a>
         <a href="/occasions" aria-current={page_if_in("occasions")}>
           <Icon name={icons.coffee}/>"Occasions"
         </a>

@@ -1,0 +1,66 @@
+import test_tabs { css }
+import server/scenarios
+import ./main { play }
+import ./village { Village, skip_to, slot }
+
+with scenarios, test_tabs
+
+test "a visit's page shows the way to it, and its contact details only to those who need them" {
+  play(() => {
+    village = Village()
+    _ = village.book("Rotary", village.bo, "03-03 10:00-11:00")
+    party = Party { name: "Scouts", size: 12, contact: "Akela", notes: "No stairs" }
+    id = village.sue.client.send(Server.visits.book(slot(village.cy, "03-05 10:00-11:00"), party))
+    _ = village.book("The Smiths", village.ann, "03-07 14:00-15:00")
+
+    guide = village.cy.client.open_tab("/visits/{id}")
+    expect guide.is_visible("Friday 5 March 2027, 10:00–11:00")
+    expect guide.texts(css(".journey b")) == ["Ann → Bo", "Rotary", "Bo → Cy", "Scouts"]
+    expect guide.texts(css("dd:not(.people)")) == ["Key on its way", "12", "Akela", "No stairs"]
+    expect not guide.is_visible("Cancel visit") and not guide.is_visible("Edit these details")
+    expect village.bo.client.open_tab("/visits/{id}").texts(css("dt"))
+      == ["Status", "Guide", "Visitors"]
+  })
+}
+
+test "the secretary edits a visit, moves it and cancels it" {
+  play(() => {
+    village = Village()
+    tab = village.sue.client.open_tab(
+      "/visits/{village.book("Scouts", village.bo, "03-03 10:00-11:00")}"
+    )
+    tab.click("Edit these details")
+    tab.type("How many people?", "14")
+    tab.type("Notes for the guide", "No stairs")
+    tab.click("Save")
+    expect tab.texts(css("dd:not(.people)")) == ["Key on its way", "14", "No stairs"]
+
+    tab.click("Change time or guide")
+    expect tab.is_checked("Bo")
+    tab.type("Date", "2027-03-07")
+    tab.click("Cy")
+    tab.click("Save the change")
+    expect tab.texts(css(".journey b")) == ["Ann → Cy", "Scouts"] and tab.is_visible("No stairs")
+
+    tab.click("Cancel visit")
+    tab.click("Cancel it")
+    expect tab.is_visible("Cancelled") and not tab.is_visible("Cancel visit")
+    expect village.journey().is_empty()
+  })
+}
+
+test "the table lists the visits to come first, and then the past ones" {
+  play(() => {
+    village = Village()
+    _ = village.book("Scouts", village.cy, "03-07 10:00-11:00")
+    _ = village.book("School", village.ann, "03-01 10:00-11:00")
+    _ = village.book("Rotary", village.ann, "03-01 14:00-15:00")
+    _ = village.book("The Smiths", village.ann, "03-02 14:00-15:30")
+    skip_to("03-02 09:00")
+    tab = village.bo.client.open_tab("/visits")
+    expect tab.texts(css("tbody a")) == ["The Smiths", "Scouts", "Rotary", "School"]
+    expect tab.texts(css("tbody .badge")) == ["Guide has the key", "Key on its way", "Over", "Over"]
+    expect tab.texts(css("tbody tr > *"))[..6]
+      == ["The Smiths", "Tue 2 Mar 2027", "14:00–15:30", "Ann", "Guide has the key", "12"]
+  })
+}
