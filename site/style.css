@@ -104,6 +104,13 @@
 .facts dt { color: var(--muted-foreground) }
 .facts dd { margin: 0; white-space: pre-line; overflow-wrap: anywhere }
 
+.flags {
+  display: grid; gap: .5rem; padding: 1.25rem; border-radius: 1rem;
+  background: color-mix(in oklab, var(--destructive) 9%, var(--background));
+}
+.flags h2 { display: flex; align-items: center; gap: .5rem; color: var(--destructive) }
+.flags ul { margin-top: .25rem }
+
 .doorstep { padding-top: 10vh }
 .sign-in { width: 100%; max-width: 24rem; margin-inline: auto }
 .signed-out { visibility: hidden }

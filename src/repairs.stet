@@ -2,11 +2,11 @@
 import calls { Seen }
 import server/backend { Now, Staff, Tx }
 import ./forecast { Forecast }
-import ./journey { Changes }
+import ./journey { Changes, ShownVisit }
 import ./state { State }
 
-// `rescued` and `lost` have the ids of the flagged visits that it would and wouldn't save.
-pub data Repair { changes: Changes, rescued: List<Text>, lost: List<Text> }
+// `rescued` and `lost` are the flagged visits that it would and wouldn't save.
+pub data Repair { changes: Changes, rescued: List<ShownVisit> = [], lost: List<ShownVisit> = [] }
 
 export query preview(_: Staff, db: State, now: Now) -> Repair {
   current = Forecast(db, now)
@@ -21,10 +21,13 @@ export mutation apply(_: Staff, edit db: State, edit tx: Tx, seen: Seen<Repair>)
 }
 
 fn describe(db: State, current: Forecast, repaired: Forecast) -> Repair {
-  (before, after) = (current.on_track(), repaired.on_track())
-  Repair {
-    changes: journey.changes(db, repaired, repaired.plan),
-    rescued: after.filter(stop => not before.has(stop)).map(stop => copy stop.visit),
-    lost: current.booked.filter(stop => not after.has(stop)).map(stop => copy stop.visit),
+  var repair = Repair { changes: journey.changes(db, repaired, repaired.plan) }
+  for (id, visit) in db.visits_to_come(current.situation.now) {
+    shown = journey.show_visit(db, current, id, visit)
+    if shown.status is not :flagged(_) { continue }
+    is_lost = journey.show_visit(db, repaired, id, visit).status is :flagged(_)
+    if is_lost { repair.lost.push(shown) } else { repair.rescued.push(shown) }
   }
+
+  repair
 }

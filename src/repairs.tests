@@ -1,3 +1,4 @@
+import test_tabs { css }
 import server/scenarios
 import ./main { play }
 import ./village { Village, confirming, skip_to }
@@ -11,7 +12,8 @@ test "a repair rescues the visits that it can, and the rest stay flagged" {
     scouts = village.book("Scouts", village.cy, "03-07 10:00-11:00")
     skip_to("03-02 22:00")
     repair = village.sue.client.send(Server.repairs.preview())
-    expect repair.rescued == [scouts] and repair.lost == [rotary]
+    expect repair.rescued.map(it => copy it.id) == [scouts]
+    expect repair.lost.map(it => copy it.id) == [rotary]
 
     applying = Server.repairs.apply(Seen.of(repair))
     expect village.ann.client.send(applying) fails e and e.kind is :forbidden
@@ -43,5 +45,38 @@ test "a new visit can't take the last chance of a flagged one" {
     skip_to("03-02 22:00")
     expect village.book("School", village.ann, "03-06 14:00-15:00") fails e
       and e.message.starts_with("That would strand Scouts")
+  })
+}
+
+test "everyone sees what's flagged and why, and the secretary agrees to a new chain"
+    with test_tabs {
+  play(() => {
+    village = Village()
+    _ = village.book("School", village.ann, "03-02 10:00-11:00")
+    rotary = village.book("Rotary", village.bo, "03-03 10:00-11:00")
+    _ = village.book("Scouts", village.cy, "03-07 10:00-11:00")
+    expect village.sue.client.open_tab("/").count(css(".flags, .repair")) == 0
+    skip_to("03-02 22:00")
+    volunteer = village.cy.client.open_tab("/")
+    expect volunteer.texts(css(".flags :is(h2, p, li)")) == [
+      "2 visits are flagged",
+      "Bo hasn't confirmed getting the key from Ann at Choir on Tue 2 Mar.",
+      "Rotary, Wed 3 Mar, 10:00–11:00",
+      "Scouts, Sun 7 Mar, 10:00–11:00",
+    ]
+    expect volunteer.count(css(".repair")) == 0
+
+    tab = village.sue.client.open_tab("/")
+    expect tab.texts(css(".repair :is(h2, b, .dropped li)")) == [
+      "A new chain would rescue Scouts", "Ann → Cy",
+      "Ann → Bo at Choir on Tue 2 Mar", "Bo → Cy at Bells on Thu 4 Mar",
+    ]
+    expect tab.has_text(css(".repair"), "Nothing rescues Rotary.")
+      and tab.has_text(css(".repair"), "Ask Bo first.")
+    tab.click("Change the plan")
+    expect tab.is_visible("1 visit is flagged") and not tab.is_visible("Change the plan")
+    tab.visit("/visits/{rotary}")
+    expect tab.texts(css(".flags p")) == ["No handovers are planned that get the key to Bo."]
+    expect tab.is_visible("No new chain would help")
   })
 }

@@ -6,6 +6,7 @@ import ../../src/duties
 import ../../src/journey
 import ../../src/museum
 import ./duty_cards { DutyCards }
+import ./flags { Flags }
 import ./holder_card { HolderCard }
 import ./journey_line { JourneyLine }
 import ./layout { Shell }
@@ -28,6 +29,7 @@ view HomeScreen() at "/" in Shell {
     if @me.is_secretary { <BookButton/> }
   </header>
   <HolderCard whereabouts={@whereabouts}/>
+  <Flags steps={@steps} is_secretary={@me.is_secretary}/>
   <div class="halves">
     <section>
       <h2>"Your part"</h2>

@@ -1,6 +1,7 @@
 // One visit, with the key's way to it, and the secretary's forms for changing it.
 import calls
 import editing { Draft }
+import icons { Icon }
 import router
 import widgets/dialog
 import widgets/toasts
@@ -9,6 +10,7 @@ import ../../src/availability
 import ../../src/visit_lists { VisitPage }
 import ../../src/visits { Party }
 import ./booking_screen { PartyFields }
+import ./flags { RepairOffer }
 import ./journey_line { JourneyLine, VisitBadge }
 import ./layout { Shell }
 import ./parts { PersonChip, PhoneLink }
@@ -43,9 +45,11 @@ view VisitScreen(id: Text) at "/visits/{id}" in Shell {
     }
   </header>
   if @visit.status is :flagged(reason) {
-    <div class="alert danger">
-      <p><b>"This visit is flagged. "</b>{reason}</p>
+    <div class="flags">
+      <h2><Icon name={icons.flag}/>"This visit is flagged"</h2>
+      <p>{reason}</p>
     </div>
+    if @page.may_move { <RepairOffer/> }
   }
   <div class="halves">
     <Facts page={@page}/>
