@@ -25,7 +25,7 @@
 .cards > li { align-content: start; margin: 0 }
 .cards h2 a { color: inherit; text-decoration: none }
 .cards h2 a:hover { text-decoration: underline }
-.sheet { max-width: 36rem }
+.sheet, .away { max-width: 36rem }
 .fields { display: grid; grid-template-columns: repeat(auto-fit, minmax(8.5rem, 1fr)); gap: 1rem }
 .dated { display: flex; gap: 1rem; align-items: start }
 .dated > div { flex: 1; min-width: 0; overflow-wrap: anywhere }

@@ -14,7 +14,9 @@ pub fn own_volunteer(db: State, user: User) -> Volunteer {
 }
 
 pub fn volunteer(db: State, id: Str) -> Volunteer {
-  db.volunteers.get(id) else fail calls.not_found("There's no such volunteer.")
+  saved = db.volunteers.get(id) else fail calls.not_found("There's no such volunteer.")
+  if saved.has_left { fail calls.invalid("{saved.name} is no longer a volunteer.") }
+  saved
 }
 
 // The secretary may speak for volunteers who'd rather ring than use the app.

@@ -51,6 +51,10 @@ pub fn free_span(db: State, room: Forecast, visit: Str, hours: Hours) -> Span {
 // Returns the whole plan with this visit in it, or refuses if the key can't serve them all.
 pub fn plan_with(db: State, room: Forecast, new: Stop) -> List<Handover> {
   guide = access.volunteer(db, new.guide).name
+  if schedule.why_cannot_guide(db, new.guide, new.span.date()) is some(reason) {
+    fail calls.invalid(reason)
+  }
+
   planner.add_visit(room.situation, room.booked, room.plan, new) catch stranded {
     later = stranded.stop
     if later == new {

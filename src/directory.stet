@@ -1,6 +1,7 @@
 // Volunteers as the others see them. Their email addresses are left out.
 import unicode
 import server/backend { User }
+import ./schedule
 import ./state { State }
 
 pub data Person { key id: Text, name: Text, phone: Text }
@@ -15,6 +16,8 @@ pub fn people(db: State, ids: [Text]) -> List<Person> {
   ids.map(id => person(db, id)).sorted_by(it => unicode.lower(it.name))
 }
 
-pub fn everyone(db: State) -> List<Person> { people(db, db.volunteers.all().keys()) }
+pub fn everyone(db: State) -> List<Person> {
+  people(db, db.volunteers.all().keys().filter(id => not schedule.has_left(db, id)))
+}
 
 export query volunteers(_user: User, db: State) -> List<Person> { everyone(db) }

@@ -6,13 +6,15 @@ import ./planning/situation { Outlook, Situation, Stop }
 import ./schedule
 import ./state { State, Visit }
 
-// `booked` has the visits that aren't over, in order.
+// `booked` has the visits to come, in order, apart from any whose guide can't be there.
 pub data Forecast { situation: Situation, booked: List<Stop>, plan: List<Handover> }
 
 // It has the meetings up to the last visit or handover, or to `through` if that's later.
 pub fn Forecast.new(db: State, moment: Moment, through: Date? = none) -> Forecast {
   now = db.wall_time(moment)
-  booked = db.visits_to_come(now).map(((id, visit)) => stop_of(id, visit))
+  booked = db.visits_to_come(now)
+    .map(((id, visit)) => stop_of(id, visit))
+    .filter(stop => schedule.why_cannot_guide(db, stop.guide, stop.span.date()) is none)
   last_needed = max(booked.last()?.span.ends else now, db.plan.last()?.span.ends else now).date()
   meetings = schedule.meetings(db, now.date(), max(last_needed, through else last_needed))
   Forecast { situation: Situation(now, db.key.holder else "", meetings), booked, plan: db.plan }

@@ -7,6 +7,7 @@ import ./forecast { Forecast, stop_of }
 import ./planning/chain { Handover }
 import ./planning/search
 import ./planning/situation
+import ./schedule
 import ./state { State, Visit }
 
 pub type HandoverStatus = planned | missed | called_off
@@ -96,6 +97,10 @@ pub fn show_visit(db: State, ahead: Forecast, id: Str, visit: Visit) -> ShownVis
 fn visit_status(db: State, ahead: Forecast, id: Str, visit: Visit) -> VisitStatus {
   if visit.is_cancelled { return :cancelled }
   if visit.span.is_over(ahead.situation.now) { return :over }
+  if schedule.why_cannot_guide(db, visit.guide, visit.span.date()) is some(reason) {
+    return :flagged(reason)
+  }
+
   stop = stop_of(id, visit)
   match ahead.outlook(stop) {
     :on_track => if situation.needed_for(ahead.plan, stop).is_empty() {

@@ -12,7 +12,13 @@ const dates_shown = 8
 
 pub data Listed { key id: Text, details: Details, regulars: List<Person>, next: Date? }
 
-pub data Upcoming { span: Span, is_called_off: Bool, coming: List<Person>, missing: List<Person> }
+pub data Upcoming {
+  span: Span,
+  is_called_off: Bool,
+  coming: List<Person>,
+  skipping: List<Person>,
+  away: List<Person>,
+}
 
 pub data OccasionPage {
   details: Details,
@@ -48,11 +54,13 @@ export query one(user: User, db: State, now: Now, id: Text) -> OccasionPage {
   regulars = directory.people(db, schedule.regulars(db, id))
   dates = spans_to_come(occasion, db.wall_time(now)).map(span => {
     coming = schedule.people_at(db, id, span.date())
+    away = regulars.filter(it => schedule.is_away(db, it.id, span.date()))
     Upcoming {
       span,
       is_called_off: occasion.called_off.has(span.date()),
       coming: regulars.filter(it => coming.has(it.id)),
-      missing: regulars.filter(it => not coming.has(it.id)),
+      skipping: regulars.filter(it => not coming.has(it.id) and not away.has(it)),
+      away,
     }
   })
 

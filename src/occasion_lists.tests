@@ -22,7 +22,7 @@ test "one volunteer adds an occasion, and another says that they go too" {
     expect ann.is_visible("It has to end after it starts, on the same day.")
     ann.type("Until", "12:00")
     ann.click("Add")
-    expect ann.texts(css(".card p"))
+    expect ann.texts(css(".cards p"))
       == ["The second Saturday of the month, 09:00–12:00 · The square"]
     expect ann.attribute(css(".leaf"), "aria-label") == "Sat 13 Mar"
 
@@ -40,10 +40,10 @@ test "occasions are listed soonest first, and go once they're over" {
     _ = add_occasion(occasion_details("Market", "02-27 09:00-12:00"), [copy ann])
     _ = add_occasion(choir, [copy ann])
     _ = add_occasion(occasion_details("Coffee", "03-01 10:00-11:00", :once), [copy ann])
-    expect ann.client.open_tab("/occasions").texts(css("h2"))
+    expect ann.client.open_tab("/occasions").texts(css(".cards h2"))
       == ["Coffee", "Choir practice", "Market"]
     skip_to("03-01 11:00")
-    expect ann.client.open_tab("/occasions").texts(css("h2")) == ["Choir practice", "Market"]
+    expect ann.client.open_tab("/occasions").texts(css(".cards h2")) == ["Choir practice", "Market"]
   })
 }
 

@@ -65,14 +65,14 @@ Invitation is backend.Change {
     if @role is not :volunteer { roles.check_at_least(staff.role, :admin) }
     member = password_reset.invite(edit tx, @email, members.as_staff(staff), database)
     members.set_role(edit tx, member.id, @role.rank(), members.as_staff(staff), database)
-    db.volunteers.put(member.id, Volunteer { name: @name })
+    db.volunteers.put(member.id, Volunteer { name: @name, has_left: member.disabled })
   }
 }
 
 // Removes someone who hasn't accepted, which ends their link and frees their address.
 export mutation withdraw(staff: Staff, edit db: State, edit tx: Tx, id: Text) {
   members.withdraw_invitation(edit tx, id, members.as_staff(staff), database)
-  db.volunteers.remove(id)
+  set_has_left(edit db, id, true)
 }
 
 export mutation set_role(staff: Staff, edit _db: State, edit tx: Tx, id: Text, role: Role) {
@@ -83,7 +83,7 @@ export mutation set_role(staff: Staff, edit _db: State, edit tx: Tx, id: Text, r
 // For someone who has left. They're signed out and can't sign in, and their rows stay.
 export mutation set_disabled(
   staff: Staff,
-  edit _db: State,
+  edit db: State,
   edit tx: Tx,
   id: Text,
   is_disabled: Bool,
@@ -93,4 +93,11 @@ export mutation set_disabled(
   } else {
     members.enable(edit tx, id, members.as_staff(staff), database)
   }
+
+  set_has_left(edit db, id, is_disabled)
+}
+
+fn set_has_left(edit db: State, id: Str, has_left: Bool) {
+  _ = db.volunteers.update(id, volunteer => { volunteer.has_left = has_left })
+  if has_left and db.key.announced_to == id { db.key.announced_to = none }
 }

@@ -8,8 +8,19 @@ pub State is saved_state.Stored {
   staff_role = Role.secretary.rank()  // The lowest rank for an export that takes `Staff`.
 
   fn rules(before: State, after: State, edit tx: saved_state.Tx) {
-    State { museum, volunteers, occasions, attendance, key, key_log, visits, contacts, plan } =
-      after
+    State {
+      museum,
+      volunteers,
+      occasions,
+      attendance,
+      absences,
+      key,
+      key_log,
+      visits,
+      contacts,
+      plan,
+    } = after
+
     is_secretary = tx.role >= Role.secretary.rank()
 
     tx.guard_rule("only the secretary changes the museum", museum == before.museum or is_secretary)
@@ -27,6 +38,7 @@ pub State is saved_state.Stored {
     )
 
     only_own_plans = attendance.all_changes(before.attendance, (ids, _, _) => ids.1 == tx.user_id)
+      and absences.all_changes(before.absences, (ids, _, _) => ids.0 == tx.user_id)
     tx.guard_rule("only you or the secretary say where you'll be", only_own_plans or is_secretary)
 
     has_moved = key.holder != before.key.holder

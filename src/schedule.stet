@@ -14,17 +14,32 @@ pub fn span_on(occasion: Occasion, date: Date) -> Span? {
   occasion.first.moved_to(date)
 }
 
-// The volunteers who usually go.
-pub fn regulars(db: State, occasion_id: Str) -> List<Text> {
-  db.attendance.all().under(occasion_id).keys().map(key => copy key.1)
+pub fn has_left(db: State, volunteer: Str) -> Bool {
+  db.volunteers.get(volunteer)?.has_left == true
 }
 
-pub fn is_skipping(db: State, occasion_id: Str, volunteer: Str, date: Date) -> Bool {
+pub fn is_away(db: State, volunteer: Str, date: Date) -> Bool {
+  db.absences.all().under(volunteer).values().any(it => it.first <= date <= it.last)
+}
+
+pub fn why_cannot_guide(db: State, volunteer: Str, date: Date) -> Text? {
+  if has_left(db, volunteer) { return "{db.name_of(volunteer)} is no longer a volunteer." }
+  if is_away(db, volunteer, date) { "{db.name_of(volunteer)} is away that day." } else { none }
+}
+
+// The volunteers who usually go.
+pub fn regulars(db: State, occasion_id: Str) -> List<Text> {
+  listed = db.attendance.all().under(occasion_id).keys().map(key => copy key.1)
+  listed.filter(volunteer => not has_left(db, volunteer))
+}
+
+fn is_skipping(db: State, occasion_id: Str, volunteer: Str, date: Date) -> Bool {
   db.attendance.get((occasion_id, volunteer)) is some(attendance) and attendance.skipped.has(date)
 }
 
 pub fn people_at(db: State, occasion_id: Str, date: Date) -> List<Text> {
-  regulars(db, occasion_id).filter(volunteer => not is_skipping(db, occasion_id, volunteer, date))
+  regulars(db, occasion_id)
+    .filter(it => not is_skipping(db, occasion_id, it, date) and not is_away(db, it, date))
 }
 
 // Every meeting from one date through another, in the order that they start.

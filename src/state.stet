@@ -24,7 +24,10 @@ pub type Phone = Text
       and it.bytes.all(c => c is '0'..='9' | ' ' | '+' | '-' | '(' | ')' | '/' | '.'),
     "Enter a phone number, such as 01632 960123."
 
-pub data Volunteer { name: UserName, phone: Phone = "" }
+// Someone who has left is kept, since old visits and the key's log name them.
+pub data Volunteer { name: UserName, phone: Phone = "", has_left: Bool = false }
+
+pub data Absence { first: Date, last: Date } where first <= last
 
 pub type Title = Text
   where not it.is_blank() and it.char_count() <= 80, "Enter a name of up to 80 characters."
@@ -85,6 +88,7 @@ pub type State {
   pub volunteers: store.Table<Text, Volunteer> = store.Table(),  // by account id
   pub occasions: store.Table<Text, Occasion> = store.Table(),
   pub attendance: store.Table<(Text, Text), Attendance> = store.Table(),  // by occasion, volunteer
+  pub absences: store.Table<(Text, Text), Absence> = store.Table(),       // by volunteer, id
   pub key: Key = Key {},
   pub key_log: store.Table<Int, Receipt> = store.Table(),  // numbered from 1
   pub visits: store.Table<Text, Visit, store.InMemory, VisitIndexes> = store.Table(),

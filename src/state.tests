@@ -79,6 +79,10 @@ test "only whoever added an occasion, or the secretary, changes it" {
 }
 
 test "only you or the secretary say where you'll be" {
+  holiday = Absence { first: day("03-08"), last: day("03-14") }
+  expect broken_rule("bo", db => db.absences.put(("bo", "1"), holiday)) is none
+  expect broken_rule("ann", db => db.absences.put(("bo", "1"), holiday))
+    == "only you or the secretary say where you'll be"
   expect broken_rule(each("bo", "sue"), db => db.attendance.remove(("choir", "bo"))) is none
   expect broken_rule("ann", db => db.attendance.remove(("choir", "bo")))
     == "only you or the secretary say where you'll be"

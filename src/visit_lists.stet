@@ -2,7 +2,7 @@
 import server/backend { Now, User }
 import ./access
 import ./booking { Slot }
-import ./forecast { Forecast, stop_of }
+import ./forecast { Forecast }
 import ./journey { ShownVisit, Step }
 import ./state { State }
 import ./visits { Party }
@@ -21,7 +21,7 @@ pub data VisitPage {
 export query one(user: User, db: State, now: Now, id: Text) -> VisitPage {
   saved = access.visit(db, id)
   ahead = Forecast(db, now)
-  is_to_come = ahead.booked.has(stop_of(id, saved))
+  is_to_come = not saved.is_cancelled and not saved.span.is_over(ahead.situation.now)
   VisitPage {
     visit: journey.show_visit(db, ahead, id, saved),
     slot: visits.slot_of(saved),

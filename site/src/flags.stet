@@ -10,19 +10,27 @@ import ./journey_line { PlanChanges }
 
 pub view Flags(steps: [Step], is_secretary: Bool) {
   live flagged = steps.filter_map(step => {
-    if step is :visit(visit) and visit.status is :flagged(reason) { (copy visit, copy reason) } else { none }
+    if step is :visit(visit) and visit.status is :flagged(reason) {
+      (copy visit, copy reason)
+    } else {
+      none
+    }
   })
 
   if not @flagged.is_empty() {
     <div class="flags" role="status">
-      <h2><Icon name={icons.flag}/>"{@flagged.size.with_noun("visit is", "visits are")} flagged"</h2>
+      <h2>
+        <Icon name={icons.flag}/>"{@flagged.size.with_noun("visit is", "visits are")} flagged"
+      </h2>
       // Several visits are often flagged for one reason, which is then given once.
       for reason in Set.of(@flagged.map(it => copy it.1)) {
         <div>
           <p>{reason}</p>
           <ul>
             for (visit, its_reason) in @flagged if its_reason == reason key visit.id {
-              <li><a href="/visits/{visit.id}">{visit.party}</a>", {words.day_and_hours(visit.span)}"</li>
+              <li>
+                <a href="/visits/{visit.id}">{visit.party}</a>", {words.day_and_hours(visit.span)}"
+              </li>
             }
           </ul>
         </div>
@@ -36,6 +44,7 @@ pub view RepairOffer() {
   live found = Server.repairs.preview()
 
   repair = @found else return
+
   if has_changes(repair) or not repair.lost.is_empty() { <RepairCard repair={repair}/> }
 }
 

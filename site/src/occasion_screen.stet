@@ -56,7 +56,7 @@ view OccasionScreen(id: Text) at "/occasions/{id}" in Shell {
 view DateRow(id: Str, upcoming: Upcoming, my_id: Str, may_change: Bool) {
   live date = upcoming.span.date()
   live is_coming = upcoming.coming.any(it => it.id == my_id)
-  live is_regular = @is_coming or upcoming.missing.any(it => it.id == my_id)
+  live is_regular = @is_coming or upcoming.skipping.any(it => it.id == my_id)
 
   <li class.off={upcoming.is_called_off}>
     <DateLeaf date={@date}/>
@@ -67,9 +67,10 @@ view DateRow(id: Str, upcoming: Upcoming, my_id: Str, may_change: Bool) {
         <p>
           if upcoming.coming.is_empty() { "Nobody is coming" } else { {names(upcoming.coming)} }
         </p>
-        if not upcoming.missing.is_empty() {
-          <small>"Not coming: {names(upcoming.missing)}"</small>
+        if not upcoming.skipping.is_empty() {
+          <small>"Not coming: {names(upcoming.skipping)}"</small>
         }
+        if not upcoming.away.is_empty() { <small>"Away: {names(upcoming.away)}"</small> }
       }
     </div>
     if @is_regular and not upcoming.is_called_off {

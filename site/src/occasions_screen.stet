@@ -4,15 +4,18 @@ import icons { Icon }
 import router
 import ../../share/recurrence { Repeat }
 import ../../share/words
+import ../../src/absences
 import ../../src/account
 import ../../src/occasion_lists { Listed }
 import ../../src/occasions { Details }
+import ./away_card { AwayCard }
 import ./layout { Field, Shell }
 import ./parts { DateLeaf, PersonChip }
 
 view OccasionsScreen() at "/occasions" in Shell {
   live listed = await Server.occasion_lists.all()
   live me = await Server.account.me()
+  live away = await Server.absences.mine()
 
   <title>"Occasions"</title>
   <header>
@@ -28,6 +31,7 @@ view OccasionsScreen() at "/occasions" in Shell {
   <ul class="cards">
     for occasion in @listed { <OccasionCard occasion={occasion} my_id={@me.id}/> }
   </ul>
+  <AwayCard listed={@away}/>
 }
 
 view OccasionCard(occasion: Listed, my_id: Str) {

@@ -1,0 +1,102 @@
+import test_tabs { css }
+import server/scenarios
+import ../share/wall_time { day }
+import ./main { play }
+import ./village { Village, give_key }
+import ./visit_lists
+import ./people
+import ./custody
+import ./directory
+import ./occasions
+import ./occasion_lists
+
+with scenarios
+
+test "someone who is away is left out of meetings, until they take that back" with test_tabs {
+  play(() => {
+    village = Village()
+    _ = village.book("Scouts", village.cy, "03-07 10:00-11:00")
+    tab = village.ann.client.open_tab("/occasions")
+    tab.type("First day away", "2027-03-06")
+    tab.type("Last day away", "2027-03-05")
+    tab.click("I'll be away")
+    expect tab.is_visible("The last day is before the first.")
+    tab.type("Last day away", "2027-03-09")
+    tab.click("I'll be away")
+    expect village.journey() == ["6 Ann>Cy: called_off", "7 Scouts: flagged"]
+
+    tab.visit("/occasions/{village.choir}")
+    expect tab.texts(css(".dates p"))[..3] == ["Ann, Bo", "Bo", "Ann, Bo"]
+    expect tab.texts(css(".dates div small")) == ["Away: Ann"]
+      and not tab.is_visible("I'll be there on Tue 9 Mar")
+    tab.visit("/occasions")
+    tab.click("Remove Sat 6 Mar to Tue 9 Mar 2027")
+    expect village.journey() == ["6 Ann>Cy: planned", "7 Scouts: on_track"]
+  })
+}
+
+test "a guide who is away can't be booked, and a visit that they had is flagged" {
+  play(() => {
+    village = Village()
+    id = village.book("Scouts", village.ann, "03-03 10:00-11:00")
+    village.ann.client.send(Server.absences.add(day("03-03"), day("03-03")))
+    expect village.sue.client.send(Server.visit_lists.one(id)).visit.status
+      == :flagged("Ann is away that day.")
+    expect village.book("Rotary", village.ann, "03-03 14:00-15:00") fails e
+      and e.message == "Ann is away that day."
+    expect village.book("Rotary", village.bo, "03-03 10:00-11:00") fails e
+      and e.message.starts_with("That overlaps")
+    _ = village.book("Rotary", village.bo, "03-03 14:00-15:00")
+  })
+}
+
+test "nobody can remove someone else's time away" {
+  play(() => {
+    village = Village()
+    village.ann.client.send(Server.absences.add(day("03-03"), day("03-04")))
+    village.bo.client.send(
+      Server.absences.remove(village.ann.client.send(Server.absences.mine())[0].id)
+    )
+    expect village.ann.client.send(Server.absences.mine()).size == 1
+  })
+}
+
+test "someone who has left is no longer counted on, until they're back" {
+  play(() => {
+    village = Village()
+    sue = village.sue.client
+    _ = village.book("Rotary", village.bo, "03-03 10:00-11:00")
+    _ = village.book("Scouts", village.cy, "03-07 10:00-11:00")
+    sue.send(Server.people.set_disabled(village.bo.id, true))
+    expect village.journey()
+      == ["2 Ann>Bo: called_off", "3 Rotary: flagged", "4 Bo>Cy: called_off", "7 Scouts: flagged"]
+    expect sue.send(Server.custody.announce(village.bo.id)) fails e
+      and e.message == "Bo is no longer a volunteer."
+    expect not sue.send(Server.directory.volunteers()).any(it => it.name == "Bo")
+    sue.send(Server.people.set_disabled(village.bo.id, false))
+    expect not village.journey().any(it => it.ends_with("flagged"))
+  })
+}
+
+test "a holder who leaves keeps the key until whoever fetches it confirms" {
+  play(() => {
+    village = Village()
+    village.sue.client.send(Server.people.set_disabled(village.ann.id, true))
+    expect village.bo.client.send(Server.custody.whereabouts()).holder?.name == "Ann"
+    give_key(village.sue, village.bo)
+    expect village.bo.client.send(Server.custody.whereabouts()).is_mine
+  })
+}
+
+test "a regular whose invitation is withdrawn is no longer listed" {
+  play(() => {
+    village = Village()
+    sue = village.sue.client
+    sue.send(Server.people.invite("Di", "di@example.com", :volunteer))
+    di = sue.send(Server.directory.volunteers()).first_where(it => it.name == "Di") else never
+    sue.send(Server.occasions.set_regular(village.choir, di.id, true))
+    sue.send(Server.people.withdraw(di.id))
+    expect sue.send(Server.occasion_lists.one(village.choir)).regulars.map(it => copy it.name)
+      == ["Ann", "Bo"]
+  })
+}
