@@ -12,6 +12,7 @@ test "each route keeps users apart" with scenarios {
   set_time_limit(5m)
   access_test.run(play, set_up_users, [
     :shared("/_calls/reset/*"), :shared("/_calls/museum/settings"),
+    :shared("/_calls/calendar/*"),
     :shared("/_calls/museum/today"),
     :shared("/_calls/visit_lists/*"),
     :shared("/_calls/journey/*"),

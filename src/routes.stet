@@ -5,6 +5,7 @@ import ./absences
 import ./account
 import ./account_mail
 import ./availability
+import ./calendar
 import ./custody
 import ./directory
 import ./duties
@@ -32,6 +33,7 @@ pub fn add(edit router: backend.Router) {
   absences.add_routes(edit router)
   account.add_routes(edit router)
   availability.add_routes(edit router)
+  calendar.add_routes(edit router)
   custody.add_routes(edit router)
   directory.add_routes(edit router)
   duties.add_routes(edit router)

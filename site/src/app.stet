@@ -5,6 +5,7 @@ import site
 import ./layout { Doorstep }
 import ./account_screen
 import ./booking_screen
+import ./calendar_screen
 import ./home_screen
 import ./key_screen
 import ./occasion_screen
