@@ -17,7 +17,9 @@ pub fn WallTime.new(date: Date, of_day: TimeOfDay) -> WallTime {
   WallTime { minutes: date.day_number() * minutes_a_day + of_day.hour * 60 + of_day.minute }
 }
 
-pub fn WallTime.start_of(date: Date) -> WallTime { WallTime { minutes: date.day_number() * minutes_a_day } }
+pub fn WallTime.start_of(date: Date) -> WallTime {
+  WallTime { minutes: date.day_number() * minutes_a_day }
+}
 
 pub fn WallTime.date(self) -> Date { Date.from_day_number(@minutes.floor_div(minutes_a_day)) }
 

@@ -22,12 +22,14 @@
 
 /* Pieces that several screens use. */
 .cards { display: grid; grid-template-columns: repeat(auto-fill, minmax(min(19rem, 100%), 1fr)); gap: 1rem; padding: 0; list-style: none }
-.cards > li { align-content: start; margin: 0 }
+.cards > li { display: flex; flex-direction: column; margin: 0 }
+.cards .tick { margin-top: auto; padding-top: .75rem; border-top: 1px solid var(--border) }
 .cards h2 a { color: inherit; text-decoration: none }
 .cards h2 a:hover { text-decoration: underline }
 .sheet, .away { max-width: 36rem }
 .fields { display: grid; grid-template-columns: repeat(auto-fit, minmax(8.5rem, 1fr)); gap: 1rem }
 .dated { display: flex; gap: 1rem; align-items: start }
+.dated :is(h2, h3, .muted) { margin: 0 }
 .dated > div { flex: 1; min-width: 0; overflow-wrap: anywhere }
 .leaf {
   display: grid; flex: none; width: 3.25rem; overflow: hidden; text-align: center; line-height: 1.25;
@@ -39,6 +41,7 @@
 .people { display: flex; flex-wrap: wrap; gap: .4rem .9rem }
 .person { display: inline-flex; align-items: center; gap: .4rem }
 .person .avatar { width: 1.6rem; height: 1.6rem; font-size: .65rem }
+.list > li { column-gap: .75rem }
 .regulars { display: grid; gap: .6rem; align-content: start }
 .off .leaf, .off p { opacity: .6 }
 
@@ -58,6 +61,10 @@
 .announcement p { flex: 1 1 16rem; font-weight: 600 }
 
 .halves { display: grid; grid-template-columns: repeat(auto-fit, minmax(min(22rem, 100%), 1fr)); gap: 2.5rem; align-items: start }
+.flow > :not(header, h1) + :is(.halves, .away) { margin-top: 2rem }
+.halves > section > h2 { margin-bottom: 1rem }
+.halves > .stack > h2 { margin-bottom: 0 }
+.halves textarea { max-width: none }
 .badge.brass { background: var(--brass-wash); color: var(--brass-text) }
 
 .duties { display: grid; gap: .75rem; padding: 0; list-style: none }
@@ -69,15 +76,15 @@
 .note { margin-top: .5rem; color: var(--destructive) }
 
 .journey { padding: 0; list-style: none }
-.journey > li { position: relative; display: flex; gap: .9rem; margin: 0; padding-bottom: 1.1rem; overflow-wrap: anywhere }
+.journey > li { position: relative; display: flex; gap: .9rem; margin: 0; padding-bottom: 1.4rem; overflow-wrap: anywhere }
 .journey > li:last-child { padding-bottom: 0 }
 .journey > li:not(:last-child)::before {
   content: ""; position: absolute; inset-block: 2.25rem 0; inset-inline-start: calc(1.125rem - 1.5px);
   border-inline-start: 3px solid var(--brass);
 }
 .journey > .broken:not(:last-child)::before { border-inline-start: 3px dotted var(--muted-foreground) }
-.journey p { display: flex; flex-wrap: wrap; align-items: center; gap: .1rem .6rem }
-.journey small { color: var(--muted-foreground); font-size: .875rem }
+.journey p { margin: 0; display: flex; flex-wrap: wrap; align-items: center; gap: .1rem .6rem }
+.journey small { display: block; color: var(--muted-foreground); font-size: .875rem }
 .stop {
   display: grid; place-items: center; flex: none; width: 2.25rem; height: 2.25rem;
   border: 3px solid var(--brass); border-radius: 50%; background: var(--background); color: var(--brass);
@@ -94,7 +101,7 @@
 }
 .guide:has(:checked) { border-color: var(--primary); box-shadow: 0 0 0 1px var(--primary) }
 .guide small { display: block; color: var(--primary-text) }
-.guide.refused { background: none; border-style: dashed }
+.guide.refused:not(:has(:checked)) { background: none; border-style: dashed }
 .guide.refused :is(b, small) { color: var(--muted-foreground); font-weight: 400 }
 .guide.refused .avatar { filter: grayscale(1) }
 .outcome .note { margin: 0 }
@@ -104,12 +111,17 @@
 .facts dt { color: var(--muted-foreground) }
 .facts dd { margin: 0; white-space: pre-line; overflow-wrap: anywhere }
 
+.trouble { display: grid; grid-template-columns: repeat(auto-fit, minmax(min(22rem, 100%), 1fr)); gap: 1rem }
+.trouble:empty { display: none }
+.trouble p { margin-bottom: 0 }
+.repair { border-radius: 1rem }
 .flags {
-  display: grid; gap: .5rem; padding: 1.25rem; border-radius: 1rem;
+  display: grid; gap: .5rem; align-content: start; padding: 1.25rem; border-radius: 1rem;
   background: color-mix(in oklab, var(--destructive) 9%, var(--background));
 }
 .flags h2 { display: flex; align-items: center; gap: .5rem; color: var(--destructive) }
 .flags ul { margin-top: .25rem }
+.flags + h2 { margin-top: 1.5rem }
 
 .doorstep { padding-top: 10vh }
 .sign-in { width: 100%; max-width: 24rem; margin-inline: auto }

@@ -23,7 +23,7 @@ test "one volunteer adds an occasion, and another says that they go too" {
     ann.type("Until", "12:00")
     ann.click("Add")
     expect ann.texts(css(".cards p"))
-      == ["The second Saturday of the month, 09:00–12:00 · The square"]
+      == ["The second Saturday of the month, 09:00–12:00", "The square"]
     expect ann.attribute(css(".leaf"), "aria-label") == "Sat 13 Mar"
 
     tab = bo.open_tab("/occasions")

@@ -18,11 +18,15 @@ view CalendarScreen(month: YearMonth? = none) at "/calendar" in Shell {
     <h1>"{words.month(@shown.month.first_day())} {@shown.month.year}"</h1>
     <div class="row">
       if @shown.month.plus_months(-1) is some(previous) {
-        <a class="button icon" href="/calendar?month={previous}" aria-label="Previous month"><Icon name={icons.chevron_left}/></a>
+        <a class="button icon" href="/calendar?month={previous}" aria-label="Previous month">
+          <Icon name={icons.chevron_left}/>
+        </a>
       }
       <a class="button" href="/calendar">"Today"</a>
       if @shown.month.plus_months(1) is some(next) {
-        <a class="button icon" href="/calendar?month={next}" aria-label="Next month"><Icon name={icons.chevron_right}/></a>
+        <a class="button icon" href="/calendar?month={next}" aria-label="Next month">
+          <Icon name={icons.chevron_right}/>
+        </a>
       }
     </div>
     if @me.is_secretary { <BookButton/> }
@@ -31,7 +35,9 @@ view CalendarScreen(month: YearMonth? = none) at "/calendar" in Shell {
     for i, day in @shown.days key day.date.day_number() {
       <DayCell
         day={day}
-        is_new_keeper={i == 0 or keeper_label(@shown.days[i - 1].keeper) != keeper_label(day.keeper)}
+        is_new_keeper={
+          i == 0 or keeper_label(@shown.days[i - 1].keeper) != keeper_label(day.keeper)
+        }
         may_book={@me.is_secretary and day.date >= @shown.today}
         class.outside={day.date.year_month() != @shown.month}
         class.past={day.date < @shown.today}
@@ -39,14 +45,22 @@ view CalendarScreen(month: YearMonth? = none) at "/calendar" in Shell {
       />
     }
   </ol>
-  <p class="muted wide-only">"The brass band shows who has the key at the end of each day. It's paler where that's still a plan."</p>
+  <p class="muted wide-only">
+    "The brass band shows who has the key at the end of each day. It's paler where that's still a plan."
+  </p>
 }
 
 view DayCell(day: Day, is_new_keeper: Bool, may_book: Bool, ...li) {
   <li class.bare={day.entries.is_empty()} ...>
     <h2><span>{words.weekday(day.date).first_bytes(3)}</span>" "<b>{day.date.day}</b></h2>
     if may_book {
-      <a class="book" href="/visits/new?date={day.date}" aria-label="Book a visit on {words.day(day.date)}"><Icon name={icons.plus}/></a>
+      <a
+        class="book"
+        href="/visits/new?date={day.date}"
+        aria-label="Book a visit on {words.day(day.date)}"
+      >
+        <Icon name={icons.plus}/>
+      </a>
     }
     <div class="entries">
       for i, entry in day.entries key i { <EntryLine entry={entry}/> }
@@ -62,10 +76,16 @@ view DayCell(day: Day, is_new_keeper: Bool, may_book: Bool, ...li) {
 
 view EntryLine(entry: Entry) {
   clock = words.clock(entry.at.time_of_day())
+
   match entry.what {
     :visit(visit) => {
       is_flagged = visit.status is :flagged(_)
-      <a class="entry visit" class.wrong={is_flagged} href="/visits/{visit.id}" title={status_label(visit.status)}>
+      <a
+        class="entry visit"
+        class.wrong={is_flagged}
+        href="/visits/{visit.id}"
+        title={status_label(visit.status)}
+      >
         <b>{visit.party}</b>
         <small>"{clock} · {visit.guide.name}{if is_flagged { " · Flagged" } else { "" }}"</small>
       </a>
@@ -82,8 +102,8 @@ view EntryLine(entry: Entry) {
 }
 
 table trouble(status: HandoverStatus) -> Str {
-  :planned => ""
-  :missed => " · Missed"
+  :planned    => ""
+  :missed     => " · Missed"
   :called_off => " · Can't happen"
 }
 
@@ -96,8 +116,8 @@ fn keeper_label(keeper: Keeper) -> Text {
 }
 
 table band(keeper: Keeper) -> Literal {
-  :had(_) => "had"
+  :had(_)     => "had"
   :planned(_) => "planned"
-  :unsure => "unsure"
-  :nobody => "nobody"
+  :unsure     => "unsure"
+  :nobody     => "nobody"
 }

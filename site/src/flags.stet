@@ -7,8 +7,9 @@ import ../../share/words
 import ../../src/journey { ShownVisit, Step }
 import ../../src/repairs { Repair }
 import ./journey_line { PlanChanges }
+import ./parts { PhoneLink }
 
-pub view Flags(steps: [Step], is_secretary: Bool) {
+pub view Flags(steps: [Step]) {
   live flagged = steps.filter_map(step => {
     if step is :visit(visit) and visit.status is :flagged(reason) {
       (copy visit, copy reason)
@@ -37,7 +38,6 @@ pub view Flags(steps: [Step], is_secretary: Bool) {
       }
     </div>
   }
-  if is_secretary { <RepairOffer/> }
 }
 
 pub view RepairOffer() {
@@ -67,14 +67,15 @@ view RepairCard(repair: Repair) {
     }
     if not repair.lost.is_empty() {
       <p>
-        "Nothing rescues {parties(repair.lost)}. You could change the time or the guide, arrange "
+        "Nothing rescues {locale.list(repair.lost.map(visit => copy visit.party))}. You could change the time or the guide, arrange "
         <a href="/key">"an extra handover"</a>
         ", or cancel."
       </p>
     }
     if repair.changes.dropped.first_where(it => it.status is :missed) is some(missed) {
       <p class="alert warning">
-        "Ask {missed.receiver.name} first. If they did get the key, they only have to confirm, and nothing needs to change."
+        "Ask {missed.receiver.name} first. If they did get the key, they only have to confirm, and nothing needs to change. "
+        <PhoneLink person={missed.receiver}/>
       </p>
     }
     if not repair.rescued.is_empty() or repair.lost.is_empty() {
@@ -94,6 +95,6 @@ view RepairCard(repair: Repair) {
 }
 
 fn parties(visits: [ShownVisit]) -> Text {
-  if visits.size > 3 { return "{visits.size} visits" }
-  locale.list(visits.map(visit => copy visit.party))
+  [only] = visits else return "{visits.size} visits"
+  copy only.party
 }

@@ -6,7 +6,7 @@ import ../../src/duties
 import ../../src/journey
 import ../../src/museum
 import ./duty_cards { DutyCards }
-import ./flags { Flags }
+import ./flags { Flags, RepairOffer }
 import ./holder_card { HolderCard }
 import ./journey_line { JourneyLine }
 import ./layout { Shell }
@@ -29,13 +29,18 @@ view HomeScreen() at "/" in Shell {
     if @me.is_secretary { <BookButton/> }
   </header>
   <HolderCard whereabouts={@whereabouts}/>
-  <Flags steps={@steps} is_secretary={@me.is_secretary}/>
+
+  // The secretary has to deal with flags first. For anyone else, their own part comes first.
+  if @me.is_secretary {
+    <div class="trouble"><Flags steps={@steps}/><RepairOffer/></div>
+  }
   <div class="halves">
     <section>
       <h2>"Your part"</h2>
       <DutyCards duties={@my_duties} my_id={@me.id} today={@today}/>
     </section>
     <section>
+      if not @me.is_secretary { <Flags steps={@steps}/> }
       <h2>"Where the key goes next"</h2>
       if @steps.is_empty() {
         <p class="empty">"No visits are booked, so it stays where it is."</p>

@@ -37,7 +37,9 @@ pub view Shell(children: view()) in Layout {
       <a class="brand" href="/"><Icon name={icons.key_round}/>{@settings.name}</a>
       <nav>
         <a href="/" aria-current={page_if_in("")}><Icon name={icons.house}/>"Home"</a>
-        <a href="/calendar" aria-current={page_if_in("calendar")}><Icon name={icons.calendar_days}/>"Calendar"</a>
+        <a href="/calendar" aria-current={page_if_in("calendar")}>
+          <Icon name={icons.calendar_days}/>"Calendar"
+        </a>
         <a href="/visits" aria-current={page_if_in("visits")}>
           <Icon name={icons.landmark}/>"Visits"
         </a>

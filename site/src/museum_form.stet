@@ -35,7 +35,9 @@ pub view MuseumForm(saved: Settings) {
       >
         view row(zone) { {zone} }
       </Combobox>
-      <small>"Type your country's capital. This tells the app when an occasion has ended."</small>
+      <small>
+        "Type a large city near you, such as London. This tells the app when an occasion has ended."
+      </small>
     </label>
     <footer><button>"Save"</button></footer>
   </form>

@@ -7,7 +7,7 @@ import ../../src/account
 import ../../src/occasion_lists { OccasionPage, Upcoming }
 import ../../src/occasions
 import ./layout { Shell }
-import ./occasions_screen { when_and_where }
+import ./occasions_screen { timetable }
 import ./parts { DateLeaf, PersonChip, names }
 
 view OccasionScreen(id: Text) at "/occasions/{id}" in Shell {
@@ -32,7 +32,10 @@ view OccasionScreen(id: Text) at "/occasions/{id}" in Shell {
   <header>
     <hgroup>
       <h1>{@occasion.details.title}</h1>
-      <p>{when_and_where(@occasion.details)}</p>
+      <p>
+        {timetable(@occasion.details)}
+        if not @occasion.details.place.is_blank() { " · {@occasion.details.place}" }
+      </p>
     </hgroup>
     if @occasion.may_change {
       <a class="button" href="/occasions/{id}/edit">"Change"</a>

@@ -42,7 +42,8 @@ view OccasionCard(occasion: Listed, my_id: Str) {
       if occasion.next is some(date) { <DateLeaf date={date}/> }
       <div>
         <h2><a href="/occasions/{occasion.id}">{@details.title}</a></h2>
-        <p class="muted">{when_and_where(@details)}</p>
+        <p class="muted">{timetable(@details)}</p>
+        if not @details.place.is_blank() { <p class="muted">{@details.place}</p> }
       </div>
     </div>
     <div class="people">
@@ -61,11 +62,10 @@ view OccasionCard(occasion: Listed, my_id: Str) {
   </li>
 }
 
-pub fn when_and_where(details: Details) -> Text {
+pub fn timetable(details: Details) -> Text {
   var text = words.how_often(details.repeat, details.date)
   if details.last_date is some(last) { text.add(" until {words.day(last)}") }
   text.add(", {words.clock(details.from)}–{words.clock(details.until)}")
-  if not details.place.is_blank() { text.add(" · {details.place}") }
   text
 }
 

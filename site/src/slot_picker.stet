@@ -63,6 +63,8 @@ pub view SlotPicker(edit choice: Choice, visit: Str = "", children: view()) {
           />
         }
       </div>
+    </section>
+    <section class="stack">
       if @chosen is some(option) and @choice.hours() is some(hours) {
         <Outcome
           verdict={option.verdict}
@@ -71,8 +73,8 @@ pub view SlotPicker(edit choice: Choice, visit: Str = "", children: view()) {
           on.day={@choice.date = value}
         />
       }
+      children()
     </section>
-    <section class="stack">children()</section>
   </div>
 }
 

@@ -45,11 +45,13 @@ view VisitScreen(id: Text) at "/visits/{id}" in Shell {
     }
   </header>
   if @visit.status is :flagged(reason) {
-    <div class="flags">
-      <h2><Icon name={icons.flag}/>"This visit is flagged"</h2>
-      <p>{reason}</p>
+    <div class="trouble">
+      <div class="flags">
+        <h2><Icon name={icons.flag}/>"This visit is flagged"</h2>
+        <p>{reason}</p>
+      </div>
+      if @page.may_move { <RepairOffer/> }
     </div>
-    if @page.may_move { <RepairOffer/> }
   }
   <div class="halves">
     <Facts page={@page}/>
