@@ -123,6 +123,10 @@
 .flags ul { margin-top: .25rem }
 .flags + h2 { margin-top: 1.5rem }
 
+.first-steps { display: grid; gap: .6rem; padding: 0; list-style: none }
+.first-steps li { display: flex; align-items: center; gap: .6rem; margin: 0 }
+.first-steps .done a { color: var(--muted-foreground); text-decoration: line-through }
+
 .doorstep { padding-top: 10vh }
 .sign-in { width: 100%; max-width: 24rem; margin-inline: auto }
 .signed-out { visibility: hidden }

@@ -1,8 +1,9 @@
 import test_tabs { css }
 import server/scenarios
-import ./account { joined }
+import ./account { joined, signed_in }
 import ./main { play }
 import ./people { invited }
+import ./village { Village }
 
 test "the secretary names the museum and chooses its time zone" with scenarios, test_tabs {
   play(() => {
@@ -28,5 +29,21 @@ test "a volunteer can't change the museum's settings" with scenarios {
     saved = ann.send(Server.museum.settings())
     renaming = Server.museum.change(Edit.of(saved, Settings { ..saved, name: "Ann's" }))
     expect ann.send(renaming) fails e and e.kind is :forbidden
+  })
+}
+
+test "a new museum's first steps are ticked off as they're taken" with scenarios, test_tabs {
+  play(() => {
+    admin = signed_in("admin")
+    tab = admin.open_tab("/")
+    expect tab.count(css(".first-steps li")) == 4 and tab.count(css(".done")) == 0
+    _ = joined("Ann")
+    expect admin.open_tab("/").texts(css(".done a")) == ["Invite the volunteers"]
+  })
+}
+
+test "a museum that's ready isn't shown the first steps" with scenarios, test_tabs {
+  play(() => {
+    expect Village().sue.client.open_tab("/").count(css(".first-steps")) == 0
   })
 }

@@ -6,6 +6,7 @@ import ../../src/duties
 import ../../src/journey
 import ../../src/museum
 import ./duty_cards { DutyCards }
+import ./first_steps { FirstSteps }
 import ./flags { Flags, RepairOffer }
 import ./holder_card { HolderCard }
 import ./journey_line { JourneyLine }
@@ -32,6 +33,7 @@ view HomeScreen() at "/" in Shell {
 
   // The secretary has to deal with flags first. For anyone else, their own part comes first.
   if @me.is_secretary {
+    <FirstSteps has_holder={@whereabouts.holder is not none}/>
     <div class="trouble"><Flags steps={@steps}/><RepairOffer/></div>
   }
   <div class="halves">
