@@ -1,11 +1,12 @@
 // Who holds the key. That changes only when the receiver confirms, so the most that anyone else can
 // do is to announce a handover for them to confirm.
 import calls
-import server/backend { Tx, User }
+import server/backend { Now, Tx, User }
 import ../share/wall_time { WallTime }
 import ./access
 import ./directory { Person }
 import ./forecast { Forecast }
+import ./journey { ShownVisit }
 import ./state { Key, Receipt, State }
 
 pub data Whereabouts {
@@ -37,6 +38,15 @@ export mutation announce(user: User, edit db: State, receiver: Text) {
   name = access.volunteer(db, receiver).name
   if db.key.holder == receiver { fail calls.invalid("{name} already has the key.") }
   db.key.announced_to = receiver
+}
+
+// The visits that are on track now, and that no chain would reach if this volunteer had the key.
+export query stranded_by(_user: User, db: State, now: Now, receiver: Text) -> List<ShownVisit> {
+  if not db.volunteers.has(receiver) { return [] }
+  current = Forecast(db, now)
+  still_reached = current.with_holder(receiver).repaired().on_track()
+  stranded = current.on_track().filter(stop => not still_reached.has(stop))
+  stranded.map(stop => journey.show_visit(db, current, stop.visit, access.visit(db, stop.visit)))
 }
 
 // The receiver may say no to an announced handover, and those who may announce one may withdraw it.

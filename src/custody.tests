@@ -1,7 +1,7 @@
 import test_tabs { css }
 import server/scenarios { becomes_true, wait }
 import ./main { play }
-import ./village { Villager, give_key, skip_to, villager }
+import ./village { Village, Villager, give_key, skip_to, villager }
 
 with scenarios
 
@@ -69,5 +69,19 @@ test "a handover that's been withdrawn can't be confirmed, nor a confirmed one w
     expect sue.client.send(Server.custody.withdraw(bo.id)) fails e
       and e.message == "That handover is no longer expected."
     expect holder_seen_by(ann) == "Bo"
+  })
+}
+
+test "the holder is warned of the visits that an extra handover would strand" with test_tabs {
+  play(() => {
+    village = Village()
+    _ = village.book("Rotary", village.bo, "03-03 10:00-11:00")
+    _ = village.book("The Smiths", village.ann, "03-07 14:00-15:00")
+    tab = village.ann.client.open_tab("/key")
+    tab.type("Who is getting it?", village.cy.id)
+    expect tab.texts(css(".alert"))
+      == ["From there, no chain would get the key to Rotary on Wed 3 Mar."]
+    tab.type("Who is getting it?", village.bo.id)
+    expect tab.count(css(".alert")) == 0
   })
 }

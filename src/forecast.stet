@@ -31,6 +31,10 @@ pub fn Forecast.repaired(self) -> Forecast {
   Forecast { ..self, plan: planner.repair(@situation, @booked, @plan) }
 }
 
+pub fn Forecast.with_holder(self, holder: Str) -> Forecast {
+  Forecast { ..self, situation: Situation(@situation.now, holder, @situation.meetings) }
+}
+
 pub fn Forecast.without(self, visit: Str) -> Forecast {
   Forecast { ..self, booked: @booked.filter(stop => stop.visit != visit) }
 }

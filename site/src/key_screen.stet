@@ -1,5 +1,6 @@
 // Where the key is, and where it has been.
 import fields
+import locale
 import extra/data_table
 import ../../share/words
 import ../../src/custody { LogLine, Whereabouts }
@@ -38,6 +39,7 @@ view KeyScreen() at "/key" in Shell {
 view AnnounceForm(whereabouts: Whereabouts) {
   live everyone = Server.directory.volunteers()
   var receiver = ""
+  live stranded = Server.custody.stranded_by(@receiver)
 
   <form class="card" on.submit={await Server.custody.announce(@receiver)}>
     if whereabouts.holder is none {
@@ -57,6 +59,10 @@ view AnnounceForm(whereabouts: Whereabouts) {
         }
       </select>
     </label>
+    if @stranded is some(visits) and not visits.is_empty() {
+      parties = visits.map(visit => "{visit.party} on {words.day(visit.span.date())}")
+      <p class="alert warning" role="status">"From there, no chain would get the key to {locale.list(parties)}."</p>
+    }
     <footer><button>"Ask them to confirm"</button></footer>
   </form>
 }
