@@ -15,6 +15,7 @@ import ./museum
 import ./occasion_lists
 import ./occasions
 import ./people
+import ./reminders
 import ./repairs
 import ./reset
 import ./state { database }
@@ -49,6 +50,8 @@ pub fn add(edit router: backend.Router) {
   visits.add_routes(edit router)
   backend.add_sign_out(edit router, database)
   router.background(() => account_mail.send_links(database))
+  router.background(() => reminders.watch())
+  router.background(() => reminders.send_queued())
 }
 
 // Says who sent each request.

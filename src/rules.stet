@@ -18,6 +18,7 @@ pub State is saved_state.Stored {
       key_log,
       visits,
       contacts,
+      told: _,
       plan,
     } = after
 

@@ -83,6 +83,10 @@ pub type Notes = Text where it.char_count() <= 2000, "Keep the notes to 2,000 ch
 // How to reach the visitors, and what their guide should know. Its owner is that guide.
 pub data Contact { line: ContactLine, notes: Notes }
 
+// Something that a volunteer has been mailed about. If it stops applying before the time in
+// `retraction`, they're sent that text.
+pub data Told { topic: Text, retraction: (WallTime, Text)? = none }
+
 pub type State {
   pub museum: Museum = Museum {},
   pub volunteers: store.Table<Text, Volunteer> = store.Table(),  // by account id
@@ -93,6 +97,7 @@ pub type State {
   pub key_log: store.Table<Int, Receipt> = store.Table(),  // numbered from 1
   pub visits: store.Table<Text, Visit, store.InMemory, VisitIndexes> = store.Table(),
   pub contacts: store.Table<Text, Private<Contact>> = store.Table(),  // by visit
+  pub told: store.Table<Text, List<Told>> = store.Table(),            // by volunteer
 
   // The handovers that haven't been confirmed, in order.
   pub plan: List<Handover> = [],

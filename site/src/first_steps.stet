@@ -10,14 +10,19 @@ pub view FirstSteps(has_holder: Bool) {
   live occasions = Server.occasion_lists.all()
 
   (some(saved), some(people), some(listed)) = (@settings, @volunteers, @occasions) else return
+
   if has_holder and not listed.is_empty() { return }
   <div class="card stack">
     <h2>"Getting started"</h2>
     <ol class="first-steps">
-      <FirstStep is_done={saved.zone != "UTC"}><a href="/office">"Set the museum's name and time zone"</a></FirstStep>
+      <FirstStep is_done={saved.zone != "UTC"}>
+        <a href="/office">"Set the museum's name and time zone"</a>
+      </FirstStep>
       <FirstStep is_done={people.size > 1}><a href="/office">"Invite the volunteers"</a></FirstStep>
       <FirstStep is_done={has_holder}><a href="/key">"Say who has the key"</a></FirstStep>
-      <FirstStep is_done={not listed.is_empty()}><a href="/occasions/new">"Add an occasion where people meet"</a></FirstStep>
+      <FirstStep is_done={not listed.is_empty()}>
+        <a href="/occasions/new">"Add an occasion where people meet"</a>
+      </FirstStep>
     </ol>
   </div>
 }

@@ -61,7 +61,9 @@ view AnnounceForm(whereabouts: Whereabouts) {
     </label>
     if @stranded is some(visits) and not visits.is_empty() {
       parties = visits.map(visit => "{visit.party} on {words.day(visit.span.date())}")
-      <p class="alert warning" role="status">"From there, no chain would get the key to {locale.list(parties)}."</p>
+      <p class="alert warning" role="status">
+        "From there, no chain would get the key to {locale.list(parties)}."
+      </p>
     }
     <footer><button>"Ask them to confirm"</button></footer>
   </form>

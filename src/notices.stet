@@ -1,0 +1,74 @@
+// What volunteers should hear about without opening the app. reminders.stet mails each notice once.
+import ../share/wall_time { WallTime }
+import ../share/words
+import ./forecast { Forecast }
+import ./journey { ShownHandover, ShownVisit }
+import ./state { State, Told }
+
+const hours_of_warning = 48
+
+pub data Notice { to: Text, text: Text, told: Told }
+
+// Every notice that applies now, whether or not it has been sent.
+pub fn current(db: State, moment: Moment, secretaries: [Text]) -> List<Notice> {
+  ahead = Forecast(db, moment)
+  found = journey.steps(db, ahead).flat_map(step => match step {
+    :handover(handover) => about_handover(handover, ahead.situation.now)
+    :visit(visit) => about_visit(visit, secretaries)
+  })
+
+  receiver = db.key.announced_to else return found
+  text = "Please confirm when you have the museum's key."
+  found + [Notice { to: receiver, text, told: Told { topic: "announced" } }]
+}
+
+fn about_handover(handover: ShownHandover, now: WallTime) -> List<Notice> {
+  ShownHandover { giver, receiver, span, .. } = handover
+  when = "at {handover.occasion} on {words.day_and_hours(span)}"
+  topic = "{giver.id} {receiver.id} {handover.occasion_id} {span.starts.minutes}"
+  if handover.status is :missed {
+    told = Told { topic: "missed {topic}" }
+    return [
+      Notice {
+        to: giver.id,
+        text: "{receiver.name} hasn't confirmed getting the key {when}.",
+        told,
+      },
+      Notice {
+        to: receiver.id,
+        text: "Did {giver.name} give you the key {when}? If so, please confirm.",
+        told,
+      },
+    ]
+  }
+
+  if handover.status is :called_off or now.hours_until(span.starts) >= hours_of_warning {
+    return []
+  }
+
+  retraction = "The handover from {giver.name} to {receiver.name} {when} is off."
+  told = Told { topic, retraction: (span.starts, retraction) }
+  [
+    Notice { to: giver.id, text: "Please give the key to {receiver.name} {when}.", told },
+    Notice {
+      to: receiver.id,
+      text: "{giver.name} will give you the key {when}. Please confirm when you have it.",
+      told,
+    },
+  ]
+}
+
+fn about_visit(visit: ShownVisit, secretaries: [Text]) -> List<Notice> {
+  what = "{visit.party} on {words.day_and_hours(visit.span)}"
+  topic = "{visit.id} {visit.span.starts.minutes} {visit.span.ends.minutes}"
+  told = Told { topic, retraction: (visit.span.starts, "You're no longer guiding {what}.") }
+  var found: List<Notice> = [Notice { to: visit.guide.id, text: "You're guiding {what}.", told }]
+  :flagged(reason) = visit.status else return found
+
+  text = "The visit by {what} is flagged. {reason}"
+  for to in Set.of(secretaries + [visit.guide.id]) {
+    found.push(Notice { to, text, told: Told { topic: "flagged {topic}" } })
+  }
+
+  found
+}

@@ -1,0 +1,83 @@
+import calls { Seen }
+import server/scenarios { Checkpoint, checkpoint, kill, start, wait }
+import ./main { play }
+import ./village { Village, confirming, skip_to, slot }
+import ./visits
+import ./custody
+
+with scenarios
+
+// Does something, waits for the next round of mail, and returns each line with who was sent it.
+fn mail_after(act: fn()) -> List<Text> {
+  since = checkpoint()
+  act()
+  wait(6m)
+  ["ann", "bo", "cy", "sue"].flat_map(name => lines_to(name, since))
+}
+
+fn lines_to(name: Str, since: Checkpoint) -> List<Text> {
+  lines =
+    since.outgoing_calls("MAIL {name}@").flat_map(call => call.body.lines().map(it => Text(it)))
+  lines.filter(it => not it.is_blank() and not it.starts_with("https:")).map(it => "{name}: {it}")
+}
+
+test "a guide hears at once, and a handover's two people two days before, just once" {
+  play(() => {
+    village = Village()
+    expect mail_after(() => _ = village.book("Scouts", village.cy, "03-05 10:00-11:00")) == [
+      "ann: Please give the key to Bo at Choir on Tue 2 Mar, 19:30–21:00.",
+      "bo: Ann will give you the key at Choir on Tue 2 Mar, 19:30–21:00. Please confirm when you have it.",
+      "cy: You're guiding Scouts on Fri 5 Mar, 10:00–11:00.",
+    ]
+
+    expect mail_after(() => {
+      kill()
+      start([])
+    }).is_empty()
+
+    expect mail_after(() => {
+      skip_to("03-02 20:00")
+      village.bo.client.send(confirming(village.ann, "03-02 19:30"))
+    })
+      == [
+        "bo: Please give the key to Cy at Bells on Thu 4 Mar, 19:00–20:00.",
+        "cy: Bo will give you the key at Bells on Thu 4 Mar, 19:00–20:00. Please confirm when you have it.",
+      ]
+  })
+}
+
+test "a missed handover is mailed to its two people, and the flag to the guide and the secretary" {
+  play(() => {
+    village = Village()
+    _ = mail_after(() => _ = village.book("Rotary", village.bo, "03-03 10:00-11:00"))
+    flag = "The visit by Rotary on Wed 3 Mar, 10:00–11:00 is flagged. Bo hasn't confirmed getting the key from Ann at Choir on Tue 2 Mar."
+    expect mail_after(() => skip_to("03-02 21:00")) == [
+      "ann: Bo hasn't confirmed getting the key at Choir on Tue 2 Mar, 19:30–21:00.",
+      "bo: Did Ann give you the key at Choir on Tue 2 Mar, 19:30–21:00? If so, please confirm.",
+      "bo: {flag}",
+      "sue: {flag}",
+    ]
+  })
+}
+
+test "those who had been told of a visit or a handover hear when it's off" {
+  play(() => {
+    village = Village()
+    id = village.book("Rotary", village.bo, "03-03 10:00-11:00")
+    wait(6m)
+    cancelling = Server.visits.cancel(id, Seen.of(slot(village.bo, "03-03 10:00-11:00")))
+    expect mail_after(() => village.sue.client.send(cancelling)) == [
+      "ann: The handover from Ann to Bo at Choir on Tue 2 Mar, 19:30–21:00 is off.",
+      "bo: The handover from Ann to Bo at Choir on Tue 2 Mar, 19:30–21:00 is off.",
+      "bo: You're no longer guiding Rotary on Wed 3 Mar, 10:00–11:00.",
+    ]
+  })
+}
+
+test "the receiver of an extra handover is asked to confirm" {
+  play(() => {
+    village = Village()
+    expect mail_after(() => village.ann.client.send(Server.custody.announce(village.cy.id)))
+      == ["cy: Please confirm when you have the museum's key."]
+  })
+}
