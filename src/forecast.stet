@@ -1,5 +1,6 @@
 // Gathers what the planner needs to know from the saved rows.
 import time { Date }
+import ../share/wall_time { WallTime }
 import ./planning/chain { Handover }
 import ./planning/planner
 import ./planning/situation { Outlook, Situation, Stop }
@@ -12,12 +13,15 @@ pub data Forecast { situation: Situation, booked: List<Stop>, plan: List<Handove
 // It has the meetings up to the last visit or handover, or to `through` if that's later.
 pub fn Forecast.new(db: State, moment: Moment, through: Date? = none) -> Forecast {
   now = db.wall_time(moment)
-  booked = db.visits_to_come(now)
-    .map(((id, visit)) => stop_of(id, visit))
+  booked = stops(db, now)
     .filter(stop => schedule.why_cannot_guide(db, stop.guide, stop.span.date()) is none)
   last_needed = max(booked.last()?.span.ends else now, db.plan.last()?.span.ends else now).date()
   meetings = schedule.meetings(db, now.date(), max(last_needed, through else last_needed))
   Forecast { situation: Situation(now, db.key.holder else "", meetings), booked, plan: db.plan }
+}
+
+pub fn stops(db: State, now: WallTime) -> List<Stop> {
+  db.visits_to_come(now).map(((id, visit)) => stop_of(id, visit))
 }
 
 pub fn stop_of(id: Str, visit: Visit) -> Stop {

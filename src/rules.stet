@@ -105,14 +105,15 @@ fn State.expects_key_at(self, volunteer: Str) -> Bool {
 fn guard_calendar(before: State, after: State, edit tx: saved_state.Tx) {
   (was, is_now) = (Forecast(before, tx.now), Forecast(after, tx.now))
   on_track = is_now.on_track()
+  stops = forecast.stops(after, is_now.situation.now)
+  earlier_stops = forecast.stops(before, is_now.situation.now)
 
-  are_reached = is_now.booked.all(stop => was.booked.has(stop) or on_track.has(stop))
+  are_reached = stops.all(stop => earlier_stops.has(stop) or on_track.has(stop))
   tx.guard_rule("a visit is booked only if the key can reach its guide", are_reached)
 
-  strands_none = was.on_track().all(stop => on_track.has(stop) or not is_now.booked.has(stop))
+  strands_none = was.on_track().all(stop => on_track.has(stop) or not stops.has(stop))
   tx.guard_rule("no visit is stranded by a change to the calendar", strands_none)
 
-  spans = after.visits_to_come(is_now.situation.now).map(((_, visit)) => visit.span)
-  are_apart = spans.all(span => spans.count(other => other.overlaps(span)) == 1)
+  are_apart = stops.all(stop => stops.count(other => other.span.overlaps(stop.span)) == 1)
   tx.guard_rule("no two visits overlap", are_apart)
 }

@@ -153,3 +153,10 @@ test "a visit's contact details belong to its guide" {
   expect broken_rule("sue", db => db.contacts.put("scouts", Private("bo", contact)))
     == "a visit's contact details belong to its guide"
 }
+
+test "a visit isn't booked with a guide who is away, even one who has the key" {
+  expect broken_rule("sue", db => {
+    db.absences.put(("ann", "1"), Absence { first: day("03-08"), last: day("03-14") })
+    book(edit db, visit("ann", "03-10 10:00-11:00"))
+  }) == "a visit is booked only if the key can reach its guide"
+}
