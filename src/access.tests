@@ -1,40 +1,82 @@
+import calls { Edit, Seen }
 import server/access_test { Customer }
-import server/scenarios { anonymous }
+import server/request_search
+import server/scenarios { TestClient, anonymous }
 import server/two_worlds
+import ../share/wall_time { day }
 import ./account { joined, signed_in }
 import ./main { play }
 import ./people { invited }
+import ./village { Villager, add_occasion, confirming, give_key, occasion_details, slot, villager }
+import ./occasions
+import ./absences
+import ./visits { Party }
+import ./availability
 
-// This fails if a user can see or change what's another's, or use what's only for staff. It finds
-// each export by itself,
-// so what the volunteers share is listed here.
-test "each route keeps users apart" with scenarios {
-  set_time_limit(5m)
+with scenarios
+
+// This fails if a volunteer can see or change what's another's, or use what's only for the
+// secretary. It finds each export by itself, so what the volunteers share is listed here.
+test "each route keeps users apart" {
+  set_time_limit(10m)
   access_test.run(play, set_up_users, [
-    :shared("/_calls/reset/*"), :shared("/_calls/museum/settings"),
+    :shared("/_calls/reset/*"),
     :shared("/_calls/calendar/*"),
-    :shared("/_calls/museum/today"),
-    :shared("/_calls/visit_lists/*"),
-    :shared("/_calls/journey/*"),
     :shared("/_calls/custody/*"),
     :shared("/_calls/directory/*"),
+    :shared("/_calls/journey/*"),
+    :shared("/_calls/museum/settings"),
+    :shared("/_calls/museum/today"),
     :shared("/_calls/occasion_lists/*"),
+    :shared("/_calls/visit_lists/*"),
+    // Anyone may say that they go to an occasion, whoever added it.
+    :shared_input("POST /_calls/occasions/set_regular", "id"),
+    :shared_input("POST /_calls/occasions/set_skipping", "id"),
   ])
 }
 
-// The test above lets a `:shared` route send anything. This one plays a scene twice, changing only
-// a secret, and fails if any route then sends an outsider something different. Copy it for each
-// thing that your app hides, such as a private title or a bid.
-test "only a secretary can tell what a volunteer's email address is" with scenarios {
-  set_time_limit(5m)
+// This sends generated requests, and fails if one panics or gets as far as breaking a rule. A
+// seed takes many seconds, so it has a fixed few.
+test "no request breaks a rule" {
+  set_time_limit(10m)
+  request_search.run(play, u8(each(1..=4)), set_up_users)
+}
+
+// The first test lets a `:shared` route send anything. These two play a scene twice, changing only
+// a secret, and fail if any route then sends an outsider something different.
+test "only a secretary can tell what a volunteer's email address is" {
+  set_time_limit(10m)
   two_worlds.run(play, worlds => {
-    (admin, (bo, _)) = (signed_in("admin"), invited("bo"))
+    (admin, bo) = (signed_in("admin"), villager("Bo"))
     _ = worlds.secretly_either(
       owner: admin,
-      outsiders: [bo, anonymous()],
+      outsiders: [copy bo.client, anonymous()],
       () => admin.post_call(Server.people.invite("Ann", "ann@example.com", :volunteer)),
       () => admin.post_call(Server.people.invite("Ann", "amy@example.com", :volunteer)),
     )
+
+    try_hard_routes(bo)
+  })
+}
+
+test "only the secretary and the guide can tell what a visitor's contact details are" {
+  set_time_limit(10m)
+  two_worlds.run(play, worlds => {
+    (sue, ann, bo) = (villager("Sue", :secretary), villager("Ann"), villager("Bo"))
+    give_key(sue, ann)
+    (when, party) = (slot(ann, "03-05 10:00-11:00"), Party { name: "Scouts", size: 12 })
+    _ = worlds.secretly_either(
+      owner: sue.client,
+      outsiders: [copy bo.client, anonymous()],
+      () => sue.client.post_call(Server.visits.book(when, Party {
+        ..party,
+        contact: "Akela",
+        notes: "No stairs",
+      })),
+      () => sue.client.post_call(Server.visits.book(when, Party { ..party, contact: "Baloo" })),
+    )
+
+    try_hard_routes(bo)
   })
 }
 
@@ -47,18 +89,70 @@ const only_for_admins = """
 // This is called for each of two users, on one server. If the test can't make an export work, it
 // prints a line to add here, and a release waits for that.
 fn set_up_users(name: Str) -> Customer {
-  (user, signed_out, admin) = (joined(name), joined("old-{name}"), signed_in("admin"))
+  (user, signed_out, admin) = (villager(name), joined("old-{name}"), signed_in("admin"))
   expect signed_out.post("/_calls/sign_out", "").status() == 204
-  ((clerk, _), (leaver, leaver_id)) =
-    (invited("clerk-{name}", :secretary), invited("left-{name}", :secretary))
+  (clerk, leaver) = (villager("clerk-{name}", :secretary), villager("left-{name}", :secretary))
+  keep_an_occasion(user, name)
+  carry_the_key(clerk, user, name)
   Customer {
-    people: [user],
-    staff: [copy admin, copy clerk],  // They may see every user's data.
+    people: [user.client],
+    staff: [copy admin, copy clerk.client],  // They may see every user's data.
     staff_only: [
-      "/_calls/people/*", "/_calls/museum/change", "/_calls/museum/zone_names",
-      "/_calls/availability/*", "/_calls/repairs/*", "/_calls/visits/*",
+      "/_calls/availability/*",
+      "/_calls/museum/change",
+      "/_calls/museum/zone_names",
+      "/_calls/people/*",
+      "/_calls/repairs/*",
+      "/_calls/visits/*",
     ],
-    refused: [(signed_out, "/_calls/account/me"), (clerk, only_for_admins)],
-    leavers: [(leaver, admin.new_call(Server.people.set_disabled(leaver_id, true)))],
+    refused: [(signed_out, "/_calls/account/me"), (clerk.client, only_for_admins)],
+    leavers: [(leaver.client, admin.new_call(Server.people.set_disabled(leaver.id, true)))],
   }
+}
+
+// Sends the calls that `two_worlds` can't make up.
+fn try_hard_routes(outsider: Villager) {
+  keep_an_occasion(outsider, "Darts")
+  wanted = slot(outsider, "03-05 10:00-11:00")
+  _ = outsider.client.post_call(Server.availability.guides("", wanted.hours))
+  _ = outsider.client.post_call(Server.visits.book(wanted, Party { name: "Rotary", size: 2 }))
+}
+
+// Uses each route about occasions, whose times the tests can't make up.
+fn keep_an_occasion(volunteer: Villager, name: Str) {
+  client = volunteer.client
+  details = occasion_details(name, "03-03 19:30-21:00")
+  (kept, removed) =
+    (add_occasion(details, [copy volunteer]), add_occasion(details, [copy volunteer]))
+  client.send(Server.occasions.remove(removed, Seen.of(details)))
+  _ = client.send(Server.occasions.change(kept, Edit.of(details, occasions.Details {
+    ..details,
+    place: "{name} hall",
+  })))
+
+  client.send(Server.occasions.set_regular(kept, volunteer.id, true))
+  client.send(Server.occasions.set_skipping(kept, volunteer.id, day("03-10"), true))
+  client.send(Server.occasions.set_called_off(kept, day("03-17"), true))
+}
+
+// The secretary has the key, and hands it to the volunteer for a visit.
+fn carry_the_key(secretary: Villager, volunteer: Villager, name: Str) {
+  give_key(secretary, secretary)
+  choir = occasion_details("{name} choir", "03-02 19:30-21:00")
+  _ = add_occasion(choir, [copy secretary, copy volunteer])
+  date = if name == access_test.names[0] { "03-05" } else { "03-06" }
+  arrange_visits(secretary.client, volunteer, name, date)
+  volunteer.client.send(confirming(secretary, "03-02 19:30"))
+  volunteer.client.send(Server.absences.add(day("04-01"), day("04-08")))
+}
+
+// Uses each route about visits, and leaves one booked.
+fn arrange_visits(secretary: TestClient, guide: Villager, name: Str, date: Str) {
+  (morning, afternoon) = (slot(guide, "{date} 10:00-11:00"), slot(guide, "{date} 14:00-15:00"))
+  party = Party { name, size: 2, contact: "{name} phone" }
+  kept = secretary.send(Server.visits.book(morning, party))
+  secretary.send(Server.visits.move(kept, Seen.of(morning), afternoon))
+  _ = secretary.send(Server.visits.change_party(kept, Edit.of(party, Party { ..party, size: 3 })))
+  cancelled = secretary.send(Server.visits.book(morning, party))
+  secretary.send(Server.visits.cancel(cancelled, Seen.of(morning)))
 }
