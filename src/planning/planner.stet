@@ -26,17 +26,23 @@ pub fn repair(situation: Situation, booked: [Stop], plan: [Handover]) -> List<Ha
   claim strands_none(situation, booked, plan, result)
 
   var served = on_track(situation, booked, plan)
-  var best = route(situation, served, agreed: plan) catch _ { copy plan }
-  for stop in booked.sorted_by(it => it.span.starts) {
+  var best = try_route(situation, served, plan) else copy plan
+  flagged = booked.filter(stop => not served.has(stop)).sorted_by(stop => stop.span.starts)
+  for done, stop in flagged {
     invariant every kept in on_track(situation, booked, plan) { served.has(kept) }
     invariant every kept in served { situation.reaches(best, kept) }
 
-    if served.has(stop) { continue }
-    best = route(situation, copy served + [stop], agreed: plan) catch _ { continue }
+    // Usually just the first few are lost, so taking all the rest at once saves many searches.
+    if try_route(situation, copy served + flagged[done..], plan) is some(whole) { return whole }
+    best = try_route(situation, copy served + [stop], plan) else continue
     served.push(stop)
   }
 
   best
+}
+
+fn try_route(situation: Situation, stops: [Stop], agreed: [Handover]) -> List<Handover>? {
+  route(situation, stops, agreed: agreed) catch _ { return none }
 }
 
 // The key still reaches every visit that it was going to.

@@ -1,0 +1,111 @@
+#!/usr/bin/env python3
+"""Fills the built server with a very busy year, and checks that the planner still answers quickly.
+
+It has 30 volunteers and 15 weekly occasions, and tries to book a visit on every other day.
+"""
+import datetime
+import http.cookiejar
+import json
+import os
+import random
+import subprocess
+import time
+import urllib.error
+import urllib.request
+import uuid
+
+URL = os.environ["URL"]
+SLOWEST_ALLOWED = 5  # seconds
+opener = urllib.request.build_opener(urllib.request.HTTPCookieProcessor(http.cookiejar.CookieJar()))
+slowest = {}
+
+
+def call(name, /, **arguments):
+    headers = {"content-type": "application/json", "origin": URL, "idempotency-key": str(uuid.uuid4())}
+    request = urllib.request.Request(f"{URL}/_calls/{name}", json.dumps(arguments).encode(), headers)
+    started = time.monotonic()
+    try:
+        return json.loads(opener.open(request, timeout=30).read() or "null")
+    finally:
+        slowest[name] = max(slowest.get(name, 0), time.monotonic() - started)
+
+
+def day(days_from_now):
+    return str(datetime.date.today() + datetime.timedelta(days_from_now))
+
+
+def hours(days_from_now):
+    return {"date": day(days_from_now), "from": "14:00", "until": "15:00"}
+
+
+def wait_for_server():
+    for _ in range(300):
+        try:
+            return opener.open(f"{URL}/healthz")
+        except OSError:
+            time.sleep(0.1)
+    raise SystemExit("The server didn't start.")
+
+
+def set_up_village(dice):
+    call("account/sign_in", email="admin@example.com", password="a-long-password")
+    for number in range(29):
+        call("people/invite", name=f"Volunteer {number}", email=f"v{number}@example.com", role="volunteer")
+    people = [person["id"] for person in call("directory/volunteers")]
+    occasions = []
+    for number in range(15):
+        start = dice.choice([9, 11, 17, 19])
+        details = {"title": f"Occasion {number}", "date": day(number % 7), "from": f"{start:02}:00", "until": f"{start + 1}:30"}
+        occasions.append(call("occasions/add", details=details, is_going=False))
+        for person in dice.sample(people, 10):
+            call("occasions/set_regular", id=occasions[-1], volunteer=person, is_regular=True)
+    call("custody/announce", receiver=call("account/me")["id"])
+    call("custody/confirm_announced")
+    return people
+
+
+def book_a_year(dice, people):
+    booked = 0
+    for days_from_now in range(8, 360, 2):
+        slot = {"hours": hours(days_from_now), "guide": dice.choice(people)}
+        try:
+            call("visits/book", slot=slot, party={"name": "Visitors", "size": 4})
+            booked += 1
+        except urllib.error.HTTPError as refusal:
+            assert refusal.code == 400, refusal.read()
+    return booked
+
+
+def use_each_screen(people):
+    call("availability/guides", visit="", wanted=hours(101))
+    call("availability/other_days", visit="", slot={"hours": hours(101), "guide": people[1]})
+    for name in ["journey/to_come", "duties/mine", "visit_lists/all", "calendar/month", "repairs/preview"]:
+        call(name)
+
+
+def main():
+    dice = random.Random(1)
+    wait_for_server()
+    people = set_up_village(dice)
+    booked = book_a_year(dice, people)
+    assert booked > 50, booked
+    use_each_screen(people)
+
+    # The holder going away breaks the first handover, which flags every visit.
+    call("absences/add", first=day(0), last=day(14))
+    repair = call("repairs/preview")
+    assert len(repair["rescued"]) > 40 and repair["lost"], repair
+    use_each_screen(people)
+    call("repairs/apply", seen=repair)
+
+    print(f"{booked} visits.", ", ".join(f"{name} {took:.2f}s" for name, took in slowest.items()))
+    assert max(slowest.values()) < SLOWEST_ALLOWED
+
+
+settings = {"ADMIN_EMAIL": "admin@example.com", "ADMIN_PASSWORD": "a-long-password", "SMTP": "log"}
+server = subprocess.Popen([os.environ["PROGRAM"]], env={**os.environ, **settings}, stderr=subprocess.DEVNULL)
+try:
+    main()
+finally:
+    server.terminate()
+    server.wait()
