@@ -55,7 +55,7 @@ pub fn plan_with(db: State, room: Forecast, new: Stop) -> List<Handover> {
     fail calls.invalid(reason)
   }
 
-  planner.add_visit(room.situation, room.booked, room.plan, new) catch stranded {
+  planner.add_visit(room.situation, room.booked, room.plan, new, agreed: db.plan) catch stranded {
     later = stranded.stop
     if later == new {
       fail calls.invalid("No chain of handovers gets the key to {guide} in time.")

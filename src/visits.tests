@@ -176,3 +176,13 @@ test "the contact details go to the new guide, and no longer to the old one" {
       and village.ann.client.send(reading).party is none
   })
 }
+
+test "a visit that moves by an hour keeps its handovers, even one that's now at short notice" {
+  play(() => {
+    village = Village()
+    id = village.book("Rotary", village.bo, "03-10 10:00-11:00")
+    skip_to("03-02 12:00")
+    move_to(village, id, village.bo, "03-10 11:00-12:00")
+    expect village.journey() == ["2 Ann>Bo: planned", "10 Rotary: on_track"]
+  })
+}

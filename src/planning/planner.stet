@@ -7,17 +7,19 @@ import ./situation { Situation, Stop, needed_for }
 // The first visit that the key couldn't reach.
 pub data Stranded { stop: Stop }
 
-// Returns a plan that gets the key to a new visit, and to each one that `plan` gets it to.
+// Returns a plan that gets the key to a new visit, and to each one that `plan` gets it to. Where
+// it can, it uses the handovers in `plan` and `agreed`.
 pub fn add_visit(
   situation: Situation,
   booked: [Stop],
   plan: [Handover],
   new: Stop,
+  agreed: [Handover] = [],
 ) -> List<Handover> {
   claim if succeeds { situation.reaches(result, new) }
   claim if succeeds { strands_none(situation, booked, plan, result) }
 
-  route(situation, on_track(situation, booked, plan) + [new], agreed: plan)
+  route(situation, on_track(situation, booked, plan) + [new], agreed: plan + agreed)
 }
 
 // Returns a plan without needless handovers, which rescues as many flagged visits as it can. If it
