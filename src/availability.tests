@@ -95,3 +95,15 @@ test "a volunteer isn't offered the form" {
     expect not tab.is_visible("Book it")
   })
 }
+
+test "a booking that would replace a missed handover says to ask its receiver first" {
+  play(() => {
+    village = Village()
+    _ = village.book("Scouts", village.cy, "03-05 10:00-11:00")
+    skip_to("03-03 09:00")
+    tab = booking_form(village, "2027-03-04")
+    tab.click("Ann")
+    expect tab.texts(css(".outcome .alert"))
+      == ["Ask Bo first. If they did get the key, they only have to confirm."]
+  })
+}

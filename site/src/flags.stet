@@ -4,10 +4,9 @@ import icons { Icon }
 import locale
 import widgets/toasts
 import ../../share/words
-import ../../src/journey { ShownVisit, Step }
+import ../../src/journey { Step }
 import ../../src/repairs { Repair }
 import ./journey_line { PlanChanges }
-import ./parts { PhoneLink }
 
 pub view Flags(steps: [Step]) {
   live flagged = steps.filter_map(step => {
@@ -56,15 +55,7 @@ view RepairCard(repair: Repair) {
   live decision = calls.deciding_on(repair)
 
   <div class="card stack repair">
-    if not repair.rescued.is_empty() {
-      <h2>"A new chain would rescue {parties(repair.rescued)}"</h2>
-      <PlanChanges changes={repair.changes}/>
-    } else if not repair.lost.is_empty() {
-      <h2>"No new chain would help"</h2>
-    } else {
-      <h2>"Some handovers are no longer needed"</h2>
-      <PlanChanges changes={repair.changes}/>
-    }
+    <h2>{heading(repair)}</h2>
     if not repair.lost.is_empty() {
       <p>
         "Nothing rescues {locale.list(repair.lost.map(visit => copy visit.party))}. You could change the time or the guide, arrange "
@@ -72,16 +63,11 @@ view RepairCard(repair: Repair) {
         ", or cancel."
       </p>
     }
-    if repair.changes.dropped.first_where(it => it.status is :missed) is some(missed) {
-      <p class="alert warning">
-        "Ask {missed.receiver.name} first. If they did get the key, they only have to confirm, and nothing needs to change. "
-        <PhoneLink person={missed.receiver}/>
-      </p>
-    }
-    if not repair.rescued.is_empty() or repair.lost.is_empty() {
+    if has_changes(repair) {
+      <PlanChanges changes={repair.changes}/>
       <div class="row">
         <button
-          class="primary"
+          class.primary={not repair.rescued.is_empty()}
           on.click={
             await Server.repairs.apply(@decision.seen)
             toasts.show("The plan has been changed.", kind: :success)
@@ -94,7 +80,11 @@ view RepairCard(repair: Repair) {
   </div>
 }
 
-fn parties(visits: [ShownVisit]) -> Text {
-  [only] = visits else return "{visits.size} visits"
-  copy only.party
+fn heading(repair: Repair) -> Text {
+  match repair.rescued {
+    [] if repair.lost.is_empty() => "Some handovers are no longer needed"
+    [] => "No new chain would help"
+    [only] => "A new chain would rescue {only.party}"
+    else => "A new chain would rescue {repair.rescued.size} visits"
+  }
 }

@@ -2,6 +2,7 @@
 import icons { Icon }
 import ../../share/words
 import ../../src/journey { Changes, ShownHandover, ShownVisit, Step, VisitStatus }
+import ./parts { PhoneLink }
 
 pub view JourneyLine(steps: [Step]) {
   // The line is drawn as broken from the first handover that has gone wrong.
@@ -32,7 +33,7 @@ pub view PlanChanges(changes: Changes) {
   }
   if not changes.dropped.is_empty() {
     <div class="dropped">
-      <p>"No longer planned:"</p>
+      <p>"These would be dropped:"</p>
       <ul>
         for i, it in changes.dropped key i {
           <li>
@@ -41,6 +42,12 @@ pub view PlanChanges(changes: Changes) {
         }
       </ul>
     </div>
+  }
+  if changes.dropped.first_where(it => it.status is :missed) is some(missed) {
+    <p class="alert warning">
+      "Ask {missed.receiver.name} first. If they did get the key, they only have to confirm. "
+      <PhoneLink person={missed.receiver}/>
+    </p>
   }
 }
 
