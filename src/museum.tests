@@ -3,7 +3,7 @@ import server/scenarios
 import ./account { joined, signed_in }
 import ./main { play }
 import ./people { invited }
-import ./village { Village }
+import ./village { Village, skip_to }
 
 test "the secretary names the museum and chooses its time zone" with scenarios, test_tabs {
   play(() => {
@@ -42,8 +42,31 @@ test "a new museum's first steps are ticked off as they're taken" with scenarios
   })
 }
 
-test "a museum that's ready isn't shown the first steps" with scenarios, test_tabs {
+fn move_to_berlin(village: Village) {
+  saved = village.sue.client.send(Server.museum.settings())
+  _ = village.sue.client.send(Server.museum.change(Edit.of(saved, Settings {
+    ..saved,
+    zone: "Europe/Berlin",
+  })))
+}
+
+test "the first steps stay until the time zone is set too" with scenarios, test_tabs {
   play(() => {
-    expect Village().sue.client.open_tab("/").count(css(".first-steps")) == 0
+    village = Village()
+    expect village.sue.client.open_tab("/").count(css(".done")) == 3
+    move_to_berlin(village)
+    expect village.sue.client.open_tab("/").count(css(".first-steps")) == 0
+  })
+}
+
+test "a handover is missed by the museum's clock" with scenarios {
+  play(() => {
+    village = Village()
+    move_to_berlin(village)
+    _ = village.book("Rotary", village.bo, "03-03 10:00-11:00")
+    skip_to("03-02 19:59")  // in UTC, which is an hour behind
+    expect village.journey() == ["2 Ann>Bo: planned", "3 Rotary: on_track"]
+    skip_to("03-02 20:00")
+    expect village.journey() == ["2 Ann>Bo: missed", "3 Rotary: flagged"]
   })
 }

@@ -11,11 +11,14 @@ pub view FirstSteps(has_holder: Bool) {
 
   (some(saved), some(people), some(listed)) = (@settings, @volunteers, @occasions) else return
 
-  if has_holder and not listed.is_empty() { return }
+
+  // In the wrong zone, a handover would count as missed hours too early or too late.
+  has_zone = saved.zone != "UTC"
+  if has_zone and has_holder and not listed.is_empty() { return }
   <div class="card stack">
     <h2>"Getting started"</h2>
     <ol class="first-steps">
-      <FirstStep is_done={saved.zone != "UTC"}>
+      <FirstStep is_done={has_zone}>
         <a href="/office">"Set the museum's name and time zone"</a>
       </FirstStep>
       <FirstStep is_done={people.size > 1}><a href="/office">"Invite the volunteers"</a></FirstStep>
