@@ -11,7 +11,11 @@
   --brass-wash: light-dark(#faf0d7, #372c14);
 }
 
-.brand { font-family: var(--font-heading) }
+.brand { min-width: 0; font-family: var(--font-heading) }
+.brand span, .own-account .wide-only { overflow: hidden; white-space: nowrap; text-overflow: ellipsis }
+.own-account .wide-only { max-width: 12rem }
+@media (max-width: 72rem) { .own-account .wide-only { display: none } }
+@media (48rem < width <= 60rem) { .shell > header nav svg { display: none } }
 .own-account { color: inherit; text-decoration: none; flex-wrap: nowrap }
 
 .emblem {
@@ -64,7 +68,9 @@
 .flow > :not(header, h1) + :is(.halves, .away) { margin-top: 2rem }
 .halves > section > h2 { margin-bottom: 1rem }
 .halves > .stack > h2 { margin-bottom: 0 }
-.halves textarea { max-width: none }
+.halves :is(label, textarea) { max-width: none }
+.flow p.empty { max-width: none; padding: 1.75rem 1rem; border: 1px dashed var(--border); border-radius: .75rem }
+.flow td.wraps { white-space: normal }
 .badge.brass { background: var(--brass-wash); color: var(--brass-text) }
 
 .duties { display: grid; gap: .75rem; padding: 0; list-style: none }
@@ -127,7 +133,7 @@
 .first-steps li { display: flex; align-items: center; gap: .6rem; margin: 0 }
 .first-steps .done a { color: var(--muted-foreground); text-decoration: line-through }
 
-.doorstep { padding-top: 10vh }
+.doorstep { margin-block: 10vh }
 .sign-in { width: 100%; max-width: 24rem; margin-inline: auto }
 .signed-out { visibility: hidden }
 .sign-in-again { width: 26rem; border: 0; background: none; box-shadow: none }

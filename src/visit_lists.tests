@@ -1,6 +1,8 @@
+import calls { Edit }
 import test_tabs { css }
 import server/scenarios
 import ./main { play }
+import ./museum
 import ./village { Village, skip_to, slot }
 
 with scenarios, test_tabs
@@ -62,5 +64,38 @@ test "the table lists the visits to come first, and then the past ones" {
     expect tab.texts(css("tbody .badge")) == ["Guide has the key", "Key on its way", "Over", "Over"]
     expect tab.texts(css("tbody tr > *"))[..6]
       == ["The Smiths", "Tue 2 Mar 2027", "14:00–15:30", "Ann", "Guide has the key", "12"]
+  })
+}
+
+test "every screen fits a phone and a tablet, even with long names" {
+  set_time_limit(5m)
+  play(() => {
+    village = Village()
+    saved = village.sue.client.send(Server.museum.settings())
+    renamed = museum.Settings { ..saved, name: "The Nether Wallop Museum of Rural Life" }
+    _ = village.sue.client.send(Server.museum.change(Edit.of(saved, renamed)))
+    id = village.book(
+      "The Nether Wallop and District Family History Society",
+      village.cy,
+      "03-05 10:00-11:00",
+    )
+    skip_to("03-03 09:00")
+    tab = village.sue.client.open_tab("/")
+    tab.resize(each(360, 800), 800)
+    for path in [
+      "/",
+      "/calendar",
+      "/visits",
+      "/visits/{id}",
+      "/visits/{id}/move",
+      "/occasions",
+      "/occasions/{village.choir}",
+      "/key",
+      "/office",
+      "/account",
+    ] {
+      tab.visit(path)
+      expect not tab.overflows_horizontally(css("html"))
+    }
   })
 }

@@ -13,7 +13,7 @@ view AccountScreen() at "/account" in Shell {
     // This waits for unfinished saves itself, and holds even if the tab is closed meanwhile.
     <button on.click={Server.sign_out("/")}>"Sign out"</button>
   </header>
-  <div class="columns">
+  <div class="halves">
     <ProfileForm id={@me.id} profile={@me.profile}/>
     <PasswordForm/>
   </div>

@@ -34,7 +34,7 @@ pub view Shell(children: view()) in Layout {
 
   <div class="shell">
     <header>
-      <a class="brand" href="/"><Icon name={icons.key_round}/>{@settings.name}</a>
+      <a class="brand" href="/"><Icon name={icons.key_round}/><span>{@settings.name}</span></a>
       <nav>
         <a href="/" aria-current={page_if_in("")}><Icon name={icons.house}/>"Home"</a>
         <a href="/calendar" aria-current={page_if_in("calendar")}>

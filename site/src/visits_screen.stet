@@ -22,10 +22,10 @@ data VisitRow {
 VisitRow is fields.Fields
 
 const columns = [
-  data_table.column("party", "Party"),
+  data_table.column("party", "Party", cell_class: "wraps"),
   data_table.column("date", "Date"),
   data_table.column("hours", "Time", sortable: false),
-  data_table.column("guide", "Guide", filter: true),
+  data_table.column("guide", "Guide", filter: true, cell_class: "wraps"),
   data_table.column("status", "Status", filter: true),
   data_table.column("size", "Visitors", numeric: true),
 ]
