@@ -71,7 +71,7 @@
 .halves :is(label, textarea) { max-width: none }
 .flow p.empty { max-width: none; padding: 1.75rem 1rem; border: 1px dashed var(--border); border-radius: .75rem }
 .flow td.wraps { white-space: normal }
-.badge.brass { background: var(--brass-wash); color: var(--brass-text) }
+.badge.brass { white-space: normal; background: var(--brass-wash); color: var(--brass-text) }
 
 .duties { display: grid; gap: .75rem; padding: 0; list-style: none }
 .duties > li { margin: 0; padding: 1rem }

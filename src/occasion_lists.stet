@@ -18,6 +18,7 @@ pub data Upcoming {
   coming: List<Person>,
   skipping: List<Person>,
   away: List<Person>,
+  handover: Text?,
 }
 
 pub data OccasionPage {
@@ -61,6 +62,7 @@ export query one(user: User, db: State, now: Now, id: Text) -> OccasionPage {
       coming: regulars.filter(it => coming.has(it.id)),
       skipping: regulars.filter(it => not coming.has(it.id) and not away.has(it)),
       away,
+      handover: handover_at(db, id, span),
     }
   })
 
@@ -71,6 +73,11 @@ export query one(user: User, db: State, now: Now, id: Text) -> OccasionPage {
     may_change: access.may_change_occasion(user, occasion),
     speaks_for: directory.everyone(db).filter(it => access.speaks_for(user, it.id)),
   }
+}
+
+fn handover_at(db: State, occasion_id: Str, span: Span) -> Text? {
+  planned = try db.plan.first_where(it => it.occasion == occasion_id and it.span == span)
+  "{db.name_of(planned.giver)} → {db.name_of(planned.receiver)}"
 }
 
 fn spans_to_come(occasion: Occasion, now: WallTime) -> List<Span> {

@@ -1,7 +1,7 @@
 import test_tabs { css }
 import server/scenarios
 import ./main { play }
-import ./village { add_occasion, occasion_details, skip_to, villager }
+import ./village { Village, add_occasion, occasion_details, skip_to, villager }
 
 with scenarios, test_tabs
 
@@ -76,5 +76,16 @@ test "the secretary adds a regular, changes the occasion and removes it" {
     tab.click("Remove")
     tab.click("Remove it")
     expect tab.address() == "/occasions" and tab.count(css(".empty")) == 1
+  })
+}
+
+test "a date on which the key changes hands says so" {
+  play(() => {
+    village = Village()
+    _ = village.book("Rotary", village.ann, "03-05 10:00-11:00")
+    _ = village.book("Scouts", village.bo, "03-10 10:00-11:00")
+    tab = village.bo.client.open_tab("/occasions/{village.choir}")
+    expect tab.count(css(".badge")) == 1
+    expect tab.texts(css(".dates li:nth-child(2) .badge")) == ["Key: Ann → Bo"]
   })
 }

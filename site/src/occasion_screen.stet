@@ -75,6 +75,9 @@ view DateRow(id: Str, upcoming: Upcoming, my_id: Str, may_change: Bool) {
         }
         if not upcoming.away.is_empty() { <small>"Away: {names(upcoming.away)}"</small> }
       }
+      if upcoming.handover is some(handover) {
+        <span class="badge brass">"Key: {handover}"</span>
+      }
     </div>
     if @is_regular and not upcoming.is_called_off {
       label = if @is_coming { "I can't make it" } else { "I'll be there" }
