@@ -46,6 +46,7 @@
 .person { display: inline-flex; align-items: center; gap: .4rem }
 .person .avatar { width: 1.6rem; height: 1.6rem; font-size: .65rem }
 .list > li { column-gap: .75rem }
+.regulars > * { margin-block: 0 }
 .regulars { display: grid; gap: .6rem; align-content: start }
 .off .leaf, .off p { opacity: .6 }
 
@@ -71,7 +72,8 @@
 .halves :is(label, textarea) { max-width: none }
 .flow p.empty { max-width: none; padding: 1.75rem 1rem; border: 1px dashed var(--border); border-radius: .75rem }
 .flow td.wraps { white-space: normal }
-.badge.brass { white-space: normal; background: var(--brass-wash); color: var(--brass-text) }
+.dates .badge { white-space: normal }
+.badge.brass { background: var(--brass-wash); color: var(--brass-text) }
 
 .duties { display: grid; gap: .75rem; padding: 0; list-style: none }
 .duties > li { margin: 0; padding: 1rem }

@@ -16,7 +16,6 @@ import ./sign_in { SignInForm }
 import ./visit_screen
 import ./visits_screen
 
-// The page's settings, which an ordinary app leaves as they are.
 const config = site.Config {}
 
 // This takes a screen's place if there's no such address, or if a query that the screen awaits is
@@ -24,7 +23,8 @@ const config = site.Config {}
 view ErrorPage(error: CallError) at else in Doorstep {
   // If a session has just ended, the layout is already offering a sign-in.
   if error.kind is :signed_out and not Server.session_ended {
-    <SignInForm/>
+    // This is drawn in place of the Shell, whose own queries were refused, so it needs a frame.
+    <main class="flow narrow doorstep"><SignInForm/></main>
   } else {
     <h1>{error.message}</h1>
     <a href="/">"Go to the first page"</a>

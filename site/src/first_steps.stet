@@ -11,9 +11,9 @@ pub view FirstSteps(has_holder: Bool) {
 
   (some(saved), some(people), some(listed)) = (@settings, @volunteers, @occasions) else return
 
-
   // In the wrong zone, a handover would count as missed hours too early or too late.
   has_zone = saved.zone != "UTC"
+
   if has_zone and has_holder and not listed.is_empty() { return }
   <div class="card stack">
     <h2>"Getting started"</h2>
