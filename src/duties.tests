@@ -3,6 +3,7 @@ import server/scenarios { becomes_true, wait }
 import ./custody { holder_seen_by }
 import ./main { play }
 import ./village { Village, skip_to }
+import ./occasions
 
 with scenarios, test_tabs
 
@@ -105,5 +106,16 @@ test "a volunteer who can't make it breaks the line from there on" {
     tab.click("I'll miss it")
     expect tab.texts(css(".journey .badge")) == ["Key on its way", "Can't happen", "Flagged"]
     expect tab.texts(css(".broken b")) == ["Cy → Ann", "The Smiths"]
+  })
+}
+
+test "those further along hear that the key is held up by a handover that can't happen" {
+  play(() => {
+    village = busy_village()
+    village.ann.client.send(Server.occasions.set_regular(village.choir, village.ann.id, false))
+    expect village.bo.client.open_tab("/").texts(css(".note")) == [
+      "You won't both be there now, so the secretary will look for another way.",
+      "The key is held up earlier in the chain, so this may change.",
+    ]
   })
 }

@@ -1,7 +1,8 @@
 import server/scenarios
 import ../share/wall_time { clock, day }
 import ./main { play }
-import ./village { add_occasion, occasion_details, villager }
+import ./village { Village, add_occasion, occasion_details, villager }
+import ./occasion_lists
 
 with scenarios
 
@@ -73,5 +74,22 @@ test "only a date that's still to come can be skipped" {
       expect ann.client.send(Server.occasions.set_skipping(id, ann.id, date, true)) fails e
         and e.message == reason
     }
+  })
+}
+
+test "a new place changes no plans, but a new time flags the visits that relied on the old one" {
+  play(() => {
+    village = Village()
+    (ann, saved) = (village.ann.client, occasion_details("Choir", "03-02 19:30-21:00"))
+    ann.send(Server.occasions.set_called_off(village.choir, day("03-09"), true))
+    _ = village.book("Scouts", village.bo, "03-03 10:00-11:00")
+    in_the_vestry = Details { ..saved, place: "The vestry" }
+    _ = ann.send(Server.occasions.change(village.choir, Edit.of(saved, in_the_vestry)))
+    expect village.journey() == ["2 Ann>Bo: planned", "3 Scouts: on_track"]
+    expect ann.send(Server.occasion_lists.one(village.choir)).dates[1].is_called_off
+
+    earlier = Details { ..in_the_vestry, from: clock("19:00") }
+    _ = ann.send(Server.occasions.change(village.choir, Edit.of(in_the_vestry, earlier)))
+    expect village.journey() == ["2 Ann>Bo: called_off", "3 Scouts: flagged"]
   })
 }
