@@ -5,7 +5,8 @@ The brief is silent on these. Each says what the app does today.
 
 - **When is a handover missed?** When its occasion ends and the receiver hasn't confirmed. There's no grace, since the visit may be the same afternoon. A late confirmation still counts, until the chain is replaced.
 - **Which visits depended on it?** All that come after it, since there's one key and one chain. That includes a later visit whose guide happens to be the last confirmed holder, because nobody is sure where the key is.
-- **Who repairs a broken chain?** The secretary, who sees the new handovers first. The app doesn't do it unasked, since the receiver may have the key and only have forgotten to say so.
+- **Who repairs a broken chain?** The secretary, who sees the new handovers first, on their own or as part of a booking. The app doesn't do it unasked, since the receiver may have the key and only have forgotten to say so. The exception is after an extra handover, when it's known where the key is, and the plan starts again from there.
+- **How long are visitors' contact details kept?** Until the secretary clears them.
 - **Who has the key at the very start?** Nobody, until the secretary names someone and they confirm. Nothing can be booked before that.
 
 ## Rules that always hold
@@ -20,12 +21,34 @@ Visits
 - Booking, moving or cancelling a visit never strands another that the key was going to reach.
 - No two visits overlap.
 - A missed handover flags every visit that depended on it.
-- A handover is only planned between two people who both expect to be at that occasion, and never takes the key from a guide during their visit.
+- A handover is only planned between two people who both expect to be at that occasion, and never takes the key from a guide during a visit that's on track.
 
 Who may do what
 - Only people who have been invited can see anything.
-- A **volunteer** sees the calendar, the occasions, where the key is and will be, and the others' names and phone numbers. They add occasions, and change the ones that they added. They say which occasions they go to, and when they're away.
+- A **volunteer** sees the calendar, the occasions, where the key is and will be, the others' names and phone numbers, and who will miss an occasion. They add occasions, and change the ones that they added. They say which occasions they go to, and when they're away.
 - Only you or the secretary can say where you'll be.
 - Only a **secretary** books, moves and cancels visits, repairs the chain, changes the museum's settings and invites volunteers. They can change any occasion, and are a volunteer too.
 - A visitor's contact details and notes are seen only by the secretary and that visit's guide.
 - An **admin** is a secretary who also gives out roles.
+
+## Other rules that people would notice
+Planning
+- The key moves at most once at a meeting, and that meeting has to be over before the next handover or the visit starts. No time is allowed for travel.
+- Handovers that are already planned are kept where possible. Otherwise the chain with the fewest wins, and then the earliest. A new one less than a day away is a last resort.
+- If not all the flagged visits can be rescued, the sooner ones come first. A new booking is refused if it would take a flagged visit's last chance.
+- Cancelling a visit drops the handovers that only it needed, unless the chain to another visit is broken. Then the plan waits for a repair.
+- Visits can be booked up to a year ahead, and can't be moved or cancelled once they're over.
+
+Handovers
+- The next handover can be confirmed early, once its giver has no visit to guide before it.
+- An extra handover is saved even if it strands visits, since it says where the key really is. Whoever announces it is warned, and those visits are flagged.
+
+Occasions and people
+- Skipping a date, being away, or calling off, retiming or removing an occasion is never refused for the key's sake. It flags the visits that relied on it.
+- A monthly occasion keeps to its weekday and week, such as the second Saturday. One that starts on a fifth is on the last.
+- Visits and occasions end on the day that they start. All times are the museum's, which is UTC until the secretary sets its zone.
+- A guide who is away or has been disabled can't be booked, and their visits are flagged. A disabled holder stays the holder until someone else confirms.
+
+Mail
+- It goes out within about five minutes, once for each piece of news. A guide hears of a booking, and a handover's two people hear two days before it. They also hear if it's then called off.
+- A missed handover is mailed to its two people, and a flag to the guide, the secretaries and the admins. The receiver of an extra handover is asked to confirm. Visitors are never written to.
