@@ -21,7 +21,11 @@ pub fn WallTime.start_of(date: Date) -> WallTime {
   WallTime { minutes: date.day_number() * minutes_a_day }
 }
 
-pub fn WallTime.date(self) -> Date { Date.from_day_number(@minutes.floor_div(minutes_a_day)) }
+pub fn WallTime.date(self) -> Date {
+  claim result.day_number() * 1440 <= @minutes < (result.day_number() + 1) * 1440
+
+  Date.from_day_number(@minutes.floor_div(minutes_a_day))
+}
 
 pub fn WallTime.time_of_day(self) -> TimeOfDay {
   TimeOfDay.from_ms_since_midnight(@minutes.floor_mod(minutes_a_day) * 60_000)

@@ -1,6 +1,6 @@
 import ../share/recurrence { Repeat }
 import ../share/wall_time { day, span }
-import ./state { Attendance }
+import ./state { Absence, Attendance, Volunteer }
 
 fn occasion(first: Str, repeat: Repeat) -> Occasion {
   Occasion { title: "An occasion", place: "", first: span(first), repeat, added_by: "ann" }
@@ -44,4 +44,19 @@ test "there's no meeting that's called off, past its last date or removed" {
   })
 
   expect listed(db) == ["9 choir: ann bo"]
+}
+
+test "time away includes its first day and its last, and is only that volunteer's" {
+  var db = sample_state()
+  db.absences.put(("bo", "1"), Absence { first: day("03-03"), last: day("03-08") })
+  db.absences.put(("anna", "1"), Absence { first: day("03-01"), last: day("03-31") })
+  expect listed(db) == listed(sample_state())
+  db.absences.put(("bo", "2"), Absence { first: day("03-09"), last: day("03-16") })
+  expect listed(db) == ["2 choir: ann bo", "9 fair: ", "9 choir: ann", "16 choir: ann"]
+}
+
+test "someone who has left is at no meeting" {
+  var db = sample_state()
+  db.volunteers.put("ann", Volunteer { name: "Ann", has_left: true })
+  expect listed(db) == ["2 choir: bo", "9 fair: bo", "9 choir: bo", "16 choir: bo"]
 }
