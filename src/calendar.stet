@@ -24,6 +24,10 @@ pub data Day { date: Date, keeper: Keeper, entries: List<Entry> }
 pub data Month { month: YearMonth, today: Date, days: List<Day> }
 
 export query month(_user: User, db: State, now: Now, wanted: YearMonth?) -> Month {
+  claim if succeeds {
+    every day in result.days { shows_visits_truly(db, db.wall_time(now), day.entries) }
+  }
+
   today = db.today(now)
   shown = wanted else today.year_month()
   (first, last) = (shown.first_day().monday(), days_after(shown.last_day().monday(), 6))
@@ -46,15 +50,26 @@ export query month(_user: User, db: State, now: Now, wanted: YearMonth?) -> Mont
 }
 
 fn visit_entries(db: State, ahead: Forecast, first: Date, last: Date) -> List<Entry> {
+  proved require ahead.describes(db) and ahead.plan == db.plan
+  claim shows_visits_truly(db, ahead.situation.now, result)
+
   (from, until) = (WallTime.start_of(first), WallTime.start_of(days_after(last, 1)))
-  db.visits.all_by(it => it.ends).from(from.minutes).before(until.minutes).map(row => {
-    visit = journey.show_visit(db, ahead, row.key(), row.value())
-    Entry { at: visit.span.starts, what: :visit(visit) }
+  in_range = db.visits.all_by(it => it.ends).from(from.minutes).before(until.minutes).to_list()
+  in_range.map(((id, visit)) => {
+    Entry { at: visit.span.starts, what: :visit(journey.show_visit(db, ahead, id, visit)) }
   })
+}
+
+spec fn shows_visits_truly(db: State, now: WallTime, entries: [Entry]) -> Bool {
+  every entry in entries {
+    if entry.what is :visit(visit) { journey.is_shown_truly(db, now, visit) }
+  }
 }
 
 // A meeting at which the key changes hands is shown as that handover instead.
 fn meeting_entries(db: State, planned: [ShownHandover], first: Date, last: Date) -> List<Entry> {
+  claim every entry in result { entry.what is :meeting(_, _) }
+
   schedule.meetings(db, first, last)
     .filter(
       it => not planned.any(

@@ -24,6 +24,12 @@ fn Duty.starts(self) -> WallTime {
 }
 
 export query mine(user: User, db: State, now: Now) -> List<Duty> {
+  claim if succeeds {
+    every duty in result {
+      if duty is :guide(visit) { journey.is_shown_truly(db, db.wall_time(now), visit) }
+    }
+  }
+
   ahead = Forecast(db, now)
   visits = db.visits_to_come(ahead.situation.now).filter(((_, visit)) => visit.guide == user.id)
   guiding = visits.map(((id, visit)) => Duty.guide(journey.show_visit(db, ahead, id, visit)))

@@ -1,9 +1,11 @@
 // Gathers what the planner needs to know from the saved rows.
 import time { Date }
-import ../share/wall_time { WallTime }
-import ./planning/chain { Handover }
+import ../share/wall_time { Span, WallTime }
+import ./diary { Diary }
+import ./planning/chain { Handover, Meeting }
 import ./planning/planner
 import ./planning/situation { Outlook, Situation, Stop }
+import ./promises
 import ./schedule
 import ./state { State, Visit }
 
@@ -12,15 +14,36 @@ pub data Forecast { situation: Situation, booked: List<Stop>, plan: List<Handove
 
 // It has the meetings up to the last visit or handover, or to `through` if that's later.
 pub fn Forecast.new(db: State, moment: Moment, through: Date? = none) -> Forecast {
+  claim result.situation.now == db.wall_time(moment) and result.plan == db.plan
+  claim result.describes(db)
+
   now = db.wall_time(moment)
   booked = stops(db, now)
     .filter(stop => schedule.why_cannot_guide(db, stop.guide, stop.span.date()) is none)
   last_needed = max(booked.last()?.span.ends else now, db.plan.last()?.span.ends else now).date()
   meetings = schedule.meetings(db, now.date(), max(last_needed, through else last_needed))
-  Forecast { situation: Situation(now, db.key.holder else "", meetings), booked, plan: db.plan }
+  situation = Situation(now, db.key.holder else "", meetings)
+  prove every stop in booked { stop.span.ends.date() <= last_needed }
+  prove has_only_real(situation, diary.of(db))
+  prove every stop in booked { has_all_until(situation, diary.of(db), stop.span.ends) } by {
+    looks_far_enough(
+      diary.of(db),
+      meetings,
+      situation,
+      max(last_needed, through else last_needed),
+      stop.span.ends,
+    )
+  }
+
+  Forecast { situation, booked, plan: db.plan }
 }
 
 pub fn stops(db: State, now: WallTime) -> List<Stop> {
+  claim every stop: Stop { result.has(stop) == promises.is_booked(db, now, stop) }
+  claim every later in 0..result.size {
+    every earlier in 0..later { result[earlier].span.ends <= result[later].span.ends }
+  }
+
   db.visits_to_come(now).map(((id, visit)) => stop_of(id, visit))
 }
 
@@ -41,4 +64,82 @@ pub fn Forecast.with_holder(self, holder: Str) -> Forecast {
 
 pub fn Forecast.without(self, visit: Str) -> Forecast {
   Forecast { ..self, booked: @booked.filter(stop => stop.visit != visit) }
+}
+
+// ## Why it's right
+
+// It has the saved rows' holder and visits, and the meetings that those visits could depend on.
+pub spec fn Forecast.describes(self, db: State) -> Bool {
+  @situation.start.holder == (db.key.holder else "")
+    and @situation.start.since == wall_time.earliest
+    and has_only_real(@situation, diary.of(db))
+    and (every stop in @booked { has_all_until(@situation, diary.of(db), stop.span.ends) })
+    and (every stop: Stop {
+      @booked.has(stop)
+        == (promises.is_booked(db, @situation.now, stop)
+          and diary.of(db).is_available(stop.guide, stop.span.date()))
+    })
+}
+
+pub spec fn has_only_real(situation: Situation, facts: Diary) -> Bool {
+  every handover: Handover {
+    if handover.is_possible(situation.meetings) { facts.brings_together(handover) }
+  }
+}
+
+pub spec fn has_all_until(situation: Situation, facts: Diary, until: WallTime) -> Bool {
+  every handover: Handover {
+    if facts.brings_together(handover)
+        and situation.now < handover.span.ends
+        and handover.span.starts < until {
+      handover.is_possible(situation.meetings)
+    }
+  }
+}
+
+proof fn looks_far_enough(
+  facts: Diary,
+  meetings: [Meeting],
+  situation: Situation,
+  last: Date,
+  until: WallTime,
+) {
+  require until.date() <= last
+  require every meeting in meetings { schedule.is_real(facts, meeting) }
+  require every meeting in meetings {
+    if situation.now < meeting.span.ends { situation.meetings.has(meeting) }
+  }
+
+  require every id: Text {
+    every span: Span {
+      if facts.is_held(id, span) and situation.now.date() <= span.date() <= last {
+        schedule.lists(meetings, id, span)
+      }
+    }
+  }
+
+  claim has_all_until(situation, facts, until)
+
+  prove every handover: Handover {
+    if facts.brings_together(handover)
+        and situation.now < handover.span.ends
+        and handover.span.starts < until {
+      handover.is_possible(situation.meetings)
+    }
+  } by {
+    prove situation.now.date() <= handover.span.date()
+    prove handover.span.date() <= last
+    prove schedule.lists(meetings, handover.occasion, handover.span)
+  }
+}
+
+// What the planner says of a visit is true of the saved rows.
+pub proof fn agrees_with_rows(situation: Situation, facts: Diary, plan: [Handover], stop: Stop) {
+  require has_only_real(situation, facts) and situation.start.since == wall_time.earliest
+
+  spec gets_there = promises.key_gets_to(facts, situation.start.holder, plan, situation.now, stop)
+  claim if situation.reaches(plan, stop) { gets_there }
+  claim if gets_there and has_all_until(situation, facts, stop.span.ends) {
+    situation.reaches(plan, stop)
+  }
 }

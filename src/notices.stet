@@ -3,6 +3,8 @@ import ../share/wall_time { WallTime }
 import ../share/words
 import ./forecast { Forecast }
 import ./journey { ShownHandover, ShownVisit }
+import ./planning/situation { Stop }
+import ./promises
 import ./state { State, Told }
 
 const hours_of_warning = 48
@@ -11,11 +13,28 @@ pub data Notice { to: Text, text: Text, told: Told }
 
 // Every notice that applies now, whether or not it has been sent.
 pub fn current(db: State, moment: Moment, secretaries: [Text]) -> List<Notice> {
+  claim every stop: Stop {
+    if promises.is_booked(db, db.wall_time(moment), stop)
+        and not promises.is_on_track(db, db.wall_time(moment), stop) {
+      warns_of(result, stop, secretaries)
+    }
+  }
+
   ahead = Forecast(db, moment)
-  found = journey.steps(db, ahead).flat_map(step => match step {
-    :handover(handover) => about_handover(handover, ahead.situation.now)
-    :visit(visit) => about_visit(visit, secretaries)
-  })
+  var found = List<Notice>()
+  steps = journey.steps(db, ahead)
+  for done, step in steps {
+    invariant every i in 0..done {
+      if steps[i] is :visit(visit) and visit.status is :flagged(_) {
+        warns_of(found, stop_of(visit), secretaries)
+      }
+    }
+
+    found.append(match step {
+      :handover(handover) => about_handover(handover, ahead.situation.now)
+      :visit(visit) => about_visit(visit, secretaries)
+    })
+  }
 
   receiver = db.key.announced_to else return found
   text = "Please confirm when you have the museum's key."
@@ -59,6 +78,8 @@ fn about_handover(handover: ShownHandover, now: WallTime) -> List<Notice> {
 }
 
 fn about_visit(visit: ShownVisit, secretaries: [Text]) -> List<Notice> {
+  claim if visit.status is :flagged(_) { warns_of(result, stop_of(visit), secretaries) }
+
   what = "{visit.party} on {words.day_and_hours(visit.span)}"
   topic = "{visit.id} {visit.span.starts.minutes} {visit.span.ends.minutes}"
   told = Told { topic, retraction: (visit.span.starts, "You're no longer guiding {what}.") }
@@ -66,9 +87,31 @@ fn about_visit(visit: ShownVisit, secretaries: [Text]) -> List<Notice> {
   :flagged(reason) = visit.status else return found
 
   text = "The visit by {what} is flagged. {reason}"
-  for to in Set.of(secretaries + [visit.guide.id]) {
+  warned = Set.of(secretaries + [visit.guide.id])
+  for to in warned {
+    invariant every other in warned {
+      _rest.has(other) or has_warning(found, stop_of(visit), other)
+    }
+
     found.push(Notice { to, text, told: Told { topic: "flagged {topic}" } })
   }
 
   found
+}
+
+// ## What's claimed of it
+
+// The guide and each secretary have a notice that this visit is flagged.
+spec fn warns_of(found: [Notice], stop: Stop, secretaries: [Text]) -> Bool {
+  has_warning(found, stop, stop.guide)
+    and (every secretary in secretaries { has_warning(found, stop, secretary) })
+}
+
+spec fn has_warning(found: [Notice], stop: Stop, to: Str) -> Bool {
+  topic = "{stop.visit} {stop.span.starts.minutes} {stop.span.ends.minutes}"
+  any notice in found { notice.to == to and notice.told.topic == "flagged {topic}" }
+}
+
+spec fn stop_of(visit: ShownVisit) -> Stop {
+  Stop { visit: visit.id, guide: visit.guide.id, span: visit.span }
 }

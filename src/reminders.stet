@@ -54,6 +54,10 @@ fn queue_news(edit db: State, edit tx: Tx) {
 
 // What has been called off since the last mail, and then what's new.
 fn news(current: [Notice], told: [Told], now: WallTime) -> List<Text> {
+  claim every notice in current {
+    result.has(notice.text) or any earlier in told { earlier.topic == notice.told.topic }
+  }
+
   var lines = List<Text>()
   for earlier in told {
     if current.any(notice => notice.told.topic == earlier.topic) { continue }

@@ -13,6 +13,7 @@ import ../share/recurrence { Repeat }
 import ../share/wall_time { Span, WallTime }
 import ./forecast { Forecast }
 import ./planning/chain { Handover }
+import ./promises
 import ./roles { Role }
 
 // A form shows the message that follows each `where`.
@@ -115,7 +116,18 @@ pub fn State.today(self, now: Moment) -> Date { @wall_time(now).date() }
 
 // The visits that are neither over nor cancelled, in order, with their ids.
 pub fn State.visits_to_come(self, now: WallTime) -> List<(Text, Visit)> {
-  @visits.all_by(it => it.ends).after(now.minutes).map(row => (row.key(), row.value()))
+  claim every (id, visit) in result { @visits.row(id) == visit and promises.is_to_come(visit, now) }
+  claim every id: Text {
+    if @visits.row(id) is some(visit) and promises.is_to_come(visit, now) {
+      any row in result { row.0 == id }
+    }
+  }
+
+  claim every later in 0..result.size {
+    every earlier in 0..later { result[earlier].1.span.ends <= result[later].1.span.ends }
+  }
+
+  @visits.all_by(it => it.ends).after(now.minutes).to_list()
 }
 
 pub State is store.Tables

@@ -19,6 +19,10 @@ pub data VisitPage {
 }
 
 export query one(user: User, db: State, now: Now, id: Text) -> VisitPage {
+  claim if succeeds {
+    result.visit.id == id and journey.is_shown_truly(db, db.wall_time(now), result.visit)
+  }
+
   saved = access.visit(db, id)
   ahead = Forecast(db, now)
   is_to_come = not saved.is_cancelled and not saved.span.is_over(ahead.situation.now)
@@ -35,8 +39,12 @@ export query one(user: User, db: State, now: Now, id: Text) -> VisitPage {
 
 // Every visit there has been. Those to come are first, soonest first, and then the latest.
 export query all(_user: User, db: State, now: Now) -> List<ShownVisit> {
+  claim if succeeds {
+    every visit in result { journey.is_shown_truly(db, db.wall_time(now), visit) }
+  }
+
   ahead = Forecast(db, now)
-  shown = db.visits.all().map(row => journey.show_visit(db, ahead, row.key(), row.value()))
+  shown = db.visits.all().to_list().map(((id, visit)) => journey.show_visit(db, ahead, id, visit))
   shown.sorted_by(visit => {
     is_past = visit.span.is_over(ahead.situation.now)
     (is_past, if is_past { -visit.span.starts.minutes } else { Int(visit.span.starts.minutes) })

@@ -16,6 +16,12 @@ pub type Situation {
   claim every meeting in @meetings { @now < meeting.span.ends }
 
 pub fn Situation.new(now: WallTime, holder: Str, meetings: [Meeting]) -> Situation {
+  claim result.now == now and result.start == Position { holder, since: wall_time.earliest }
+  claim every meeting in result.meetings { meetings.has(meeting) }
+  claim every meeting in meetings {
+    if now < meeting.span.ends { result.meetings.has(meeting) }
+  }
+
   var to_come = meetings.filter(meeting => not meeting.span.is_over(now))
   to_come.sort_by(meeting => meeting.span.starts.minutes)
 
