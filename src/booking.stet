@@ -4,10 +4,12 @@ import time { Date, TimeOfDay }
 import ../share/wall_time { Span, days_after }
 import ../share/words
 import ./access
+import ./diary
 import ./forecast { Forecast }
 import ./planning/chain { Handover }
 import ./planning/planner
 import ./planning/situation { Stop }
+import ./promises
 import ./schedule
 import ./state { State }
 
@@ -21,12 +23,29 @@ pub fn Hours.new(span: Span) -> Hours {
 // The calendar that a visit has to fit into. It leaves out the visit itself, which may be moving.
 // The plan is repaired first, so a new visit can't take the last chance of one that's flagged.
 pub fn room_for(db: State, now: Moment, visit: Str, through: Date) -> Forecast {
+  claim result.situation.now == db.wall_time(now) and forecast.is_true_of(result.situation, db)
+  claim every stop: Stop {
+    if stop.visit != visit
+        and promises.is_booked(db, result.situation.now, stop)
+        and promises.is_on_track(db, result.situation.now, stop) {
+      result.booked.has(stop) and result.situation.reaches(result.plan, stop)
+    }
+  }
+
   last = min(through, days_after(db.today(now), schedule.days_ahead))
-  Forecast(db, now, through: last).without(visit).repaired()
+  current = Forecast(db, now, through: last)
+  proof forecast.knows_what_is_on_track(current, db)
+  current.without(visit).repaired()
 }
 
 // Refuses hours that wouldn't do for any guide.
 pub fn free_span(db: State, room: Forecast, visit: Str, hours: Hours) -> Span {
+  claim if succeeds {
+    db.key.holder is not none and room.situation.now <= result.starts
+  }
+
+  claim if succeeds { promises.is_free(db, visit, result) }
+
   now = room.situation.now
   if db.key.holder is none {
     fail calls.invalid("Nobody has signed for the key yet. Say who has it on the Key page first.")
@@ -50,6 +69,14 @@ pub fn free_span(db: State, room: Forecast, visit: Str, hours: Hours) -> Span {
 
 // Returns the whole plan with this visit in it, or refuses if the key can't serve them all.
 pub fn plan_with(db: State, room: Forecast, new: Stop) -> List<Handover> {
+  claim if succeeds {
+    diary.of(db).is_available(new.guide, new.span.date())
+      and room.situation.reaches(result, new)
+      and (every stop in room.booked {
+        if room.situation.reaches(room.plan, stop) { room.situation.reaches(result, stop) }
+      })
+  }
+
   guide = access.volunteer(db, new.guide).name
   if schedule.why_cannot_guide(db, new.guide, new.span.date()) is some(reason) {
     fail calls.invalid(reason)

@@ -55,6 +55,11 @@ pub fn Forecast.outlook(self, stop: Stop) -> Outlook { @situation.outlook(@plan,
 pub fn Forecast.on_track(self) -> List<Stop> { planner.on_track(@situation, @booked, @plan) }
 
 pub fn Forecast.repaired(self) -> Forecast {
+  claim identical(result, Forecast { ..self, plan: result.plan })
+  claim every stop in @booked {
+    if @situation.reaches(@plan, stop) { @situation.reaches(result.plan, stop) }
+  }
+
   Forecast { ..self, plan: planner.repair(@situation, @booked, @plan) }
 }
 
@@ -70,15 +75,19 @@ pub fn Forecast.without(self, visit: Str) -> Forecast {
 
 // It has the saved rows' holder and visits, and the meetings that those visits could depend on.
 pub spec fn Forecast.describes(self, db: State) -> Bool {
-  @situation.start.holder == (db.key.holder else "")
-    and @situation.start.since == wall_time.earliest
-    and has_only_real(@situation, diary.of(db))
+  is_true_of(@situation, db)
     and (every stop in @booked { has_all_until(@situation, diary.of(db), stop.span.ends) })
     and (every stop: Stop {
       @booked.has(stop)
         == (promises.is_booked(db, @situation.now, stop)
           and diary.of(db).is_available(stop.guide, stop.span.date()))
     })
+}
+
+pub spec fn is_true_of(situation: Situation, db: State) -> Bool {
+  situation.start.holder == (db.key.holder else "")
+    and situation.start.since == wall_time.earliest
+    and has_only_real(situation, diary.of(db))
 }
 
 pub spec fn has_only_real(situation: Situation, facts: Diary) -> Bool {
@@ -141,5 +150,32 @@ pub proof fn agrees_with_rows(situation: Situation, facts: Diary, plan: [Handove
   claim if situation.reaches(plan, stop) { gets_there }
   claim if gets_there and has_all_until(situation, facts, stop.span.ends) {
     situation.reaches(plan, stop)
+  }
+}
+
+// A visit that's on track by the saved rows is on track by their forecast.
+pub proof fn knows_what_is_on_track(ahead: Forecast, db: State) {
+  require ahead.describes(db)
+
+  spec now = ahead.situation.now
+  claim every stop: Stop {
+    if promises.is_booked(db, now, stop) and promises.is_on_track(db, now, stop) {
+      ahead.booked.has(stop) and ahead.situation.reaches(db.plan, stop)
+    }
+  } by {
+    agrees_with_rows(ahead.situation, diary.of(db), db.plan, stop)
+  }
+}
+
+// Any plan that the planner makes does as well by the saved rows.
+pub proof fn plan_holds_good(situation: Situation, db: State, plan: [Handover]) {
+  require is_true_of(situation, db)
+
+  claim every stop: Stop {
+    if situation.reaches(plan, stop) {
+      promises.key_gets_to(diary.of(db), db.key.holder else "", plan, situation.now, stop)
+    }
+  } by {
+    agrees_with_rows(situation, diary.of(db), plan, stop)
   }
 }

@@ -1,6 +1,6 @@
 // What it means for a visit to be on track, in terms of the saved rows alone. These are only for
 // claims. They mustn't call the planner or forecast.stet, which they're there to judge.
-import ../share/wall_time { WallTime }
+import ../share/wall_time { Span, WallTime }
 import ./diary { Diary }
 import ./planning/chain { Handover }
 import ./planning/situation { Stop }
@@ -43,4 +43,53 @@ pub spec fn key_gets_to(
     })
     and last.receiver == stop.guide
     and last.span.ends <= stop.span.starts
+}
+
+// No other visit that stands has any of this time.
+pub spec fn is_free(db: State, id: Str, span: Span) -> Bool {
+  every other_id: Text {
+    if other_id != id and db.visits.row(other_id) is some(other) and not other.is_cancelled {
+      other.span.ends <= span.starts or span.ends <= other.span.starts
+    }
+  }
+}
+
+// ## What a change may do
+
+// Every visit that it books, or gives another time or guide, is on track afterward.
+pub spec fn books_only_on_track(before: State, after: State, now: WallTime) -> Bool {
+  every stop: Stop {
+    if is_booked(after, now, stop) and not is_booked(before, now, stop) {
+      after.key.holder is not none and is_on_track(after, now, stop)
+    }
+  }
+}
+
+// Every visit that was on track still is, unless it's the one that was moved or cancelled.
+pub spec fn strands_none(before: State, after: State, now: WallTime) -> Bool {
+  every stop: Stop {
+    if is_booked(before, now, stop)
+        and is_booked(after, now, stop)
+        and is_on_track(before, now, stop) {
+      is_on_track(after, now, stop)
+    }
+  }
+}
+
+pub spec fn makes_none_overlap(before: State, after: State) -> Bool {
+  every id: Text {
+    every other_id: Text {
+      if overlap(after, id, other_id) { overlap(before, id, other_id) }
+    }
+  }
+}
+
+spec fn overlap(db: State, id: Str, other_id: Str) -> Bool {
+  id != other_id
+    and db.visits.row(id) is some(visit)
+    and db.visits.row(other_id) is some(other)
+    and not visit.is_cancelled
+    and not other.is_cancelled
+    and max(visit.span.starts.minutes, other.span.starts.minutes)
+      < min(visit.span.ends.minutes, other.span.ends.minutes)
 }

@@ -17,6 +17,8 @@ export mutation apply(_: Staff, edit db: State, edit tx: Tx, seen: Seen<Repair>)
   current = Forecast(db, tx.now)
   repaired = current.repaired()
   seen.check_unchanged(describe(db, current, repaired))
+  proof forecast.knows_what_is_on_track(current, db)
+  proof forecast.plan_holds_good(current.situation, db, repaired.plan)
   db.plan = repaired.plan
 }
 

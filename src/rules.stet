@@ -79,6 +79,13 @@ pub State is saved_state.Stored {
 
     // A confirmation is saved even if it strands a visit, since it says where the key really is.
     if not are_visits_unchanged or (plan != before.plan and not has_moved) {
+      now = before.wall_time(tx.now)
+      if not tx.skips_proof {
+        proved require promises.books_only_on_track(before, after, now)
+        proved require promises.strands_none(before, after, now)
+        proved require promises.makes_none_overlap(before, after)
+      }
+
       guard_calendar(before, after, edit tx)
     }
 
@@ -100,8 +107,8 @@ fn State.expects_key_at(self, volunteer: Str) -> Bool {
     or (@plan.first() is some(next) and next.receiver == volunteer and @key.holder == next.giver)
 }
 
-// The planner is proved to keep these. They're checked again on the rows as they're saved, which
-// also covers the code that feeds the planner and uses its answer.
+// Every change is proved to keep these, in the terms of promises.stet. They're checked again here,
+// since a proof takes the store's word for what its tables do.
 fn guard_calendar(before: State, after: State, edit tx: saved_state.Tx) {
   (was, is_now) = (Forecast(before, tx.now), Forecast(after, tx.now))
   on_track = is_now.on_track()

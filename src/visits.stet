@@ -7,6 +7,7 @@ import ./access
 import ./booking { Hours, Slot }
 import ./forecast { Forecast }
 import ./planning/situation { Stop }
+import ./promises
 import ./state { Contact, ContactLine, Notes, PartySize, State, Title, Visit }
 
 pub data Party { name: Title, size: PartySize, contact: ContactLine = "", notes: Notes = "" }
@@ -46,7 +47,11 @@ export mutation cancel(_: Staff, edit db: State, edit tx: Tx, id: Text, seen: Se
   // This drops the handovers that only this visit needed. If others are flagged, the plan waits for
   // the secretary to look at a repair.
   rest = Forecast(db, tx.now)
-  if rest.on_track() == rest.booked { db.plan = rest.repaired().plan }
+  if rest.on_track() != rest.booked { return }
+  repaired = rest.repaired()
+  proof forecast.knows_what_is_on_track(rest, db)
+  proof forecast.plan_holds_good(rest.situation, db, repaired.plan)
+  db.plan = repaired.plan
 }
 
 export mutation change_party(staff: Staff, edit db: State, id: Text, change: Edit<Party>) -> Party {
@@ -72,8 +77,25 @@ fn visit_to_come(db: State, now: Moment, id: Str, seen: Seen<Slot>) -> Visit {
 
 // Saves a plan that gets the key to the visit in this slot, and returns the slot's span.
 fn make_room(edit db: State, now: Moment, id: Str, slot: Slot) -> Span {
+  spec at = (old db).wall_time(now)
+  claim identical(db, State { ..old db, plan: db.plan })
+  claim if succeeds {
+    db.key.holder is not none
+      and promises.is_free(db, id, result)
+      and promises.is_on_track(db, at, Stop { visit: id, guide: slot.guide, span: result })
+      and (every stop: Stop {
+        if stop.visit != id
+            and promises.is_booked(db, at, stop)
+            and promises.is_on_track(old db, at, stop) {
+          promises.is_on_track(db, at, stop)
+        }
+      })
+  }
+
   room = booking.room_for(db, now, id, slot.hours.date)
   span = booking.free_span(db, room, id, slot.hours)
-  db.plan = booking.plan_with(db, room, Stop { visit: id, guide: slot.guide, span })
+  plan = booking.plan_with(db, room, Stop { visit: id, guide: slot.guide, span })
+  proof forecast.plan_holds_good(room.situation, db, plan)
+  db.plan = plan
   span
 }
