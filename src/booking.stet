@@ -71,6 +71,7 @@ pub fn free_span(db: State, room: Forecast, visit: Str, hours: Hours) -> Span {
 pub fn plan_with(db: State, room: Forecast, new: Stop) -> List<Handover> {
   claim if succeeds {
     diary.of(db).is_available(new.guide, new.span.date())
+      and room.situation.allows(result)
       and room.situation.reaches(result, new)
       and (every stop in room.booked {
         if room.situation.reaches(room.plan, stop) { room.situation.reaches(result, stop) }

@@ -68,7 +68,9 @@ export mutation confirm_announced(edit db: State, edit tx: Tx) {
   receive(edit db, tx)
 
   // The old plan began with someone who no longer has the key.
-  db.plan = Forecast(db, tx.now).repaired().plan
+  repaired = Forecast(db, tx.now).repaired()
+  proof forecast.plan_holds_good(repaired.situation, db, repaired.plan)
+  db.plan = repaired.plan
 }
 
 pub fn check_is_not_holder(db: State, volunteer: Str) {

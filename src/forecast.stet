@@ -56,6 +56,7 @@ pub fn Forecast.on_track(self) -> List<Stop> { planner.on_track(@situation, @boo
 
 pub fn Forecast.repaired(self) -> Forecast {
   claim identical(result, Forecast { ..self, plan: result.plan })
+  claim result.plan == @plan or @situation.allows(result.plan)
   claim every stop in @booked {
     if @situation.reaches(@plan, stop) { @situation.reaches(result.plan, stop) }
   }
@@ -171,6 +172,7 @@ pub proof fn knows_what_is_on_track(ahead: Forecast, db: State) {
 pub proof fn plan_holds_good(situation: Situation, db: State, plan: [Handover]) {
   require is_true_of(situation, db)
 
+  claim if situation.allows(plan) { promises.is_workable(diary.of(db), plan, situation.now) }
   claim every stop: Stop {
     if situation.reaches(plan, stop) {
       promises.key_gets_to(diary.of(db), db.key.holder else "", plan, situation.now, stop)

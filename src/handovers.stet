@@ -4,11 +4,28 @@ import server/backend { Tx }
 import ../share/wall_time { WallTime }
 import ../share/words
 import ./custody
+import ./diary { Diary }
 import ./planning/chain { Handover }
+import ./planning/situation { Stop }
+import ./promises
 import ./state { State }
 
 // The giver and the start pick out a handover. Its receiver is always whoever calls.
 export mutation confirm(edit db: State, edit tx: Tx, giver: Text, starts: WallTime) {
+  spec now = (old db).wall_time((old tx).now)
+  claim if succeeds and chain.is_in_sequence(old db.plan) { promises.strands_none(old db, db, now) }
+
+  // The next handover is accepted early or late, so long as its giver can spare the key.
+  claim if (old db).plan.first() is some(next)
+      and next.giver == giver
+      and next.receiver == (old tx).user_id
+      and next.span.starts == starts
+      and (old db).key.holder == giver
+      and giver != (old tx).user_id
+      and promises.holder_can_spare_key(old db, now, next) {
+    succeeds and db.key.holder == (old tx).user_id
+  }
+
   custody.check_is_not_holder(db, tx.user_id)
   handover = db.plan.first_where(
     it => it.giver == giver and it.receiver == tx.user_id and it.span.starts == starts
@@ -18,6 +35,16 @@ export mutation confirm(edit db: State, edit tx: Tx, giver: Text, starts: WallTi
     )
 
   if why_not_yet(db, db.wall_time(tx.now), handover) is some(reason) { fail calls.invalid(reason) }
+  prove every stop: Stop {
+    if chain.is_in_sequence(db.plan)
+        and promises.is_booked(db, db.wall_time(tx.now), stop)
+        and promises.is_on_track(db, db.wall_time(tx.now), stop) {
+      promises.key_gets_to(diary.of(db), tx.user_id, db.plan[1..], db.wall_time(tx.now), stop)
+    }
+  } by {
+    rest_gets_there(diary.of(db), db.plan, db.wall_time(tx.now), stop)
+  }
+
   custody.receive(edit db, tx, occasion: db.occasions.get(handover.occasion)?.title)
   _ = db.plan.remove(0)
 }
@@ -25,18 +52,39 @@ export mutation confirm(edit db: State, edit tx: Tx, giver: Text, starts: WallTi
 // The next handover can be confirmed late, or early if the two happen to meet. It only has to wait
 // for the visits that its giver guides first.
 pub fn why_not_yet(db: State, now: WallTime, handover: Handover) -> Text? {
-  claim if result is none {
-    db.plan.first() == handover and db.key.holder == handover.giver
-  }
+  claim (result is none)
+    == (db.plan.first() == handover
+      and db.key.holder == handover.giver
+      and promises.holder_can_spare_key(db, now, handover))
 
   giver = db.name_of(handover.giver)
   if db.key.holder != handover.giver { return "{giver} has to confirm getting the key first." }
   if db.plan.first() != handover { return "The key has somewhere else to go first." }
-  for (_, visit) in db.visits_to_come(now) {
+  for (id, visit) in db.visits_to_come(now) {
     if visit.guide == handover.giver and visit.span.starts < handover.span.starts {
+      prove promises.is_booked(db, now, Stop { visit: id, guide: visit.guide, span: visit.span })
       return "{giver} needs the key for a visit on {words.day(visit.span.date())} first."
     }
   }
 
   none
+}
+
+// ## Why it's right
+
+// Once the first handover is done, the rest of the plan reaches any visit that the whole of it did,
+// unless the giver was to guide that visit first.
+proof fn rest_gets_there(facts: Diary, plan: [Handover], now: WallTime, stop: Stop) {
+  require plan.size > 0 and chain.is_in_sequence(plan)
+  require promises.key_gets_to(facts, plan[0].giver, plan, now, stop)
+  require if stop.guide == plan[0].giver { plan[0].span.starts <= stop.span.starts }
+  claim promises.key_gets_to(facts, plan[0].receiver, plan[1..], now, stop)
+
+  prove every i in 0..plan.size { plan[0].span.starts <= plan[i].span.starts }
+
+  spec way = plan.filter(handover => handover.span.starts < stop.span.ends)
+  spec rest = plan[1..].filter(handover => handover.span.starts < stop.span.ends)
+  prove plan[0].span.starts < stop.span.ends
+  filter_join(plan[..1], plan[1..], handover => handover.span.starts < stop.span.ends)
+  prove way == [plan[0]] + rest
 }

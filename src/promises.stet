@@ -45,6 +45,21 @@ pub spec fn key_gets_to(
     and last.span.ends <= stop.span.starts
 }
 
+// Its handovers come one after another, and each is still to come, where both people will be.
+pub spec fn is_workable(facts: Diary, plan: [Handover], now: WallTime) -> Bool {
+  chain.is_in_sequence(plan)
+    and (every handover in plan { facts.brings_together(handover) and now < handover.span.ends })
+}
+
+// The holder has no visit to guide before this handover.
+pub spec fn holder_can_spare_key(db: State, now: WallTime, handover: Handover) -> Bool {
+  every stop: Stop {
+    if is_booked(db, now, stop) and db.key.holder == stop.guide {
+      handover.span.starts <= stop.span.starts
+    }
+  }
+}
+
 // No other visit that stands has any of this time.
 pub spec fn is_free(db: State, id: Str, span: Span) -> Bool {
   every other_id: Text {
@@ -73,6 +88,13 @@ pub spec fn strands_none(before: State, after: State, now: WallTime) -> Bool {
         and is_on_track(before, now, stop) {
       is_on_track(after, now, stop)
     }
+  }
+}
+
+// Each handover that it adds to the plan is still to come, where both people will be.
+pub spec fn plans_only_possible(before: State, after: State, now: WallTime) -> Bool {
+  every handover in after.plan {
+    before.plan.has(handover) or (diary.of(after).brings_together(handover) and now < handover.span.ends)
   }
 }
 

@@ -77,16 +77,28 @@ pub State is saved_state.Stored {
       plan == before.plan or is_secretary or has_moved,
     )
 
-    // A confirmation is saved even if it strands a visit, since it says where the key really is.
-    if not are_visits_unchanged or (plan != before.plan and not has_moved) {
+    if not tx.skips_proof {
+      proved require if chain.is_in_sequence(before.plan) { chain.is_in_sequence(plan) }
+    }
+
+    if not are_visits_unchanged or plan != before.plan or has_moved {
+      // An extra handover is saved even if it strands a visit, since it says where the key is.
+      is_extra = has_moved and before.key.announced_to == tx.user_id and are_visits_unchanged
       now = before.wall_time(tx.now)
       if not tx.skips_proof {
         proved require promises.books_only_on_track(before, after, now)
-        proved require promises.strands_none(before, after, now)
         proved require promises.makes_none_overlap(before, after)
+        proved require promises.plans_only_possible(before, after, now)
+        proved require if not is_extra and chain.is_in_sequence(before.plan) {
+          promises.strands_none(before, after, now)
+        }
+
+        proved require if has_moved and not is_extra {
+          before.plan.first() is some(next) and promises.holder_can_spare_key(before, now, next)
+        }
       }
 
-      guard_calendar(before, after, edit tx)
+      if not is_extra { guard_calendar(before, after, edit tx) }
     }
 
     are_with_guides = visits.all_changes(
@@ -98,6 +110,13 @@ pub State is saved_state.Stored {
         (id, _, contact) => contact?.owner == visits.get(id)?.guide,
       )
     tx.guard_rule("a visit's contact details belong to its guide", are_with_guides)
+  }
+
+  // A confirmation takes the first handover off the plan, so the proof that it strands no visit
+  // relies on this. A release also tests it on the plan that it starts with.
+  fn invariants(_before: State, after: State, edit checks: saved_state.Checks) {
+    is_in_order = chain.is_in_sequence(after.plan)
+    checks.guard_rule("the planned handovers come one after another", is_in_order)
   }
 }
 

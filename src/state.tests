@@ -44,7 +44,10 @@ fn hand_over(edit db: State, receiver: Str) {
 
 // Returns the rule that this person would break by making this edit to the sample.
 fn broken_rule(user_id: Str, make_edit: fn(edit State)) -> Text? {
-  before = sample_state()
+  broken_from(sample_state(), user_id, make_edit)
+}
+
+fn broken_from(before: State, user_id: Str, make_edit: fn(edit State)) -> Text? {
   role = if user_id == "sue" { Role.secretary } else { Role.volunteer }
   var after = copy before
   var tx = saved_state.fake_tx(user_id, day("03-01").start_of_day(), role.rank())
@@ -159,4 +162,33 @@ test "a visit isn't booked with a guide who is away, even one who has the key" {
     db.absences.put(("ann", "1"), Absence { first: day("03-08"), last: day("03-14") })
     book(edit db, visit("ann", "03-10 10:00-11:00"))
   }) == "a visit is booked only if the key can reach its guide"
+}
+
+// Returns the rule that Bo would break by confirming a planned handover from Ann, which is all
+// that the plan has.
+fn broken_by_confirming(when: Str, announced_to: Text? = none) -> Text? {
+  var before = sample_state()
+  before.key.announced_to = announced_to
+  before.plan = [to_bo_at_choir(when)]
+  book(edit before, visit("bo", "03-10 10:00-11:00"))
+  broken_from(before, "bo", db => {
+    hand_over(edit db, "bo")
+    db.plan = []
+  })
+}
+
+test "confirming a planned handover can't take the key from a guide, though an extra one can" {
+  expect broken_by_confirming("03-09 19:30-21:00")
+    == "no visit is stranded by a change to the calendar"
+  expect broken_by_confirming("03-09 19:30-21:00", announced_to: "bo") is none
+
+  // Ann's visit on Friday is flagged already, since this one comes before it.
+  expect broken_by_confirming("03-02 19:30-21:00") is none
+}
+
+test "the planned handovers come one after another" {
+  (sooner, later) = (to_bo_at_choir("03-09 19:30-21:00"), to_bo_at_choir("03-16 19:30-21:00"))
+  expect broken_rule("sue", db => db.plan = [sooner, later]) is none
+  expect broken_rule("sue", db => db.plan = [later, each(later, sooner)])
+    == "the planned handovers come one after another"
 }

@@ -9,6 +9,7 @@ import ./forecast { Forecast }
 import ./planning/situation { Stop }
 import ./promises
 import ./state { Contact, ContactLine, Notes, PartySize, State, Title, Visit }
+import ./diary
 
 pub data Party { name: Title, size: PartySize, contact: ContactLine = "", notes: Notes = "" }
 
@@ -81,6 +82,7 @@ fn make_room(edit db: State, now: Moment, id: Str, slot: Slot) -> Span {
   claim identical(db, State { ..old db, plan: db.plan })
   claim if succeeds {
     db.key.holder is not none
+      and promises.is_workable(diary.of(db), db.plan, at)
       and promises.is_free(db, id, result)
       and promises.is_on_track(db, at, Stop { visit: id, guide: slot.guide, span: result })
       and (every stop: Stop {

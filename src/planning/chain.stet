@@ -43,6 +43,11 @@ pub spec fn is_sound(meetings: [Meeting], start: Position, chain: [Handover]) ->
   }
 }
 
+// Each handover's meeting is over before the next one's starts.
+pub fn is_in_sequence(chain: [Handover]) -> Bool {
+  every i in 1..chain.size { chain[i - 1].span.ends <= chain[i].span.starts }
+}
+
 // The chain is sound, and gets the key to the guide by the deadline.
 pub spec fn delivers(
   meetings: [Meeting],

@@ -16,7 +16,7 @@ pub fn add_visit(
   new: Stop,
   agreed: [Handover] = [],
 ) -> List<Handover> {
-  claim if succeeds { situation.reaches(result, new) }
+  claim if succeeds { situation.allows(result) and situation.reaches(result, new) }
   claim if succeeds { strands_none(situation, booked, plan, result) }
 
   route(situation, on_track(situation, booked, plan) + [new], agreed: plan + agreed)
@@ -26,12 +26,14 @@ pub fn add_visit(
 // has to choose between two, it takes the sooner.
 pub fn repair(situation: Situation, booked: [Stop], plan: [Handover]) -> List<Handover> {
   claim strands_none(situation, booked, plan, result)
+  claim result == plan or situation.allows(result)
 
   var served = on_track(situation, booked, plan)
   var best = try_route(situation, served, plan) else copy plan
   flagged = booked.filter(stop => not served.has(stop)).sorted_by(stop => stop.span.starts)
   for done, stop in flagged {
     invariant every kept in on_track(situation, booked, plan) { served.has(kept) }
+    invariant best == plan or situation.allows(best)
     invariant every kept in served { situation.reaches(best, kept) }
 
     // Usually just the first few are lost, so taking all the rest at once saves many searches.
@@ -65,6 +67,7 @@ pub fn on_track(situation: Situation, booked: [Stop], plan: [Handover]) -> List<
 
 // Returns a plan that gets the key to all of these visits, or fails with the first that it can't.
 fn route(situation: Situation, stops: [Stop], agreed: [Handover] = []) -> List<Handover> {
+  claim if succeeds { situation.allows(result) }
   claim if succeeds {
     every stop in stops { situation.reaches(result, stop) }
   }

@@ -40,6 +40,9 @@ pub fn needed_for(plan: [Handover], stop: Stop) -> List<Handover> {
   plan.filter(handover => handover.span.starts < stop.span.ends)
 }
 
+// The whole plan could be carried out, starting from the holder.
+pub spec fn Situation.allows(self, plan: [Handover]) -> Bool { is_sound(@meetings, @start, plan) }
+
 pub spec fn Situation.reaches(self, plan: [Handover], stop: Stop) -> Bool {
   delivers(@meetings, @start, needed_for(plan, stop), stop.guide, stop.span.starts)
 }
