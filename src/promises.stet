@@ -94,7 +94,8 @@ pub spec fn strands_none(before: State, after: State, now: WallTime) -> Bool {
 // Each handover that it adds to the plan is still to come, where both people will be.
 pub spec fn plans_only_possible(before: State, after: State, now: WallTime) -> Bool {
   every handover in after.plan {
-    before.plan.has(handover) or (diary.of(after).brings_together(handover) and now < handover.span.ends)
+    before.plan.has(handover)
+      or (diary.of(after).brings_together(handover) and now < handover.span.ends)
   }
 }
 
