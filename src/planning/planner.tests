@@ -1,3 +1,4 @@
+import random
 import /share/wall_time { Span, WallTime, at }
 import ./search { described, meeting }
 import ./situation { stop }
@@ -97,4 +98,48 @@ test "a visit is refused only if no plan could serve it and those already booked
 
   expect repair(situation, booked, plan) == plan
   expect on_track(situation, booked, repair(situation, booked, [])) == booked
+}
+
+// Keeps the visits that are on track, and then takes the rest in order, each if there's any way to.
+fn best_rescue(meetings: [Meeting], booked: [Stop], safe: [Stop]) -> List<Stop> {
+  var kept = List<Stop>()
+  kept.extend(safe)
+  for visit in booked.sorted_by(it => it.span.starts) {
+    if not kept.has(visit) and can_serve(meetings, kept + [visit], "a", 0) { kept.push(visit) }
+  }
+
+  booked.filter(visit => kept.has(visit))
+}
+
+test "a repair rescues just the visits that trying every plan would, the sooner first" (seed: u64) {
+  var dice = random.new(seed), mixed_cases = 0
+  for _ in 0..60 {
+    meetings = List.filled_by(7, _ => draw(edit dice).meeting())
+    var booked = List<Stop>()
+    for i in 0..7 {
+      drawn = draw(edit dice)
+      if booked.any(other => other.span.overlaps(drawn.span())) { continue }
+      booked.push(Stop { visit: "{i}", guide: drawn.first.name, span: drawn.span() })
+    }
+
+    // The old plan was made for one of the visits, which may not be the soonest.
+    situation = Situation(WallTime { minutes: 0 }, "a", meetings)
+    plan = try_route(situation, booked[..1], []) else []
+    safe = on_track(situation, booked, plan)
+    rescued = on_track(situation, booked, repair(situation, booked, plan))
+    expect rescued == best_rescue(meetings, booked, safe)
+    if safe.size < rescued.size < booked.size { mixed_cases += 1 }
+  }
+
+  expect mixed_cases > 0
+}
+
+fn draw(edit dice: random.Rng) -> Drawn {
+  Drawn {
+    hour: dice.below(12),
+    is_long: dice.below(3) == 0,
+    first: Who.all[dice.below(4)],
+    second: Who.all[dice.below(4)],
+    third: Who.all.get(dice.below(6)),
+  }
 }
