@@ -1,93 +1,353 @@
-// Plays out a season of bookings and mishaps at random, and checks from the outside that what the
-// app promised comes true.
-import calls { ExportCall, Seen }
+// Plays out a season of bookings and mishaps at random. After each step, what the server shows has
+// to match the model in village_model.tests, and at the end, what it promised has to come true.
+import calls { Edit, ExportCall, Seen }
 import random
-import time
+import time { Date, TimeOfDay }
 import server/scenarios { move_clock, wait }
+import ../share/recurrence { Repeat }
 import ../share/wall_time { days_after }
+import ./account { signed_in }
 import ./booking { Hours, Slot }
 import ./main { play }
-import ./village { Village, Villager }
+import ./village { Village, Villager, status_word }
+import ./village_model { Gathering, Model, days_in_view, in_order }
 import ./visits { Party }
+import ./occasion_lists
 import ./repairs
-import ./visit_lists
-import ./absences
 import ./custody
 import ./handovers
+import ./absences
+import ./occasions
+import ./people
 
-test "a visit that isn't flagged gets the key, whatever went wrong before" with scenarios {
+test "a visit is flagged just when the key won't get to it, whatever went wrong before"
+    with scenarios {
   set_time_limit(5m)
-  seed = each(1..=12)
+  seed = each(1..=24)
   play(() => {
-    village = Village()
-    var dice = random.new(seed)
-    for _ in 0..60 { take_a_step(village, edit dice) }
-    keep_to_the_plan(village)
+    var season = Season(seed)
+    for _ in 0..100 { season.take_a_step() }
+    season.keep_to_the_plan()
   })
 }
 
-fn take_a_step(village: Village, edit dice: random.Rng) {
-  someone = copy volunteers(village)[dice.below(3)]
-  today = time.date(Clock.now())
-  date = days_after(today, dice.below(21))
-  (sue, holder, safe) = (village.sue.client, holder_id(village), unflagged(village))
-  match dice.below(12) {
-    0..=5 => {
-      from = time.TimeOfDay.of(8 + dice.below(13), 0, 0) else never
-      wanted = Slot { hours: Hours { date, from, until: from.plus(90m) }, guide: someone.id }
-      booked = attempt(village.sue, Server.visits.book(wanted, Party { name: "Visitors", size: 2 }))
-      now_safe = unflagged(village)
-      expect safe.all(id => now_safe.has(id)) and (booked is none or now_safe.has(booked else ""))
-    }
-    6 => {
-      sue.send(Server.repairs.apply(Seen.of(sue.send(Server.repairs.preview()))))
-      expect safe.all(id => unflagged(village).has(id))
-    }
-    7 => {
-      id = safe.get(dice.below(4)) else return
-      sue.send(Server.visits.cancel(id, Seen.of(sue.send(Server.visit_lists.one(id)).slot)))
-      expect safe.all(other => other == id or unflagged(village).has(other))
-    }
-    8 => someone.client.send(Server.absences.add(date, days_after(date, 1)))
-    9 => pass_time(1h * dice.below(72))
-    10 => return hand_over_unplanned(village, someone)
-    else => return confirm_the_next(village)
+type Season { sue: Villager, volunteers: List<Villager>, model: Model, dice: random.Rng }
+
+const names: [Str; 3] = ["Ann", "Bo", "Cy"]
+
+fn Season.new(seed: Int) -> Season {
+  Village { sue, ann, bo, cy, choir, bells, market } = Village()
+  gatherings = [choir, bells, market].map(id => {
+    page = sue.client.send(Server.occasion_lists.one(id))
+    Gathering { id, details: page.details, regulars: page.regulars.map(it => copy it.id) }
+  })
+
+  model = Model { now: wall_time.at("03-01 09:00"), holder: ann.id, gatherings: copy gatherings }
+  Season { sue, volunteers: [ann, bo, cy], model, dice: random.new(seed) }
+}
+
+fn Season.take_a_step(edit self) {
+  match @dice.below(32) {
+    0..=7 => @book()
+    8..=10 => @move_a_visit()
+    11 => @cancel_a_visit()
+    12 => @repair()
+    13 => @hand_over_unplanned()
+    14..=16 => @confirm_one()
+    17 => @pass_time(30m * @dice.below(144))
+    18..=19 => @wait_for_the_next_step()
+    20..=22 => @miss_the_next_handover()
+    23 => @go_away_or_come_back()
+    24..=26 => @skip_or_call_off_a_date()
+    27 => @retime_an_occasion()
+    28 => @add_or_remove_an_occasion()
+    29 => @join_or_leave_an_occasion()
+    else => @disable_or_enable_someone()
   }
 
-  expect holder_id(village) == holder
+  @compare()
+
+  // Trouble is often seen to at once, or few repairs would have anything to rescue.
+  if @model.handover_statuses().all(status => status == "planned") { return }
+  match @dice.below(4) {
+    0 => @repair()
+    1 => @confirm_one()
+    else => return
+  }
+
+  @compare()
 }
 
-fn hand_over_unplanned(village: Village, receiver: Villager) {
-  if attempt(village.sue, Server.custody.announce(receiver.id)) is none { return }
+fn Season.compare(self) {
+  expect @holder_id() == @model.holder
+  (handovers, shown) = (@handovers(), @visits())
+  expect handovers.map(it => planned(it)) == @model.plan
+  expect handovers.map(it => Text(it.status.name)) == @model.handover_statuses()
+  expect shown.map(it => Stop { visit: it.id, guide: it.guide.id, span: it.span }) == @model.visits
+
+  on_track = @model.on_track()
+  expect shown.map(it => status_word(it.status)) == @model.visits.map(visit => {
+    if not on_track.has(visit) { return "flagged" }
+    if @model.plan.any(it => it.span.starts < visit.span.ends) { "on_track" } else { "key_in_hand" }
+  })
+}
+
+// ## Steps that change the plan
+
+fn Season.book(edit self) {
+  wanted = @any_slot()
+  booked = attempt(@sue, Server.visits.book(wanted, Party { name: "Visitors", size: 2 }))
+  @judge_booking(booked else "", wanted, booked is not none)
+}
+
+fn Season.move_a_visit(edit self) {
+  visit = @any_visit() else return
+  var wanted = @any_slot()
+  if @dice.below(2) == 0 { wanted.hours.date = visit.span.date() }
+  moved = attempt(@sue, Server.visits.move(visit.visit, seen(visit), wanted))
+  @judge_booking(visit.visit, wanted, moved is not none)
+}
+
+fn Season.judge_booking(edit self, id: Str, slot: Slot, is_accepted: Bool) {
+  Hours { date, from, until } = slot.hours
+  span = Span { starts: WallTime(date, from), ends: WallTime(date, until) }
+  new = Stop { visit: id, guide: slot.guide, span }
+  promised = @model.after_booking(new)
+  expect is_accepted == (promised is not none)
+  if not is_accepted { return }
+  @model.visits = in_order(@model.visits.filter(it => it.visit != id) + [new])
+  @take_the_new_plan(promised else never)
+}
+
+fn Season.cancel_a_visit(edit self) {
+  visit = @any_visit() else return
+  @sue.client.send(Server.visits.cancel(visit.visit, seen(visit)))
+  @model.visits.retain(it => it != visit)
+
+  // If the chain to another visit is broken, the plan waits for a repair.
+  safe = @model.on_track()
+  if @model.visits.all(it => safe.has(it) or not @model.is_available(it.guide, it.span.date())) {
+    @take_the_new_plan(safe)
+  }
+}
+
+fn Season.repair(edit self) {
+  (safe, promised) = (@model.on_track(), @model.after_repair())
+  offer = @sue.client.send(Server.repairs.preview())
+  expect ids_shown(offer.rescued) == ids(promised, without: safe)
+  expect ids_shown(offer.lost) == ids(@model.visits, without: promised)
+  @sue.client.send(Server.repairs.apply(Seen.of(offer)))
+  @take_the_new_plan(promised)
+}
+
+fn Season.hand_over_unplanned(edit self) {
+  receiver = @anyone()
+  is_announced = attempt(@sue, Server.custody.announce(receiver.id)) is not none
+  expect is_announced == (receiver.id != @model.holder and not @model.disabled.has(receiver.id))
+  if not is_announced { return }
+  @compare()
+
+  (safe, warned) = (@model.on_track(), @sue.client.send(Server.custody.stranded_by(receiver.id)))
   receiver.client.send(Server.custody.confirm_announced())
+  @model.holder = copy receiver.id
+  promised = @model.after_repair()
+  expect ids_shown(warned) == ids(safe, without: promised)
+  @take_the_new_plan(promised)
 }
 
-fn confirm_the_next(village: Village) {
-  some(:handover(next)) = steps_of(village).first_where(step => step is :handover(_)) else return
-  _ = attempt(receiver_of(village, next), Server.handovers.confirm(next.giver.id, next.span.starts))
+// This is usually the next handover, and may be early or late.
+fn Season.confirm_one(edit self) {
+  at = if @dice.below(5) == 0 { 1 } else { 0 }
+  handover = copy (@model.plan.get(at) else return)
+  if @model.disabled.has(handover.receiver) { return }
+  Handover { giver, receiver, span, .. } = handover
+  is_confirmed =
+    attempt(@villager(receiver), Server.handovers.confirm(giver, span.starts)) is not none
+  is_needed_first = @model.visits.any(it => it.guide == giver and it.span.starts < span.starts)
+  expect is_confirmed == (at == 0 and not is_needed_first)
+  if not is_confirmed { return }
+
+  safe = @model.on_track()
+  @model.holder = copy receiver
+  _ = @model.plan.remove(0)
+  expect ids(safe, without: @model.on_track()).is_empty()
 }
+
+// The server chooses the chain. All of it has to be possible, and it has to reach just these
+// visits.
+fn Season.take_the_new_plan(edit self, promised: [Stop]) {
+  @model.plan = @handovers().map(it => planned(it))
+  expect @model.handover_statuses().all(status => status == "planned")
+  expect @model.on_track() == promised
+}
+
+// ## Steps that leave the plan alone
+
+// This stops at the very minute when a handover or a visit starts or ends.
+fn Season.wait_for_the_next_step(edit self) {
+  edges = @steps().flat_map(step => [step.span().starts, step.span().ends])
+  @skip_to(edges.filter(edge => edge > @model.now).min() else return)
+}
+
+fn Season.miss_the_next_handover(edit self) {
+  @skip_to(max(@model.plan.first()?.span.ends else return, @model.now))
+}
+
+fn Season.pass_time(edit self, length: Duration) {
+  @skip_to(WallTime { minutes: @model.now.minutes + length.ms() / 60_000 })
+}
+
+fn Season.skip_to(edit self, later: WallTime) {
+  move_clock(max(later.date().at(later.time_of_day()) - Clock.now(), 0s))
+  wait(2s)
+
+  // A season outlasts a session, so everyone signs in again each week.
+  if later.date().monday() != @model.now.date().monday() {
+    @sue.client = signed_in("Sue")
+    for i in 0..names.size {
+      if not @model.disabled.has(@volunteers[i].id) { @volunteers[i].client = signed_in(names[i]) }
+    }
+  }
+
+  @model.now = later
+  @model.visits.retain(visit => visit.span.ends > later)
+}
+
+fn Season.go_away_or_come_back(edit self) {
+  (someone, first) = (@anyone(), @any_date())
+  if @model.disabled.has(someone.id) { return }
+  if @dice.below(3) == 0 {
+    for away in someone.client.send(Server.absences.mine()) {
+      someone.client.send(Server.absences.remove(away.id))
+    }
+
+    @model.away.retain(it => it.0 != someone.id)
+    return
+  }
+
+  last = days_after(first, @dice.below(3))
+  someone.client.send(Server.absences.add(first, last))
+  for date in first.through(last) { @model.away.push((copy someone.id, date)) }
+}
+
+// It's often the date of a planned handover. If that's already been done, this takes it back.
+fn Season.skip_or_call_off_a_date(edit self) {
+  handover = copy @model.plan.get(@dice.below(3))
+  at = @model.gatherings.find_where(it => it.id == handover?.occasion)
+    else @dice.below(@model.gatherings.size)
+  times = @model.times_of(@model.gatherings[at])
+  date = (times.first_where(it => it == handover?.span) else times.first() else return).date()
+  edit gathering = @model.gatherings[at]
+  if gathering.regulars.get(@dice.below(3)) is some(regular) and not @model.disabled.has(regular) {
+    is_skipping = toggle(edit gathering.skipped, (copy regular, date))
+    @sue.client.send(Server.occasions.set_skipping(gathering.id, regular, date, is_skipping))
+  } else {
+    is_off = toggle(edit gathering.called_off, date)
+    @sue.client.send(Server.occasions.set_called_off(gathering.id, date, is_off))
+  }
+}
+
+fn Season.retime_an_occasion(edit self) {
+  (at, details) = (@dice.below(@model.gatherings.size), @any_details())
+  edit gathering = @model.gatherings[at]
+  _ = @sue.client.send(Server.occasions.change(gathering.id, Edit.of(gathering.details, details)))
+  gathering.details = details
+}
+
+fn Season.add_or_remove_an_occasion(edit self) {
+  if @model.gatherings.size == 5 {
+    removed = @model.gatherings.remove(@dice.below(5))
+    return @sue.client.send(Server.occasions.remove(removed.id, Seen.of(removed.details)))
+  }
+
+  details = @any_details()
+  id = @sue.client.send(Server.occasions.add(details, false))
+  regulars = @volunteers.map(it => copy it.id).filter(it => not @model.disabled.has(it))
+  for regular in regulars {
+    @sue.client.send(Server.occasions.set_regular(id, regular, true))
+  }
+
+  @model.gatherings.push(Gathering { id, details, regulars })
+}
+
+fn Season.join_or_leave_an_occasion(edit self) {
+  someone = @anyone()
+  if @model.disabled.has(someone.id) { return }
+  edit gathering = @model.gatherings[@dice.below(@model.gatherings.size)]
+  is_regular = toggle(edit gathering.regulars, copy someone.id)
+  gathering.skipped.retain(it => it.0 != someone.id)
+  @sue.client.send(Server.occasions.set_regular(gathering.id, someone.id, is_regular))
+}
+
+// Whoever is disabled usually comes back before anyone else goes.
+fn Season.disable_or_enable_someone(edit self) {
+  at = @volunteers.find_where(it => @model.disabled.has(it.id)) else @dice.below(9)
+  if at >= @volunteers.size { return }
+  is_disabled = toggle(edit @model.disabled, copy @volunteers[at].id)
+  @sue.client.send(Server.people.set_disabled(@volunteers[at].id, is_disabled))
+  if not is_disabled { @volunteers[at].client = signed_in(names[at]) }
+}
+
+// Adds the item or takes it out, and returns whether it's there now.
+fn toggle<T: Equal + Copy + Owned>(edit items: List<T>, take item: T) -> Bool {
+  is_new = not items.has(item)
+  if is_new { items.push(item) } else { items.retain(other => other != item) }
+  is_new
+}
+
+// ## The end of the season
 
 // From here on everyone does as they're asked. Each guide who was promised the key then has it from
 // the start of their visit, and gives it to nobody before the end.
-fn keep_to_the_plan(village: Village) {
-  sue = village.sue.client
-  sue.send(Server.repairs.apply(Seen.of(sue.send(Server.repairs.preview()))))
+fn Season.keep_to_the_plan(edit self) {
+  @repair()
   var busy_until = wall_time.earliest
-  for step in steps_of(village) {
+  for step in @steps() {
     if step is :visit(visit) and visit.status is :flagged(_) { continue }
     expect step.span().starts >= busy_until
     match step {
-      :visit(visit) => expect holder_id(village) == visit.guide.id
+      :visit(visit) => expect @holder_id() == visit.guide.id
       :handover(it) => {
-        starts = it.span.starts.date().at(it.span.starts.time_of_day())
-        pass_time(max(starts - Clock.now(), 0s))
-        receiver_of(village, it).client.send(Server.handovers.confirm(it.giver.id, it.span.starts))
+        @skip_to(it.span.starts)
+        @villager(it.receiver.id).client.send(Server.handovers.confirm(it.giver.id, it.span.starts))
       }
     }
 
     busy_until = step.span().ends
   }
 }
+
+// ## Drawing lots
+
+fn Season.anyone(edit self) -> Villager { copy @volunteers[@dice.below(3)] }
+
+fn Season.any_date(edit self) -> Date { days_after(@model.now.date(), @dice.below(days_in_view)) }
+
+fn Season.any_visit(edit self) -> Stop? {
+  copy @model.visits.get(@dice.below(max(@model.visits.size, 1)))
+}
+
+fn Season.any_hours(edit self, date: Date) -> Hours {
+  from = TimeOfDay.of(8 + @dice.below(13), 30 * @dice.below(2), 0) else never
+  Hours { date, from, until: from.plus(90m) }
+}
+
+fn Season.any_slot(edit self) -> Slot {
+  date = @any_date()
+  Slot { hours: @any_hours(date), guide: @anyone().id }
+}
+
+// One that repeats may have begun some weeks ago.
+fn Season.any_details(edit self) -> occasions.Details {
+  (repeat, soon) = (Repeat.all[@dice.below(4)], days_after(@model.now.date(), @dice.below(7)))
+  first = if repeat is :once { soon } else { days_after(soon, -7 * @dice.below(6)) }
+  Hours { date, from, until } = @any_hours(first)
+  has_end = repeat is not :once and @dice.below(4) == 0
+  last_date = if has_end { some(days_after(soon, 7)) } else { none }
+  occasions.Details { title: "An occasion", date, from, until, repeat, last_date }
+}
+
+// ## Asking the server
 
 // A call may be refused with a reason, but mustn't fail in any other way.
 fn attempt<T: Owned>(caller: Villager, call: ExportCall<T>) -> T? {
@@ -97,27 +357,33 @@ fn attempt<T: Owned>(caller: Villager, call: ExportCall<T>) -> T? {
   }
 }
 
-fn pass_time(length: Duration) {
-  move_clock(length)
-  wait(2s)
+fn Season.villager(self, id: Str) -> Villager {
+  copy (@volunteers.first_where(it => it.id == id) else never)
 }
 
-fn volunteers(village: Village) -> List<Villager> {
-  [copy village.ann, copy village.bo, copy village.cy]
+fn Season.holder_id(self) -> Text? { @sue.client.send(Server.custody.whereabouts()).holder?.id }
+
+fn Season.steps(self) -> List<Step> { @sue.client.send(Server.journey.to_come()) }
+
+fn Season.handovers(self) -> List<ShownHandover> {
+  @steps().filter_map(step => if step is :handover(it) { some(copy it) } else { none })
 }
 
-fn receiver_of(village: Village, handover: ShownHandover) -> Villager {
-  copy (volunteers(village).first_where(it => it.id == handover.receiver.id) else never)
+fn Season.visits(self) -> List<ShownVisit> {
+  @steps().filter_map(step => if step is :visit(it) { some(copy it) } else { none })
 }
 
-fn holder_id(village: Village) -> Text? {
-  village.sue.client.send(Server.custody.whereabouts()).holder?.id
+fn planned(shown: ShownHandover) -> Handover {
+  ShownHandover { giver, receiver, occasion_id, span, .. } = shown
+  Handover { giver: giver.id, receiver: receiver.id, occasion: occasion_id, span }
 }
 
-fn steps_of(village: Village) -> List<Step> { village.sue.client.send(Server.journey.to_come()) }
-
-fn unflagged(village: Village) -> List<Text> {
-  steps_of(village).filter_map(step => {
-    if step is :visit(visit) and visit.status is not :flagged(_) { copy visit.id } else { none }
-  })
+fn seen(visit: Stop) -> Seen<Slot> {
+  Seen.of(Slot { hours: Hours(visit.span), guide: visit.guide })
 }
+
+fn ids(visits: [Stop], without: [Stop] = []) -> List<Text> {
+  visits.filter(it => not without.has(it)).map(it => copy it.visit)
+}
+
+fn ids_shown(visits: [ShownVisit]) -> List<Text> { visits.map(it => copy it.id) }

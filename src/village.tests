@@ -56,7 +56,7 @@ pub fn Village.journey(self) -> List<Text> {
   })
 }
 
-table status_word(status: journey.VisitStatus) -> Str {
+pub table status_word(status: journey.VisitStatus) -> Str {
   :key_in_hand => "key_in_hand"
   :on_track    => "on_track"
   :flagged(_)  => "flagged"

@@ -60,7 +60,7 @@ fn Drawn.meeting(self) -> Meeting {
 }
 
 // Tries every way of moving the key, without any of the planner's code.
-fn can_serve(meetings: [Meeting], stops: [Stop], holder: Str, minute: Int) -> Bool {
+pub fn can_serve(meetings: [Meeting], stops: [Stop], holder: Str, minute: Int) -> Bool {
   next = stops.min_by(it => it.span.starts.minutes) else return true
   if minute > next.span.starts.minutes { return false }
   rest = stops.filter(it => it.visit != next.visit)

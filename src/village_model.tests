@@ -1,0 +1,122 @@
+// A plain model of the village, which the random season compares the server with. It's written from
+// NOTES.md, and mustn't call the app's code for dates, meetings or plans. It does take the server's
+// word for which chain was chosen, and then judges that chain by itself.
+import time { Date }
+import ../share/recurrence { counted_out }
+import ../share/wall_time { Span, WallTime, days_after }
+import ./occasions { Details }
+import ./planning/chain { Handover, Meeting }
+import ./planning/planner { can_serve }
+import ./planning/situation { Stop }
+
+// Nothing in a season is arranged further ahead than this.
+pub const days_in_view = 21
+
+pub data Gathering {
+  id: Text,
+  details: Details,
+  regulars: List<Text>,
+  skipped: List<(Text, Date)> = [],
+  called_off: List<Date> = [],
+}
+
+// `visits` has those that are neither over nor cancelled, in order.
+pub data Model {
+  now: WallTime,
+  holder: Text,
+  gatherings: List<Gathering>,
+  away: List<(Text, Date)> = [],
+  disabled: List<Text> = [],
+  visits: List<Stop> = [],
+  plan: List<Handover> = [],
+}
+
+pub fn Model.is_available(self, volunteer: Text, date: Date) -> Bool {
+  not @disabled.has(volunteer) and not @away.has((volunteer, date))
+}
+
+// Its times that aren't over yet, whether or not they're called off.
+pub fn Model.times_of(self, gathering: Gathering) -> List<Span> {
+  Details { repeat, date, from, until, last_date, .. } = gathering.details
+  last = days_after(@now.date(), days_in_view)
+  counted_out(repeat, date, min(last, last_date else last))
+    .map(day => Span { starts: WallTime(day, from), ends: WallTime(day, until) })
+    .filter(span => @now < span.ends)
+}
+
+fn Model.meetings(self) -> List<Meeting> {
+  var found = List<Meeting>()
+  for gathering in @gatherings {
+    for span in @times_of(gathering) {
+      date = span.date()
+      if gathering.called_off.has(date) { continue }
+      people = gathering.regulars
+        .filter(it => @is_available(it, date) and not gathering.skipped.has((it, date)))
+      found.push(Meeting { occasion: gathering.id, span, people })
+    }
+  }
+
+  found
+}
+
+// "planned", "missed" or "called_off", for each handover in the plan.
+pub fn Model.handover_statuses(self) -> List<Text> {
+  meetings = @meetings()
+  @plan.map(handover => {
+    Handover { giver, receiver, occasion, span } = handover
+    will_meet = meetings.any(it => {
+      it.occasion == occasion and it.span == span and it.people.has(giver) and it.people.has(receiver)
+    })
+
+    Text(if span.ends <= @now { "missed" } else if will_meet { "planned" } else { "called_off" })
+  })
+}
+
+// Carries the key along the plan, and returns the visits that it gets to.
+pub fn Model.on_track(self) -> List<Stop> {
+  statuses = @handover_statuses()
+  @visits.filter(visit => {
+    var holder = copy @holder, since = wall_time.earliest
+    for i, handover in @plan {
+      if handover.span.starts >= visit.span.ends { break }
+      if statuses[i] != "planned" or handover.giver != holder or handover.span.starts < since {
+        return false
+      }
+
+      holder = copy handover.receiver
+      since = handover.span.ends
+    }
+
+    holder == visit.guide
+      and since <= visit.span.starts
+      and @is_available(visit.guide, visit.span.date())
+  })
+}
+
+// The visits that a repair has to leave on track: those that are, and then the rest in order, each
+// if there's any way to.
+pub fn Model.after_repair(self) -> List<Stop> {
+  var kept = @on_track()
+  for visit in @visits {
+    if not kept.has(visit) and @can_add(kept, visit) { kept.push(visit) }
+  }
+
+  in_order(kept)
+}
+
+fn Model.can_add(self, kept: [Stop], visit: Stop) -> Bool {
+  @is_available(visit.guide, visit.span.date())
+    and can_serve(@meetings(), kept + [visit], @holder, 0)
+}
+
+// The visits that have to be on track once this one is booked or moved, or none if that has to be
+// refused.
+pub fn Model.after_booking(self, new: Stop) -> List<Stop>? {
+  others = Model { ..self, visits: @visits.filter(it => it.visit != new.visit) }
+  is_taken = others.visits.any(it => it.span.starts < new.span.ends and new.span.starts < it.span.ends)
+  if is_taken or new.span.starts < @now { return none }
+  kept = others.after_repair()
+  if @can_add(kept, new) { in_order(kept + [new]) } else { none }
+}
+
+pub fn in_order(visits: [Stop]) -> List<Stop> { visits.sorted_by(visit => visit.span.starts) }
