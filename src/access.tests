@@ -12,6 +12,7 @@ import ./occasions
 import ./absences
 import ./visits { Party }
 import ./availability
+import ./repairs
 
 with scenarios
 
@@ -40,6 +41,28 @@ test "each route keeps users apart" {
 test "no request breaks a rule" {
   set_time_limit(10m)
   request_search.run(play, u8(each(1..=4)), set_up_users)
+}
+
+// Few of those requests get as far as the calendar, so here they're all sent by a secretary and
+// a guide, who have a visit to move, cancel and rescue. The routes in `except` are still sent, but
+// this set-up doesn't help them to save.
+test "no request breaks a rule of the calendar" {
+  set_time_limit(10m)
+  request_search.run(
+    play,
+    u8(each(1..=4)),
+    set_up_calendar,
+    except: [
+      "POST /_calls/absences/remove",
+      "POST /_calls/custody/withdraw",
+      "POST /_calls/occasions/remove",
+      "POST /_calls/people/set_disabled",
+      "POST /_calls/people/set_role",
+      "POST /_calls/people/withdraw",
+      "POST /_calls/reset/set_password",
+    ],
+    requests: 1500,
+  )
 }
 
 // The first test lets a `:shared` route send anything. These two play a scene twice, changing only
@@ -155,4 +178,40 @@ fn arrange_visits(secretary: TestClient, guide: Villager, name: Str, date: Str) 
   _ = secretary.send(Server.visits.change_party(kept, Edit.of(party, Party { ..party, size: 3 })))
   cancelled = secretary.send(Server.visits.book(morning, party))
   secretary.send(Server.visits.cancel(cancelled, Seen.of(morning)))
+}
+
+// The search replays these calls once they've all been made, so each has to be one that would work
+// again by then.
+fn set_up_calendar(name: Str) -> Customer {
+  (clerk, guide) = (villager("clerk-{name}", :secretary), villager(name))
+  secretary = clerk.client
+  give_key(clerk, clerk)
+  choir = add_occasion(occasion_details(name, "03-02 19:30-21:00"), [copy clerk, copy guide])
+  date = if name == access_test.names[0] { "03-12" } else { "03-13" }
+  (morning, afternoon) = (slot(guide, "{date} 10:00-11:00"), slot(guide, "{date} 14:00-15:00"))
+  party = Party { name, size: 2 }
+  for wanted in [
+    slot(guide, "{date} 17:00-18:00"),
+    copy morning,
+    slot(guide, "{date} 08:00-09:00"),
+  ] {
+    cancelled = secretary.send(Server.visits.book(wanted, party))
+    secretary.send(Server.visits.cancel(cancelled, Seen.of(wanted)))
+  }
+
+  id = secretary.send(Server.visits.book(morning, party))
+  secretary.send(Server.visits.move(id, Seen.of(morning), afternoon))
+  secretary.send(Server.visits.move(id, Seen.of(afternoon), morning))
+  guide.client.send(confirming(clerk, "03-02 19:30"))
+  give_key(guide, clerk)
+
+  // The handover is put off by a week and brought back, and then needs putting off again.
+  for skipped in [day("03-02"), day("03-09")] {
+    guide.client.send(Server.occasions.set_skipping(choir, guide.id, skipped, true))
+    secretary.send(Server.repairs.apply(Seen.of(secretary.send(Server.repairs.preview()))))
+    guide.client.send(Server.occasions.set_skipping(choir, guide.id, skipped, false))
+  }
+
+  secretary.send(Server.occasions.set_called_off(choir, day("03-02"), true))
+  Customer { people: [copy secretary, copy guide.client] }
 }

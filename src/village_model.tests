@@ -50,8 +50,9 @@ fn Model.meetings(self) -> List<Meeting> {
     for span in @times_of(gathering) {
       date = span.date()
       if gathering.called_off.has(date) { continue }
-      people = gathering.regulars
-        .filter(it => @is_available(it, date) and not gathering.skipped.has((it, date)))
+      people = gathering.regulars.filter(
+        it => @is_available(it, date) and not gathering.skipped.has((it, date))
+      )
       found.push(Meeting { occasion: gathering.id, span, people })
     }
   }
@@ -65,7 +66,10 @@ pub fn Model.handover_statuses(self) -> List<Text> {
   @plan.map(handover => {
     Handover { giver, receiver, occasion, span } = handover
     will_meet = meetings.any(it => {
-      it.occasion == occasion and it.span == span and it.people.has(giver) and it.people.has(receiver)
+      it.occasion == occasion
+        and it.span == span
+        and it.people.has(giver)
+        and it.people.has(receiver)
     })
 
     Text(if span.ends <= @now { "missed" } else if will_meet { "planned" } else { "called_off" })
@@ -113,7 +117,8 @@ fn Model.can_add(self, kept: [Stop], visit: Stop) -> Bool {
 // refused.
 pub fn Model.after_booking(self, new: Stop) -> List<Stop>? {
   others = Model { ..self, visits: @visits.filter(it => it.visit != new.visit) }
-  is_taken = others.visits.any(it => it.span.starts < new.span.ends and new.span.starts < it.span.ends)
+  is_taken =
+    others.visits.any(it => it.span.starts < new.span.ends and new.span.starts < it.span.ends)
   if is_taken or new.span.starts < @now { return none }
   kept = others.after_repair()
   if @can_add(kept, new) { in_order(kept + [new]) } else { none }
