@@ -1,5 +1,5 @@
-// What it means for a visit to be on track, in terms of the saved rows alone. These are only for
-// claims. They mustn't call the planner or forecast.stet, which they're there to judge.
+// What the app promises about visits, in terms of the saved rows alone. These are only for claims.
+// They mustn't call the planner or forecast.stet, which they're there to judge.
 import ../share/wall_time { Span, WallTime }
 import ./diary { Diary }
 import ./planning/chain { Handover }
@@ -69,6 +69,12 @@ pub spec fn is_free(db: State, id: Str, span: Span) -> Bool {
   }
 }
 
+// Each visit's contact details are saved under its guide, who is then the one volunteer to see
+// them.
+pub spec fn contacts_are_with_guides(db: State) -> Bool {
+  every id: Text { db.contacts.row(id)?.owner == db.visits.row(id)?.guide }
+}
+
 // ## What a change may do
 
 // Every visit that it books, or gives another time or guide, is on track afterward.
@@ -115,4 +121,9 @@ spec fn overlap(db: State, id: Str, other_id: Str) -> Bool {
     and not other.is_cancelled
     and max(visit.span.starts.minutes, other.span.starts.minutes)
       < min(visit.span.ends.minutes, other.span.ends.minutes)
+}
+
+// Two rules are proved of any change to rows that already keep them, and a new server's rows do.
+pub proof fn new_server_keeps_the_rules() {
+  claim contacts_are_with_guides(State {}) and chain.is_in_sequence(State {}.plan)
 }

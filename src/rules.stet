@@ -24,23 +24,31 @@ pub State is saved_state.Stored {
 
     is_secretary = tx.role >= Role.secretary.rank()
 
-    tx.guard_rule("only the secretary changes the museum", museum == before.museum or is_secretary)
+    kept_museum = tx.keeps_rule(
+      "only the secretary changes the museum",
+      museum == before.museum or is_secretary,
+    )
+    proved require kept_museum
 
     only_own_profile = volunteers.all_changes(before.volunteers, (id, _, _) => id == tx.user_id)
-    tx.guard_rule(
+    kept_profiles = tx.keeps_rule(
       "only the secretary changes someone else's profile",
       only_own_profile or is_secretary,
     )
+    proved require kept_profiles
 
     only_own_occasions = occasions.all_old_rows(before.occasions, it => it.added_by == tx.user_id)
-    tx.guard_rule(
+    kept_occasions = tx.keeps_rule(
       "only whoever added an occasion, or the secretary, changes it",
       only_own_occasions or is_secretary,
     )
+    proved require kept_occasions
 
     only_own_plans = attendance.all_changes(before.attendance, (ids, _, _) => ids.1 == tx.user_id)
       and absences.all_changes(before.absences, (ids, _, _) => ids.0 == tx.user_id)
-    tx.guard_rule("only you or the secretary say where you'll be", only_own_plans or is_secretary)
+    kept_whereabouts =
+      tx.keeps_rule("only you or the secretary say where you'll be", only_own_plans or is_secretary)
+    proved require kept_whereabouts
 
     has_moved = key.holder != before.key.holder
     is_confirmed = key.holder == tx.user_id and before.expects_key_at(tx.user_id)
@@ -51,10 +59,11 @@ pub State is saved_state.Stored {
     proved require kept_holder
 
     is_announcing = key.announced_to is not none and key.announced_to != before.key.announced_to
-    tx.guard_rule(
+    kept_announcing = tx.keeps_rule(
       "only the holder or the secretary announces a handover",
       not is_announcing or before.key.holder == tx.user_id or is_secretary,
     )
+    proved require kept_announcing
 
     is_logged = key_log.size() == before.key_log.size() + 1
       and key_log.get(key_log.size()) is some(receipt)
@@ -72,10 +81,11 @@ pub State is saved_state.Stored {
       tx.keeps_rule("only the secretary changes visits", are_visits_unchanged or is_secretary)
     proved require kept_visits
 
-    tx.guard_rule(
+    kept_plan = tx.keeps_rule(
       "only the secretary or a new holder changes the plan",
       plan == before.plan or is_secretary or has_moved,
     )
+    proved require kept_plan
 
     if not tx.skips_proof {
       proved require if chain.is_in_sequence(before.plan) { chain.is_in_sequence(plan) }
@@ -110,6 +120,11 @@ pub State is saved_state.Stored {
         (id, _, contact) => contact?.owner == visits.get(id)?.guide,
       )
     tx.guard_rule("a visit's contact details belong to its guide", are_with_guides)
+    if not tx.skips_proof {
+      proved require if promises.contacts_are_with_guides(before) {
+        promises.contacts_are_with_guides(after)
+      }
+    }
   }
 
   // A confirmation takes the first handover off the plan, so the proof that it strands no visit
