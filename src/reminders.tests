@@ -81,3 +81,29 @@ test "the receiver of an extra handover is asked to confirm" {
       == ["cy: Please confirm when you have the museum's key."]
   })
 }
+
+test "each visit after a missed handover is mailed as flagged, to admins too, and no other is" {
+  play(() => {
+    village = Village()
+    _ = village.book("Rotary", village.bo, "03-03 10:00-11:00")
+    _ = village.book("Scouts", village.cy, "03-05 10:00-11:00")
+    _ = village.book("The Smiths", village.ann, "03-07 14:00-15:00")
+    skip_to("03-02 20:00")
+    village.bo.client.send(confirming(village.ann, "03-02 19:30"))
+    since = checkpoint()
+    skip_to("03-03 09:00")
+    wait(6m)
+    skip_to("03-04 20:00")
+    wait(6m)
+    lines = ["admin", "ann", "bo", "cy", "sue"].flat_map(name => lines_to(name, since))
+    flags = lines.filter(it => it.contains("is flagged")).map(it => Text(it.cut_text(" on ").0))
+    expect flags == [
+      "admin: The visit by Scouts",
+      "admin: The visit by The Smiths",
+      "ann: The visit by The Smiths",
+      "cy: The visit by Scouts",
+      "sue: The visit by Scouts",
+      "sue: The visit by The Smiths",
+    ]
+  })
+}
