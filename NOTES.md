@@ -19,8 +19,9 @@ The key
 Visits
 - A visit is booked, or moved, only if the key can reach its guide before it starts.
 - Booking, moving or cancelling a visit never strands another that the key was going to reach.
+- Nor does a repair, or confirming a planned handover, however early or late.
 - No two visits overlap.
-- A missed handover flags every visit that depended on it.
+- A missed handover flags every visit that depended on it. A visit is flagged only if the key won't reach it as planned, or its guide can't be there.
 - A handover is only planned between two people who both expect to be at that occasion, and never takes the key from a guide during a visit that's on track.
 
 Who may do what
