@@ -107,3 +107,41 @@ test "a booking that would replace a missed handover says to ask its receiver fi
       == ["Ask Bo first. If they did get the key, they only have to confirm."]
   })
 }
+
+test "so does one that would replace a handover whose occasion is going on" {
+  play(() => {
+    village = Village()
+    _ = village.book("Scouts", village.bo, "03-10 10:00-11:00")
+    skip_to("03-02 20:45")
+    tab = booking_form(village, "2027-03-04")
+    tab.click("Ann")
+    expect tab.texts(css(".outcome .alert"))
+      == ["Ask Bo first. If they did get the key, they only have to confirm."]
+    tab.click("Book it")
+    expect village.journey()
+      == ["4 Rotary: key_in_hand", "9 Ann>Bo: planned", "10 Scouts: on_track"]
+  })
+}
+
+test "a booking doesn't replace a handover that was missed while it was on its way" {
+  play(() => {
+    village = Village()
+    _ = village.book("Scouts", village.bo, "03-10 10:00-11:00")
+    skip_to("03-02 20:59")
+    tab = booking_form(village, "2027-03-11")
+    tab.click("Bo")
+    wait(50s)
+    expect tab.texts(css(".outcome p")) == ["No new handovers are needed."]
+    tab.set_network(:offline)
+    tab.click("Book it")
+    wait(10s)
+    tab.set_network(:ok)
+    wait(30s)
+    expect village.journey() == ["2 Ann>Bo: missed", "10 Scouts: flagged"]
+    expect tab.texts(css(".form-error"))
+      == ["Bo may have been given the key by now. Ask them first."]
+
+    tab.click("Book it")
+    expect village.journey() == ["9 Ann>Bo: planned", "10 Scouts: on_track", "11 Rotary: on_track"]
+  })
+}

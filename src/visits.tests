@@ -2,7 +2,7 @@ import tasks
 import server/scenarios { kill, start }
 import ../share/wall_time
 import ./main { play }
-import ./village { Village, Villager, skip_to, slot, villager }
+import ./village { Village, Villager, confirming, skip_to, slot, villager }
 import ./visit_lists
 
 with scenarios
@@ -147,6 +147,18 @@ test "cancelling one flagged visit doesn't clear the flag on another" {
     skip_to("03-02 22:00")
     village.sue.client.send(Server.visits.cancel(rotary, seen_slot(village, rotary)))
     expect village.journey() == ["2 Ann>Bo: missed", "4 Bo>Cy: planned", "7 Scouts: flagged"]
+  })
+}
+
+test "a handover that may have happened can still be confirmed once its visit is cancelled" {
+  play(() => {
+    village = Village()
+    rotary = village.book("Rotary", village.bo, "03-03 10:00-11:00")
+    (when, status) = each(("03-02 19:30", "planned"), ("03-02 22:00", "missed"))
+    skip_to(when)
+    village.sue.client.send(Server.visits.cancel(rotary, seen_slot(village, rotary)))
+    expect village.journey() == ["2 Ann>Bo: {status}"]
+    village.bo.client.send(confirming(village.ann, "03-02 19:30"))
   })
 }
 
