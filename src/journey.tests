@@ -7,6 +7,7 @@ import server/scenarios { move_clock, wait }
 import ../share/recurrence { Repeat }
 import ../share/wall_time { days_after }
 import ./account { signed_in }
+import ./availability
 import ./booking { Hours, Slot }
 import ./main { play }
 import ./village { Village, Villager, status_word }
@@ -67,11 +68,14 @@ fn Season.take_a_step(edit self) {
 
   @compare()
 
-  // Trouble is often seen to at once, or few repairs would have anything to rescue.
-  if @model.handover_statuses().all(status => status == "planned") { return }
-  match @dice.below(4) {
-    0 => @repair()
-    1 => @confirm_one()
+  // Trouble is often seen to at once, or few changes would meet a handover that's in doubt, and few
+  // repairs would have anything to rescue.
+  if @model.begun().is_empty() and @model.handover_statuses().all(it => it == "planned") { return }
+  match @dice.below(8) {
+    0..=1 => @repair()
+    2..=3 => @confirm_one()
+    4 => @cancel_a_visit()
+    5 => @move_a_visit()
     else => return
   }
 
@@ -96,19 +100,21 @@ fn Season.compare(self) {
 
 fn Season.book(edit self) {
   wanted = @any_slot()
+  asked = @told_to_ask("", wanted)
   booked = attempt(@sue, Server.visits.book(wanted, Party { name: "Visitors", size: 2 }))
-  @judge_booking(booked else "", wanted, booked is not none)
+  @judge_booking(booked else "", wanted, booked is not none, asked)
 }
 
 fn Season.move_a_visit(edit self) {
   visit = @any_visit() else return
   var wanted = @any_slot()
   if @dice.below(2) == 0 { wanted.hours.date = visit.span.date() }
+  asked = @told_to_ask(visit.visit, wanted)
   moved = attempt(@sue, Server.visits.move(visit.visit, seen(visit), wanted))
-  @judge_booking(visit.visit, wanted, moved is not none)
+  @judge_booking(visit.visit, wanted, moved is not none, asked)
 }
 
-fn Season.judge_booking(edit self, id: Str, slot: Slot, is_accepted: Bool) {
+fn Season.judge_booking(edit self, id: Str, slot: Slot, is_accepted: Bool, asked: Text?) {
   Hours { date, from, until } = slot.hours
   span = Span { starts: WallTime(date, from), ends: WallTime(date, until) }
   new = Stop { visit: id, guide: slot.guide, span }
@@ -116,7 +122,7 @@ fn Season.judge_booking(edit self, id: Str, slot: Slot, is_accepted: Bool) {
   expect is_accepted == (promised is not none)
   if not is_accepted { return }
   @model.visits = in_order(@model.visits.filter(it => it.visit != id) + [new])
-  @take_the_new_plan(promised else never)
+  @take_the_new_plan(promised else never, asked: asked)
 }
 
 fn Season.cancel_a_visit(edit self) {
@@ -137,7 +143,7 @@ fn Season.repair(edit self) {
   expect ids_shown(offer.rescued) == ids(promised, without: safe)
   expect ids_shown(offer.lost) == ids(@model.visits, without: promised)
   @sue.client.send(Server.repairs.apply(Seen.of(offer)))
-  @take_the_new_plan(promised)
+  @take_the_new_plan(promised, asked: first_to_ask(offer.changes))
 }
 
 fn Season.hand_over_unplanned(edit self) {
@@ -152,6 +158,7 @@ fn Season.hand_over_unplanned(edit self) {
   @model.holder = copy receiver.id
   promised = @model.after_repair()
   expect ids_shown(warned) == ids(safe, without: promised)
+  @model.plan = []  // It's known where the key is, so no old handover is in doubt.
   @take_the_new_plan(promised)
 }
 
@@ -174,9 +181,11 @@ fn Season.confirm_one(edit self) {
 }
 
 // The server chooses the chain. All of it has to be possible, and it has to reach just these
-// visits.
-fn Season.take_the_new_plan(edit self, promised: [Stop]) {
-  @model.plan = @handovers().map(it => planned(it))
+// visits. If it drops a handover that may have happened, Sue was told to ask its receiver.
+fn Season.take_the_new_plan(edit self, promised: [Stop], asked: Text? = none) {
+  plan = @handovers().map(it => planned(it))
+  expect asked == @model.begun().first_where(it => not plan.has(it))?.receiver
+  @model.plan = plan
   expect @model.handover_statuses().all(status => status == "planned")
   expect @model.on_track() == promised
 }
@@ -359,6 +368,18 @@ fn attempt<T: Owned>(caller: Villager, call: ExportCall<T>) -> T? {
 
 fn Season.villager(self, id: Str) -> Villager {
   copy (@volunteers.first_where(it => it.id == id) else never)
+}
+
+// Whom the booking form says to ask before this slot is taken.
+fn Season.told_to_ask(self, visit: Str, slot: Slot) -> Text? {
+  options = @sue.client.send(Server.availability.guides(visit, slot.hours)).guides
+  option = try options.first_where(it => it.guide.id == slot.guide)
+  :possible(changes) = option.verdict else return none
+  first_to_ask(changes)
+}
+
+fn first_to_ask(changes: Changes) -> Text? {
+  changes.dropped.first_where(it => it.status is :missed)?.receiver.id
 }
 
 fn Season.holder_id(self) -> Text? { @sue.client.send(Server.custody.whereabouts()).holder?.id }

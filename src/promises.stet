@@ -105,6 +105,18 @@ pub spec fn plans_only_possible(before: State, after: State, now: WallTime) -> B
   }
 }
 
+// A handover whose occasion has begun may have happened, though nobody has confirmed it. So the new
+// plan keeps each of those, unless the secretary was told to ask one's receiver.
+pub spec fn forgets_no_handover(
+  before: [Handover],
+  after: [Handover],
+  now: WallTime,
+  asked: Text?,
+) -> Bool {
+  (every handover in before { now < handover.span.starts or after.has(handover) })
+    or (any handover in before { handover.span.starts <= now and asked == handover.receiver })
+}
+
 pub spec fn makes_none_overlap(before: State, after: State) -> Bool {
   every id: Text {
     every other_id: Text {

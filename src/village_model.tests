@@ -76,6 +76,9 @@ pub fn Model.handover_statuses(self) -> List<Text> {
   })
 }
 
+// The handovers that may have happened, since their occasion has begun.
+pub fn Model.begun(self) -> List<Handover> { @plan.filter(it => it.span.starts <= @now) }
+
 // Carries the key along the plan, and returns the visits that it gets to.
 pub fn Model.on_track(self) -> List<Stop> {
   statuses = @handover_statuses()

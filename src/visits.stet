@@ -43,6 +43,9 @@ export mutation move(
 }
 
 export mutation cancel(_: Staff, edit db: State, edit tx: Tx, id: Text, seen: Seen<Slot>) {
+  spec now = (old db).wall_time((old tx).now)
+  claim promises.forgets_no_handover(old db.plan, db.plan, now, none)
+
   db.visits.put(id, Visit { ..visit_to_come(db, tx.now, id, seen), is_cancelled: true })
 
   // This drops the handovers that only this visit needed. If others are flagged, the plan waits for
@@ -80,6 +83,7 @@ fn visit_to_come(db: State, now: Moment, id: Str, seen: Seen<Slot>) -> Visit {
 fn make_room(edit db: State, now: Moment, id: Str, slot: Slot) -> Span {
   spec at = (old db).wall_time(now)
   claim identical(db, State { ..old db, plan: db.plan })
+  claim promises.forgets_no_handover(old db.plan, db.plan, at, none)
   claim if succeeds {
     db.key.holder is not none
       and promises.is_workable(diary.of(db), db.plan, at)
