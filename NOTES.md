@@ -22,6 +22,7 @@ Visits
 - Nor does a repair, or confirming a planned handover, however early or late.
 - No two visits overlap.
 - A missed handover flags every visit that depended on it. A visit is flagged only if the key won't reach it as planned, or its guide can't be there.
+- A handover whose occasion has begun may have happened. So it stays in the plan until someone confirms getting the key, or the secretary replaces it after being told to ask its receiver.
 - A handover is only planned between two people who both expect to be at that occasion, and never takes the key from a guide during a visit that's on track.
 
 Who may do what
@@ -37,7 +38,7 @@ Planning
 - A chain has at most one handover at a meeting, and that meeting has to be over before the next handover or the visit starts. No time is allowed for travel.
 - Handovers that are already planned are kept where possible. Otherwise the chain with the fewest wins, and then the earliest. A new one less than a day away is a last resort.
 - If not all the flagged visits can be rescued, the sooner ones come first. A new booking is refused if it would take a flagged visit's last chance.
-- Cancelling a visit drops the handovers that only it needed, unless the chain to another visit is broken. Then the plan waits for a repair.
+- Cancelling a visit drops the handovers that only it needed, unless one of them may have happened, or the chain to another visit is broken. Then the plan waits for a repair.
 - Visits can be booked up to a year ahead, and can't be moved or cancelled once they're over.
 
 Handovers

@@ -145,3 +145,16 @@ test "a booking doesn't replace a handover that was missed while it was on its w
     expect village.journey() == ["9 Ann>Bo: planned", "10 Scouts: on_track", "11 Rotary: on_track"]
   })
 }
+
+test "a move replaces a missed handover on the same terms" {
+  play(() => {
+    village = Village()
+    id = village.book("Scouts", village.bo, "03-10 10:00-11:00")
+    skip_to("03-03 09:00")
+    tab = village.sue.client.open_tab("/visits/{id}/move")
+    tab.click("Ann")
+    expect tab.has_text(css(".outcome .alert"), "Ask Bo first.")
+    tab.click("Save the change")
+    expect village.journey() == ["10 Scouts: key_in_hand"]
+  })
+}

@@ -61,13 +61,18 @@ pub fn steps(db: State, ahead: Forecast) -> List<Step> {
   (handovers + visits).sorted_by(step => step.span().starts)
 }
 
-// How a proposed plan differs from the saved one.
-pub data Changes { added: List<ShownHandover>, dropped: List<ShownHandover> }
+// How a proposed plan differs from the saved one. `ask_first` may have been given the key by one of
+// the dropped handovers.
+pub data Changes { added: List<ShownHandover>, dropped: List<ShownHandover>, ask_first: Person? }
 
 pub fn changes(db: State, ahead: Forecast, proposed: [Handover]) -> Changes {
+  claim promises.forgets_no_handover(db.plan, proposed, ahead.situation.now, result.ask_first?.id)
+
+  in_doubt = chain.dropped_in_doubt(db.plan, proposed, ahead.situation.now)
   Changes {
     added: proposed.filter(it => not db.plan.has(it)).map(it => show_handover(db, ahead, it)),
     dropped: db.plan.filter(it => not proposed.has(it)).map(it => show_handover(db, ahead, it)),
+    ask_first: in_doubt.map(it => directory.person(db, it.receiver)),
   }
 }
 

@@ -101,7 +101,8 @@ fn Season.compare(self) {
 fn Season.book(edit self) {
   wanted = @any_slot()
   asked = @told_to_ask("", wanted)
-  booked = attempt(@sue, Server.visits.book(wanted, Party { name: "Visitors", size: 2 }))
+  booked =
+    attempt(@sue, Server.visits.book(wanted, Party { name: "Visitors", size: 2 }, asked: asked))
   @judge_booking(booked else "", wanted, booked is not none, asked)
 }
 
@@ -110,7 +111,7 @@ fn Season.move_a_visit(edit self) {
   var wanted = @any_slot()
   if @dice.below(2) == 0 { wanted.hours.date = visit.span.date() }
   asked = @told_to_ask(visit.visit, wanted)
-  moved = attempt(@sue, Server.visits.move(visit.visit, seen(visit), wanted))
+  moved = attempt(@sue, Server.visits.move(visit.visit, seen(visit), wanted, asked: asked))
   @judge_booking(visit.visit, wanted, moved is not none, asked)
 }
 
@@ -130,7 +131,9 @@ fn Season.cancel_a_visit(edit self) {
   @sue.client.send(Server.visits.cancel(visit.visit, seen(visit)))
   @model.visits.retain(it => it != visit)
 
-  // If the chain to another visit is broken, the plan waits for a repair.
+  // The plan may wait for the sake of a handover that's in doubt, and does if the chain to another
+  // visit is broken.
+  if not @model.begun().is_empty() and @plan() == @model.plan { return }
   safe = @model.on_track()
   if @model.visits.all(it => safe.has(it) or not @model.is_available(it.guide, it.span.date())) {
     @take_the_new_plan(safe)
@@ -143,7 +146,7 @@ fn Season.repair(edit self) {
   expect ids_shown(offer.rescued) == ids(promised, without: safe)
   expect ids_shown(offer.lost) == ids(@model.visits, without: promised)
   @sue.client.send(Server.repairs.apply(Seen.of(offer)))
-  @take_the_new_plan(promised, asked: first_to_ask(offer.changes))
+  @take_the_new_plan(promised, asked: offer.changes.ask_first?.id)
 }
 
 fn Season.hand_over_unplanned(edit self) {
@@ -183,7 +186,7 @@ fn Season.confirm_one(edit self) {
 // The server chooses the chain. All of it has to be possible, and it has to reach just these
 // visits. If it drops a handover that may have happened, Sue was told to ask its receiver.
 fn Season.take_the_new_plan(edit self, promised: [Stop], asked: Text? = none) {
-  plan = @handovers().map(it => planned(it))
+  plan = @plan()
   expect asked == @model.begun().first_where(it => not plan.has(it))?.receiver
   @model.plan = plan
   expect @model.handover_statuses().all(status => status == "planned")
@@ -375,11 +378,7 @@ fn Season.told_to_ask(self, visit: Str, slot: Slot) -> Text? {
   options = @sue.client.send(Server.availability.guides(visit, slot.hours)).guides
   option = try options.first_where(it => it.guide.id == slot.guide)
   :possible(changes) = option.verdict else return none
-  first_to_ask(changes)
-}
-
-fn first_to_ask(changes: Changes) -> Text? {
-  changes.dropped.first_where(it => it.status is :missed)?.receiver.id
+  changes.ask_first?.id
 }
 
 fn Season.holder_id(self) -> Text? { @sue.client.send(Server.custody.whereabouts()).holder?.id }
@@ -389,6 +388,8 @@ fn Season.steps(self) -> List<Step> { @sue.client.send(Server.journey.to_come())
 fn Season.handovers(self) -> List<ShownHandover> {
   @steps().filter_map(step => if step is :handover(it) { some(copy it) } else { none })
 }
+
+fn Season.plan(self) -> List<Handover> { @handovers().map(it => planned(it)) }
 
 fn Season.visits(self) -> List<ShownVisit> {
   @steps().filter_map(step => if step is :visit(it) { some(copy it) } else { none })

@@ -3,6 +3,7 @@ import calls { Seen }
 import server/backend { Now, Staff, Tx }
 import ./forecast { Forecast }
 import ./journey { Changes, ShownVisit }
+import ./promises
 import ./state { State }
 
 // `rescued` and `lost` are the flagged visits that it would and wouldn't save.
@@ -14,6 +15,9 @@ export query preview(_: Staff, db: State, now: Now) -> Repair {
 }
 
 export mutation apply(_: Staff, edit db: State, edit tx: Tx, seen: Seen<Repair>) {
+  spec now = (old db).wall_time((old tx).now)
+  claim promises.forgets_no_handover(old db.plan, db.plan, now, seen.value.changes.ask_first?.id)
+
   current = Forecast(db, tx.now)
   repaired = current.repaired()
   seen.check_unchanged(describe(db, current, repaired))

@@ -6,6 +6,7 @@ import ../share/wall_time { Span }
 import ./access
 import ./booking { Hours, Slot }
 import ./forecast { Forecast }
+import ./planning/chain
 import ./planning/situation { Stop }
 import ./promises
 import ./state { Contact, ContactLine, Notes, PartySize, State, Title, Visit }
@@ -19,9 +20,17 @@ pub fn party_of(visit: Visit, contact: Contact) -> Party {
 
 pub fn slot_of(visit: Visit) -> Slot { Slot { hours: Hours(visit.span), guide: visit.guide } }
 
-export mutation book(_: Staff, edit db: State, edit tx: Tx, slot: Slot, party: Party) -> Text {
+// `asked` is whom the form told the secretary to ask first, since they may have the key.
+export mutation book(
+  _: Staff,
+  edit db: State,
+  edit tx: Tx,
+  slot: Slot,
+  party: Party,
+  asked: Text? = none,
+) -> Text {
   id = tx.new_id()
-  span = make_room(edit db, tx.now, id, slot)
+  span = make_room(edit db, tx.now, id, slot, asked)
   db.visits.insert(id, Visit { party: party.name, size: party.size, guide: slot.guide, span })
   db.contacts.insert(id, Private(slot.guide, Contact { line: party.contact, notes: party.notes }))
   id
@@ -35,9 +44,10 @@ export mutation move(
   id: Text,
   seen: Seen<Slot>,
   slot: Slot,
+  asked: Text? = none,
 ) {
   saved = visit_to_come(db, tx.now, id, seen)
-  span = make_room(edit db, tx.now, id, slot)
+  span = make_room(edit db, tx.now, id, slot, asked)
   db.visits.put(id, Visit { ..saved, guide: slot.guide, span })
   db.contacts.put(id, Private(slot.guide, contact_for(staff, db, id)))
 }
@@ -48,11 +58,12 @@ export mutation cancel(_: Staff, edit db: State, edit tx: Tx, id: Text, seen: Se
 
   db.visits.put(id, Visit { ..visit_to_come(db, tx.now, id, seen), is_cancelled: true })
 
-  // This drops the handovers that only this visit needed. If others are flagged, the plan waits for
-  // the secretary to look at a repair.
+  // This drops the handovers that only this visit needed. If others are flagged, or one of those
+  // handovers may have happened, the plan waits for the secretary to look at a repair.
   rest = Forecast(db, tx.now)
   if rest.on_track() != rest.booked { return }
   repaired = rest.repaired()
+  if chain.dropped_in_doubt(db.plan, repaired.plan, rest.situation.now) is not none { return }
   proof forecast.knows_what_is_on_track(rest, db)
   proof forecast.plan_holds_good(rest.situation, db, repaired.plan)
   db.plan = repaired.plan
@@ -80,10 +91,10 @@ fn visit_to_come(db: State, now: Moment, id: Str, seen: Seen<Slot>) -> Visit {
 }
 
 // Saves a plan that gets the key to the visit in this slot, and returns the slot's span.
-fn make_room(edit db: State, now: Moment, id: Str, slot: Slot) -> Span {
+fn make_room(edit db: State, now: Moment, id: Str, slot: Slot, asked: Text?) -> Span {
   spec at = (old db).wall_time(now)
   claim identical(db, State { ..old db, plan: db.plan })
-  claim promises.forgets_no_handover(old db.plan, db.plan, at, none)
+  claim promises.forgets_no_handover(old db.plan, db.plan, at, asked)
   claim if succeeds {
     db.key.holder is not none
       and promises.is_workable(diary.of(db), db.plan, at)
@@ -101,6 +112,13 @@ fn make_room(edit db: State, now: Moment, id: Str, slot: Slot) -> Span {
   room = booking.room_for(db, now, id, slot.hours.date)
   span = booking.free_span(db, room, id, slot.hours)
   plan = booking.plan_with(db, room, Stop { visit: id, guide: slot.guide, span })
+  if chain.dropped_in_doubt(db.plan, plan, room.situation.now) is some(it)
+      and asked != it.receiver {
+    fail calls.invalid(
+      "{db.name_of(it.receiver)} may have been given the key by now. Ask them first."
+    )
+  }
+
   proof forecast.plan_holds_good(room.situation, db, plan)
   db.plan = plan
   span

@@ -12,6 +12,7 @@ view BookingScreen(date: Date? = none) at "/visits/new" in Shell {
   // This is refused for anyone but the secretary, who then isn't shown a form that can't be sent.
   live _ = await Server.availability.guides("", none)
   var choice = Choice { date }
+  live found = Server.availability.guides("", @choice.hours())
   var draft = Draft<Party>.blank()
 
   <title>"Book a visit"</title>
@@ -21,13 +22,13 @@ view BookingScreen(date: Date? = none) at "/visits/new" in Shell {
     edits={edit @draft}
     key={1}
     on.submit={
-      id = await Server.visits.book(@choice.slot(), form)
+      id = await Server.visits.book(@choice.slot(), form, asked: @choice.asked(@found))
       form.reset()
       toasts.show("The visit is booked.", kind: :success)
       router.push("/visits/{id}")
     }
   >
-    <SlotPicker choice={edit @choice}>
+    <SlotPicker choice={edit @choice} found={@found}>
       <h2>"Who is coming?"</h2>
       <PartyFields party={edit @draft}/>
       <div class="row"><button class="primary">"Book it"</button></div>

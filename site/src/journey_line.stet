@@ -43,10 +43,10 @@ pub view PlanChanges(changes: Changes) {
       </ul>
     </div>
   }
-  if changes.dropped.first_where(it => it.status is :missed) is some(missed) {
+  if changes.ask_first is some(receiver) {
     <p class="alert warning">
-      "Ask {missed.receiver.name} first. If they did get the key, they only have to confirm. "
-      <PhoneLink person={missed.receiver}/>
+      "Ask {receiver.name} first. If they did get the key, they only have to confirm. "
+      <PhoneLink person={receiver}/>
     </p>
   }
 }

@@ -3,7 +3,7 @@ import avatar { Avatar }
 import calls
 import time { Date, TimeOfDay }
 import ../../share/words
-import ../../src/availability { GuideOption, Verdict }
+import ../../src/availability { Availability, GuideOption, Verdict }
 import ../../src/booking { Hours, Slot }
 import ./journey_line { PlanChanges }
 import ./layout { Field }
@@ -21,7 +21,7 @@ pub fn Choice.of(slot: Slot) -> Choice {
   Choice { date, from, until, guide: slot.guide }
 }
 
-fn Choice.hours(self) -> Hours? {
+pub fn Choice.hours(self) -> Hours? {
   Hours { date: try @date, from: try @from, until: try @until }
 }
 
@@ -30,10 +30,20 @@ pub fn Choice.slot(self) -> Slot {
   Slot { hours, guide: @guide else fail calls.invalid("Choose a guide.") }
 }
 
-// `visit` is the id of the one that's being moved. `children` is the rest of the form.
-pub view SlotPicker(edit choice: Choice, visit: Str = "", children: view()) {
-  live found = Server.availability.guides(visit, @choice.hours())
-  live chosen = @found?.guides.first_where(option => option.guide.id == @choice.guide)
+fn Choice.option_in(self, found: Availability?) -> GuideOption? {
+  copy found?.guides.first_where(option => option.guide.id == @guide)
+}
+
+// Whom the picker is telling the secretary to ask first.
+pub fn Choice.asked(self, found: Availability?) -> Text? {
+  :possible(changes) = (try @option_in(found)).verdict else return none
+  changes.ask_first?.id
+}
+
+// `found` is who can guide at the chosen hours, and `visit` is the id of the one that's being
+// moved. `children` is the rest of the form.
+pub view SlotPicker(edit choice: Choice, found: Availability?, visit: Str = "", children: view()) {
+  live chosen = @choice.option_in(found)
 
   // The end moves along with the start.
   fn start_at(start: TimeOfDay?) {
@@ -53,9 +63,9 @@ pub view SlotPicker(edit choice: Choice, visit: Str = "", children: view()) {
         <Field label="From" type="time" value={@choice.from} on.change={start_at(value)} required/>
         <Field label="Until" type="time" value={edit @choice.until} required/>
       </div>
-      if @found?.problem is some(problem) { <p class="empty" role="status">{problem}</p> }
+      if found?.problem is some(problem) { <p class="empty" role="status">{problem}</p> }
       <div class="guides" role="radiogroup" aria-label="Guide">
-        for option in @found?.guides else [] key option.guide.id {
+        for option in found?.guides else [] key option.guide.id {
           <GuideRadio
             option={option}
             is_chosen={option.guide.id == @choice.guide}

@@ -48,6 +48,12 @@ pub fn is_in_sequence(chain: [Handover]) -> Bool {
   every i in 1..chain.size { chain[i - 1].span.ends <= chain[i].span.starts }
 }
 
+// The first handover that a new plan would drop although it may have happened, since its meeting
+// has begun. Only its receiver can tell where the key is.
+pub fn dropped_in_doubt(plan: [Handover], new_plan: [Handover], now: WallTime) -> Handover? {
+  copy plan.first_where(it => it.span.starts <= now and not new_plan.has(it))
+}
+
 // The chain is sound, and gets the key to the guide by the deadline.
 pub spec fn delivers(
   meetings: [Meeting],
