@@ -1,8 +1,10 @@
+import calls { Seen }
 import test_tabs { css }
 import server/scenarios
 import ../share/wall_time { day }
 import ./main { play }
-import ./village { Village, give_key }
+import ./village { Village, give_key, slot }
+import ./visits
 import ./visit_lists
 import ./people
 import ./custody
@@ -47,6 +49,22 @@ test "a guide who is away can't be booked, and a visit that they had is flagged"
     expect village.book("Rotary", village.bo, "03-03 10:00-11:00") fails e
       and e.message.starts_with("That overlaps")
     _ = village.book("Rotary", village.bo, "03-03 14:00-15:00")
+  })
+}
+
+test "cancelling another visit keeps the chain to a guide who is away, for when they're back" {
+  play(() => {
+    village = Village()
+    smiths = village.book("The Smiths", village.ann, "03-14 14:00-15:00")
+    _ = village.book("Scouts", village.cy, "03-07 10:00-11:00")
+    cy = village.cy.client
+    cy.send(Server.absences.add(day("03-07"), day("03-07")))
+    village.sue.client.send(
+      Server.visits.cancel(smiths, Seen.of(slot(village.ann, "03-14 14:00-15:00")))
+    )
+
+    cy.send(Server.absences.remove(cy.send(Server.absences.mine())[0].id))
+    expect village.journey() == ["6 Ann>Cy: planned", "7 Scouts: on_track"]
   })
 }
 
