@@ -134,10 +134,9 @@ fn Season.cancel_a_visit(edit self) {
   // The plan may wait for the sake of a handover that's in doubt, and does if the chain to another
   // visit is broken.
   if not @model.begun().is_empty() and @plan() == @model.plan { return }
-  safe = @model.on_track()
-  if @model.visits.all(it => safe.has(it) or not @model.is_available(it.guide, it.span.date())) {
-    @take_the_new_plan(safe)
-  }
+  if @model.reached() != @model.visits { return }
+  @take_the_new_plan(@model.on_track())
+  expect @model.reached() == @model.visits
 }
 
 fn Season.repair(edit self) {

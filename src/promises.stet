@@ -97,6 +97,16 @@ pub spec fn strands_none(before: State, after: State, now: WallTime) -> Bool {
   }
 }
 
+// The key still gets to each visit that it did, even one whose guide can't be there for now.
+pub spec fn breaks_no_chain(before: State, after: State, now: WallTime) -> Bool {
+  holder = before.key.holder else ""
+  every stop: Stop {
+    if is_booked(after, now, stop) and key_gets_to(diary.of(before), holder, before.plan, now, stop) {
+      key_gets_to(diary.of(after), holder, after.plan, now, stop)
+    }
+  }
+}
+
 // Each handover that it adds to the plan is still to come, where both people will be.
 pub spec fn plans_only_possible(before: State, after: State, now: WallTime) -> Bool {
   every handover in after.plan {

@@ -80,7 +80,7 @@ pub fn Model.handover_statuses(self) -> List<Text> {
 pub fn Model.begun(self) -> List<Handover> { @plan.filter(it => it.span.starts <= @now) }
 
 // Carries the key along the plan, and returns the visits that it gets to.
-pub fn Model.on_track(self) -> List<Stop> {
+pub fn Model.reached(self) -> List<Stop> {
   statuses = @handover_statuses()
   @visits.filter(visit => {
     var holder = copy @holder, since = wall_time.earliest
@@ -94,10 +94,12 @@ pub fn Model.on_track(self) -> List<Stop> {
       since = handover.span.ends
     }
 
-    holder == visit.guide
-      and since <= visit.span.starts
-      and @is_available(visit.guide, visit.span.date())
+    holder == visit.guide and since <= visit.span.starts
   })
+}
+
+pub fn Model.on_track(self) -> List<Stop> {
+  @reached().filter(visit => @is_available(visit.guide, visit.span.date()))
 }
 
 // The visits that a repair has to leave on track: those that are, and then the rest in order, each

@@ -55,6 +55,7 @@ export mutation move(
 export mutation cancel(_: Staff, edit db: State, edit tx: Tx, id: Text, seen: Seen<Slot>) {
   spec now = (old db).wall_time((old tx).now)
   claim promises.forgets_no_handover(old db.plan, db.plan, now, none)
+  claim promises.breaks_no_chain(old db, db, now)
 
   db.visits.put(id, Visit { ..visit_to_come(db, tx.now, id, seen), is_cancelled: true })
 
