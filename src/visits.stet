@@ -7,6 +7,7 @@ import ./access
 import ./booking { Hours, Slot }
 import ./forecast { Forecast }
 import ./planning/chain
+import ./planning/planner
 import ./planning/situation { Stop }
 import ./promises
 import ./state { Contact, ContactLine, Notes, PartySize, State, Title, Visit }
@@ -59,15 +60,16 @@ export mutation cancel(_: Staff, edit db: State, edit tx: Tx, id: Text, seen: Se
 
   db.visits.put(id, Visit { ..visit_to_come(db, tx.now, id, seen), is_cancelled: true })
 
-  // This drops the handovers that only this visit needed. If others are flagged, or one of those
-  // handovers may have happened, the plan waits for the secretary to look at a repair.
-  rest = Forecast(db, tx.now)
-  if rest.on_track() != rest.booked { return }
-  repaired = rest.repaired()
-  if chain.dropped_in_doubt(db.plan, repaired.plan, rest.situation.now) is not none { return }
-  proof forecast.knows_what_is_on_track(rest, db)
-  proof forecast.plan_holds_good(rest.situation, db, repaired.plan)
-  db.plan = repaired.plan
+  // This drops the handovers that only this visit needed. A visit whose guide can't be there still
+  // counts, since they may come back. If the chain to another is broken, or a handover that would
+  // go may have happened, the plan waits for the secretary to look at a repair.
+  situation = Forecast(db, tx.now).situation
+  others = forecast.stops(db, situation.now)
+  if not others.all(stop => situation.is_on_track(db.plan, stop)) { return }
+  tidied = planner.repair(situation, others, db.plan)
+  if chain.dropped_in_doubt(db.plan, tidied, situation.now) is not none { return }
+  proof forecast.plan_holds_good(situation, db, tidied)
+  db.plan = tidied
 }
 
 export mutation change_party(staff: Staff, edit db: State, id: Text, change: Edit<Party>) -> Party {
