@@ -1,9 +1,11 @@
 import calls { Seen }
 import server/scenarios { Checkpoint, checkpoint, kill, start, wait }
+import ../share/wall_time { day }
 import ./main { play }
 import ./village { Village, confirming, skip_to, slot }
 import ./visits
 import ./custody
+import ./occasions
 
 with scenarios
 
@@ -71,6 +73,26 @@ test "those who had been told of a visit or a handover hear when it's off" {
       "bo: The handover from Ann to Bo at Choir on Tue 2 Mar, 19:30–21:00 is off.",
       "bo: You're no longer guiding Rotary on Wed 3 Mar, 10:00–11:00.",
     ]
+  })
+}
+
+test "a handover that's confirmed early isn't said to be off" {
+  play(() => {
+    village = Village()
+    _ = mail_after(() => _ = village.book("Rotary", village.bo, "03-03 10:00-11:00"))
+    expect mail_after(() => village.bo.client.send(confirming(village.ann, "03-02 19:30")))
+      .is_empty()
+  })
+}
+
+test "the giver hears if the receiver drops out just before the occasion" {
+  play(() => {
+    village = Village()
+    _ = mail_after(() => _ = village.book("Rotary", village.bo, "03-03 10:00-11:00"))
+    skip_to("03-02 19:27")
+    skipping = Server.occasions.set_skipping(village.choir, village.bo.id, day("03-02"), true)
+    expect mail_after(() => village.bo.client.send(skipping)).filter(it => it.starts_with("ann"))
+      == ["ann: The handover from Ann to Bo at Choir on Tue 2 Mar, 19:30–21:00 is off."]
   })
 }
 
