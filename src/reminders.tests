@@ -1,10 +1,11 @@
-import calls { Seen }
+import calls { Edit, Seen }
 import server/scenarios { Checkpoint, checkpoint, kill, start, wait }
 import ../share/wall_time { day }
 import ./main { play }
-import ./village { Village, confirming, skip_to, slot }
+import ./village { Village, confirming, give_key, occasion_details, skip_to, slot }
 import ./visits
-import ./custody
+import ./absences
+import ./custody { holder_seen_by }
 import ./occasions
 
 with scenarios
@@ -93,6 +94,79 @@ test "the giver hears if the receiver drops out just before the occasion" {
     skipping = Server.occasions.set_skipping(village.choir, village.bo.id, day("03-02"), true)
     expect mail_after(() => village.bo.client.send(skipping)).filter(it => it.starts_with("ann"))
       == ["ann: The handover from Ann to Bo at Choir on Tue 2 Mar, 19:30–21:00 is off."]
+  })
+}
+
+// What can become of the handover from Ann to Bo, for a visit that Bo guides on 10 March.
+type Fate =
+  | confirmed
+  | extra_to_bo
+  | extra_to_cy
+  | visit_cancelled
+  | visit_moved
+  | skipped
+  | away
+  | called_off
+  | retimed
+  | removed
+
+fn Fate.befall(self, village: Village, visit: Str) {
+  Village { sue, ann, bo, cy, choir, .. } = village
+  (tuesday, details) = (day("03-02"), occasion_details("Choir", "03-02 19:30-21:00"))
+  seen = Seen.of(slot(bo, "03-10 10:00-11:00"))
+  match self {
+    :confirmed => bo.client.send(confirming(ann, "03-02 19:30"))
+    :extra_to_bo => give_key(ann, bo)
+    :extra_to_cy => give_key(ann, cy)
+    :visit_cancelled => sue.client.send(Server.visits.cancel(visit, seen))
+    :visit_moved =>
+      sue.client.send(Server.visits.move(visit, seen, slot(ann, "03-10 10:00-11:00"), asked: bo.id))
+    :skipped => bo.client.send(Server.occasions.set_skipping(choir, bo.id, tuesday, true))
+    :away => ann.client.send(Server.absences.add(tuesday, tuesday))
+    :called_off => sue.client.send(Server.occasions.set_called_off(choir, tuesday, true))
+    :retimed => {
+      later = occasion_details("Choir", "03-03 19:30-21:00")
+      _ = sue.client.send(Server.occasions.change(choir, Edit.of(details, later)))
+    }
+    :removed => sue.client.send(Server.occasions.remove(choir, Seen.of(details)))
+  }
+}
+
+test "a handover is said to be off just if it's neither done nor still planned, until it's over" {
+  set_time_limit(2m)
+  play(() => {
+    village = Village()
+    visit = village.book("Rotary", village.bo, "03-10 10:00-11:00")
+    wait(6m)
+    skip_to(each("03-02 12:00", "03-02 19:27", "03-02 19:30", "03-02 20:50"))
+    fate = Fate.all[each(0..Fate.all.size)]
+    mail = mail_after(() => fate.befall(village, visit))
+
+    is_off = holder_seen_by(village.sue) != "Bo" and not village.journey().has("2 Ann>Bo: planned")
+    for name in ["ann", "bo"] {
+      line = "{name}: The handover from Ann to Bo at Choir on Tue 2 Mar, 19:30–21:00 is off."
+      expect mail.has(line) == is_off
+    }
+  })
+}
+
+test "a visit that has run its course isn't said to be off" {
+  play(() => {
+    village = Village()
+    _ = mail_after(() => _ = village.book("Rotary", village.ann, "03-03 10:00-11:00"))
+    expect mail_after(() => skip_to("03-03 10:57")).is_empty()
+  })
+}
+
+test "a guide hears that a visit is cancelled, until it's over" {
+  play(() => {
+    village = Village()
+    id = village.book("Rotary", village.ann, "03-03 10:00-11:00")
+    wait(6m)
+    skip_to(each("03-03 09:00", "03-03 09:57", "03-03 10:50"))
+    cancelling = Server.visits.cancel(id, Seen.of(slot(village.ann, "03-03 10:00-11:00")))
+    expect mail_after(() => village.sue.client.send(cancelling))
+      == ["ann: You're no longer guiding Rotary on Wed 3 Mar, 10:00–11:00."]
   })
 }
 
