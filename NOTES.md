@@ -52,5 +52,5 @@ Occasions and people
 - A guide who is away or has been disabled can't be booked, and their visits are flagged. A disabled holder stays the holder until someone else confirms.
 
 Mail
-- It goes out within about five minutes, once for each piece of news. A guide hears of a booking, and a handover's two people hear two days before it. They also hear if it's then called off.
+- It goes out within about five minutes, once for each piece of news. A guide hears of a booking, and a handover's two people hear two days before it. They also hear if it's then called off, up to its end, and not if it's only done early.
 - A missed handover is mailed to its two people, and a flag to the guide, the secretaries and the admins. The receiver of an extra handover is asked to confirm. Visitors are never written to.

@@ -7,6 +7,7 @@ import ./access
 import ./directory { Person }
 import ./forecast { Forecast }
 import ./journey { ShownVisit }
+import ./notices
 import ./state { Key, Receipt, State }
 
 pub data Whereabouts {
@@ -79,6 +80,11 @@ pub fn check_is_not_holder(db: State, volunteer: Str) {
 
 // Makes whoever is calling the holder, and logs that.
 pub fn receive(edit db: State, tx: Tx, occasion: Text? = none) {
+  // An extra handover may be the planned one too.
+  if db.plan.first() is some(next) and db.key.holder == next.giver and next.receiver == tx.user_id {
+    notices.mark_done(edit db, copy next)
+  }
+
   receipt = Receipt {
     giver: db.key.holder,
     receiver: tx.user_id,

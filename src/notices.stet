@@ -3,6 +3,7 @@ import ../share/wall_time { WallTime }
 import ../share/words
 import ./forecast { Forecast }
 import ./journey { ShownHandover, ShownVisit }
+import ./planning/chain { Handover }
 import ./planning/situation { Stop }
 import ./promises
 import ./state { State, Told }
@@ -31,7 +32,7 @@ pub fn current(db: State, moment: Moment, secretaries: [Text]) -> List<Notice> {
     }
 
     found.append(match step {
-      :handover(handover) => about_handover(handover, ahead.situation.now)
+      :handover(handover) => about_handover(db, handover, ahead.situation.now)
       :visit(visit) => about_visit(visit, secretaries)
     })
   }
@@ -41,10 +42,21 @@ pub fn current(db: State, moment: Moment, secretaries: [Text]) -> List<Notice> {
   found + [Notice { to: receiver, text, told: Told { topic: "announced" } }]
 }
 
-fn about_handover(handover: ShownHandover, now: WallTime) -> List<Notice> {
+// A reminder that stops applying is taken back. This drops one whose handover has taken place.
+pub fn mark_done(edit db: State, handover: Handover) {
+  topic = topic_of(handover)
+  _ = db.told.update(handover.giver, told => told.retain(it => it.topic != topic))
+  _ = db.told.update(handover.receiver, told => told.retain(it => it.topic != topic))
+}
+
+fn topic_of(handover: Handover) -> Text {
+  "{handover.giver} {handover.receiver} {handover.occasion} {handover.span.starts.minutes}"
+}
+
+fn about_handover(db: State, handover: ShownHandover, now: WallTime) -> List<Notice> {
   ShownHandover { giver, receiver, span, .. } = handover
   when = "at {handover.occasion} on {words.day_and_hours(span)}"
-  topic = "{giver.id} {receiver.id} {handover.occasion_id} {span.starts.minutes}"
+  topic = topic_of(Handover { giver: giver.id, receiver: receiver.id, occasion: handover.occasion_id, span })
   if handover.status is :missed {
     told = Told { topic: "missed {topic}" }
     return [
@@ -61,12 +73,13 @@ fn about_handover(handover: ShownHandover, now: WallTime) -> List<Notice> {
     ]
   }
 
-  if handover.status is :called_off or now.hours_until(span.starts) >= hours_of_warning {
-    return []
-  }
+  // A reminder that has been sent still stands if the museum's clock is put back.
+  is_due = now.hours_until(span.starts) < hours_of_warning
+    or [giver.id, receiver.id].any(id => (db.told.get(id) else []).any(it => it.topic == topic))
+  if handover.status is :called_off or not is_due { return [] }
 
   retraction = "The handover from {giver.name} to {receiver.name} {when} is off."
-  told = Told { topic, retraction: (span.starts, retraction) }
+  told = Told { topic, retraction: (span.ends, retraction) }
   [
     Notice { to: giver.id, text: "Please give the key to {receiver.name} {when}.", told },
     Notice {
@@ -82,7 +95,7 @@ fn about_visit(visit: ShownVisit, secretaries: [Text]) -> List<Notice> {
 
   what = "{visit.party} on {words.day_and_hours(visit.span)}"
   topic = "{visit.id} {visit.span.starts.minutes} {visit.span.ends.minutes}"
-  told = Told { topic, retraction: (visit.span.starts, "You're no longer guiding {what}.") }
+  told = Told { topic, retraction: (visit.span.ends, "You're no longer guiding {what}.") }
   var found: List<Notice> = [Notice { to: visit.guide.id, text: "You're guiding {what}.", told }]
   :flagged(reason) = visit.status else return found
 

@@ -6,6 +6,7 @@ import ./village { Village, confirming, give_key, occasion_details, skip_to, slo
 import ./visits
 import ./absences
 import ./custody { holder_seen_by }
+import ./museum
 import ./occasions
 
 with scenarios
@@ -147,6 +148,18 @@ test "a handover is said to be off just if it's neither done nor still planned, 
       line = "{name}: The handover from Ann to Bo at Choir on Tue 2 Mar, 19:30–21:00 is off."
       expect mail.has(line) == is_off
     }
+  })
+}
+
+test "a handover isn't said to be off when a new time zone puts it further away" {
+  play(() => {
+    village = Village()
+    _ = mail_after(() => _ = village.book("Scouts", village.cy, "03-05 10:00-11:00"))
+    _ = mail_after(() => skip_to("03-02 20:00"))
+    saved = village.sue.client.send(Server.museum.settings())
+    moving =
+      Server.museum.change(Edit.of(saved, museum.Settings { ..saved, zone: "America/Chicago" }))
+    expect mail_after(() => _ = village.sue.client.send(moving)).is_empty()
   })
 }
 
