@@ -1,5 +1,5 @@
 import calls { Edit, Seen }
-import server/scenarios { Checkpoint, checkpoint, kill, start, wait }
+import server/scenarios { Checkpoint, checkpoint, kill, set_peer, start, wait }
 import ../share/wall_time { day }
 import ./main { play }
 import ./village { Village, confirming, give_key, occasion_details, skip_to, slot }
@@ -213,6 +213,29 @@ test "each visit after a missed handover is mailed as flagged, to admins too, an
       "cy: The visit by Scouts",
       "sue: The visit by Scouts",
       "sue: The visit by The Smiths",
+    ]
+  })
+}
+
+// ## While the mail relay is down
+
+test "news that was held up arrives in the order that it happened" {
+  play(() => {
+    village = Village()
+    wait(1m)
+    since = checkpoint()
+    set_peer("smtp", :down)
+    id = village.book("Rotary", village.bo, "03-03 10:00-11:00")
+    wait(6m)
+    village.sue.client.send(
+      Server.visits.cancel(id, Seen.of(slot(village.bo, "03-03 10:00-11:00")))
+    )
+    wait(5m)
+    set_peer("smtp", :ok)
+    wait(30m)
+    expect lines_to("ann", since) == [
+      "ann: Please give the key to Bo at Choir on Tue 2 Mar, 19:30–21:00.",
+      "ann: The handover from Ann to Bo at Choir on Tue 2 Mar, 19:30–21:00 is off.",
     ]
   })
 }
