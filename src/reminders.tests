@@ -1,4 +1,5 @@
 import calls { Edit, Seen }
+import random
 import server/scenarios { Checkpoint, checkpoint, kill, set_peer, start, wait }
 import ../share/wall_time { day }
 import ./main { play }
@@ -237,5 +238,49 @@ test "news that was held up arrives in the order that it happened" {
       "ann: Please give the key to Bo at Choir on Tue 2 Mar, 19:30–21:00.",
       "ann: The handover from Ann to Bo at Choir on Tue 2 Mar, 19:30–21:00 is off.",
     ]
+  })
+}
+
+test "the last mail about a handover is true, whatever the relay did meanwhile" {
+  set_time_limit(2m)
+  var dice = random.new(each(1..=12))
+  play(() => {
+    village = Village()
+    wait(1m)
+    since = checkpoint()
+    _ = village.book("Rotary", village.bo, "03-03 10:00-11:00")
+    var is_off = false
+    for _ in 0..12 {
+      match dice.below(6) {
+        0 => set_peer("smtp", :ok, optional: true)
+        1 | 2 => set_peer("smtp", :down, optional: true)
+        else => {
+          is_off = not is_off
+          village.sue.client.send(
+            Server.occasions.set_called_off(village.choir, day("03-02"), is_off)
+          )
+        }
+      }
+
+      wait(1m * dice.below(12))
+    }
+
+    set_peer("smtp", :ok, optional: true)
+    wait(1h)
+    last = lines_to("ann", since).last() else ""
+    expect last.starts_with("ann: Please give") == not is_off
+  })
+}
+
+test "a mail that's given up doesn't hold back later news" {
+  play(() => {
+    village = Village()
+    wait(1m)
+    set_peer("smtp", :down)
+    _ = village.book("Rotary", village.ann, "03-10 10:00-11:00")
+    wait(74h)
+    set_peer("smtp", :ok)
+    expect mail_after(() => _ = village.book("Scouts", village.ann, "03-11 10:00-11:00"))
+      == ["ann: You're guiding Scouts on Thu 11 Mar, 10:00–11:00."]
   })
 }
