@@ -53,4 +53,5 @@ Occasions and people
 
 Mail
 - It goes out within about five minutes, once for each piece of news. A guide hears of a booking, and a handover's two people hear two days before it. They also hear if it's then called off, up to its end, and not if it's only done early.
+- If the mail relay is down, a volunteer's further news waits behind their first mail, so it arrives in order. A mail that can't be sent in three days is given up.
 - A missed handover is mailed to its two people, and a flag to the guide, the secretaries and the admins. The receiver of an extra handover is asked to confirm. Visitors are never written to.

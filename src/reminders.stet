@@ -37,6 +37,8 @@ fn queue_news(edit db: State, edit tx: Tx) {
   secretaries = accounts.filter(it => it.role >= Role.secretary.rank()).map(it => copy it.id)
   current = notices.current(db, tx.now, secretaries)
   for account in accounts {
+    // Jobs are retried in any order, so more news waits until their last mail has gone.
+    if Reminders {}.count_for(tx, account.id) > 0 { continue }
     theirs = current.filter(notice => notice.to == account.id)
     told = db.told.get(account.id) else []
     lines = news(theirs, told, db.wall_time(tx.now))
