@@ -1,7 +1,10 @@
 import test_tabs { css }
 import server/scenarios
+import ../share/wall_time { day }
+import ./absences
 import ./main { play }
-import ./village { Village, confirming, skip_to }
+import ./village { Village, confirming, skip_to, slot }
+import ./visits
 
 with scenarios
 
@@ -45,6 +48,22 @@ test "a new visit can't take the last chance of a flagged one" {
     skip_to("03-02 22:00")
     expect village.book("School", village.ann, "03-06 14:00-15:00") fails e
       and e.message.starts_with("That would strand Scouts")
+  })
+}
+
+test "a visit that nothing rescues doesn't stop another from being moved" {
+  play(() => {
+    village = Village()
+    (sue, bo) = (village.sue.client, village.bo.client)
+    _ = village.book("Rotary", village.bo, "03-03 10:00-11:00")
+    bo.send(Server.absences.add(day("03-03"), day("03-03")))
+    scouts = village.book("Scouts", village.ann, "03-05 10:00-11:00")
+    bo.send(Server.absences.remove(bo.send(Server.absences.mine())[0].id))
+    expect sue.send(Server.repairs.preview()).lost.map(it => copy it.party) == ["Rotary"]
+
+    booked = slot(village.ann, "03-05 10:00-11:00")
+    sue.send(Server.visits.move(scouts, Seen.of(booked), slot(village.ann, "03-05 10:30-11:30")))
+    expect village.journey() == ["3 Rotary: flagged", "5 Scouts: key_in_hand"]
   })
 }
 
