@@ -67,6 +67,7 @@ fn Season.take_a_step(edit self) {
   }
 
   @compare()
+  if @model.on_track() != @model.visits { @check_visits_can_stay() }
 
   // Trouble is often seen to at once, or few changes would meet a handover that's in doubt, and few
   // repairs would have anything to rescue.
@@ -113,6 +114,15 @@ fn Season.move_a_visit(edit self) {
   asked = @told_to_ask(visit.visit, wanted)
   moved = attempt(@sue, Server.visits.move(visit.visit, seen(visit), wanted, asked: asked))
   @judge_booking(visit.visit, wanted, moved is not none, asked)
+}
+
+// Whatever else is wrong, a visit that's on track can be saved where it already is.
+fn Season.check_visits_can_stay(self) {
+  for visit in @model.on_track() {
+    if visit.span.starts < @model.now { continue }
+    options = @sue.client.send(Server.availability.guides(visit.visit, Hours(visit.span))).guides
+    expect options.any(it => it.guide.id == visit.guide and it.verdict is :possible(_))
+  }
 }
 
 fn Season.judge_booking(edit self, id: Str, slot: Slot, is_accepted: Bool, asked: Text?) {

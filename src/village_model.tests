@@ -104,9 +104,11 @@ pub fn Model.on_track(self) -> List<Stop> {
 
 // The visits that a repair has to leave on track: those that are, and then the rest in order, each
 // if there's any way to.
-pub fn Model.after_repair(self) -> List<Stop> {
-  var kept = @on_track()
-  for visit in @visits {
+pub fn Model.after_repair(self) -> List<Stop> { @with_rescued(@on_track(), @visits) }
+
+fn Model.with_rescued(self, take safe: List<Stop>, visits: [Stop]) -> List<Stop> {
+  var kept = safe
+  for visit in visits {
     if not kept.has(visit) and @can_add(kept, visit) { kept.push(visit) }
   }
 
@@ -119,14 +121,13 @@ fn Model.can_add(self, kept: [Stop], visit: Stop) -> Bool {
 }
 
 // The visits that have to be on track once this one is booked or moved, or none if that has to be
-// refused.
+// refused. It has to leave room for those that have a chance as things stand, and for no others.
 pub fn Model.after_booking(self, new: Stop) -> List<Stop>? {
-  others = Model { ..self, visits: @visits.filter(it => it.visit != new.visit) }
-  is_taken =
-    others.visits.any(it => it.span.starts < new.span.ends and new.span.starts < it.span.ends)
+  others = @visits.filter(it => it.visit != new.visit)
+  is_taken = others.any(it => it.span.starts < new.span.ends and new.span.starts < it.span.ends)
   if is_taken or new.span.starts < @now { return none }
-  kept = others.after_repair()
-  if @can_add(kept, new) { in_order(kept + [new]) } else { none }
+  kept = @after_repair().filter(it => others.has(it))
+  if @can_add(kept, new) { @with_rescued(kept + [new], others) } else { none }
 }
 
 pub fn in_order(visits: [Stop]) -> List<Stop> { visits.sorted_by(visit => visit.span.starts) }
