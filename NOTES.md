@@ -37,7 +37,7 @@ Who may do what
 Planning
 - A chain has at most one handover at a meeting, and that meeting has to be over before the next handover or the visit starts. No time is allowed for travel.
 - Handovers that are already planned are kept where possible. Otherwise the chain with the fewest wins, and then the earliest. A new one less than a day away is a last resort.
-- If not all the flagged visits can be rescued, the sooner ones come first. A new booking is refused if it would take a flagged visit's last chance.
+- If not all the flagged visits can be rescued, the sooner ones come first. A booking or a move is refused if it would take a flagged visit's last chance, unless that visit's guide can't be there. One that a repair wouldn't rescue holds nothing back.
 - Cancelling a visit drops the handovers that only it needed, unless one of them may have happened, or the chain to another visit is broken. Then the plan waits for a repair. It keeps the chain to a guide who is away.
 - Visits can be booked up to a year ahead, and can't be moved or cancelled once they're over.
 

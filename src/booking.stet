@@ -21,7 +21,8 @@ pub fn Hours.new(span: Span) -> Hours {
 }
 
 // The calendar that a visit has to fit into. It leaves out the visit itself, which may be moving.
-// The plan is repaired first, so a new visit can't take the last chance of one that's flagged.
+// The plan is repaired first, so a visit can't take the last chance of one that's flagged, and
+// isn't held back by one that has none.
 pub fn room_for(db: State, now: Moment, visit: Str, through: Date) -> Forecast {
   claim result.situation.now == db.wall_time(now) and forecast.is_true_of(result.situation, db)
   claim every stop: Stop {
@@ -35,7 +36,7 @@ pub fn room_for(db: State, now: Moment, visit: Str, through: Date) -> Forecast {
   last = min(through, days_after(db.today(now), schedule.days_ahead))
   current = Forecast(db, now, through: last)
   proof forecast.knows_what_is_on_track(current, db)
-  current.without(visit).repaired()
+  current.repaired().without(visit)
 }
 
 // Refuses hours that wouldn't do for any guide.
@@ -83,7 +84,13 @@ pub fn plan_with(db: State, room: Forecast, new: Stop) -> List<Handover> {
     fail calls.invalid(reason)
   }
 
-  planner.add_visit(room.situation, room.booked, room.plan, new, agreed: db.plan) catch stranded {
+  plan = planner.add_visit(
+    room.situation,
+    room.booked,
+    room.plan,
+    new,
+    agreed: db.plan,
+  ) catch stranded {
     later = stranded.stop
     if later == new {
       fail calls.invalid("No chain of handovers gets the key to {guide} in time.")
@@ -94,4 +101,8 @@ pub fn plan_with(db: State, room: Forecast, new: Stop) -> List<Handover> {
       "That would strand {party} on {words.day(later.span.date())}: the key couldn't get from {guide} to {db.name_of(later.guide)} in time."
     )
   }
+
+  // A visit that moves may make way for one that it had left with no chance.
+  may_rescue = db.visits.has(new.visit) and room.on_track() != room.booked
+  if may_rescue { planner.repair(room.situation, room.booked + [new], plan) } else { plan }
 }

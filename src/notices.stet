@@ -56,7 +56,13 @@ fn topic_of(handover: Handover) -> Text {
 fn about_handover(db: State, handover: ShownHandover, now: WallTime) -> List<Notice> {
   ShownHandover { giver, receiver, span, .. } = handover
   when = "at {handover.occasion} on {words.day_and_hours(span)}"
-  topic = topic_of(Handover { giver: giver.id, receiver: receiver.id, occasion: handover.occasion_id, span })
+  topic = topic_of(Handover {
+    giver: giver.id,
+    receiver: receiver.id,
+    occasion: handover.occasion_id,
+    span,
+  })
+
   if handover.status is :missed {
     told = Told { topic: "missed {topic}" }
     return [

@@ -101,7 +101,8 @@ pub spec fn strands_none(before: State, after: State, now: WallTime) -> Bool {
 pub spec fn breaks_no_chain(before: State, after: State, now: WallTime) -> Bool {
   holder = before.key.holder else ""
   every stop: Stop {
-    if is_booked(after, now, stop) and key_gets_to(diary.of(before), holder, before.plan, now, stop) {
+    if is_booked(after, now, stop)
+        and key_gets_to(diary.of(before), holder, before.plan, now, stop) {
       key_gets_to(diary.of(after), holder, after.plan, now, stop)
     }
   }

@@ -3,6 +3,7 @@ import server/scenarios
 import ../share/wall_time { day }
 import ./absences
 import ./main { play }
+import ./occasions
 import ./village { Village, confirming, skip_to, slot }
 import ./visits
 
@@ -64,6 +65,24 @@ test "a visit that nothing rescues doesn't stop another from being moved" {
     booked = slot(village.ann, "03-05 10:00-11:00")
     sue.send(Server.visits.move(scouts, Seen.of(booked), slot(village.ann, "03-05 10:30-11:30")))
     expect village.journey() == ["3 Rotary: flagged", "5 Scouts: key_in_hand"]
+
+    // Moving it out of the way rescues the other.
+    later = slot(village.ann, "03-05 10:30-11:30")
+    sue.send(Server.visits.move(scouts, Seen.of(later), slot(village.bo, "03-05 10:30-11:30")))
+    expect village.journey() == ["2 Ann>Bo: planned", "3 Rotary: on_track", "5 Scouts: on_track"]
+  })
+}
+
+test "a flagged visit that's put off doesn't get the hurried handover that would have rescued it" {
+  play(() => {
+    village = Village()
+    scouts = village.book("Scouts", village.cy, "03-07 10:00-11:00")
+    skip_to("03-02 12:00")
+    sue = village.sue.client
+    sue.send(Server.occasions.set_called_off(village.market, day("03-06"), true))
+    booked = slot(village.cy, "03-07 10:00-11:00")
+    sue.send(Server.visits.move(scouts, Seen.of(booked), slot(village.cy, "03-14 10:00-11:00")))
+    expect village.journey() == ["13 Ann>Cy: planned", "14 Scouts: on_track"]
   })
 }
 

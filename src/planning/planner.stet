@@ -10,7 +10,7 @@ import ./situation { Situation, Stop, needed_for }
 pub data Stranded { stop: Stop }
 
 // Returns a plan that gets the key to a new visit, and to each one that `plan` gets it to. Where
-// it can, it uses the handovers in `plan` and `agreed`.
+// it can, it uses the handovers in `agreed`, which are those that people already know of.
 pub fn add_visit(
   situation: Situation,
   booked: [Stop],
@@ -30,7 +30,7 @@ pub fn add_visit(
     }
   }
 
-  route(situation, on_track(situation, booked, plan) + [new], agreed: plan + agreed)
+  route(situation, on_track(situation, booked, plan) + [new], agreed: agreed)
 }
 
 // Returns a plan without needless handovers, which rescues as many flagged visits as it can. If it

@@ -87,7 +87,7 @@ test "a visit is refused only if no plan could serve it and those already booked
   for i, visit in wanted {
     new = Stop { visit: "{i}", guide: visit.first.name, span: visit.span() }
     is_possible = can_serve(meetings, booked + [new], "a", 0)
-    plan = add_visit(situation, booked, plan, new) catch _ {
+    plan = add_visit(situation, booked, plan, new, agreed: copy plan) catch _ {
       expect not is_possible
       continue
     }
