@@ -36,7 +36,12 @@ pub fn room_for(db: State, now: Moment, visit: Str, through: Date) -> Forecast {
   last = min(through, days_after(db.today(now), schedule.days_ahead))
   current = Forecast(db, now, through: last)
   proof forecast.knows_what_is_on_track(current, db)
-  current.repaired().without(visit)
+  room = current.repaired().without(visit)
+
+  // Flagged visits are left out if none of them gains by this one's moving, to save trying to rescue
+  // them again for each guide.
+  safe = room.on_track()
+  if room.repaired().on_track() == safe { Forecast { ..room, booked: safe } } else { room }
 }
 
 // Refuses hours that wouldn't do for any guide.
@@ -103,6 +108,6 @@ pub fn plan_with(db: State, room: Forecast, new: Stop) -> List<Handover> {
   }
 
   // A visit that moves may make way for one that it had left with no chance.
-  may_rescue = db.visits.has(new.visit) and room.on_track() != room.booked
-  if may_rescue { planner.repair(room.situation, room.booked + [new], plan) } else { plan }
+  if room.on_track() == room.booked { return plan }
+  planner.repair(room.situation, room.booked + [new], plan)
 }

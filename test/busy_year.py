@@ -78,6 +78,8 @@ def book_a_year(dice, people):
 
 def use_each_screen(people):
     call("availability/guides", visit="", wanted=hours(101))
+    moving = call("visit_lists/all")[50]["id"]
+    call("availability/guides", visit=moving, wanted=hours(101))
     call("availability/other_days", visit="", slot={"hours": hours(101), "guide": people[1]})
     for name in ["journey/to_come", "duties/mine", "visit_lists/all", "calendar/month", "repairs/preview"]:
         call(name)
