@@ -38,8 +38,8 @@ pub fn room_for(db: State, now: Moment, visit: Str, through: Date) -> Forecast {
   proof forecast.knows_what_is_on_track(current, db)
   room = current.repaired().without(visit)
 
-  // Flagged visits are left out if none of them gains by this one's moving, to save trying to rescue
-  // them again for each guide.
+  // Flagged visits are left out if none of them gains by this one's moving, to save trying to
+  // rescue them again for each guide.
   safe = room.on_track()
   if room.repaired().on_track() == safe { Forecast { ..room, booked: safe } } else { room }
 }

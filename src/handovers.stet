@@ -14,6 +14,9 @@ import ./state { State }
 export mutation confirm(edit db: State, edit tx: Tx, giver: Text, starts: WallTime) {
   spec now = (old db).wall_time((old tx).now)
   claim if succeeds and chain.is_in_sequence(old db.plan) { promises.strands_none(old db, db, now) }
+  claim if succeeds {
+    (old db).plan.first() is some(next) and promises.holder_can_spare_key(old db, now, next)
+  }
 
   // The next handover is accepted early or late, so long as its giver can spare the key.
   claim if (old db).plan.first() is some(next)
