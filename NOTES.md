@@ -8,6 +8,11 @@ The brief is silent on these. Each says what the app does today.
 - **Who repairs a broken chain?** The secretary, who sees the new handovers first, on their own or as part of a booking. The app doesn't do it unasked, since the receiver may have the key and only have forgotten to say so. The exception is after an extra handover, when it's known where the key is, and the plan starts again from there.
 - **How long are visitors' contact details kept?** Until the secretary clears them.
 - **Who has the key at the very start?** Nobody, until the secretary names someone and they confirm. Nothing can be booked before that.
+- **Can an extra handover be missed?** No, since it has no time. Until its receiver confirms, even for weeks, the old holder's visits say "Guide has the key", though the key may have gone through a letterbox. It could instead flag them after a day or so.
+- **Does a visit keep its claim on the key while its guide is away?** No. A booking, a move or a repair may drop its handovers and take its last chance, so it can stay flagged when the guide is back.
+- **May the key be routed through someone who hasn't accepted their invitation?** Yes, once the secretary ticks them for an occasion, and they can be booked to guide. They can't confirm until they sign in, so that handover will be missed.
+- **Should the secretary be able to say that someone else is away or will miss a date?** The page only lets them tick others for an occasion. It lists an occasion's next eight dates, so a later one can't be called off there.
+- **Is more mail wanted, or less?** Nobody is mailed when a flag clears, and a mail that the relay hasn't taken in three days is given up. A handover that was called off or held up still counts as missed once its time has passed, so its receiver is asked whether they got the key.
 
 ## Rules that always hold
 The key
@@ -48,10 +53,10 @@ Handovers
 Occasions and people
 - Skipping a date, being away, or calling off, retiming or removing an occasion is never refused for the key's sake. It flags the visits that relied on it.
 - A monthly occasion keeps to its weekday and week, such as the second Saturday. One that starts on a fifth is on the last.
-- Visits and occasions end on the day that they start. All times are the museum's, which is UTC until the secretary sets its zone.
+- Visits and occasions end on the day that they start. All times are the museum's, which is UTC until the secretary sets its zone. A new zone leaves the saved times alone, so for some hours a visit that was over may be shown as still to come.
 - A guide who is away or has been disabled can't be booked, and their visits are flagged. A disabled holder stays the holder until someone else confirms.
 
 Mail
-- It goes out within about five minutes, once for each piece of news. A guide hears of a booking, and a handover's two people hear two days before it. They also hear if it's then called off, up to its end, and not if it's only done early.
-- If the mail relay is down, a volunteer's further news waits behind their first mail, so it arrives in order. A mail that can't be sent in three days is given up.
+- It goes out within about five minutes, once for each piece of news. A guide hears of a booking, and a handover's two people hear two days before it. They also hear if it's then called off, even once it has begun, but not if it's done early.
+- If the mail relay is down, a volunteer's further news waits behind their first mail, so it arrives in order.
 - A missed handover is mailed to its two people, and a flag to the guide, the secretaries and the admins. The receiver of an extra handover is asked to confirm. Visitors are never written to.
