@@ -7,6 +7,7 @@ import ../share/wall_time { day }
 import ./account { joined, signed_in }
 import ./main { play }
 import ./people { invited }
+import ./roles { Role }
 import ./village { Villager, add_occasion, confirming, give_key, occasion_details, slot, villager }
 import ./occasions
 import ./absences
@@ -115,6 +116,7 @@ fn set_up_users(name: Str) -> Customer {
   (user, signed_out, admin) = (villager(name), joined("old-{name}"), signed_in("admin"))
   expect signed_out.post("/_calls/sign_out", "").status() == 204
   (clerk, leaver) = (villager("clerk-{name}", :secretary), villager("left-{name}", :secretary))
+  move_people_about(admin, name)
   keep_an_occasion(user, name)
   carry_the_key(clerk, user, name)
   Customer {
@@ -139,6 +141,18 @@ fn try_hard_routes(outsider: Villager) {
   wanted = slot(outsider, "03-05 10:00-11:00")
   _ = outsider.client.post_call(Server.availability.guides("", wanted.hours))
   _ = outsider.client.post_call(Server.visits.book(wanted, Party { name: "Rotary", size: 2 }))
+}
+
+// Gives the search a request that succeeds for each route that changes someone's standing.
+fn move_people_about(admin: TestClient, name: Str) {
+  spare = villager("spare-{name}")
+  for role in [Role.secretary, Role.volunteer] {
+    admin.send(Server.people.set_role(spare.id, role))
+  }
+
+  for is_disabled in [true, false] {
+    admin.send(Server.people.set_disabled(spare.id, is_disabled))
+  }
 }
 
 // Uses each route about occasions, whose times the tests can't make up.
