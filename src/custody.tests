@@ -1,7 +1,9 @@
 import test_tabs { css }
-import server/scenarios { becomes_true, wait }
+import server/scenarios { becomes_true, kill, start, wait }
+import ./journey { VisitStatus }
 import ./main { play }
 import ./village { Village, Villager, give_key, skip_to, villager }
+import ./visit_lists
 
 with scenarios
 
@@ -83,5 +85,36 @@ test "the holder is warned of the visits that an extra handover would strand" wi
       == ["From there, no chain would get the key to Rotary on Wed 3 Mar."]
     tab.type("Who is getting it?", village.bo.id)
     expect tab.count(css(".alert")) == 0
+  })
+}
+
+// ## An extra handover that isn't confirmed
+
+// Ann is to guide School on 20 March. At 10:00 on 1 March she says that she's giving Cy the key.
+pub fn village_awaiting_cy() -> Village {
+  village = Village()
+  _ = village.book("School", village.ann, "03-20 10:00-11:00")
+  skip_to("03-01 10:00")
+  village.ann.client.send(Server.custody.announce(village.cy.id))
+  village
+}
+
+fn first_status(village: Village) -> VisitStatus {
+  copy village.sue.client.send(Server.visit_lists.all())[0].status
+}
+
+test "an extra handover is missed after 24 hours, which flags even the holder's own visit" {
+  play(() => {
+    village = village_awaiting_cy()
+    skip_to("03-02 09:59")
+    expect first_status(village) == :key_in_hand
+    if each(false, true) {
+      kill()
+      start([])
+    }
+
+    skip_to(each("03-02 10:01", "03-19 09:00"))
+    expect first_status(village) is :flagged(reason) and reason.contains("Cy")
+    expect holder_seen_by(village.sue) == "Ann"
   })
 }
