@@ -31,13 +31,14 @@ export query whereabouts(user: User, db: State) -> Whereabouts {
 }
 
 // Announces a handover that isn't in the plan. This also names the key's first holder.
-export mutation announce(user: User, edit db: State, receiver: Text) {
+export mutation announce(user: User, edit db: State, edit tx: Tx, receiver: Text) {
   if not access.may_announce(db, user) {
     fail calls.forbidden("Only the key's holder or the secretary can say who is getting it.")
   }
 
   name = access.volunteer(db, receiver).name
   if db.key.holder == receiver { fail calls.invalid("{name} already has the key.") }
+  if db.key.announced_to is none { db.key.announced_at = tx.now }
   db.key.announced_to = receiver
 }
 
@@ -57,7 +58,7 @@ export mutation withdraw(user: User, edit db: State, receiver: Text) {
   }
 
   if db.key.announced_to != receiver { fail calls.invalid("That handover is no longer expected.") }
-  db.key.announced_to = none
+  db.key.call_off()
 }
 
 export mutation confirm_announced(edit db: State, edit tx: Tx) {
@@ -93,7 +94,7 @@ pub fn receive(edit db: State, tx: Tx, occasion: Text? = none) {
   }
 
   db.key_log.insert(db.key_log.size() + 1, receipt)
-  db.key = Key { holder: tx.user_id, announced_to: none }
+  db.key = Key { holder: tx.user_id }
 }
 
 pub data LogLine { number: Int, at: WallTime, giver: Text, receiver: Text, occasion: Text }

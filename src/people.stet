@@ -99,5 +99,5 @@ export mutation set_disabled(
 
 fn set_has_left(edit db: State, id: Str, has_left: Bool) {
   _ = db.volunteers.update(id, volunteer => { volunteer.has_left = has_left })
-  if has_left and db.key.announced_to == id { db.key.announced_to = none }
+  if has_left and db.key.announced_to == id { db.key.call_off() }
 }

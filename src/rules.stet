@@ -65,6 +65,18 @@ pub State is saved_state.Stored {
     )
     proved require kept_announcing
 
+    waiting_since = if before.key.announced_to is none {
+      some(tx.now)
+    } else {
+      before.key.announced_at
+    }
+
+    kept_wait = tx.keeps_rule(
+      "an extra handover's hours run from the first announcement",
+      key.announced_to is none or key.announced_at == waiting_since,
+    )
+    proved require kept_wait
+
     is_logged = key_log.size() == before.key_log.size() + 1
       and key_log.get(key_log.size()) is some(receipt)
       and receipt.giver == before.key.holder

@@ -53,8 +53,14 @@ pub data Occasion {
 pub data Attendance { skipped: List<Date> = [] }
 
 // The key has no holder until the first one confirms. `announced_to` may confirm that they have it,
-// whatever the plan says.
-pub data Key { holder: Text? = none, announced_to: Text? = none }
+// whatever the plan says. `announced_at` is when the wait for that began, which an earlier release
+// didn't save. It's a Moment, so that a change of the museum's clock doesn't shorten the wait.
+pub data Key { holder: Text? = none, announced_to: Text? = none, announced_at: Moment? = none }
+
+pub fn Key.call_off(edit self) {
+  @announced_to = none
+  @announced_at = none
+}
 
 // A line in the key's log. `occasion` is its title at the time.
 pub data Receipt { giver: Text?, receiver: Text, at: WallTime, occasion: Text? }

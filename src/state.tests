@@ -20,6 +20,7 @@ fn sample_state() -> State {
   sample.visits.insert("scouts", visit("ann", "03-05 10:00-11:00"))
   hand_over(edit sample, "ann")
   sample.key.announced_to = "bo"
+  sample.key.announced_at = day("02-28").at(clock("12:00"))
   sample
 }
 
@@ -103,6 +104,19 @@ test "only the holder or the secretary announces a handover" {
   expect broken_rule(each("ann", "sue"), db => db.key.announced_to = "sue") is none
   expect broken_rule("bo", db => db.key.announced_to = "sue")
     == "only the holder or the secretary announces a handover"
+}
+
+test "an extra handover's hours run from the first announcement" {
+  (rule, now) =
+    ("an extra handover's hours run from the first announcement", day("03-01").start_of_day())
+  expect broken_rule("ann", db => db.key.announced_at = now) == rule
+
+  var quiet = sample_state()
+  quiet.key.call_off()
+  announced = Key { holder: "ann", announced_to: "bo", announced_at: now }
+  expect broken_from(quiet, "ann", db => db.key = announced) is none
+  expect broken_from(quiet, "ann", db => db.key = Key { ..announced, announced_at: now + 1h })
+    == rule
 }
 
 test "the log has each change of holder, and is never altered" {
