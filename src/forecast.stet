@@ -10,11 +10,11 @@ import ./schedule
 import ./state { State, Visit }
 
 // `booked` has the visits to come, in order, apart from any whose guide can't be there.
-pub data Forecast { situation: Situation, booked: List<Stop>, plan: List<Handover> }
+pub data Forecast { moment: Moment, situation: Situation, booked: List<Stop>, plan: List<Handover> }
 
 // It has the meetings up to the last visit or handover, or to `through` if that's later.
 pub fn Forecast.new(db: State, moment: Moment, through: Date? = none) -> Forecast {
-  claim result.situation.now == db.wall_time(moment) and result.plan == db.plan
+  claim result.moment == moment and result.plan == db.plan
   claim result.describes(db)
 
   now = db.wall_time(moment)
@@ -35,7 +35,7 @@ pub fn Forecast.new(db: State, moment: Moment, through: Date? = none) -> Forecas
     )
   }
 
-  Forecast { situation, booked, plan: db.plan }
+  Forecast { moment, situation, booked, plan: db.plan }
 }
 
 pub fn stops(db: State, now: WallTime) -> List<Stop> {
@@ -76,7 +76,8 @@ pub fn Forecast.without(self, visit: Str) -> Forecast {
 
 // It has the saved rows' holder and visits, and the meetings that those visits could depend on.
 pub spec fn Forecast.describes(self, db: State) -> Bool {
-  is_true_of(@situation, db)
+  @situation.now == db.wall_time(@moment)
+    and is_true_of(@situation, db)
     and (every stop in @booked { has_all_until(@situation, diary.of(db), stop.span.ends) })
     and (every stop: Stop {
       @booked.has(stop)

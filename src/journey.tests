@@ -5,13 +5,13 @@ import random
 import time { Date, TimeOfDay }
 import server/scenarios { move_clock, wait }
 import ../share/recurrence { Repeat }
-import ../share/wall_time { days_after }
+import ../share/wall_time { WallTime, days_after }
 import ./account { signed_in }
 import ./availability
 import ./booking { Hours, Slot }
 import ./main { play }
 import ./village { Village, Villager, status_word }
-import ./village_model { Gathering, Model, days_in_view, in_order }
+import ./village_model { Extra, Gathering, Model, days_in_view, in_order }
 import ./visits { Party }
 import ./occasion_lists
 import ./repairs
@@ -48,7 +48,7 @@ fn Season.new(seed: Int) -> Season {
 }
 
 fn Season.take_a_step(edit self) {
-  match @dice.below(32) {
+  match @dice.below(34) {
     0..=7 => @book()
     8..=10 => @move_a_visit()
     11 => @cancel_a_visit()
@@ -63,11 +63,14 @@ fn Season.take_a_step(edit self) {
     27 => @retime_an_occasion()
     28 => @add_or_remove_an_occasion()
     29 => @join_or_leave_an_occasion()
+    30..=31 => @leave_an_extra_unconfirmed()
     else => @disable_or_enable_someone()
   }
 
   @compare()
   if @model.on_track() != @model.visits { @check_visits_can_stay() }
+
+  if @model.missed_extra() is not none { return @see_to_a_missed_extra() }
 
   // Trouble is often seen to at once, or few changes would meet a handover that's in doubt, and few
   // repairs would have anything to rescue.
@@ -83,8 +86,25 @@ fn Season.take_a_step(edit self) {
   @compare()
 }
 
+fn Season.see_to_a_missed_extra(edit self) {
+  match @dice.below(12) {
+    0..=2 => @call_off_the_extra()
+    3..=4 => @confirm_the_extra()
+    5..=6 => @confirm_one()
+    7 => @announce_an_extra()
+    8 => @repair()
+    9 => @cancel_a_visit()
+    10 => @move_a_visit()
+    else => @disable_or_enable_someone()
+  }
+
+  @compare()
+}
+
 fn Season.compare(self) {
-  expect @holder_id() == @model.holder
+  whereabouts = @sue.client.send(Server.custody.whereabouts())
+  expect whereabouts.holder?.id == @model.holder
+  expect whereabouts.announced_to?.id == @model.extra?.receiver
   (handovers, shown) = (@handovers(), @visits())
   expect handovers.map(it => planned(it)) == @model.plan
   expect handovers.map(it => Text(it.status.name)) == @model.handover_statuses()
@@ -95,6 +115,9 @@ fn Season.compare(self) {
     if not on_track.has(visit) { return "flagged" }
     if @model.plan.any(it => it.span.starts < visit.span.ends) { "on_track" } else { "key_in_hand" }
   })
+
+  name = @name_of(@model.missed_extra() else return)
+  expect shown.all(it => it.status is :flagged(reason) and reason.contains(name))
 }
 
 // ## Steps that change the plan
@@ -152,6 +175,11 @@ fn Season.cancel_a_visit(edit self) {
 fn Season.repair(edit self) {
   (safe, promised) = (@model.on_track(), @model.after_repair())
   offer = @sue.client.send(Server.repairs.preview())
+  if @model.missed_extra() is not none {
+    expect attempt(@sue, Server.repairs.apply(Seen.of(offer))) is none
+    return
+  }
+
   expect ids_shown(offer.rescued) == ids(promised, without: safe)
   expect ids_shown(offer.lost) == ids(@model.visits, without: promised)
   @sue.client.send(Server.repairs.apply(Seen.of(offer)))
@@ -159,12 +187,15 @@ fn Season.repair(edit self) {
 }
 
 fn Season.hand_over_unplanned(edit self) {
-  receiver = @anyone()
-  is_announced = attempt(@sue, Server.custody.announce(receiver.id)) is not none
-  expect is_announced == (receiver.id != @model.holder and not @model.disabled.has(receiver.id))
-  if not is_announced { return }
+  @announce_an_extra()
   @compare()
+  @confirm_the_extra()
+}
 
+fn Season.confirm_the_extra(edit self) {
+  receiver = @villager(@model.extra?.receiver else return)
+  if @model.disabled.has(receiver.id) { return }
+  @model.extra = none
   (safe, warned) = (@model.on_track(), @sue.client.send(Server.custody.stranded_by(receiver.id)))
   receiver.client.send(Server.custody.confirm_announced())
   @model.holder = copy receiver.id
@@ -186,6 +217,7 @@ fn Season.confirm_one(edit self) {
   expect is_confirmed == (at == 0 and not is_needed_first)
   if not is_confirmed { return }
 
+  @model.extra = none
   safe = @model.on_track()
   @model.holder = copy receiver
   _ = @model.plan.remove(0)
@@ -203,6 +235,33 @@ fn Season.take_the_new_plan(edit self, promised: [Stop], asked: Text? = none) {
 }
 
 // ## Steps that leave the plan alone
+
+// This is done halfway through a minute, so that the model needn't count seconds.
+fn Season.announce_an_extra(edit self) {
+  receiver = @anyone()
+  @pass_time(1m)
+  wait(30s)
+  is_announced = attempt(@sue, Server.custody.announce(receiver.id)) is not none
+  expect is_announced == (receiver.id != @model.holder and not @model.disabled.has(receiver.id))
+  if is_announced {
+    @model.extra = Extra { receiver: receiver.id, since: @model.extra?.since else @model.now }
+  }
+
+  @pass_time(1m)
+}
+
+// This stops halfway to the miss, or in the minute before or after it.
+fn Season.leave_an_extra_unconfirmed(edit self) {
+  @announce_an_extra()
+  since = @model.extra?.since else return
+  minutes = [720, 1440, 1441, 1441][@dice.below(4)]
+  @skip_to(max(WallTime { minutes: since.minutes + minutes }, @model.now))
+}
+
+fn Season.call_off_the_extra(edit self) {
+  @sue.client.send(Server.custody.withdraw(@model.extra?.receiver else return))
+  @model.extra = none
+}
 
 // This stops at the very minute when a handover or a visit starts or ends.
 fn Season.wait_for_the_next_step(edit self) {
@@ -307,6 +366,11 @@ fn Season.disable_or_enable_someone(edit self) {
   is_disabled = toggle(edit @model.disabled, copy @volunteers[at].id)
   @sue.client.send(Server.people.set_disabled(@volunteers[at].id, is_disabled))
   if not is_disabled { @volunteers[at].client = signed_in(names[at]) }
+
+  // An extra handover to them is called off, unless it's been missed.
+  if @model.extra?.receiver == @volunteers[at].id and @model.missed_extra() is none {
+    @model.extra = none
+  }
 }
 
 // Adds the item or takes it out, and returns whether it's there now.
@@ -321,6 +385,7 @@ fn toggle<T: Equal + Copy + Owned>(edit items: List<T>, take item: T) -> Bool {
 // From here on everyone does as they're asked. Each guide who was promised the key then has it from
 // the start of their visit, and gives it to nobody before the end.
 fn Season.keep_to_the_plan(edit self) {
+  @call_off_the_extra()
   @repair()
   var busy_until = wall_time.earliest
   for step in @steps() {
@@ -380,6 +445,10 @@ fn attempt<T: Owned>(caller: Villager, call: ExportCall<T>) -> T? {
 
 fn Season.villager(self, id: Str) -> Villager {
   copy (@volunteers.first_where(it => it.id == id) else never)
+}
+
+fn Season.name_of(self, id: Str) -> Text {
+  Text(names[@volunteers.find_where(it => it.id == id) else never])
 }
 
 // Whom the booking form says to ask before this slot is taken.

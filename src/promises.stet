@@ -24,6 +24,17 @@ pub spec fn is_on_track(db: State, now: WallTime, stop: Stop) -> Bool {
     and key_gets_to(diary.of(db), db.key.holder else "", db.plan, now, stop)
 }
 
+// An extra handover has gone unconfirmed for 24 hours, or for nobody knows how long.
+pub spec fn has_missed_extra(db: State, moment: Moment) -> Bool {
+  db.key.announced_to is not none
+    and (if db.key.announced_at is some(since) { moment.ms() - since.ms() >= 24 * 3_600_000 })
+}
+
+// It's on track, and there's no doubt that the key is with the holder whom the plan starts from.
+pub spec fn is_safe(db: State, moment: Moment, stop: Stop) -> Bool {
+  is_on_track(db, db.wall_time(moment), stop) and not has_missed_extra(db, moment)
+}
+
 // Each handover before the visit ends is still to come, at an occasion that both people go to. They
 // lead from the holder to the guide, one after another, and the last is over when the visit starts.
 pub spec fn key_gets_to(
@@ -77,11 +88,14 @@ pub spec fn contacts_are_with_guides(db: State) -> Bool {
 
 // ## What a change may do
 
-// Every visit that it books, or gives another time or guide, is on track afterward.
-pub spec fn books_only_on_track(before: State, after: State, now: WallTime) -> Bool {
+// Every visit that it books, or gives another time or guide, is safe afterward.
+pub spec fn books_only_safe(before: State, after: State, moment: Moment) -> Bool {
+  now = before.wall_time(moment)
   every stop: Stop {
     if is_booked(after, now, stop) and not is_booked(before, now, stop) {
-      after.key.holder is not none and is_on_track(after, now, stop)
+      after.key.holder is not none
+        and is_on_track(after, now, stop)
+        and not has_missed_extra(after, moment)
     }
   }
 }

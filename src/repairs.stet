@@ -17,6 +17,7 @@ export query preview(_: Staff, db: State, now: Now) -> Repair {
 export mutation apply(_: Staff, edit db: State, edit tx: Tx, seen: Seen<Repair>) {
   spec now = (old db).wall_time((old tx).now)
   claim promises.forgets_no_handover(old db.plan, db.plan, now, seen.value.changes.ask_first?.id)
+  claim if promises.has_missed_extra(old db, (old tx).now) { fails }
 
   current = Forecast(db, tx.now)
   repaired = current.repaired()

@@ -20,6 +20,9 @@ pub data Gathering {
   called_off: List<Date> = [],
 }
 
+// An extra handover that hasn't been confirmed. The wait for it began during the minute `since`.
+pub data Extra { receiver: Text, since: WallTime }
+
 // `visits` has those that are neither over nor cancelled, in order.
 pub data Model {
   now: WallTime,
@@ -29,6 +32,13 @@ pub data Model {
   disabled: List<Text> = [],
   visits: List<Stop> = [],
   plan: List<Handover> = [],
+  extra: Extra? = none,
+}
+
+// The receiver of the extra handover, once 24 hours have passed.
+pub fn Model.missed_extra(self) -> Text? {
+  extra = try @extra
+  if @now.minutes > extra.since.minutes + 24 * 60 { copy extra.receiver } else { none }
 }
 
 pub fn Model.is_available(self, volunteer: Text, date: Date) -> Bool {
@@ -99,6 +109,7 @@ pub fn Model.reached(self) -> List<Stop> {
 }
 
 pub fn Model.on_track(self) -> List<Stop> {
+  if @missed_extra() is not none { return [] }
   @reached().filter(visit => @is_available(visit.guide, visit.span.date()))
 }
 
@@ -125,7 +136,7 @@ fn Model.can_add(self, kept: [Stop], visit: Stop) -> Bool {
 pub fn Model.after_booking(self, new: Stop) -> List<Stop>? {
   others = @visits.filter(it => it.visit != new.visit)
   is_taken = others.any(it => it.span.starts < new.span.ends and new.span.starts < it.span.ends)
-  if is_taken or new.span.starts < @now { return none }
+  if is_taken or new.span.starts < @now or @missed_extra() is not none { return none }
   kept = @after_repair().filter(it => others.has(it))
   if @can_add(kept, new) { @with_rescued(kept + [new], others) } else { none }
 }

@@ -98,6 +98,7 @@ fn make_room(edit db: State, now: Moment, id: Str, slot: Slot, asked: Text?) -> 
   spec at = (old db).wall_time(now)
   claim identical(db, State { ..old db, plan: db.plan })
   claim promises.forgets_no_handover(old db.plan, db.plan, at, asked)
+  claim if promises.has_missed_extra(old db, now) { fails }
   claim if succeeds {
     db.key.holder is not none
       and promises.is_workable(diary.of(db), db.plan, at)
