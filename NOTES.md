@@ -8,7 +8,7 @@ The brief is silent on these. Each says what the app does today.
 - **Who repairs a broken chain?** The secretary, who sees the new handovers first, on their own or as part of a booking. The app doesn't do it unasked, since the receiver may have the key and only have forgotten to say so. The exception is after an extra handover, when it's known where the key is, and the plan starts again from there.
 - **How long are visitors' contact details kept?** Until the secretary clears them.
 - **Who has the key at the very start?** Nobody, until the secretary names someone and they confirm. Nothing can be booked before that.
-- **Can an extra handover be missed?** No, since it has no time. Until its receiver confirms, even for weeks, the old holder's visits say "Guide has the key", though the key may have gone through a letterbox. It could instead flag them after a day or so.
+- **Does disabling the receiver of a missed extra handover call it off?** No, since they may have the key, so the visits stay flagged until someone calls it off. Disabling them, or withdrawing their invitation, does call off one that isn't missed yet.
 - **Does a visit keep its claim on the key while its guide is away?** No. A booking, a move or a repair may drop its handovers and take its last chance, so it can stay flagged when the guide is back.
 - **May the key be routed through someone who hasn't accepted their invitation?** Yes, once the secretary ticks them for an occasion, and they can be booked to guide. They can't confirm until they sign in, so that handover will be missed.
 - **Should the secretary be able to say that someone else is away or will miss a date?** The page only lets them tick others for an occasion. It lists an occasion's next eight dates, so a later one can't be called off there.
@@ -19,6 +19,7 @@ The key
 - Once the key has a holder, it always has exactly one.
 - The holder changes only when the receiver confirms. Nobody can confirm for someone else, not even the secretary.
 - You can only confirm a handover to you from the person who holds the key, or one that the holder or the secretary has announced.
+- Time passing never changes who holds the key.
 - Every change of holder is in the key's log, and the log is never altered.
 
 Visits
@@ -26,7 +27,7 @@ Visits
 - Booking, moving or cancelling a visit never strands another that the key was going to reach.
 - Nor does a repair, or confirming a planned handover, however early or late.
 - No two visits overlap.
-- A missed handover flags every visit that depended on it. A visit is flagged only if the key won't reach it as planned, or its guide can't be there.
+- While any handover is missed, planned or extra, no visit to come is shown as safe. A visit is flagged only then, or if the key won't reach it as planned, or its guide can't be there.
 - A handover whose occasion has begun may have happened. So it stays in the plan until someone confirms getting the key, or the secretary replaces it after being told to ask its receiver.
 - A handover is only planned between two people who both expect to be at that occasion, and never takes the key from a guide during a visit that's on track.
 
@@ -49,6 +50,9 @@ Planning
 Handovers
 - The next handover can be confirmed early, once its giver has no visit to guide before it.
 - An extra handover is saved even if it strands visits, since it says where the key really is. Whoever announces it is warned, and those visits are flagged.
+- An extra handover is missed once 24 hours have passed unconfirmed, whatever the museum's clock does. Announcing another in its place doesn't restart them. Naming the first holder counts as one, and one that an earlier release left open is missed already.
+- While it's missed, the pages say so, and every visit to come is flagged with its receiver's name, in place of any other reason. A booking, a move or a repair is refused, and says whom to ask. Cancelling works as usual.
+- The miss ends when anyone rightly confirms getting the key, however late, or when the handover is called off, which leaves the planned ones as they are.
 
 Occasions and people
 - Skipping a date, being away, or calling off, retiming or removing an occasion is never refused for the key's sake. It flags the visits that relied on it.

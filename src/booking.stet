@@ -4,6 +4,7 @@ import time { Date, TimeOfDay }
 import ../share/wall_time { Span, days_after }
 import ../share/words
 import ./access
+import ./custody
 import ./diary
 import ./forecast { Forecast }
 import ./planning/chain { Handover }
@@ -24,6 +25,7 @@ pub fn Hours.new(span: Span) -> Hours {
 // The plan is repaired first, so a visit can't take the last chance of one that's flagged, and
 // isn't held back by one that has none.
 pub fn room_for(db: State, now: Moment, visit: Str, through: Date) -> Forecast {
+  claim result.moment == now
   claim result.situation.now == db.wall_time(now) and forecast.is_true_of(result.situation, db)
   claim every stop: Stop {
     if stop.visit != visit
@@ -51,8 +53,10 @@ pub fn free_span(db: State, room: Forecast, visit: Str, hours: Hours) -> Span {
   }
 
   claim if succeeds { promises.is_free(db, visit, result) }
+  claim if promises.has_missed_extra(db, room.moment) { fails }
 
   now = room.situation.now
+  if custody.why_cannot_plan(db, room.moment) is some(reason) { fail calls.invalid(reason) }
   if db.key.holder is none {
     fail calls.invalid("Nobody has signed for the key yet. Say who has it on the Key page first.")
   }

@@ -25,7 +25,7 @@ pub data Month { month: YearMonth, today: Date, days: List<Day> }
 
 export query month(_user: User, db: State, now: Now, wanted: YearMonth?) -> Month {
   claim if succeeds {
-    every day in result.days { shows_visits_truly(db, now, day.entries) }
+    every day in result.days { shows_visits_truly(db, db.wall_time(now), now, day.entries) }
   }
 
   today = db.today(now)
@@ -51,7 +51,7 @@ export query month(_user: User, db: State, now: Now, wanted: YearMonth?) -> Mont
 
 fn visit_entries(db: State, ahead: Forecast, first: Date, last: Date) -> List<Entry> {
   proved require ahead.describes(db) and ahead.plan == db.plan
-  claim shows_visits_truly(db, ahead.moment, result)
+  claim shows_visits_truly(db, ahead.situation.now, ahead.moment, result)
 
   (from, until) = (WallTime.start_of(first), WallTime.start_of(days_after(last, 1)))
   in_range = db.visits.all_by(it => it.ends).from(from.minutes).before(until.minutes).to_list()
@@ -60,9 +60,9 @@ fn visit_entries(db: State, ahead: Forecast, first: Date, last: Date) -> List<En
   })
 }
 
-spec fn shows_visits_truly(db: State, moment: Moment, entries: [Entry]) -> Bool {
+spec fn shows_visits_truly(db: State, now: WallTime, moment: Moment, entries: [Entry]) -> Bool {
   every entry in entries {
-    if entry.what is :visit(visit) { journey.is_shown_truly(db, moment, visit) }
+    if entry.what is :visit(visit) { journey.is_shown_truly(db, now, moment, visit) }
   }
 }
 

@@ -42,7 +42,8 @@ export mutation announce(user: User, edit db: State, edit tx: Tx, receiver: Text
   db.key.announced_to = receiver
 }
 
-// The visits that are on track now, and that no chain would reach if this volunteer had the key.
+// The visits that the plan reaches now, and that no chain would reach if this volunteer had the
+// key.
 export query stranded_by(_user: User, db: State, now: Now, receiver: Text) -> List<ShownVisit> {
   if not db.volunteers.has(receiver) { return [] }
   current = Forecast(db, now)
@@ -73,6 +74,12 @@ export mutation confirm_announced(edit db: State, edit tx: Tx) {
   repaired = Forecast(db, tx.now).repaired()
   proof forecast.plan_holds_good(repaired.situation, db, repaired.plan)
   db.plan = repaired.plan
+}
+
+// Every plan starts from the holder, so none is made while the key may be with someone else.
+pub fn why_cannot_plan(db: State, now: Moment) -> Text? {
+  name = db.name_of(try db.key.overdue_receiver(now))
+  "An extra handover to {name} has been missed, so ask {name} first. If they have the key, they should confirm. If not, call the handover off on the Key page."
 }
 
 pub fn check_is_not_holder(db: State, volunteer: Str) {

@@ -1,9 +1,16 @@
+import calls { Edit, Seen }
+import tasks
 import test_tabs { css }
 import server/scenarios { becomes_true, kill, start, wait }
 import ./journey { VisitStatus }
 import ./main { play }
-import ./village { Village, Villager, give_key, skip_to, villager }
+import ./village { Village, Villager, confirming, give_key, skip_to, slot, villager }
 import ./visit_lists
+import ./visits
+import ./availability
+import ./repairs
+import ./museum
+import ./people
 
 with scenarios
 
@@ -116,5 +123,107 @@ test "an extra handover is missed after 24 hours, which flags even the holder's 
     skip_to(each("03-02 10:01", "03-19 09:00"))
     expect first_status(village) is :flagged(reason) and reason.contains("Cy")
     expect holder_seen_by(village.sue) == "Ann"
+  })
+}
+
+const ask_cy = "An extra handover to Cy has been missed, so ask Cy first. If they have the key, they should confirm. If not, call the handover off on the Key page."
+
+test "meanwhile a booking, a move and a repair are refused, until it's called off" {
+  play(() => {
+    village = village_awaiting_cy()
+    Village { sue, ann, bo, cy, .. } = village
+    rotary = village.book("Rotary", bo, "03-24 10:00-11:00")
+    skip_to("03-02 11:00")
+    expect village.book("Scouts", ann, "03-10 10:00-11:00") fails e and e.message == ask_cy
+    booked = slot(bo, "03-24 10:00-11:00")
+    expect sue.client.send(Server.visits.move(rotary, Seen.of(booked), booked)) fails e
+      and e.message == ask_cy
+    expect sue.client.send(Server.availability.guides("", booked.hours)).problem == ask_cy
+    offer = sue.client.send(Server.repairs.preview())
+    expect offer.refusal == ask_cy
+    expect sue.client.send(Server.repairs.apply(Seen.of(offer))) fails e and e.message == ask_cy
+
+    each(copy sue, copy ann, copy cy).client.send(Server.custody.withdraw(cy.id))
+    expect village.journey()
+      == ["20 School: key_in_hand", "23 Ann>Bo: planned", "24 Rotary: on_track"]
+    _ = village.book("Scouts", ann, "03-10 10:00-11:00")
+  })
+}
+
+test "meanwhile a visit can be cancelled, and the others keep their handovers" {
+  play(() => {
+    village = village_awaiting_cy()
+    _ = village.book("Rotary", village.bo, "03-24 10:00-11:00")
+    scouts = village.book("Scouts", village.cy, "03-26 10:00-11:00")
+    skip_to("03-02 11:00")
+    seen = Seen.of(slot(village.cy, "03-26 10:00-11:00"))
+    village.sue.client.send(Server.visits.cancel(scouts, seen))
+    expect village.journey() == ["20 School: flagged", "23 Ann>Bo: planned", "24 Rotary: flagged"]
+  })
+}
+
+test "it ends when its receiver confirms, however late" {
+  play(() => {
+    village = village_awaiting_cy()
+    skip_to(each("03-02 11:00", "03-04 23:00"))
+    village.cy.client.send(Server.custody.confirm_announced())
+    expect holder_seen_by(village.sue) == "Cy"
+    expect village.journey() == ["6 Cy>Ann: planned", "20 School: on_track"]
+  })
+}
+
+test "of a planned handover's receiver and its own, whoever confirms first ends it" {
+  play(() => {
+    village = village_awaiting_cy()
+    _ = village.book("Rotary", village.bo, "03-03 10:00-11:00")
+    skip_to("03-02 20:00")
+    receivers = [copy village.bo, copy village.cy]
+    confirmations = [confirming(village.ann, "03-02 19:30"), Server.custody.confirm_announced()]
+    simulate(only: [], () => {
+      replies = tasks.map_index(2, i => receivers[i].client.post_call(confirmations[i]))
+      expect replies.count(reply => reply.status() == 403) == 1
+      expect village.journey().last() == "20 School: on_track"
+    })
+  })
+}
+
+test "announcing another in its place doesn't restart the hours, but one after a call-off does" {
+  play(() => {
+    village = village_awaiting_cy()
+    sue = village.sue.client
+    skip_to("03-02 09:00")
+    sue.send(Server.custody.announce(village.bo.id))
+    skip_to("03-02 10:01")
+    expect first_status(village)
+      == :flagged("Bo hasn't confirmed getting the key by an extra handover.")
+
+    sue.send(Server.custody.withdraw(village.bo.id))
+    sue.send(Server.custody.announce(village.bo.id))
+    skip_to("03-03 10:00")
+    expect first_status(village) == :key_in_hand
+  })
+}
+
+test "a new time zone makes the 24 hours neither longer nor shorter" {
+  play(() => {
+    village = village_awaiting_cy()
+    saved = village.sue.client.send(Server.museum.settings())
+    moved = museum.Settings { ..saved, zone: each("America/Chicago", "Asia/Tokyo") }
+    _ = village.sue.client.send(Server.museum.change(Edit.of(saved, moved)))
+    skip_to("03-02 09:59")
+    expect first_status(village) == :key_in_hand
+    skip_to("03-02 10:01")
+    expect first_status(village) is :flagged(_)
+  })
+}
+
+test "disabling its receiver calls it off, unless it's already been missed" {
+  play(() => {
+    village = village_awaiting_cy()
+    is_missed = each(false, true)
+    if is_missed { skip_to("03-02 10:01") }
+    village.sue.client.send(Server.people.set_disabled(village.cy.id, true))
+    skip_to("03-02 11:00")
+    expect (first_status(village) is :flagged(_)) == is_missed
   })
 }

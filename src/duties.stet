@@ -26,7 +26,7 @@ fn Duty.starts(self) -> WallTime {
 export query mine(user: User, db: State, now: Now) -> List<Duty> {
   claim if succeeds {
     every duty in result {
-      if duty is :guide(visit) { journey.is_shown_truly(db, now, visit) }
+      if duty is :guide(visit) { journey.is_shown_truly(db, db.wall_time(now), now, visit) }
     }
   }
 

@@ -14,7 +14,8 @@ pub data Forecast { moment: Moment, situation: Situation, booked: List<Stop>, pl
 
 // It has the meetings up to the last visit or handover, or to `through` if that's later.
 pub fn Forecast.new(db: State, moment: Moment, through: Date? = none) -> Forecast {
-  claim result.moment == moment and result.plan == db.plan
+  claim result.situation.now == db.wall_time(moment) and result.plan == db.plan
+  claim result.moment == moment
   claim result.describes(db)
 
   now = db.wall_time(moment)
@@ -76,8 +77,7 @@ pub fn Forecast.without(self, visit: Str) -> Forecast {
 
 // It has the saved rows' holder and visits, and the meetings that those visits could depend on.
 pub spec fn Forecast.describes(self, db: State) -> Bool {
-  @situation.now == db.wall_time(@moment)
-    and is_true_of(@situation, db)
+  is_true_of(@situation, db)
     and (every stop in @booked { has_all_until(@situation, diary.of(db), stop.span.ends) })
     and (every stop: Stop {
       @booked.has(stop)

@@ -1,6 +1,6 @@
 // The key's journey as people see it: the handovers and visits to come, with names for ids.
 import server/backend { Now, User }
-import ../share/wall_time { Span }
+import ../share/wall_time { Span, WallTime }
 import ../share/words
 import ./diary
 import ./directory { Person }
@@ -46,14 +46,14 @@ pub fn Step.span(self) -> Span {
 }
 
 export query to_come(_user: User, db: State, now: Now) -> List<Step> {
-  claim if succeeds { shows_every_visit(db, now, result) }
+  claim if succeeds { shows_every_visit(db, db.wall_time(now), now, result) }
 
   steps(db, Forecast(db, now))
 }
 
 pub fn steps(db: State, ahead: Forecast) -> List<Step> {
   proved require ahead.describes(db) and ahead.plan == db.plan
-  claim shows_every_visit(db, ahead.moment, result)
+  claim shows_every_visit(db, ahead.situation.now, ahead.moment, result)
 
   handovers = ahead.plan.map(it => Step.handover(show_handover(db, ahead, it)))
   visits = db.visits_to_come(ahead.situation.now)
@@ -98,7 +98,7 @@ fn handover_status(ahead: Forecast, handover: Handover) -> HandoverStatus {
 pub fn show_visit(db: State, ahead: Forecast, id: Str, visit: Visit) -> ShownVisit {
   claim result.id == id
   claim if ahead.describes(db) and ahead.plan == db.plan and db.visits.row(id) == visit {
-    is_shown_truly(db, ahead.moment, result)
+    is_shown_truly(db, ahead.situation.now, ahead.moment, result)
   }
 
   ShownVisit {
@@ -113,11 +113,15 @@ pub fn show_visit(db: State, ahead: Forecast, id: Str, visit: Visit) -> ShownVis
 
 fn visit_status(db: State, ahead: Forecast, id: Str, visit: Visit) -> VisitStatus {
   claim if ahead.describes(db) and ahead.plan == db.plan and db.visits.row(id) == visit {
-    is_true_status(db, ahead.moment, id, visit, result)
+    is_true_status(db, ahead.situation.now, ahead.moment, id, visit, result)
   }
 
   if visit.is_cancelled { return :cancelled }
   if visit.span.is_over(ahead.situation.now) { return :over }
+  if db.key.overdue_receiver(ahead.moment) is some(receiver) {
+    return :flagged("{db.name_of(receiver)} hasn't confirmed getting the key by an extra handover.")
+  }
+
   if schedule.why_cannot_guide(db, visit.guide, visit.span.date()) is some(reason) {
     return :flagged(reason)
   }
@@ -150,34 +154,35 @@ pub fn at_occasion(db: State, handover: Handover) -> Text {
 // ## What's claimed of it
 
 // It has each visit to come, and tells the truth about every visit that it has.
-pub spec fn shows_every_visit(db: State, moment: Moment, shown: [Step]) -> Bool {
+pub spec fn shows_every_visit(db: State, now: WallTime, moment: Moment, shown: [Step]) -> Bool {
   (every step in shown {
-    if step is :visit(visit) { is_shown_truly(db, moment, visit) }
+    if step is :visit(visit) { is_shown_truly(db, now, moment, visit) }
   })
     and (every id: Text {
-      if db.visits.row(id) is some(visit) and promises.is_to_come(visit, db.wall_time(moment)) {
+      if db.visits.row(id) is some(visit) and promises.is_to_come(visit, now) {
         any step in shown { step is :visit(it) and it.id == id }
       }
     })
 }
 
-pub spec fn is_shown_truly(db: State, moment: Moment, shown: ShownVisit) -> Bool {
+pub spec fn is_shown_truly(db: State, now: WallTime, moment: Moment, shown: ShownVisit) -> Bool {
   db.visits.row(shown.id) is some(visit)
     and shown.guide.id == visit.guide
     and shown.span == visit.span
-    and is_true_status(db, moment, shown.id, visit, shown.status)
+    and is_true_status(db, now, moment, shown.id, visit, shown.status)
 }
 
 spec fn is_true_status(
   db: State,
+  now: WallTime,
   moment: Moment,
   id: Str,
   visit: Visit,
   status: VisitStatus,
 ) -> Bool {
   stop = Stop { visit: id, guide: visit.guide, span: visit.span }
-  is_to_come = promises.is_to_come(visit, db.wall_time(moment))
-  is_safe = promises.is_safe(db, moment, stop)
+  is_to_come = promises.is_to_come(visit, now)
+  is_safe = promises.is_safe(db, now, moment, stop)
   keeps_key = every handover in db.plan { visit.span.ends <= handover.span.starts }
   match status {
     :cancelled => visit.is_cancelled
@@ -189,11 +194,15 @@ spec fn is_true_status(
 }
 
 // While any handover is missed, planned or extra, no visit that's still to come is shown as safe.
-pub proof fn missed_handover_flags_every_visit(db: State, moment: Moment, shown: ShownVisit) {
-  require is_shown_truly(db, moment, shown)
+pub proof fn missed_handover_flags_every_visit(
+  db: State,
+  now: WallTime,
+  moment: Moment,
+  shown: ShownVisit,
+) {
+  require is_shown_truly(db, now, moment, shown)
   require promises.has_missed_extra(db, moment)
-    or (any handover in db.plan { handover.span.ends <= db.wall_time(moment) })
+    or (any handover in db.plan { handover.span.ends <= now })
 
-  spec now = db.wall_time(moment)
   claim if shown.status is not :cancelled and now < shown.span.ends { shown.status is :flagged(_) }
 }

@@ -15,7 +15,8 @@ pub data Notice { to: Text, text: Text, told: Told }
 // Every notice that applies now, whether or not it has been sent.
 pub fn current(db: State, moment: Moment, secretaries: [Text]) -> List<Notice> {
   claim every stop: Stop {
-    if promises.is_booked(db, db.wall_time(moment), stop) and not promises.is_safe(db, moment, stop) {
+    if promises.is_booked(db, db.wall_time(moment), stop)
+        and not promises.is_safe(db, db.wall_time(moment), moment, stop) {
       warns_of(result, stop, secretaries)
     }
   }

@@ -72,7 +72,7 @@ Invitation is backend.Change {
 // Removes someone who hasn't accepted, which ends their link and frees their address.
 export mutation withdraw(staff: Staff, edit db: State, edit tx: Tx, id: Text) {
   members.withdraw_invitation(edit tx, id, members.as_staff(staff), database)
-  set_has_left(edit db, id, true)
+  set_has_left(edit db, tx.now, id, true)
 }
 
 export mutation set_role(staff: Staff, edit _db: State, edit tx: Tx, id: Text, role: Role) {
@@ -94,10 +94,14 @@ export mutation set_disabled(
     members.enable(edit tx, id, members.as_staff(staff), database)
   }
 
-  set_has_left(edit db, id, is_disabled)
+  set_has_left(edit db, tx.now, id, is_disabled)
 }
 
-fn set_has_left(edit db: State, id: Str, has_left: Bool) {
+fn set_has_left(edit db: State, now: Moment, id: Str, has_left: Bool) {
   _ = db.volunteers.update(id, volunteer => { volunteer.has_left = has_left })
-  if has_left and db.key.announced_to == id { db.key.call_off() }
+
+  // A missed handover stays, since disabling its receiver doesn't tell anyone where the key is.
+  if has_left and db.key.announced_to == id and db.key.overdue_receiver(now) is none {
+    db.key.call_off()
+  }
 }

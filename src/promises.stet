@@ -27,12 +27,15 @@ pub spec fn is_on_track(db: State, now: WallTime, stop: Stop) -> Bool {
 // An extra handover has gone unconfirmed for 24 hours, or for nobody knows how long.
 pub spec fn has_missed_extra(db: State, moment: Moment) -> Bool {
   db.key.announced_to is not none
-    and (if db.key.announced_at is some(since) { moment.ms() - since.ms() >= 24 * 3_600_000 })
+    and (if db.key.announced_at is some(since) {
+      moment.micros() - since.micros() >= 24 * 3_600_000_000
+    })
 }
 
 // It's on track, and there's no doubt that the key is with the holder whom the plan starts from.
-pub spec fn is_safe(db: State, moment: Moment, stop: Stop) -> Bool {
-  is_on_track(db, db.wall_time(moment), stop) and not has_missed_extra(db, moment)
+// `now` is what the museum's clock shows at that moment.
+pub spec fn is_safe(db: State, now: WallTime, moment: Moment, stop: Stop) -> Bool {
+  is_on_track(db, now, stop) and not has_missed_extra(db, moment)
 }
 
 // Each handover before the visit ends is still to come, at an occasion that both people go to. They
@@ -89,13 +92,10 @@ pub spec fn contacts_are_with_guides(db: State) -> Bool {
 // ## What a change may do
 
 // Every visit that it books, or gives another time or guide, is safe afterward.
-pub spec fn books_only_safe(before: State, after: State, moment: Moment) -> Bool {
-  now = before.wall_time(moment)
+pub spec fn books_only_safe(before: State, after: State, now: WallTime, moment: Moment) -> Bool {
   every stop: Stop {
     if is_booked(after, now, stop) and not is_booked(before, now, stop) {
-      after.key.holder is not none
-        and is_on_track(after, now, stop)
-        and not has_missed_extra(after, moment)
+      after.key.holder is not none and is_safe(after, now, moment, stop)
     }
   }
 }

@@ -1,15 +1,26 @@
 // Replacing a broken chain. The secretary sees what would change, and then agrees to it.
 import calls { Seen }
 import server/backend { Now, Staff, Tx }
+import ./custody
 import ./forecast { Forecast }
 import ./journey { Changes, ShownVisit }
 import ./promises
 import ./state { State }
 
-// `rescued` and `lost` are the flagged visits that it would and wouldn't save.
-pub data Repair { changes: Changes, rescued: List<ShownVisit> = [], lost: List<ShownVisit> = [] }
+// `rescued` and `lost` are the flagged visits that it would and wouldn't save. If there's a
+// `refusal`, nothing is offered.
+pub data Repair {
+  changes: Changes,
+  rescued: List<ShownVisit> = [],
+  lost: List<ShownVisit> = [],
+  refusal: Text? = none,
+}
 
 export query preview(_: Staff, db: State, now: Now) -> Repair {
+  if custody.why_cannot_plan(db, now) is some(refusal) {
+    return Repair { changes: Changes { added: [], dropped: [], ask_first: none }, refusal }
+  }
+
   current = Forecast(db, now)
   describe(db, current, current.repaired())
 }
@@ -19,6 +30,7 @@ export mutation apply(_: Staff, edit db: State, edit tx: Tx, seen: Seen<Repair>)
   claim promises.forgets_no_handover(old db.plan, db.plan, now, seen.value.changes.ask_first?.id)
   claim if promises.has_missed_extra(old db, (old tx).now) { fails }
 
+  if custody.why_cannot_plan(db, tx.now) is some(reason) { fail calls.invalid(reason) }
   current = Forecast(db, tx.now)
   repaired = current.repaired()
   seen.check_unchanged(describe(db, current, repaired))

@@ -108,7 +108,7 @@ pub State is saved_state.Stored {
       is_extra = has_moved and before.key.announced_to == tx.user_id and are_visits_unchanged
       now = before.wall_time(tx.now)
       if not tx.skips_proof {
-        proved require promises.books_only_safe(before, after, tx.now)
+        proved require promises.books_only_safe(before, after, now, tx.now)
         proved require promises.makes_none_overlap(before, after)
         proved require promises.plans_only_possible(before, after, now)
         proved require if not is_extra and chain.is_in_sequence(before.plan) {

@@ -57,6 +57,12 @@ pub data Attendance { skipped: List<Date> = [] }
 // didn't save. It's a Moment, so that a change of the museum's clock doesn't shorten the wait.
 pub data Key { holder: Text? = none, announced_to: Text? = none, announced_at: Moment? = none }
 
+// The receiver of an extra handover that has gone unconfirmed for too long. They may have the key.
+pub fn Key.overdue_receiver(self, now: Moment) -> Text? {
+  if @announced_at is some(since) and now - since < 24h { return none }
+  copy @announced_to
+}
+
 pub fn Key.call_off(edit self) {
   @announced_to = none
   @announced_at = none

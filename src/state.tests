@@ -206,3 +206,12 @@ test "the planned handovers come one after another" {
   expect broken_rule("sue", db => db.plan = [later, each(later, sooner)])
     == "the planned handovers come one after another"
 }
+
+test "an extra handover is missed from its 24th hour, or at once if its time wasn't saved" {
+  noon = day("03-01").at(clock("12:00"))
+  key = Key { holder: "ann", announced_to: "cy", announced_at: noon }
+  expect key.overdue_receiver(noon + 24h - 1ms) is none
+  expect key.overdue_receiver(noon + 24h) == "cy"
+  expect Key { ..key, announced_at: none }.overdue_receiver(noon) == "cy"
+  expect Key { holder: "ann" }.overdue_receiver(noon) is none
+}

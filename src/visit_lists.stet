@@ -20,7 +20,7 @@ pub data VisitPage {
 
 export query one(user: User, db: State, now: Now, id: Text) -> VisitPage {
   claim if succeeds {
-    result.visit.id == id and journey.is_shown_truly(db, now, result.visit)
+    result.visit.id == id and journey.is_shown_truly(db, db.wall_time(now), now, result.visit)
   }
 
   saved = access.visit(db, id)
@@ -40,7 +40,7 @@ export query one(user: User, db: State, now: Now, id: Text) -> VisitPage {
 // Every visit there has been. Those to come are first, soonest first, and then the latest.
 export query all(_user: User, db: State, now: Now) -> List<ShownVisit> {
   claim if succeeds {
-    every visit in result { journey.is_shown_truly(db, now, visit) }
+    every visit in result { journey.is_shown_truly(db, db.wall_time(now), now, visit) }
   }
 
   ahead = Forecast(db, now)

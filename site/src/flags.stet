@@ -44,7 +44,14 @@ pub view RepairOffer() {
 
   repair = @found else return
 
-  if has_changes(repair) or not repair.lost.is_empty() { <RepairCard repair={repair}/> }
+  if repair.refusal is some(reason) {
+    <div class="card stack repair">
+      <h2>"The plan has to wait"</h2>
+      <p>{reason}</p>
+    </div>
+  } else if has_changes(repair) or not repair.lost.is_empty() {
+    <RepairCard repair={repair}/>
+  }
 }
 
 fn has_changes(repair: Repair) -> Bool {
