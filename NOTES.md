@@ -51,7 +51,7 @@ Handovers
 - The next handover can be confirmed early, once its giver has no visit to guide before it.
 - An extra handover is saved even if it strands visits, since it says where the key really is. Whoever announces it is warned, and those visits are flagged.
 - An extra handover is missed once 24 hours have passed unconfirmed, whatever the museum's clock does. Announcing another in its place doesn't restart them. Naming the first holder counts as one, and one that an earlier release left open is missed already.
-- While it's missed, the pages say so, and every visit to come is flagged with its receiver's name, in place of any other reason. A booking, a move or a repair is refused, and says whom to ask. Cancelling works as usual.
+- While it's missed, the pages say so, the calendar is "Not sure" from the day that it was announced, and every visit to come is flagged with its receiver's name, in place of any other reason. A booking, a move or a repair is refused, and says whom to ask. Cancelling works as usual.
 - The miss ends when anyone rightly confirms getting the key, however late, or when the handover is called off, which leaves the planned ones as they are.
 
 Occasions and people

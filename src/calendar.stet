@@ -40,9 +40,11 @@ export query month(_user: User, db: State, now: Now, wanted: YearMonth?) -> Mont
     + receipts.map(it => Entry { at: it.at, what: :received(db.name_of(it.receiver)) })
     + meeting_entries(db, planned, max(first, today), last)
 
+  // A missed extra handover may have happened as soon as it was announced.
+  unsure_from = db.key.overdue_receiver(now).map(_ => db.today(db.key.announced_at else now))
   days = first.through(last).map(date => Day {
     date,
-    keeper: keeper_on(db, receipts, planned, date, today),
+    keeper: keeper_on(db, receipts, planned, unsure_from, date, today),
     entries: entries.filter(entry => entry.at.date() == date).sorted_by(entry => entry.at),
   })
 
@@ -86,9 +88,11 @@ fn keeper_on(
   db: State,
   receipts: [Receipt],
   planned: [ShownHandover],
+  unsure_from: Date?,
   date: Date,
   today: Date,
 ) -> Keeper {
+  if unsure_from is some(first) and first <= date { return :unsure }
   due = planned.filter(it => it.span.date() <= date)
   if due.any(it => it.status != :planned) { return :unsure }
   if due.last() is some(last) { return :planned(last.receiver.name) }

@@ -227,3 +227,50 @@ test "disabling its receiver calls it off, unless it's already been missed" {
     expect (first_status(village) is :flagged(_)) == is_missed
   })
 }
+
+test "each page says that it's missed, and the secretary can call it off there" with test_tabs {
+  play(() => {
+    village = village_awaiting_cy()
+    rotary = village.book("Rotary", village.bo, "03-24 10:00-11:00")
+    skip_to("03-02 09:59")
+    (sue, bo, cy) = (
+      village.sue.client.open_tab("/"),
+      village.bo.client.open_tab("/"),
+      village.cy.client.open_tab("/"),
+    )
+    expect sue.count(css(".announcement .badge, .flags, .repair, .broken")) == 0
+    wait(2m)
+    expect sue.texts(css(".holder h2, .announcement :is(.badge, p)")) == [
+      "Ann has the key",
+      "Missed",
+      "Cy hasn't confirmed getting it, so nobody is sure where it is.",
+    ]
+    expect sue.texts(css(".trouble p"))
+      == ["Cy hasn't confirmed getting the key by an extra handover.", ask_cy]
+    expect sue.texts(css(".broken b")) == ["School", "Ann → Bo", "Rotary"]
+    expect cy.is_visible("Missed") and cy.is_visible("Yes, I have the key")
+    expect bo.is_visible("The key is held up earlier in the chain, so this may change.")
+    bo.visit("/visits/{rotary}")
+    expect bo.count(css(".broken")) == 3
+    bo.visit("/calendar")
+    expect Set.of(bo.texts(css(".keeper span"))) == Set.of(["Not sure"])
+
+    sue.click("Call that off")
+    expect sue.count(css(".announcement, .flags, .repair, .broken")) == 0
+    expect sue.texts(css(".journey .badge")) == ["Guide has the key", "Key on its way"]
+  })
+}
+
+test "the Key page can announce another in its place" with test_tabs {
+  play(() => {
+    village = village_awaiting_cy()
+    skip_to("03-02 09:00")
+    tab = village.sue.client.open_tab("/key")
+    expect tab.is_visible("This would take the place of the handover to Cy.")
+    tab.type("Who is getting it?", village.bo.id)
+    tab.click("Ask them to confirm")
+    expect tab.is_visible("Waiting for Bo to confirm that they have it.")
+    skip_to("03-02 10:01")
+    expect tab.is_visible("Bo hasn't confirmed getting it, so nobody is sure where it is.")
+  })
+}

@@ -40,7 +40,7 @@ export query mine(user: User, db: State, now: Now) -> List<Duty> {
 
 fn errands(db: State, ahead: Forecast, volunteer: Str) -> List<Errand> {
   now = ahead.situation.now
-  var found = List<Errand>(), is_held_up = false
+  var found = List<Errand>(), is_held_up = db.key.overdue_receiver(ahead.moment) is not none
   for handover in ahead.plan {
     shown = journey.show_handover(db, ahead, handover)
     if volunteer == handover.giver or volunteer == handover.receiver {

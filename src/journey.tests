@@ -105,6 +105,7 @@ fn Season.compare(self) {
   whereabouts = @sue.client.send(Server.custody.whereabouts())
   expect whereabouts.holder?.id == @model.holder
   expect whereabouts.announced_to?.id == @model.extra?.receiver
+  expect whereabouts.is_missed == (@model.missed_extra() is not none)
   (handovers, shown) = (@handovers(), @visits())
   expect handovers.map(it => planned(it)) == @model.plan
   expect handovers.map(it => Text(it.status.name)) == @model.handover_statuses()

@@ -30,6 +30,7 @@ view Announcement(whereabouts: Whereabouts) {
   receiver = whereabouts.announced_to else return
 
   <div class="announcement">
+    if whereabouts.is_missed { <span class="badge danger">"Missed"</span> }
     if whereabouts.is_announced_to_me {
       <p>
         if whereabouts.holder is some(holder) {
@@ -49,7 +50,12 @@ view Announcement(whereabouts: Whereabouts) {
       </button>
       <button on.click={await Server.custody.withdraw(receiver.id)}>"I won't be getting it"</button>
     } else {
-      <p>"Waiting for {receiver.name} to confirm that they have it."</p>
+      if whereabouts.is_missed {
+        <p>"{receiver.name} hasn't confirmed getting it, so nobody is sure where it is."</p>
+        <PhoneLink person={receiver}/>
+      } else {
+        <p>"Waiting for {receiver.name} to confirm that they have it."</p>
+      }
       if whereabouts.may_announce {
         <button on.click={await Server.custody.withdraw(receiver.id)}>"Call that off"</button>
       }

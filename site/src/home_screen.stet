@@ -47,7 +47,10 @@ view HomeScreen() at "/" in Shell {
       if @steps.is_empty() {
         <p class="empty">"No visits are booked, so it stays where it is."</p>
       }
-      <JourneyLine steps={@steps[..min(@steps.size, steps_shown)]}/>
+      <JourneyLine
+        steps={@steps[..min(@steps.size, steps_shown)]}
+        has_missed_extra={@whereabouts.is_missed}
+      />
       if @steps.size > steps_shown { <p><a href="/key">"See the whole journey"</a></p> }
     </section>
   </div>

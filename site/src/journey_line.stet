@@ -4,10 +4,13 @@ import ../../share/words
 import ../../src/journey { Changes, ShownHandover, ShownVisit, Step, VisitStatus }
 import ./parts { PhoneLink }
 
-pub view JourneyLine(steps: [Step]) {
+pub view JourneyLine(steps: [Step], has_missed_extra: Bool = false) {
   // The line is drawn as broken from the first handover that has gone wrong.
-  live break_at =
+  live break_at = if has_missed_extra {
+    0
+  } else {
     steps.find_where(step => step is :handover(it) and it.status != :planned) else steps.size
+  }
 
   <ol class="journey">
     for i, step in steps key i {

@@ -24,11 +24,9 @@ view KeyScreen() at "/key" in Shell {
       if @steps.is_empty() {
         <p class="empty">"No visits are booked, so it stays where it is."</p>
       }
-      <JourneyLine steps={@steps}/>
+      <JourneyLine steps={@steps} has_missed_extra={@whereabouts.is_missed}/>
     </section>
-    if @whereabouts.may_announce and @whereabouts.announced_to is none {
-      <AnnounceForm whereabouts={@whereabouts}/>
-    }
+    if @whereabouts.may_announce { <AnnounceForm whereabouts={@whereabouts}/> }
   </div>
   <section>
     <h2>"Where it's been"</h2>
@@ -41,7 +39,13 @@ view AnnounceForm(whereabouts: Whereabouts) {
   var receiver = ""
   live stranded = Server.custody.stranded_by(@receiver)
 
-  <form class="card" on.submit={await Server.custody.announce(@receiver)}>
+  <form
+    class="card"
+    on.submit={
+      await Server.custody.announce(@receiver)
+      @receiver = ""
+    }
+  >
     if whereabouts.holder is none {
       <h2>"Who has it now?"</h2>
     } else {
@@ -49,6 +53,9 @@ view AnnounceForm(whereabouts: Whereabouts) {
       <p class="muted">
         "For when the key goes through a letterbox, or turns up with someone else."
       </p>
+    }
+    if whereabouts.announced_to is some(earlier) {
+      <p class="muted">"This would take the place of the handover to {earlier.name}."</p>
     }
     <label>
       "Who is getting it?"

@@ -7,6 +7,7 @@ import widgets/dialog
 import widgets/toasts
 import ../../share/words
 import ../../src/availability
+import ../../src/custody
 import ../../src/visit_lists { VisitPage }
 import ../../src/visits { Party }
 import ./booking_screen { PartyFields }
@@ -18,6 +19,7 @@ import ./slot_picker { Choice, SlotPicker }
 
 view VisitScreen(id: Text) at "/visits/{id}" in Shell {
   live page = await Server.visit_lists.one(id)
+  live whereabouts = await Server.custody.whereabouts()
   live visit = @page.visit
   live decision = calls.deciding_on(@page.slot)
 
@@ -58,7 +60,7 @@ view VisitScreen(id: Text) at "/visits/{id}" in Shell {
     if not @page.way.is_empty() {
       <section>
         <h2>"How the key gets there"</h2>
-        <JourneyLine steps={@page.way}/>
+        <JourneyLine steps={@page.way} has_missed_extra={@whereabouts.is_missed}/>
       </section>
     }
   </div>
