@@ -63,4 +63,4 @@ Occasions and people
 Mail
 - It goes out within about five minutes, once for each piece of news. A guide hears of a booking, and a handover's two people hear two days before it. They also hear if it's then called off, even once it has begun, but not if it's done early.
 - If the mail relay is down, a volunteer's further news waits behind their first mail, so it arrives in order.
-- A missed handover is mailed to its two people, and a flag to the guide, the secretaries and the admins. The receiver of an extra handover is asked to confirm. Visitors are never written to.
+- A missed handover, planned or extra, is mailed to its two people, and a flag to the guide, the secretaries and the admins. The receiver of an extra handover is asked to confirm. Visitors are never written to.

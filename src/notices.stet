@@ -37,9 +37,7 @@ pub fn current(db: State, moment: Moment, secretaries: [Text]) -> List<Notice> {
     })
   }
 
-  receiver = db.key.announced_to else return found
-  text = "Please confirm when you have the museum's key."
-  found + [Notice { to: receiver, text, told: Told { topic: "announced" } }]
+  found + about_extra_handover(db, moment)
 }
 
 // A reminder that stops applying is taken back. This drops one whose handover has taken place.
@@ -91,6 +89,30 @@ fn about_handover(db: State, handover: ShownHandover, now: WallTime) -> List<Not
     Notice {
       to: receiver.id,
       text: "{giver.name} will give you the key {when}. Please confirm when you have it.",
+      told,
+    },
+  ]
+}
+
+fn about_extra_handover(db: State, now: Moment) -> List<Notice> {
+  receiver = db.key.announced_to else return []
+  if db.key.overdue_receiver(now) is none {
+    text = "Please confirm when you have the museum's key."
+    return [Notice { to: receiver, text, told: Told { topic: "announced" } }]
+  }
+
+  told = Told { topic: "missed extra {receiver}" }
+  giver = db.key.holder
+    else return [Notice { to: receiver, text: "Do you have the key? If so, please confirm.", told }]
+  [
+    Notice {
+      to: giver,
+      text: "{db.name_of(receiver)} hasn't confirmed getting the key by an extra handover.",
+      told,
+    },
+    Notice {
+      to: receiver,
+      text: "Did {db.name_of(giver)} give you the key? If so, please confirm.",
       told,
     },
   ]

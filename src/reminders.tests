@@ -3,10 +3,10 @@ import random
 import server/scenarios { Checkpoint, checkpoint, kill, set_peer, start, wait }
 import ../share/wall_time { day }
 import ./main { play }
-import ./village { Village, confirming, give_key, occasion_details, skip_to, slot }
+import ./village { Village, confirming, give_key, occasion_details, skip_to, slot, villager }
 import ./visits
 import ./absences
-import ./custody { holder_seen_by }
+import ./custody { holder_seen_by, village_awaiting_cy }
 import ./museum
 import ./occasions
 
@@ -189,6 +189,51 @@ test "the receiver of an extra handover is asked to confirm" {
     village = Village()
     expect mail_after(() => village.ann.client.send(Server.custody.announce(village.cy.id)))
       == ["cy: Please confirm when you have the museum's key."]
+  })
+}
+
+test "a missed extra handover is mailed as a planned one is, just once" {
+  play(() => {
+    village = village_awaiting_cy()
+    wait(6m)
+    expect mail_after(() => skip_to("03-02 09:50")).is_empty()
+    restart = each(false, true)
+    flag = "The visit by School on Sat 20 Mar, 10:00–11:00 is flagged. Cy hasn't confirmed getting the key by an extra handover."
+    expect mail_after(() => {
+      if restart {
+        kill()
+        start([])
+      }
+
+      skip_to("03-02 10:01")
+    })
+      == [
+        "ann: {flag}",
+        "ann: Cy hasn't confirmed getting the key by an extra handover.",
+        "cy: Did Ann give you the key? If so, please confirm.",
+        "sue: {flag}",
+      ]
+
+    expect mail_after(() => {
+      kill()
+      start([])
+      skip_to("03-04 10:00")
+    }).is_empty()
+
+    // One that takes its place is missed from the start.
+    expect mail_after(() => village.sue.client.send(Server.custody.announce(village.bo.id))) == [
+      "ann: Bo hasn't confirmed getting the key by an extra handover.",
+      "bo: Did Ann give you the key? If so, please confirm.",
+    ]
+  })
+}
+
+test "a first holder who doesn't confirm is asked again" {
+  play(() => {
+    (sue, ann) = (villager("Sue", :secretary), villager("Ann"))
+    _ = mail_after(() => sue.client.send(Server.custody.announce(ann.id)))
+    expect mail_after(() => skip_to("03-02 10:00"))
+      == ["ann: Do you have the key? If so, please confirm."]
   })
 }
 
