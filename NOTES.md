@@ -1,18 +1,7 @@
 # Notes
 
 ## Open questions
-The brief is silent on these. Each says what the app does today.
-
-- **When is a handover missed?** When its occasion ends and the receiver hasn't confirmed. There's no grace, since the visit may be the same afternoon. A late confirmation still counts, until the chain is replaced.
-- **Which visits depended on it?** All that come after it, since there's one key and one chain. That includes a later visit whose guide happens to be the last confirmed holder, because nobody is sure where the key is.
-- **Who repairs a broken chain?** The secretary, who sees the new handovers first, on their own or as part of a booking. The app doesn't do it unasked, since the receiver may have the key and only have forgotten to say so. The exception is after an extra handover, when it's known where the key is, and the plan starts again from there.
-- **How long are visitors' contact details kept?** Until the secretary clears them.
-- **Who has the key at the very start?** Nobody, until the secretary names someone and they confirm. Nothing can be booked before that.
 - **Does disabling the receiver of a missed extra handover call it off?** No, since they may have the key, so the visits stay flagged until someone calls it off. Disabling them, or withdrawing their invitation, does call off one that isn't missed yet.
-- **Does a visit keep its claim on the key while its guide is away?** No. A booking, a move or a repair may drop its handovers and take its last chance, so it can stay flagged when the guide is back.
-- **May the key be routed through someone who hasn't accepted their invitation?** Yes, once the secretary ticks them for an occasion, and they can be booked to guide. They can't confirm until they sign in, so that handover will be missed.
-- **Should the secretary be able to say that someone else is away or will miss a date?** The page only lets them tick others for an occasion. It lists an occasion's next eight dates, so a later one can't be called off there.
-- **Is more mail wanted, or less?** Nobody is mailed when a flag clears, and a mail that the relay hasn't taken in three days is given up. A handover that was called off or held up still counts as missed once its time has passed, so its receiver is asked whether they got the key.
 
 ## Rules that always hold
 The key
@@ -36,18 +25,25 @@ Who may do what
 - A **volunteer** sees the calendar, the occasions, where the key is and will be, the others' names and phone numbers, and who will miss an occasion. They add occasions, and change the ones that they added. They say which occasions they go to, and when they're away.
 - Only you or the secretary can say where you'll be.
 - Only a **secretary** books, moves and cancels visits, repairs the chain, changes the museum's settings and invites volunteers. They can change any occasion, and are a volunteer too.
-- A visitor's contact details and notes are seen only by the secretary and that visit's guide.
+- Only a secretary is told who hasn't accepted their invitation, or sees the list of someone else's time away.
+- A visitor's contact details and notes are seen only by the secretary and that visit's guide. They're kept until the secretary clears them.
 - An **admin** is a secretary who also gives out roles.
 
 ## Other rules that people would notice
 Planning
+- Nobody has the key at the very start, until the secretary names someone and they confirm. Nothing can be booked before that.
 - A chain has at most one handover at a meeting, and that meeting has to be over before the next handover or the visit starts. No time is allowed for travel.
 - Handovers that are already planned are kept where possible. Otherwise the chain with the fewest wins, and then the earliest. A new one less than a day away is a last resort.
+- The secretary repairs a broken chain, and sees the new handovers first, on their own or as part of a booking. The app doesn't do it unasked, since the receiver may have the key and only have forgotten to say so. The exception is after an extra handover, when it's known where the key is, and the plan starts again from there.
 - If not all the flagged visits can be rescued, the sooner ones come first. A booking or a move is refused if it would take a flagged visit's last chance, unless that visit's guide can't be there. One that a repair wouldn't rescue holds nothing back.
+- A visit whose guide is away has no claim on the key. A booking, a move or a repair may drop its handovers and take its last chance, so it can stay flagged when the guide is back.
+- Someone who hasn't accepted their invitation can guide and carry the key like anyone else, though they can't confirm yet. Secretaries are warned of that, by name, on each handover to them: in the booking and move forms, a repair's preview, the form for an extra handover and the key's journey.
 - Cancelling a visit drops the handovers that only it needed, unless one of them may have happened, or the chain to another visit is broken. Then the plan waits for a repair. It keeps the chain to a guide who is away.
 - Visits can be booked up to a year ahead, and can't be moved or cancelled once they're over.
 
 Handovers
+- A planned handover is missed when its occasion ends and the receiver hasn't confirmed. There's no grace, since the visit may be the same afternoon. A late confirmation still counts, until the chain is replaced.
+- Every visit after a missed handover depended on it, since there's one key and one chain. That includes one whose guide is the last confirmed holder, because nobody is sure where the key is.
 - The next handover can be confirmed early, once its giver has no visit to guide before it.
 - An extra handover is saved even if it strands visits, since it says where the key really is. Whoever announces it is warned, and those visits are flagged.
 - An extra handover is missed once 24 hours have passed unconfirmed, whatever the museum's clock does. Announcing another in its place doesn't restart them. Naming the first holder counts as one, and one that an earlier release left open is missed already.
@@ -56,11 +52,15 @@ Handovers
 
 Occasions and people
 - Skipping a date, being away, or calling off, retiming or removing an occasion is never refused for the key's sake. It flags the visits that relied on it.
+- The secretary can see, add and remove anyone's time away, and say that any regular will miss a date or will come after all. It's just as if they had done it, so they can see it and undo it.
+- An occasion's page opens on its next eight dates, and leads to all those in the coming year.
 - A monthly occasion keeps to its weekday and week, such as the second Saturday. One that starts on a fifth is on the last.
 - Visits and occasions end on the day that they start. All times are the museum's, which is UTC until the secretary sets its zone. A new zone leaves the saved times alone, so for some hours a visit that was over may be shown as still to come.
 - A guide who is away or has been disabled can't be booked, and their visits are flagged. A disabled holder stays the holder until someone else confirms.
 
 Mail
 - It goes out within about five minutes, once for each piece of news. A guide hears of a booking, and a handover's two people hear two days before it. They also hear if it's then called off, even once it has begun, but not if it's done early.
-- If the mail relay is down, a volunteer's further news waits behind their first mail, so it arrives in order.
+- If the mail relay is down, a volunteer's further news waits behind their first mail, so it arrives in order. A mail that the relay hasn't taken in three days is given up.
 - A missed handover, planned or extra, is mailed to its two people, and a flag to the guide, the secretaries and the admins. The receiver of an extra handover is asked to confirm. Visitors are never written to.
+- A handover that was called off or held up still counts as missed once its time has passed, so its receiver is asked whether they got the key.
+- Whoever was mailed a flag is mailed once when that visit is on track again, even if they're no longer a secretary, and again if it's flagged again. That isn't sent for a visit that was given another time or guide, was cancelled or is over.
