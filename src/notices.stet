@@ -24,6 +24,7 @@ pub fn current(db: State, moment: Moment, secretaries: [Text]) -> List<Notice> {
   ahead = Forecast(db, moment)
   var found = List<Notice>()
   steps = journey.steps(db, ahead)
+  flags = mailed_flags(db)
   for done, step in steps {
     invariant every i in 0..done {
       if steps[i] is :visit(visit) and visit.status is :flagged(_) {
@@ -33,7 +34,7 @@ pub fn current(db: State, moment: Moment, secretaries: [Text]) -> List<Notice> {
 
     found.append(match step {
       :handover(handover) => about_handover(db, handover, ahead.situation.now)
-      :visit(visit) => about_visit(visit, secretaries)
+      :visit(visit) => about_visit(visit, secretaries, flags)
     })
   }
 
@@ -118,23 +119,46 @@ fn about_extra_handover(db: State, now: Moment) -> List<Notice> {
   ]
 }
 
-fn about_visit(visit: ShownVisit, secretaries: [Text]) -> List<Notice> {
+// Each flag that's the last that someone has heard of its visit, after their id.
+fn mailed_flags(db: State) -> List<(Text, Told)> {
+  var flags = List<(Text, Told)>()
+  for row in db.told.all() {
+    for told in row.value() {
+      if told.topic.starts_with("flagged ") { flags.push((row.key(), told)) }
+    }
+  }
+
+  flags
+}
+
+fn about_visit(visit: ShownVisit, secretaries: [Text], flags: [(Text, Told)]) -> List<Notice> {
   claim if visit.status is :flagged(_) { warns_of(result, stop_of(visit), secretaries) }
 
   what = "{visit.party} on {words.day_and_hours(visit.span)}"
   topic = "{visit.id} {visit.span.starts.minutes} {visit.span.ends.minutes}"
   told = Told { topic, retraction: (visit.span.ends, "You're no longer guiding {what}.") }
   var found: List<Notice> = [Notice { to: visit.guide.id, text: "You're guiding {what}.", told }]
-  :flagged(reason) = visit.status else return found
 
+  // A visit that has been moved has another topic or another guide, so its old flag lapses.
+  flag = Told { topic: "flagged {topic}", guide: visit.guide.id }
+  mailed = flags
+    .filter(((_, it)) => it.topic == flag.topic and (it.guide is none or it.guide == flag.guide))
+    .map(it => copy it.0)
+  :flagged(reason) = visit.status else {
+    (all_clear, cleared) =
+      ("The visit by {what} is on track again.", Told { topic: "cleared {topic}" })
+    return found + mailed.map(to => Notice { to, text: all_clear, told: cleared })
+  }
+
+  // Someone who is no longer a secretary keeps their notice, so as to hear when it clears.
   text = "The visit by {what} is flagged. {reason}"
-  warned = Set.of(secretaries + [visit.guide.id])
+  warned = Set.of(secretaries + [visit.guide.id] + mailed)
   for to in warned {
     invariant every other in warned {
       _rest.has(other) or has_warning(found, stop_of(visit), other)
     }
 
-    found.push(Notice { to, text, told: Told { topic: "flagged {topic}" } })
+    found.push(Notice { to, text, told: flag })
   }
 
   found

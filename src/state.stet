@@ -97,8 +97,9 @@ pub type Notes = Text where it.char_count() <= 2000, "Keep the notes to 2,000 ch
 pub data Contact { line: ContactLine, notes: Notes }
 
 // Something that a volunteer has been mailed about. If it stops applying before the time in
-// `retraction`, they're sent that text.
-pub data Told { topic: Text, retraction: (WallTime, Text)? = none }
+// `retraction`, they're sent that text. A flag also has its visit's `guide`, unless an earlier
+// release saved it.
+pub data Told { topic: Text, retraction: (WallTime, Text)? = none, guide: Text? = none }
 
 pub type State {
   pub museum: Museum = Museum {},

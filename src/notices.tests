@@ -1,0 +1,31 @@
+// These start from rows as an earlier release saved them. reminders.tests has the rest.
+import ../share/wall_time { day, span }
+import ./state { Key, Visit, Volunteer }
+
+// Ann has the key, and Sue has been mailed that Ann's visit is flagged.
+fn earlier_rows() -> State {
+  var db = State { key: Key { holder: "ann" } }
+  for name in ["Ann", "Cy", "Sue"] { db.volunteers.insert(name.lower_ascii(), Volunteer { name }) }
+  hours = span("03-20 10:00-11:00")
+  db.visits.insert("v", Visit { party: "School", size: 2, guide: "ann", span: hours })
+  db.told.insert("sue", [Told { topic: "flagged v {hours.starts.minutes} {hours.ends.minutes}" }])
+  db
+}
+
+fn notices_for(db: State, to: Str) -> List<Notice> {
+  current(db, day("03-01").start_of_day(), ["sue"]).filter(notice => notice.to == to)
+}
+
+test "a flag that an earlier release mailed is cleared too" {
+  expect notices_for(earlier_rows(), "sue").map(it => copy it.text)
+    == ["The visit by School on Sat 20 Mar, 10:00–11:00 is on track again."]
+}
+
+test "an extra handover that it left open is missed, and the flag isn't news again" {
+  var db = earlier_rows()
+  db.key.announced_to = "cy"
+  expect notices_for(db, "cy").map(it => copy it.text)
+    == ["Did Ann give you the key? If so, please confirm."]
+  expect notices_for(db, "sue").map(it => copy it.told.topic)
+    == (db.told.get("sue") else []).map(it => copy it.topic)
+}
