@@ -64,6 +64,7 @@
   padding-top: 1rem; border-top: 1px dashed var(--brass);
 }
 .announcement p { flex: 1 1 16rem; font-weight: 600 }
+.announcement .invitee { flex-basis: 100%; max-width: none; font-weight: 400 }
 
 .halves { display: grid; grid-template-columns: repeat(auto-fit, minmax(min(22rem, 100%), 1fr)); gap: 2.5rem; align-items: start }
 .flow > :not(header, h1) + :is(.halves, .away) { margin-top: 2rem }
@@ -92,6 +93,7 @@
 }
 .journey > .broken:not(:last-child)::before { border-inline-start: 3px dotted var(--muted-foreground) }
 .journey p { margin: 0; display: flex; flex-wrap: wrap; align-items: center; gap: .1rem .6rem }
+.journey .invitee { margin-top: .4rem }
 .journey small { display: block; color: var(--muted-foreground); font-size: .875rem }
 .stop {
   display: grid; place-items: center; flex: none; width: 2.25rem; height: 2.25rem;

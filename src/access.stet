@@ -58,6 +58,8 @@ pub fn may_withdraw(db: State, user: User, receiver: Str) -> Bool {
   receiver == user.id or may_announce(db, user)
 }
 
+pub fn may_see_invitations(user: User) -> Bool { is_secretary(user) }
+
 // Every volunteer may see every visit, apart from its contact details.
 pub fn visit(db: State, id: Str) -> Visit { db.visits.get(id) else fail calls.not_found() }
 

@@ -1,8 +1,9 @@
 // Volunteers as the others see them. Their email addresses are left out.
 import unicode
 import server/backend { User }
+import ./access
 import ./schedule
-import ./state { State }
+import ./state { State, database }
 
 pub data Person { key id: Text, name: Text, phone: Text }
 
@@ -21,3 +22,10 @@ pub fn everyone(db: State) -> List<Person> {
 }
 
 export query volunteers(_user: User, db: State) -> List<Person> { everyone(db) }
+
+// The ids of those who haven't accepted their invitation, and so can't confirm getting the key.
+// Everyone's pages ask, and it's empty for those who may not know.
+export query invitees(user: User) -> List<Text> {
+  if not access.may_see_invitations(user) { return [] }
+  database.members().list().items.filter(member => member.invited).map(member => copy member.id)
+}

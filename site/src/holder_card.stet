@@ -3,7 +3,8 @@ import icons { Icon }
 import widgets/toasts
 import ../../share/words
 import ../../src/custody { Whereabouts }
-import ./parts { PhoneLink }
+import ../../src/directory
+import ./parts { InviteeWarning, PhoneLink }
 
 pub view HolderCard(whereabouts: Whereabouts) {
   <div class="holder">
@@ -27,6 +28,8 @@ pub view HolderCard(whereabouts: Whereabouts) {
 }
 
 view Announcement(whereabouts: Whereabouts) {
+  live invitees = Server.directory.invitees()
+
   receiver = whereabouts.announced_to else return
 
   <div class="announcement">
@@ -59,6 +62,7 @@ view Announcement(whereabouts: Whereabouts) {
       if whereabouts.may_announce {
         <button on.click={await Server.custody.withdraw(receiver.id)}>"Call that off"</button>
       }
+      <InviteeWarning receiver={receiver} invitees={@invitees}/>
     }
   </div>
 }

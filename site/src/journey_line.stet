@@ -1,10 +1,13 @@
 // Draws the key's journey like a railway line, with a stop for each handover and visit.
 import icons { Icon }
 import ../../share/words
+import ../../src/directory
 import ../../src/journey { Changes, ShownHandover, ShownVisit, Step, VisitStatus }
-import ./parts { PhoneLink }
+import ./parts { InviteeWarning, PhoneLink }
 
 pub view JourneyLine(steps: [Step], has_missed_extra: Bool = false) {
+  live invitees = Server.directory.invitees()
+
   // The line is drawn as broken from the first handover that has gone wrong.
   live break_at = if has_missed_extra {
     0
@@ -15,7 +18,11 @@ pub view JourneyLine(steps: [Step], has_missed_extra: Bool = false) {
   <ol class="journey">
     for i, step in steps key i {
       match step {
-        :handover(handover) => <HandoverStop handover={handover} class.broken={i >= @break_at}/>
+        :handover(handover) => <HandoverStop
+          handover={handover}
+          invitees={@invitees}
+          class.broken={i >= @break_at}
+        />
         :visit(visit) => <VisitStop visit={visit} class.broken={i >= @break_at}/>
       }
     }
@@ -54,7 +61,7 @@ pub view PlanChanges(changes: Changes) {
   }
 }
 
-view HandoverStop(handover: ShownHandover, ...li) {
+view HandoverStop(handover: ShownHandover, invitees: List<Text>?, ...li) {
   <li ...>
     <span class="stop"><Icon name={icons.key_round}/></span>
     <div>
@@ -67,6 +74,7 @@ view HandoverStop(handover: ShownHandover, ...li) {
         }
       </p>
       <small>"{words.day_and_hours(handover.span)} · {handover.occasion}"</small>
+      <InviteeWarning receiver={handover.receiver} invitees={invitees}/>
     </div>
   </li>
 }

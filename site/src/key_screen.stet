@@ -9,6 +9,7 @@ import ../../src/journey
 import ./holder_card { HolderCard }
 import ./journey_line { JourneyLine }
 import ./layout { Shell }
+import ./parts { InviteeWarning }
 
 view KeyScreen() at "/key" in Shell {
   live whereabouts = await Server.custody.whereabouts()
@@ -36,6 +37,7 @@ view KeyScreen() at "/key" in Shell {
 
 view AnnounceForm(whereabouts: Whereabouts) {
   live everyone = Server.directory.volunteers()
+  live invitees = Server.directory.invitees()
   var receiver = ""
   live stranded = Server.custody.stranded_by(@receiver)
 
@@ -66,6 +68,9 @@ view AnnounceForm(whereabouts: Whereabouts) {
         }
       </select>
     </label>
+    if @everyone?.first_where(it => it.id == @receiver) is some(chosen) {
+      <InviteeWarning receiver={chosen} invitees={@invitees}/>
+    }
     if @stranded is some(visits) and not visits.is_empty() {
       parties = visits.map(visit => "{visit.party} on {words.day(visit.span.date())}")
       <p class="alert warning" role="status">

@@ -37,4 +37,13 @@ pub view PhoneLink(person: Person) {
   }
 }
 
+// Draws nothing unless the receiver is one of the invitees.
+pub view InviteeWarning(receiver: Person, invitees: List<Text>?) {
+  if invitees?.has(receiver.id) == true {
+    <p class="alert warning invitee">
+      "{receiver.name} can't confirm yet, since they haven't accepted their invitation."
+    </p>
+  }
+}
+
 pub fn names(people: [Person]) -> Text { people.map(it => copy it.name).join(", ") }
