@@ -68,14 +68,48 @@ test "cancelling another visit keeps the chain to a guide who is away, for when 
   })
 }
 
-test "nobody can remove someone else's time away" {
+test "another volunteer can't list, add or remove someone's time away" {
+  play(() => {
+    Village { sue, bo, cy, .. } = Village()
+    adding = Server.absences.add(day("03-03"), day("03-04"), volunteer: bo.id)
+    each(copy sue, copy bo).client.send(adding)
+    id = copy bo.client.send(Server.absences.mine())[0].id
+    cy.client.send(Server.absences.remove(id))
+    for call in [adding, Server.absences.remove(id, volunteer: bo.id)] {
+      expect cy.client.send(call) fails e and e.kind is :forbidden
+    }
+
+    expect cy.client.send(Server.absences.everyone()) fails e and e.kind is :forbidden
+    expect cy.client.send(Server.absences.mine()).is_empty()
+    expect bo.client.send(Server.absences.mine()).size == 1
+  })
+}
+
+test "the secretary records time away for someone, and either of them can remove it"
+    with test_tabs {
   play(() => {
     village = Village()
-    village.ann.client.send(Server.absences.add(day("03-03"), day("03-04")))
-    village.bo.client.send(
-      Server.absences.remove(village.ann.client.send(Server.absences.mine())[0].id)
-    )
-    expect village.ann.client.send(Server.absences.mine()).size == 1
+    _ = village.book("Rotary", village.bo, "03-03 10:00-11:00")
+    village.cy.client.send(Server.absences.add(day("04-01"), day("04-08")))
+    sue = village.sue.client.open_tab("/occasions")
+    sue.type("Who is away?", village.bo.id)
+    sue.type("First day away", "2027-03-03")
+    sue.type("Last day away", "2027-03-04")
+    sue.click("Record it")
+    expect village.journey() == ["2 Ann>Bo: planned", "3 Rotary: flagged"]
+    expect sue.texts(css(".away li div"))
+      == ["Bo, Wed 3 Mar to Thu 4 Mar 2027", "Cy, Thu 1 Apr to Thu 8 Apr 2027"]
+
+    bo = village.bo.client.open_tab("/occasions")
+    expect bo.texts(css(".away li div")) == ["Wed 3 Mar to Thu 4 Mar 2027"]
+    expect not bo.is_visible("Who is away?")
+    if each(false, true) {
+      sue.click("Remove Bo, Wed 3 Mar to Thu 4 Mar 2027")
+    } else {
+      bo.click("Remove Wed 3 Mar to Thu 4 Mar 2027")
+    }
+
+    expect village.journey() == ["2 Ann>Bo: planned", "3 Rotary: on_track"]
   })
 }
 

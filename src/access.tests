@@ -123,6 +123,7 @@ fn set_up_users(name: Str) -> Customer {
     people: [user.client],
     staff: [copy admin, copy clerk.client],  // They may see every user's data.
     staff_only: [
+      "/_calls/absences/everyone",
       "/_calls/availability/*",
       "/_calls/museum/change",
       "/_calls/museum/zone_names",

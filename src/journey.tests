@@ -297,9 +297,10 @@ fn Season.skip_to(edit self, later: WallTime) {
 fn Season.go_away_or_come_back(edit self) {
   (someone, first) = (@anyone(), @any_date())
   if @model.disabled.has(someone.id) { return }
+  caller = if @dice.below(2) == 0 { @sue.client } else { someone.client }
   if @dice.below(3) == 0 {
     for away in someone.client.send(Server.absences.mine()) {
-      someone.client.send(Server.absences.remove(away.id))
+      caller.send(Server.absences.remove(away.id, volunteer: someone.id))
     }
 
     @model.away.retain(it => it.0 != someone.id)
@@ -307,7 +308,7 @@ fn Season.go_away_or_come_back(edit self) {
   }
 
   last = days_after(first, @dice.below(3))
-  someone.client.send(Server.absences.add(first, last))
+  caller.send(Server.absences.add(first, last, volunteer: someone.id))
   for date in first.through(last) { @model.away.push((copy someone.id, date)) }
 }
 

@@ -31,7 +31,7 @@ view OccasionsScreen() at "/occasions" in Shell {
   <ul class="cards">
     for occasion in @listed { <OccasionCard occasion={occasion} my_id={@me.id}/> }
   </ul>
-  <AwayCard listed={@away}/>
+  <AwayCard mine={@away} me={@me}/>
 }
 
 view OccasionCard(occasion: Listed, my_id: Str) {
