@@ -89,3 +89,26 @@ test "a date on which the key changes hands says so" {
     expect tab.texts(css(".dates li:nth-child(2) .badge")) == ["Key: Ann → Bo"]
   })
 }
+
+test "the secretary says that a regular will miss a date, and either of them can take that back" {
+  play(() => {
+    village = Village()
+    _ = village.book("Rotary", village.bo, "03-03 10:00-11:00")
+    sue = village.sue.client.open_tab("/occasions/{village.choir}")
+    expect sue.texts(css("option")) == ["Myself", "Ann", "Bo"]
+    sue.type("Answer for", village.bo.id)
+    sue.click("Bo can't make it on Tue 2 Mar")
+    expect village.journey() == ["2 Ann>Bo: called_off", "3 Rotary: flagged"]
+
+    bo = village.bo.client.open_tab("/occasions/{village.choir}")
+    expect bo.texts(css(".dates div small")) == ["Not coming: Bo"]
+    expect not bo.is_visible("Answer for")
+    if each(false, true) {
+      sue.click("Bo will be there on Tue 2 Mar")
+    } else {
+      bo.click("I'll be there on Tue 2 Mar")
+    }
+
+    expect village.journey() == ["2 Ann>Bo: planned", "3 Rotary: on_track"]
+  })
+}

@@ -4,6 +4,7 @@ import router
 import widgets/dialog
 import ../../share/words
 import ../../src/account
+import ../../src/directory { Person }
 import ../../src/occasion_lists { OccasionPage, Upcoming }
 import ../../src/occasions
 import ./layout { Shell }
@@ -14,6 +15,11 @@ view OccasionScreen(id: Text) at "/occasions/{id}" in Shell {
   live occasion = await Server.occasion_lists.one(id)
   live me = await Server.account.me()
   live decision = calls.deciding_on(@occasion.details)
+
+  // The secretary may pick another regular, and each date's button then speaks for them.
+  live others = @occasion.regulars.filter(it => it.id != @me.id and @occasion.speaks_for.has(it))
+  var picked_id = ""
+  live other = copy @others.first_where(it => it.id == @picked_id)
 
   fn remove() {
     is_sure = await dialog.confirm(
@@ -46,9 +52,24 @@ view OccasionScreen(id: Text) at "/occasions/{id}" in Shell {
     <section class="wide">
       <h2>"Next dates"</h2>
       if @occasion.dates.is_empty() { <p class="empty">"It has no dates in the coming year."</p> }
+      if not @others.is_empty() {
+        <label>
+          "Answer for"
+          <select value={edit @picked_id}>
+            <option value="">"Myself"</option>
+            for person in @others { <option value={person.id}>{person.name}</option> }
+          </select>
+        </label>
+      }
       <ul class="list dates">
         for date in @occasion.dates key date.span.starts.minutes {
-          <DateRow id={id} upcoming={date} my_id={@me.id} may_change={@occasion.may_change}/>
+          <DateRow
+            id={id}
+            upcoming={date}
+            my_id={@me.id}
+            other={@other}
+            may_change={@occasion.may_change}
+          />
         }
       </ul>
     </section>
@@ -56,10 +77,11 @@ view OccasionScreen(id: Text) at "/occasions/{id}" in Shell {
   </div>
 }
 
-view DateRow(id: Str, upcoming: Upcoming, my_id: Str, may_change: Bool) {
+view DateRow(id: Str, upcoming: Upcoming, my_id: Str, other: Person?, may_change: Bool) {
   live date = upcoming.span.date()
-  live is_coming = upcoming.coming.any(it => it.id == my_id)
-  live is_regular = @is_coming or upcoming.skipping.any(it => it.id == my_id)
+  live volunteer = Text(other?.id else my_id)
+  live is_coming = upcoming.coming.any(it => it.id == @volunteer)
+  live is_regular = @is_coming or upcoming.skipping.any(it => it.id == @volunteer)
 
   <li class.off={upcoming.is_called_off}>
     <DateLeaf date={@date}/>
@@ -80,11 +102,11 @@ view DateRow(id: Str, upcoming: Upcoming, my_id: Str, may_change: Bool) {
       }
     </div>
     if @is_regular and not upcoming.is_called_off {
-      label = if @is_coming { "I can't make it" } else { "I'll be there" }
+      label = answer(other, @is_coming)
       <button
         class="small"
         aria-label="{label} on {words.day(@date)}"
-        on.click={await Server.occasions.set_skipping(id, my_id, @date, @is_coming)}
+        on.click={await Server.occasions.set_skipping(id, @volunteer, @date, @is_coming)}
       >
         {label}
       </button>
@@ -100,6 +122,14 @@ view DateRow(id: Str, upcoming: Upcoming, my_id: Str, may_change: Bool) {
       </button>
     }
   </li>
+}
+
+// What pressing the button would say, for oneself or for another.
+fn answer(other: Person?, is_coming: Bool) -> Text {
+  match other {
+    none => if is_coming { "I can't make it" } else { "I'll be there" }
+    some(it) => if is_coming { "{it.name} can't make it" } else { "{it.name} will be there" }
+  }
 }
 
 view Regulars(id: Str, occasion: OccasionPage, my_id: Str) {
