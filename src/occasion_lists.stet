@@ -8,7 +8,7 @@ import ./occasions { Details, details_of }
 import ./schedule
 import ./state { Occasion, State }
 
-const dates_shown = 8
+const dates_shown = 8  // until the whole year is asked for
 
 pub data Listed { key id: Text, details: Details, regulars: List<Person>, next: Date? }
 
@@ -25,6 +25,7 @@ pub data OccasionPage {
   details: Details,
   regulars: List<Person>,
   dates: List<Upcoming>,
+  has_more_dates: Bool,  // The coming year has some that aren't in `dates`.
   may_change: Bool,
   // The volunteers whom this user may add or remove, or speak for on a date.
   speaks_for: List<Person>,
@@ -50,10 +51,18 @@ export query all(_user: User, db: State, now: Now) -> List<Listed> {
   listed.sorted_by(it => (it.next is none, it.next else it.details.date, it.details.from))
 }
 
-export query one(user: User, db: State, now: Now, id: Text) -> OccasionPage {
+export query one(
+  user: User,
+  db: State,
+  now: Now,
+  id: Text,
+  whole_year: Bool = false,
+) -> OccasionPage {
   occasion = access.occasion(db, id)
   regulars = directory.people(db, schedule.regulars(db, id))
-  dates = spans_to_come(occasion, db.wall_time(now)).map(span => {
+  spans = spans_to_come(occasion, db.wall_time(now))
+  count = if whole_year { spans.size } else { min(spans.size, dates_shown) }
+  dates = spans[..count].map(span => {
     coming = schedule.people_at(db, id, span.date())
     away = regulars.filter(it => schedule.is_away(db, it.id, span.date()))
     Upcoming {
@@ -70,6 +79,7 @@ export query one(user: User, db: State, now: Now, id: Text) -> OccasionPage {
     details: details_of(occasion),
     regulars,
     dates,
+    has_more_dates: count < spans.size,
     may_change: access.may_change_occasion(user, occasion),
     speaks_for: directory.everyone(db).filter(it => access.speaks_for(user, it.id)),
   }
@@ -84,7 +94,6 @@ fn spans_to_come(occasion: Occasion, now: WallTime) -> List<Span> {
   var spans = List<Span>()
   for date in now.date().through(days_after(now.date(), schedule.days_ahead)) {
     if schedule.span_on(occasion, date) is some(span) and not span.is_over(now) { spans.push(span) }
-    if spans.size == dates_shown { break }
   }
 
   spans

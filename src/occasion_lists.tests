@@ -112,3 +112,43 @@ test "the secretary says that a regular will miss a date, and either of them can
     expect village.journey() == ["2 Ann>Bo: planned", "3 Rotary: on_track"]
   })
 }
+
+test "the page opens on the next few dates, and any in the coming year can be called off" {
+  play(() => {
+    village = Village()
+    _ = village.book("School", village.ann, "08-09 10:00-11:00")
+    _ = village.book("Rotary", village.bo, "08-11 10:00-11:00")
+    tab = village.sue.client.open_tab("/occasions/{village.choir}")
+    expect tab.count(css(".dates li")) == 8
+    tab.click("Show the whole year")
+    expect tab.count(css(".dates li")) == 53 and not tab.is_visible("Show the whole year")
+    tab.click("Call off Tue 10 Aug")
+    expect village.journey()
+      == ["9 School: key_in_hand", "10 Ann>Bo: called_off", "11 Rotary: flagged"]
+    tab.click("Put back Tue 10 Aug")
+    expect village.journey()
+      == ["9 School: key_in_hand", "10 Ann>Bo: planned", "11 Rotary: on_track"]
+  })
+}
+
+test "a regular can skip the last date of the coming year" {
+  play(() => {
+    ann = villager("Ann")
+    tab = ann.client.open_tab("/occasions/{add_occasion(choir, [copy ann])}")
+    tab.click("Show the whole year")
+    tab.click("I can't make it on Tue 29 Feb")
+    expect tab.texts(css(".dates li:last-child div small")) == ["Not coming: Ann"]
+  })
+}
+
+test "an occasion that's called off for months is listed with its next date after that" {
+  play(() => {
+    ann = villager("Ann")
+    id = add_occasion(choir, [copy ann])
+    for week in 0..10 {
+      ann.client.send(Server.occasions.set_called_off(id, days_after(choir.date, 7 * week), true))
+    }
+
+    expect ann.client.send(Server.occasion_lists.all())[0].next == wall_time.day("05-11")
+  })
+}

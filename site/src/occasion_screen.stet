@@ -11,8 +11,8 @@ import ./layout { Shell }
 import ./occasions_screen { timetable }
 import ./parts { DateLeaf, PersonChip, names }
 
-view OccasionScreen(id: Text) at "/occasions/{id}" in Shell {
-  live occasion = await Server.occasion_lists.one(id)
+view OccasionScreen(id: Text, edit whole_year: Bool = false) at "/occasions/{id}" in Shell {
+  live occasion = await Server.occasion_lists.one(id, whole_year: @whole_year)
   live me = await Server.account.me()
   live decision = calls.deciding_on(@occasion.details)
 
@@ -72,6 +72,9 @@ view OccasionScreen(id: Text) at "/occasions/{id}" in Shell {
           />
         }
       </ul>
+      if @occasion.has_more_dates {
+        <div class="row"><button on.click={@whole_year = true}>"Show the whole year"</button></div>
+      }
     </section>
     <Regulars id={id} occasion={@occasion} my_id={@me.id}/>
   </div>
