@@ -63,8 +63,8 @@
   display: flex; flex-wrap: wrap; align-items: center; gap: .5rem; width: 100%;
   padding-top: 1rem; border-top: 1px dashed var(--brass);
 }
-.announcement p { flex: 1 1 16rem; font-weight: 600 }
-.announcement .invitee { flex-basis: 100%; max-width: none; font-weight: 400 }
+.announcement p { flex: 1 1 16rem; max-width: none; margin: 0; font-weight: 600 }
+.announcement .invitee { flex-basis: 100%; font-weight: 400 }
 
 .halves { display: grid; grid-template-columns: repeat(auto-fit, minmax(min(22rem, 100%), 1fr)); gap: 2.5rem; align-items: start }
 .flow > :not(header, h1) + :is(.halves, .away) { margin-top: 2rem }
@@ -73,7 +73,7 @@
 .halves :is(label, textarea) { max-width: none }
 .flow p.empty { max-width: none; padding: 1.75rem 1rem; border: 1px dashed var(--border); border-radius: .75rem }
 .flow td.wraps { white-space: normal }
-.dates .badge { white-space: normal }
+.dates :is(.badge, button) { max-width: 100%; white-space: normal }
 .badge.brass { background: var(--brass-wash); color: var(--brass-text) }
 
 .duties { display: grid; gap: .75rem; padding: 0; list-style: none }

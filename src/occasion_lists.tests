@@ -1,5 +1,7 @@
+import calls { Edit }
 import test_tabs { css }
 import server/scenarios
+import ./account
 import ./main { play }
 import ./village { Village, add_occasion, occasion_details, skip_to, villager }
 
@@ -150,5 +152,19 @@ test "an occasion that's called off for months is listed with its next date afte
     }
 
     expect ann.client.send(Server.occasion_lists.all())[0].next == wall_time.day("05-11")
+  })
+}
+
+test "a button that answers for someone with a long name fits a phone" {
+  set_time_limit(2m)
+  play(() => {
+    village = Village()
+    saved = village.bo.client.send(Server.account.me()).profile
+    renamed = account.Profile { ..saved, name: "The Reverend Bartholomew Featherstonehaugh-Smythe" }
+    _ = village.bo.client.send(Server.account.set_profile(Edit.of(saved, renamed)))
+    tab = village.sue.client.open_tab("/occasions/{village.choir}")
+    tab.resize(360, 800)
+    tab.type("Answer for", village.bo.id)
+    expect not tab.overflows_horizontally(css("html"))
   })
 }
