@@ -83,6 +83,9 @@ def use_each_screen(people):
     call("availability/other_days", visit="", slot={"hours": hours(101), "guide": people[1]})
     for name in ["journey/to_come", "duties/mine", "visit_lists/all", "calendar/month", "repairs/preview"]:
         call(name)
+    for name in ["absences/everyone", "custody/whereabouts", "directory/invitees"]:
+        call(name)
+    call("occasion_lists/one", id=call("occasion_lists/all")[0]["id"], whole_year=True)
 
 
 def main():
@@ -91,6 +94,10 @@ def main():
     people = set_up_village(dice)
     booked = book_a_year(dice, people)
     assert booked > 50, booked
+
+    # Everyone's holiday is after the last visit, so it gets in the way of none.
+    for person in people:
+        call("absences/add", first=day(361), last=day(365), volunteer=person)
     use_each_screen(people)
 
     # The holder going away breaks the first handover, which flags every visit.
