@@ -14,18 +14,21 @@ pub data Whereabouts {
   holder: Person?,
   since: WallTime?,
   announced_to: Person?,
-  is_missed: Bool,  // The handover to `announced_to` is.
+  is_missed: Bool,    // The handover to `announced_to` is.
+  is_in_doubt: Bool,  // Some handover is missed, planned or extra.
   is_mine: Bool,
   is_announced_to_me: Bool,
   may_announce: Bool,
 }
 
 export query whereabouts(user: User, db: State, now: Now) -> Whereabouts {
+  (is_missed, wall_now) = (db.key.overdue_receiver(now) is not none, db.wall_time(now))
   Whereabouts {
     holder: db.key.holder.map(id => directory.person(db, id)),
     since: db.key_log.get(db.key_log.size())?.at,
     announced_to: db.key.announced_to.map(id => directory.person(db, id)),
-    is_missed: db.key.overdue_receiver(now) is not none,
+    is_missed,
+    is_in_doubt: is_missed or db.plan.any(it => it.span.is_over(wall_now)),
     is_mine: db.key.holder == user.id,
     is_announced_to_me: db.key.announced_to == user.id,
     may_announce: access.may_announce(db, user),

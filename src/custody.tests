@@ -241,7 +241,7 @@ test "each page says that it's missed, and the secretary can call it off there" 
     expect sue.count(css(".announcement .badge, .flags, .repair, .broken")) == 0
     wait(2m)
     expect sue.texts(css(".holder h2, .announcement :is(.badge, p)")) == [
-      "Ann has the key",
+      "Ann was the last to confirm",
       "Missed",
       "Cy hasn't confirmed getting it, so nobody is sure where it is.",
     ]
@@ -272,5 +272,21 @@ test "the Key page can announce another in its place" with test_tabs {
     expect tab.is_visible("Waiting for Bo to confirm that they have it.")
     skip_to("03-02 10:01")
     expect tab.is_visible("Bo hasn't confirmed getting it, so nobody is sure where it is.")
+  })
+}
+
+test "while a planned handover is missed, the card says who was the last to confirm"
+    with test_tabs {
+  play(() => {
+    village = Village()
+    _ = village.book("Rotary", village.bo, "03-03 10:00-11:00")
+    skip_to("03-02 20:59")
+    (ann, cy) = (village.ann.client.open_tab("/"), village.cy.client.open_tab("/key"))
+    expect ann.is_visible("You have the key") and cy.is_visible("Ann has the key")
+    skip_to("03-02 21:00")
+    expect ann.is_visible("You were the last to confirm")
+    expect cy.is_visible("Ann was the last to confirm")
+    village.bo.client.send(confirming(village.ann, "03-02 19:30"))
+    expect becomes_true(5s, () => cy.is_visible("Bo has the key"))
   })
 }

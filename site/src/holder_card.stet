@@ -12,7 +12,12 @@ pub view HolderCard(whereabouts: Whereabouts) {
     <div>
       if whereabouts.holder is some(holder) {
         <h2>
-          if whereabouts.is_mine { "You have the key" } else { "{holder.name} has the key" }
+          match (whereabouts.is_in_doubt, whereabouts.is_mine) {
+            (false, true) => "You have the key"
+            (false, false) => "{holder.name} has the key"
+            (true, true) => "You were the last to confirm"
+            (true, false) => "{holder.name} was the last to confirm"
+          }
         </h2>
         <p>
           if whereabouts.since is some(since) { "Since {words.day_and_time(since)}" }
