@@ -118,3 +118,18 @@ test "everyone sees what's flagged and why, and the secretary agrees to a new ch
     expect tab.is_visible("No new chain would help")
   })
 }
+
+test "a repair that only drops handovers isn't called a new chain" with test_tabs {
+  play(() => {
+    village = Village()
+    _ = village.book("Rotary", village.bo, "03-03 10:00-11:00")
+    _ = village.book("School", village.ann, "03-10 10:00-11:00")
+    _ = village.book("Scouts", village.ann, "03-11 10:00-11:00")
+    skip_to("03-03 12:00")
+    expect village.sue.client.open_tab("/").texts(css(".repair > :is(h2, p)")) == [
+      "Dropping 2 handovers would rescue 2 visits",
+      "No new handovers are needed.",
+      "Ask Bo first. If they did get the key, they only have to confirm.",
+    ]
+  })
+}

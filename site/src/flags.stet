@@ -88,10 +88,16 @@ view RepairCard(repair: Repair) {
 }
 
 fn heading(repair: Repair) -> Text {
+  remedy: Text = if repair.changes.added.is_empty() {
+    "Dropping {repair.changes.dropped.size.with_noun("handover", "handovers")}"
+  } else {
+    "A new chain"
+  }
+
   match repair.rescued {
     [] if repair.lost.is_empty() => "Some handovers are no longer needed"
     [] => "No new chain would help"
-    [only] => "A new chain would rescue {only.party}"
-    else => "A new chain would rescue {repair.rescued.size} visits"
+    [only] => "{remedy} would rescue {only.party}"
+    else => "{remedy} would rescue {repair.rescued.size} visits"
   }
 }
