@@ -2,8 +2,9 @@
 // chain sound, and search.stet finds one.
 import /share/wall_time { Span, WallTime }
 
-// One date of an occasion, with the volunteers who expect to be there.
-pub data Meeting { occasion: Text, span: Span, people: List<Text> }
+// One date of an occasion, with the volunteers who expect to be there. A special trip is a meeting
+// too, whose `occasion` is the trip's id, and at which only its `giver` can pass the key on.
+pub data Meeting { occasion: Text, span: Span, people: List<Text>, giver: Text? = none }
 
 // The key changes hands at some time during the meeting.
 pub data Handover { giver: Text, receiver: Text, occasion: Text, span: Span }
@@ -11,10 +12,14 @@ pub data Handover { giver: Text, receiver: Text, occasion: Text, span: Span }
 // Who has the key, and from when they can be relied on to use it or pass it on.
 pub data Position { holder: Text, since: WallTime }
 
+pub fn Meeting.lets_give(self, volunteer: Text) -> Bool {
+  @people.has(volunteer) and (@giver is none or @giver == volunteer)
+}
+
 pub fn Meeting.allows(self, handover: Handover) -> Bool {
   @span == handover.span
     and @occasion == handover.occasion
-    and @people.has(handover.giver)
+    and @lets_give(handover.giver)
     and @people.has(handover.receiver)
 }
 

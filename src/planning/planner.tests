@@ -47,7 +47,7 @@ test "of two flagged visits that can't both have the key, the sooner gets it" {
 // There are few people and hours, so that drawn meetings and visits often touch or overlap.
 type Who = a | b | c | d
 type Hour = Int where 0 <= it <= 11
-data Drawn { hour: Hour, is_long: Bool, first: Who, second: Who, third: Who? }
+data Drawn { hour: Hour, is_long: Bool, first: Who, second: Who, third: Who?, is_one_way: Bool }
 
 fn Drawn.span(self) -> Span {
   ends = @hour + if @is_long { 2 } else { 1 }
@@ -56,7 +56,8 @@ fn Drawn.span(self) -> Span {
 
 fn Drawn.meeting(self) -> Meeting {
   people: List<Text> = [@first.name, @second.name, (@third else @first).name]
-  Meeting { occasion: "any", span: @span(), people }
+  giver: Text? = if @is_one_way { Text(@first.name) } else { none }
+  Meeting { occasion: "any", span: @span(), people, giver }
 }
 
 // Tries every way of moving the key, without any of the planner's code.
@@ -71,6 +72,7 @@ pub fn can_serve(meetings: [Meeting], stops: [Stop], holder: Str, minute: Int) -
   meetings.any(it => {
     it.span.starts.minutes >= minute
       and it.people.has(holder)
+      and (it.giver else holder) == holder
       and it.people.any(
         person => person != holder and can_serve(meetings, stops, person, it.span.ends.minutes)
       )
@@ -141,5 +143,6 @@ fn draw(edit dice: random.Rng) -> Drawn {
     first: Who.all[dice.below(4)],
     second: Who.all[dice.below(4)],
     third: Who.all.get(dice.below(6)),
+    is_one_way: dice.below(5) == 0,
   }
 }

@@ -127,7 +127,7 @@ fn cheapest_to(
 }
 
 fn Route.can_bring_key_to(self, meeting: Meeting) -> Bool {
-  @end.since <= meeting.span.starts and meeting.people.has(@end.holder)
+  @end.since <= meeting.span.starts and meeting.lets_give(@end.holder)
 }
 
 fn Route.handover_to(self, receiver: Str, meeting: Meeting) -> Handover {

@@ -60,3 +60,9 @@ test "a meeting at short notice is used only if nothing else will do" {
   expect chain_to_d(meetings, "03-09 10:00") == "A>B choir, B>C bells, C>D market"
   expect chain_to_d(meetings, "03-05 10:00") == "A>D coffee"
 }
+
+test "a special trip carries the key in one direction only" {
+  trip = meeting("trip", "03-03 17:00-17:30", "BD")
+  expect chain_to_d([choir, Meeting { ..trip, giver: "B" }], "03-04 10:00") == "A>B choir, B>D trip"
+  expect chain_to_d([choir, Meeting { ..trip, giver: "D" }], "03-04 10:00") == "none"
+}
