@@ -20,7 +20,7 @@ pub data Availability { problem: Text? = none, guides: List<GuideOption> = [] }
 export query guides(_: Staff, db: State, now: Now, visit: Text, wanted: Hours?) -> Availability {
   hours = wanted
     else return Availability { problem: "Choose a day and a time to see who can guide." }
-  room = booking.room_for(db, now, visit, hours.date)
+  room = booking.without_lost(booking.room_for(db, now, visit, hours.date))
   span = booking.free_span(db, room, visit, hours) catch refusal {
     return Availability { problem: refusal.message }
   }
@@ -44,7 +44,7 @@ const days_suggested = 4
 export query other_days(_: Staff, db: State, now: Now, visit: Text, slot: Slot) -> List<Date> {
   wanted = slot.hours.date
   (first, last) = (days_after(wanted, -days_searched), days_after(wanted, days_searched))
-  room = booking.room_for(db, now, visit, last)
+  room = booking.without_lost(booking.room_for(db, now, visit, last))
   var found = List<Date>()
   for date in first.through(last).sorted_by(it => time.days_between(wanted, it).abs()) {
     if date == wanted { continue }

@@ -13,6 +13,7 @@ import ./planning/situation { Stop }
 import ./promises
 import ./schedule
 import ./state { State }
+import ./trips { NewTrip }
 
 pub data Hours { date: Date, from: TimeOfDay, until: TimeOfDay }
 pub data Slot { hours: Hours, guide: Text }
@@ -38,10 +39,12 @@ pub fn room_for(db: State, now: Moment, visit: Str, through: Date) -> Forecast {
   last = min(through, days_after(db.today(now), schedule.days_ahead))
   current = Forecast(db, now, through: last)
   proof forecast.knows_what_is_on_track(current, db)
-  room = current.repaired().without(visit)
+  current.repaired().without(visit)
+}
 
-  // Flagged visits are left out if none of them gains by this one's moving, to save trying to
-  // rescue them again for each guide.
+// Leaves out the flagged visits if none of them gains by this one's moving, to save trying to rescue
+// them again for each guide. That won't do for a booking with new trips, which they may gain by.
+pub fn without_lost(room: Forecast) -> Forecast {
   safe = room.on_track()
   if room.repaired().on_track() == safe { Forecast { ..room, booked: safe } } else { room }
 }
@@ -75,6 +78,23 @@ pub fn free_span(db: State, room: Forecast, visit: Str, hours: Hours) -> Span {
   }
 
   span
+}
+
+// Saves the new trips, and returns the whole plan with them and this visit in it. The room was made
+// without them, so a visit that only they would rescue doesn't hold this one back.
+pub fn plan_with_trips(edit db: State, room: Forecast, new: Stop, wanted: [NewTrip]) -> List<Handover> {
+  var arranged = List<Handover>()
+  for trip in wanted { arranged.push(trips.add(edit db, room.situation.now, trip)) }
+  plan = plan_with(db, room.with_trips(db, arranged), new)
+  for trip in arranged {
+    without_it = room.with_trips(db, arranged.filter(other => other != trip))
+    _ = planner.add_visit(without_it.situation, room.booked, room.plan, new) catch _ { continue }
+    fail calls.invalid(
+      "The trip from {db.name_of(trip.giver)} to {db.name_of(trip.receiver)} isn't needed, since the key can get there without it."
+    )
+  }
+
+  plan
 }
 
 // Returns the whole plan with this visit in it, or refuses if the key can't serve them all.

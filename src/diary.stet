@@ -5,7 +5,7 @@ import server/store
 import ../share/recurrence { Repeat }
 import ../share/wall_time { Span }
 import ./planning/chain { Handover }
-import ./state { Absence, Attendance, Occasion, State, Volunteer }
+import ./state { Absence, Attendance, Occasion, State, Trip, Volunteer }
 
 // The rows that decide it. A change to the visits, the plan or the key leaves these alone.
 pub spec data Diary {
@@ -13,6 +13,7 @@ pub spec data Diary {
   occasions: store.Table<Text, Occasion>,
   attendance: store.Table<(Text, Text), Attendance>,
   absences: store.Table<(Text, Text), Absence>,
+  trips: store.Table<Text, Trip>,
 }
 
 pub spec fn of(db: State) -> Diary {
@@ -21,13 +22,28 @@ pub spec fn of(db: State) -> Diary {
     occasions: db.occasions,
     attendance: db.attendance,
     absences: db.absences,
+    trips: db.trips,
   }
 }
 
-// The two people of this handover will both be at its occasion, which is on at those hours.
 pub spec fn Diary.brings_together(self, handover: Handover) -> Bool {
-  handover.giver != handover.receiver
-    and @is_held(handover.occasion, handover.span)
+  handover.giver != handover.receiver and (@is_at_occasion(handover) or @is_by_trip(handover))
+}
+
+// It's a special trip just as that was arranged, which isn't called off, and both people can go.
+pub spec fn Diary.is_by_trip(self, handover: Handover) -> Bool {
+  @trips.row(handover.occasion) is some(trip)
+    and trip.giver == handover.giver
+    and trip.receiver == handover.receiver
+    and trip.span == handover.span
+    and not trip.is_called_off
+    and @is_available(handover.giver, handover.span.date())
+    and @is_available(handover.receiver, handover.span.date())
+}
+
+// The two people of this handover will both be at its occasion, which is on at those hours.
+pub spec fn Diary.is_at_occasion(self, handover: Handover) -> Bool {
+  @is_held(handover.occasion, handover.span)
     and @goes_to(handover.giver, handover.occasion, handover.span.date())
     and @goes_to(handover.receiver, handover.occasion, handover.span.date())
 }

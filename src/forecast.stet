@@ -12,7 +12,8 @@ import ./state { State, Visit }
 // `booked` has the visits to come, in order, apart from any whose guide can't be there.
 pub data Forecast { moment: Moment, situation: Situation, booked: List<Stop>, plan: List<Handover> }
 
-// It has the meetings up to the last visit or handover, or to `through` if that's later.
+// It has the meetings up to the last visit or handover, or to `through` if that's later. Its only
+// special trips are those in the plan, so one that has left the plan is never planned again.
 pub fn Forecast.new(db: State, moment: Moment, through: Date? = none) -> Forecast {
   claim result.situation.now == db.wall_time(moment) and result.plan == db.plan
   claim result.moment == moment
@@ -23,6 +24,7 @@ pub fn Forecast.new(db: State, moment: Moment, through: Date? = none) -> Forecas
     .filter(stop => schedule.why_cannot_guide(db, stop.guide, stop.span.date()) is none)
   last_needed = max(booked.last()?.span.ends else now, db.plan.last()?.span.ends else now).date()
   meetings = schedule.meetings(db, now.date(), max(last_needed, through else last_needed))
+    + schedule.trip_meetings(db, db.plan)
   situation = Situation(now, db.key.holder else "", meetings)
   prove every stop in booked { stop.span.ends.date() <= last_needed }
   prove has_only_real(situation, diary.of(db))
@@ -67,6 +69,12 @@ pub fn Forecast.repaired(self) -> Forecast {
 
 pub fn Forecast.with_holder(self, holder: Str) -> Forecast {
   Forecast { ..self, situation: Situation(@situation.now, holder, @situation.meetings) }
+}
+
+// Lets plans use these special trips too.
+pub fn Forecast.with_trips(self, db: State, trips: [Handover]) -> Forecast {
+  meetings = @situation.meetings + schedule.trip_meetings(db, trips)
+  Forecast { ..self, situation: Situation(@situation.now, @situation.start.holder, meetings) }
 }
 
 pub fn Forecast.without(self, visit: Str) -> Forecast {

@@ -5,6 +5,7 @@ import ../share/wall_time { WallTime }
 import ../share/words
 import ./custody
 import ./diary { Diary }
+import ./journey
 import ./planning/chain { Handover }
 import ./planning/situation { Stop }
 import ./promises
@@ -48,7 +49,7 @@ export mutation confirm(edit db: State, edit tx: Tx, giver: Text, starts: WallTi
     rest_gets_there(diary.of(db), db.plan, db.wall_time(tx.now), stop)
   }
 
-  custody.receive(edit db, tx, occasion: db.occasions.get(handover.occasion)?.title)
+  custody.receive(edit db, tx, occasion: journey.title_of(db, handover))
   _ = db.plan.remove(0)
 }
 

@@ -14,6 +14,7 @@ import ./state { State, Visit }
 
 pub type HandoverStatus = planned | missed | called_off
 
+// For a special trip, `occasion_id` is the trip's id, and `occasion` says that it's one, and where.
 pub data ShownHandover {
   giver: Person,
   receiver: Person,
@@ -23,6 +24,7 @@ pub data ShownHandover {
   span: Span,
   status: HandoverStatus,
   is_short_notice: Bool,
+  is_trip: Bool,
 }
 
 pub type VisitStatus = key_in_hand | on_track | flagged(reason: Text) | over | cancelled
@@ -77,17 +79,25 @@ pub fn changes(db: State, ahead: Forecast, proposed: [Handover]) -> Changes {
 }
 
 pub fn show_handover(db: State, ahead: Forecast, handover: Handover) -> ShownHandover {
-  occasion = db.occasions.get(handover.occasion) else panic("an occasion's row is never removed")
   ShownHandover {
     giver: directory.person(db, handover.giver),
     receiver: directory.person(db, handover.receiver),
     occasion_id: handover.occasion,
-    occasion: occasion.title,
-    place: occasion.place,
+    occasion: title_of(db, handover),
+    place: db.occasions.get(handover.occasion)?.place else "",
     span: handover.span,
     status: handover_status(ahead, handover),
     is_short_notice: search.is_short_notice(handover, ahead.situation.now),
+    is_trip: db.trips.has(handover.occasion),
   }
+}
+
+pub fn title_of(db: State, handover: Handover) -> Text {
+  if db.trips.get(handover.occasion) is some(trip) {
+    return if trip.place.is_blank() { "Special trip" } else { "Special trip, {trip.place}" }
+  }
+
+  db.occasions.get(handover.occasion)?.title else panic("an occasion's row is never removed")
 }
 
 fn handover_status(ahead: Forecast, handover: Handover) -> HandoverStatus {
@@ -148,7 +158,13 @@ fn visit_status(db: State, ahead: Forecast, id: Str, visit: Visit) -> VisitStatu
 }
 
 pub fn at_occasion(db: State, handover: Handover) -> Text {
-  "at {db.occasions.get(handover.occasion)?.title else ""} on {words.day(handover.span.date())}"
+  "{where_they_meet(db, handover.occasion)} on {words.day(handover.span.date())}"
+}
+
+// As in "at Choir", or "by special trip (Cy's house)".
+pub fn where_they_meet(db: State, id: Str) -> Text {
+  trip = db.trips.get(id) else return "at {db.occasions.get(id)?.title else ""}"
+  if trip.place.is_blank() { "by special trip" } else { "by special trip ({trip.place})" }
 }
 
 // ## What's claimed of it

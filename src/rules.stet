@@ -14,6 +14,7 @@ pub State is saved_state.Stored {
       occasions,
       attendance,
       absences,
+      trips: _,
       key,
       key_log,
       visits,

@@ -1,8 +1,8 @@
-// Who expects to be where, worked out from the saved occasions. It's proved against diary.stet.
+// Who expects to be where, worked out from the saved rows. It's proved against diary.stet.
 import time { Date }
 import ../share/wall_time { Span }
 import ./diary { Diary }
-import ./planning/chain { Meeting }
+import ./planning/chain { Handover, Meeting }
 import ./state { Occasion, State }
 
 // Visits can be booked this many days ahead, so nothing has to be planned beyond that.
@@ -36,6 +36,10 @@ pub fn is_away(db: State, volunteer: Str, date: Date) -> Bool {
   }
 
   theirs.any(((_, away)) => away.first <= date <= away.last)
+}
+
+pub fn is_available(db: State, volunteer: Str, date: Date) -> Bool {
+  not has_left(db, volunteer) and not is_away(db, volunteer, date)
 }
 
 pub fn why_cannot_guide(db: State, volunteer: Str, date: Date) -> Text? {
@@ -128,6 +132,24 @@ fn meetings_of(db: State, id: Str, occasion: Occasion, dates: [Date]) -> List<Me
   }
 
   found
+}
+
+// The meetings of those of these handovers that are special trips, and can go ahead.
+pub fn trip_meetings(db: State, handovers: [Handover]) -> List<Meeting> {
+  handovers.filter(it => is_trip_on(db, it)).map(it => Meeting {
+    occasion: it.occasion,
+    span: it.span,
+    people: [it.giver, it.receiver],
+    giver: it.giver,
+  })
+}
+
+fn is_trip_on(db: State, handover: Handover) -> Bool {
+  trip = db.trips.get(handover.occasion) else return false
+  trip.handover(handover.occasion) == handover
+    and not trip.is_called_off
+    and is_available(db, trip.giver, trip.span.date())
+    and is_available(db, trip.receiver, trip.span.date())
 }
 
 // The meeting is on, and lists just those who will be there.

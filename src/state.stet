@@ -52,6 +52,20 @@ pub data Occasion {
 // A volunteer goes to an occasion every time, apart from the dates that they skip.
 pub data Attendance { skipped: List<Date> = [] }
 
+// A special trip. Its row is kept for good, but it can only be planned while it's in the plan.
+pub data Trip {
+  giver: Text,
+  receiver: Text,
+  span: Span,
+  place: Place,
+  arranged_at: WallTime,
+  is_called_off: Bool = false,
+}
+
+pub fn Trip.handover(self, id: Str) -> Handover {
+  Handover { giver: @giver, receiver: @receiver, occasion: id, span: @span }
+}
+
 // The key has no holder until the first one confirms. `announced_to` may confirm that they have it,
 // whatever the plan says. `announced_at` is when the wait for that began, which an earlier release
 // didn't save. It's a Moment, so that a change of the museum's clock doesn't shorten the wait.
@@ -68,7 +82,7 @@ pub fn Key.call_off(edit self) {
   @announced_at = none
 }
 
-// A line in the key's log. `occasion` is its title at the time.
+// A line in the key's log. `occasion` is its title at the time, or else names a special trip.
 pub data Receipt { giver: Text?, receiver: Text, at: WallTime, occasion: Text? }
 
 pub type PartySize = Int where 1 <= it <= 999, "Enter a number from 1 to 999."
@@ -107,6 +121,7 @@ pub type State {
   pub occasions: store.Table<Text, Occasion> = store.Table(),
   pub attendance: store.Table<(Text, Text), Attendance> = store.Table(),  // by occasion, volunteer
   pub absences: store.Table<(Text, Text), Absence> = store.Table(),       // by volunteer, id
+  pub trips: store.Table<Text, Trip> = store.Table(),
   pub key: Key = Key {},
   pub key_log: store.Table<Int, Receipt> = store.Table(),  // numbered from 1
   pub visits: store.Table<Text, Visit, store.InMemory, VisitIndexes> = store.Table(),

@@ -10,6 +10,7 @@ import ./journey
 import ./occasions
 import ./people { invited }
 import ./roles { Role }
+import ./trips { NewTrip }
 import ./visits { Party }
 
 pub data Villager { client: TestClient, id: Text }
@@ -40,8 +41,17 @@ pub fn slot(guide: Villager, when: Str) -> Slot {
   Slot { hours: Hours(wall_time.span(when)), guide: guide.id }
 }
 
-pub fn Village.book(self, name: Str, guide: Villager, when: Str) -> Text {
-  @sue.client.send(Server.visits.book(slot(guide, when), Party { name, size: 12 }))
+pub fn Village.book(self, name: Str, guide: Villager, when: Str, wanted: [NewTrip] = []) -> Text {
+  @sue.client.send(Server.visits.book(slot(guide, when), Party { name, size: 12 }, new_trips: copy wanted))
+}
+
+pub fn trip(giver: Villager, receiver: Villager, when: Str, place: Str = "") -> NewTrip {
+  NewTrip { giver: giver.id, receiver: receiver.id, hours: Hours(wall_time.span(when)), place }
+}
+
+// Cy guides on Wednesday, which no chain reaches, so Ann drops the key round the day before.
+pub fn Village.book_scouts_by_trip(self) -> Text {
+  @book("Scouts", @cy, "03-03 10:00-11:00", [trip(@ann, @cy, "03-02 17:00-17:30", "Cy's house")])
 }
 
 // Each handover and visit to come, after its day of the month.

@@ -12,6 +12,7 @@ import ./planning/situation { Stop }
 import ./promises
 import ./state { Contact, ContactLine, Notes, PartySize, State, Title, Visit }
 import ./diary
+import ./trips { NewTrip, NewTrips }
 
 pub data Party { name: Title, size: PartySize, contact: ContactLine = "", notes: Notes = "" }
 
@@ -29,9 +30,10 @@ export mutation book(
   slot: Slot,
   party: Party,
   asked: Text? = none,
+  new_trips: NewTrips = [],
 ) -> Text {
   id = tx.new_id()
-  span = make_room(edit db, tx.now, id, slot, asked)
+  span = make_room(edit db, tx.now, id, slot, asked, new_trips)
   db.visits.insert(id, Visit { party: party.name, size: party.size, guide: slot.guide, span })
   db.contacts.insert(id, Private(slot.guide, Contact { line: party.contact, notes: party.notes }))
   id
@@ -46,9 +48,10 @@ export mutation move(
   seen: Seen<Slot>,
   slot: Slot,
   asked: Text? = none,
+  new_trips: NewTrips = [],
 ) {
   saved = visit_to_come(db, tx.now, id, seen)
-  span = make_room(edit db, tx.now, id, slot, asked)
+  span = make_room(edit db, tx.now, id, slot, asked, new_trips)
   db.visits.put(id, Visit { ..saved, guide: slot.guide, span })
   db.contacts.put(id, Private(slot.guide, contact_for(staff, db, id)))
 }
@@ -93,10 +96,17 @@ fn visit_to_come(db: State, now: Moment, id: Str, seen: Seen<Slot>) -> Visit {
   saved
 }
 
-// Saves a plan that gets the key to the visit in this slot, and returns the slot's span.
-fn make_room(edit db: State, now: Moment, id: Str, slot: Slot, asked: Text?) -> Span {
+// Saves the new trips and a plan that gets the key to the visit in this slot. Returns its span.
+fn make_room(
+  edit db: State,
+  now: Moment,
+  id: Str,
+  slot: Slot,
+  asked: Text?,
+  new_trips: [NewTrip],
+) -> Span {
   spec at = (old db).wall_time(now)
-  claim identical(db, State { ..old db, plan: db.plan })
+  claim identical(db, State { ..old db, plan: db.plan, trips: db.trips })
   claim promises.forgets_no_handover(old db.plan, db.plan, at, asked)
   claim if promises.has_missed_extra(old db, now) { fails }
   claim if succeeds {
@@ -115,7 +125,8 @@ fn make_room(edit db: State, now: Moment, id: Str, slot: Slot, asked: Text?) -> 
 
   room = booking.room_for(db, now, id, slot.hours.date)
   span = booking.free_span(db, room, id, slot.hours)
-  plan = booking.plan_with(db, room, Stop { visit: id, guide: slot.guide, span })
+  plan =
+    booking.plan_with_trips(edit db, room, Stop { visit: id, guide: slot.guide, span }, new_trips)
   if chain.dropped_in_doubt(db.plan, plan, room.situation.now) is some(it)
       and asked != it.receiver {
     fail calls.invalid(

@@ -1,0 +1,36 @@
+// Special trips, which are planned handovers outside any occasion.
+import calls
+import ../share/wall_time { Span, WallTime }
+import ../share/words
+import ./access
+import ./booking { Hours }
+import ./planning/chain { Handover }
+import ./schedule
+import ./state { Place, State, Trip }
+
+pub data NewTrip { giver: Text, receiver: Text, hours: Hours, place: Place = "" }
+
+pub type NewTrips = List<NewTrip> where it.size <= 2, "A visit can have two new trips at most."
+
+// Saves the trip, and returns its handover for the caller to plan.
+pub fn add(edit db: State, now: WallTime, wanted: NewTrip) -> Handover {
+  NewTrip { giver, receiver, hours, place } = wanted
+  if giver == receiver { fail calls.invalid("A trip needs two different people.") }
+  span = Span.on(hours.date, hours.from, hours.until)
+    else fail calls.invalid("A trip has to end after it starts, on the same day.")
+  if span.starts < now { fail calls.invalid("A trip can't start in the past.") }
+  check_can_go(db, giver, span)
+  check_can_go(db, receiver, span)
+
+  id = "trip {db.trips.size() + 1}"
+  trip = Trip { giver, receiver, span, place, arranged_at: now }
+  db.trips.insert(id, trip)
+  trip.handover(id)
+}
+
+fn check_can_go(db: State, volunteer: Str, span: Span) {
+  name = access.volunteer(db, volunteer).name
+  if schedule.is_away(db, volunteer, span.date()) {
+    fail calls.invalid("{name} is away on {words.day(span.date())}, so can't make that trip.")
+  }
+}
