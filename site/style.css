@@ -93,7 +93,7 @@
 }
 .journey > .broken:not(:last-child)::before { border-inline-start: 3px dotted var(--muted-foreground) }
 .journey p { margin: 0; display: flex; flex-wrap: wrap; align-items: center; gap: .1rem .6rem }
-.journey .invitee { margin-top: .4rem }
+.journey :is(.invitee, button) { margin-top: .4rem }
 .journey small { display: block; color: var(--muted-foreground); font-size: .875rem }
 .stop {
   display: grid; place-items: center; flex: none; width: 2.25rem; height: 2.25rem;

@@ -4,7 +4,7 @@ import calls
 import server/backend { User }
 import server/private_rows
 import ./roles { Role }
-import ./state { Contact, Occasion, State, Visit, Volunteer }
+import ./state { Contact, Occasion, State, Trip, Visit, Volunteer }
 
 pub fn is_secretary(user: User) -> Bool { user.role >= Role.secretary.rank() }
 pub fn is_admin(user: User) -> Bool { user.role >= Role.admin.rank() }
@@ -56,6 +56,10 @@ pub fn may_announce(db: State, user: User) -> Bool {
 
 pub fn may_withdraw(db: State, user: User, receiver: Str) -> Bool {
   receiver == user.id or may_announce(db, user)
+}
+
+pub fn may_call_off(user: User, trip: Trip) -> Bool {
+  user.id == trip.giver or user.id == trip.receiver or is_secretary(user)
 }
 
 pub fn may_see_invitations(user: User) -> Bool { is_secretary(user) }

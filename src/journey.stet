@@ -150,6 +150,9 @@ fn visit_status(db: State, ahead: Forecast, id: Str, visit: Visit) -> VisitStatu
     :missed(it) => :flagged(
       "{db.name_of(it.receiver)} hasn't confirmed getting the key from {db.name_of(it.giver)} {at_occasion(db, it)}."
     )
+    :called_off(it) if db.trips.has(it.occasion) => :flagged(
+      "The special trip from {db.name_of(it.giver)} to {db.name_of(it.receiver)} on {words.day(it.span.date())} can no longer happen."
+    )
     :called_off(it) => :flagged(
       "{db.name_of(it.giver)} and {db.name_of(it.receiver)} will no longer meet {at_occasion(db, it)}."
     )

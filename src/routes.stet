@@ -19,6 +19,7 @@ import ./reminders
 import ./repairs
 import ./reset
 import ./state { database }
+import ./trips
 import ./visit_lists
 import ./visits
 
@@ -46,6 +47,7 @@ pub fn add(edit router: backend.Router) {
   people.add_routes(edit router)
   repairs.add_routes(edit router)
   reset.add_routes(edit router)
+  trips.add_routes(edit router)
   visit_lists.add_routes(edit router)
   visits.add_routes(edit router)
   backend.add_sign_out(edit router, database)

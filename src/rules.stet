@@ -14,7 +14,7 @@ pub State is saved_state.Stored {
       occasions,
       attendance,
       absences,
-      trips: _,
+      trips,
       key,
       key_log,
       visits,
@@ -50,6 +50,26 @@ pub State is saved_state.Stored {
     kept_whereabouts =
       tx.keeps_rule("only you or the secretary say where you'll be", only_own_plans or is_secretary)
     proved require kept_whereabouts
+
+    are_trips_right = trips.all_changes(before.trips, (_, old_trip, new_trip) => {
+      trip = old_trip else return is_secretary
+      new_trip == Trip { ..trip, is_called_off: true }
+        and (is_secretary or tx.user_id == trip.giver or tx.user_id == trip.receiver)
+    })
+
+    kept_trips = tx.keeps_rule(
+      "the secretary arranges a trip, which they or its two people can only call off",
+      are_trips_right,
+    )
+    proved require kept_trips
+
+    are_trips_new = plan.all(it => {
+      trip = trips.get(it.occasion) else return true
+      before.plan.has(it)
+        or (not before.trips.has(it.occasion) and trip.handover(it.occasion) == it)
+    })
+
+    tx.guard_rule("a trip enters the plan only as it's arranged", are_trips_new)
 
     has_moved = key.holder != before.key.holder
     is_confirmed = key.holder == tx.user_id and before.expects_key_at(tx.user_id)

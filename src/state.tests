@@ -215,3 +215,51 @@ test "an extra handover is missed from its 24th hour, or at once if its time was
   expect Key { ..key, announced_at: none }.overdue_receiver(noon) == "cy"
   expect Key { holder: "ann" }.overdue_receiver(noon) is none
 }
+
+const trip_to_bo = Trip {
+  giver: "ann",
+  receiver: "bo",
+  span: span("03-08 17:00-17:30"),
+  place: "",
+  arranged_at: at("03-01 00:00"),
+}
+
+test "the secretary arranges a trip, which they or its two people can only call off" {
+  rule = "the secretary arranges a trip, which they or its two people can only call off"
+  expect broken_rule("sue", db => db.trips.put("trip", trip_to_bo)) is none
+  expect broken_rule("ann", db => db.trips.put("trip", trip_to_bo)) == rule
+
+  var before = sample_state()
+  before.trips.put("trip", trip_to_bo)
+  off = Trip { ..trip_to_bo, is_called_off: true }
+  expect broken_from(before, each("ann", "bo", "sue"), db => db.trips.put("trip", off)) is none
+  expect broken_from(before, "cy", db => db.trips.put("trip", off)) == rule
+  expect broken_from(before, "sue", db => db.trips.put("trip", Trip {
+    ..trip_to_bo,
+    receiver: "sue",
+  })) == rule
+
+  expect broken_from(before, "sue", db => db.trips.remove("trip")) == rule
+  before.trips.put("trip", off)
+  expect broken_from(before, "sue", db => db.trips.put("trip", trip_to_bo)) == rule
+}
+
+test "a trip enters the plan only as it's arranged" {
+  (rule, planned) = ("a trip enters the plan only as it's arranged", trip_to_bo.handover("trip"))
+  handover = each(
+    copy planned,
+    Handover { ..planned, giver: "bo", receiver: "ann" },
+    Handover { ..planned, span: span("03-08 17:00-17:31") },
+  )
+
+  broken = broken_rule("sue", db => {
+    db.trips.put("trip", trip_to_bo)
+    db.plan = [handover]
+  })
+
+  expect if handover == planned { broken is none } else { broken == rule }
+
+  var dropped = sample_state()
+  dropped.trips.put("trip", trip_to_bo)
+  expect broken_from(dropped, "sue", db => db.plan = [planned]) == rule
+}

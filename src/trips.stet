@@ -1,5 +1,6 @@
 // Special trips, which are planned handovers outside any occasion.
 import calls
+import server/backend { Now, User }
 import ../share/wall_time { Span, WallTime }
 import ../share/words
 import ./access
@@ -33,4 +34,26 @@ fn check_can_go(db: State, volunteer: Str, span: Span) {
   if schedule.is_away(db, volunteer, span.date()) {
     fail calls.invalid("{name} is away on {words.day(span.date())}, so can't make that trip.")
   }
+}
+
+// The trip stays in the plan until the secretary changes that, since it may have happened anyway.
+export mutation call_off(user: User, edit db: State, id: Text) {
+  trip = db.trips.get(id) else fail calls.not_found()
+  if not access.may_call_off(user, trip) {
+    fail calls.forbidden("Only the two of them or the secretary can call that off.")
+  }
+
+  if not db.plan.has(trip.handover(id)) { fail calls.invalid("That trip is no longer planned.") }
+  db.trips.put(id, Trip { ..trip, is_called_off: true })
+}
+
+// The ids of the trips to come that this user may call off.
+export query to_call_off(user: User, db: State, now: Now) -> List<Text> {
+  wall_now = db.wall_time(now)
+  db.plan.map(it => copy it.occasion).filter(id => {
+    db.trips.get(id) is some(trip)
+      and not trip.is_called_off
+      and not trip.span.is_over(wall_now)
+      and access.may_call_off(user, trip)
+  })
 }

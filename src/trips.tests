@@ -1,4 +1,6 @@
 import calls { Seen }
+import tasks
+import test_tabs { css }
 import server/scenarios { kill, start }
 import ../share/wall_time { day }
 import ./absences
@@ -8,6 +10,7 @@ import ./people
 import ./village { Village, confirming, give_key, skip_to, slot, trip, villager }
 import ./visits
 import ./occasion_lists
+import ./repairs
 
 with scenarios
 
@@ -148,5 +151,61 @@ test "a move keeps a trip though a chain would now do, and drops one that's no u
     expect village.book("Rotary", di, "03-10 10:00-11:00", [
       trip(ann, di, "03-09 17:00-17:30"),
     ]) fails e and e.message.starts_with("An extra handover to Bo has been missed")
+  })
+}
+
+test "time away stops a trip only while it lasts, but calling it off is for good" {
+  play(() => {
+    village = Village()
+    Village { sue, ann, bo, cy, .. } = village
+    _ = village.book_scouts_by_trip()
+    cy.client.send(Server.absences.add(day("03-02"), day("03-02")))
+    expect village.journey() == ["2 Ann>Cy: called_off", "3 Scouts: flagged"]
+    cy.client.send(Server.absences.remove(cy.client.send(Server.absences.mine())[0].id))
+    expect village.journey() == ["2 Ann>Cy: planned", "3 Scouts: on_track"]
+
+    calling_off = village.calling_off_next_trip()
+    expect bo.client.send(calling_off) fails e and e.kind is :forbidden
+    each(copy ann, copy cy, copy sue).client.send(calling_off)
+    expect village.journey() == ["2 Ann>Cy: called_off", "3 Scouts: flagged"]
+    sue.client.send(Server.repairs.apply(Seen.of(sue.client.send(Server.repairs.preview()))))
+    expect village.journey() == ["3 Scouts: flagged"]
+    expect sue.client.send(calling_off) fails e and e.message == "That trip is no longer planned."
+  })
+}
+
+test "a trip that's called off just as it's confirmed still leaves the key with its receiver" {
+  play(() => {
+    village = Village()
+    _ = village.book_scouts_by_trip()
+    callers = [copy village.ann, copy village.cy]
+    requests = [village.calling_off_next_trip(), confirming(village.ann, "03-02 17:00")]
+    simulate(only: [], () => {
+      _ = tasks.map_index(2, i => callers[i].client.post_call(requests[i]))
+      expect holder_seen_by(village.sue) == "Cy" and village.journey() == ["3 Scouts: key_in_hand"]
+    })
+  })
+}
+
+test "the pages show a trip with its place, and let those who may call it off" with test_tabs {
+  play(() => {
+    village = Village()
+    _ = village.book_scouts_by_trip()
+    button = "Call off the trip from Ann to Cy on Tue 2 Mar"
+    bo = village.bo.client.open_tab("/key")
+    expect bo.texts(css(".journey small"))[0] == "Tue 2 Mar, 17:00–17:30 · Special trip, Cy's house"
+    expect not bo.is_visible(button) and village.sue.client.open_tab("/key").is_visible(button)
+    bo.visit("/calendar")
+    expect bo.texts(css(".handover > *")) == ["Ann → Cy", "17:00 · Special trip, Cy's house"]
+
+    tab = each(copy village.ann, copy village.cy).client.open_tab("/")
+    expect tab.texts(css(".duties .muted"))[0]
+      == "Special trip, Cy's house · 17:00–17:30 · tomorrow"
+    expect not tab.is_visible("I can't make it on Tue 2 Mar")
+    tab.click(css(".duties button", text: "Call off the trip"))
+    tab.click("Call it off")
+    expect tab.texts(css(".flags p"))
+      == ["The special trip from Ann to Cy on Tue 2 Mar can no longer happen."]
+    expect not tab.is_visible(button)
   })
 }

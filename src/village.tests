@@ -54,6 +54,10 @@ pub fn Village.book_scouts_by_trip(self) -> Text {
   @book("Scouts", @cy, "03-03 10:00-11:00", [trip(@ann, @cy, "03-02 17:00-17:30", "Cy's house")])
 }
 
+pub fn Village.calling_off_next_trip(self) -> ExportCall<()> {
+  Server.trips.call_off(@sue.client.send(Server.trips.to_call_off())[0])
+}
+
 // Each handover and visit to come, after its day of the month.
 pub fn Village.journey(self) -> List<Text> {
   @sue.client.send(Server.journey.to_come()).map(step => {

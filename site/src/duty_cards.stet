@@ -8,17 +8,21 @@ import ../../src/duties { Duty, Errand }
 import ../../src/handovers
 import ../../src/journey { ShownVisit }
 import ../../src/occasions
+import ../../src/trips
 import ./journey_line { VisitBadge, where_held }
 import ./parts { DateLeaf, PhoneLink }
+import ./trip_button { CallOffButton }
 
 pub view DutyCards(duties: [Duty], my_id: Str, today: Date) {
+  live to_call_off = Server.trips.to_call_off()
+
   if duties.is_empty() {
     <p class="empty">"Nothing for now. If the key is to come your way, it'll say so here."</p>
   }
   <ul class="duties">
     for duty in duties key key_of(duty) {
       match duty {
-        :errand(errand) => <ErrandCard errand={errand} my_id={my_id} today={today}/>
+        :errand(errand) => <ErrandCard errand={errand} my_id={my_id} today={today} to_call_off={@to_call_off}/>
         :guide(visit) => <GuidingCard visit={visit} today={today}/>
       }
     }
@@ -32,7 +36,7 @@ fn key_of(duty: Duty) -> Text {
   }
 }
 
-view ErrandCard(errand: Errand, my_id: Str, today: Date) {
+view ErrandCard(errand: Errand, my_id: Str, today: Date, to_call_off: List<Text>?) {
   live handover = errand.handover
   live date = @handover.span.date()
   live other = if errand.is_giving { @handover.receiver } else { @handover.giver }
@@ -85,11 +89,12 @@ view ErrandCard(errand: Errand, my_id: Str, today: Date) {
             "I have the key"
           </button>
         }
-        if @handover.status is :planned {
+        if @handover.status is :planned and not @handover.is_trip {
           <button aria-label="I can't make it on {words.day(@date)}" on.click={await drop_out()}>
             "I can't make it"
           </button>
         }
+        <CallOffButton handover={@handover} allowed={to_call_off}/>
         <PhoneLink person={@other}/>
       </div>
     </div>

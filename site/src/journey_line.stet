@@ -3,10 +3,13 @@ import icons { Icon }
 import ../../share/words
 import ../../src/directory
 import ../../src/journey { Changes, ShownHandover, ShownVisit, Step, VisitStatus }
+import ../../src/trips
 import ./parts { InviteeWarning, PhoneLink }
+import ./trip_button { CallOffButton }
 
-pub view JourneyLine(steps: [Step], has_missed_extra: Bool = false) {
+pub view JourneyLine(steps: [Step], has_missed_extra: Bool = false, is_preview: Bool = false) {
   live invitees = Server.directory.invitees()
+  live to_call_off = Server.trips.to_call_off()
 
   // The line is drawn as broken from the first handover that has gone wrong.
   live break_at = if has_missed_extra {
@@ -21,6 +24,7 @@ pub view JourneyLine(steps: [Step], has_missed_extra: Bool = false) {
         :handover(handover) => <HandoverStop
           handover={handover}
           invitees={@invitees}
+          to_call_off={if is_preview { none } else { @to_call_off }}
           class.broken={i >= @break_at}
         />
         :visit(visit) => <VisitStop visit={visit} class.broken={i >= @break_at}/>
@@ -34,7 +38,7 @@ pub view PlanChanges(changes: Changes) {
   if changes.added.is_empty() {
     <p>"No new handovers are needed."</p>
   } else {
-    <JourneyLine steps={changes.added.map(it => Step.handover(copy it))}/>
+    <JourneyLine steps={changes.added.map(it => Step.handover(copy it))} is_preview={true}/>
   }
   if changes.added.first_where(it => it.is_short_notice) is some(soon) {
     <p class="alert warning">
@@ -47,7 +51,8 @@ pub view PlanChanges(changes: Changes) {
       <ul>
         for i, it in changes.dropped key i {
           <li>
-            "{it.giver.name} → {it.receiver.name} at {it.occasion} on {words.day(it.span.date())}"
+            how: Text = if it.is_trip { "by special trip" } else { "at {it.occasion}" }
+            "{it.giver.name} → {it.receiver.name} {how} on {words.day(it.span.date())}"
           </li>
         }
       </ul>
@@ -61,7 +66,7 @@ pub view PlanChanges(changes: Changes) {
   }
 }
 
-view HandoverStop(handover: ShownHandover, invitees: List<Text>?, ...li) {
+view HandoverStop(handover: ShownHandover, invitees: List<Text>?, to_call_off: List<Text>?, ...li) {
   <li ...>
     <span class="stop"><Icon name={icons.key_round}/></span>
     <div>
@@ -75,6 +80,7 @@ view HandoverStop(handover: ShownHandover, invitees: List<Text>?, ...li) {
       </p>
       <small>"{words.day_and_hours(handover.span)} · {handover.occasion}"</small>
       <InviteeWarning receiver={handover.receiver} invitees={invitees}/>
+      <CallOffButton handover={handover} allowed={to_call_off}/>
     </div>
   </li>
 }
