@@ -54,7 +54,7 @@ fn topic_of(handover: Handover) -> Text {
 
 fn about_handover(db: State, handover: ShownHandover, now: WallTime) -> List<Notice> {
   ShownHandover { giver, receiver, span, .. } = handover
-  when = "at {handover.occasion} on {words.day_and_hours(span)}"
+  when = "{journey.where_they_meet(db, handover.occasion_id)} on {words.day_and_hours(span)}"
   topic = topic_of(Handover {
     giver: giver.id,
     receiver: receiver.id,
@@ -78,13 +78,29 @@ fn about_handover(db: State, handover: ShownHandover, now: WallTime) -> List<Not
     ]
   }
 
-  // A reminder that has been sent still stands if the museum's clock is put back.
-  is_due = now.hours_until(span.starts) < hours_of_warning
-    or [giver.id, receiver.id].any(id => (db.told.get(id) else []).any(it => it.topic == topic))
-  if handover.status is :called_off or not is_due { return [] }
+  if handover.status is :called_off { return [] }
+  if not handover.is_trip and not is_due(db, handover, topic, now) { return [] }
 
   retraction = "The handover from {giver.name} to {receiver.name} {when} is off."
-  told = Told { topic, retraction: (span.ends, retraction) }
+  first = requests(handover, when, Told { topic, retraction: (span.ends, retraction) })
+
+  // A special trip is told at once, so only one that was further off needs a reminder as well.
+  trip = db.trips.get(handover.occasion_id) else return first
+  reminder = Told { topic: "reminder {topic}" }
+  was_far_off = span.starts.minutes - trip.arranged_at.minutes > hours_of_warning * 60
+  if not was_far_off or not is_due(db, handover, reminder.topic, now) { return first }
+  first + requests(handover, when, reminder)
+}
+
+// A reminder that has been sent still stands if the museum's clock is put back.
+fn is_due(db: State, handover: ShownHandover, topic: Str, now: WallTime) -> Bool {
+  ShownHandover { giver, receiver, span, .. } = handover
+  now.hours_until(span.starts) < hours_of_warning
+    or [giver.id, receiver.id].any(id => (db.told.get(id) else []).any(it => it.topic == topic))
+}
+
+fn requests(handover: ShownHandover, when: Str, told: Told) -> List<Notice> {
+  ShownHandover { giver, receiver, .. } = handover
   [
     Notice { to: giver.id, text: "Please give the key to {receiver.name} {when}.", told },
     Notice {

@@ -67,6 +67,8 @@ fn news(current: [Notice], told: [Told], now: WallTime) -> List<Text> {
   }
 
   for notice in current {
+    // A trip's first notice and its reminder say the same, and may be news together.
+    if lines.has(notice.text) { continue }
     if not told.any(earlier => earlier.topic == notice.told.topic) { lines.push(notice.text) }
   }
 
