@@ -8,8 +8,20 @@ import ./forecast { Forecast }
 import ./journey { Changes }
 import ./planning/situation { Stop }
 import ./state { State }
+import ./suggestions { Suggestion }
 
-pub type Verdict = possible(Changes) | refused(reason: Text)
+pub type Verdict =
+  | possible(Changes)
+  | needs_trips(reason: Text, suggested: List<Suggestion>)
+  | refused(reason: Text)
+
+fn Verdict.rank(self) -> Int {
+  match self {
+    :possible(_) => 0
+    :needs_trips(_, suggested) => suggested.size
+    :refused(_) => Int.max_value()
+  }
+}
 
 pub data GuideOption { guide: Person, verdict: Verdict }
 
@@ -29,18 +41,26 @@ export query guides(_: Staff, db: State, now: Now, visit: Text, wanted: Hours?) 
     GuideOption { guide, verdict: verdict(db, room, Stop { visit, guide: guide.id, span }) }
   })
 
-  Availability { guides: options.sorted_by(option => option.verdict is :refused(_)) }
+  Availability { guides: options.sorted_by(option => option.verdict.rank()) }
 }
 
 fn verdict(db: State, room: Forecast, stop: Stop) -> Verdict {
-  plan = booking.plan_with(db, room, stop) catch refusal { return :refused(refusal.message) }
+  plan = booking.plan_with(db, room, stop) catch refusal {
+    suggested = suggestions.trips_for(db, room.situation, room.on_track(), stop) catch obstacle {
+      return :refused(obstacle.message)
+    }
+
+    return :needs_trips(refusal.message, suggested)
+  }
+
   :possible(journey.changes(db, room, plan))
 }
 
 const days_searched = 21
 const days_suggested = 4
 
-// The nearest other days on which this guide could have the key at the same hours.
+// The nearest other days on which this guide could have the key at the same hours, with no new
+// trip.
 export query other_days(_: Staff, db: State, now: Now, visit: Text, slot: Slot) -> List<Date> {
   wanted = slot.hours.date
   (first, last) = (days_after(wanted, -days_searched), days_after(wanted, days_searched))

@@ -1,7 +1,8 @@
 import test_tabs { BrowserTab, css }
 import server/scenarios { wait }
 import ./main { play }
-import ./village { Village, skip_to }
+import ./village { Village, skip_to, villager }
+import ./absences
 
 with scenarios, test_tabs
 
@@ -20,7 +21,7 @@ test "the form shows whom the key can reach, and the handovers that a booking th
     tab = booking_form(village, "2027-03-05")
     expect tab.texts(css(".guide :is(b, small)")) == [
       "Ann", "No new handovers", "Bo", "1 new handover", "Cy", "2 new handovers",
-      "Admin", "Not possible", "Sue", "Not possible",
+      "Admin", "1 special trip", "Sue", "1 special trip",
     ]
 
     tab.click("Book it")
@@ -156,5 +157,17 @@ test "a move replaces a missed handover on the same terms" {
     expect tab.has_text(css(".outcome .alert"), "Ask Bo first.")
     tab.click("Save the change")
     expect village.journey() == ["10 Scouts: key_in_hand"]
+  })
+}
+
+test "guides are listed by how many trips they need, and then those who can't, with the reason" {
+  play(() => {
+    (village, di) = (Village(), villager("Di"))
+    _ = village.book("School", village.cy, "03-05 10:00-11:00")
+    di.client.send(Server.absences.add(wall_time.day("03-03"), wall_time.day("03-03")))
+    expect booking_form(village, "2027-03-03").texts(css(".guide :is(b, small)")) == [
+      "Bo", "No new handovers", "Ann", "1 special trip", "Cy", "1 special trip",
+      "Admin", "2 special trips", "Sue", "2 special trips", "Di", "Di is away that day.",
+    ]
   })
 }

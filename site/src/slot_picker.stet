@@ -103,9 +103,12 @@ view GuideRadio(option: GuideOption, is_chosen: Bool, on.pick) {
 }
 
 fn summary(verdict: Verdict) -> Text {
-  :possible(changes) = verdict else return "Not possible"
-  if changes.added.is_empty() { return "No new handovers" }
-  changes.added.size.with_noun("new handover", "new handovers")
+  match verdict {
+    :possible(changes) if changes.added.is_empty() => "No new handovers"
+    :possible(changes) => changes.added.size.with_noun("new handover", "new handovers")
+    :needs_trips(_, suggested) => suggested.size.with_noun("special trip", "special trips")
+    :refused(reason) => copy reason
+  }
 }
 
 view Outcome(verdict: Verdict, visit: Str, slot: Slot, on.day: Date) {
@@ -115,7 +118,7 @@ view Outcome(verdict: Verdict, visit: Str, slot: Slot, on.day: Date) {
         <h3>"The key can get there"</h3>
         <PlanChanges changes={changes}/>
       }
-      :refused(reason) => {
+      :refused(reason) | :needs_trips(reason, _) => {
         <h3>"That won't work"</h3>
         <p class="note">{reason}</p>
         <OtherDays visit={visit} slot={slot} on.day={on.day(value)}/>
