@@ -115,6 +115,9 @@
 .guide.refused :is(b, small) { color: var(--muted-foreground); font-weight: 400 }
 .guide.refused .avatar { filter: grayscale(1) }
 .outcome .note { margin: 0 }
+.trip { display: grid; gap: .75rem; min-width: 0 }
+.trip .fields { grid-template-columns: repeat(auto-fit, minmax(8rem, 1fr)); gap: .75rem }
+.trip label { max-width: none }
 .dropped { color: var(--muted-foreground); font-size: .875rem }
 
 .facts { display: grid; grid-template-columns: auto 1fr; gap: .75rem 1.5rem; align-items: baseline }

@@ -9,6 +9,7 @@ import ./journey { Changes }
 import ./planning/situation { Stop }
 import ./state { State }
 import ./suggestions { Suggestion }
+import ./trips { NewTrips }
 
 pub type Verdict =
   | possible(Changes)
@@ -54,6 +55,28 @@ fn verdict(db: State, room: Forecast, stop: Stop) -> Verdict {
   }
 
   :possible(journey.changes(db, room, plan))
+}
+
+pub data Proposal { slot: Slot, new_trips: NewTrips }
+
+pub type Trial = incomplete | possible(Changes) | refused(reason: Text)
+
+// What a booking or a move with these trips would do. They're tried on a copy of the rows.
+export query with_trips(_: Staff, db: State, now: Now, visit: Text, wanted: Proposal?) -> Trial {
+  proposal = wanted else return :incomplete
+  :possible(changes_by(copy db, now, visit, proposal) catch refusal {
+    return :refused(refusal.message)
+  })
+}
+
+fn changes_by(take db: State, now: Moment, visit: Str, proposal: Proposal) -> Changes {
+  Proposal { slot, new_trips } = proposal
+  room = booking.room_for(db, now, visit, slot.hours.date)
+  span = booking.free_span(db, room, visit, slot.hours)
+
+  // allow(lost-edit): A preview saves no trips.
+  plan = booking.plan_with_trips(edit db, room, Stop { visit, guide: slot.guide, span }, new_trips)
+  journey.changes(db, room.with_trips(db, plan), plan)
 }
 
 const days_searched = 21

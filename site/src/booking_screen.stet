@@ -13,6 +13,7 @@ view BookingScreen(date: Date? = none) at "/visits/new" in Shell {
   live _ = await Server.availability.guides("", none)
   var choice = Choice { date }
   live found = Server.availability.guides("", @choice.hours())
+  live trial = Server.availability.with_trips("", @choice.proposal(@found))
   var draft = Draft<Party>.blank()
 
   <title>"Book a visit"</title>
@@ -22,13 +23,13 @@ view BookingScreen(date: Date? = none) at "/visits/new" in Shell {
     edits={edit @draft}
     key={1}
     on.submit={
-      id = await Server.visits.book(@choice.slot(), form, asked: @choice.asked(@found))
+      id = await Server.visits.book(@choice.slot(), form, asked: @choice.asked(@found, @trial), new_trips: @choice.new_trips(@found))
       form.reset()
       toasts.show("The visit is booked.", kind: :success)
       router.push("/visits/{id}")
     }
   >
-    <SlotPicker choice={edit @choice} found={@found}>
+    <SlotPicker choice={edit @choice} found={@found} trial={@trial}>
       <h2>"Who is coming?"</h2>
       <PartyFields party={edit @draft}/>
       <div class="row"><button class="primary">"Book it"</button></div>

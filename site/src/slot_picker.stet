@@ -3,10 +3,13 @@ import avatar { Avatar }
 import calls
 import time { Date, TimeOfDay }
 import ../../share/words
-import ../../src/availability { Availability, GuideOption, Verdict }
+import ../../src/availability { Availability, GuideOption, Proposal, Trial, Verdict }
 import ../../src/booking { Hours, Slot }
+import ../../src/suggestions { Suggestion }
+import ../../src/trips { NewTrip }
 import ./journey_line { PlanChanges }
 import ./layout { Field }
+import ./trip_fields { TripEntry, TripFields }
 
 // A slot that may not be filled in yet.
 pub data Choice {
@@ -14,6 +17,7 @@ pub data Choice {
   from: TimeOfDay? = TimeOfDay.of(14, 0, 0),
   until: TimeOfDay? = TimeOfDay.of(15, 0, 0),
   guide: Text? = none,
+  trips: List<TripEntry> = [],
 }
 
 pub fn Choice.of(slot: Slot) -> Choice {
@@ -34,15 +38,27 @@ fn Choice.option_in(self, found: Availability?) -> GuideOption? {
   copy found?.guides.first_where(option => option.guide.id == @guide)
 }
 
+fn Choice.suggested(self, found: Availability?) -> List<Suggestion> {
+  if @option_in(found)?.verdict is some(:needs_trips(_, suggested)) { copy suggested } else { [] }
+}
+
+pub fn Choice.new_trips(self, found: Availability?) -> List<NewTrip> {
+  trip_fields.new_trips(@trips, @suggested(found))
+}
+
+pub fn Choice.proposal(self, found: Availability?) -> Proposal? {
+  trip_fields.proposal(Slot { hours: try @hours(), guide: try @guide }, @trips, @suggested(found))
+}
+
 // Whom the picker is telling the secretary to ask first.
-pub fn Choice.asked(self, found: Availability?) -> Text? {
-  :possible(changes) = (try @option_in(found)).verdict else return none
+pub fn Choice.asked(self, found: Availability?, trial: Trial?) -> Text? {
+  :possible(changes) = (try @option_in(found)).verdict else return trip_fields.asked(trial)
   changes.ask_first?.id
 }
 
-// `found` is who can guide at the chosen hours, and `visit` is the id of the one that's being
-// moved. `children` is the rest of the form.
-pub view SlotPicker(edit choice: Choice, found: Availability?, visit: Str = "", children: view()) {
+// `found` is who can guide at the chosen hours, `trial` is what the chosen trips would do, and `visit`
+// is the id of the one that's being moved. `children` is the rest of the form.
+pub view SlotPicker(edit choice: Choice, found: Availability?, trial: Trial?, visit: Str = "", children: view()) {
   live chosen = @choice.option_in(found)
 
   // The end moves along with the start.
@@ -78,6 +94,8 @@ pub view SlotPicker(edit choice: Choice, found: Availability?, visit: Str = "", 
       if @chosen is some(option) and @choice.hours() is some(hours) {
         <Outcome
           verdict={option.verdict}
+          entries={edit @choice.trips}
+          trial={trial}
           visit={visit}
           slot={Slot { hours, guide: option.guide.id }}
           on.day={@choice.date = value}
@@ -111,14 +129,20 @@ fn summary(verdict: Verdict) -> Text {
   }
 }
 
-view Outcome(verdict: Verdict, visit: Str, slot: Slot, on.day: Date) {
-  <div class="card stack outcome" role="status">
+view Outcome(verdict: Verdict, edit entries: List<TripEntry>, trial: Trial?, visit: Str, slot: Slot, on.day: Date) {
+  <div class="card stack outcome" role={if verdict is not :needs_trips(_, _) { "status" }}>
     match verdict {
       :possible(changes) => {
         <h3>"The key can get there"</h3>
         <PlanChanges changes={changes}/>
       }
-      :refused(reason) | :needs_trips(reason, _) => {
+      :needs_trips(reason, suggested) => {
+        <h3>"That needs {summary(verdict)}"</h3>
+        <p class="note">{reason}</p>
+        <TripFields entries={edit @entries} suggested={suggested} trial={trial}/>
+        <OtherDays visit={visit} slot={slot} on.day={on.day(value)}/>
+      }
+      :refused(reason) => {
         <h3>"That won't work"</h3>
         <p class="note">{reason}</p>
         <OtherDays visit={visit} slot={slot} on.day={on.day(value)}/>
@@ -134,10 +158,10 @@ view OtherDays(visit: Str, slot: Slot, on.day: Date) {
 
   if dates.is_empty() {
     <p>
-      "Nor would any day within three weeks. Try another guide, or add an occasion that they go to."
+      "No chain would do on any day within three weeks. You could try another guide, or add an occasion that they go to."
     </p>
   } else {
-    <p>"These days would work, with the same guide and hours:"</p>
+    <p>"These days would work without a trip, with the same guide and hours:"</p>
     <div class="row">
       for date in dates key date.day_number() {
         <button type="button" on.click={on.day(date)}>{words.day(date)}</button>

@@ -120,18 +120,19 @@ view MoveScreen(id: Text) at "/visits/{id}/move" in Shell {
   live decision = calls.deciding_on(@page.slot)
   var choice = Choice.of(@page.slot)
   live found = Server.availability.guides(id, @choice.hours())
+  live trial = Server.availability.with_trips(id, @choice.proposal(@found))
 
   <title>"Change a visit"</title>
   <h1>"Change the visit by {@page.visit.party}"</h1>
   <form
     class="wide-form"
     on.submit={
-      await Server.visits.move(id, @decision.seen, @choice.slot(), asked: @choice.asked(@found))
+      await Server.visits.move(id, @decision.seen, @choice.slot(), asked: @choice.asked(@found, @trial), new_trips: @choice.new_trips(@found))
       toasts.show("The visit has been changed.", kind: :success)
       router.push("/visits/{id}")
     }
   >
-    <SlotPicker choice={edit @choice} found={@found} visit={id}>
+    <SlotPicker choice={edit @choice} found={@found} trial={@trial} visit={id}>
       <h2>"As it's booked now"</h2>
       <p>"{words.day_and_hours(@page.visit.span)}, guided by {@page.visit.guide.name}."</p>
       <div class="row">
