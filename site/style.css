@@ -127,7 +127,7 @@
 .trouble { display: grid; grid-template-columns: repeat(auto-fit, minmax(min(22rem, 100%), 1fr)); gap: 1rem }
 .trouble:empty { display: none }
 .trouble p { margin-bottom: 0 }
-.repair { border-radius: 1rem }
+.repair, .rescue { align-content: start; border-radius: 1rem }
 .flags {
   display: grid; gap: .5rem; align-content: start; padding: 1.25rem; border-radius: 1rem;
   background: color-mix(in oklab, var(--destructive) 9%, var(--background));

@@ -131,7 +131,11 @@ pub fn plan_with(db: State, room: Forecast, new: Stop) -> List<Handover> {
     )
   }
 
-  // A visit that moves may make way for one that it had left with no chance.
+  // A visit that moves may make way for one that it had left with no chance, and its new trips may
+  // serve others too. Those keep the handovers that were agreed for them, where they can.
   if room.on_track() == room.booked { return plan }
-  planner.repair(room.situation, room.booked + [new], plan)
+  rescuing = planner.repair(room.situation, room.booked + [new], plan)
+  planner.add_visit(room.situation, room.booked, rescuing, new, agreed: db.plan) catch _ {
+    panic("the repaired plan already serves all these visits")
+  }
 }

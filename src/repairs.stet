@@ -1,18 +1,25 @@
 // Replacing a broken chain. The secretary sees what would change, and then agrees to it.
 import calls { Seen }
 import server/backend { Now, Staff, Tx }
+import ./booking { Hours, Slot }
 import ./custody
 import ./forecast { Forecast }
 import ./journey { Changes, ShownVisit }
+import ./planning/situation { Stop }
 import ./promises
 import ./state { State }
+import ./suggestions { Suggestion }
 
-// `rescued` and `lost` are the flagged visits that it would and wouldn't save. If there's a
-// `refusal`, nothing is offered.
+// The secretary takes up this offer by moving the visit to its own slot, with those trips.
+pub data TripOffer { visit: ShownVisit, slot: Slot, suggested: List<Suggestion> }
+
+// `rescued` and `lost` are the flagged visits that it would and wouldn't save, and `by_trip` has
+// those of the lost that special trips would. If there's a `refusal`, nothing is offered.
 pub data Repair {
   changes: Changes,
   rescued: List<ShownVisit> = [],
   lost: List<ShownVisit> = [],
+  by_trip: List<TripOffer> = [],
   refusal: Text? = none,
 }
 
@@ -48,5 +55,15 @@ fn describe(db: State, current: Forecast, repaired: Forecast) -> Repair {
     if is_lost { repair.lost.push(shown) } else { repair.rescued.push(shown) }
   }
 
+  repair.by_trip = trip_offers(db, repaired, repair.lost)
   repair
+}
+
+fn trip_offers(db: State, repaired: Forecast, lost: [ShownVisit]) -> List<TripOffer> {
+  served = repaired.on_track()
+  lost.filter(visit => repaired.situation.now <= visit.span.starts).filter_map(visit => {
+    stop = Stop { visit: visit.id, guide: visit.guide.id, span: visit.span }
+    suggested = suggestions.trips_for(db, repaired.situation, served, stop) catch _ { return none }
+    some(TripOffer { visit, slot: Slot { hours: Hours(visit.span), guide: stop.guide }, suggested })
+  })
 }

@@ -1,10 +1,13 @@
 import test_tabs { css }
-import server/scenarios
+import server/scenarios { checkpoint, wait }
 import ../share/wall_time { day }
 import ./absences
+import ./availability { enter_trip }
 import ./main { play }
 import ./occasions
-import ./village { Village, confirming, skip_to, slot }
+import ./village {
+  Village, add_occasion, confirming, occasion_details, skip_to, slot, trip, villager,
+}
 import ./visits
 
 with scenarios
@@ -109,13 +112,13 @@ test "everyone sees what's flagged and why, and the secretary agrees to a new ch
       "A new chain would rescue Scouts", "Ann → Cy",
       "Ann → Bo at Choir on Tue 2 Mar", "Bo → Cy at Bells on Thu 4 Mar",
     ]
-    expect tab.has_text(css(".repair"), "Nothing rescues Rotary.")
+    expect tab.is_visible("A special trip would rescue Rotary")
       and tab.has_text(css(".repair"), "Ask Bo first.")
     tab.click("Change the plan")
     expect tab.is_visible("1 visit is flagged") and not tab.is_visible("Change the plan")
     tab.visit("/visits/{rotary}")
     expect tab.texts(css(".flags p")) == ["No handovers are planned that get the key to Bo."]
-    expect tab.is_visible("No new chain would help")
+    expect tab.texts(css(".trouble .card h2")) == ["A special trip would rescue Rotary"]
   })
 }
 
@@ -131,5 +134,80 @@ test "a repair that only drops handovers isn't called a new chain" with test_tab
       "No new handovers are needed.",
       "Ask Bo first. If they did get the key, they only have to confirm.",
     ]
+  })
+}
+
+// ## Special trips
+
+test "a trip rescues a visit that no chain does, and can be missed and confirmed late"
+    with test_tabs {
+  play(() => {
+    village = Village()
+    _ = village.book("Rotary", village.bo, "03-03 10:00-11:00")
+    skip_to("03-02 21:20")
+    wait(10m)
+    tab = village.sue.client.open_tab("/")
+    expect tab.texts(css(".trip legend")) == ["Ann to Bo, between now and Wed 3 Mar, 10:00"]
+    expect tab.has_text(css(".repair"), "Ask Bo first.")
+      and not tab.has_text(css(".repair"), "Nothing rescues")
+    enter_trip(tab, 1, "03-03 08:00-08:30")
+    expect tab.has_text(css(".trial"), "Ask Bo first.")
+    since = checkpoint()
+    tab.click("Arrange it")
+    expect village.journey() == ["3 Ann>Bo: planned", "3 Rotary: on_track"]
+    expect tab.count(css(".trouble > *")) == 0
+    wait(11m)
+    for name in ["bo", "sue"] {
+      expect since.outgoing_calls("MAIL {name}@").count(it => it.body.contains("on track again"))
+        == 1
+    }
+
+    skip_to("03-03 08:31")
+    expect village.journey() == ["3 Ann>Bo: missed", "3 Rotary: flagged"]
+    expect tab.is_visible("Ann was the last to confirm") and tab.value("Day of the trip") == ""
+    skip_to("03-03 09:00")
+    village.bo.client.send(confirming(village.ann, "03-03 08:00"))
+    expect village.journey() == ["3 Rotary: key_in_hand"]
+  })
+}
+
+test "a trip that's called off is offered afresh, unless no trip would help" with test_tabs {
+  play(() => {
+    village = Village()
+    id = village.book_scouts_by_trip()
+    village.cy.client.send(village.calling_off_next_trip())
+    tab = village.sue.client.open_tab("/visits/{id}")
+    enter_trip(tab, 1, "03-02 17:00-17:30")
+    tab.click("Arrange it")
+    expect village.journey() == ["2 Ann>Cy: planned", "3 Scouts: on_track"]
+
+    each(copy village.ann, copy village.cy).client
+      .send(Server.absences.add(day("03-01"), day("03-03")))
+    wait(5s)
+    expect tab.is_visible("No new chain would help")
+    expect tab.has_text(css(".repair"), "Nothing rescues Scouts.")
+      and tab.count(css(".rescue")) == 0
+  })
+}
+
+test "visits are offered one at a time, and rescuing one keeps the next one's trip" with test_tabs {
+  play(() => {
+    (village, di) = (Village(), villager("Di"))
+    Village { ann, cy, .. } = village
+    _ = village.book_scouts_by_trip()
+    school = village.book("School", di, "03-04 10:00-11:00", [trip(cy, di, "03-03 17:00-17:30")])
+    ann.client.send(village.calling_off_next_trip())
+    tab = village.sue.client.open_tab("/visits/{school}")
+    expect tab.texts(css(".rescue :is(h2, legend)"))
+      == ["A special trip would rescue School", "Ann to Di, between now and Thu 4 Mar, 10:00"]
+
+    // There's now another way from Cy to Di, but their trip was agreed first.
+    _ = add_occasion(occasion_details("Lunch", "03-03 12:00-13:00"), [cy, di])
+    tab.type("Visit to rescue", "Scouts, Wed 3 Mar, 10:00–11:00")
+    enter_trip(tab, 1, "03-02 12:00-12:30")
+    tab.click("Arrange it")
+    expect village.journey()
+      == ["2 Ann>Cy: planned", "3 Scouts: on_track", "3 Cy>Di: planned", "4 School: on_track"]
+    expect tab.is_visible("Wed 3 Mar, 17:00–17:30 · Special trip")
   })
 }

@@ -1,4 +1,4 @@
-// Tells everyone which visits are flagged, and offers the secretary a new chain.
+// Tells everyone which visits are flagged, and offers the secretary a new chain or special trips.
 import calls
 import icons { Icon }
 import locale
@@ -7,6 +7,7 @@ import ../../share/words
 import ../../src/journey { Step }
 import ../../src/repairs { Repair }
 import ./journey_line { PlanChanges }
+import ./trip_offers { TripOffers }
 
 pub view Flags(steps: [Step]) {
   live flagged = steps.filter_map(step => {
@@ -39,7 +40,8 @@ pub view Flags(steps: [Step]) {
   }
 }
 
-pub view RepairOffer() {
+// `visit` is the id of the one whose page this is on.
+pub view RepairOffer(visit: Str = "") {
   live found = Server.repairs.preview()
 
   repair = @found else return
@@ -49,9 +51,15 @@ pub view RepairOffer() {
       <h2>"The plan has to wait"</h2>
       <p>{reason}</p>
     </div>
-  } else if has_changes(repair) or not repair.lost.is_empty() {
+  } else if has_changes(repair) or not beyond_rescue(repair).is_empty() {
     <RepairCard repair={repair}/>
   }
+  <TripOffers offers={repair.by_trip} first={visit}/>
+}
+
+// The parties that neither a chain nor special trips would rescue.
+fn beyond_rescue(repair: Repair) -> List<Text> {
+  repair.lost.filter(lost => not repair.by_trip.any(it => it.visit.id == lost.id)).map(it => copy it.party)
 }
 
 fn has_changes(repair: Repair) -> Bool {
@@ -63,9 +71,9 @@ view RepairCard(repair: Repair) {
 
   <div class="card stack repair">
     <h2>{heading(repair)}</h2>
-    if not repair.lost.is_empty() {
+    if not beyond_rescue(repair).is_empty() {
       <p>
-        "Nothing rescues {locale.list(repair.lost.map(visit => copy visit.party))}. You could change the time or the guide, arrange "
+        "Nothing rescues {locale.list(beyond_rescue(repair))}. You could change the time or the guide, arrange "
         <a href="/key">"an extra handover"</a>
         ", or cancel."
       </p>

@@ -52,7 +52,7 @@ view VisitScreen(id: Text) at "/visits/{id}" in Shell {
         <h2><Icon name={icons.flag}/>"This visit is flagged"</h2>
         <p>{reason}</p>
       </div>
-      if @page.may_move { <RepairOffer/> }
+      if @page.may_move { <RepairOffer visit={id}/> }
     </div>
   }
   <div class="halves">
