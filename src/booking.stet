@@ -28,6 +28,7 @@ pub fn Hours.new(span: Span) -> Hours {
 pub fn room_for(db: State, now: Moment, visit: Str, through: Date) -> Forecast {
   claim result.moment == now
   claim result.situation.now == db.wall_time(now) and forecast.is_true_of(result.situation, db)
+  claim forecast.has_no_spent_trip(result.situation, db)
   claim every stop: Stop {
     if stop.visit != visit
         and promises.is_booked(db, result.situation.now, stop)
@@ -42,8 +43,9 @@ pub fn room_for(db: State, now: Moment, visit: Str, through: Date) -> Forecast {
   current.repaired().without(visit)
 }
 
-// Leaves out the flagged visits if none of them gains by this one's moving, to save trying to rescue
-// them again for each guide. That won't do for a booking with new trips, which they may gain by.
+// Leaves out the flagged visits if none of them gains by this one's moving, to save trying to
+// rescue them again for each guide. That won't do for a booking with new trips, which they may gain
+// by.
 pub fn without_lost(room: Forecast) -> Forecast {
   safe = room.on_track()
   if room.repaired().on_track() == safe { Forecast { ..room, booked: safe } } else { room }
@@ -82,10 +84,39 @@ pub fn free_span(db: State, room: Forecast, visit: Str, hours: Hours) -> Span {
 
 // Saves the new trips, and returns the whole plan with them and this visit in it. The room was made
 // without them, so a visit that only they would rescue doesn't hold this one back.
-pub fn plan_with_trips(edit db: State, room: Forecast, new: Stop, wanted: [NewTrip]) -> List<Handover> {
-  var arranged = List<Handover>()
-  for trip in wanted { arranged.push(trips.add(edit db, room.situation.now, trip)) }
-  plan = plan_with(db, room.with_trips(db, arranged), new)
+pub fn plan_with_trips(
+  edit db: State,
+  room: Forecast,
+  new: Stop,
+  wanted: [NewTrip],
+) -> List<Handover> {
+  proved require forecast.is_true_of(room.situation, db)
+  proved require forecast.has_no_spent_trip(room.situation, db)
+
+  spec now = room.situation.now
+  spec holder = room.situation.start.holder
+  claim trips.only_adds_trips(old db, db)
+  claim if succeeds { promises.revives_no_trip(old db, result) }
+  claim if succeeds {
+    diary.of(db).is_available(new.guide, new.span.date())
+      and promises.is_workable(diary.of(db), result, now)
+      and promises.key_gets_to(diary.of(db), holder, result, now, new)
+      and (every stop in room.booked {
+        if room.situation.reaches(room.plan, stop) {
+          promises.key_gets_to(diary.of(db), holder, result, now, stop)
+        }
+      })
+  }
+
+  arranged = trips.add_all(edit db, room.situation.now, wanted)
+  wider = room.with_trips(db, arranged)
+  plan = plan_with(db, wider, new)
+  prove forecast.has_no_spent_trip(wider.situation, old db)
+  prove every stop in room.booked {
+    if room.situation.reaches(room.plan, stop) { wider.situation.reaches(room.plan, stop) }
+  }
+
+  proof forecast.plan_holds_good(wider.situation, db, plan)
   for trip in arranged {
     without_it = room.with_trips(db, arranged.filter(other => other != trip))
     _ = planner.add_visit(without_it.situation, room.booked, room.plan, new) catch _ { continue }

@@ -23,22 +23,19 @@ pub fn Forecast.new(db: State, moment: Moment, through: Date? = none) -> Forecas
   booked = stops(db, now)
     .filter(stop => schedule.why_cannot_guide(db, stop.guide, stop.span.date()) is none)
   last_needed = max(booked.last()?.span.ends else now, db.plan.last()?.span.ends else now).date()
-  meetings = schedule.meetings(db, now.date(), max(last_needed, through else last_needed))
-    + schedule.trip_meetings(db, db.plan)
+  last = max(last_needed, through else last_needed)
+  meetings = schedule.meetings(db, now.date(), last)
   situation = Situation(now, db.key.holder else "", meetings)
   prove every stop in booked { stop.span.ends.date() <= last_needed }
-  prove has_only_real(situation, diary.of(db))
-  prove every stop in booked { has_all_until(situation, diary.of(db), stop.span.ends) } by {
-    looks_far_enough(
-      diary.of(db),
-      meetings,
-      situation,
-      max(last_needed, through else last_needed),
-      stop.span.ends,
-    )
+  prove every it: Handover {
+    if it.is_possible(situation.meetings) { diary.of(db).is_at_occasion(it) }
   }
 
-  Forecast { moment, situation, booked, plan: db.plan }
+  prove every stop in booked { has_all_until(situation, diary.of(db), stop.span.ends) } by {
+    looks_far_enough(diary.of(db), meetings, situation, last, stop.span.ends)
+  }
+
+  Forecast { moment, situation, booked, plan: db.plan }.with_trips(db, db.plan)
 }
 
 pub fn stops(db: State, now: WallTime) -> List<Stop> {
@@ -73,8 +70,18 @@ pub fn Forecast.with_holder(self, holder: Str) -> Forecast {
 
 // Lets plans use these special trips too.
 pub fn Forecast.with_trips(self, db: State, trips: [Handover]) -> Forecast {
-  meetings = @situation.meetings + schedule.trip_meetings(db, trips)
-  Forecast { ..self, situation: Situation(@situation.now, @situation.start.holder, meetings) }
+  claim identical(result, Forecast { ..self, situation: result.situation })
+  claim result.situation.now == @situation.now and result.situation.start == @situation.start
+  claim every it: Handover {
+    it.is_possible(result.situation.meetings)
+      == (it.is_possible(@situation.meetings)
+        or (trips.has(it)
+          and it.giver != it.receiver
+          and diary.of(db).is_by_trip(it)
+          and @situation.now < it.span.ends))
+  }
+
+  Forecast { ..self, situation: @situation.with_meetings(schedule.trip_meetings(db, trips)) }
 }
 
 pub fn Forecast.without(self, visit: Str) -> Forecast {
@@ -86,6 +93,8 @@ pub fn Forecast.without(self, visit: Str) -> Forecast {
 // It has the saved rows' holder and visits, and the meetings that those visits could depend on.
 pub spec fn Forecast.describes(self, db: State) -> Bool {
   is_true_of(@situation, db)
+    and has_trips_of(@situation, diary.of(db), db.plan)
+    and has_no_spent_trip(@situation, db)
     and (every stop in @booked { has_all_until(@situation, diary.of(db), stop.span.ends) })
     and (every stop: Stop {
       @booked.has(stop)
@@ -106,9 +115,26 @@ pub spec fn has_only_real(situation: Situation, facts: Diary) -> Bool {
   }
 }
 
+pub spec fn has_no_spent_trip(situation: Situation, db: State) -> Bool {
+  every handover: Handover {
+    if handover.is_possible(situation.meetings) { not promises.is_spent_trip(db, handover) }
+  }
+}
+
+pub spec fn has_trips_of(situation: Situation, facts: Diary, plan: [Handover]) -> Bool {
+  every handover in plan {
+    if handover.giver != handover.receiver
+        and facts.is_by_trip(handover)
+        and situation.now < handover.span.ends {
+      handover.is_possible(situation.meetings)
+    }
+  }
+}
+
 pub spec fn has_all_until(situation: Situation, facts: Diary, until: WallTime) -> Bool {
   every handover: Handover {
-    if facts.brings_together(handover)
+    if handover.giver != handover.receiver
+        and facts.is_at_occasion(handover)
         and situation.now < handover.span.ends
         and handover.span.starts < until {
       handover.is_possible(situation.meetings)
@@ -140,7 +166,8 @@ proof fn looks_far_enough(
   claim has_all_until(situation, facts, until)
 
   prove every handover: Handover {
-    if facts.brings_together(handover)
+    if handover.giver != handover.receiver
+        and facts.is_at_occasion(handover)
         and situation.now < handover.span.ends
         and handover.span.starts < until {
       handover.is_possible(situation.meetings)
@@ -158,7 +185,9 @@ pub proof fn agrees_with_rows(situation: Situation, facts: Diary, plan: [Handove
 
   spec gets_there = promises.key_gets_to(facts, situation.start.holder, plan, situation.now, stop)
   claim if situation.reaches(plan, stop) { gets_there }
-  claim if gets_there and has_all_until(situation, facts, stop.span.ends) {
+  claim if gets_there
+      and has_all_until(situation, facts, stop.span.ends)
+      and has_trips_of(situation, facts, plan) {
     situation.reaches(plan, stop)
   }
 }

@@ -38,7 +38,7 @@ pub spec fn is_safe(db: State, now: WallTime, moment: Moment, stop: Stop) -> Boo
   is_on_track(db, now, stop) and not has_missed_extra(db, moment)
 }
 
-// Each handover before the visit ends is still to come, at an occasion that both people go to. They
+// Each handover before the visit ends is still to come, where both people will be. They
 // lead from the holder to the guide, one after another, and the last is over when the visit starts.
 pub spec fn key_gets_to(
   facts: Diary,
@@ -127,6 +127,24 @@ pub spec fn plans_only_possible(before: State, after: State, now: WallTime) -> B
   every handover in after.plan {
     before.plan.has(handover)
       or (diary.of(after).brings_together(handover) and now < handover.span.ends)
+  }
+}
+
+// No special trip that had left the plan is in the new one. With the promise above, a trip is only
+// planned as its row says, and only from the change that saves that row until it first leaves.
+pub spec fn revives_no_trip(before: State, plan: [Handover]) -> Bool {
+  every handover in plan { not is_spent_trip(before, handover) }
+}
+
+pub spec fn is_spent_trip(db: State, handover: Handover) -> Bool {
+  db.trips.row(handover.occasion) is not none
+    and not db.plan.has(handover)
+    and not diary.of(db).is_at_occasion(handover)
+}
+
+pub spec fn alters_no_trip(before: State, after: State) -> Bool {
+  every id: Text {
+    before.trips.row(id) is none or after.trips.row(id) == before.trips.row(id)
   }
 }
 

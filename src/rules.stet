@@ -132,6 +132,7 @@ pub State is saved_state.Stored {
         proved require promises.books_only_safe(before, after, now, tx.now)
         proved require promises.makes_none_overlap(before, after)
         proved require promises.plans_only_possible(before, after, now)
+        proved require promises.revives_no_trip(before, plan)
         proved require if not is_extra and chain.is_in_sequence(before.plan) {
           promises.strands_none(before, after, now)
         }

@@ -136,6 +136,11 @@ fn meetings_of(db: State, id: Str, occasion: Occasion, dates: [Date]) -> List<Me
 
 // The meetings of those of these handovers that are special trips, and can go ahead.
 pub fn trip_meetings(db: State, handovers: [Handover]) -> List<Meeting> {
+  claim every it: Handover {
+    it.is_possible(result)
+      == (handovers.has(it) and it.giver != it.receiver and diary.of(db).is_by_trip(it))
+  }
+
   handovers.filter(it => is_trip_on(db, it)).map(it => Meeting {
     occasion: it.occasion,
     span: it.span,
@@ -145,6 +150,8 @@ pub fn trip_meetings(db: State, handovers: [Handover]) -> List<Meeting> {
 }
 
 fn is_trip_on(db: State, handover: Handover) -> Bool {
+  claim result == diary.of(db).is_by_trip(handover)
+
   trip = db.trips.get(handover.occasion) else return false
   trip.handover(handover.occasion) == handover
     and not trip.is_called_off
@@ -155,6 +162,7 @@ fn is_trip_on(db: State, handover: Handover) -> Bool {
 // The meeting is on, and lists just those who will be there.
 pub spec fn is_real(facts: Diary, meeting: Meeting) -> Bool {
   facts.is_held(meeting.occasion, meeting.span)
+    and meeting.giver is none
     and (every volunteer: Text {
       meeting.people.has(volunteer)
         == facts.goes_to(volunteer, meeting.occasion, meeting.span.date())

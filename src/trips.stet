@@ -6,6 +6,7 @@ import ../share/words
 import ./access
 import ./booking { Hours }
 import ./planning/chain { Handover }
+import ./promises
 import ./schedule
 import ./state { Place, State, Trip }
 
@@ -13,8 +14,30 @@ pub data NewTrip { giver: Text, receiver: Text, hours: Hours, place: Place = "" 
 
 pub type NewTrips = List<NewTrip> where it.size <= 2, "A visit can have two new trips at most."
 
-// Saves the trip, and returns its handover for the caller to plan.
-pub fn add(edit db: State, now: WallTime, wanted: NewTrip) -> Handover {
+// Saves the trips, and returns their handovers for the caller to plan.
+pub fn add_all(edit db: State, now: WallTime, wanted: [NewTrip]) -> List<Handover> {
+  claim only_adds_trips(old db, db)
+  claim if succeeds {
+    every it in result { (old db).trips.row(it.occasion) is none }
+  }
+
+  var arranged = List<Handover>()
+  for trip in wanted {
+    invariant only_adds_trips(old db, db)
+    invariant every it in arranged { (old db).trips.row(it.occasion) is none }
+
+    arranged.push(add(edit db, now, trip))
+  }
+
+  arranged
+}
+
+pub spec fn only_adds_trips(before: State, after: State) -> Bool {
+  identical(after, State { ..before, trips: after.trips })
+    and promises.alters_no_trip(before, after)
+}
+
+fn add(edit db: State, now: WallTime, wanted: NewTrip) -> Handover {
   NewTrip { giver, receiver, hours, place } = wanted
   if giver == receiver { fail calls.invalid("A trip needs two different people.") }
   span = Span.on(hours.date, hours.from, hours.until)

@@ -42,7 +42,9 @@ pub fn slot(guide: Villager, when: Str) -> Slot {
 }
 
 pub fn Village.book(self, name: Str, guide: Villager, when: Str, wanted: [NewTrip] = []) -> Text {
-  @sue.client.send(Server.visits.book(slot(guide, when), Party { name, size: 12 }, new_trips: copy wanted))
+  @sue.client.send(
+    Server.visits.book(slot(guide, when), Party { name, size: 12 }, new_trips: copy wanted)
+  )
 }
 
 pub fn trip(giver: Villager, receiver: Villager, when: Str, place: Str = "") -> NewTrip {

@@ -107,6 +107,7 @@ fn make_room(
 ) -> Span {
   spec at = (old db).wall_time(now)
   claim identical(db, State { ..old db, plan: db.plan, trips: db.trips })
+  claim promises.alters_no_trip(old db, db) and promises.revives_no_trip(old db, db.plan)
   claim promises.forgets_no_handover(old db.plan, db.plan, at, asked)
   claim if promises.has_missed_extra(old db, now) { fails }
   claim if succeeds {
@@ -134,7 +135,6 @@ fn make_room(
     )
   }
 
-  proof forecast.plan_holds_good(room.situation, db, plan)
   db.plan = plan
   span
 }

@@ -23,7 +23,12 @@ view BookingScreen(date: Date? = none) at "/visits/new" in Shell {
     edits={edit @draft}
     key={1}
     on.submit={
-      id = await Server.visits.book(@choice.slot(), form, asked: @choice.asked(@found, @trial), new_trips: @choice.new_trips(@found))
+      id = await Server.visits.book(
+        @choice.slot(),
+        form,
+        asked: @choice.asked(@found, @trial),
+        new_trips: @choice.new_trips(@found),
+      )
       form.reset()
       toasts.show("The visit is booked.", kind: :success)
       router.push("/visits/{id}")

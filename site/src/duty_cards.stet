@@ -22,7 +22,12 @@ pub view DutyCards(duties: [Duty], my_id: Str, today: Date) {
   <ul class="duties">
     for duty in duties key key_of(duty) {
       match duty {
-        :errand(errand) => <ErrandCard errand={errand} my_id={my_id} today={today} to_call_off={@to_call_off}/>
+        :errand(errand) => <ErrandCard
+          errand={errand}
+          my_id={my_id}
+          today={today}
+          to_call_off={@to_call_off}
+        />
         :guide(visit) => <GuidingCard visit={visit} today={today}/>
       }
     }

@@ -59,7 +59,9 @@ pub view RepairOffer(visit: Str = "") {
 
 // The parties that neither a chain nor special trips would rescue.
 fn beyond_rescue(repair: Repair) -> List<Text> {
-  repair.lost.filter(lost => not repair.by_trip.any(it => it.visit.id == lost.id)).map(it => copy it.party)
+  repair.lost
+    .filter(lost => not repair.by_trip.any(it => it.visit.id == lost.id))
+    .map(it => copy it.party)
 }
 
 fn has_changes(repair: Repair) -> Bool {

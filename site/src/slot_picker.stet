@@ -56,9 +56,15 @@ pub fn Choice.asked(self, found: Availability?, trial: Trial?) -> Text? {
   changes.ask_first?.id
 }
 
-// `found` is who can guide at the chosen hours, `trial` is what the chosen trips would do, and `visit`
-// is the id of the one that's being moved. `children` is the rest of the form.
-pub view SlotPicker(edit choice: Choice, found: Availability?, trial: Trial?, visit: Str = "", children: view()) {
+// `found` is who can guide at the chosen hours, `trial` is what the chosen trips would do, and
+// `visit` is the id of the one that's being moved. `children` is the rest of the form.
+pub view SlotPicker(
+  edit choice: Choice,
+  found: Availability?,
+  trial: Trial?,
+  visit: Str = "",
+  children: view(),
+) {
   live chosen = @choice.option_in(found)
 
   // The end moves along with the start.
@@ -129,7 +135,14 @@ fn summary(verdict: Verdict) -> Text {
   }
 }
 
-view Outcome(verdict: Verdict, edit entries: List<TripEntry>, trial: Trial?, visit: Str, slot: Slot, on.day: Date) {
+view Outcome(
+  verdict: Verdict,
+  edit entries: List<TripEntry>,
+  trial: Trial?,
+  visit: Str,
+  slot: Slot,
+  on.day: Date,
+) {
   <div class="card stack outcome" role={if verdict is not :needs_trips(_, _) { "status" }}>
     match verdict {
       :possible(changes) => {

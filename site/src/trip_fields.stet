@@ -27,7 +27,9 @@ fn TripEntry.is_for(self, suggestion: Suggestion) -> Bool {
   @suggested.0 == suggestion.giver.id and @suggested.1 == suggestion.receiver.id
 }
 
-fn TripEntry.hours(self) -> Hours? { Hours { date: try @date, from: try @from, until: try @until } }
+fn TripEntry.hours(self) -> Hours? {
+  Hours { date: try @date, from: try @from, until: try @until }
+}
 
 pub fn new_trips(entries: [TripEntry], suggested: [Suggestion]) -> List<NewTrip> {
   suggested.map(suggestion => {
@@ -69,6 +71,7 @@ pub view TripFields(edit entries: List<TripEntry>, suggested: [Suggestion], tria
 
   for suggestion in suggested key "{suggestion.giver.id} {suggestion.receiver.id}" {
     at = @entries.find_where(it => it.is_for(suggestion)) else continue
+    // allow(old-index): Entries are only added at the end.
     <OneTrip entry={edit @entries[at]} suggestion={suggestion} people={people}/>
   }
   <div class="stack trial" role="status">
@@ -88,7 +91,9 @@ view OneTrip(edit entry: TripEntry, suggestion: Suggestion, people: [Person]) {
   earliest = suggestion.after.map(it => words.day_and_time(it)) else "now"
 
   <fieldset class="trip">
-    <legend>"{giver} to {receiver}, between {earliest} and {words.day_and_time(suggestion.by)}"</legend>
+    <legend>
+      "{giver} to {receiver}, between {earliest} and {words.day_and_time(suggestion.by)}"
+    </legend>
     if not suggestion.share_a_day {
       <p class="alert warning">
         "{giver} or {receiver} is away on each of those days, so try someone else at one end."

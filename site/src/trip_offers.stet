@@ -21,7 +21,9 @@ pub view TripOffers(offers: [TripOffer], first: Str) {
         "Visit to rescue"
         <select value={offer.visit.id} on.change={@chosen = value}>
           for it in offers key it.visit.id {
-            <option value={it.visit.id}>"{it.visit.party}, {words.day_and_hours(it.visit.span)}"</option>
+            <option value={it.visit.id}>
+              "{it.visit.party}, {words.day_and_hours(it.visit.span)}"
+            </option>
           }
         </select>
       </label>

@@ -127,7 +127,13 @@ view MoveScreen(id: Text) at "/visits/{id}/move" in Shell {
   <form
     class="wide-form"
     on.submit={
-      await Server.visits.move(id, @decision.seen, @choice.slot(), asked: @choice.asked(@found, @trial), new_trips: @choice.new_trips(@found))
+      await Server.visits.move(
+        id,
+        @decision.seen,
+        @choice.slot(),
+        asked: @choice.asked(@found, @trial),
+        new_trips: @choice.new_trips(@found),
+      )
       toasts.show("The visit has been changed.", kind: :success)
       router.push("/visits/{id}")
     }

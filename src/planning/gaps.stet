@@ -12,7 +12,9 @@ pub data Stretch { from: Position, guide: Text, deadline: WallTime }
 pub fn around(situation: Situation, served: [Stop], new: Stop) -> List<Stretch> {
   previous = served.filter(it => it.span.starts < new.span.starts).max_by(it => it.span.starts)
   next = served.filter(it => it.span.starts > new.span.starts).min_by(it => it.span.starts)
-  var stretches: List<Stretch> = [stretch_to(new, previous.map(it => after(it)) else situation.start)]
+  var stretches: List<Stretch> = [
+    stretch_to(new, previous.map(it => after(it)) else situation.start),
+  ]
   if next is some(later) { stretches.push(stretch_to(later, after(new))) }
 
   preferences = Preferences { agreed: [], now: situation.now }

@@ -29,6 +29,16 @@ pub fn Situation.new(now: WallTime, holder: Str, meetings: [Meeting]) -> Situati
   Situation { now, start: Position { holder, since: wall_time.earliest }, meetings: to_come }
 }
 
+pub fn Situation.with_meetings(self, more: [Meeting]) -> Situation {
+  claim result.now == @now and result.start == @start
+  claim every it: Handover {
+    it.is_possible(result.meetings)
+      == (it.is_possible(@meetings) or (it.is_possible(more) and @now < it.span.ends))
+  }
+
+  Situation { ..self, meetings: Situation(@now, @start.holder, @meetings + more).meetings }
+}
+
 pub type Outlook =
   | on_track
   | missed(Handover)      // Its meeting is over, and the receiver hasn't confirmed.
