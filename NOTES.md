@@ -2,6 +2,8 @@
 
 ## Open questions
 - **Does a special trip that's called off leave the journey at once?** No. Like a handover whose occasion is called off, it shows as "Can't happen" until the secretary changes the plan, and counts as missed if its time passes first. The key may have changed hands after all, so until then its receiver can still confirm.
+- **What if a suggested trip's two people can't make it?** If either is disabled, or away for the whole stretch, no trip is suggested and the guide is listed with that reason. If they only have no day in common, it's still suggested, with a warning to change one of them, though nobody else may do.
+- **Are a missed trip's two people told when a repair drops it?** No. As with any missed handover, they were mailed that it was missed, and its time has passed.
 
 ## Rules that always hold
 The key
@@ -59,7 +61,7 @@ Special trips
 - Where only the key stands in the way of a booking or a move, a trip is suggested for each stretch that no chain serves: to this guide from the previous visit's guide or else the holder, and on to the next visit's guide. The visits that count are those that a booking protects.
 - Each guide is listed with how many trips they need, fewest first, or else with why they can't guide.
 - A visit and its new trips, two at most, are saved together or not at all. A trip is refused if it starts in the past, if either person is away that day or disabled, or if the booking can do without it.
-- A repair offers trips in the same way, a visit at a time, for each flagged visit that no chain rescues and trips would.
+- A repair offers trips in the same way, a visit at a time, for each flagged visit yet to start that no chain rescues and trips would.
 - Calling a trip off is never refused for the key's sake, flags the visits that relied on it, and can't be undone.
 - Later plans keep a trip as they do any planned handover, and may use it for other visits. One that a change drops is gone for good.
 
