@@ -1,6 +1,7 @@
 // Finds where a special trip would have to carry the key, for a visit that no plan can take in.
 import /share/wall_time { WallTime }
-import ./chain { Position }
+import ./chain { Handover, Position }
+import ./planner
 import ./search { Preferences, find_chain }
 import ./situation { Situation, Stop }
 
@@ -10,21 +11,42 @@ pub data Stretch { from: Position, guide: Text, deadline: WallTime }
 // Of the stretch to the new visit and the one on from it, returns those that no chain serves. The
 // `served` visits have to keep the key, and none of them overlaps the new one.
 pub fn around(situation: Situation, served: [Stop], new: Stop) -> List<Stretch> {
+  // There's only a gap if no plan at all would do.
+  claim if result.size > 0 and (every stop in served { not stop.span.overlaps(new.span) }) {
+    every plan: List<Handover> {
+      not situation.reaches(plan, new) or (any stop in served { not situation.reaches(plan, stop) })
+    }
+  }
+
   previous = served.filter(it => it.span.starts < new.span.starts).max_by(it => it.span.starts)
   next = served.filter(it => it.span.starts > new.span.starts).min_by(it => it.span.starts)
-  var stretches: List<Stretch> = [
-    stretch_to(new, previous.map(it => after(it)) else situation.start),
-  ]
-  if next is some(later) { stretches.push(stretch_to(later, after(new))) }
-
-  preferences = Preferences { agreed: [], now: situation.now }
-  stretches.filter(
-    it => find_chain(situation.meetings, it.from, it.guide, it.deadline, preferences) is none
-  )
+  var found = List<Stretch>()
+  if between(situation, copy previous, new) is some(gap) { found.push(gap) }
+  if next is some(later) and between(situation, copy new, later) is some(gap) { found.push(gap) }
+  found
 }
 
-fn after(stop: Stop) -> Position { Position { holder: stop.guide, since: stop.span.ends } }
+// The stretch starts from the holder if there's no previous visit.
+fn between(situation: Situation, previous: Stop?, stop: Stop) -> Stretch? {
+  claim if result is not none and previous is none {
+    every plan: List<Handover> { not situation.reaches(plan, stop) }
+  }
 
-fn stretch_to(stop: Stop, from: Position) -> Stretch {
+  claim if result is not none and previous is some(first) and first.span.ends <= stop.span.starts {
+    every plan: List<Handover> {
+      not (situation.reaches(plan, first) and situation.reaches(plan, stop))
+    }
+  }
+
+  from = previous.map(it => Position { holder: it.guide, since: it.span.ends }) else situation.start
+  preferences = Preferences { agreed: [], now: situation.now }
+  if find_chain(situation.meetings, from, stop.guide, stop.span.starts, preferences) is not none {
+    return none
+  }
+
+  proof if previous is some(first) and first.span.ends <= stop.span.starts {
+    planner.needs_a_leg_between(situation, first, stop)
+  }
+
   Stretch { from, guide: stop.guide, deadline: stop.span.starts }
 }

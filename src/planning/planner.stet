@@ -3,6 +3,7 @@
 part planner_proofs
 
 import ./chain { Handover, Meeting, Position, delivers, is_sound, position_after }
+import ./gaps
 import ./search { Preferences, find_chain }
 import ./situation { Situation, Stop, needed_for }
 
@@ -44,8 +45,12 @@ pub fn repair(situation: Situation, booked: [Stop], plan: [Handover]) -> List<Ha
   claim if are_apart(booked) { rescues_all_it_can(situation, booked, plan, result) }
 
   var served = on_track(situation, booked, plan)
-  var best = try_route(situation, served, plan) else copy plan
   flagged = booked.filter(stop => not served.has(stop)).sorted_by(stop => stop.span.starts)
+
+  // Planning the whole calendar again for each visit is slow. So it's planned once, for all that
+  // fit between their neighbors, and the loop checks that guess.
+  var best =
+    try_route(situation, with_those_that_fit(situation, served, flagged), plan) else copy plan
   for done, stop in flagged {
     invariant every kept in on_track(situation, booked, plan) { served.has(kept) }
     invariant best == plan or situation.allows(best)
@@ -66,18 +71,27 @@ pub fn repair(situation: Situation, booked: [Stop], plan: [Handover]) -> List<Ha
       }
     }
 
-    // Usually just the first few are lost, so taking all the rest at once saves many searches.
-    if try_route(situation, copy served + flagged[done..], plan) is some(whole) {
-      proof if are_apart(booked) { has_done_its_best(situation, booked, plan, served, whole) }
-      return whole
+    if not situation.is_on_track(best, stop) {
+      if not gaps.around(situation, served, stop).is_empty() { continue }
+      best = try_route(situation, copy served + [stop], plan) else continue
     }
 
-    best = try_route(situation, copy served + [stop], plan) else continue
     served.push(stop)
   }
 
   proof if are_apart(booked) { has_done_its_best(situation, booked, plan, served, best) }
   best
+}
+
+fn with_those_that_fit(situation: Situation, served: [Stop], flagged: [Stop]) -> List<Stop> {
+  claim every stop in served { result.has(stop) }
+
+  var stops: List<Stop> = copy served
+  for stop in flagged {
+    if gaps.around(situation, stops, stop).is_empty() { stops.push(stop) }
+  }
+
+  stops
 }
 
 fn try_route(situation: Situation, stops: [Stop], agreed: [Handover]) -> List<Handover>? {

@@ -83,6 +83,19 @@ proof fn needs_every_leg(situation: Situation, stops: [Stop], at: Int, free: Pos
   }
 }
 
+pub proof fn needs_a_leg_between(situation: Situation, first: Stop, next: Stop) {
+  require first.span.ends <= next.span.starts
+  require every leg: List<Handover> {
+    not delivers(situation.meetings, free_after(first), leg, next.guide, next.span.starts)
+  }
+
+  claim every plan: List<Handover> {
+    not (situation.reaches(plan, first) and situation.reaches(plan, next))
+  }
+
+  needs_every_leg(situation, [first, next], 1, free_after(first))
+}
+
 // In a plan that reaches two visits, the handovers between them lead from one guide to the other.
 proof fn has_leg_between(situation: Situation, plan: [Handover], first: Stop, next: Stop) {
   require situation.reaches(plan, first) and situation.reaches(plan, next)
