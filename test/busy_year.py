@@ -1,7 +1,8 @@
 #!/usr/bin/env python3
 """Fills the built server with a very busy year, and checks that the planner still answers quickly.
 
-It has 30 volunteers and 15 weekly occasions, and tries to book a visit on every other day.
+It has 30 volunteers and 15 weekly occasions, and tries to book a visit on every other day. Some
+days get a second, by a special trip.
 """
 import datetime
 import http.cookiejar
@@ -16,6 +17,7 @@ import uuid
 
 URL = os.environ["URL"]
 SLOWEST_ALLOWED = 5  # seconds
+SLOWEST_LIST_OF_GUIDES = 1
 opener = urllib.request.build_opener(urllib.request.HTTPCookieProcessor(http.cookiejar.CookieJar()))
 slowest = {}
 
@@ -76,6 +78,20 @@ def book_a_year(dice, people):
     return booked
 
 
+def book_by_trips(days_from_now):
+    """Books an hour after another visit, which leaves no occasion between the two."""
+    wanted = {"date": day(days_from_now), "from": "16:00", "until": "16:45"}
+    options = call("availability/guides", visit="", wanted=wanted)["guides"]
+    trip_hours = {**wanted, "from": "15:15", "until": "15:45"}
+    giver, guide = options[0]["guide"]["id"], options[1]["guide"]["id"]
+    proposal = {
+        "slot": {"hours": wanted, "guide": guide},
+        "new_trips": [{"giver": giver, "receiver": guide, "hours": trip_hours, "place": "é" * 80}],
+    }
+    if "possible" in json.dumps(call("availability/with_trips", visit="", wanted=proposal)):
+        call("visits/book", party={"name": "Latecomers", "size": 4}, **proposal)
+
+
 def use_each_screen(people):
     call("availability/guides", visit="", wanted=hours(101))
     moving = call("visit_lists/all")[50]["id"]
@@ -83,7 +99,7 @@ def use_each_screen(people):
     call("availability/other_days", visit="", slot={"hours": hours(101), "guide": people[1]})
     for name in ["journey/to_come", "duties/mine", "visit_lists/all", "calendar/month", "repairs/preview"]:
         call(name)
-    for name in ["absences/everyone", "custody/whereabouts", "directory/invitees"]:
+    for name in ["absences/everyone", "custody/whereabouts", "directory/invitees", "trips/to_call_off"]:
         call(name)
     call("occasion_lists/one", id=call("occasion_lists/all")[0]["id"], whole_year=True)
 
@@ -94,10 +110,20 @@ def main():
     people = set_up_village(dice)
     booked = book_a_year(dice, people)
     assert booked > 50, booked
+    for days_from_now in range(20, 360, 6):
+        book_by_trips(days_from_now)
+    trips = call("trips/to_call_off")
+    assert len(trips) > 20, trips
 
     # Everyone's holiday is after the last visit, so it gets in the way of none.
     for person in people:
         call("absences/add", first=day(361), last=day(365), volunteer=person)
+    use_each_screen(people)
+
+    # No chain rescues these visits, which is the most work for a repair when they come last.
+    for trip in trips[-10:]:
+        call("trips/call_off", id=trip)
+    assert len(call("repairs/preview")["by_trip"]) >= 10
     use_each_screen(people)
 
     # The holder going away breaks the first handover, which flags every visit.
@@ -107,8 +133,9 @@ def main():
     use_each_screen(people)
     call("repairs/apply", seen=repair)
 
-    print(f"{booked} visits.", ", ".join(f"{name} {took:.2f}s" for name, took in slowest.items()))
+    print(f"{booked} visits, and {len(trips)} more by trips.", ", ".join(f"{name} {took:.2f}s" for name, took in slowest.items()))
     assert max(slowest.values()) < SLOWEST_ALLOWED
+    assert slowest["availability/guides"] < SLOWEST_LIST_OF_GUIDES
 
 
 settings = {"ADMIN_EMAIL": "admin@example.com", "ADMIN_PASSWORD": "a-long-password", "SMTP": "log"}

@@ -36,7 +36,10 @@ pub fn find_chain(
     every other: List<Handover> { not delivers(meetings, start, other, guide, deadline) }
   }
 
-  routes = explore(meetings, start, deadline, preferences)
+  // Every handover that's tried is looked up among the agreed, so leave out the rest of the year's.
+  agreed =
+    preferences.agreed.filter(it => start.since <= it.span.starts and it.span.ends <= deadline)
+  routes = explore(meetings, start, deadline, Preferences { agreed, now: preferences.now })
   prove every other: List<Handover> {
     if delivers(meetings, start, other, guide, deadline) { can_reach(routes, guide, deadline) }
   } by {

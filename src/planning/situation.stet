@@ -73,7 +73,7 @@ pub fn Situation.outlook(self, plan: [Handover], stop: Stop) -> Outlook {
   needed = needed_for(plan, stop)
   for done, handover in needed {
     if handover.span.is_over(@now) { return :missed(handover) }
-    if not handover.is_possible(@meetings) { return :called_off(handover) }
+    if not @has_meeting_for(handover) { return :called_off(handover) }
     if not position_after(@start, needed, done).is_with(handover.giver, handover.span.starts) {
       return :no_chain
     }
@@ -81,6 +81,13 @@ pub fn Situation.outlook(self, plan: [Handover], stop: Stop) -> Outlook {
 
   is_with_guide = position_after(@start, needed, needed.size).is_with(stop.guide, stop.span.starts)
   if is_with_guide { :on_track } else { :no_chain }
+}
+
+fn Situation.has_meeting_for(self, handover: Handover) -> Bool {
+  claim result == handover.is_possible(@meetings)
+
+  first = @meetings.partition_point(it => it.span.starts < handover.span.starts)
+  handover.is_possible(@meetings[first..])
 }
 
 pub fn Situation.is_on_track(self, plan: [Handover], stop: Stop) -> Bool {
