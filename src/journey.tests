@@ -20,6 +20,8 @@ import ./handovers
 import ./absences
 import ./occasions
 import ./people
+import ./suggestions { Suggestion }
+import ./trips { NewTrip }
 
 test "a visit is flagged just when the key won't get to it, whatever went wrong before"
     with scenarios {
@@ -48,7 +50,7 @@ fn Season.new(seed: Int) -> Season {
 }
 
 fn Season.take_a_step(edit self) {
-  match @dice.below(34) {
+  match @dice.below(41) {
     0..=7 => @book()
     8..=10 => @move_a_visit()
     11 => @cancel_a_visit()
@@ -64,6 +66,9 @@ fn Season.take_a_step(edit self) {
     28 => @add_or_remove_an_occasion()
     29 => @join_or_leave_an_occasion()
     30..=31 => @leave_an_extra_unconfirmed()
+    32..=36 => @book_with_trips()
+    37 => @rescue_with_trips()
+    38 => @call_off_a_trip()
     else => @disable_or_enable_someone()
   }
 
@@ -75,11 +80,12 @@ fn Season.take_a_step(edit self) {
   // Trouble is often seen to at once, or few changes would meet a handover that's in doubt, and few
   // repairs would have anything to rescue.
   if @model.begun().is_empty() and @model.handover_statuses().all(it => it == "planned") { return }
-  match @dice.below(8) {
+  match @dice.below(10) {
     0..=1 => @repair()
     2..=3 => @confirm_one()
     4 => @cancel_a_visit()
     5 => @move_a_visit()
+    6..=7 => @rescue_with_trips()
     else => return
   }
 
@@ -106,6 +112,8 @@ fn Season.compare(self) {
   expect whereabouts.holder?.id == @model.holder
   expect whereabouts.announced_to?.id == @model.extra?.receiver
   expect whereabouts.is_missed == (@model.missed_extra() is not none)
+  expect whereabouts.is_in_doubt
+    == (@model.missed_extra() is not none or @model.handover_statuses().has("missed"))
   (handovers, shown) = (@handovers(), @visits())
   expect handovers.map(it => planned(it)) == @model.plan
   expect handovers.map(it => Text(it.status.name)) == @model.handover_statuses()
@@ -140,6 +148,47 @@ fn Season.move_a_visit(edit self) {
   @judge_booking(visit.visit, wanted, moved is not none, asked)
 }
 
+// This is within a few days, when there's seldom a chain.
+fn Season.book_with_trips(edit self) {
+  var wanted = @any_slot()
+  wanted.hours.date = days_after(@model.now.date(), @dice.below(5))
+  options = @sue.client.send(Server.availability.guides("", wanted.hours)).guides
+  option = options.first_where(it => it.guide.id == wanted.guide) else return
+  :needs_trips(_, suggested) = option.verdict else return
+  @arrange_trips("", wanted, suggested)
+}
+
+fn Season.rescue_with_trips(edit self) {
+  offers = @sue.client.send(Server.repairs.preview()).by_trip
+  offer = offers.get(@dice.below(max(offers.size, 1))) else return
+  @arrange_trips(offer.visit.id, offer.slot, offer.suggested)
+}
+
+// `visit` is the id of the one that's being rescued, or "" for a new one.
+fn Season.arrange_trips(edit self, visit: Str, slot: Slot, suggested: [Suggestion]) {
+  expect suggested.map(it => (copy it.giver.id, copy it.receiver.id))
+    == @model.trips_needed(Stop { visit, guide: slot.guide, span: span_of(slot.hours) })
+  var new_trips = List<NewTrip>()
+  for suggestion in suggested { new_trips.push(@trip_near(suggestion)) }
+  if new_trips.size == 1 and @dice.below(6) == 0 { new_trips.push(@trip_near(suggested[0])) }
+
+  proposal = availability.Proposal { slot, new_trips }
+  trial = @sue.client.send(Server.availability.with_trips(visit, proposal))
+  asked = if trial is :possible(change) { change.ask_first?.id } else { none }
+  saved = if visit.is_empty() {
+    party = Party { name: "Visitors", size: 2 }
+    attempt(@sue, Server.visits.book(slot, party, asked: asked, new_trips: new_trips))
+  } else {
+    attempt(
+      @sue,
+      Server.visits.move(visit, Seen.of(slot), slot, asked: asked, new_trips: new_trips),
+    ).map(_ => Text(visit))
+  }
+
+  expect (trial is :possible(_)) == (saved is not none)
+  @judge_booking(saved else visit, slot, saved is not none, asked, new_trips)
+}
+
 // Whatever else is wrong, a visit that's on track can be saved where it already is.
 fn Season.check_visits_can_stay(self) {
   for visit in @model.on_track() {
@@ -149,13 +198,31 @@ fn Season.check_visits_can_stay(self) {
   }
 }
 
-fn Season.judge_booking(edit self, id: Str, slot: Slot, is_accepted: Bool, asked: Text?) {
-  Hours { date, from, until } = slot.hours
-  span = Span { starts: WallTime(date, from), ends: WallTime(date, until) }
-  new = Stop { visit: id, guide: slot.guide, span }
-  promised = @model.after_booking(new)
+fn Season.judge_booking(
+  edit self,
+  id: Str,
+  slot: Slot,
+  is_accepted: Bool,
+  asked: Text?,
+  new_trips: [NewTrip] = [],
+) {
+  new = Stop { visit: id, guide: slot.guide, span: span_of(slot.hours) }
+  wanted = List.filled_by(new_trips.size, i => {
+    NewTrip { giver, receiver, hours, .. } = new_trips[i]
+    Handover { giver, receiver, occasion: "new {i}", span: span_of(hours) }
+  })
+
+  promised = @model.after_booking(new, wanted)
   expect is_accepted == (promised is not none)
   if not is_accepted { return }
+
+  // The server gives each trip its id.
+  for trip in wanted {
+    saved = @plan().filter(it => it == Handover { ..trip, occasion: it.occasion })
+    expect saved.size == 1
+    @model.trips.append(saved)
+  }
+
   @model.visits = in_order(@model.visits.filter(it => it.visit != id) + [new])
   @take_the_new_plan(promised else never, asked: asked)
 }
@@ -222,6 +289,7 @@ fn Season.confirm_one(edit self) {
   safe = @model.on_track()
   @model.holder = copy receiver
   _ = @model.plan.remove(0)
+  @model.trips.retain(it => it != handover)
   expect ids(safe, without: @model.on_track()).is_empty()
 }
 
@@ -230,6 +298,7 @@ fn Season.confirm_one(edit self) {
 fn Season.take_the_new_plan(edit self, promised: [Stop], asked: Text? = none) {
   plan = @plan()
   expect asked == @model.begun().first_where(it => not plan.has(it))?.receiver
+  @model.trips.retain(it => plan.has(it))
   @model.plan = plan
   expect @model.handover_statuses().all(status => status == "planned")
   expect @model.on_track() == promised
@@ -257,6 +326,12 @@ fn Season.leave_an_extra_unconfirmed(edit self) {
   since = @model.extra?.since else return
   minutes = [720, 1440, 1441, 1441][@dice.below(4)]
   @skip_to(max(WallTime { minutes: since.minutes + minutes }, @model.now))
+}
+
+fn Season.call_off_a_trip(edit self) {
+  if @model.trips.is_empty() { return }
+  trip = @model.trips.remove(@dice.below(@model.trips.size))
+  @sue.client.send(Server.trips.call_off(trip.occasion))
 }
 
 fn Season.call_off_the_extra(edit self) {
@@ -425,6 +500,28 @@ fn Season.any_slot(edit self) -> Slot {
   Slot { hours: @any_hours(date), guide: @anyone().id }
 }
 
+// This is usually as suggested, but may be a minute too early or late, or from someone else.
+fn Season.trip_near(edit self, suggestion: Suggestion) -> NewTrip {
+  (first, last) = (Int((suggestion.after else @model.now).minutes), suggestion.by.minutes - 15)
+  minutes = match @dice.below(12) {
+    0 => first - 1
+    1 => last + 1
+    2..=3 => first
+    4..=5 => last
+    else => first + @dice.below(max(last - first, 1))
+  }
+
+  starts = WallTime { minutes }
+  from = starts.time_of_day()
+  giver = if @dice.below(6) == 0 { @anyone().id } else { copy suggestion.giver.id }
+  hours = Hours { date: starts.date(), from, until: from.plus(15m) }
+  NewTrip {
+    giver,
+    receiver: suggestion.receiver.id,
+    hours: if from < hours.until { hours } else { @any_hours(hours.date) },
+  }
+}
+
 // One that repeats may have begun some weeks ago.
 fn Season.any_details(edit self) -> occasions.Details {
   (repeat, soon) = (Repeat.all[@dice.below(4)], days_after(@model.now.date(), @dice.below(7)))
@@ -478,6 +575,10 @@ fn Season.visits(self) -> List<ShownVisit> {
 fn planned(shown: ShownHandover) -> Handover {
   ShownHandover { giver, receiver, occasion_id, span, .. } = shown
   Handover { giver: giver.id, receiver: receiver.id, occasion: occasion_id, span }
+}
+
+fn span_of(hours: Hours) -> Span {
+  Span { starts: WallTime(hours.date, hours.from), ends: WallTime(hours.date, hours.until) }
 }
 
 fn seen(visit: Stop) -> Seen<Slot> {

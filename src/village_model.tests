@@ -23,7 +23,8 @@ pub data Gathering {
 // An extra handover that hasn't been confirmed. The wait for it began during the minute `since`.
 pub data Extra { receiver: Text, since: WallTime }
 
-// `visits` has those that are neither over nor cancelled, in order.
+// `visits` has those that are neither over nor cancelled, in order. `trips` has the special trips
+// that haven't been confirmed, called off or dropped.
 pub data Model {
   now: WallTime,
   holder: Text,
@@ -32,6 +33,7 @@ pub data Model {
   disabled: List<Text> = [],
   visits: List<Stop> = [],
   plan: List<Handover> = [],
+  trips: List<Handover> = [],
   extra: Extra? = none,
 }
 
@@ -67,6 +69,13 @@ fn Model.meetings(self) -> List<Meeting> {
     }
   }
 
+  for trip in @trips.filter(it => @now < it.span.ends) {
+    Handover { giver, receiver, occasion, span } = trip
+    if @is_available(giver, span.date()) and @is_available(receiver, span.date()) {
+      found.push(Meeting { occasion, span, people: [giver, receiver], giver })
+    }
+  }
+
   found
 }
 
@@ -79,6 +88,7 @@ pub fn Model.handover_statuses(self) -> List<Text> {
       it.occasion == occasion
         and it.span == span
         and it.people.has(giver)
+        and (it.giver else giver) == giver
         and it.people.has(receiver)
     })
 
@@ -133,12 +143,39 @@ fn Model.can_add(self, kept: [Stop], visit: Stop) -> Bool {
 
 // The visits that have to be on track once this one is booked or moved, or none if that has to be
 // refused. It has to leave room for those that have a chance as things stand, and for no others.
-pub fn Model.after_booking(self, new: Stop) -> List<Stop>? {
+// It has to need each of its new trips.
+pub fn Model.after_booking(self, new: Stop, new_trips: [Handover]) -> List<Stop>? {
   others = @visits.filter(it => it.visit != new.visit)
   is_taken = others.any(it => it.span.starts < new.span.ends and new.span.starts < it.span.ends)
   if is_taken or new.span.starts < @now or @missed_extra() is not none { return none }
   kept = @after_repair().filter(it => others.has(it))
-  if @can_add(kept, new) { @with_rescued(kept + [new], others) } else { none }
+  for trip in new_trips {
+    if trip.span.starts < @now { return none }
+    if @with_trips(new_trips.filter(it => it != trip)).can_add(kept, new) { return none }
+  }
+
+  hoped = @with_trips(new_trips)
+  if hoped.can_add(kept, new) { hoped.with_rescued(kept + [new], others) } else { none }
+}
+
+fn Model.with_trips(self, more: [Handover]) -> Model { Model { ..self, trips: @trips + more } }
+
+// The giver and the receiver for each stretch around this visit that no chain serves.
+pub fn Model.trips_needed(self, new: Stop) -> List<(Text, Text)> {
+  kept = @after_repair().filter(it => it.visit != new.visit)
+  previous = kept.last_where(it => it.span.starts < new.span.starts)
+  giver = previous?.guide else @holder
+  var needed = List<(Text, Text)>()
+  if not can_serve(@meetings(), [new], giver, previous?.span.ends.minutes else 0) {
+    needed.push((giver, new.guide))
+  }
+
+  if kept.first_where(it => it.span.starts > new.span.starts) is some(next)
+      and not can_serve(@meetings(), [next], new.guide, new.span.ends.minutes) {
+    needed.push((new.guide, next.guide))
+  }
+
+  needed
 }
 
 pub fn in_order(visits: [Stop]) -> List<Stop> { visits.sorted_by(visit => visit.span.starts) }
