@@ -8,12 +8,15 @@ import ./account { joined, signed_in }
 import ./main { play }
 import ./people { invited }
 import ./roles { Role }
-import ./village { Villager, add_occasion, confirming, give_key, occasion_details, slot, villager }
+import ./village {
+  Villager, add_occasion, confirming, give_key, occasion_details, slot, trip, villager,
+}
 import ./occasions
 import ./absences
 import ./visits { Party }
 import ./availability
 import ./repairs
+import ./trips
 
 with scenarios
 
@@ -30,6 +33,7 @@ test "each route keeps users apart" {
     :shared("/_calls/museum/settings"),
     :shared("/_calls/museum/today"),
     :shared("/_calls/occasion_lists/*"),
+    :shared("/_calls/trips/to_call_off"),  // It only has ids, which are on the journey too.
     :shared("/_calls/visit_lists/*"),
     // Anyone may say that they go to an occasion, whoever added it.
     :shared_input("POST /_calls/occasions/set_regular", "id"),
@@ -181,7 +185,16 @@ fn carry_the_key(secretary: Villager, volunteer: Villager, name: Str) {
   date = if name == access_test.names[0] { "03-05" } else { "03-06" }
   arrange_visits(secretary.client, volunteer, name, date)
   volunteer.client.send(confirming(secretary, "03-02 19:30"))
+  call_off_a_trip(secretary, volunteer, date)
   volunteer.client.send(Server.absences.add(day("04-01"), day("04-08")))
+}
+
+// The key goes by a trip after the volunteer's last visit, and they call that off.
+fn call_off_a_trip(secretary: Villager, volunteer: Villager, date: Str) {
+  wanted = trip(volunteer, secretary, "{date} 20:00-20:30")
+  (evening, party) = (slot(secretary, "{date} 21:00-22:00"), Party { name: "Late", size: 2 })
+  _ = secretary.client.send(Server.visits.book(evening, party, new_trips: [wanted]))
+  volunteer.client.send(Server.trips.call_off(volunteer.client.send(Server.trips.to_call_off())[0]))
 }
 
 // Uses each route about visits, and leaves one booked.
