@@ -117,6 +117,8 @@
 .outcome .note { margin: 0 }
 .trip { display: grid; gap: .75rem; min-width: 0 }
 .trip .fields { grid-template-columns: repeat(auto-fit, minmax(8rem, 1fr)); gap: .75rem }
+.trip legend { font-weight: 600 }
+.outcome:has(.trip) > .note { color: var(--muted-foreground) }
 .trip label { max-width: none }
 .dropped { color: var(--muted-foreground); font-size: .875rem }
 
@@ -125,6 +127,7 @@
 .facts dd { margin: 0; white-space: pre-line; overflow-wrap: anywhere }
 
 .trouble { display: grid; grid-template-columns: repeat(auto-fit, minmax(min(22rem, 100%), 1fr)); gap: 1rem }
+.trouble:has(.rescue) { align-items: start }
 .trouble:empty { display: none }
 .trouble p { margin-bottom: 0 }
 .repair, .rescue { align-content: start; border-radius: 1rem }

@@ -177,6 +177,7 @@ test "a trip that's called off is offered afresh, unless no trip would help" wit
     id = village.book_scouts_by_trip()
     village.cy.client.send(village.calling_off_next_trip())
     tab = village.sue.client.open_tab("/visits/{id}")
+    expect tab.texts(css(".repair > p")) == ["No handovers would be added."]
     enter_trip(tab, 1, "03-02 17:00-17:30")
     tab.click("Arrange it")
     expect village.journey() == ["2 Ann>Cy: planned", "3 Scouts: on_track"]

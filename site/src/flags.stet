@@ -81,7 +81,7 @@ view RepairCard(repair: Repair) {
       </p>
     }
     if has_changes(repair) {
-      <PlanChanges changes={repair.changes}/>
+      <PlanChanges changes={repair.changes} leaves_flags={not repair.lost.is_empty()}/>
       <div class="row">
         <button
           class.primary={not repair.rescued.is_empty()}

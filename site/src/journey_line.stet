@@ -34,8 +34,10 @@ pub view JourneyLine(steps: [Step], has_missed_extra: Bool = false, is_preview: 
 }
 
 // What a booking or a repair would ask of people.
-pub view PlanChanges(changes: Changes) {
-  if changes.added.is_empty() {
+pub view PlanChanges(changes: Changes, leaves_flags: Bool = false) {
+  if changes.added.is_empty() and leaves_flags {
+    <p>"No handovers would be added."</p>
+  } else if changes.added.is_empty() {
     <p>"No new handovers are needed."</p>
   } else {
     <JourneyLine steps={changes.added.map(it => Step.handover(copy it))} is_preview={true}/>
