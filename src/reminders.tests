@@ -81,6 +81,28 @@ test "those who had been told of a visit or a handover hear when it's off" {
   })
 }
 
+test "they hear once that it's on again when that's undone, and nobody else does" {
+  play(() => {
+    village = Village()
+    id = village.book("Rotary", village.bo, "03-03 10:00-11:00")
+    wait(6m)
+    for _ in 0..2 {
+      expect mail_after(() => village.cancel(id)).size == 3
+      expect mail_after(() => village.undo(id)) == [
+        "ann: Please give the key to Bo at Choir on Tue 2 Mar, 19:30–21:00.",
+        "bo: Ann will give you the key at Choir on Tue 2 Mar, 19:30–21:00. Please confirm when you have it.",
+        "bo: You're guiding Rotary on Wed 3 Mar, 10:00–11:00.",
+      ]
+    }
+
+    // One that's undone before the mail goes out is no news.
+    expect mail_after(() => {
+      village.cancel(id)
+      village.undo(id)
+    }).is_empty()
+  })
+}
+
 test "a handover that's confirmed early isn't said to be off" {
   play(() => {
     village = Village()

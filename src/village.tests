@@ -1,5 +1,5 @@
 // The village in which most scenes are played. It's Monday 1 March 2027, just after 09:00.
-import calls { ExportCall }
+import calls { ExportCall, Seen }
 import server/scenarios { TestClient, move_clock, wait }
 import ../share/recurrence { Repeat }
 import ../share/wall_time
@@ -11,6 +11,7 @@ import ./occasions
 import ./people { invited }
 import ./roles { Role }
 import ./trips { NewTrip }
+import ./visit_lists
 import ./visits { Party }
 
 pub data Villager { client: TestClient, id: Text }
@@ -45,6 +46,16 @@ pub fn Village.book(self, name: Str, guide: Villager, when: Str, wanted: [NewTri
   @sue.client.send(
     Server.visits.book(slot(guide, when), Party { name, size: 12 }, new_trips: copy wanted)
   )
+}
+
+pub fn Village.seen_slot(self, id: Str) -> Seen<Slot> {
+  Seen.of(@sue.client.send(Server.visit_lists.one(id)).slot)
+}
+
+pub fn Village.cancel(self, id: Str) { @sue.client.send(Server.visits.cancel(id, @seen_slot(id))) }
+
+pub fn Village.undo(self, id: Str, asked: Text? = none, wanted: [NewTrip] = []) {
+  @sue.client.send(Server.visits.undo_cancel(id, @seen_slot(id), asked: asked, new_trips: copy wanted))
 }
 
 pub fn trip(giver: Villager, receiver: Villager, when: Str, place: Str = "") -> NewTrip {

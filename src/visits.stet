@@ -75,6 +75,22 @@ export mutation cancel(_: Staff, edit db: State, edit tx: Tx, id: Text, seen: Se
   db.plan = tidied
 }
 
+// Brings back a cancelled visit, on the same terms as a new booking.
+export mutation undo_cancel(
+  _: Staff,
+  edit db: State,
+  edit tx: Tx,
+  id: Text,
+  seen: Seen<Slot>,
+  asked: Text? = none,
+  new_trips: NewTrips = [],
+) {
+  saved = visit_to_bring_back(db, tx.now, id)
+  seen.check_unchanged(slot_of(saved))
+  _ = make_room(edit db, tx.now, id, slot_of(saved), asked, new_trips)
+  db.visits.put(id, Visit { ..saved, is_cancelled: false })
+}
+
 export mutation change_party(staff: Staff, edit db: State, id: Text, change: Edit<Party>) -> Party {
   saved = access.visit(db, id)
   party = change.over(party_of(saved, contact_for(staff, db, id)))
@@ -93,6 +109,16 @@ fn visit_to_come(db: State, now: Moment, id: Str, seen: Seen<Slot>) -> Visit {
   if saved.is_cancelled { fail calls.invalid("That visit has been cancelled.") }
   if saved.span.is_over(db.wall_time(now)) { fail calls.invalid("That visit is over.") }
   seen.check_unchanged(slot_of(saved))
+  saved
+}
+
+pub fn visit_to_bring_back(db: State, now: Moment, id: Str) -> Visit {
+  saved = access.visit(db, id)
+  if not saved.is_cancelled { fail calls.invalid("That visit isn't cancelled.") }
+  if saved.span.starts <= db.wall_time(now) {
+    fail calls.invalid("It's too late to undo that, since the visit was to have started.")
+  }
+
   saved
 }
 
