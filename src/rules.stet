@@ -21,6 +21,7 @@ pub State is saved_state.Stored {
       contacts,
       told: _,
       plan,
+      former_plans: _,
     } = after
 
     is_secretary = tx.role >= Role.secretary.rank()

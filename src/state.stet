@@ -130,6 +130,9 @@ pub type State {
 
   // The handovers that haven't been confirmed, in order.
   pub plan: List<Handover> = [],
+
+  // The plan as it stood just before each visit was cancelled, unless an earlier release did that.
+  pub former_plans: store.Table<Text, List<Handover>> = store.Table(),
 }
 
 pub fn State.name_of(self, volunteer: Str) -> Text { @volunteers.get(volunteer)?.name else "" }

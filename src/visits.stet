@@ -6,6 +6,7 @@ import ../share/wall_time { Span }
 import ./access
 import ./booking { Hours, Slot }
 import ./forecast { Forecast }
+import ./former_plans
 import ./planning/chain
 import ./planning/planner
 import ./planning/situation { Stop }
@@ -62,6 +63,7 @@ export mutation cancel(_: Staff, edit db: State, edit tx: Tx, id: Text, seen: Se
   claim promises.breaks_no_chain(old db, db, now)
 
   db.visits.put(id, Visit { ..visit_to_come(db, tx.now, id, seen), is_cancelled: true })
+  db.former_plans.put(id, copy db.plan)
 
   // This drops the handovers that only this visit needed. A visit whose guide can't be there still
   // counts, since they may come back. If the chain to another is broken, or a handover that would
@@ -75,7 +77,7 @@ export mutation cancel(_: Staff, edit db: State, edit tx: Tx, id: Text, seen: Se
   db.plan = tidied
 }
 
-// Brings back a cancelled visit, on the same terms as a new booking.
+// Brings back a cancelled visit with the handovers that it had, or else on the terms of a booking.
 export mutation undo_cancel(
   _: Staff,
   edit db: State,
@@ -87,8 +89,14 @@ export mutation undo_cancel(
 ) {
   saved = visit_to_bring_back(db, tx.now, id)
   seen.check_unchanged(slot_of(saved))
-  _ = make_room(edit db, tx.now, id, slot_of(saved), asked, new_trips)
+  if new_trips.is_empty() and former_plans.restored(db, tx.now, id, saved) is some(plan) {
+    db.plan = plan
+  } else {
+    _ = make_room(edit db, tx.now, id, slot_of(saved), asked, new_trips)
+  }
+
   db.visits.put(id, Visit { ..saved, is_cancelled: false })
+  db.former_plans.remove(id)
 }
 
 export mutation change_party(staff: Staff, edit db: State, id: Text, change: Edit<Party>) -> Party {

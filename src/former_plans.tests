@@ -1,0 +1,172 @@
+import server/scenarios { kill, start }
+import ../share/wall_time { day, span }
+import ./absences
+import ./main { play }
+import ./occasions
+import ./state { Attendance, Key, Occasion, Volunteer }
+import ./village { Village, add_occasion, occasion_details, skip_to }
+
+with scenarios
+
+test "a handover comes back even at short notice, where a booking would get next week's" {
+  play(() => {
+    village = Village()
+    id = village.book("Rotary", village.bo, "03-10 10:00-11:00")
+    village.cancel(id)
+    skip_to("03-02 12:00")
+    kill()
+    start([])
+    village.undo(id)
+    expect village.journey() == ["2 Ann>Bo: planned", "10 Rotary: on_track"]
+  })
+}
+
+test "it comes back though it was another visit's cancellation that dropped it" {
+  play(() => {
+    village = Village()
+    rotary = village.book("Rotary", village.bo, "03-10 10:00-11:00")
+    school = village.book("School", village.bo, "03-11 10:00-11:00")
+    village.cancel(rotary)
+    village.cancel(school)
+    skip_to("03-02 12:00")
+    village.undo(rotary)
+    expect village.journey() == ["2 Ann>Bo: planned", "10 Rotary: on_track"]
+  })
+}
+
+test "one that can no longer happen is replaced" {
+  play(() => {
+    village = Village()
+    id = village.book("Rotary", village.bo, "03-10 10:00-11:00")
+    village.cancel(id)
+    if each(true, false) {
+      village.sue.client.send(Server.occasions.set_called_off(village.choir, day("03-02"), true))
+    } else {
+      skip_to("03-02 21:00")
+    }
+
+    village.undo(id)
+    expect village.journey() == ["9 Ann>Bo: planned", "10 Rotary: on_track"]
+  })
+}
+
+test "one that has been agreed since isn't dropped for an old one" {
+  play(() => {
+    village = Village()
+    id = village.book("Rotary", village.bo, "03-10 10:00-11:00")
+    village.cancel(id)
+    skip_to("03-02 12:00")
+    _ = village.book("School", village.bo, "03-11 10:00-11:00")
+    village.undo(id)
+    expect village.journey() == ["9 Ann>Bo: planned", "10 Rotary: on_track", "11 School: on_track"]
+  })
+}
+
+test "one that only a visit that's still cancelled needed stays off" {
+  play(() => {
+    village = Village()
+    scouts = village.book("Scouts", village.cy, "03-05 10:00-11:00")
+    school = village.book("School", village.ann, "03-08 10:00-11:00")
+    village.cancel(scouts)
+    village.cancel(school)
+    village.undo(scouts)
+    expect village.journey() == ["2 Ann>Bo: planned", "4 Bo>Cy: planned", "5 Scouts: on_track"]
+  })
+}
+
+test "the chain to a guide who is away outlasts the undo, as it did the cancellation" {
+  play(() => {
+    village = Village()
+    id = village.book("Rotary", village.bo, "03-03 10:00-11:00")
+    _ = village.book("School", village.ann, "03-08 10:00-11:00")
+    village.ann.client.send(Server.absences.add(day("03-08"), day("03-08")))
+    before = village.journey()
+    village.cancel(id)
+    expect village.journey() == ["8 School: flagged"]
+    village.undo(id)
+    expect village.journey() == before and before.has("6 Cy>Ann: planned")
+  })
+}
+
+// Ann guides School on Wednesday, and Bo guides Rotary a week later. Next week's choir is off, so
+// Rotary is flagged, and its one chance is for the key to leave Ann before School.
+fn flag_rotary(village: Village) {
+  skip_to("03-02 12:00")
+  _ = village.book("Rotary", village.bo, "03-10 10:00-11:00")
+  village.sue.client.send(Server.occasions.set_called_off(village.choir, day("03-09"), true))
+  village.sue.client.send(Server.occasions.set_called_off(village.bells, day("03-04"), true))
+}
+
+test "cancelling the wrong visit is undone, though that had given a flagged one a chance" {
+  play(() => {
+    village = Village()
+    id = village.book("School", village.ann, "03-03 10:00-11:00")
+    flag_rotary(village)
+    village.cancel(id)
+    village.undo(id)
+    expect village.journey()
+      == ["3 School: key_in_hand", "9 Ann>Bo: called_off", "10 Rotary: flagged"]
+  })
+}
+
+test "an undo can't take the last chance of a visit that was planned since" {
+  play(() => {
+    village = Village()
+    id = village.book("School", village.ann, "03-03 10:00-11:00")
+    village.cancel(id)
+    flag_rotary(village)
+    expect village.undo(id) fails e and e.message.starts_with("That would strand Rotary")
+  })
+}
+
+test "a trip that outlasted the cancellation is still used" {
+  play(() => {
+    village = Village()
+    id = village.book_scouts_by_trip()
+    _ = village.book("School", village.cy, "03-04 10:00-11:00")
+    village.cancel(id)
+    village.undo(id)
+    expect village.journey() == ["2 Ann>Cy: planned", "3 Scouts: on_track", "4 School: on_track"]
+  })
+}
+
+test "a trip that was dropped gives way to a chain, if there's one by now" {
+  play(() => {
+    village = Village()
+    id = village.book_scouts_by_trip()
+    village.cancel(id)
+    _ = add_occasion(occasion_details("Breakfast", "03-03 08:00-09:00"), [
+      copy village.ann,
+      copy village.cy,
+    ])
+    village.undo(id)
+    expect village.journey() == ["3 Ann>Cy: planned", "3 Scouts: on_track"]
+  })
+}
+
+// An earlier release saved the cancelled visit, and no former plan.
+test "a visit that an earlier release cancelled is put back too" {
+  var db = State { key: Key { holder: "ann" } }
+  for name in ["Ann", "Bo"] { db.volunteers.insert(name.lower_ascii(), Volunteer { name }) }
+  first = span("03-02 19:30-21:00")
+  db.occasions.insert("choir", Occasion {
+    title: "Choir",
+    place: "",
+    first,
+    repeat: :weekly,
+    added_by: "ann",
+  })
+
+  for id in ["ann", "bo"] { db.attendance.insert(("choir", id), Attendance {}) }
+  (guide, handovers) = each(("ann", 0), ("bo", 1))
+  school = Visit {
+    party: "School",
+    size: 12,
+    guide,
+    span: span("03-20 10:00-11:00"),
+    is_cancelled: true,
+  }
+
+  db.visits.insert("v", school)
+  expect restored(db, day("03-01").start_of_day(), "v", school)?.size == handovers
+}
