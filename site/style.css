@@ -122,6 +122,7 @@
 .trip label { max-width: none }
 .dropped { color: var(--muted-foreground); font-size: .875rem }
 
+.undo > p { margin-block: 0 }
 .facts { display: grid; grid-template-columns: auto 1fr; gap: .75rem 1.5rem; align-items: baseline }
 .facts dt { color: var(--muted-foreground) }
 .facts dd { margin: 0; white-space: pre-line; overflow-wrap: anywhere }

@@ -1,15 +1,18 @@
-// What the booking form shows as it's filled in. It tries the very checks that a booking makes.
+// What the booking form shows as it's filled in, and the offer to undo a cancellation. It tries the
+// very checks that those make.
 import time { Date }
 import server/backend { Now, Staff }
 import ../share/wall_time { days_after }
 import ./booking { Hours, Slot }
 import ./directory { Person }
 import ./forecast { Forecast }
+import ./former_plans
 import ./journey { Changes }
 import ./planning/situation { Stop }
 import ./state { State }
 import ./suggestions { Suggestion }
 import ./trips { NewTrips }
+import ./visits
 
 pub type Verdict =
   | possible(Changes)
@@ -55,6 +58,24 @@ fn verdict(db: State, room: Forecast, stop: Stop) -> Verdict {
   }
 
   :possible(journey.changes(db, room, plan))
+}
+
+// What undoing this visit's cancellation would do.
+export query undoing(_: Staff, db: State, now: Now, visit: Text) -> Verdict {
+  undo_verdict(db, now, visit) catch refusal { :refused(refusal.message) }
+}
+
+fn undo_verdict(db: State, now: Moment, id: Str) -> Verdict {
+  saved = visits.visit_to_bring_back(db, now, id)
+  if former_plans.restored(db, now, id, saved) is some(plan) {
+    return :possible(
+      journey.changes(db, Forecast(db, now, through: plan.last()?.span.date()), plan)
+    )
+  }
+
+  room = booking.room_for(db, now, id, saved.span.date())
+  _ = booking.free_span(db, room, id, Hours(saved.span))
+  verdict(db, room, forecast.stop_of(id, saved))
 }
 
 pub data Proposal { slot: Slot, new_trips: NewTrips }

@@ -55,7 +55,9 @@ pub fn Village.seen_slot(self, id: Str) -> Seen<Slot> {
 pub fn Village.cancel(self, id: Str) { @sue.client.send(Server.visits.cancel(id, @seen_slot(id))) }
 
 pub fn Village.undo(self, id: Str, asked: Text? = none, wanted: [NewTrip] = []) {
-  @sue.client.send(Server.visits.undo_cancel(id, @seen_slot(id), asked: asked, new_trips: copy wanted))
+  @sue.client.send(
+    Server.visits.undo_cancel(id, @seen_slot(id), asked: asked, new_trips: copy wanted)
+  )
 }
 
 pub fn trip(giver: Villager, receiver: Villager, when: Str, place: Str = "") -> NewTrip {

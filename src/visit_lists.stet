@@ -16,6 +16,7 @@ pub data VisitPage {
   way: List<Step>,
   may_edit: Bool,
   may_move: Bool,
+  may_undo: Bool,
 }
 
 export query one(user: User, db: State, now: Now, id: Text) -> VisitPage {
@@ -34,6 +35,9 @@ export query one(user: User, db: State, now: Now, id: Text) -> VisitPage {
       .filter(step => is_to_come and step.span().starts < saved.span.ends),
     may_edit: access.is_secretary(user),
     may_move: is_to_come and access.is_secretary(user),
+    may_undo: saved.is_cancelled
+      and ahead.situation.now < saved.span.starts
+      and access.is_secretary(user),
   }
 }
 

@@ -16,6 +16,7 @@ import ./journey_line { JourneyLine, VisitBadge }
 import ./layout { Shell }
 import ./parts { PersonChip, PhoneLink }
 import ./slot_picker { Choice, SlotPicker }
+import ./undo_offer { UndoOffer }
 
 view VisitScreen(id: Text) at "/visits/{id}" in Shell {
   live page = await Server.visit_lists.one(id)
@@ -57,6 +58,7 @@ view VisitScreen(id: Text) at "/visits/{id}" in Shell {
   }
   <div class="halves">
     <Facts page={@page}/>
+    if @page.may_undo { <UndoOffer id={id} slot={@page.slot}/> }
     if not @page.way.is_empty() {
       <section>
         <h2>"How the key gets there"</h2>
