@@ -212,3 +212,19 @@ test "visits are offered one at a time, and rescuing one keeps the next one's tr
     expect tab.is_visible("Wed 3 Mar, 17:00–17:30 · Special trip")
   })
 }
+
+test "the offer of a trip comes first, unless a chain helps" with test_tabs {
+  play(() => {
+    village = Village()
+    _ = village.book("Rotary", village.bo, "03-03 10:00-11:00")
+    chain_helps = each(false, true)
+    if chain_helps { _ = village.book("Scouts", village.cy, "03-07 10:00-11:00") }
+    skip_to("03-02 22:00")
+    expect village.sue.client.open_tab("/").texts(css(".trouble .card h2"))
+      == if chain_helps {
+        ["A new chain would rescue Scouts", "A special trip would rescue Rotary"]
+      } else {
+        ["A special trip would rescue Rotary", "No new chain would help"]
+      }
+  })
+}

@@ -51,10 +51,14 @@ pub view RepairOffer(visit: Str = "") {
       <h2>"The plan has to wait"</h2>
       <p>{reason}</p>
     </div>
-  } else if has_changes(repair) or not beyond_rescue(repair).is_empty() {
+  }
+
+  // A chain is less trouble than a trip, so it comes first if it rescues anything.
+  if not repair.rescued.is_empty() { <RepairCard repair={repair}/> }
+  <TripOffers offers={repair.by_trip} first={visit}/>
+  if repair.rescued.is_empty() and (has_changes(repair) or not beyond_rescue(repair).is_empty()) {
     <RepairCard repair={repair}/>
   }
-  <TripOffers offers={repair.by_trip} first={visit}/>
 }
 
 // The parties that neither a chain nor special trips would rescue.
