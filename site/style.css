@@ -111,6 +111,8 @@
 }
 .guide:has(:checked) { border-color: var(--primary); box-shadow: 0 0 0 1px var(--primary) }
 .guide small { display: block; color: var(--primary-text) }
+.guide.by-trip { background: var(--brass-wash) }
+.guide.by-trip small { color: var(--brass-text); font-weight: 600 }
 .guide.refused:not(:has(:checked)) { background: none; border-style: dashed }
 .guide.refused :is(b, small) { color: var(--muted-foreground); font-weight: 400 }
 .guide.refused .avatar { filter: grayscale(1) }

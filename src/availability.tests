@@ -166,10 +166,13 @@ test "guides are listed by how many trips they need, and then those who can't, w
     (village, di) = (Village(), villager("Di"))
     _ = village.book("School", village.cy, "03-05 10:00-11:00")
     di.client.send(Server.absences.add(wall_time.day("03-03"), wall_time.day("03-03")))
-    expect booking_form(village, "2027-03-03").texts(css(".guide :is(b, small)")) == [
+    tab = booking_form(village, "2027-03-03")
+    expect tab.texts(css(".guide :is(b, small)")) == [
       "Bo", "No new handovers", "Ann", "1 special trip", "Cy", "1 special trip",
       "Admin", "2 special trips", "Sue", "2 special trips", "Di", "Di is away that day.",
     ]
+
+    expect tab.texts(css(".guide.by-trip b")) == ["Ann", "Cy", "Admin", "Sue"]
   })
 }
 

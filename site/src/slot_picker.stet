@@ -113,7 +113,7 @@ pub view SlotPicker(
 }
 
 view GuideRadio(option: GuideOption, is_chosen: Bool, on.pick) {
-  <label class="guide" class.refused={option.verdict is :refused(_)}>
+  <label class="guide" class.by-trip={option.verdict is :needs_trips(_, _)} class.refused={option.verdict is :refused(_)}>
     <input
       type="radio"
       name="guide"
