@@ -11,7 +11,7 @@ import ./availability
 import ./booking { Hours, Slot }
 import ./main { play }
 import ./village { Village, Villager, status_word }
-import ./village_model { Extra, Gathering, Model, days_in_view, in_order }
+import ./village_model { Cancelled, Extra, Gathering, Model, days_in_view, in_order }
 import ./visits { Party }
 import ./occasion_lists
 import ./repairs
@@ -50,7 +50,7 @@ fn Season.new(seed: Int) -> Season {
 }
 
 fn Season.take_a_step(edit self) {
-  match @dice.below(41) {
+  match @dice.below(47) {
     0..=7 => @book()
     8..=10 => @move_a_visit()
     11 => @cancel_a_visit()
@@ -69,6 +69,8 @@ fn Season.take_a_step(edit self) {
     32..=36 => @book_with_trips()
     37 => @rescue_with_trips()
     38 => @call_off_a_trip()
+    39..=41 => @undo_a_cancellation()
+    42..=44 => @cancel_by_mistake()
     else => @disable_or_enable_someone()
   }
 
@@ -93,7 +95,7 @@ fn Season.take_a_step(edit self) {
 }
 
 fn Season.see_to_a_missed_extra(edit self) {
-  match @dice.below(12) {
+  match @dice.below(13) {
     0..=2 => @call_off_the_extra()
     3..=4 => @confirm_the_extra()
     5..=6 => @confirm_one()
@@ -101,6 +103,7 @@ fn Season.see_to_a_missed_extra(edit self) {
     8 => @repair()
     9 => @cancel_a_visit()
     10 => @move_a_visit()
+    11 => @undo_a_cancellation()
     else => @disable_or_enable_someone()
   }
 
@@ -164,7 +167,7 @@ fn Season.rescue_with_trips(edit self) {
   @arrange_trips(offer.visit.id, offer.slot, offer.suggested)
 }
 
-// `visit` is the id of the one that's being rescued, or "" for a new one.
+// `visit` is the id of the one that's being rescued or brought back, or "" for a new one.
 fn Season.arrange_trips(edit self, visit: Str, slot: Slot, suggested: [Suggestion]) {
   expect suggested.map(it => (copy it.giver.id, copy it.receiver.id))
     == @model.trips_needed(Stop { visit, guide: slot.guide, span: span_of(slot.hours) })
@@ -178,6 +181,11 @@ fn Season.arrange_trips(edit self, visit: Str, slot: Slot, suggested: [Suggestio
   saved = if visit.is_empty() {
     party = Party { name: "Visitors", size: 2 }
     attempt(@sue, Server.visits.book(slot, party, asked: asked, new_trips: new_trips))
+  } else if not @model.visits.any(it => it.visit == visit) {
+    attempt(
+      @sue,
+      Server.visits.undo_cancel(visit, Seen.of(slot), asked: asked, new_trips: new_trips),
+    ).map(_ => Text(visit))
   } else {
     attempt(
       @sue,
@@ -227,10 +235,12 @@ fn Season.judge_booking(
   @take_the_new_plan(promised else never, asked: asked)
 }
 
-fn Season.cancel_a_visit(edit self) {
-  visit = @any_visit() else return
+fn Season.cancel_a_visit(edit self) { @cancel(@any_visit() else return) }
+
+fn Season.cancel(edit self, visit: Stop) {
   @sue.client.send(Server.visits.cancel(visit.visit, seen(visit)))
   @model.visits.retain(it => it != visit)
+  @model.cancelled.push(Cancelled { visit, plan: @model.plan })
 
   // The plan may wait for the sake of a handover that's in doubt, and does if the chain to another
   // visit is broken.
@@ -238,6 +248,52 @@ fn Season.cancel_a_visit(edit self) {
   if @model.reached() != @model.visits { return }
   @take_the_new_plan(@model.on_track())
   expect @model.reached() == @model.visits
+}
+
+fn Season.undo_a_cancellation(edit self) {
+  if @model.cancelled.is_empty() { return }
+  @undo(@model.cancelled.remove(@dice.below(@model.cancelled.size)))
+}
+
+// An undo straight away loses nothing and asks nothing new of anyone, unless a trip was dropped.
+fn Season.cancel_by_mistake(edit self) {
+  visit = @any_visit() else return
+  before = copy @model
+  @cancel(visit)
+  if @dice.below(3) == 0 { return }
+  (left, has_its_trips) = (copy @model.plan, @model.trips == before.trips)
+  @undo(@model.cancelled.pop() else never)
+  if has_its_trips and before.on_track().has(visit) and before.now < visit.span.starts {
+    expect @model.visits == before.visits and @model.reached() == before.reached()
+    expect @model.plan.all(it => before.plan.has(it)) and left.all(it => @model.plan.has(it))
+  }
+}
+
+fn Season.undo(edit self, cancelled: Cancelled) {
+  visit = cancelled.visit
+  (slot, before) = (seen(visit).value, @plan())
+  verdict = @sue.client.send(Server.availability.undoing(visit.visit))
+  if verdict is :needs_trips(_, suggested) {
+    expect @model.after_booking(visit, []) is none and not @model.still_has_place_for(cancelled)
+    return @arrange_trips(visit.visit, slot, suggested)
+  }
+
+  asked = if verdict is :possible(change) { change.ask_first?.id } else { none }
+  is_undone =
+    attempt(@sue, Server.visits.undo_cancel(visit.visit, seen(visit), asked: asked)) is not none
+  expect is_undone == (verdict is :possible(_))
+  if @model.still_has_place_for(cancelled) {
+    expect is_undone
+    @model.visits = in_order(@model.visits + [visit])
+  } else if @model.now < visit.span.starts {
+    @judge_booking(visit.visit, slot, is_undone, asked)
+  } else {
+    expect not is_undone
+  }
+
+  :possible(shown) = verdict else return
+  expect shown.added.map(it => planned(it)) == @model.plan.filter(it => not before.has(it))
+  expect shown.dropped.map(it => planned(it)) == before.filter(it => not @model.plan.has(it))
 }
 
 fn Season.repair(edit self) {

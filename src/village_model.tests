@@ -23,6 +23,9 @@ pub data Gathering {
 // An extra handover that hasn't been confirmed. The wait for it began during the minute `since`.
 pub data Extra { receiver: Text, since: WallTime }
 
+// A cancelled visit, with the plan as it stood just before.
+pub data Cancelled { visit: Stop, plan: List<Handover> }
+
 // `visits` has those that are neither over nor cancelled, in order. `trips` has the special trips
 // that haven't been confirmed, called off or dropped.
 pub data Model {
@@ -32,6 +35,7 @@ pub data Model {
   away: List<(Text, Date)> = [],
   disabled: List<Text> = [],
   visits: List<Stop> = [],
+  cancelled: List<Cancelled> = [],
   plan: List<Handover> = [],
   trips: List<Handover> = [],
   extra: Extra? = none,
@@ -146,8 +150,7 @@ fn Model.can_add(self, kept: [Stop], visit: Stop) -> Bool {
 // It has to need each of its new trips.
 pub fn Model.after_booking(self, new: Stop, new_trips: [Handover]) -> List<Stop>? {
   others = @visits.filter(it => it.visit != new.visit)
-  is_taken = others.any(it => it.span.starts < new.span.ends and new.span.starts < it.span.ends)
-  if is_taken or new.span.starts < @now or @missed_extra() is not none { return none }
+  if @is_taken(new) or new.span.starts < @now or @missed_extra() is not none { return none }
   kept = @after_repair().filter(it => others.has(it))
   for trip in new_trips {
     if trip.span.starts < @now { return none }
@@ -156,6 +159,23 @@ pub fn Model.after_booking(self, new: Stop, new_trips: [Handover]) -> List<Stop>
 
   hoped = @with_trips(new_trips)
   if hoped.can_add(kept, new) { hoped.with_rescued(kept + [new], others) } else { none }
+}
+
+fn Model.is_taken(self, new: Stop) -> Bool {
+  @visits.any(
+    it => it.visit != new.visit
+      and it.span.starts < new.span.ends
+      and new.span.starts < it.span.ends
+  )
+}
+
+// Whether the visit just goes back into the plan, since nothing has been planned in the meantime.
+pub fn Model.still_has_place_for(self, cancelled: Cancelled) -> Bool {
+  Cancelled { visit, plan } = cancelled
+  @now < visit.span.starts
+    and not @is_taken(visit)
+    and @plan.all(it => plan.has(it))
+    and Model { ..self, visits: [visit] }.on_track() == [visit]
 }
 
 fn Model.with_trips(self, more: [Handover]) -> Model { Model { ..self, trips: @trips + more } }

@@ -113,7 +113,11 @@ pub view SlotPicker(
 }
 
 view GuideRadio(option: GuideOption, is_chosen: Bool, on.pick) {
-  <label class="guide" class.by-trip={option.verdict is :needs_trips(_, _)} class.refused={option.verdict is :refused(_)}>
+  <label
+    class="guide"
+    class.by-trip={option.verdict is :needs_trips(_, _)}
+    class.refused={option.verdict is :refused(_)}
+  >
     <input
       type="radio"
       name="guide"
