@@ -5,6 +5,7 @@ import server/scenarios { TestClient, anonymous }
 import server/two_worlds
 import ../share/wall_time { day }
 import ./account { joined, signed_in }
+import ./booking { Slot }
 import ./main { play }
 import ./people { invited }
 import ./roles { Role }
@@ -17,6 +18,7 @@ import ./visits { Party }
 import ./availability
 import ./repairs
 import ./trips
+import ./custody
 
 with scenarios
 
@@ -177,7 +179,8 @@ fn keep_an_occasion(volunteer: Villager, name: Str) {
   client.send(Server.occasions.set_called_off(kept, day("03-17"), true))
 }
 
-// The secretary has the key, and hands it to the volunteer for a visit.
+// The secretary has the key, and hands it to the volunteer for a visit. It's then given back, so
+// that the search can confirm that handover again.
 fn carry_the_key(secretary: Villager, volunteer: Villager, name: Str) {
   give_key(secretary, secretary)
   choir = occasion_details("{name} choir", "03-02 19:30-21:00")
@@ -185,6 +188,9 @@ fn carry_the_key(secretary: Villager, volunteer: Villager, name: Str) {
   date = if name == access_test.names[0] { "03-05" } else { "03-06" }
   arrange_visits(secretary.client, volunteer, name, date)
   volunteer.client.send(confirming(secretary, "03-02 19:30"))
+  give_key(volunteer, secretary)
+  secretary.client.send(Server.custody.announce(volunteer.id))
+  volunteer.client.send(Server.custody.withdraw(volunteer.id))
   call_off_a_trip(secretary, volunteer, date)
   volunteer.client.send(Server.absences.add(day("04-01"), day("04-08")))
 }
@@ -197,15 +203,24 @@ fn call_off_a_trip(secretary: Villager, volunteer: Villager, date: Str) {
   volunteer.client.send(Server.trips.call_off(volunteer.client.send(Server.trips.to_call_off())[0]))
 }
 
-// Uses each route about visits, and leaves one booked.
+// Uses each route about visits. It leaves one booked as it first was, so that the search can make
+// the same edit again, and one cancelled.
 fn arrange_visits(secretary: TestClient, guide: Villager, name: Str, date: Str) {
   (morning, afternoon) = (slot(guide, "{date} 10:00-11:00"), slot(guide, "{date} 14:00-15:00"))
   party = Party { name, size: 2, contact: "{name} phone" }
   kept = secretary.send(Server.visits.book(morning, party))
   secretary.send(Server.visits.move(kept, Seen.of(morning), afternoon))
-  _ = secretary.send(Server.visits.change_party(kept, Edit.of(party, Party { ..party, size: 3 })))
-  cancelled = secretary.send(Server.visits.book(morning, party))
-  secretary.send(Server.visits.cancel(cancelled, Seen.of(morning)))
+  secretary.send(Server.visits.move(kept, Seen.of(afternoon), morning))
+  larger = Party { ..party, size: 3 }
+  _ = secretary.send(Server.visits.change_party(kept, Edit.of(party, larger)))
+  _ = secretary.send(Server.visits.change_party(kept, Edit.of(larger, party)))
+  cancel_undo_and_cancel(secretary, secretary.send(Server.visits.book(afternoon, party)), afternoon)
+}
+
+fn cancel_undo_and_cancel(secretary: TestClient, id: Str, booked: Slot) {
+  secretary.send(Server.visits.cancel(id, Seen.of(booked)))
+  secretary.send(Server.visits.undo_cancel(id, Seen.of(booked)))
+  secretary.send(Server.visits.cancel(id, Seen.of(booked)))
 }
 
 // The search replays these calls once they've all been made, so each has to be one that would work
@@ -223,8 +238,7 @@ fn set_up_calendar(name: Str) -> Customer {
     copy morning,
     slot(guide, "{date} 08:00-09:00"),
   ] {
-    cancelled = secretary.send(Server.visits.book(wanted, party))
-    secretary.send(Server.visits.cancel(cancelled, Seen.of(wanted)))
+    cancel_undo_and_cancel(secretary, secretary.send(Server.visits.book(wanted, party)), wanted)
   }
 
   id = secretary.send(Server.visits.book(morning, party))
