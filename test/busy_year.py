@@ -104,6 +104,18 @@ def use_each_screen(people):
     call("occasion_lists/one", id=call("occasion_lists/all")[0]["id"], whole_year=True)
 
 
+def cancel_and_undo():
+    """Cancels every tenth visit, and brings back those that need nothing typed. Returns how many."""
+    undone = 0
+    for visit in call("visit_lists/all")[::10]:
+        slot = call("visit_lists/one", id=visit["id"])["slot"]
+        call("visits/cancel", id=visit["id"], seen=slot)
+        if "possible" in call("availability/undoing", visit=visit["id"]):
+            call("visits/undo_cancel", id=visit["id"], seen=slot)
+            undone += 1
+    return undone
+
+
 def main():
     dice = random.Random(1)
     wait_for_server()
@@ -119,6 +131,8 @@ def main():
     for person in people:
         call("absences/add", first=day(361), last=day(365), volunteer=person)
     use_each_screen(people)
+    assert cancel_and_undo() > 10
+    trips = call("trips/to_call_off")
 
     # No chain rescues these visits, which is the most work for a repair when they come last.
     for trip in trips[-10:]:
@@ -132,6 +146,7 @@ def main():
     assert len(repair["rescued"]) > 40 and repair["lost"], repair
     use_each_screen(people)
     call("repairs/apply", seen=repair)
+    assert cancel_and_undo() > 5
 
     print(f"{booked} visits, and {len(trips)} more by trips.", ", ".join(f"{name} {took:.2f}s" for name, took in slowest.items()))
     assert max(slowest.values()) < SLOWEST_ALLOWED
