@@ -49,6 +49,7 @@ pub fn Span.moved_to(self, date: Date) -> Span? {
   Span.on(date, @starts.time_of_day(), @ends.time_of_day())
 }
 
+pub fn Span.is_within_a_day(self) -> Bool { @moved_to(@date()) == self }
 pub fn Span.is_over(self, now: WallTime) -> Bool { @ends <= now }
 pub fn Span.overlaps(self, other: Span) -> Bool { @starts < other.ends and other.starts < @ends }
 

@@ -57,6 +57,7 @@ pub fn free_span(db: State, room: Forecast, visit: Str, hours: Hours) -> Span {
     db.key.holder is not none and room.situation.now <= result.starts
   }
 
+  claim if succeeds { Span.on(hours.date, hours.from, hours.until) == result }
   claim if succeeds { promises.is_free(db, visit, result) }
   claim if promises.has_missed_extra(db, room.moment) { fails }
 

@@ -1,14 +1,36 @@
 // Puts a cancelled visit's handovers back as they were. A new booking might get others, since it
 // avoids short notice, repairs the rest of the plan, and drops the chain to a guide who is away.
 import ./booking { Hours }
+import ./diary
 import ./forecast { Forecast }
 import ./planning/chain { Handover }
 import ./planning/planner
+import ./planning/situation { Stop }
+import ./promises
 import ./schedule
 import ./state { State, Visit }
 
 // The whole plan with this visit back in it, or none if it has to be planned as a booking is.
 pub fn restored(db: State, now: Moment, id: Str, visit: Visit) -> List<Handover>? {
+  proved require visit.span.is_within_a_day()
+
+  spec at = db.wall_time(now)
+  claim if result is some(plan) {
+    db.key.holder is not none
+      and not promises.has_missed_extra(db, now)
+      and promises.is_free(db, id, visit.span)
+      and diary.of(db).is_available(visit.guide, visit.span.date())
+      and (every handover in db.plan { plan.has(handover) })
+      and promises.revives_no_trip(db, plan)
+      and (plan == db.plan or promises.is_workable(diary.of(db), plan, at))
+      and (every stop: Stop {
+        if stop == forecast.stop_of(id, visit)
+            or (promises.is_booked(db, at, stop) and promises.is_on_track(db, at, stop)) {
+          promises.key_gets_to(diary.of(db), db.key.holder else "", plan, at, stop)
+        }
+      })
+  }
+
   (stop, date) = (forecast.stop_of(id, visit), visit.span.date())
   others = forecast.stops(db, db.wall_time(now))
   current = Forecast(db, now, through: max(date, others.last()?.span.date() else date))
@@ -26,6 +48,8 @@ pub fn restored(db: State, now: Moment, id: Str, visit: Visit) -> List<Handover>
     return none
   }
 
+  proof forecast.knows_what_is_on_track(current, db)
+  proof forecast.plan_holds_good(situation, db, plan)
   drops_none = db.plan.all(it => plan.has(it))
   leaves_none_to_rescue = current.repaired().on_track().all(it => situation.is_on_track(plan, it))
   if drops_none and leaves_none_to_rescue { plan } else { none }

@@ -160,6 +160,18 @@ pub spec fn forgets_no_handover(
     or (any handover in before { handover.span.starts <= now and asked == handover.receiver })
 }
 
+// This visit was cancelled, and stands again just as it was. No other is added, changed or removed,
+// and nor are anyone's contact details.
+pub spec fn brings_back_only(before: State, after: State, id: Str) -> Bool {
+  before.visits.row(id) is some(visit)
+    and visit.is_cancelled
+    and after.visits.row(id) == Visit { ..visit, is_cancelled: false }
+    and (every other: Text {
+      other == id or after.visits.row(other) == before.visits.row(other)
+    })
+    and identical(after.contacts, before.contacts)
+}
+
 pub spec fn makes_none_overlap(before: State, after: State) -> Bool {
   every id: Text {
     every other_id: Text {

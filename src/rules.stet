@@ -115,6 +115,19 @@ pub State is saved_state.Stored {
       tx.keeps_rule("only the secretary changes visits", are_visits_unchanged or is_secretary)
     proved require kept_visits
 
+    are_undone_rightly = visits.all_changes(before.visits, (_, old_visit, new_visit) => {
+      visit = old_visit else return true
+      if not visit.is_cancelled or new_visit?.is_cancelled != false { return true }
+      new_visit == Visit { ..visit, is_cancelled: false }
+        and before.wall_time(tx.now) < visit.span.starts
+    })
+
+    kept_undoing = tx.keeps_rule(
+      "a cancelled visit only comes back as it was, before it starts",
+      are_undone_rightly,
+    )
+    proved require kept_undoing
+
     kept_plan = tx.keeps_rule(
       "only the secretary or a new holder changes the plan",
       plan == before.plan or is_secretary or has_moved,

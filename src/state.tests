@@ -134,6 +134,21 @@ test "only the secretary changes visits" {
     == "only the secretary changes visits"
 }
 
+test "a cancelled visit only comes back as it was, before it starts" {
+  rule = "a cancelled visit only comes back as it was, before it starts"
+  (later, begun) = (visit("ann", "03-03 10:00-11:00"), visit("ann", "03-01 00:00-01:00"))
+  var before = sample_state()
+  book(edit before, Visit { ..later, is_cancelled: true })
+  expect broken_from(before, "sue", db => db.visits.put("new", later)) is none
+  expect broken_from(before, "ann", db => db.visits.put("new", later))
+    == "only the secretary changes visits"
+  altered = each(Visit { ..later, size: 3 }, visit("ann", "03-03 10:00-11:30"))
+  expect broken_from(before, "sue", db => db.visits.put("new", altered)) == rule
+
+  book(edit before, Visit { ..begun, is_cancelled: true })
+  expect broken_from(before, "sue", db => db.visits.put("new", begun)) == rule
+}
+
 test "only the secretary or a new holder changes the plan" {
   plan: List<Handover> = [to_bo_at_choir("03-09 19:30-21:00")]
   expect broken_rule("sue", db => db.plan = plan) is none

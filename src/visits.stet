@@ -87,6 +87,11 @@ export mutation undo_cancel(
   asked: Text? = none,
   new_trips: NewTrips = [],
 ) {
+  spec now = (old db).wall_time((old tx).now)
+  claim if succeeds { promises.brings_back_only(old db, db, id) }
+  claim promises.forgets_no_handover(old db.plan, db.plan, now, asked)
+  claim if promises.has_missed_extra(old db, (old tx).now) { fails }
+
   saved = visit_to_bring_back(db, tx.now, id)
   seen.check_unchanged(slot_of(saved))
   if new_trips.is_empty() and former_plans.restored(db, tx.now, id, saved) is some(plan) {
@@ -127,6 +132,7 @@ pub fn visit_to_bring_back(db: State, now: Moment, id: Str) -> Visit {
     fail calls.invalid("It's too late to undo that, since the visit was to have started.")
   }
 
+  if not saved.span.is_within_a_day() { panic("a visit ends on the day that it starts") }
   saved
 }
 
@@ -144,6 +150,10 @@ fn make_room(
   claim promises.alters_no_trip(old db, db) and promises.revives_no_trip(old db, db.plan)
   claim promises.forgets_no_handover(old db.plan, db.plan, at, asked)
   claim if promises.has_missed_extra(old db, now) { fails }
+  claim if succeeds {
+    Span.on(slot.hours.date, slot.hours.from, slot.hours.until) == result
+  }
+
   claim if succeeds {
     db.key.holder is not none
       and promises.is_workable(diary.of(db), db.plan, at)
