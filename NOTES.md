@@ -39,7 +39,7 @@ Planning
 - A chain has at most one handover at a meeting, and that meeting has to be over before the next handover or the visit starts. No time is allowed for travel.
 - Handovers that are already planned are kept where possible. Otherwise the chain with the fewest wins, and then the earliest. A new one less than a day away is a last resort.
 - The secretary repairs a broken chain, and sees the new handovers first, on their own or as part of a booking or an undo. The app doesn't do it unasked, since the receiver may have the key and only have forgotten to say so. The exception is after an extra handover, when it's known where the key is, and the plan starts again from there.
-- If not all the flagged visits can be rescued, the sooner ones come first. A booking or a move is refused if it would take a flagged visit's last chance, unless that visit's guide can't be there. One that no chain would rescue holds nothing back, even if a new special trip would.
+- If not all the flagged visits can be rescued, the sooner ones come first. A booking or a move, or an undo that's planned as one, is refused if it would take a flagged visit's last chance, unless that visit's guide can't be there. One that no chain would rescue holds nothing back, even if a new special trip would.
 - A visit whose guide is away has no claim on the key. A booking, a move or a repair may drop its handovers and take its last chance, so it can stay flagged when the guide is back.
 - Someone who hasn't accepted their invitation can guide and carry the key like anyone else, though they can't confirm yet. Secretaries are warned of that, by name, on each handover to them: in the booking and move forms, a repair's preview, the form for an extra handover and the key's journey.
 - Cancelling a visit drops the handovers that only it needed, unless one of them may have happened, or the chain to another visit is broken. Then the plan waits for a repair. It keeps the chain to a guide who is away.
@@ -49,7 +49,7 @@ Undoing a cancellation
 - A cancelled visit's page offers a secretary the undo, and shows what it would change, until the minute that the visit was to start. From then on it's refused. So is undoing a visit that isn't cancelled.
 - A visit can be cancelled and brought back any number of times.
 - If nothing has been planned since the cancellation and the plan still reaches the visit, the plan is left alone, whatever is flagged.
-- Otherwise its old handovers come back, even at short notice, where they can still happen and that drops no handover and leaves nothing for a repair to rescue. Failing that, it's planned or refused just as a booking would be.
+- Otherwise its old handovers come back, even at short notice, where they can still happen. If that would drop a planned handover, or a flagged visit is waiting for a repair, it's planned or refused just as a booking would be.
 - An earlier release didn't save the plan with a cancellation, so a visit that it cancelled gets whichever chain is best now.
 
 Handovers
@@ -86,7 +86,7 @@ Mail
 - It goes out within about five minutes, once for each piece of news. A guide hears of a booking, and a handover's two people hear two days before it. They also hear if it's then called off, even once it has begun, but not if it's done early.
 - A special trip's two people hear of it at once, and hear if it's called off or dropped before it ends. They get the reminder too if it was arranged more than two days ahead.
 - A missed trip's two people aren't told when a repair drops it, since they were mailed that it was missed and its time has passed.
-- After an undo, whoever was mailed that the visit or a handover was off hears that it's on, in the usual words, unless that handover didn't come back. Nobody hears of a cancellation that's undone before the mail goes out.
+- After an undo, whoever was mailed that the visit or a handover was off hears that it's on, in the usual words, unless that handover didn't come back. What's cancelled and put back between two rounds of mail is no news.
 - If the mail relay is down, a volunteer's further news waits behind their first mail, so it arrives in order. A mail that the relay hasn't taken in three days is given up.
 - A missed handover, planned or extra, is mailed to its two people, and a flag to the guide, the secretaries and the admins. The receiver of an extra handover is asked to confirm. Visitors are never written to.
 - A handover that was called off or held up still counts as missed once its time has passed, so its receiver is asked whether they got the key.
