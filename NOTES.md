@@ -1,8 +1,7 @@
 # Notes
 
 ## Open questions
-- **What if a cancelled visit can't be put back as it was?** The rules that always hold come first. So the undo is refused, with the reason, if another visit has its hours, its guide can't be there, an extra handover is missed, or the key can't reach it without stranding another. It can't be moved while it's cancelled, so then the secretary has to clear the way or book afresh.
-- **Does an undo bring back a special trip that the cancellation dropped?** No, since a dropped trip is never planned again. A chain is used if there is one. Otherwise the secretary enters a new trip with the undo, which is the one time that there's something to type.
+None.
 
 ## Rules that always hold
 The key
@@ -50,6 +49,8 @@ Undoing a cancellation
 - A visit can be cancelled and brought back any number of times.
 - If nothing has been planned since the cancellation and the plan still reaches the visit, the plan is left alone, whatever is flagged.
 - Otherwise its old handovers come back, even at short notice, where they can still happen. If that would drop a planned handover, or a flagged visit is waiting for a repair, it's planned or refused just as a booking would be.
+- The rules that always hold come first. So an undo is refused, with the reason, if another visit has its hours, its guide can't be there, an extra handover is missed, or the key can't reach it without stranding another. It can't be moved while it's cancelled, so then the secretary has to clear the way or book afresh.
+- A special trip that the cancellation dropped doesn't come back. A chain is used if there is one. Otherwise the secretary enters a new trip with the undo, which is the one time that there's something to type.
 - An earlier release didn't save the plan with a cancellation, so a visit that it cancelled gets whichever chain is best now.
 
 Handovers
