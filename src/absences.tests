@@ -3,7 +3,7 @@ import test_tabs { css }
 import server/scenarios
 import ../share/wall_time { day }
 import ./main { play }
-import ./village { Village, give_key, slot }
+import ./village { Village, add_occasion, give_key, occasion_details, skip_to, slot, villager }
 import ./visits
 import ./visit_lists
 import ./people
@@ -150,5 +150,55 @@ test "a regular whose invitation is withdrawn is no longer listed" {
     sue.send(Server.people.withdraw(di.id))
     expect sue.send(Server.occasion_lists.one(village.choir)).regulars.map(it => copy it.name)
       == ["Ann", "Bo"]
+  })
+}
+
+// ## Choosing a chain
+
+test "the key isn't sent to someone before a long absence, if afterward will do" {
+  play(() => {
+    village = Village()
+    village.bo.client.send(Server.absences.add(day("03-03"), day("05-31")))
+    _ = village.book("Rotary", village.bo, "06-09 10:00-11:00")
+    expect village.journey() == ["1 Ann>Bo: planned", "9 Rotary: on_track"]
+    skip_to("03-03 09:00")
+    _ = village.book("School", village.ann, "04-10 10:00-11:00")
+    expect village.journey()
+      == ["10 School: key_in_hand", "1 Ann>Bo: planned", "9 Rotary: on_track"]
+  })
+}
+
+test "nor to someone who is only to pass it on" {
+  play(() => {
+    (village, dee) = (Village(), villager("Dee"))
+    _ = add_occasion(occasion_details("Chess", "03-03 18:00-19:00"), [copy village.bo, copy dee])
+    village.bo.client.send(Server.absences.add(day("03-03"), day("05-31")))
+    _ = village.book("Rotary", dee, "06-10 10:00-11:00")
+    expect village.journey() == ["1 Ann>Bo: planned", "2 Bo>Dee: planned", "10 Rotary: on_track"]
+  })
+}
+
+test "it goes early if nobody is away, or the holder will be, or there's no later chance" {
+  play(() => {
+    village = Village()
+    match each(0..3) {
+      0 => {}
+      1 => village.ann.client.send(Server.absences.add(day("03-03"), day("05-31")))
+      else => village.bo.client.send(Server.absences.add(day("03-03"), day("06-08")))
+    }
+
+    _ = village.book("Rotary", village.bo, "06-09 10:00-11:00")
+    expect village.journey() == ["2 Ann>Bo: planned", "9 Rotary: on_track"]
+  })
+}
+
+test "time away that's entered later leaves the plan alone, even through another booking" {
+  play(() => {
+    village = Village()
+    _ = village.book("Rotary", village.bo, "06-09 10:00-11:00")
+    village.bo.client.send(Server.absences.add(day("03-03"), day("05-31")))
+    expect village.journey() == ["2 Ann>Bo: planned", "9 Rotary: on_track"]
+    _ = village.book("School", village.bo, "06-10 10:00-11:00")
+    expect village.journey() == ["2 Ann>Bo: planned", "9 Rotary: on_track", "10 School: on_track"]
   })
 }
