@@ -34,6 +34,22 @@ test "a visit is flagged just when the key won't get to it, whatever went wrong 
   })
 }
 
+// Few chains in those seasons have an equal, so these are mostly bookings and time away.
+test "no chain is chosen if another would be better" with scenarios {
+  set_time_limit(5m)
+  seed = each(1..=12)
+  play(() => {
+    var season = Season(seed)
+    for _ in 0..2 { season.add_or_remove_an_occasion() }
+    for _ in 0..12 {
+      for _ in 0..2 { season.go_away_or_come_back() }
+      season.book()
+      season.take_a_step()
+      if season.model.visits.size > 1 { season.cancel_a_visit() }
+    }
+  })
+}
+
 type Season { sue: Villager, volunteers: List<Villager>, model: Model, dice: random.Rng }
 
 const names: [Str; 3] = ["Ann", "Bo", "Cy"]
@@ -213,6 +229,7 @@ fn Season.judge_booking(
   is_accepted: Bool,
   asked: Text?,
   new_trips: [NewTrip] = [],
+  is_undo: Bool = false,
 ) {
   new = Stop { visit: id, guide: slot.guide, span: span_of(slot.hours) }
   wanted = List.filled_by(new_trips.size, i => {
@@ -232,7 +249,13 @@ fn Season.judge_booking(
   }
 
   @model.visits = in_order(@model.visits.filter(it => it.visit != id) + [new])
+  agreed = copy @model.plan
   @take_the_new_plan(promised else never, asked: asked)
+
+  // An undo prefers the visit's old handovers too.
+  if not is_undo {
+    expect @model.better_chain(@model.on_track(), agreed) is none
+  }
 }
 
 fn Season.cancel_a_visit(edit self) { @cancel(@any_visit() else return) }
@@ -246,8 +269,9 @@ fn Season.cancel(edit self, visit: Stop) {
   // visit is broken.
   if not @model.begun().is_empty() and @plan() == @model.plan { return }
   if @model.reached() != @model.visits { return }
+  agreed = copy @model.plan
   @take_the_new_plan(@model.on_track())
-  expect @model.reached() == @model.visits
+  expect @model.reached() == @model.visits and @model.better_chain(@model.visits, agreed) is none
 }
 
 fn Season.undo_a_cancellation(edit self) {
@@ -286,7 +310,7 @@ fn Season.undo(edit self, cancelled: Cancelled) {
     expect is_undone
     @model.visits = in_order(@model.visits + [visit])
   } else if @model.now < visit.span.starts {
-    @judge_booking(visit.visit, slot, is_undone, asked)
+    @judge_booking(visit.visit, slot, is_undone, asked, is_undo: true)
   } else {
     expect not is_undone
   }
@@ -307,7 +331,9 @@ fn Season.repair(edit self) {
   expect ids_shown(offer.rescued) == ids(promised, without: safe)
   expect ids_shown(offer.lost) == ids(@model.visits, without: promised)
   @sue.client.send(Server.repairs.apply(Seen.of(offer)))
+  agreed = copy @model.plan
   @take_the_new_plan(promised, asked: offer.changes.ask_first?.id)
+  expect @model.better_chain(promised, agreed) is none
 }
 
 fn Season.hand_over_unplanned(edit self) {
@@ -325,8 +351,10 @@ fn Season.confirm_the_extra(edit self) {
   @model.holder = copy receiver.id
   promised = @model.after_repair()
   expect ids_shown(warned) == ids(safe, without: promised)
+  agreed = copy @model.plan
   @model.plan = []  // It's known where the key is, so no old handover is in doubt.
   @take_the_new_plan(promised)
+  expect @model.better_chain(promised, agreed) is none
 }
 
 // This is usually the next handover, and may be early or late.

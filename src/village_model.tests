@@ -1,11 +1,11 @@
 // A plain model of the village, which the random season compares the server with. It's written from
-// NOTES.md, and mustn't call the app's code for dates, meetings or plans. It does take the server's
-// word for which chain was chosen, and then judges that chain by itself.
+// NOTES.md, and mustn't call the app's code for dates, meetings or plans. It lets the server choose
+// the chains, and then judges them by itself.
 import time { Date }
 import ../share/recurrence { counted_out }
 import ../share/wall_time { Span, WallTime, days_after }
 import ./occasions { Details }
-import ./planning/chain { Handover, Meeting }
+import ./planning/chain { Handover, Meeting, Position }
 import ./planning/planner { can_serve }
 import ./planning/situation { Stop }
 
@@ -196,6 +196,60 @@ pub fn Model.trips_needed(self, new: Stop) -> List<(Text, Text)> {
   }
 
   needed
+}
+
+// A chain to one of these visits that's better than the plan's, which was made for just those.
+// `agreed` has the handovers that were planned before.
+pub fn Model.better_chain(self, served: [Stop], agreed: [Handover]) -> List<Handover>? {
+  var from = Position { holder: @holder, since: wall_time.earliest }
+  for visit in served {
+    chosen = @plan.filter(it => from.since <= it.span.starts and it.span.ends <= visit.span.starts)
+    for other in chains(@meetings(), from, visit, chosen.size) {
+      if @drawbacks(other, from, visit, agreed) < @drawbacks(chosen, from, visit, agreed) {
+        return copy other
+      }
+    }
+
+    from = Position { holder: visit.guide, since: visit.span.ends }
+  }
+
+  none
+}
+
+// Every chain to this visit that has no more than so many handovers.
+fn chains(meetings: [Meeting], from: Position, visit: Stop, most: Int) -> List<List<Handover>> {
+  if from.holder == visit.guide { return [[]] }
+  var found = List<List<Handover>>()
+  for meeting in meetings {
+    Meeting { occasion, span, people, giver } = meeting
+    if most == 0 or span.starts < from.since or span.ends > visit.span.starts { continue }
+    if not people.has(from.holder) or (giver else from.holder) != from.holder { continue }
+    for receiver in people.filter(it => it != from.holder) {
+      for rest in chains(meetings, Position { holder: receiver, since: span.ends }, visit, most - 1) {
+        found.push([Handover { giver: from.holder, receiver, occasion, span }] + rest)
+      }
+    }
+  }
+
+  found
+}
+
+// What counts against a chain, worst first: new handovers at short notice, new ones, any at all,
+// days that the key spends with someone who is away, and arriving late.
+fn Model.drawbacks(self, links: [Handover], from: Position, visit: Stop, agreed: [Handover]) -> List<Int> {
+  new = links.filter(it => not agreed.has(it))
+  days_away = max(@now, from.since).date().through(visit.span.date()).count(date => {
+    keeper = links.last_where(it => it.span.date() <= date)?.receiver else from.holder
+    @away.has((keeper, date))
+  })
+
+  [
+    new.count(it => it.span.starts.minutes < @now.minutes + 24 * 60),
+    new.size,
+    links.size,
+    days_away,
+    links.last()?.span.ends.minutes else 0,
+  ]
 }
 
 pub fn in_order(visits: [Stop]) -> List<Stop> { visits.sorted_by(visit => visit.span.starts) }
