@@ -36,7 +36,7 @@ Who may do what
 Planning
 - Nobody has the key at the very start, until the secretary names someone and they confirm. Nothing can be booked before that.
 - A chain has at most one handover at a meeting, and that meeting has to be over before the next handover or the visit starts. No time is allowed for travel.
-- Handovers that are already planned are kept where possible. Otherwise the chain with the fewest wins, and then the earliest. A new one less than a day away is a last resort.
+- Handovers that are already planned are kept where possible. Otherwise the chain with the fewest wins, then the one that leaves the key for the fewest days with someone who is away, and then the earliest. Today's holder counts too, and nothing is refused for those days. A new handover less than a day away is a last resort.
 - The secretary repairs a broken chain, and sees the new handovers first, on their own or as part of a booking or an undo. The app doesn't do it unasked, since the receiver may have the key and only have forgotten to say so. The exception is after an extra handover, when it's known where the key is, and the plan starts again from there.
 - If not all the flagged visits can be rescued, the sooner ones come first. A booking or a move, or an undo that's planned as one, is refused if it would take a flagged visit's last chance, unless that visit's guide can't be there. One that no chain would rescue holds nothing back, even if a new special trip would.
 - A visit whose guide is away has no claim on the key. A booking, a move or a repair may drop its handovers and take its last chance, so it can stay flagged when the guide is back.

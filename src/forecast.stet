@@ -25,7 +25,8 @@ pub fn Forecast.new(db: State, moment: Moment, through: Date? = none) -> Forecas
   last_needed = max(booked.last()?.span.ends else now, db.plan.last()?.span.ends else now).date()
   last = max(last_needed, through else last_needed)
   meetings = schedule.meetings(db, now.date(), last)
-  situation = Situation(now, db.key.holder else "", meetings)
+  away = schedule.time_away(db, now.date(), last)
+  situation = Situation(now, db.key.holder else "", meetings, away: away)
   prove every stop in booked { stop.span.ends.date() <= last_needed }
   prove every it: Handover {
     if it.is_possible(situation.meetings) { diary.of(db).is_at_occasion(it) }
@@ -65,7 +66,7 @@ pub fn Forecast.repaired(self) -> Forecast {
 }
 
 pub fn Forecast.with_holder(self, holder: Str) -> Forecast {
-  Forecast { ..self, situation: Situation(@situation.now, holder, @situation.meetings) }
+  Forecast { ..self, situation: Situation(@situation.now, holder, @situation.meetings, away: @situation.away) }
 }
 
 // Lets plans use these special trips too.

@@ -3,6 +3,7 @@ import time { Date }
 import ../share/wall_time { Span }
 import ./diary { Diary }
 import ./planning/chain { Handover, Meeting }
+import ./planning/time_away { TimeAway }
 import ./state { Occasion, State }
 
 // Visits can be booked this many days ahead, so nothing has to be planned beyond that.
@@ -36,6 +37,13 @@ pub fn is_away(db: State, volunteer: Str, date: Date) -> Bool {
   }
 
   theirs.any(((_, away)) => away.first <= date <= away.last)
+}
+
+// Everyone's days away, from one date through another.
+pub fn time_away(db: State, first: Date, last: Date) -> TimeAway {
+  TimeAway(db.absences.all().to_list().flat_map(((ids, away)) => {
+    max(first, away.first).through(min(last, away.last)).map(date => (copy ids.0, date))
+  }))
 }
 
 pub fn is_available(db: State, volunteer: Str, date: Date) -> Bool {

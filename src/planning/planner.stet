@@ -172,7 +172,7 @@ fn route(situation: Situation, stops: [Stop], agreed: [Handover] = []) -> List<H
 
   claim if fails and are_apart(stops) { cannot_serve(situation, stops) }
 
-  preferences = Preferences { agreed: copy agreed, now: situation.now }
+  preferences = Preferences { agreed: copy agreed, now: situation.now, away: situation.away }
   in_order = stops.sorted_by(stop => stop.span.starts)
   var plan = List<Handover>(), free = situation.start
   for done, stop in in_order {

@@ -1,10 +1,11 @@
 // Finds a chain of handovers from one volunteer to another. It goes through the meetings in order,
-// and keeps each route that's the cheapest or the earliest way of getting the key to someone.
+// and keeps each route that's the best or the earliest way of getting the key to someone.
 import /share/wall_time { WallTime }
 import ./chain { Handover, Meeting, Position, are_in_order, delivers, is_sound, position_after }
+import ./time_away { TimeAway }
 
 // What makes one sound chain better than another.
-pub data Preferences { agreed: List<Handover>, now: WallTime }
+pub data Preferences { agreed: List<Handover>, now: WallTime, away: TimeAway = TimeAway([]) }
 
 // People may have arranged their week around an agreed handover, so several of those beat a new
 // one. One at short notice is a last resort, since the giver may not hear of it in time.
@@ -17,9 +18,16 @@ pub fn is_short_notice(handover: Handover, now: WallTime) -> Bool {
   now.hours_until(handover.span.starts) < 24
 }
 
-data Route { handovers: List<Handover>, end: Position, cost: Int }
+// `days_away` is how long the key has been with someone who was away, before it got to `end`.
+data Route { handovers: List<Handover>, end: Position, cost: Int, days_away: Int }
 
-// Returns the cheapest chain. Of equals it takes the earliest, which leaves time for a second try.
+// The route's days away, if the key then stays where it is until this time.
+fn Route.days_away_by(self, until: WallTime, away: TimeAway) -> Int {
+  @days_away + away.days_between(@end.holder, @end.since, until)
+}
+
+// Returns the cheapest chain. Of equals it takes the one that leaves the key for the fewest days
+// with someone who is away, and then the earliest, which leaves time for a second try.
 pub fn find_chain(
   meetings: [Meeting],
   start: Position,
@@ -39,7 +47,12 @@ pub fn find_chain(
   // Every handover that's tried is looked up among the agreed, so leave out the rest of the year's.
   agreed =
     preferences.agreed.filter(it => start.since <= it.span.starts and it.span.ends <= deadline)
-  routes = explore(meetings, start, deadline, Preferences { agreed, now: preferences.now })
+  routes = explore(meetings, start, deadline, Preferences {
+    agreed,
+    now: preferences.now,
+    away: preferences.away,
+  })
+
   prove every other: List<Handover> {
     if delivers(meetings, start, other, guide, deadline) { can_reach(routes, guide, deadline) }
   } by {
@@ -47,7 +60,9 @@ pub fn find_chain(
   }
 
   in_time = routes.filter(route => route.end.is_with(guide, deadline))
-  in_time.min_by(route => (route.cost, route.end.since))?.handovers
+  in_time.min_by(
+    it => (it.cost, it.days_away_by(deadline, preferences.away), it.end.since)
+  )?.handovers
 }
 
 fn explore(
@@ -62,7 +77,7 @@ fn explore(
     if meeting.span.ends <= deadline { is_explored(result, meeting) }
   }
 
-  var routes: List<Route> = [Route { handovers: [], end: start, cost: 0 }]
+  var routes: List<Route> = [Route { handovers: [], end: start, cost: 0, days_away: 0 }]
   for done, meeting in meetings {
     invariant are_sound(meetings, start, routes) and can_reach(routes, start.holder, start.since)
     invariant every i in 0..done {
@@ -93,7 +108,12 @@ fn routes_through(routes: [Route], meeting: Meeting, preferences: Preferences) -
   var onward = List<Route>()
   for receiver in meeting.people {
     best = cheapest_to(routes, meeting, receiver, preferences) else continue
-    is_beaten = routes.any(it => it.end.is_with(receiver, best.end.since) and it.cost <= best.cost)
+    is_beaten = routes.any(it => {
+      it.end.is_with(receiver, best.end.since)
+        and (it.cost, it.days_away_by(best.end.since, preferences.away))
+          <= (best.cost, best.days_away)
+    })
+
     if not is_beaten { onward.push(best) }
   }
 
@@ -121,9 +141,10 @@ fn cheapest_to(
     if not route.can_bring_key_to(meeting) or route.end.holder == receiver { continue }
     handover = route.handover_to(receiver, meeting)
     cost = route.cost + preferences.cost(handover)
-    if best is some(other) and other.cost <= cost { continue }
+    days_away = route.days_away_by(meeting.span.ends, preferences.away)
+    if best is some(other) and (other.cost, other.days_away) <= (cost, days_away) { continue }
     end = Position { holder: receiver, since: meeting.span.ends }
-    best = Route { handovers: route.handovers + [handover], end, cost }
+    best = Route { handovers: route.handovers + [handover], end, cost, days_away }
   }
 
   best

@@ -2,6 +2,7 @@
 // in order. Nothing here is saved, so a visit is flagged from the minute that a handover is missed.
 import /share/wall_time { Span, WallTime }
 import ./chain { Handover, Meeting, Position, are_in_order, delivers, is_sound, position_after }
+import ./time_away { TimeAway }
 
 // A visit, as far as the key is concerned.
 pub data Stop { visit: Text, guide: Text, span: Span }
@@ -11,11 +12,12 @@ pub type Situation {
   pub readonly now: WallTime,
   pub readonly start: Position,
   pub readonly meetings: List<Meeting>,
+  pub readonly away: TimeAway,
 }
   claim are_in_order(@meetings)
   claim every meeting in @meetings { @now < meeting.span.ends }
 
-pub fn Situation.new(now: WallTime, holder: Str, meetings: [Meeting]) -> Situation {
+pub fn Situation.new(now: WallTime, holder: Str, meetings: [Meeting], away: TimeAway = TimeAway([])) -> Situation {
   claim result.now == now and result.start == Position { holder, since: wall_time.earliest }
   claim every meeting in result.meetings { meetings.has(meeting) }
   claim every meeting in meetings {
@@ -26,7 +28,7 @@ pub fn Situation.new(now: WallTime, holder: Str, meetings: [Meeting]) -> Situati
   to_come.sort_by(meeting => meeting.span.starts.minutes)
 
   // The holder has the key already, so it's never too early for them to pass it on.
-  Situation { now, start: Position { holder, since: wall_time.earliest }, meetings: to_come }
+  Situation { now, start: Position { holder, since: wall_time.earliest }, meetings: to_come, away }
 }
 
 pub fn Situation.with_meetings(self, more: [Meeting]) -> Situation {
