@@ -1,5 +1,6 @@
 import calls { Edit, Seen }
 import random
+import test_tabs { css }
 import server/scenarios { Checkpoint, checkpoint, kill, set_peer, start, wait }
 import ../share/wall_time { day }
 import ./account { signed_in }
@@ -560,6 +561,52 @@ test "a missed trip is mailed to its two people" {
     expect mail_after(() => skip_to("03-02 17:30")).filter(it => not it.contains("Scouts")) == [
       "ann: Cy hasn't confirmed getting the key by special trip {scouts_trip}.",
       "cy: Did Ann give you the key by special trip {scouts_trip}? If so, please confirm.",
+    ]
+  })
+}
+
+// ## A missed handover that can't be confirmed yet
+
+const bells_are_held_up = "cy: The handover from Bo at Bells on Thu 4 Mar, 19:00–20:00 can't be confirmed yet. Bo has to confirm getting the key first. If you do have the key, you can tell the secretary."
+
+test "its receiver is told what has to happen first, and is asked once when they can"
+    with test_tabs {
+  play(() => {
+    village = Village()
+    Village { ann, bo, cy, .. } = village
+    _ = village.book("Scouts", cy, "03-05 10:00-11:00")
+    _ = mail_after(() => skip_to("03-04 19:00"))
+    expect mail_after(() => skip_to("03-04 20:00")) == [
+      "bo: Cy hasn't confirmed getting the key at Bells on Thu 4 Mar, 19:00–20:00.",
+      bells_are_held_up,
+    ]
+
+    tab = cy.client.open_tab("/")
+    expect tab.texts(css(".note"))[0]
+      == "Bo has to confirm getting the key first. If you do have the key, you can tell the secretary."
+    expect not tab.is_visible("I have the key")
+
+    expect mail_after(() => bo.client.send(confirming(ann, "03-02 19:30")))
+      == ["cy: Did Bo give you the key at Bells on Thu 4 Mar, 19:00–20:00? If so, please confirm."]
+    expect mail_after(() => {}).is_empty()
+    expect tab.texts(css(".note"))[0]
+      == "Did Bo give it to you? If so, please confirm, since visits are waiting on it."
+    tab.click("I have the key")
+    expect tab.texts(css(".duties .badge")) == ["Guide has the key"]
+  })
+}
+
+test "it names the first who hasn't confirmed, who may be the receiver, and not the giver" {
+  play(() => {
+    village = Village()
+    _ = village.book("Scouts", village.cy, "03-05 10:00-11:00")
+    _ = village.book("School", village.ann, "03-08 10:00-11:00")
+    _ = village.book("Rotary", village.bo, "03-10 10:00-11:00")
+    mail = mail_after(() => skip_to("03-09 21:00"))
+    expect mail.filter(it => it.contains("can't be confirmed yet")) == [
+      "ann: The handover from Cy at Market on Sat 6 Mar, 09:00–12:00 can't be confirmed yet. Bo has to confirm getting the key first. If you do have the key, you can tell the secretary.",
+      "bo: The handover from Ann at Choir on Tue 9 Mar, 19:30–21:00 can't be confirmed yet. You have to confirm getting the key at Choir on Tue 2 Mar first. If you do have the key, you can tell the secretary.",
+      bells_are_held_up,
     ]
   })
 }
