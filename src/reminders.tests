@@ -23,7 +23,7 @@ fn mail_after(act: fn()) -> List<Text> {
   ["ann", "bo", "cy", "sue"].flat_map(name => lines_to(name, since))
 }
 
-fn lines_to(name: Str, since: Checkpoint) -> List<Text> {
+pub fn lines_to(name: Str, since: Checkpoint) -> List<Text> {
   lines =
     since.outgoing_calls("MAIL {name}@").flat_map(call => call.body.lines().map(it => Text(it)))
   lines.filter(it => not it.is_blank() and not it.starts_with("https:")).map(it => "{name}: {it}")
