@@ -22,6 +22,9 @@ Visits
 - A handover is only planned between two people who both expect to be at that occasion or special trip, and never takes the key from a guide during a visit that's on track.
 - The key is planned to go by a special trip only as a secretary arranged it: those two people, that direction, those hours, and once. One that's confirmed, called off or dropped is never planned again.
 
+Mail
+- Nobody is asked to confirm a missed handover that they can't confirm, unless they're told what has to happen first.
+
 Who may do what
 - Only people who have been invited can see anything.
 - A **volunteer** sees the calendar, the occasions, where the key is and will be, the others' names and phone numbers, and who will miss an occasion. They add occasions, and change the ones that they added. They say which occasions they go to, and when they're away.
@@ -55,6 +58,7 @@ Undoing a cancellation
 
 Handovers
 - A planned handover is missed when its occasion ends and the receiver hasn't confirmed. There's no grace, since the visit may be the same afternoon. A late confirmation still counts, until the chain is replaced.
+- If a missed handover can't be confirmed yet, its receiver's mail and card say what has to happen first, and that they can tell the secretary if they do have the key. They name the first person in the chain who hasn't confirmed, or else the giver who needs it for a visit. The card keeps that name up to date, but it's mailed just once.
 - Every visit after a missed handover depended on it, since there's one key and one chain. That includes one whose guide is the last confirmed holder, because nobody is sure where the key is.
 - The next handover can be confirmed early, once its giver has no visit to guide before it.
 - An extra handover is saved even if it strands visits, since it says where the key really is. Whoever announces it is warned, and those visits are flagged.
@@ -90,5 +94,6 @@ Mail
 - After an undo, whoever was mailed that the visit or a handover was off hears that it's on, in the usual words, unless that handover didn't come back. What's cancelled and put back between two rounds of mail is no news.
 - If the mail relay is down, a volunteer's further news waits behind their first mail, so it arrives in order. A mail that the relay hasn't taken in three days is given up.
 - A missed handover, planned or extra, is mailed to its two people, and a flag to the guide, the secretaries and the admins. The receiver of an extra handover is asked to confirm. Visitors are never written to.
-- A handover that was called off or held up still counts as missed once its time has passed, so its receiver is asked whether they got the key.
+- A handover that was called off or held up still counts as missed once its time has passed.
+- The receiver of a missed handover is asked to confirm it once, as soon as they can.
 - Whoever was mailed a flag is mailed once when that visit is on track again, even if they're no longer a secretary, and again if it's flagged again. That isn't sent for a visit that was given another time or guide, was cancelled or is over.

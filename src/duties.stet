@@ -12,6 +12,7 @@ pub data Errand {
   has_started: Bool,
   is_held_up: Bool,  // An earlier handover has gone wrong, so the giver may not have the key.
   may_confirm: Bool,
+  comes_first: Text?,  // This says why its receiver can't confirm it yet, if it's missed.
 }
 
 pub type Duty = errand(Errand) | guide(ShownVisit)
@@ -45,12 +46,14 @@ fn errands(db: State, ahead: Forecast, volunteer: Str) -> List<Errand> {
     shown = journey.show_handover(db, ahead, handover)
     if volunteer == handover.giver or volunteer == handover.receiver {
       is_giving = volunteer == handover.giver
+      is_asked = not is_giving and shown.status is :missed
       found.push(Errand {
         handover: copy shown,
         is_giving,
         has_started: handover.span.starts <= now,
         is_held_up,
         may_confirm: not is_giving and handovers.why_not_yet(db, now, handover) is none,
+        comes_first: if is_asked { handovers.what_comes_first(db, now, handover) } else { none },
       })
     }
 

@@ -74,6 +74,22 @@ pub fn why_not_yet(db: State, now: WallTime, handover: Handover) -> Text? {
   none
 }
 
+// What the receiver of a missed handover is told in place of a request that they can't meet.
+pub fn what_comes_first(db: State, now: WallTime, handover: Handover) -> Text? {
+  claim (result is none) == (why_not_yet(db, now, handover) is none)
+
+  var reason = try why_not_yet(db, now, handover)
+  if db.plan.first() is some(next) and next != handover {
+    reason = if next.receiver == handover.receiver {
+      "You have to confirm getting the key {journey.at_occasion(db, next)} first."
+    } else {
+      "{db.name_of(next.receiver)} has to confirm getting the key first."
+    }
+  }
+
+  "{reason} If you do have the key, you can tell the secretary."
+}
+
 // ## Why it's right
 
 // Once the first handover is done, the rest of the plan reaches any visit that the whole of it did,

@@ -2,6 +2,7 @@
 import ../share/wall_time { WallTime }
 import ../share/words
 import ./forecast { Forecast }
+import ./handovers
 import ./journey { ShownHandover, ShownVisit }
 import ./planning/chain { Handover }
 import ./planning/situation { Stop }
@@ -55,26 +56,32 @@ fn topic_of(handover: Handover) -> Text {
 fn about_handover(db: State, handover: ShownHandover, now: WallTime) -> List<Notice> {
   ShownHandover { giver, receiver, span, .. } = handover
   when = "{journey.where_they_meet(db, handover.occasion_id)} on {words.day_and_hours(span)}"
-  topic = topic_of(Handover {
-    giver: giver.id,
-    receiver: receiver.id,
-    occasion: handover.occasion_id,
-    span,
-  })
+  planned = Handover { giver: giver.id, receiver: receiver.id, occasion: handover.occasion_id, span }
+  topic = topic_of(planned)
 
   if handover.status is :missed {
     told = Told { topic: "missed {topic}" }
+    to_receiver = if handovers.what_comes_first(db, now, planned) is some(reason) {
+      Notice {
+        to: receiver.id,
+        text: "The handover from {giver.name} {when} can't be confirmed yet. {reason}",
+        told: Told { topic: "held up {topic}" },
+      }
+    } else {
+      Notice {
+        to: receiver.id,
+        text: "Did {giver.name} give you the key {when}? If so, please confirm.",
+        told,
+      }
+    }
+
     return [
       Notice {
         to: giver.id,
         text: "{receiver.name} hasn't confirmed getting the key {when}.",
         told,
       },
-      Notice {
-        to: receiver.id,
-        text: "Did {giver.name} give you the key {when}? If so, please confirm.",
-        told,
-      },
+      to_receiver,
     ]
   }
 

@@ -5,7 +5,9 @@ import server/scenarios { Checkpoint, checkpoint, kill, set_peer, start, wait }
 import ../share/wall_time { day }
 import ./account { signed_in }
 import ./main { play }
-import ./village { Village, confirming, give_key, occasion_details, skip_to, slot, trip, villager }
+import ./village {
+  Village, add_occasion, confirming, give_key, occasion_details, skip_to, slot, trip, villager,
+}
 import ./visits
 import ./absences
 import ./custody { holder_seen_by, village_awaiting_cy }
@@ -608,5 +610,24 @@ test "it names the first who hasn't confirmed, who may be the receiver, and not 
       "bo: The handover from Ann at Choir on Tue 9 Mar, 19:30–21:00 can't be confirmed yet. You have to confirm getting the key at Choir on Tue 2 Mar first. If you do have the key, you can tell the secretary.",
       bells_are_held_up,
     ]
+  })
+}
+
+// The key gets back to Ann too late for School, which runs on past choir.
+test "it may be waiting for a visit of the giver's to end" {
+  play(() => {
+    village = Village()
+    Village { ann, bo, cy, .. } = village
+    _ = village.book("School", ann, "03-02 19:00-22:00")
+    give_key(ann, cy)
+    _ = add_occasion(occasion_details("Tea", "03-02 19:00-19:30"), [copy ann, copy cy])
+    _ = village.book("Rotary", bo, "03-03 10:00-11:00")
+    ann.client.send(confirming(cy, "03-02 19:00"))
+    expect mail_after(() => skip_to("03-02 21:00")).filter(it => it.starts_with("bo: The handover"))
+      == [
+        "bo: The handover from Ann at Choir on Tue 2 Mar, 19:30–21:00 can't be confirmed yet. Ann needs the key for a visit on Tue 2 Mar first. If you do have the key, you can tell the secretary.",
+      ]
+    expect mail_after(() => skip_to("03-02 22:00"))
+      == ["bo: Did Ann give you the key at Choir on Tue 2 Mar, 19:30–21:00? If so, please confirm."]
   })
 }

@@ -107,6 +107,7 @@ view ErrandCard(errand: Errand, my_id: Str, today: Date, to_call_off: List<Text>
 }
 
 fn warning(errand: Errand) -> Text? {
+  if errand.comes_first is some(reason) { return copy reason }
   (giver, receiver) = (errand.handover.giver.name, errand.handover.receiver.name)
   match errand.handover.status {
     :called_off => "You won't both be there now, so the secretary will look for another way."
