@@ -211,11 +211,90 @@ test "a guide hears that a visit is cancelled, until it's over" {
   })
 }
 
-test "the receiver of an extra handover is asked to confirm" {
+const extra_to_cy_is_off = "The extra handover from Ann to Cy is off."
+
+test "an extra handover's two people hear when it begins, and once if it ends without the key" {
   play(() => {
     village = Village()
-    expect mail_after(() => village.ann.client.send(Server.custody.announce(village.cy.id)))
-      == ["cy: Please confirm when you have the museum's key."]
+    Village { sue, ann, bo, cy, .. } = village
+    _ = mail_after(() => _ = village.book("Rotary", bo, "03-03 10:00-11:00"))
+    expect mail_after(() => sue.client.send(Server.custody.announce(cy.id))) == [
+      "ann: An extra handover of the key from you to Cy has been announced.",
+      "cy: Please confirm when you have the museum's key.",
+    ]
+
+    both: List<Text> = ["ann: {extra_to_cy_is_off}", "cy: {extra_to_cy_is_off}"]
+    replaced: List<Text> = [
+      both[0],
+      "ann: An extra handover of the key from you to Bo has been announced.",
+      "bo: Please confirm when you have the museum's key.",
+      both[1],
+    ]
+
+    (caller, call, expected) = each(
+      (copy cy, Server.custody.withdraw(cy.id), copy both),
+      (copy ann, Server.custody.withdraw(cy.id), copy both),
+      (copy bo, confirming(ann, "03-02 19:30"), copy both),
+      (copy sue, Server.people.set_disabled(cy.id, true), both.filter(it => it.starts_with("ann"))),
+      (copy sue, Server.custody.announce(bo.id), replaced),
+    )
+
+    expect mail_after(() => caller.client.send(call)) == expected
+    expect mail_after(() => {}).is_empty()
+  })
+}
+
+test "nobody hears that it's off once its receiver has had the key, even by the plan" {
+  play(() => {
+    village = Village()
+    Village { sue, ann, bo, cy, .. } = village
+    _ = village.book("Rotary", bo, "03-10 10:00-11:00")
+    _ = mail_after(() => sue.client.send(Server.custody.announce(bo.id)))
+    if each(false, true) { _ = mail_after(() => skip_to("03-02 10:00")) }
+    mail = mail_after(() => {
+      bo.client.send(each(Server.custody.confirm_announced(), confirming(ann, "03-02 19:30")))
+      if each(false, true) { give_key(bo, cy) }
+    })
+
+    expect not mail.any(it => it.ends_with("is off."))
+  })
+}
+
+test "one that begins and ends between two rounds of mail is no news" {
+  play(() => {
+    Village { sue, cy, .. } = Village()
+    expect mail_after(() => {
+      sue.client.send(Server.custody.announce(cy.id))
+      sue.client.send(Server.custody.withdraw(cy.id))
+    }).is_empty()
+  })
+}
+
+test "one that's missed isn't said to be off until it's called off, and then just once" {
+  play(() => {
+    Village { sue, cy, .. } = Village()
+    _ = mail_after(() => sue.client.send(Server.custody.announce(cy.id)))
+    expect mail_after(() => skip_to("03-02 10:00")) == [
+      "ann: Cy hasn't confirmed getting the key by an extra handover.",
+      "cy: Did Ann give you the key? If so, please confirm.",
+    ]
+
+    expect mail_after(() => sue.client.send(Server.custody.withdraw(cy.id)))
+      == ["ann: {extra_to_cy_is_off}", "cy: {extra_to_cy_is_off}"]
+    expect mail_after(() => {
+      kill()
+      start([])
+    }).is_empty()
+  })
+}
+
+test "someone who was named as the first holder hears if that's off" {
+  play(() => {
+    (sue, ann) = (villager("Sue", :secretary), villager("Ann"))
+    _ = mail_after(() => sue.client.send(Server.custody.announce(ann.id)))
+    if each(false, true) { _ = mail_after(() => skip_to("03-02 10:00")) }
+    expect mail_after(() => sue.client.send(Server.custody.withdraw(ann.id)))
+      == ["ann: The handover to Ann, as the key's first holder, is off."]
   })
 }
 
@@ -249,8 +328,10 @@ test "a missed extra handover is mailed as a planned one is, just once" {
 
     // One that takes its place is missed from the start.
     expect mail_after(() => village.sue.client.send(Server.custody.announce(village.bo.id))) == [
+      "ann: {extra_to_cy_is_off}",
       "ann: Bo hasn't confirmed getting the key by an extra handover.",
       "bo: Did Ann give you the key? If so, please confirm.",
+      "cy: {extra_to_cy_is_off}",
     ]
   })
 }
