@@ -34,8 +34,15 @@ test "the mail misleads nobody, whatever happens between two rounds of it" with 
   })
 }
 
-// `inbox` has each line that they've been mailed.
-data Reader { name: Text, villager: Villager, is_disabled: Bool = false, inbox: List<Text> = [] }
+data Reader {
+  name: Text,
+  villager: Villager,
+  is_disabled: Bool = false,
+  inbox: List<Text> = [],  // each line that they've been mailed
+  extra: Extra? = none,    // what they've been mailed about, and haven't seen done or heard is off
+}
+
+data Extra { giver: Text, receiver: Text }
 
 type Week { village: Village, readers: List<Reader>, dice: random.Rng, since: Checkpoint }
 
@@ -104,12 +111,22 @@ fn Week.repair(self) {
 fn Week.confirm_the_next(edit self) {
   next = copy (@handovers().first() else return)
   receiver = @able(next.receiver.id) else return
-  _ = attempt(receiver, Server.handovers.confirm(next.giver.id, next.span.starts))
+  @confirm(receiver, Server.handovers.confirm(next.giver.id, next.span.starts))
 }
 
 fn Week.confirm_the_extra(edit self) {
   receiver = @able(@whereabouts().announced_to?.id else return) else return
-  receiver.client.send(Server.custody.confirm_announced())
+  @confirm(receiver, Server.custody.confirm_announced())
+}
+
+// Whichever way they confirm, a handover to them is done.
+fn Week.confirm(edit self, receiver: Villager, call: ExportCall<()>) {
+  extra = @extra()
+  if not attempt(receiver, call) { return }
+  holder = @whereabouts().holder?.name
+  for edit reader in @readers {
+    if reader.extra == extra and extra?.receiver == holder { reader.extra = none }
+  }
 }
 
 fn Week.disable_or_enable(edit self, at: Int) {
@@ -132,6 +149,32 @@ fn Week.read_the_mail(edit self, at: Int) {
   }
 
   @check_requests_to_confirm(@readers[at], news)
+  @follow_the_extra(at, news)
+}
+
+// They expect an extra handover just if they're one of its two people. They only hear that one is
+// off if they expected it.
+fn Week.follow_the_extra(edit self, at: Int, news: [Text]) {
+  extra = @extra()
+  edit reader = @readers[at]
+  for line in news {
+    if line.starts_with("The extra handover") {
+      expect reader.extra is some(it)
+        and line == "The extra handover from {it.giver} to {it.receiver} is off."
+      reader.extra = none
+    } else if is_about_an_extra(line) {
+      expect reader.extra is none or reader.extra == extra
+      reader.extra = copy extra
+    }
+  }
+
+  is_theirs = extra?.giver == reader.name or extra?.receiver == reader.name
+  expect reader.extra == (if is_theirs { copy extra } else { none })
+}
+
+fn is_about_an_extra(line: Str) -> Bool {
+  if line.contains("is flagged") { return false }
+  line.contains("extra handover") or line.contains("the museum's key") or line.contains("the key?")
 }
 
 // They're asked to confirm a missed handover just once, when they can. Until then they know why
@@ -176,6 +219,11 @@ fn Week.able(self, id: Str) -> Villager? {
 
 fn Week.whereabouts(self) -> custody.Whereabouts {
   @village.sue.client.send(Server.custody.whereabouts())
+}
+
+fn Week.extra(self) -> Extra? {
+  custody.Whereabouts { holder, announced_to, .. } = @whereabouts()
+  Extra { giver: try holder?.name, receiver: try announced_to?.name }
 }
 
 fn Week.handovers(self) -> List<ShownHandover> {
