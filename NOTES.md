@@ -24,6 +24,7 @@ Visits
 
 Mail
 - Nobody is asked to confirm a missed handover that they can't confirm, unless they're told what has to happen first.
+- Whoever was mailed about a handover, planned or extra, hears if it's dropped while they still expect it. They never hear that it's off when it was done.
 
 Who may do what
 - Only people who have been invited can see anything.
@@ -93,7 +94,9 @@ Mail
 - A missed trip's two people aren't told when a repair drops it, since they were mailed that it was missed and its time has passed.
 - After an undo, whoever was mailed that the visit or a handover was off hears that it's on, in the usual words, unless that handover didn't come back. What's cancelled and put back between two rounds of mail is no news.
 - If the mail relay is down, a volunteer's further news waits behind their first mail, so it arrives in order. A mail that the relay hasn't taken in three days is given up.
-- A missed handover, planned or extra, is mailed to its two people, and a flag to the guide, the secretaries and the admins. The receiver of an extra handover is asked to confirm. Visitors are never written to.
+- A missed handover, planned or extra, is mailed to its two people, and a flag to the guide, the secretaries and the admins. Visitors, and anyone who is disabled, are never written to.
+- When an extra handover is announced, the holder is mailed, and its receiver is asked to confirm. If it ends without its receiver getting the key, whoever was mailed about it hears once that it's off, missed or not. The same goes for naming the first holder. Someone who is disabled by then hears if they're enabled again.
+- An extra handover that begins and ends between two rounds of mail is no news. Nor is one that's called off and announced again between them, unless it was mailed as missed.
 - A handover that was called off or held up still counts as missed once its time has passed.
 - The receiver of a missed handover is asked to confirm it once, as soon as they can.
 - Whoever was mailed a flag is mailed once when that visit is on track again, even if they're no longer a secretary, and again if it's flagged again. That isn't sent for a visit that was given another time or guide, was cancelled or is over.

@@ -12,6 +12,7 @@ pub data WallTime { minutes: Minutes }
 pub WallTime is Ordered
 
 pub const earliest = WallTime { minutes: -719_528 * minutes_a_day }
+pub const latest = WallTime { minutes: 2_932_897 * minutes_a_day - 1 }
 
 pub fn WallTime.new(date: Date, of_day: TimeOfDay) -> WallTime {
   WallTime { minutes: date.day_number() * minutes_a_day + of_day.hour * 60 + of_day.minute }

@@ -98,6 +98,8 @@ pub fn receive(edit db: State, tx: Tx, occasion: Text? = none) {
     notices.mark_done(edit db, copy next)
   }
 
+  if db.key.announced_to == tx.user_id { notices.mark_extra_done(edit db, tx.user_id) }
+
   receipt = Receipt {
     giver: db.key.holder,
     receiver: tx.user_id,

@@ -11,7 +11,8 @@ import ./state { State, Told }
 
 const hours_of_warning = 48
 
-pub data Notice { to: Text, text: Text, told: Told }
+// If it `replaces` a topic, that one lapses without being taken back.
+pub data Notice { to: Text, text: Text, told: Told, replaces: Text? = none }
 
 // Every notice that applies now, whether or not it has been sent.
 pub fn current(db: State, moment: Moment, secretaries: [Text]) -> List<Notice> {
@@ -49,6 +50,16 @@ pub fn mark_done(edit db: State, handover: Handover) {
   _ = db.told.update(handover.receiver, told => told.retain(it => it.topic != topic))
 }
 
+// The same for the extra handover, just before this receiver of it becomes the holder.
+pub fn mark_extra_done(edit db: State, receiver: Str) {
+  (announced, missed) = told_of_extra(db, receiver)
+  for id in [Text(receiver), db.key.holder else ""] {
+    _ = db.told.update(id, told => {
+      told.retain(it => it.topic != announced.topic and it.topic != missed.topic)
+    })
+  }
+}
+
 fn topic_of(handover: Handover) -> Text {
   "{handover.giver} {handover.receiver} {handover.occasion} {handover.span.starts.minutes}"
 }
@@ -56,7 +67,13 @@ fn topic_of(handover: Handover) -> Text {
 fn about_handover(db: State, handover: ShownHandover, now: WallTime) -> List<Notice> {
   ShownHandover { giver, receiver, span, .. } = handover
   when = "{journey.where_they_meet(db, handover.occasion_id)} on {words.day_and_hours(span)}"
-  planned = Handover { giver: giver.id, receiver: receiver.id, occasion: handover.occasion_id, span }
+  planned = Handover {
+    giver: giver.id,
+    receiver: receiver.id,
+    occasion: handover.occasion_id,
+    span,
+  }
+
   topic = topic_of(planned)
 
   if handover.status is :missed {
@@ -120,26 +137,60 @@ fn requests(handover: ShownHandover, when: Str, told: Told) -> List<Notice> {
 
 fn about_extra_handover(db: State, now: Moment) -> List<Notice> {
   receiver = db.key.announced_to else return []
+  (announced, missed) = told_of_extra(db, receiver)
+  name = db.name_of(receiver)
   if db.key.overdue_receiver(now) is none {
     text = "Please confirm when you have the museum's key."
-    return [Notice { to: receiver, text, told: Told { topic: "announced" } }]
+    request = Notice { to: receiver, text, told: announced }
+    giver = db.key.holder else return [request]
+    news = "An extra handover of the key from you to {name} has been announced."
+    return [Notice { to: giver, text: news, told: announced }, request]
   }
 
-  told = Told { topic: "missed extra {receiver}" }
-  giver = db.key.holder
-    else return [Notice { to: receiver, text: "Do you have the key? If so, please confirm.", told }]
+  text = "Do you have the key? If so, please confirm."
+  request = Notice { to: receiver, text, told: missed, replaces: announced.topic }
+  giver = db.key.holder else return [request]
   [
     Notice {
+      ..request,
       to: giver,
-      text: "{db.name_of(receiver)} hasn't confirmed getting the key by an extra handover.",
-      told,
+      text: "{name} hasn't confirmed getting the key by an extra handover.",
     },
-    Notice {
-      to: receiver,
-      text: "Did {db.name_of(giver)} give you the key? If so, please confirm.",
-      told,
-    },
+    Notice { ..request, text: "Did {db.name_of(giver)} give you the key? If so, please confirm." },
   ]
+}
+
+// That the extra handover is announced, and that it's missed. It can be confirmed however late, so
+// it's never too late to hear that it's off.
+fn told_of_extra(db: State, receiver: Str) -> (Told, Told) {
+  text: Text = if db.key.holder is some(giver) {
+    "The extra handover from {db.name_of(giver)} to {db.name_of(receiver)} is off."
+  } else {
+    "The handover to {db.name_of(receiver)}, as the key's first holder, is off."
+  }
+
+  told = Told {
+    topic: "extra {db.key.holder else ""} {receiver}",
+    retraction: (wall_time.latest, text),
+  }
+
+  (copy told, Told { ..told, topic: "missed {told.topic}" })
+}
+
+// An earlier release saved what it had mailed about an extra handover with no way to take it back.
+// This has to run before the one that it left open can end.
+pub fn adopt_earlier_extra(edit db: State) {
+  receiver = copy (db.key.announced_to else return)
+  (announced, missed) = told_of_extra(db, receiver)
+  for id in [copy receiver, db.key.holder else ""] {
+    _ = db.told.update(
+      id,
+      told => for edit it in told {
+        if it.topic == "announced" and id == receiver { it = copy announced }
+        if it.topic == "missed extra {receiver}" { it = copy missed }
+      },
+    )
+  }
 }
 
 // Each flag that's the last that someone has heard of its visit, after their id.

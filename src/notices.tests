@@ -29,3 +29,15 @@ test "an extra handover that it left open is missed, and the flag isn't news aga
   expect notices_for(db, "sue").map(it => copy it.told.topic)
     == (db.told.get("sue") else []).map(it => copy it.topic)
 }
+
+test "what it mailed about an open extra handover isn't news again, and can be taken back" {
+  var db = earlier_rows()
+  is_missed = each(false, true)
+  db.key.announced_to = "cy"
+  if not is_missed { db.key.announced_at = day("03-01").start_of_day() }
+  db.told.insert("cy", [Told { topic: if is_missed { "missed extra cy" } else { "announced" } }])
+  adopt_earlier_extra(edit db)
+  told = db.told.get("cy") else []
+  expect notices_for(db, "cy").map(it => copy it.told) == told
+  expect told[0].retraction?.1 == "The extra handover from Ann to Cy is off."
+}

@@ -404,13 +404,15 @@ test "they hear the same when a missed extra handover is called off or confirmed
     village = village_awaiting_cy()
     _ = mail_after(() => skip_to("03-02 10:01"))
     skip_to("03-02 11:00")
-    (caller, call) = each(
-      (copy village.sue, Server.custody.withdraw(village.cy.id)),
-      (copy village.cy, Server.custody.confirm_announced()),
-    )
-
     line = "The visit by School on Sat 20 Mar, 10:00–11:00 is on track again."
-    expect mail_after(() => caller.client.send(call)) == ["ann: {line}", "sue: {line}"]
+    if each(true, false) {
+      expect mail_after(() => village.sue.client.send(Server.custody.withdraw(village.cy.id)))
+        == ["ann: {extra_to_cy_is_off}", "ann: {line}", "cy: {extra_to_cy_is_off}", "sue: {line}"]
+    } else {
+      expect mail_after(() => village.cy.client.send(Server.custody.confirm_announced()))
+        == ["ann: {line}", "sue: {line}"]
+    }
+
     expect mail_after(() => {}).is_empty()
   })
 }
