@@ -14,6 +14,7 @@ import ./custody { holder_seen_by, village_awaiting_cy }
 import ./museum
 import ./occasions
 import ./people
+import ./repairs
 
 with scenarios
 
@@ -176,6 +177,31 @@ test "a handover is said to be off just if it's neither done nor still planned, 
       line = "{name}: The handover from Ann to Bo at Choir on Tue 2 Mar, 19:30–21:00 is off."
       expect mail.has(line) == is_off
     }
+  })
+}
+
+test "a handover's new hours are mailed, however quickly the plan is repaired" {
+  play(() => {
+    village = Village()
+    sue = village.sue.client
+    _ = mail_after(() => _ = village.book("Rotary", village.bo, "03-03 10:00-11:00"))
+    (from, until) = each(("19:30", "20:00"), ("19:30", "22:00"), ("19:00", "21:00"))
+    change = Edit.of(
+      occasion_details("Choir", "03-02 19:30-21:00"),
+      occasion_details("Choir", "03-02 {from}-{until}"),
+    )
+
+    off = "The handover from Ann to Bo at Choir on Tue 2 Mar, 19:30–21:00 is off."
+    expect mail_after(() => {
+      _ = sue.send(Server.occasions.change(village.choir, change))
+      sue.send(Server.repairs.apply(Seen.of(sue.send(Server.repairs.preview()))))
+    })
+      == [
+        "ann: {off}",
+        "ann: Please give the key to Bo at Choir on Tue 2 Mar, {from}–{until}.",
+        "bo: {off}",
+        "bo: Ann will give you the key at Choir on Tue 2 Mar, {from}–{until}. Please confirm when you have it.",
+      ]
   })
 }
 
