@@ -1,11 +1,11 @@
 // Plays out a muddled week at random, with a few changes between one round of mail and the next.
 // After each round, what people have been mailed has to agree with what their pages say. This reads
 // the mail as they would, and mustn't call notices.stet.
-import calls { ExportCall, Seen }
+import calls { Edit, ExportCall, Seen }
 import random
-import time
+import time { TimeOfDay }
 import server/scenarios { Checkpoint, checkpoint, kill, move_clock, start, wait }
-import ../share/wall_time { days_after }
+import ../share/wall_time { WallTime, days_after }
 import ../share/words
 import ./account { signed_in }
 import ./custody
@@ -13,6 +13,8 @@ import ./duties { Errand }
 import ./handovers
 import ./journey { ShownHandover }
 import ./main { play }
+import ./occasion_lists
+import ./occasions
 import ./people
 import ./reminders { lines_to }
 import ./repairs
@@ -34,12 +36,16 @@ test "the mail misleads nobody, whatever happens between two rounds of it" with 
   })
 }
 
+// `inbox` has each line that they've been mailed. `planned` and `extra` have the handovers that
+// they expect, since they've been mailed about them, and haven't seen them done or heard that
+// they're off.
 data Reader {
   name: Text,
   villager: Villager,
   is_disabled: Bool = false,
-  inbox: List<Text> = [],  // each line that they've been mailed
-  extra: Extra? = none,    // what they've been mailed about, and haven't seen done or heard is off
+  inbox: List<Text> = [],
+  planned: List<ShownHandover> = [],
+  extra: Extra? = none,
 }
 
 data Extra { giver: Text, receiver: Text }
@@ -77,7 +83,7 @@ fn Week.wait_for_the_mail(edit self) {
 fn Week.take_a_step(edit self) {
   (sue, at) = (copy @village.sue, @dice.below(3))
   someone = copy @readers[at].villager
-  match @dice.below(24) {
+  match @dice.below(28) {
     0..=9 => @book()
     10 => if sue.client.send(Server.visit_lists.all()).get(@dice.below(3)) is some(visit) {
       _ = attempt(sue, Server.visits.cancel(visit.id, @village.seen_slot(visit.id)))
@@ -90,6 +96,8 @@ fn Week.take_a_step(edit self) {
     }
     21 => @confirm_the_extra()
     22 => @disable_or_enable(@readers.find_where(it => it.is_disabled) else at)
+    23..=25 => @retime_a_handover()
+    26 => @call_off_a_handover()
     else => {
       kill()
       start([])
@@ -101,6 +109,32 @@ fn Week.book(edit self) {
   var wanted = slot(@readers[@dice.below(3)].villager, "03-01 13:00-14:00")
   wanted.hours.date = days_after(time.date(Clock.now()), @dice.below(6))
   _ = attempt(@village.sue, Server.visits.book(wanted, Party { name: "Visitors", size: 2 }))
+}
+
+// This changes its occasion's start, its end or both, and the plan is usually repaired at once.
+fn Week.retime_a_handover(edit self) {
+  id = copy (@handovers().get(@dice.below(2)) else return).occasion_id
+  saved = @village.sue.client.send(Server.occasion_lists.one(id)).details
+  var details = copy saved
+  if @dice.below(3) == 0 {
+    details.from = TimeOfDay.of(8 + @dice.below(8), 0, 0) else never
+  }
+
+  if @dice.below(3) != 0 {
+    details.until = TimeOfDay.of(20 + @dice.below(3), 30, 0) else never
+  }
+
+  _ = attempt(@village.sue, Server.occasions.change(id, Edit.of(saved, details)))
+  if @dice.below(4) != 0 { @repair() }
+}
+
+fn Week.call_off_a_handover(edit self) {
+  ShownHandover { occasion_id, span, status, .. } =
+    copy (@handovers().get(@dice.below(2)) else return)
+  _ = attempt(
+    @village.sue,
+    Server.occasions.set_called_off(occasion_id, span.date(), status is :planned),
+  )
 }
 
 fn Week.repair(self) {
@@ -121,11 +155,19 @@ fn Week.confirm_the_extra(edit self) {
 
 // Whichever way they confirm, a handover to them is done.
 fn Week.confirm(edit self, receiver: Villager, call: ExportCall<()>) {
-  extra = @extra()
+  (extra, next) = (@extra(), copy @handovers().first())
   if not attempt(receiver, call) { return }
   holder = @whereabouts().holder?.name
   for edit reader in @readers {
     if reader.extra == extra and extra?.receiver == holder { reader.extra = none }
+    if next is some(done) and done.receiver.name == holder {
+      reader.planned.retain(
+        it => it.giver != done.giver
+          or it.receiver != done.receiver
+          or it.occasion_id != done.occasion_id
+          or it.span.starts != done.span.starts
+      )
+    }
   }
 }
 
@@ -150,6 +192,34 @@ fn Week.read_the_mail(edit self, at: Int) {
 
   @check_requests_to_confirm(@readers[at], news)
   @follow_the_extra(at, news)
+  @follow_the_plan(at, news)
+}
+
+// They expect just those of their handovers that are planned for the next two days, at the hours
+// that they're planned for. They hear of each once, and that it's off only if they expected it.
+fn Week.follow_the_plan(edit self, at: Int, news: [Text]) {
+  now = WallTime { minutes: Clock.now().ms() / 1m.ms() }
+  name = copy @readers[at].name
+  due = @handovers().filter(it => {
+    it.status is :planned
+      and it.span.starts.minutes < now.minutes + 48 * 60
+      and (it.giver.name == name or it.receiver.name == name)
+  })
+
+  edit reader = @readers[at]
+  for line in news {
+    if line.starts_with("The handover") and line.ends_with("is off.") {
+      off = reader.planned.find_where(it => line == "The handover {described(it)} is off.")
+      _ = reader.planned.remove(off else panic("they didn't expect it: {line}"))
+    } else if line.starts_with("Please give") or line.contains("will give you") {
+      reader.planned.push(
+        due.first_where(it => line.contains(when(it))) else panic("it isn't planned: {line}")
+      )
+    }
+  }
+
+  reader.planned.retain(it => now < it.span.ends)
+  expect reader.planned.map(described).sorted() == due.map(described).sorted()
 }
 
 // They expect an extra handover just if they're one of its two people. They only hear that one is
@@ -194,6 +264,10 @@ fn Week.check_requests_to_confirm(self, reader: Reader, news: [Text]) {
       expect reason.contains(if first == reader.name { "You have to" } else { "{first} has to" })
     }
   }
+}
+
+fn described(handover: ShownHandover) -> Text {
+  "from {handover.giver.name} to {handover.receiver.name} {when(handover)}"
 }
 
 fn when(handover: ShownHandover) -> Text {
