@@ -24,7 +24,7 @@ Visits
 
 Mail
 - Nobody is asked to confirm a missed handover that they can't confirm, unless they're told what has to happen first.
-- Whoever was mailed about a handover, planned or extra, hears if it's dropped while they still expect it. They never hear that it's off when it was done.
+- Whoever was mailed about a handover, planned or extra, hears if it's dropped or given other hours while they still expect it. They never hear that it's off when it was done.
 
 Who may do what
 - Only people who have been invited can see anything.
@@ -90,6 +90,7 @@ Occasions and people
 
 Mail
 - It goes out within about five minutes, once for each piece of news. A guide hears of a booking, and a handover's two people hear two days before it. They also hear if it's then called off, even once it has begun, but not if it's done early.
+- If a handover is given other hours, they hear that the old one is off, and then of the new one. Nobody expects a planned handover once its hours are over, so no round of mail after that says that it's off.
 - A special trip's two people hear of it at once, and hear if it's called off or dropped before it ends. They get the reminder too if it was arranged more than two days ahead.
 - A missed trip's two people aren't told when a repair drops it, since they were mailed that it was missed and its time has passed.
 - After an undo, whoever was mailed that the visit or a handover was off hears that it's on, in the usual words, unless that handover didn't come back. What's cancelled and put back between two rounds of mail is no news.

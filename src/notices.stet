@@ -43,11 +43,12 @@ pub fn current(db: State, moment: Moment, secretaries: [Text]) -> List<Notice> {
   found + about_extra_handover(db, moment)
 }
 
-// A reminder that stops applying is taken back. This drops one whose handover has taken place.
+// A reminder that stops applying is taken back. This drops one whose handover has taken place, even
+// if that was given another end in the meantime.
 pub fn mark_done(edit db: State, handover: Handover) {
-  topic = topic_of(handover)
-  _ = db.told.update(handover.giver, told => told.retain(it => it.topic != topic))
-  _ = db.told.update(handover.receiver, told => told.retain(it => it.topic != topic))
+  prefix = "{topic_without_end(handover)} "
+  _ = db.told.update(handover.giver, told => told.retain(it => not it.topic.starts_with(prefix)))
+  _ = db.told.update(handover.receiver, told => told.retain(it => not it.topic.starts_with(prefix)))
 }
 
 // The same for the extra handover, just before this receiver of it becomes the holder.
@@ -61,6 +62,10 @@ pub fn mark_extra_done(edit db: State, receiver: Str) {
 }
 
 fn topic_of(handover: Handover) -> Text {
+  "{topic_without_end(handover)} {handover.span.ends.minutes}"
+}
+
+fn topic_without_end(handover: Handover) -> Text {
   "{handover.giver} {handover.receiver} {handover.occasion} {handover.span.starts.minutes}"
 }
 
@@ -177,22 +182,6 @@ fn told_of_extra(db: State, receiver: Str) -> (Told, Told) {
   (copy told, Told { ..told, topic: "missed {told.topic}" })
 }
 
-// An earlier release saved what it had mailed about an extra handover with no way to take it back.
-// This has to run before the one that it left open can end.
-pub fn adopt_earlier_extra(edit db: State) {
-  receiver = copy (db.key.announced_to else return)
-  (announced, missed) = told_of_extra(db, receiver)
-  for id in [copy receiver, db.key.holder else ""] {
-    _ = db.told.update(
-      id,
-      told => for edit it in told {
-        if it.topic == "announced" and id == receiver { it = copy announced }
-        if it.topic == "missed extra {receiver}" { it = copy missed }
-      },
-    )
-  }
-}
-
 // Each flag that's the last that someone has heard of its visit, after their id.
 fn mailed_flags(db: State) -> List<(Text, Told)> {
   var flags = List<(Text, Told)>()
@@ -236,6 +225,42 @@ fn about_visit(visit: ShownVisit, secretaries: [Text], flags: [(Text, Told)]) ->
   }
 
   found
+}
+
+// ## What an earlier release mailed
+
+// Gives that today's topics, so that it isn't news again, and can be taken back. The server does
+// this as it starts, while the handovers are still as that release left them.
+pub fn adopt_earlier_topics(edit db: State) {
+  for handover in copy db.plan { adopt_planned(edit db, handover) }
+  if copy db.key.announced_to is some(receiver) { adopt_extra(edit db, receiver) }
+}
+
+// Its topics left out a handover's end.
+fn adopt_planned(edit db: State, handover: Handover) {
+  (earlier, ends) = (topic_without_end(handover), handover.span.ends)
+  for id in [copy handover.giver, copy handover.receiver] {
+    _ = db.told.update(
+      id,
+      told => for edit it in told {
+        if it.topic.ends_with(earlier) { it.topic.add(" {(it.retraction?.0 else ends).minutes}") }
+      },
+    )
+  }
+}
+
+// It saved no way to take back an extra handover.
+fn adopt_extra(edit db: State, receiver: Str) {
+  (announced, missed) = told_of_extra(db, receiver)
+  for id in [Text(receiver), db.key.holder else ""] {
+    _ = db.told.update(
+      id,
+      told => for edit it in told {
+        if it.topic == "announced" and id == receiver { it = copy announced }
+        if it.topic == "missed extra {receiver}" { it = copy missed }
+      },
+    )
+  }
 }
 
 // ## What's claimed of it

@@ -180,28 +180,54 @@ test "a handover is said to be off just if it's neither done nor still planned, 
   })
 }
 
+// Sue gives choir other hours, and repairs the plan at once.
+fn retime_choir(village: Village, hours: Str) {
+  sue = village.sue.client
+  saved = occasion_details("Choir", "03-02 19:30-21:00")
+  change = Edit.of(saved, occasion_details("Choir", "03-02 {hours}"))
+  _ = sue.send(Server.occasions.change(village.choir, change))
+  sue.send(Server.repairs.apply(Seen.of(sue.send(Server.repairs.preview()))))
+}
+
 test "a handover's new hours are mailed, however quickly the plan is repaired" {
   play(() => {
     village = Village()
-    sue = village.sue.client
     _ = mail_after(() => _ = village.book("Rotary", village.bo, "03-03 10:00-11:00"))
     (from, until) = each(("19:30", "20:00"), ("19:30", "22:00"), ("19:00", "21:00"))
-    change = Edit.of(
-      occasion_details("Choir", "03-02 19:30-21:00"),
-      occasion_details("Choir", "03-02 {from}-{until}"),
-    )
-
     off = "The handover from Ann to Bo at Choir on Tue 2 Mar, 19:30–21:00 is off."
-    expect mail_after(() => {
-      _ = sue.send(Server.occasions.change(village.choir, change))
-      sue.send(Server.repairs.apply(Seen.of(sue.send(Server.repairs.preview()))))
+    expect mail_after(() => retime_choir(village, "{from}-{until}")) == [
+      "ann: {off}",
+      "ann: Please give the key to Bo at Choir on Tue 2 Mar, {from}–{until}.",
+      "bo: {off}",
+      "bo: Ann will give you the key at Choir on Tue 2 Mar, {from}–{until}. Please confirm when you have it.",
+    ]
+  })
+}
+
+test "one that's missed again at new hours is mailed again, and one that's done isn't off" {
+  play(() => {
+    village = Village()
+    is_done = each(true, false)
+    _ = mail_after(() => _ = village.book("Rotary", village.bo, "03-03 10:00-11:00"))
+    if not is_done { _ = mail_after(() => skip_to("03-02 21:00")) }
+    mail = mail_after(() => {
+      retime_choir(village, "19:30-22:00")
+      if is_done {
+        village.bo.client.send(confirming(village.ann, "03-02 19:30"))
+      } else {
+        skip_to("03-02 22:00")
+      }
     })
-      == [
-        "ann: {off}",
-        "ann: Please give the key to Bo at Choir on Tue 2 Mar, {from}–{until}.",
-        "bo: {off}",
-        "bo: Ann will give you the key at Choir on Tue 2 Mar, {from}–{until}. Please confirm when you have it.",
-      ]
+
+    expect mail
+      == if is_done {
+        []
+      } else {
+        [
+          "ann: Bo hasn't confirmed getting the key at Choir on Tue 2 Mar, 19:30–22:00.",
+          "bo: Did Ann give you the key at Choir on Tue 2 Mar, 19:30–22:00? If so, please confirm.",
+        ]
+      }
   })
 }
 
