@@ -107,6 +107,28 @@ test "they hear once that it's on again when that's undone, and nobody else does
   })
 }
 
+test "two cancellations that are undone in either order bring back both handovers" {
+  play(() => {
+    village = Village()
+    Village { ann, bo, .. } = village
+    _ = add_occasion(occasion_details("Lunch", "03-03 12:30-13:30"), [copy ann, copy bo])
+    rotary = village.book("Rotary", bo, "03-03 10:00-11:00")
+    school = village.book("School", ann, "03-12 10:00-11:00")
+    _ = mail_after(() => skip_to("03-02 14:00"))
+    for id in [copy rotary, copy school] { _ = mail_after(() => village.cancel(id)) }
+    order = each([copy rotary, copy school], [copy school, copy rotary])
+    mail = order.flat_map(id => mail_after(() => village.undo(id)))
+    expect village.journey()
+      == ["2 Ann>Bo: planned", "3 Rotary: on_track", "3 Bo>Ann: planned", "12 School: on_track"]
+    expect mail.filter(it => not it.contains("guiding")).sorted() == [
+      "ann: Bo will give you the key at Lunch on Wed 3 Mar, 12:30–13:30. Please confirm when you have it.",
+      "ann: Please give the key to Bo at Choir on Tue 2 Mar, 19:30–21:00.",
+      "bo: Ann will give you the key at Choir on Tue 2 Mar, 19:30–21:00. Please confirm when you have it.",
+      "bo: Please give the key to Ann at Lunch on Wed 3 Mar, 12:30–13:30.",
+    ]
+  })
+}
+
 test "a handover that's confirmed early isn't said to be off" {
   play(() => {
     village = Village()
