@@ -1,10 +1,13 @@
+import random
 import server/scenarios { kill, start }
 import ../share/wall_time { day, span }
 import ./absences
+import ./availability
+import ./journey { ShownHandover }
 import ./main { play }
 import ./occasions
 import ./state { Attendance, Key, Occasion, Volunteer }
-import ./village { Village, add_occasion, occasion_details, skip_to }
+import ./village { Village, Villager, add_occasion, occasion_details, skip_to }
 
 with scenarios
 
@@ -141,6 +144,73 @@ test "a trip that was dropped gives way to a chain, if there's one by now" {
     ])
     village.undo(id)
     expect village.journey() == ["3 Ann>Cy: planned", "3 Scouts: on_track"]
+  })
+}
+
+// ## In any order
+
+fn plan_of(village: Village) -> List<ShownHandover> {
+  village.sue.client.send(Server.journey.to_come())
+    .filter_map(step => if step is :handover(it) { some(copy it) } else { none })
+}
+
+// Books what it can of a fortnight. Then time passes and more occasions are added, so that a new
+// booking would often get other handovers. Returns the visits' ids.
+fn book_at_random(village: Village, edit dice: random.Rng) -> List<Text> {
+  people = [copy village.ann, copy village.bo, copy village.cy]
+  var booked = List<Text>()
+  for date in 3..=16 {
+    if date % 4 == 0 { add_any_occasion(people, edit dice) }
+    guide = people[dice.below(3)]
+    booked.push(village.book("Visitors", guide, "03-{date.zero_pad(2)} 10:00-11:00") catch _ {
+      continue
+    })
+  }
+
+  add_any_occasion(people, edit dice)
+  skip_to(["03-01 10:00", "03-02 11:00", "03-02 12:30"][dice.below(3)])
+  booked
+}
+
+fn add_any_occasion(people: [Villager], edit dice: random.Rng) {
+  (date, absent) = (2 + dice.below(7), dice.below(3))
+  pair = [copy people[(absent + 1) % 3], copy people[(absent + 2) % 3]]
+  _ = add_occasion(occasion_details("Lunch", "03-0{date} 12:00-13:00"), pair)
+}
+
+// How things stood. It holds until a visit that was already cancelled then is brought back.
+data Before { cancelled: List<Text>, plan: List<ShownHandover> }
+
+test "visits that are all brought back, in any order, end with the plan as it was" {
+  set_time_limit(5m)
+  var dice = random.new(each(1..=24))
+  play(() => {
+    village = Village()
+    booked = book_at_random(village, edit dice)
+    var cancelled = List<Text>(), history = List<Before>()
+    for _ in 0..4 {
+      // A few are cancelled, and then more are undone than cancelled, until none is left.
+      var steps = 0
+      while steps == 0 or not cancelled.is_empty() {
+        steps += 1
+        history.push(Before { cancelled, plan: plan_of(village) })
+        standing = booked.filter(it => not cancelled.has(it))
+        if not standing.is_empty() and (steps <= 4 or dice.below(3) == 0) {
+          cancelled.push(standing[dice.below(standing.size)])
+          village.cancel(cancelled[cancelled.size - 1])
+        } else {
+          id = cancelled.remove(dice.below(cancelled.size))
+          :possible(changes) =
+            village.sue.client.send(Server.availability.undoing(id)) else panic("refused")
+          village.undo(id, asked: changes.ask_first?.id)
+          history.retain(it => not it.cancelled.has(id))
+        }
+
+        plan = plan_of(village)
+        expect plan.all(it => history[0].plan.has(it))
+        expect history.all(it => it.cancelled != cancelled or it.plan == plan)
+      }
+    }
   })
 }
 
