@@ -51,8 +51,10 @@ Planning
 Undoing a cancellation
 - A cancelled visit's page offers a secretary the undo, and shows what it would change, until the minute that the visit was to start. From then on it's refused. So is undoing a visit that isn't cancelled.
 - A visit can be cancelled and brought back any number of times.
-- If nothing has been planned since the cancellation and the plan still reaches the visit, the plan is left alone, whatever is flagged.
-- Otherwise its old handovers come back, even at short notice, where they can still happen. If that would drop a planned handover, or a flagged visit is waiting for a repair, it's planned or refused just as a booking would be.
+- Visits that are all brought back, in any order, end with the plan as it was, less any handover that no visit needed. That's so long as nothing else has changed, no other handover was planned meanwhile, and the old ones can still happen and aren't special trips.
+- A visit's old handovers are those that were planned when it was cancelled. Undoing an earlier cancellation adds that one's, unless something was planned between the two.
+- If nothing but its old handovers is planned and the plan still reaches the visit, the plan is left alone, whatever is flagged.
+- Otherwise its old handovers come back, even at short notice, where they can still happen. If that would drop a planned handover, or a flagged visit is waiting for a repair, it's planned or refused just as a booking would be. But while no chain is broken, old handovers other than trips may give way to other old ones, after the usual question about one that has begun.
 - The rules that always hold come first. So an undo is refused, with the reason, if another visit has its hours, its guide can't be there, an extra handover is missed, or the key can't reach it without stranding another. It can't be moved while it's cancelled, so then the secretary has to clear the way or book afresh.
 - A special trip that the cancellation dropped doesn't come back. A chain is used if there is one. Otherwise the secretary enters a new trip with the undo, which is the one time that there's something to type.
 - An earlier release didn't save the plan with a cancellation, so a visit that it cancelled gets whichever chain is best now.

@@ -66,7 +66,10 @@ pub fn Forecast.repaired(self) -> Forecast {
 }
 
 pub fn Forecast.with_holder(self, holder: Str) -> Forecast {
-  Forecast { ..self, situation: Situation(@situation.now, holder, @situation.meetings, away: @situation.away) }
+  Forecast {
+    ..self,
+    situation: Situation(@situation.now, holder, @situation.meetings, away: @situation.away),
+  }
 }
 
 // Lets plans use these special trips too.

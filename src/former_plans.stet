@@ -10,6 +10,30 @@ import ./promises
 import ./schedule
 import ./state { State, Visit }
 
+// Saves the plan as this visit is cancelled.
+pub fn save(edit db: State, id: Str) {
+  db.former_plans.put(id, copy db.plan)
+  db.cancellation_numbers.put(id, (db.cancellation_numbers.all().values().max() else 0) + 1)
+}
+
+// This visit is back. Those that were cancelled after it saved only what it had left of the plan,
+// which needn't fit with it. So they take over its plan, unless more had been planned in between.
+pub fn pass_on(edit db: State, id: Str) {
+  claim identical(db, State {
+    ..old db,
+    former_plans: db.former_plans,
+    cancellation_numbers: db.cancellation_numbers,
+  })
+
+  (former, number) = (db.former_plans.get(id) else [], db.cancellation_numbers.get(id) else 0)
+  db.former_plans.remove(id)
+  db.cancellation_numbers.remove(id)
+  for (other, theirs) in db.former_plans.all().to_list() {
+    is_later = (db.cancellation_numbers.get(other) else 0) >= number
+    if is_later and theirs.all(it => former.has(it)) { db.former_plans.put(other, copy former) }
+  }
+}
+
 // The whole plan with this visit back in it, or none if it has to be planned as a booking is.
 pub fn restored(db: State, now: Moment, id: Str, visit: Visit) -> List<Handover>? {
   proved require visit.span.is_within_a_day()
@@ -20,7 +44,9 @@ pub fn restored(db: State, now: Moment, id: Str, visit: Visit) -> List<Handover>
       and not promises.has_missed_extra(db, now)
       and promises.is_free(db, id, visit.span)
       and diary.of(db).is_available(visit.guide, visit.span.date())
-      and (every handover in db.plan { plan.has(handover) })
+      and (every handover in db.plan {
+        plan.has(handover) or (db.former_plans.row(id) is some(saved) and saved.has(handover))
+      })
       and promises.revives_no_trip(db, plan)
       and (plan == db.plan or promises.is_workable(diary.of(db), plan, at))
       and (every stop: Stop {
@@ -50,7 +76,12 @@ pub fn restored(db: State, now: Moment, id: Str, visit: Visit) -> List<Handover>
 
   proof forecast.knows_what_is_on_track(current, db)
   proof forecast.plan_holds_good(situation, db, plan)
-  drops_none = db.plan.all(it => plan.has(it))
+  dropped = db.plan.filter(it => not plan.has(it))
+
+  // While other visits are still cancelled, some old handovers may have to give way to others.
+  only_swaps_old_ones = (dropped + plan).all(it => former.has(it))
+    and not dropped.any(it => db.trips.has(it.occasion))
+    and others.all(it => situation.is_on_track(db.plan, it))
   leaves_none_to_rescue = current.repaired().on_track().all(it => situation.is_on_track(plan, it))
-  if drops_none and leaves_none_to_rescue { plan } else { none }
+  if (dropped.is_empty() or only_swaps_old_ones) and leaves_none_to_rescue { plan } else { none }
 }

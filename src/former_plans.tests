@@ -116,8 +116,16 @@ test "an undo can't take the last chance of a visit that was planned since" {
   play(() => {
     village = Village()
     id = village.book("School", village.ann, "03-03 10:00-11:00")
+    slip = village.book("Scouts", village.ann, "03-02 14:00-15:00")
     village.cancel(id)
     flag_rotary(village)
+
+    // Another visit's undo doesn't make Rotary's handover one of School's old ones.
+    if each(false, true) {
+      village.cancel(slip)
+      village.undo(slip)
+    }
+
     expect village.undo(id) fails e and e.message.starts_with("That would strand Rotary")
   })
 }
@@ -148,6 +156,27 @@ test "a trip that was dropped gives way to a chain, if there's one by now" {
 }
 
 // ## In any order
+
+test "an old handover gives way to another, but its receiver is asked first if it has begun" {
+  play(() => {
+    village = Village()
+    Village { ann, bo, .. } = village
+    rotary = village.book("Rotary", bo, "03-03 10:00-11:00")
+    school = village.book("School", ann, "03-10 10:00-11:00")
+    _ = village.book("Scouts", bo, "03-17 10:00-11:00")
+    _ = add_occasion(occasion_details("Lunch", "03-11 12:30-13:30"), [copy ann, copy bo])
+    skip_to("03-02 20:00")
+    before = village.journey()
+    village.cancel(school)
+    village.cancel(rotary)
+    expect village.undo(school) fails e and e.message.ends_with("Ask them first.")
+    village.undo(school, asked: bo.id)
+    expect village.journey()
+      == ["10 School: key_in_hand", "16 Ann>Bo: planned", "17 Scouts: on_track"]
+    village.undo(rotary)
+    expect village.journey() == before
+  })
+}
 
 fn plan_of(village: Village) -> List<ShownHandover> {
   village.sue.client.send(Server.journey.to_come())

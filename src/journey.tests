@@ -276,7 +276,16 @@ fn Season.cancel(edit self, visit: Stop) {
 
 fn Season.undo_a_cancellation(edit self) {
   if @model.cancelled.is_empty() { return }
-  @undo(@model.cancelled.remove(@dice.below(@model.cancelled.size)))
+  at = @dice.below(@model.cancelled.size)
+  undone = @model.cancelled.remove(at)
+  @undo(undone)
+  if not @model.visits.has(undone.visit) { return }
+
+  // The handovers that this brings back aren't new to the visits that were cancelled after it.
+  for i in at..@model.cancelled.size {
+    edit later = @model.cancelled[i]
+    if later.plan.all(it => undone.plan.has(it)) { later.plan = copy undone.plan }
+  }
 }
 
 // An undo straight away loses nothing and asks nothing new of anyone, unless a trip was dropped.

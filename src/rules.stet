@@ -22,6 +22,7 @@ pub State is saved_state.Stored {
       told: _,
       plan,
       former_plans: _,
+      cancellation_numbers: _,
     } = after
 
     is_secretary = tx.role >= Role.secretary.rank()

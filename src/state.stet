@@ -132,7 +132,11 @@ pub type State {
   pub plan: List<Handover> = [],
 
   // The plan as it stood just before each visit was cancelled, unless an earlier release did that.
+  // A visit takes over the plan of one that was cancelled before it, when that one is brought back.
   pub former_plans: store.Table<Text, List<Handover>> = store.Table(),
+
+  // A later cancellation has a higher number, by visit. An earlier release didn't save these.
+  pub cancellation_numbers: store.Table<Text, Int> = store.Table(),
 }
 
 pub fn State.name_of(self, volunteer: Str) -> Text { @volunteers.get(volunteer)?.name else "" }

@@ -225,7 +225,12 @@ fn chains(meetings: [Meeting], from: Position, visit: Stop, most: Int) -> List<L
     if most == 0 or span.starts < from.since or span.ends > visit.span.starts { continue }
     if not people.has(from.holder) or (giver else from.holder) != from.holder { continue }
     for receiver in people.filter(it => it != from.holder) {
-      for rest in chains(meetings, Position { holder: receiver, since: span.ends }, visit, most - 1) {
+      for rest in chains(
+        meetings,
+        Position { holder: receiver, since: span.ends },
+        visit,
+        most - 1,
+      ) {
         found.push([Handover { giver: from.holder, receiver, occasion, span }] + rest)
       }
     }
@@ -236,7 +241,13 @@ fn chains(meetings: [Meeting], from: Position, visit: Stop, most: Int) -> List<L
 
 // What counts against a chain, worst first: new handovers at short notice, new ones, any at all,
 // days that the key spends with someone who is away, and arriving late.
-fn Model.drawbacks(self, links: [Handover], from: Position, visit: Stop, agreed: [Handover]) -> List<Int> {
+fn Model.drawbacks(
+  self,
+  links: [Handover],
+  from: Position,
+  visit: Stop,
+  agreed: [Handover],
+) -> List<Int> {
   new = links.filter(it => not agreed.has(it))
   days_away = max(@now, from.since).date().through(visit.span.date()).count(date => {
     keeper = links.last_where(it => it.span.date() <= date)?.receiver else from.holder

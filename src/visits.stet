@@ -2,12 +2,12 @@
 import calls { Edit, Seen }
 import server/backend { Staff, Tx, User }
 import server/private_rows { Private }
-import ../share/wall_time { Span }
+import ../share/wall_time { Span, WallTime }
 import ./access
 import ./booking { Hours, Slot }
 import ./forecast { Forecast }
 import ./former_plans
-import ./planning/chain
+import ./planning/chain { Handover }
 import ./planning/planner
 import ./planning/situation { Stop }
 import ./promises
@@ -63,7 +63,7 @@ export mutation cancel(_: Staff, edit db: State, edit tx: Tx, id: Text, seen: Se
   claim promises.breaks_no_chain(old db, db, now)
 
   db.visits.put(id, Visit { ..visit_to_come(db, tx.now, id, seen), is_cancelled: true })
-  db.former_plans.put(id, copy db.plan)
+  former_plans.save(edit db, id)
 
   // This drops the handovers that only this visit needed. A visit whose guide can't be there still
   // counts, since they may come back. If the chain to another is broken, or a handover that would
@@ -95,13 +95,14 @@ export mutation undo_cancel(
   saved = visit_to_bring_back(db, tx.now, id)
   seen.check_unchanged(slot_of(saved))
   if new_trips.is_empty() and former_plans.restored(db, tx.now, id, saved) is some(plan) {
+    check_has_asked(db, db.wall_time(tx.now), plan, asked)
     db.plan = plan
   } else {
     _ = make_room(edit db, tx.now, id, slot_of(saved), asked, new_trips)
   }
 
   db.visits.put(id, Visit { ..saved, is_cancelled: false })
-  db.former_plans.remove(id)
+  former_plans.pass_on(edit db, id)
 }
 
 export mutation change_party(staff: Staff, edit db: State, id: Text, change: Edit<Party>) -> Party {
@@ -172,13 +173,15 @@ fn make_room(
   span = booking.free_span(db, room, id, slot.hours)
   plan =
     booking.plan_with_trips(edit db, room, Stop { visit: id, guide: slot.guide, span }, new_trips)
-  if chain.dropped_in_doubt(db.plan, plan, room.situation.now) is some(it)
-      and asked != it.receiver {
+  check_has_asked(db, room.situation.now, plan, asked)
+  db.plan = plan
+  span
+}
+
+fn check_has_asked(db: State, now: WallTime, plan: [Handover], asked: Text?) {
+  if chain.dropped_in_doubt(db.plan, plan, now) is some(it) and asked != it.receiver {
     fail calls.invalid(
       "{db.name_of(it.receiver)} may have been given the key by now. Ask them first."
     )
   }
-
-  db.plan = plan
-  span
 }

@@ -17,7 +17,12 @@ pub type Situation {
   claim are_in_order(@meetings)
   claim every meeting in @meetings { @now < meeting.span.ends }
 
-pub fn Situation.new(now: WallTime, holder: Str, meetings: [Meeting], away: TimeAway = TimeAway([])) -> Situation {
+pub fn Situation.new(
+  now: WallTime,
+  holder: Str,
+  meetings: [Meeting],
+  away: TimeAway = TimeAway([]),
+) -> Situation {
   claim result.now == now and result.start == Position { holder, since: wall_time.earliest }
   claim every meeting in result.meetings { meetings.has(meeting) }
   claim every meeting in meetings {
