@@ -43,7 +43,7 @@ test "what it mailed about an open extra handover isn't news again, and can be t
 }
 
 // Ann is to give Cy the key at these hours, and he has been told this about it.
-fn rows_with_handover(hours: Str, told: Told) -> State {
+pub fn rows_with_handover(hours: Str, told: Told) -> State {
   var db = earlier_rows()
   first = span(hours)
   db.occasions.insert("choir", Occasion {

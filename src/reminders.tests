@@ -2,7 +2,7 @@ import calls { Edit, Seen }
 import random
 import test_tabs { css }
 import server/scenarios { Checkpoint, checkpoint, kill, set_peer, start, wait }
-import ../share/wall_time { day }
+import ../share/wall_time { at, day }
 import ./account { signed_in }
 import ./main { play }
 import ./village {
@@ -12,6 +12,7 @@ import ./visits
 import ./absences
 import ./custody { holder_seen_by, village_awaiting_cy }
 import ./museum
+import ./notices { rows_with_handover }
 import ./occasions
 import ./people
 import ./repairs
@@ -443,6 +444,16 @@ test "each visit after a missed handover is mailed as flagged, to admins too, an
       "sue: The visit by The Smiths",
     ]
   })
+}
+
+test "a handover that an earlier release mailed is only said to be off once it's dropped" {
+  reminder = Told { topic: "", retraction: (at("03-02 21:00"), "It's off.") }
+  var db = rows_with_handover("03-02 19:30-21:00", reminder)
+  is_dropped = each(false, true)
+  if is_dropped { db.plan = [] }
+  theirs = notices.current(db, day("03-01").start_of_day(), []).filter(it => it.to == "cy")
+  expect news(theirs, db.told.get("cy") else [], at("03-01 00:00")).join("")
+    == (if is_dropped { "It's off." } else { "" })
 }
 
 // ## When a flag clears

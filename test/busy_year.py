@@ -148,6 +148,13 @@ def main():
     call("repairs/apply", seen=repair)
     assert cancel_and_undo() > 5
 
+    # With holidays all through the year, the search has more routes to weigh.
+    for person in people:
+        for first in dice.sample(range(15, 350), 4):
+            call("absences/add", first=day(first), last=day(first + 10), volunteer=person)
+    call("repairs/apply", seen=call("repairs/preview"))
+    use_each_screen(people)
+
     print(f"{booked} visits, and {len(trips)} more by trips.", ", ".join(f"{name} {took:.2f}s" for name, took in slowest.items()))
     assert max(slowest.values()) < SLOWEST_ALLOWED
     assert slowest["availability/guides"] < SLOWEST_LIST_OF_GUIDES
