@@ -1,7 +1,8 @@
 # Notes
 
 ## Open questions
-None.
+- **Should a handover that's dropped in its last minutes be mailed as off once it's over?** For now, no. Nobody expects a planned handover after its hours, so no round of mail after them says that it's off.
+- **If an extra handover is confirmed, was a planned one to the same person done?** For now, only if it was next and from the holder. Otherwise the app can't tell who passed the key on, so it counts as dropped, and is mailed as off unless its hours are over.
 
 ## Rules that always hold
 The key
@@ -92,7 +93,7 @@ Occasions and people
 
 Mail
 - It goes out within about five minutes, once for each piece of news. A guide hears of a booking, and a handover's two people hear two days before it. They also hear if it's then called off, even once it has begun, but not if it's done early.
-- If a handover is given other hours, they hear that the old one is off, and then of the new one. Nobody expects a planned handover once its hours are over, so no round of mail after that says that it's off.
+- If a handover is given other hours, they hear that the old one is off, and then of the new one.
 - A special trip's two people hear of it at once, and hear if it's called off or dropped before it ends. They get the reminder too if it was arranged more than two days ahead.
 - A missed trip's two people aren't told when a repair drops it, since they were mailed that it was missed and its time has passed.
 - After an undo, whoever was mailed that the visit or a handover was off hears that it's on, in the usual words, unless that handover didn't come back. What's cancelled and put back between two rounds of mail is no news.
@@ -101,5 +102,5 @@ Mail
 - When an extra handover is announced, the holder is mailed, and its receiver is asked to confirm. If it ends without its receiver getting the key, whoever was mailed about it hears once that it's off, missed or not. The same goes for naming the first holder. Someone who is disabled by then hears if they're enabled again.
 - An extra handover that begins and ends between two rounds of mail is no news. Nor is one that's called off and announced again between them, unless it was mailed as missed.
 - A handover that was called off or held up still counts as missed once its time has passed.
-- The receiver of a missed handover is asked to confirm it once, as soon as they can.
+- The receiver of a missed handover is asked to confirm it once, as soon as they can. One whom an earlier release asked too soon is told what comes first, and is asked again then.
 - Whoever was mailed a flag is mailed once when that visit is on track again, even if they're no longer a secretary, and again if it's flagged again. That isn't sent for a visit that was given another time or guide, was cancelled or is over.

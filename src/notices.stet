@@ -229,7 +229,7 @@ fn about_visit(visit: ShownVisit, secretaries: [Text], flags: [(Text, Told)]) ->
 
 // ## What an earlier release mailed
 
-// Gives that today's topics, so that it isn't news again, and can be taken back. The server does
+// Converts its topics, so that nothing is news again, and all can be taken back. The server does
 // this as it starts, while the handovers are still as that release left them.
 pub fn adopt_earlier_topics(edit db: State) {
   for handover in copy db.plan { adopt_planned(edit db, handover) }
