@@ -4,7 +4,6 @@ import server/scenarios
 import ../share/wall_time { day }
 import ./main { play }
 import ./village { Village, add_occasion, give_key, occasion_details, skip_to, slot, villager }
-import ./visits
 import ./visit_lists
 import ./people
 import ./custody
@@ -59,10 +58,7 @@ test "cancelling another visit keeps the chain to a guide who is away, for when 
     _ = village.book("Scouts", village.cy, "03-07 10:00-11:00")
     cy = village.cy.client
     cy.send(Server.absences.add(day("03-07"), day("03-07")))
-    village.sue.client.send(
-      Server.visits.cancel(smiths, Seen.of(slot(village.ann, "03-14 14:00-15:00")))
-    )
-
+    village.cancel(smiths)
     cy.send(Server.absences.remove(cy.send(Server.absences.mine())[0].id))
     expect village.journey() == ["6 Ann>Cy: planned", "7 Scouts: on_track"]
   })

@@ -1,22 +1,19 @@
-import calls { Edit, Seen }
+import calls { Edit }
 import tasks
 import test_tabs { css }
 import server/scenarios { becomes_true, kill, start, wait }
 import ./journey { VisitStatus }
 import ./main { play }
-import ./village { Village, Villager, confirming, give_key, skip_to, slot, villager }
+import ./village {
+  Village, Villager, confirming, give_key, holder_seen_by, skip_to, slot, villager,
+}
 import ./visit_lists
-import ./visits
 import ./availability
 import ./repairs
 import ./museum
 import ./people
 
 with scenarios
-
-pub fn holder_seen_by(someone: Villager) -> Text? {
-  someone.client.send(Server.custody.whereabouts()).holder?.name
-}
 
 test "the secretary names the first holder, who has the key once they confirm" with test_tabs {
   play(() => {
@@ -135,13 +132,11 @@ test "meanwhile a booking, a move and a repair are refused, until it's called of
     rotary = village.book("Rotary", bo, "03-24 10:00-11:00")
     skip_to("03-02 11:00")
     expect village.book("Scouts", ann, "03-10 10:00-11:00") fails e and e.message == ask_cy
+    expect village.move(rotary, bo, "03-24 10:00-11:00") fails e and e.message == ask_cy
     booked = slot(bo, "03-24 10:00-11:00")
-    expect sue.client.send(Server.visits.move(rotary, Seen.of(booked), booked)) fails e
-      and e.message == ask_cy
     expect sue.client.send(Server.availability.guides("", booked.hours)).problem == ask_cy
-    offer = sue.client.send(Server.repairs.preview())
-    expect offer.refusal == ask_cy
-    expect sue.client.send(Server.repairs.apply(Seen.of(offer))) fails e and e.message == ask_cy
+    expect sue.client.send(Server.repairs.preview()).refusal == ask_cy
+    expect village.repair() fails e and e.message == ask_cy
 
     each(copy sue, copy ann, copy cy).client.send(Server.custody.withdraw(cy.id))
     expect village.journey()
@@ -156,8 +151,7 @@ test "meanwhile a visit can be cancelled, and the others keep their handovers" {
     _ = village.book("Rotary", village.bo, "03-24 10:00-11:00")
     scouts = village.book("Scouts", village.cy, "03-26 10:00-11:00")
     skip_to("03-02 11:00")
-    seen = Seen.of(slot(village.cy, "03-26 10:00-11:00"))
-    village.sue.client.send(Server.visits.cancel(scouts, seen))
+    village.cancel(scouts)
     expect village.journey() == ["20 School: flagged", "23 Ann>Bo: planned", "24 Rotary: flagged"]
   })
 }

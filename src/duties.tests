@@ -1,8 +1,8 @@
 import test_tabs { BrowserTab, css }
 import server/scenarios { becomes_true, wait }
-import ./custody { holder_seen_by }
+import ./custody
 import ./main { play }
-import ./village { Village, skip_to }
+import ./village { Village, holder_seen_by, skip_to }
 import ./occasions
 
 with scenarios, test_tabs

@@ -7,7 +7,7 @@ import ./journey { ShownHandover }
 import ./main { play }
 import ./occasions
 import ./state { Attendance, Key, Occasion, Volunteer }
-import ./village { Village, Villager, add_occasion, occasion_details, skip_to }
+import ./village { Village, Villager, add_occasion, handovers_seen_by, occasion_details, skip_to }
 
 with scenarios
 
@@ -93,7 +93,7 @@ test "the chain to a guide who is away outlasts the undo, as it did the cancella
 
 // Ann guides School on Wednesday, and Bo guides Rotary a week later. Next week's choir is off, so
 // Rotary is flagged, and its one chance is for the key to leave Ann before School.
-fn flag_rotary(village: Village) {
+fn leave_rotary_one_chance(village: Village) {
   skip_to("03-02 12:00")
   _ = village.book("Rotary", village.bo, "03-10 10:00-11:00")
   village.sue.client.send(Server.occasions.set_called_off(village.choir, day("03-09"), true))
@@ -104,7 +104,7 @@ test "cancelling the wrong visit is undone, though that had given a flagged one 
   play(() => {
     village = Village()
     id = village.book("School", village.ann, "03-03 10:00-11:00")
-    flag_rotary(village)
+    leave_rotary_one_chance(village)
     village.cancel(id)
     village.undo(id)
     expect village.journey()
@@ -118,7 +118,7 @@ test "an undo can't take the last chance of a visit that was planned since" {
     id = village.book("School", village.ann, "03-03 10:00-11:00")
     slip = village.book("Scouts", village.ann, "03-02 14:00-15:00")
     village.cancel(id)
-    flag_rotary(village)
+    leave_rotary_one_chance(village)
 
     // Another visit's undo doesn't make Rotary's handover one of School's old ones.
     if each(false, true) {
@@ -178,11 +178,6 @@ test "an old handover gives way to another, but its receiver is asked first if i
   })
 }
 
-fn plan_of(village: Village) -> List<ShownHandover> {
-  village.sue.client.send(Server.journey.to_come())
-    .filter_map(step => if step is :handover(it) { some(copy it) } else { none })
-}
-
 // Books what it can of a fortnight. Then time passes and more occasions are added, so that a new
 // booking would often get other handovers. Returns the visits' ids.
 fn book_at_random(village: Village, edit dice: random.Rng) -> List<Text> {
@@ -222,7 +217,7 @@ test "visits that are all brought back, in any order, end with the plan as it wa
       var steps = 0
       while steps == 0 or not cancelled.is_empty() {
         steps += 1
-        history.push(Before { cancelled, plan: plan_of(village) })
+        history.push(Before { cancelled, plan: handovers_seen_by(village.sue) })
         standing = booked.filter(it => not cancelled.has(it))
         if not standing.is_empty() and (steps <= 4 or dice.below(3) == 0) {
           cancelled.push(standing[dice.below(standing.size)])
@@ -235,7 +230,7 @@ test "visits that are all brought back, in any order, end with the plan as it wa
           history.retain(it => not it.cancelled.has(id))
         }
 
-        plan = plan_of(village)
+        plan = handovers_seen_by(village.sue)
         expect plan.all(it => history[0].plan.has(it))
         expect history.all(it => it.cancelled != cancelled or it.plan == plan)
       }

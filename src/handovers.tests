@@ -1,9 +1,9 @@
 import tasks
 import server/scenarios { kill, start }
 import ../share/wall_time
-import ./custody { holder_seen_by }
+import ./custody
 import ./main { play }
-import ./village { Village, confirming, give_key, skip_to }
+import ./village { Village, confirming, give_key, holder_seen_by, skip_to }
 import ./occasions
 
 with scenarios

@@ -1,7 +1,7 @@
 // Plays out a muddled week at random, with a few changes between one round of mail and the next.
 // After each round, what people have been mailed has to agree with what their pages say. This reads
 // the mail as they would, and mustn't call notices.stet.
-import calls { Edit, ExportCall, Seen }
+import calls { Edit, ExportCall }
 import random
 import time { TimeOfDay }
 import server/scenarios { Checkpoint, checkpoint, kill, move_clock, start, wait }
@@ -17,8 +17,9 @@ import ./occasion_lists
 import ./occasions
 import ./people
 import ./reminders { lines_to }
-import ./repairs
-import ./village { Village, Villager, add_occasion, occasion_details, skip_to, slot }
+import ./village {
+  Village, Villager, add_occasion, attempt, handovers_seen_by, occasion_details, skip_to, slot,
+}
 import ./visit_lists
 import ./visits { Party }
 
@@ -88,7 +89,7 @@ fn Week.take_a_step(edit self) {
     10 => if sue.client.send(Server.visit_lists.all()).get(@dice.below(3)) is some(visit) {
       _ = attempt(sue, Server.visits.cancel(visit.id, @village.seen_slot(visit.id)))
     }
-    11 => @repair()
+    11 => _ = attempt(sue, @village.repairing())
     12..=14 => @confirm_the_next()
     15..=17 => _ = attempt(sue, Server.custody.announce(someone.id))
     18..=20 => if @whereabouts().announced_to is some(receiver) {
@@ -113,7 +114,7 @@ fn Week.book(edit self) {
 
 // This changes its occasion's start, its end or both, and the plan is usually repaired at once.
 fn Week.retime_a_handover(edit self) {
-  id = copy (@handovers().get(@dice.below(2)) else return).occasion_id
+  id = copy (handovers_seen_by(@village.sue).get(@dice.below(2)) else return).occasion_id
   saved = @village.sue.client.send(Server.occasion_lists.one(id)).details
   var details = copy saved
   if @dice.below(3) == 0 {
@@ -125,25 +126,20 @@ fn Week.retime_a_handover(edit self) {
   }
 
   _ = attempt(@village.sue, Server.occasions.change(id, Edit.of(saved, details)))
-  if @dice.below(4) != 0 { @repair() }
+  if @dice.below(4) != 0 { _ = attempt(@village.sue, @village.repairing()) }
 }
 
 fn Week.call_off_a_handover(edit self) {
   ShownHandover { occasion_id, span, status, .. } =
-    copy (@handovers().get(@dice.below(2)) else return)
+    copy (handovers_seen_by(@village.sue).get(@dice.below(2)) else return)
   _ = attempt(
     @village.sue,
     Server.occasions.set_called_off(occasion_id, span.date(), status is :planned),
   )
 }
 
-fn Week.repair(self) {
-  offer = @village.sue.client.send(Server.repairs.preview())
-  _ = attempt(@village.sue, Server.repairs.apply(Seen.of(offer)))
-}
-
 fn Week.confirm_the_next(edit self) {
-  next = copy (@handovers().first() else return)
+  next = copy (handovers_seen_by(@village.sue).first() else return)
   receiver = @able(next.receiver.id) else return
   @confirm(receiver, Server.handovers.confirm(next.giver.id, next.span.starts))
 }
@@ -155,8 +151,8 @@ fn Week.confirm_the_extra(edit self) {
 
 // Whichever way they confirm, a handover to them is done.
 fn Week.confirm(edit self, receiver: Villager, call: ExportCall<()>) {
-  (extra, next) = (@extra(), copy @handovers().first())
-  if not attempt(receiver, call) { return }
+  (extra, next) = (@extra(), copy handovers_seen_by(@village.sue).first())
+  if attempt(receiver, call) is none { return }
   holder = @whereabouts().holder?.name
   for edit reader in @readers {
     if reader.extra == extra and extra?.receiver == holder { reader.extra = none }
@@ -200,7 +196,7 @@ fn Week.read_the_mail(edit self, at: Int) {
 fn Week.follow_the_plan(edit self, at: Int, news: [Text]) {
   now = WallTime { minutes: Clock.now().ms() / 1m.ms() }
   name = copy @readers[at].name
-  due = @handovers().filter(it => {
+  due = handovers_seen_by(@village.sue).filter(it => {
     it.status is :planned
       and it.span.starts.minutes < now.minutes + 48 * 60
       and (it.giver.name == name or it.receiver.name == name)
@@ -259,7 +255,7 @@ fn Week.check_requests_to_confirm(self, reader: Reader, news: [Text]) {
 
     reason = reader.inbox.last_where(it => it.contains(when(handover))) else ""
     expect reason.contains("first. If you do have the key, you can tell the secretary.")
-    first = copy @handovers()[0].receiver.name
+    first = copy handovers_seen_by(@village.sue)[0].receiver.name
     if news.has(reason) {
       expect reason.contains(if first == reader.name { "You have to" } else { "{first} has to" })
     }
@@ -276,16 +272,6 @@ fn when(handover: ShownHandover) -> Text {
 
 // ## Asking the server
 
-// Returns whether the call was accepted.
-fn attempt<T: Owned>(caller: Villager, call: ExportCall<T>) -> Bool {
-  _ = caller.client.send(call) catch refusal {
-    expect refusal.kind is :invalid
-    return false
-  }
-
-  true
-}
-
 // This is none for someone who is disabled.
 fn Week.able(self, id: Str) -> Villager? {
   @readers.first_where(it => it.villager.id == id and not it.is_disabled)?.villager
@@ -298,9 +284,4 @@ fn Week.whereabouts(self) -> custody.Whereabouts {
 fn Week.extra(self) -> Extra? {
   custody.Whereabouts { holder, announced_to, .. } = @whereabouts()
   Extra { giver: try holder?.name, receiver: try announced_to?.name }
-}
-
-fn Week.handovers(self) -> List<ShownHandover> {
-  @village.sue.client.send(Server.journey.to_come())
-    .filter_map(step => if step is :handover(it) { some(copy it) } else { none })
 }

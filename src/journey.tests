@@ -1,6 +1,6 @@
 // Plays out a season of bookings and mishaps at random. After each step, what the server shows has
 // to match the model in village_model.tests, and at the end, what it promised has to come true.
-import calls { Edit, ExportCall, Seen }
+import calls { Edit, Seen }
 import random
 import time { Date, TimeOfDay }
 import server/scenarios { move_clock, wait }
@@ -10,7 +10,7 @@ import ./account { signed_in }
 import ./availability
 import ./booking { Hours, Slot }
 import ./main { play }
-import ./village { Village, Villager, status_word }
+import ./village { Village, Villager, attempt, handovers_seen_by, status_word }
 import ./village_model { Cancelled, Extra, Gathering, Model, days_in_view, in_order }
 import ./visits { Party }
 import ./occasion_lists
@@ -133,7 +133,7 @@ fn Season.compare(self) {
   expect whereabouts.is_missed == (@model.missed_extra() is not none)
   expect whereabouts.is_in_doubt
     == (@model.missed_extra() is not none or @model.handover_statuses().has("missed"))
-  (handovers, shown) = (@handovers(), @visits())
+  (handovers, shown) = (handovers_seen_by(@sue), @visits())
   expect handovers.map(it => planned(it)) == @model.plan
   expect handovers.map(it => Text(it.status.name)) == @model.handover_statuses()
   expect shown.map(it => Stop { visit: it.id, guide: it.guide.id, span: it.span }) == @model.visits
@@ -627,14 +627,6 @@ fn Season.any_details(edit self) -> occasions.Details {
 
 // ## Asking the server
 
-// A call may be refused with a reason, but mustn't fail in any other way.
-fn attempt<T: Owned>(caller: Villager, call: ExportCall<T>) -> T? {
-  caller.client.send(call) catch refusal {
-    expect refusal.kind is :invalid
-    return none
-  }
-}
-
 fn Season.villager(self, id: Str) -> Villager {
   copy (@volunteers.first_where(it => it.id == id) else never)
 }
@@ -655,11 +647,7 @@ fn Season.holder_id(self) -> Text? { @sue.client.send(Server.custody.whereabouts
 
 fn Season.steps(self) -> List<Step> { @sue.client.send(Server.journey.to_come()) }
 
-fn Season.handovers(self) -> List<ShownHandover> {
-  @steps().filter_map(step => if step is :handover(it) { some(copy it) } else { none })
-}
-
-fn Season.plan(self) -> List<Handover> { @handovers().map(it => planned(it)) }
+fn Season.plan(self) -> List<Handover> { handovers_seen_by(@sue).map(it => planned(it)) }
 
 fn Season.visits(self) -> List<ShownVisit> {
   @steps().filter_map(step => if step is :visit(it) { some(copy it) } else { none })

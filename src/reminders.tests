@@ -6,16 +6,15 @@ import ../share/wall_time { at, day }
 import ./account { signed_in }
 import ./main { play }
 import ./village {
-  Village, add_occasion, confirming, give_key, occasion_details, skip_to, slot, trip, villager,
+  Village, add_occasion, confirming, give_key, holder_seen_by, occasion_details, skip_to, trip,
+  villager,
 }
-import ./visits
 import ./absences
-import ./custody { holder_seen_by, village_awaiting_cy }
+import ./custody { village_awaiting_cy }
 import ./museum
 import ./notices { rows_with_handover }
 import ./occasions
 import ./people
-import ./repairs
 
 with scenarios
 
@@ -77,8 +76,7 @@ test "those who had been told of a visit or a handover hear when it's off" {
     village = Village()
     id = village.book("Rotary", village.bo, "03-03 10:00-11:00")
     wait(6m)
-    cancelling = Server.visits.cancel(id, Seen.of(slot(village.bo, "03-03 10:00-11:00")))
-    expect mail_after(() => village.sue.client.send(cancelling)) == [
+    expect mail_after(() => village.cancel(id)) == [
       "ann: The handover from Ann to Bo at Choir on Tue 2 Mar, 19:30–21:00 is off.",
       "bo: The handover from Ann to Bo at Choir on Tue 2 Mar, 19:30–21:00 is off.",
       "bo: You're no longer guiding Rotary on Wed 3 Mar, 10:00–11:00.",
@@ -166,14 +164,12 @@ type Fate =
 fn Fate.befall(self, village: Village, visit: Str) {
   Village { sue, ann, bo, cy, choir, .. } = village
   (tuesday, details) = (day("03-02"), occasion_details("Choir", "03-02 19:30-21:00"))
-  seen = Seen.of(slot(bo, "03-10 10:00-11:00"))
   match self {
     :confirmed => bo.client.send(confirming(ann, "03-02 19:30"))
     :extra_to_bo => give_key(ann, bo)
     :extra_to_cy => give_key(ann, cy)
-    :visit_cancelled => sue.client.send(Server.visits.cancel(visit, seen))
-    :visit_moved =>
-      sue.client.send(Server.visits.move(visit, seen, slot(ann, "03-10 10:00-11:00"), asked: bo.id))
+    :visit_cancelled => village.cancel(visit)
+    :visit_moved => village.move(visit, ann, "03-10 10:00-11:00", asked: bo.id)
     :skipped => bo.client.send(Server.occasions.set_skipping(choir, bo.id, tuesday, true))
     :away => ann.client.send(Server.absences.add(tuesday, tuesday))
     :called_off => sue.client.send(Server.occasions.set_called_off(choir, tuesday, true))
@@ -205,11 +201,10 @@ test "a handover is said to be off just if it's neither done nor still planned, 
 
 // Sue gives choir other hours, and repairs the plan at once.
 fn retime_choir(village: Village, hours: Str) {
-  sue = village.sue.client
   saved = occasion_details("Choir", "03-02 19:30-21:00")
   change = Edit.of(saved, occasion_details("Choir", "03-02 {hours}"))
-  _ = sue.send(Server.occasions.change(village.choir, change))
-  sue.send(Server.repairs.apply(Seen.of(sue.send(Server.repairs.preview()))))
+  _ = village.sue.client.send(Server.occasions.change(village.choir, change))
+  village.repair()
 }
 
 test "a handover's new hours are mailed, however quickly the plan is repaired" {
@@ -280,8 +275,7 @@ test "a guide hears that a visit is cancelled, until it's over" {
     id = village.book("Rotary", village.ann, "03-03 10:00-11:00")
     wait(6m)
     skip_to(each("03-03 09:00", "03-03 09:57", "03-03 10:50"))
-    cancelling = Server.visits.cancel(id, Seen.of(slot(village.ann, "03-03 10:00-11:00")))
-    expect mail_after(() => village.sue.client.send(cancelling))
+    expect mail_after(() => village.cancel(id))
       == ["ann: You're no longer guiding Rotary on Wed 3 Mar, 10:00–11:00."]
   })
 }
@@ -459,7 +453,7 @@ test "a handover that an earlier release mailed is only said to be off once it's
 // ## When a flag clears
 
 // Bo is to guide Rotary on Wednesday. Choir has ended with no confirmation, and the flag is mailed.
-fn flag_rotary(village: Village) -> Text {
+fn miss_rotarys_handover(village: Village) -> Text {
   id = village.book("Rotary", village.bo, "03-03 10:00-11:00")
   _ = mail_after(() => skip_to("03-02 21:00"))
   skip_to("03-02 21:30")
@@ -471,7 +465,7 @@ const rotary_is_on_track = "The visit by Rotary on Wed 3 Mar, 10:00–11:00 is o
 test "those who were mailed a flag hear once that a late confirmation has cleared it" {
   play(() => {
     village = Village()
-    _ = flag_rotary(village)
+    _ = miss_rotarys_handover(village)
     since = checkpoint()
     expect mail_after(() => village.bo.client.send(confirming(village.ann, "03-02 19:30")))
       == ["bo: {rotary_is_on_track}", "sue: {rotary_is_on_track}"]
@@ -505,16 +499,12 @@ test "they hear the same when a missed extra handover is called off or confirmed
 test "nobody hears that a visit is on track once it's cancelled, moved or over" {
   play(() => {
     village = Village()
-    Village { sue, ann, bo, .. } = village
-    (id, seen) = (flag_rotary(village), Seen.of(slot(bo, "03-03 10:00-11:00")))
+    Village { ann, bo, .. } = village
+    id = miss_rotarys_handover(village)
     mail = mail_after(() => match each(0..4) {
-      0 => sue.client.send(Server.visits.cancel(id, seen))
-      1 => sue.client.send(
-        Server.visits.move(id, seen, slot(bo, "03-10 10:00-11:00"), asked: bo.id)
-      )
-      2 => sue.client.send(
-        Server.visits.move(id, seen, slot(ann, "03-03 10:00-11:00"), asked: bo.id)
-      )
+      0 => village.cancel(id)
+      1 => village.move(id, bo, "03-10 10:00-11:00", asked: bo.id)
+      2 => village.move(id, ann, "03-03 10:00-11:00", asked: bo.id)
       else => {
         skip_to("03-03 11:00")
         bo.client.send(confirming(ann, "03-02 19:30"))
@@ -528,7 +518,7 @@ test "nobody hears that a visit is on track once it's cancelled, moved or over" 
 test "it goes to whoever was mailed the flag, whatever their role is by then" {
   play(() => {
     village = Village()
-    _ = flag_rotary(village)
+    _ = miss_rotarys_handover(village)
     admin = signed_in("admin")
     expect mail_after(() => admin.send(Server.people.set_role(village.sue.id, :volunteer)))
       .is_empty()
@@ -600,9 +590,7 @@ test "news that was held up arrives in the order that it happened" {
     set_peer("smtp", :down)
     id = village.book("Rotary", village.bo, "03-03 10:00-11:00")
     wait(6m)
-    village.sue.client.send(
-      Server.visits.cancel(id, Seen.of(slot(village.bo, "03-03 10:00-11:00")))
-    )
+    village.cancel(id)
     wait(5m)
     set_peer("smtp", :ok)
     wait(30m)
@@ -710,13 +698,13 @@ test "one that's further off is mailed at once and two days before, and each cha
 test "a trip's two people hear when it's called off, or a cancellation or a booking drops it" {
   play(() => {
     village = Village()
-    Village { sue, ann, bo, cy, .. } = village
+    Village { ann, bo, cy, .. } = village
     id = village.book_scouts_by_trip()
     wait(6m)
     others = [trip(ann, bo, "03-02 12:00-12:30"), trip(bo, cy, "03-02 16:00-16:30")]
     mail = mail_after(() => match each(0..3) {
       0 => cy.client.send(village.calling_off_next_trip())
-      1 => sue.client.send(Server.visits.cancel(id, Seen.of(slot(cy, "03-03 10:00-11:00"))))
+      1 => village.cancel(id)
       else => _ = village.book("Rotary", bo, "03-02 14:00-15:00", others)
     })
 

@@ -5,10 +5,7 @@ import ./absences
 import ./availability { enter_trip }
 import ./main { play }
 import ./occasions
-import ./village {
-  Village, add_occasion, confirming, occasion_details, skip_to, slot, trip, villager,
-}
-import ./visits
+import ./village { Village, add_occasion, confirming, occasion_details, skip_to, trip, villager }
 
 with scenarios
 
@@ -36,10 +33,9 @@ test "a repair is refused if the receiver has confirmed since it was shown" {
     village = Village()
     _ = village.book("Scouts", village.cy, "03-05 10:00-11:00")
     skip_to("03-02 22:00")
-    repair = village.sue.client.send(Server.repairs.preview())
+    repairing = village.repairing()
     village.bo.client.send(confirming(village.ann, "03-02 19:30"))
-    expect village.sue.client.send(Server.repairs.apply(Seen.of(repair))) fails e
-      and e.code == "changed_elsewhere"
+    expect village.sue.client.send(repairing) fails e and e.code == "changed_elsewhere"
     expect village.journey() == ["4 Bo>Cy: planned", "5 Scouts: on_track"]
   })
 }
@@ -65,13 +61,11 @@ test "a visit that nothing rescues doesn't stop another from being moved" {
     bo.send(Server.absences.remove(bo.send(Server.absences.mine())[0].id))
     expect sue.send(Server.repairs.preview()).lost.map(it => copy it.party) == ["Rotary"]
 
-    booked = slot(village.ann, "03-05 10:00-11:00")
-    sue.send(Server.visits.move(scouts, Seen.of(booked), slot(village.ann, "03-05 10:30-11:30")))
+    village.move(scouts, village.ann, "03-05 10:30-11:30")
     expect village.journey() == ["3 Rotary: flagged", "5 Scouts: key_in_hand"]
 
     // Moving it out of the way rescues the other.
-    later = slot(village.ann, "03-05 10:30-11:30")
-    sue.send(Server.visits.move(scouts, Seen.of(later), slot(village.bo, "03-05 10:30-11:30")))
+    village.move(scouts, village.bo, "03-05 10:30-11:30")
     expect village.journey() == ["2 Ann>Bo: planned", "3 Rotary: on_track", "5 Scouts: on_track"]
   })
 }
@@ -81,10 +75,8 @@ test "a flagged visit that's put off doesn't get the hurried handover that would
     village = Village()
     scouts = village.book("Scouts", village.cy, "03-07 10:00-11:00")
     skip_to("03-02 12:00")
-    sue = village.sue.client
-    sue.send(Server.occasions.set_called_off(village.market, day("03-06"), true))
-    booked = slot(village.cy, "03-07 10:00-11:00")
-    sue.send(Server.visits.move(scouts, Seen.of(booked), slot(village.cy, "03-14 10:00-11:00")))
+    village.sue.client.send(Server.occasions.set_called_off(village.market, day("03-06"), true))
+    village.move(scouts, village.cy, "03-14 10:00-11:00")
     expect village.journey() == ["13 Ann>Cy: planned", "14 Scouts: on_track"]
   })
 }

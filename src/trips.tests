@@ -1,16 +1,13 @@
-import calls { Seen }
 import tasks
 import test_tabs { css }
 import server/scenarios { kill, start }
 import ../share/wall_time { day }
 import ./absences
-import ./custody { holder_seen_by }
+import ./custody
 import ./main { play }
 import ./people
-import ./village { Village, confirming, give_key, skip_to, slot, trip, villager }
-import ./visits
+import ./village { Village, confirming, give_key, holder_seen_by, skip_to, trip, villager }
 import ./occasion_lists
-import ./repairs
 
 with scenarios
 
@@ -43,7 +40,7 @@ test "a visit may need a trip each way, and both go when it's cancelled" {
     id = village.book("Rotary", di, "03-03 10:00-11:00", each([there, back], [back, there]))
     expect village.journey()
       == ["2 Ann>Di: planned", "3 Rotary: on_track", "4 Di>Ann: planned", "5 School: on_track"]
-    village.sue.client.send(Server.visits.cancel(id, Seen.of(slot(di, "03-03 10:00-11:00"))))
+    village.cancel(id)
     expect village.journey() == ["5 School: key_in_hand"]
     expect village.book("Rotary", di, "03-03 10:00-11:00") fails e
       and e.message == "No chain of handovers gets the key to Di in time."
@@ -114,7 +111,7 @@ test "a trip that was confirmed early isn't planned again" {
 test "later bookings keep a trip until they need the key elsewhere, and then it's gone for good" {
   play(() => {
     village = Village()
-    Village { sue, ann, bo, cy, .. } = village
+    Village { ann, bo, cy, .. } = village
     _ = village.book_scouts_by_trip()
     _ = village.book("School", ann, "03-02 10:00-11:00")
     expect village.journey() == ["2 School: key_in_hand", "2 Ann>Cy: planned", "3 Scouts: on_track"]
@@ -128,7 +125,7 @@ test "later bookings keep a trip until they need the key elsewhere, and then it'
       "3 Scouts: on_track",
     ]
 
-    sue.client.send(Server.visits.cancel(rotary, Seen.of(slot(bo, "03-02 14:00-15:00"))))
+    village.cancel(rotary)
     expect village.journey()
       == ["2 School: key_in_hand", "2 Ann>Bo: planned", "2 Bo>Cy: planned", "3 Scouts: on_track"]
   })
@@ -137,12 +134,11 @@ test "later bookings keep a trip until they need the key elsewhere, and then it'
 test "a move keeps a trip though a chain would now do, and drops one that's no use" {
   play(() => {
     (village, di) = (Village(), villager("Di"))
-    Village { sue, ann, bo, cy, .. } = village
+    Village { ann, bo, cy, .. } = village
     id = village.book_scouts_by_trip()
-    friday = slot(cy, "03-05 10:00-11:00")
-    sue.client.send(Server.visits.move(id, Seen.of(slot(cy, "03-03 10:00-11:00")), friday))
+    village.move(id, cy, "03-05 10:00-11:00")
     expect village.journey() == ["2 Ann>Cy: planned", "5 Scouts: on_track"]
-    sue.client.send(Server.visits.move(id, Seen.of(friday), slot(ann, "03-05 10:00-11:00")))
+    village.move(id, ann, "03-05 10:00-11:00")
     expect village.journey() == ["5 Scouts: key_in_hand"]
 
     // No trip gets round a missed extra handover.
@@ -168,7 +164,7 @@ test "time away stops a trip only while it lasts, but calling it off is for good
     expect bo.client.send(calling_off) fails e and e.kind is :forbidden
     each(copy ann, copy cy, copy sue).client.send(calling_off)
     expect village.journey() == ["2 Ann>Cy: called_off", "3 Scouts: flagged"]
-    sue.client.send(Server.repairs.apply(Seen.of(sue.client.send(Server.repairs.preview()))))
+    village.repair()
     expect village.journey() == ["3 Scouts: flagged"]
     expect sue.client.send(calling_off) fails e and e.message == "That trip is no longer planned."
   })

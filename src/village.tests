@@ -6,9 +6,10 @@ import ../share/wall_time
 import ./booking { Hours, Slot }
 import ./custody
 import ./handovers
-import ./journey
+import ./journey { ShownHandover }
 import ./occasions
 import ./people { invited }
+import ./repairs
 import ./roles { Role }
 import ./trips { NewTrip }
 import ./visit_lists
@@ -52,6 +53,10 @@ pub fn Village.seen_slot(self, id: Str) -> Seen<Slot> {
   Seen.of(@sue.client.send(Server.visit_lists.one(id)).slot)
 }
 
+pub fn Village.move(self, id: Str, guide: Villager, when: Str, asked: Text? = none) {
+  @sue.client.send(Server.visits.move(id, @seen_slot(id), slot(guide, when), asked: asked))
+}
+
 pub fn Village.cancel(self, id: Str) { @sue.client.send(Server.visits.cancel(id, @seen_slot(id))) }
 
 pub fn Village.undo(self, id: Str, asked: Text? = none, wanted: [NewTrip] = []) {
@@ -59,6 +64,13 @@ pub fn Village.undo(self, id: Str, asked: Text? = none, wanted: [NewTrip] = []) 
     Server.visits.undo_cancel(id, @seen_slot(id), asked: asked, new_trips: copy wanted)
   )
 }
+
+// The call that agrees to the repair that's on offer now.
+pub fn Village.repairing(self) -> ExportCall<()> {
+  Server.repairs.apply(Seen.of(@sue.client.send(Server.repairs.preview())))
+}
+
+pub fn Village.repair(self) { @sue.client.send(@repairing()) }
 
 pub fn trip(giver: Villager, receiver: Villager, when: Str, place: Str = "") -> NewTrip {
   NewTrip { giver: giver.id, receiver: receiver.id, hours: Hours(wall_time.span(when)), place }
@@ -85,6 +97,15 @@ pub fn Village.journey(self) -> List<Text> {
   })
 }
 
+pub fn handovers_seen_by(someone: Villager) -> List<ShownHandover> {
+  someone.client.send(Server.journey.to_come())
+    .filter_map(step => if step is :handover(it) { some(copy it) } else { none })
+}
+
+pub fn holder_seen_by(someone: Villager) -> Text? {
+  someone.client.send(Server.custody.whereabouts()).holder?.name
+}
+
 pub table status_word(status: journey.VisitStatus) -> Str {
   :key_in_hand => "key_in_hand"
   :on_track    => "on_track"
@@ -96,6 +117,14 @@ pub table status_word(status: journey.VisitStatus) -> Str {
 pub fn villager(name: Str, role: Role = :volunteer) -> Villager {
   (client, id) = invited(name, role)
   Villager { client, id }
+}
+
+// A call may be refused with a reason, but mustn't fail in any other way.
+pub fn attempt<T: Owned>(caller: Villager, call: ExportCall<T>) -> T? {
+  caller.client.send(call) catch refusal {
+    expect refusal.kind is :invalid
+    return none
+  }
 }
 
 // `first` is written as in "03-02 19:30-21:00".

@@ -108,19 +108,15 @@ test "a booking and its handovers are saved together and once, whatever happens 
 
 // ## Moving and cancelling
 
-fn move_to(village: Village, id: Str, guide: Villager, when: Str) {
-  village.sue.client.send(Server.visits.move(id, village.seen_slot(id), slot(guide, when)))
-}
-
 test "a visit moves on the same terms as a new one, and isn't in its own way" {
   play(() => {
     village = Village()
     rotary = village.book("Rotary", village.ann, "03-03 10:00-11:00")
     _ = village.book("Scouts", village.ann, "03-05 10:00-11:00")
-    expect move_to(village, rotary, village.bo, "03-03 10:00-11:00") fails e
+    expect village.move(rotary, village.bo, "03-03 10:00-11:00") fails e
       and e.message.starts_with("That would strand Scouts")
-    move_to(village, rotary, village.ann, "03-03 10:30-11:30")
-    move_to(village, rotary, village.cy, "03-07 10:00-11:00")
+    village.move(rotary, village.ann, "03-03 10:30-11:30")
+    village.move(rotary, village.cy, "03-07 10:00-11:00")
     expect village.journey() == ["5 Scouts: key_in_hand", "6 Ann>Cy: planned", "7 Rotary: on_track"]
   })
 }
@@ -166,7 +162,7 @@ test "a visit isn't cancelled by a volunteer, from a screen that's behind, or on
     id = village.book("Rotary", village.ann, "03-03 10:00-11:00")
     cancelling = Server.visits.cancel(id, village.seen_slot(id))
     expect village.ann.client.send(cancelling) fails e and e.kind is :forbidden
-    move_to(village, id, village.ann, "03-02 10:00-11:00")
+    village.move(id, village.ann, "03-02 10:00-11:00")
     expect village.sue.client.send(cancelling) fails e and e.code == "changed_elsewhere"
     skip_to("03-02 11:00")
     expect village.sue.client.send(cancelling) fails e and e.message == "That visit is over."
@@ -181,7 +177,7 @@ test "the contact details go to the new guide, and no longer to the old one" {
     reading = Server.visit_lists.one(id)
     expect village.ann.client.send(reading).party == party
       and village.bo.client.send(reading).party is none
-    move_to(village, id, village.bo, "03-03 10:00-11:00")
+    village.move(id, village.bo, "03-03 10:00-11:00")
     expect village.bo.client.send(reading).party == party
       and village.ann.client.send(reading).party is none
   })
@@ -192,7 +188,7 @@ test "a visit that moves by an hour keeps its handovers, even one that's now at 
     village = Village()
     id = village.book("Rotary", village.bo, "03-10 10:00-11:00")
     skip_to("03-02 12:00")
-    move_to(village, id, village.bo, "03-10 11:00-12:00")
+    village.move(id, village.bo, "03-10 11:00-12:00")
     expect village.journey() == ["2 Ann>Bo: planned", "10 Rotary: on_track"]
   })
 }
@@ -263,7 +259,7 @@ test "a cancellation isn't undone from a screen that's behind, or from the visit
     id = village.book("School", village.ann, "03-02 10:00-11:00")
     behind = Server.visits.undo_cancel(id, village.seen_slot(id))
     expect village.undo(id) fails e and e.message == "That visit isn't cancelled."
-    move_to(village, id, village.ann, "03-03 10:00-11:00")
+    village.move(id, village.ann, "03-03 10:00-11:00")
     village.cancel(id)
     expect village.sue.client.send(behind) fails e and e.code == "changed_elsewhere"
     skip_to("03-03 09:59")
