@@ -12,11 +12,11 @@ import ./custody
 import ./duties { Errand }
 import ./handovers
 import ./journey { ShownHandover }
+import ./mailbox { lines_to }
 import ./main { play }
 import ./occasion_lists
 import ./occasions
 import ./people
-import ./reminders { lines_to }
 import ./village {
   Village, Villager, add_occasion, attempt, handovers_seen_by, occasion_details, skip_to, slot,
 }

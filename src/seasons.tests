@@ -5,23 +5,26 @@ import random
 import time { Date, TimeOfDay }
 import server/scenarios { move_clock, wait }
 import ../share/recurrence { Repeat }
-import ../share/wall_time { WallTime, days_after }
+import ../share/wall_time { Span, WallTime, days_after }
+import ./absences
 import ./account { signed_in }
 import ./availability
 import ./booking { Hours, Slot }
+import ./custody
+import ./handovers
+import ./journey { ShownHandover, ShownVisit, Step }
 import ./main { play }
+import ./occasion_lists
+import ./occasions
+import ./people
+import ./planning/chain { Handover }
+import ./planning/situation { Stop }
+import ./repairs
+import ./suggestions { Suggestion }
+import ./trips { NewTrip }
 import ./village { Village, Villager, attempt, handovers_seen_by, status_word }
 import ./village_model { Cancelled, Extra, Gathering, Model, days_in_view, in_order }
 import ./visits { Party }
-import ./occasion_lists
-import ./repairs
-import ./custody
-import ./handovers
-import ./absences
-import ./occasions
-import ./people
-import ./suggestions { Suggestion }
-import ./trips { NewTrip }
 
 test "a visit is flagged just when the key won't get to it, whatever went wrong before"
     with scenarios {
