@@ -44,6 +44,20 @@ test "the log lists each change of holder, newest first" with test_tabs {
   })
 }
 
+test "the Key page is sent the last 1,000 lines of the log" {
+  set_time_limit(2m)
+  play(() => {
+    Village { ann, bo, .. } = Village()
+    for _ in 0..510 {
+      give_key(ann, bo)
+      give_key(bo, ann)
+    }
+
+    lines = ann.client.send(Server.custody.log())
+    expect lines.size == 1000 and lines[0].number == 1021 and lines[999].number == 22
+  })
+}
+
 test "nobody can take the key, or confirm for someone else" {
   play(() => {
     (sue, ann, bo, cy) =

@@ -141,3 +141,19 @@ test "a first holder who doesn't confirm is asked again" {
       == ["ann: Do you have the key? If so, please confirm."]
   })
 }
+
+test "a planned handover to its receiver is off, unless that was next and from the holder" {
+  play(() => {
+    village = Village()
+    Village { sue, cy, .. } = village
+    _ = mail_after(() => _ = village.book("Scouts", cy, "03-05 10:00-11:00"))
+    _ = mail_after(() => skip_to("03-04 12:00"))
+    off = "The handover from Bo to Cy at Bells on Thu 4 Mar, 19:00–20:00 is off."
+    on_track = "The visit by Scouts on Fri 5 Mar, 10:00–11:00 is on track again."
+    expect mail_after(() => give_key(sue, cy))
+      == ["bo: {off}", "cy: {off}", "cy: {on_track}", "sue: {on_track}"]
+    expect village.journey() == ["5 Scouts: key_in_hand"]
+    newest = sue.client.send(Server.custody.log())[0]
+    expect newest.giver == "Ann" and newest.receiver == "Cy"
+  })
+}

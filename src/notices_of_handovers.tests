@@ -143,3 +143,23 @@ test "a handover isn't said to be off when a new time zone puts it further away"
     expect mail_after(() => _ = village.sue.client.send(moving)).is_empty()
   })
 }
+
+test "one that's dropped in its last minutes is only said to be off by a round before its end" {
+  play(() => {
+    village = Village()
+    id = village.book("Rotary", village.bo, "03-03 10:00-11:00")
+    is_in_time = each(true, false)
+    _ = mail_after(() => skip_to(if is_in_time { "03-02 20:40" } else { "03-02 20:50" }))
+    off = "The handover from Ann to Bo at Choir on Tue 2 Mar, 19:30–21:00 is off."
+    mail: List<Text> = [
+      "ann: {off}",
+      "ann: You're guiding Rotary on Wed 3 Mar, 10:00–11:00.",
+      "bo: {off}",
+      "bo: You're no longer guiding Rotary on Wed 3 Mar, 10:00–11:00.",
+    ]
+
+    expect mail_after(
+      () => village.move(id, village.ann, "03-03 10:00-11:00", asked: village.bo.id)
+    ) == mail.filter(it => is_in_time or not it.ends_with(off))
+  })
+}

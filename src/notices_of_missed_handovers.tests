@@ -3,7 +3,9 @@ import test_tabs { css }
 import server/scenarios
 import ./mailbox { mail_after }
 import ./main { play }
-import ./village { Village, add_occasion, confirming, give_key, occasion_details, skip_to }
+import ./village {
+  Village, add_occasion, confirming, give_key, occasion_details, skip_to, villager,
+}
 
 with scenarios
 
@@ -81,5 +83,18 @@ test "it may be waiting for a visit of the giver's to end" {
       ]
     expect mail_after(() => skip_to("03-02 22:00"))
       == ["bo: Did Ann give you the key at Choir on Tue 2 Mar, 19:30–21:00? If so, please confirm."]
+  })
+}
+
+test "its card names the first who hasn't confirmed, and a refusal names the giver" with test_tabs {
+  play(() => {
+    (village, dee) = (Village(), villager("Dee"))
+    _ = add_occasion(occasion_details("Chess", "03-05 18:00-19:00"), [copy village.cy, copy dee])
+    _ = village.book("Scouts", dee, "03-06 10:00-11:00")
+    skip_to("03-05 19:05")
+    expect dee.client.open_tab("/").texts(css(".note"))[0]
+      == "Bo has to confirm getting the key first. If you do have the key, you can tell the secretary."
+    expect dee.client.send(confirming(village.cy, "03-05 18:00")) fails e
+      and e.message == "Cy has to confirm getting the key first."
   })
 }

@@ -1,7 +1,8 @@
 import server/scenarios
 import ../share/wall_time { clock, day }
+import ./mailbox { mail_after }
 import ./main { play }
-import ./village { Village, add_occasion, occasion_details, villager }
+import ./village { Village, add_occasion, occasion_details, skip_to, villager }
 import ./occasion_lists
 
 with scenarios
@@ -91,5 +92,37 @@ test "a new place changes no plans, but a new time flags the visits that relied 
     earlier = Details { ..in_the_vestry, from: clock("19:00") }
     _ = ann.send(Server.occasions.change(village.choir, Edit.of(in_the_vestry, earlier)))
     expect village.journey() == ["2 Ann>Bo: called_off", "3 Scouts: flagged"]
+  })
+}
+
+test "unticking an occasion forgets the dates that you'd said you'll miss" {
+  play(() => {
+    village = Village()
+    bo = village.bo
+    bo.client.send(Server.occasions.set_skipping(village.choir, bo.id, day("03-09"), true))
+    for is_regular in [false, true] {
+      bo.client.send(Server.occasions.set_regular(village.choir, bo.id, is_regular))
+    }
+
+    skip_to("03-03 09:00")
+    _ = village.book("Rotary", bo, "03-10 10:00-11:00")
+    expect village.journey() == ["9 Ann>Bo: planned", "10 Rotary: on_track"]
+  })
+}
+
+test "a skipped date doesn't follow an occasion to a new date, and nobody is mailed" {
+  play(() => {
+    village = Village()
+    Village { ann, bo, .. } = village
+    evening = occasion_details("Supper", "03-10 19:00-21:00", :once)
+    supper = add_occasion(evening, [copy ann, copy bo])
+    bo.client.send(Server.occasions.set_skipping(supper, bo.id, day("03-10"), true))
+    noon = occasion_details("Supper", "03-11 12:00-13:00", :once)
+    changing = Server.occasions.change(supper, Edit.of(evening, noon))
+    expect mail_after(() => _ = ann.client.send(changing)).is_empty()
+    _ = village.book("School", ann, "03-10 10:00-11:00")
+    _ = village.book("Rotary", bo, "03-12 10:00-11:00")
+    expect village.journey()
+      == ["10 School: key_in_hand", "11 Ann>Bo: planned", "12 Rotary: on_track"]
   })
 }

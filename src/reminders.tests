@@ -70,13 +70,14 @@ test "the last mail about a handover is true, whatever the relay did meanwhile" 
   })
 }
 
-test "a mail that's given up doesn't hold back later news" {
+test "a mail that's given up isn't sent again, and doesn't hold back later news" {
   play(() => {
     village = Village()
     wait(1m)
-    set_peer("smtp", :down)
+    is_refused = each(false, true)
+    set_peer("smtp", if is_refused { :status(550) } else { :down })
     _ = village.book("Rotary", village.ann, "03-10 10:00-11:00")
-    wait(74h)
+    wait(if is_refused { 6m } else { 74h })
     set_peer("smtp", :ok)
     expect mail_after(() => _ = village.book("Scouts", village.ann, "03-11 10:00-11:00"))
       == ["ann: You're guiding Scouts on Thu 11 Mar, 10:00–11:00."]
