@@ -4,15 +4,17 @@ import ../share/wall_time { WallTime }
 import ./forecast { Forecast }
 import ./handovers
 import ./journey { ShownHandover, ShownVisit }
+import ./planning/chain { Handover }
 import ./state { State }
+
+// A volunteer's part in a handover. Its receiver either may confirm it now, or has to wait.
+pub type Part = give | confirm | wait(advice: Text)
 
 pub data Errand {
   handover: ShownHandover,
-  is_giving: Bool,
+  part: Part,
   has_started: Bool,
-  is_held_up: Bool,  // An earlier handover has gone wrong, so the giver may not have the key.
-  may_confirm: Bool,
-  comes_first: Text?,  // This says why its receiver can't confirm it yet, if it's missed.
+  is_held_up: Bool,  // An earlier handover has gone wrong, so this one may change.
 }
 
 pub type Duty = errand(Errand) | guide(ShownVisit)
@@ -44,21 +46,20 @@ fn errands(db: State, ahead: Forecast, volunteer: Str) -> List<Errand> {
   var found = List<Errand>(), is_held_up = db.key.overdue_receiver(ahead.moment) is not none
   for handover in ahead.plan {
     shown = journey.show_handover(db, ahead, handover)
-    if volunteer == handover.giver or volunteer == handover.receiver {
-      is_giving = volunteer == handover.giver
-      is_asked = not is_giving and shown.status is :missed
-      found.push(Errand {
-        handover: copy shown,
-        is_giving,
-        has_started: handover.span.starts <= now,
-        is_held_up,
-        may_confirm: not is_giving and handovers.why_not_yet(db, now, handover) is none,
-        comes_first: if is_asked { handovers.what_comes_first(db, now, handover) } else { none },
-      })
+    if part_in(db, now, handover, volunteer) is some(part) {
+      has_started = handover.span.starts <= now
+      found.push(Errand { handover: copy shown, part, has_started, is_held_up })
     }
 
     if shown.status != :planned { is_held_up = true }
   }
 
   found
+}
+
+fn part_in(db: State, now: WallTime, handover: Handover, volunteer: Str) -> Part? {
+  if volunteer == handover.giver { return :give }
+  if volunteer != handover.receiver { return none }
+  obstacle = handovers.why_not_yet(db, now, handover) else return :confirm
+  :wait(obstacle.advice(db, handover))
 }

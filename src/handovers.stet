@@ -1,5 +1,6 @@
 // Confirming a handover that's in the plan.
 import calls
+import time { Date }
 import server/backend { Tx }
 import ../share/wall_time { WallTime }
 import ../share/words
@@ -38,7 +39,10 @@ export mutation confirm(edit db: State, edit tx: Tx, giver: Text, starts: WallTi
       "No such handover to you is planned now. If you do have the key, tell the secretary."
     )
 
-  if why_not_yet(db, db.wall_time(tx.now), handover) is some(reason) { fail calls.invalid(reason) }
+  if why_not_yet(db, db.wall_time(tx.now), handover) is some(obstacle) {
+    fail calls.invalid(obstacle.refusal(db, handover))
+  }
+
   prove every stop: Stop {
     if chain.is_in_sequence(db.plan)
         and promises.is_booked(db, db.wall_time(tx.now), stop)
@@ -53,41 +57,52 @@ export mutation confirm(edit db: State, edit tx: Tx, giver: Text, starts: WallTi
   _ = db.plan.remove(0)
 }
 
+// What has to happen before a handover can be confirmed.
+pub type Obstacle = earlier_handover(next: Handover) | giver_lacks_key | givers_visit(date: Date)
+
 // The next handover can be confirmed late, or early if the two happen to meet. It only has to wait
 // for the visits that its giver guides first.
-pub fn why_not_yet(db: State, now: WallTime, handover: Handover) -> Text? {
+pub fn why_not_yet(db: State, now: WallTime, handover: Handover) -> Obstacle? {
   claim (result is none)
     == (db.plan.first() == handover
       and db.key.holder == handover.giver
       and promises.holder_can_spare_key(db, now, handover))
 
-  giver = db.name_of(handover.giver)
-  if db.key.holder != handover.giver { return "{giver} has to confirm getting the key first." }
-  if db.plan.first() != handover { return "The key has somewhere else to go first." }
+  next = db.plan.first() else panic("only a planned handover is asked about")
+  if next != handover { return :earlier_handover(next) }
+  if db.key.holder != handover.giver { return :giver_lacks_key }
   for (id, visit) in db.visits_to_come(now) {
     if visit.guide == handover.giver and visit.span.starts < handover.span.starts {
       prove promises.is_booked(db, now, Stop { visit: id, guide: visit.guide, span: visit.span })
-      return "{giver} needs the key for a visit on {words.day(visit.span.date())} first."
+      return :givers_visit(visit.span.date())
     }
   }
 
   none
 }
 
-// What the receiver of a missed handover is told in place of a request that they can't meet.
-pub fn what_comes_first(db: State, now: WallTime, handover: Handover) -> Text? {
-  claim (result is none) == (why_not_yet(db, now, handover) is none)
+// The answer to a confirmation that's sent too soon. It only speaks of this handover's giver.
+fn Obstacle.refusal(self, db: State, handover: Handover) -> Text {
+  giver = db.name_of(handover.giver)
+  match self {
+    :earlier_handover(_) if db.key.holder == handover.giver =>
+      "The key has somewhere else to go first."
+    :earlier_handover(_) | :giver_lacks_key => "{giver} has to confirm getting the key first."
+    :givers_visit(date) => "{giver} needs the key for a visit on {words.day(date)} first."
+  }
+}
 
-  var reason = try why_not_yet(db, now, handover)
-  if db.plan.first() is some(next) and next != handover {
-    reason = if next.receiver == handover.receiver {
+// What the receiver of a missed handover is told, on their card and by mail, in place of a request
+// that they can't meet. It names the first in the chain who hasn't confirmed.
+pub fn Obstacle.advice(self, db: State, handover: Handover) -> Text {
+  what_comes_first: Text = match self {
+    :earlier_handover(next) if next.receiver == handover.receiver =>
       "You have to confirm getting the key {journey.at_occasion(db, next)} first."
-    } else {
-      "{db.name_of(next.receiver)} has to confirm getting the key first."
-    }
+    :earlier_handover(next) => "{db.name_of(next.receiver)} has to confirm getting the key first."
+    :giver_lacks_key | :givers_visit(_) => @refusal(db, handover)
   }
 
-  "{reason} If you do have the key, you can tell the secretary."
+  "{what_comes_first} If you do have the key, you can tell the secretary."
 }
 
 // ## Why it's right

@@ -247,8 +247,9 @@ fn is_about_an_extra(line: Str) -> Bool {
 // not.
 fn Week.check_requests_to_confirm(self, reader: Reader, news: [Text]) {
   for duty in reader.villager.client.send(Server.duties.mine()) {
-    :errand(Errand { handover, is_giving, may_confirm, .. }) = duty else continue
-    if is_giving or handover.status is not :missed { continue }
+    :errand(Errand { handover, part, .. }) = duty else continue
+    if part is :give or handover.status is not :missed { continue }
+    may_confirm = part is :confirm
     request = "Did {handover.giver.name} give you the key {when(handover)}? If so, please confirm."
     expect reader.inbox.count(it => it == request) == (if may_confirm { 1 } else { 0 })
     if may_confirm { continue }

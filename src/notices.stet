@@ -83,10 +83,10 @@ fn about_handover(db: State, handover: ShownHandover, now: WallTime) -> List<Not
 
   if handover.status is :missed {
     told = Told { topic: "missed {topic}" }
-    to_receiver = if handovers.what_comes_first(db, now, planned) is some(reason) {
+    to_receiver = if handovers.why_not_yet(db, now, planned) is some(obstacle) {
       Notice {
         to: receiver.id,
-        text: "The handover from {giver.name} {when} can't be confirmed yet. {reason}",
+        text: "The handover from {giver.name} {when} can't be confirmed yet. {obstacle.advice(db, planned)}",
         told: Told { topic: "held up {topic}" },
       }
     } else {

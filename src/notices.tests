@@ -1,4 +1,5 @@
-// These start from rows as an earlier release saved them. The notices_of_*.tests files have the rest.
+// These start from rows as an earlier release saved them. The notices_of_*.tests files have the
+// rest.
 import ../share/wall_time { at, day, span }
 import ./state { Attendance, Key, Occasion, Visit, Volunteer }
 

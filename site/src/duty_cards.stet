@@ -44,7 +44,7 @@ fn key_of(duty: Duty) -> Text {
 view ErrandCard(errand: Errand, my_id: Str, today: Date, to_call_off: List<Text>?) {
   live handover = errand.handover
   live date = @handover.span.date()
-  live other = if errand.is_giving { @handover.receiver } else { @handover.giver }
+  live other = if errand.part is :give { @handover.receiver } else { @handover.giver }
 
   fn confirm() {
     (giver, starts) = (copy @handover.giver, @handover.span.starts)
@@ -74,7 +74,7 @@ view ErrandCard(errand: Errand, my_id: Str, today: Date, to_call_off: List<Text>
     <DateLeaf date={@date}/>
     <div>
       <h3>
-        if errand.is_giving {
+        if errand.part is :give {
           "Give the key to {@other.name}"
         } else {
           "Get the key from {@other.name}"
@@ -85,7 +85,7 @@ view ErrandCard(errand: Errand, my_id: Str, today: Date, to_call_off: List<Text>
       </p>
       if warning(errand) is some(text) { <p class="note">{text}</p> }
       <div class="row">
-        if errand.may_confirm {
+        if errand.part is :confirm {
           <button
             class={if errand.has_started { "primary" } else { "" }}
             on.click={await confirm()}
@@ -107,15 +107,15 @@ view ErrandCard(errand: Errand, my_id: Str, today: Date, to_call_off: List<Text>
 }
 
 fn warning(errand: Errand) -> Text? {
-  if errand.comes_first is some(reason) { return copy reason }
   (giver, receiver) = (errand.handover.giver.name, errand.handover.receiver.name)
-  match errand.handover.status {
-    :called_off => "You won't both be there now, so the secretary will look for another way."
+  match (errand.handover.status, errand.part) {
+    (:called_off, _) => "You won't both be there now, so the secretary will look for another way."
+    (:missed, :wait(advice)) => copy advice
     _ if errand.is_held_up => "The key is held up earlier in the chain, so this may change."
-    :missed if errand.is_giving =>
-      "{receiver} hasn't confirmed. If you did hand it over, ask them to."
-    :missed => "Did {giver} give it to you? If so, please confirm, since visits are waiting on it."
-    :planned => none
+    (:missed, :give) => "{receiver} hasn't confirmed. If you did hand it over, ask them to."
+    (:missed, :confirm) =>
+      "Did {giver} give it to you? If so, please confirm, since visits are waiting on it."
+    (:planned, _) => none
   }
 }
 
