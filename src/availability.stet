@@ -3,7 +3,7 @@
 import time { Date }
 import server/backend { Now, Staff }
 import ../share/wall_time { days_after }
-import ./booking { Hours, Slot }
+import ./booking { Hours, Opening, Slot }
 import ./directory { Person }
 import ./forecast { Forecast }
 import ./former_plans
@@ -66,16 +66,11 @@ export query undoing(_: Staff, db: State, now: Now, visit: Text) -> Verdict {
 }
 
 fn undo_verdict(db: State, now: Moment, id: Str) -> Verdict {
-  saved = visits.visit_to_bring_back(db, now, id)
-  if former_plans.restored(db, now, id, saved) is some(plan) {
-    return :possible(
-      journey.changes(db, Forecast(db, now, through: plan.last()?.span.date()), plan)
-    )
+  match former_plans.way_back(db, now, id, visits.visit_to_bring_back(db, now, id)) {
+    :restore(plan) =>
+      :possible(journey.changes(db, Forecast(db, now, through: plan.last()?.span.date()), plan))
+    :book(opening) => verdict(db, opening.room, opening.stop)
   }
-
-  room = booking.room_for(db, now, id, saved.span.date())
-  _ = booking.free_span(db, room, id, Hours(saved.span))
-  verdict(db, room, forecast.stop_of(id, saved))
 }
 
 pub data Proposal { slot: Slot, new_trips: NewTrips }
@@ -91,12 +86,10 @@ export query with_trips(_: Staff, db: State, now: Now, visit: Text, wanted: Prop
 }
 
 fn changes_by(take db: State, now: Moment, visit: Str, proposal: Proposal) -> Changes {
-  Proposal { slot, new_trips } = proposal
-  room = booking.room_for(db, now, visit, slot.hours.date)
-  span = booking.free_span(db, room, visit, slot.hours)
+  Opening { room, stop } = booking.opening_for(db, now, visit, proposal.slot)
 
   // allow(lost-edit): A preview saves no trips.
-  plan = booking.plan_with_trips(edit db, room, Stop { visit, guide: slot.guide, span }, new_trips)
+  plan = booking.plan_with_trips(edit db, room, stop, proposal.new_trips)
   journey.changes(db, room.with_trips(db, plan), plan)
 }
 

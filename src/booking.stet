@@ -51,6 +51,28 @@ pub fn without_lost(room: Forecast) -> Forecast {
   if room.repaired().on_track() == safe { Forecast { ..room, booked: safe } } else { room }
 }
 
+// A visit at hours that are free, and the calendar that it has to fit into.
+pub data Opening { room: Forecast, stop: Stop }
+
+// Refuses hours that wouldn't do. Whether the key can get there is for `plan_with` to say.
+pub fn opening_for(db: State, now: Moment, visit: Str, slot: Slot) -> Opening {
+  claim if succeeds {
+    result.is_true_of(db) and result.room.situation.now == db.wall_time(now)
+  }
+
+  claim if succeeds {
+    result.stop.visit == visit
+      and result.stop.guide == slot.guide
+      and Span.on(slot.hours.date, slot.hours.from, slot.hours.until) == result.stop.span
+  }
+
+  claim if promises.has_missed_extra(db, now) { fails }
+
+  room = room_for(db, now, visit, slot.hours.date)
+  span = free_span(db, room, visit, slot.hours)
+  Opening { room, stop: Stop { visit, guide: slot.guide, span } }
+}
+
 // Refuses hours that wouldn't do for any guide.
 pub fn free_span(db: State, room: Forecast, visit: Str, hours: Hours) -> Span {
   claim if succeeds {
@@ -170,4 +192,23 @@ pub fn plan_with(db: State, room: Forecast, new: Stop) -> List<Handover> {
   planner.add_visit(room.situation, room.booked, rescuing, new, agreed: db.plan) catch _ {
     panic("the repaired plan already serves all these visits")
   }
+}
+
+// ## What's claimed of it
+
+// The key has a holder, the hours are free, and the room protects every other visit that's on
+// track.
+pub spec fn Opening.is_true_of(self, db: State) -> Bool {
+  situation = @room.situation
+  db.key.holder is not none
+    and promises.is_free(db, @stop.visit, @stop.span)
+    and forecast.is_true_of(situation, db)
+    and forecast.has_no_spent_trip(situation, db)
+    and (every stop: Stop {
+      if stop.visit != @stop.visit
+          and promises.is_booked(db, situation.now, stop)
+          and promises.is_on_track(db, situation.now, stop) {
+        @room.booked.has(stop) and situation.reaches(@room.plan, stop)
+      }
+    })
 }

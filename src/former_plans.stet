@@ -1,14 +1,17 @@
 // Puts a cancelled visit's handovers back as they were. A new booking might get others, since it
 // avoids short notice, repairs the rest of the plan, and drops the chain to a guide who is away.
-import ./booking { Hours }
+import ../share/wall_time { WallTime }
+import ./booking { Hours, Opening }
 import ./diary
 import ./forecast { Forecast }
 import ./planning/chain { Handover }
 import ./planning/planner
-import ./planning/situation { Stop }
+import ./planning/situation { Situation, Stop }
 import ./promises
 import ./schedule
 import ./state { State, Visit }
+import ./trips { NewTrip }
+import ./visits
 
 // Saves the plan as this visit is cancelled.
 pub fn save(edit db: State, id: Str) {
@@ -34,8 +37,25 @@ pub fn pass_on(edit db: State, id: Str) {
   }
 }
 
+// An undo either puts this whole plan in place, or plans the visit just as a booking would.
+pub type WayBack = restore(plan: List<Handover>) | book(Opening)
+
+// The undo and its preview both go by this. Only a booking can use new trips.
+pub fn way_back(
+  db: State,
+  now: Moment,
+  id: Str,
+  visit: Visit,
+  new_trips: [NewTrip] = [],
+) -> WayBack {
+  proved require visit.span.is_within_a_day()
+
+  if new_trips.is_empty() and restored(db, now, id, visit) is some(plan) { return :restore(plan) }
+  :book(booking.opening_for(db, now, id, visits.slot_of(visit)))
+}
+
 // The whole plan with this visit back in it, or none if it has to be planned as a booking is.
-pub fn restored(db: State, now: Moment, id: Str, visit: Visit) -> List<Handover>? {
+fn restored(db: State, now: Moment, id: Str, visit: Visit) -> List<Handover>? {
   proved require visit.span.is_within_a_day()
 
   spec at = db.wall_time(now)
@@ -45,7 +65,12 @@ pub fn restored(db: State, now: Moment, id: Str, visit: Visit) -> List<Handover>
       and promises.is_free(db, id, visit.span)
       and diary.of(db).is_available(visit.guide, visit.span.date())
       and (every handover in db.plan {
-        plan.has(handover) or (db.former_plans.row(id) is some(saved) and saved.has(handover))
+        plan.has(handover)
+          or (db.trips.row(handover.occasion) is none
+            and db.former_plans.row(id) is some(saved)
+            and saved.has(handover)
+            and (every other in plan { saved.has(other) })
+            and has_no_broken_chain(db, at))
       })
       and promises.revives_no_trip(db, plan)
       and (plan == db.plan or promises.is_workable(diary.of(db), plan, at))
@@ -60,14 +85,11 @@ pub fn restored(db: State, now: Moment, id: Str, visit: Visit) -> List<Handover>
   (stop, date) = (forecast.stop_of(id, visit), visit.span.date())
   others = forecast.stops(db, db.wall_time(now))
   current = Forecast(db, now, through: max(date, others.last()?.span.date() else date))
-  _ = booking.free_span(db, current, id, Hours(visit.span)) catch _ { return none }
-  if schedule.why_cannot_guide(db, visit.guide, date) is not none { return none }
+  if not has_its_hours_and_guide(db, current, stop) { return none }
 
   // Nothing has been planned since, so a flagged visit is no worse off than it was before.
   (situation, former) = (current.situation, db.former_plans.get(id) else [])
-  if db.plan.all(it => former.has(it)) and situation.is_on_track(db.plan, stop) {
-    return copy db.plan
-  }
+  if are_all_old(db.plan, former) and situation.is_on_track(db.plan, stop) { return copy db.plan }
 
   // A visit whose guide can't be there keeps its chain, as it did through the cancellation.
   plan = planner.add_visit(situation, others, db.plan, stop, agreed: db.plan + former) catch _ {
@@ -76,12 +98,51 @@ pub fn restored(db: State, now: Moment, id: Str, visit: Visit) -> List<Handover>
 
   proof forecast.knows_what_is_on_track(current, db)
   proof forecast.plan_holds_good(situation, db, plan)
-  dropped = db.plan.filter(it => not plan.has(it))
+  proof forecast.plan_holds_good(situation, db, db.plan)
+  if not keeps_what_was_agreed(db, situation, others, former, plan) { return none }
+  if leaves_a_visit_to_rescue(current, plan) { return none }
+  plan
+}
 
-  // While other visits are still cancelled, some old handovers may have to give way to others.
-  only_swaps_old_ones = (dropped + plan).all(it => former.has(it))
+// If not, planning it as a booking gives the reason.
+fn has_its_hours_and_guide(db: State, current: Forecast, stop: Stop) -> Bool {
+  _ = booking.free_span(db, current, stop.visit, Hours(stop.span)) catch _ { return false }
+  schedule.why_cannot_guide(db, stop.guide, stop.span.date()) is none
+}
+
+fn are_all_old(handovers: [Handover], former: [Handover]) -> Bool {
+  handovers.all(it => former.has(it))
+}
+
+// While other visits are still cancelled, some old handovers may have to give way to other old
+// ones. That loses nothing, since undoing those visits brings them back. But a special trip never
+// comes back, and a broken chain is for the secretary to repair.
+fn keeps_what_was_agreed(
+  db: State,
+  situation: Situation,
+  others: [Stop],
+  former: [Handover],
+  plan: [Handover],
+) -> Bool {
+  dropped = db.plan.filter(it => not plan.has(it))
+  if dropped.is_empty() { return true }
+  are_all_old(dropped + plan, former)
     and not dropped.any(it => db.trips.has(it.occasion))
     and others.all(it => situation.is_on_track(db.plan, it))
-  leaves_none_to_rescue = current.repaired().on_track().all(it => situation.is_on_track(plan, it))
-  if (dropped.is_empty() or only_swaps_old_ones) and leaves_none_to_rescue { plan } else { none }
+}
+
+// A booking repairs the plan first, so that it can't take a flagged visit's last chance.
+fn leaves_a_visit_to_rescue(current: Forecast, plan: [Handover]) -> Bool {
+  current.repaired().on_track().any(it => not current.situation.is_on_track(plan, it))
+}
+
+// ## What's claimed of it
+
+// The key gets to every visit to come, even one whose guide can't be there.
+spec fn has_no_broken_chain(db: State, now: WallTime) -> Bool {
+  every stop: Stop {
+    if promises.is_booked(db, now, stop) {
+      promises.key_gets_to(diary.of(db), db.key.holder else "", db.plan, now, stop)
+    }
+  }
 }

@@ -2,9 +2,9 @@
 import calls { Edit, Seen }
 import server/backend { Staff, Tx, User }
 import server/private_rows { Private }
-import ../share/wall_time { Span, WallTime }
+import ../share/wall_time { WallTime }
 import ./access
-import ./booking { Hours, Slot }
+import ./booking { Hours, Opening, Slot }
 import ./forecast { Forecast }
 import ./former_plans
 import ./planning/chain { Handover }
@@ -34,7 +34,9 @@ export mutation book(
   new_trips: NewTrips = [],
 ) -> Text {
   id = tx.new_id()
-  span = make_room(edit db, tx.now, id, slot, asked, new_trips)
+  opening = booking.opening_for(db, tx.now, id, slot)
+  make_room(edit db, opening, asked, new_trips)
+  span = opening.stop.span
   db.visits.insert(id, Visit { party: party.name, size: party.size, guide: slot.guide, span })
   db.contacts.insert(id, Private(slot.guide, Contact { line: party.contact, notes: party.notes }))
   id
@@ -52,8 +54,9 @@ export mutation move(
   new_trips: NewTrips = [],
 ) {
   saved = visit_to_come(db, tx.now, id, seen)
-  span = make_room(edit db, tx.now, id, slot, asked, new_trips)
-  db.visits.put(id, Visit { ..saved, guide: slot.guide, span })
+  opening = booking.opening_for(db, tx.now, id, slot)
+  make_room(edit db, opening, asked, new_trips)
+  db.visits.put(id, Visit { ..saved, guide: slot.guide, span: opening.stop.span })
   db.contacts.put(id, Private(slot.guide, contact_for(staff, db, id)))
 }
 
@@ -94,11 +97,9 @@ export mutation undo_cancel(
 
   saved = visit_to_bring_back(db, tx.now, id)
   seen.check_unchanged(slot_of(saved))
-  if new_trips.is_empty() and former_plans.restored(db, tx.now, id, saved) is some(plan) {
-    check_has_asked(db, db.wall_time(tx.now), plan, asked)
-    db.plan = plan
-  } else {
-    _ = make_room(edit db, tx.now, id, slot_of(saved), asked, new_trips)
+  match former_plans.way_back(db, tx.now, id, saved, new_trips: new_trips) {
+    :restore(plan) => replace_plan(edit db, db.wall_time(tx.now), plan, asked)
+    :book(opening) => make_room(edit db, opening, asked, new_trips)
   }
 
   db.visits.put(id, Visit { ..saved, is_cancelled: false })
@@ -137,31 +138,22 @@ pub fn visit_to_bring_back(db: State, now: Moment, id: Str) -> Visit {
   saved
 }
 
-// Saves the new trips and a plan that gets the key to the visit in this slot. Returns its span.
-fn make_room(
-  edit db: State,
-  now: Moment,
-  id: Str,
-  slot: Slot,
-  asked: Text?,
-  new_trips: [NewTrip],
-) -> Span {
-  spec at = (old db).wall_time(now)
+// Saves the new trips, and a plan that gets the key to the visit in this opening.
+fn make_room(edit db: State, opening: Opening, asked: Text?, new_trips: [NewTrip]) {
+  proved require opening.is_true_of(db)
+
+  spec at = opening.room.situation.now
+  spec new = opening.stop
   claim identical(db, State { ..old db, plan: db.plan, trips: db.trips })
   claim promises.alters_no_trip(old db, db) and promises.revives_no_trip(old db, db.plan)
   claim promises.forgets_no_handover(old db.plan, db.plan, at, asked)
-  claim if promises.has_missed_extra(old db, now) { fails }
-  claim if succeeds {
-    Span.on(slot.hours.date, slot.hours.from, slot.hours.until) == result
-  }
-
   claim if succeeds {
     db.key.holder is not none
       and promises.is_workable(diary.of(db), db.plan, at)
-      and promises.is_free(db, id, result)
-      and promises.is_on_track(db, at, Stop { visit: id, guide: slot.guide, span: result })
+      and promises.is_free(db, new.visit, new.span)
+      and promises.is_on_track(db, at, new)
       and (every stop: Stop {
-        if stop.visit != id
+        if stop.visit != new.visit
             and promises.is_booked(db, at, stop)
             and promises.is_on_track(old db, at, stop) {
           promises.is_on_track(db, at, stop)
@@ -169,19 +161,17 @@ fn make_room(
       })
   }
 
-  room = booking.room_for(db, now, id, slot.hours.date)
-  span = booking.free_span(db, room, id, slot.hours)
-  plan =
-    booking.plan_with_trips(edit db, room, Stop { visit: id, guide: slot.guide, span }, new_trips)
-  check_has_asked(db, room.situation.now, plan, asked)
-  db.plan = plan
-  span
+  plan = booking.plan_with_trips(edit db, opening.room, opening.stop, new_trips)
+  replace_plan(edit db, opening.room.situation.now, plan, asked)
 }
 
-fn check_has_asked(db: State, now: WallTime, plan: [Handover], asked: Text?) {
+// Refuses to drop a handover that may have happened, unless its receiver has been asked.
+fn replace_plan(edit db: State, now: WallTime, plan: List<Handover>, asked: Text?) {
   if chain.dropped_in_doubt(db.plan, plan, now) is some(it) and asked != it.receiver {
     fail calls.invalid(
       "{db.name_of(it.receiver)} may have been given the key by now. Ask them first."
     )
   }
+
+  db.plan = plan
 }
