@@ -9,31 +9,30 @@ import ./planning/planner
 import ./planning/situation { Situation, Stop }
 import ./promises
 import ./schedule
-import ./state { State, Visit }
+import ./state { Cancellation, State, Visit }
 import ./trips { NewTrip }
 import ./visits
 
 // Saves the plan as this visit is cancelled.
 pub fn save(edit db: State, id: Str) {
-  db.former_plans.put(id, copy db.plan)
-  db.cancellation_numbers.put(id, (db.cancellation_numbers.all().values().max() else 0) + 1)
+  latest = db.cancellations.all_by(it => it.number).reversed().limit(1).values().first()?.number
+  number = (latest else state.unnumbered) + 1
+  db.cancellations.put(id, Cancellation { number, former_plan: db.plan })
 }
 
 // This visit is back. Those that were cancelled after it saved only what it had left of the plan,
 // which needn't fit with it. So they take over its plan, unless more had been planned in between.
 pub fn pass_on(edit db: State, id: Str) {
-  claim identical(db, State {
-    ..old db,
-    former_plans: db.former_plans,
-    cancellation_numbers: db.cancellation_numbers,
-  })
+  claim identical(db, State { ..old db, cancellations: db.cancellations })
 
-  (former, number) = (db.former_plans.get(id) else [], db.cancellation_numbers.get(id) else 0)
-  db.former_plans.remove(id)
-  db.cancellation_numbers.remove(id)
-  for (other, theirs) in db.former_plans.all().to_list() {
-    is_later = (db.cancellation_numbers.get(other) else 0) >= number
-    if is_later and theirs.all(it => former.has(it)) { db.former_plans.put(other, copy former) }
+  undone = db.cancellations.get(id) else return
+  db.cancellations.remove(id)
+
+  // Only unnumbered ones share a number. Either of those may be the later, so each counts as that.
+  for (other, later) in db.cancellations.all_by(it => it.number).from(undone.number).to_list() {
+    if are_all_old(later.former_plan, undone.former_plan) {
+      db.cancellations.put(other, Cancellation { ..later, former_plan: undone.former_plan })
+    }
   }
 }
 
@@ -67,7 +66,7 @@ fn restored(db: State, now: Moment, id: Str, visit: Visit) -> List<Handover>? {
       and (every handover in db.plan {
         plan.has(handover)
           or (db.trips.row(handover.occasion) is none
-            and db.former_plans.row(id) is some(saved)
+            and db.cancellations.row(id)?.former_plan is some(saved)
             and saved.has(handover)
             and (every other in plan { saved.has(other) })
             and has_no_broken_chain(db, at))
@@ -88,7 +87,7 @@ fn restored(db: State, now: Moment, id: Str, visit: Visit) -> List<Handover>? {
   if not has_its_hours_and_guide(db, current, stop) { return none }
 
   // Nothing has been planned since, so a flagged visit is no worse off than it was before.
-  (situation, former) = (current.situation, db.former_plans.get(id) else [])
+  (situation, former) = (current.situation, db.cancellations.get(id)?.former_plan else [])
   if are_all_old(db.plan, former) and situation.is_on_track(db.plan, stop) { return copy db.plan }
 
   // A visit whose guide can't be there keeps its chain, as it did through the cancellation.

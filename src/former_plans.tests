@@ -1,12 +1,11 @@
 import random
 import server/scenarios { kill, start }
-import ../share/wall_time { day, span }
+import ../share/wall_time { day }
 import ./absences
 import ./availability
 import ./journey { ShownHandover }
 import ./main { play }
 import ./occasions
-import ./state { Attendance, Key, Occasion, Volunteer }
 import ./village { Village, Villager, add_occasion, handovers_seen_by, occasion_details, skip_to }
 
 with scenarios
@@ -236,31 +235,4 @@ test "visits that are all brought back, in any order, end with the plan as it wa
       }
     }
   })
-}
-
-// An earlier release saved the cancelled visit, and no former plan.
-test "a visit that an earlier release cancelled is put back too" {
-  var db = State { key: Key { holder: "ann" } }
-  for name in ["Ann", "Bo"] { db.volunteers.insert(name.lower_ascii(), Volunteer { name }) }
-  first = span("03-02 19:30-21:00")
-  db.occasions.insert("choir", Occasion {
-    title: "Choir",
-    place: "",
-    first,
-    repeat: :weekly,
-    added_by: "ann",
-  })
-
-  for id in ["ann", "bo"] { db.attendance.insert(("choir", id), Attendance {}) }
-  (guide, handovers) = each(("ann", 0), ("bo", 1))
-  school = Visit {
-    party: "School",
-    size: 12,
-    guide,
-    span: span("03-20 10:00-11:00"),
-    is_cancelled: true,
-  }
-
-  db.visits.insert("v", school)
-  expect restored(db, day("03-01").start_of_day(), "v", school)?.size == handovers
 }

@@ -14,6 +14,7 @@ import server/private_rows
 import server/rules
 import server/saved_state
 import ./access
+import ./earlier_releases
 import ./notices
 import ./people
 import ./routes
@@ -33,6 +34,7 @@ fn main() {
     earlier_pages.remember(edit page, database.upload_folder().path)
     people.add_first_admin()
     database.change(rules.no_caller(), (db, _) => notices.adopt_earlier_topics(edit db))
+    database.change(rules.no_caller(), (db, _) => earlier_releases.convert_rows(edit db))
 
     // Up to four cores serve requests. They share what's provided above, and each has its own
     // copy of anything that's created inside this call (stet doc SERVICE.cores).

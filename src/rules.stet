@@ -21,8 +21,8 @@ pub State is saved_state.Stored {
       contacts,
       told: _,
       plan,
-      former_plans: _,
-      cancellation_numbers: _,
+      cancellations: _,
+      earlier_cancellation_numbers: _,
     } = after
 
     is_secretary = tx.role >= Role.secretary.rank()

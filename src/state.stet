@@ -104,6 +104,25 @@ pub VisitIndexes is store.Indexes<Text, Visit> {
   }
 }
 
+// `former_plan` is what an undo may put back. A later cancellation has a higher `number`.
+pub data Cancellation { number: Int, former_plan: List<Handover> }
+
+// The number of each cancellation whose release didn't save their order. The rest start from 1.
+pub const unnumbered = 0
+
+pub Cancellation is store.Row {
+  version = 2
+  fn upgrade(take former_plan: List<Handover>) -> Cancellation {
+    Cancellation { number: unnumbered, former_plan }
+  }
+}
+
+pub data CancellationIndexes { number: store.Index<Int> }
+
+pub CancellationIndexes is store.Indexes<Text, Cancellation> {
+  fn add_keys(edit self, _id: Text, cancellation: Cancellation) { @number.add(cancellation.number) }
+}
+
 pub type ContactLine = Text where it.char_count() <= 200, "Keep this to 200 characters."
 pub type Notes = Text where it.char_count() <= 2000, "Keep the notes to 2,000 characters."
 
@@ -131,12 +150,12 @@ pub type State {
   // The handovers that haven't been confirmed, in order.
   pub plan: List<Handover> = [],
 
-  // The plan as it stood just before each visit was cancelled, unless an earlier release did that.
-  // A visit takes over the plan of one that was cancelled before it, when that one is brought back.
-  pub former_plans: store.Table<Text, List<Handover>> = store.Table(),
+  // By visit, until it's brought back. An earlier release cancelled visits without saving one.
+  pub cancellations: store.Table<Text, Cancellation, store.InMemory, CancellationIndexes> =
+    store.Table(),
 
-  // A later cancellation has a higher number, by visit. An earlier release didn't save these.
-  pub cancellation_numbers: store.Table<Text, Int> = store.Table(),
+  // This is empty once the server has started, since earlier_releases.stet moves its rows.
+  pub earlier_cancellation_numbers: store.Table<Text, Int> = store.Table(),
 }
 
 pub fn State.name_of(self, volunteer: Str) -> Text { @volunteers.get(volunteer)?.name else "" }
@@ -165,7 +184,10 @@ pub fn State.visits_to_come(self, now: WallTime) -> List<(Text, Visit)> {
   @visits.all_by(it => it.ends).after(now.minutes).to_list()
 }
 
-pub State is store.Tables
+pub State is store.Tables {
+  cancellations as "former_plans"
+  earlier_cancellation_numbers as "cancellation_numbers"
+}
 
 pub const database = saved_state.Database<State>.new()
 

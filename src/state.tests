@@ -2,23 +2,31 @@
 // would notice if a rule were weakened or removed.
 import ../share/wall_time { at, clock, day, span }
 
-// Sue is the secretary, and Ann and Bo are volunteers who sing on Tuesdays. Ann has the key,
-// and has said that she is giving it to Bo. She guides a visit on Friday.
-fn sample_state() -> State {
-  var sample = State {}
-  for id in ["sue", "ann", "bo"] { sample.volunteers.insert(id, Volunteer { name: "Someone" }) }
+// Ann has the key, and sings with Bo each week from these hours on. Sue is the secretary.
+pub fn rows_with_choir(hours: Str = "03-02 19:30-21:00") -> State {
+  var db = State {}
+  for name in ["Ann", "Bo", "Cy", "Sue"] {
+    db.volunteers.insert(name.lower_ascii(), Volunteer { name })
+  }
+
   choir = Occasion {
     title: "Choir",
     place: "",
-    first: span("03-02 19:30-21:00"),
+    first: span(hours),
     repeat: :weekly,
     added_by: "ann",
   }
 
-  sample.occasions.insert("choir", choir)
-  for id in ["ann", "bo"] { sample.attendance.insert(("choir", id), Attendance {}) }
+  db.occasions.insert("choir", choir)
+  for id in ["ann", "bo"] { db.attendance.insert(("choir", id), Attendance {}) }
+  hand_over(edit db, "ann")
+  db
+}
+
+// Ann has said that she is giving the key to Bo. She guides a visit on Friday.
+fn sample_state() -> State {
+  var sample = rows_with_choir()
   sample.visits.insert("scouts", visit("ann", "03-05 10:00-11:00"))
-  hand_over(edit sample, "ann")
   sample.key.announced_to = "bo"
   sample.key.announced_at = day("02-28").at(clock("12:00"))
   sample
@@ -33,7 +41,7 @@ fn book(edit db: State, new: Visit) {
   db.contacts.put("new", Private(new.guide, Contact { line: "", notes: "" }))
 }
 
-fn to_bo_at_choir(when: Str) -> Handover {
+pub fn to_bo_at_choir(when: Str) -> Handover {
   Handover { giver: "ann", receiver: "bo", occasion: "choir", span: span(when) }
 }
 
