@@ -7,8 +7,9 @@ import ./access
 import ./directory { Person }
 import ./forecast { Forecast }
 import ./journey { ShownVisit }
-import ./notices
+import ./mail_record
 import ./state { Key, Receipt, State }
+import ./topics { ExtraHandover }
 
 pub data Whereabouts {
   holder: Person?,
@@ -95,10 +96,12 @@ pub fn check_is_not_holder(db: State, volunteer: Str) {
 pub fn receive(edit db: State, tx: Tx, occasion: Text? = none) {
   // An extra handover may be the planned one too.
   if db.plan.first() is some(next) and db.key.holder == next.giver and next.receiver == tx.user_id {
-    notices.mark_done(edit db, copy next)
+    mail_record.mark_done(edit db, copy next)
   }
 
-  if db.key.announced_to == tx.user_id { notices.mark_extra_done(edit db, tx.user_id) }
+  if ExtraHandover.announced(db.key) is some(extra) and extra.receiver == tx.user_id {
+    mail_record.mark_extra_done(edit db, extra)
+  }
 
   receipt = Receipt {
     giver: db.key.holder,

@@ -100,7 +100,7 @@ pub fn title_of(db: State, handover: Handover) -> Text {
   db.occasions.get(handover.occasion)?.title else panic("an occasion's row is never removed")
 }
 
-fn handover_status(ahead: Forecast, handover: Handover) -> HandoverStatus {
+pub fn handover_status(ahead: Forecast, handover: Handover) -> HandoverStatus {
   if handover.span.is_over(ahead.situation.now) { return :missed }
   if handover.is_possible(ahead.situation.meetings) { :planned } else { :called_off }
 }

@@ -15,7 +15,6 @@ import server/rules
 import server/saved_state
 import ./access
 import ./earlier_releases
-import ./notices
 import ./people
 import ./routes
 import ./state { database }
@@ -33,7 +32,6 @@ fn main() {
     // After a deploy, a returning visitor then downloads only what has changed in the scripts.
     earlier_pages.remember(edit page, database.upload_folder().path)
     people.add_first_admin()
-    database.change(rules.no_caller(), (db, _) => notices.adopt_earlier_topics(edit db))
     database.change(rules.no_caller(), (db, _) => earlier_releases.convert_rows(edit db))
 
     // Up to four cores serve requests. They share what's provided above, and each has its own

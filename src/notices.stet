@@ -1,18 +1,20 @@
-// What volunteers should hear about without opening the app. reminders.stet mails each notice once.
+// What volunteers should hear about without opening the app, and in what words. topics.stet lists
+// the kinds of news, and reminders.stet mails each notice once.
 import ../share/wall_time { WallTime }
 import ../share/words
 import ./forecast { Forecast }
 import ./handovers
-import ./journey { ShownHandover, ShownVisit }
+import ./journey { ShownVisit }
+import ./mail_record { MailedFlag }
 import ./planning/chain { Handover }
 import ./planning/situation { Stop }
 import ./promises
-import ./state { State, Told }
+import ./state { State, Told, Trip }
+import ./topics { ExtraHandover, Topic }
 
 const hours_of_warning = 48
 
-// If it `replaces` a topic, that one lapses without being taken back.
-pub data Notice { to: Text, text: Text, told: Told, replaces: Text? = none }
+pub data Notice { to: Text, text: Text, told: Told }
 
 // Every notice that applies now, whether or not it has been sent.
 pub fn current(db: State, moment: Moment, secretaries: [Text]) -> List<Notice> {
@@ -24,243 +26,210 @@ pub fn current(db: State, moment: Moment, secretaries: [Text]) -> List<Notice> {
   }
 
   ahead = Forecast(db, moment)
-  var found = List<Notice>()
-  steps = journey.steps(db, ahead)
-  flags = mailed_flags(db)
-  for done, step in steps {
-    invariant every i in 0..done {
-      if steps[i] is :visit(visit) and visit.status is :flagged(_) {
-        warns_of(found, stop_of(visit), secretaries)
-      }
-    }
-
-    found.append(match step {
-      :handover(handover) => about_handover(db, handover, ahead.situation.now)
-      :visit(visit) => about_visit(visit, secretaries, flags)
-    })
-  }
-
-  found + about_extra_handover(db, moment)
+  found = db.plan.flat_map(handover => about_handover(db, ahead, handover))
+    + about_visits(db, ahead, secretaries)
+    + about_extra_handover(db, moment)
+  found.sorted_by(notice => notice.told.topic.starts())
 }
 
-// A reminder that stops applying is taken back. This drops one whose handover has taken place, even
-// if that was given another end in the meantime.
-pub fn mark_done(edit db: State, handover: Handover) {
-  prefix = "{topic_without_end(handover)} "
-  _ = db.told.update(handover.giver, told => told.retain(it => not it.topic.starts_with(prefix)))
-  _ = db.told.update(handover.receiver, told => told.retain(it => not it.topic.starts_with(prefix)))
-}
+// ## Planned handovers
 
-// The same for the extra handover, just before this receiver of it becomes the holder.
-pub fn mark_extra_done(edit db: State, receiver: Str) {
-  (announced, missed) = told_of_extra(db, receiver)
-  for id in [Text(receiver), db.key.holder else ""] {
-    _ = db.told.update(id, told => {
-      told.retain(it => it.topic != announced.topic and it.topic != missed.topic)
-    })
+fn about_handover(db: State, ahead: Forecast, handover: Handover) -> List<Notice> {
+  now = ahead.situation.now
+  match journey.handover_status(ahead, handover) {
+    :planned if db.trips.get(handover.occasion) is some(trip) => about_trip(db, now, handover, trip)
+    :planned => about_meeting(db, now, handover)
+    :missed => about_missed(db, now, handover)
+    :called_off => []
   }
 }
 
-fn topic_of(handover: Handover) -> Text {
-  "{topic_without_end(handover)} {handover.span.ends.minutes}"
+fn about_meeting(db: State, now: WallTime, handover: Handover) -> List<Notice> {
+  if not is_due(db, now, handover, :planned(handover)) { return [] }
+  first_requests(db, handover)
 }
 
-fn topic_without_end(handover: Handover) -> Text {
-  "{handover.giver} {handover.receiver} {handover.occasion} {handover.span.starts.minutes}"
-}
-
-fn about_handover(db: State, handover: ShownHandover, now: WallTime) -> List<Notice> {
-  ShownHandover { giver, receiver, span, .. } = handover
-  when = "{journey.where_they_meet(db, handover.occasion_id)} on {words.day_and_hours(span)}"
-  planned = Handover {
-    giver: giver.id,
-    receiver: receiver.id,
-    occasion: handover.occasion_id,
-    span,
-  }
-
-  topic = topic_of(planned)
-
-  if handover.status is :missed {
-    told = Told { topic: "missed {topic}" }
-    to_receiver = if handovers.why_not_yet(db, now, planned) is some(obstacle) {
-      Notice {
-        to: receiver.id,
-        text: "The handover from {giver.name} {when} can't be confirmed yet. {obstacle.advice(db, planned)}",
-        told: Told { topic: "held up {topic}" },
-      }
-    } else {
-      Notice {
-        to: receiver.id,
-        text: "Did {giver.name} give you the key {when}? If so, please confirm.",
-        told,
-      }
-    }
-
-    return [
-      Notice {
-        to: giver.id,
-        text: "{receiver.name} hasn't confirmed getting the key {when}.",
-        told,
-      },
-      to_receiver,
-    ]
-  }
-
-  if handover.status is :called_off { return [] }
-  if not handover.is_trip and not is_due(db, handover, topic, now) { return [] }
-
-  retraction = "The handover from {giver.name} to {receiver.name} {when} is off."
-  first = requests(handover, when, Told { topic, retraction: (span.ends, retraction) })
-
-  // A special trip is told at once, so only one that was further off needs a reminder as well.
-  trip = db.trips.get(handover.occasion_id) else return first
-  reminder = Told { topic: "reminder {topic}" }
-  was_far_off = span.starts.minutes - trip.arranged_at.minutes > hours_of_warning * 60
-  if not was_far_off or not is_due(db, handover, reminder.topic, now) { return first }
-  first + requests(handover, when, reminder)
+// A special trip is told at once, so only one that was further off needs a reminder as well.
+fn about_trip(db: State, now: WallTime, handover: Handover, trip: Trip) -> List<Notice> {
+  reminder = Told { topic: :trip_reminder(handover) }
+  was_far_off = handover.span.starts.minutes - trip.arranged_at.minutes > hours_of_warning * 60
+  first = first_requests(db, handover)
+  if not was_far_off or not is_due(db, now, handover, reminder.topic) { return first }
+  first + requests(db, handover, reminder)
 }
 
 // A reminder that has been sent still stands if the museum's clock is put back.
-fn is_due(db: State, handover: ShownHandover, topic: Str, now: WallTime) -> Bool {
-  ShownHandover { giver, receiver, span, .. } = handover
-  now.hours_until(span.starts) < hours_of_warning
-    or [giver.id, receiver.id].any(id => (db.told.get(id) else []).any(it => it.topic == topic))
+fn is_due(db: State, now: WallTime, handover: Handover, topic: Topic) -> Bool {
+  now.hours_until(handover.span.starts) < hours_of_warning
+    or mail_record.has_heard(db, handover.giver, topic)
+    or mail_record.has_heard(db, handover.receiver, topic)
 }
 
-fn requests(handover: ShownHandover, when: Str, told: Told) -> List<Notice> {
-  ShownHandover { giver, receiver, .. } = handover
+// These are taken back if the handover is dropped before it ends.
+fn first_requests(db: State, handover: Handover) -> List<Notice> {
+  Wording { giver, receiver, when } = in_words(db, handover)
+  retraction = (handover.span.ends, "The handover from {giver} to {receiver} {when} is off.")
+  requests(db, handover, Told { topic: :planned(handover), retraction })
+}
+
+fn requests(db: State, handover: Handover, told: Told) -> List<Notice> {
+  Wording { giver, receiver, when } = in_words(db, handover)
   [
-    Notice { to: giver.id, text: "Please give the key to {receiver.name} {when}.", told },
+    Notice { to: handover.giver, text: "Please give the key to {receiver} {when}.", told },
     Notice {
-      to: receiver.id,
-      text: "{giver.name} will give you the key {when}. Please confirm when you have it.",
+      to: handover.receiver,
+      text: "{giver} will give you the key {when}. Please confirm when you have it.",
       told,
     },
   ]
 }
 
+fn about_missed(db: State, now: WallTime, handover: Handover) -> List<Notice> {
+  Wording { giver, receiver, when } = in_words(db, handover)
+  told = Told { topic: :missed(handover) }
+  to_giver = Notice {
+    to: handover.giver,
+    text: "{receiver} hasn't confirmed getting the key {when}.",
+    told,
+  }
+
+  to_receiver = match handovers.why_not_yet(db, now, handover) {
+    none => Notice {
+      to: handover.receiver,
+      text: "Did {giver} give you the key {when}? If so, please confirm.",
+      told,
+    }
+    some(obstacle) => Notice {
+      to: handover.receiver,
+      text: "The handover from {giver} {when} can't be confirmed yet. {obstacle.advice(db, handover)}",
+      told: Told { topic: :cannot_confirm_yet(handover) },
+    }
+  }
+
+  [to_giver, to_receiver]
+}
+
+// `when` is as in "at Choir on Tue 2 Mar, 19:30–21:00".
+data Wording { giver: Text, receiver: Text, when: Text }
+
+fn in_words(db: State, handover: Handover) -> Wording {
+  Wording {
+    giver: db.name_of(handover.giver),
+    receiver: db.name_of(handover.receiver),
+    when: "{journey.where_they_meet(db, handover.occasion)} on {words.day_and_hours(handover.span)}",
+  }
+}
+
+// ## The extra handover
+
 fn about_extra_handover(db: State, now: Moment) -> List<Notice> {
-  receiver = db.key.announced_to else return []
-  (announced, missed) = told_of_extra(db, receiver)
-  name = db.name_of(receiver)
-  if db.key.overdue_receiver(now) is none {
-    text = "Please confirm when you have the museum's key."
-    request = Notice { to: receiver, text, told: announced }
-    giver = db.key.holder else return [request]
-    news = "An extra handover of the key from you to {name} has been announced."
-    return [Notice { to: giver, text: news, told: announced }, request]
-  }
+  extra = ExtraHandover.announced(db.key) else return []
+  is_missed = db.key.overdue_receiver(now) is not none
+  told = told_of_extra(db, extra, is_missed)
+  extra.people().map(to => {
+    text = if to == extra.receiver {
+      extra_for_receiver(db, extra, is_missed)
+    } else {
+      extra_for_giver(db.name_of(extra.receiver), is_missed)
+    }
 
-  text = "Do you have the key? If so, please confirm."
-  request = Notice { to: receiver, text, told: missed, replaces: announced.topic }
-  giver = db.key.holder else return [request]
-  [
-    Notice {
-      ..request,
-      to: giver,
-      text: "{name} hasn't confirmed getting the key by an extra handover.",
-    },
-    Notice { ..request, text: "Did {db.name_of(giver)} give you the key? If so, please confirm." },
-  ]
+    Notice { to, text, told }
+  })
 }
 
-// That the extra handover is announced, and that it's missed. It can be confirmed however late, so
-// it's never too late to hear that it's off.
-fn told_of_extra(db: State, receiver: Str) -> (Told, Told) {
-  text: Text = if db.key.holder is some(giver) {
-    "The extra handover from {db.name_of(giver)} to {db.name_of(receiver)} is off."
+fn extra_for_giver(receiver: Str, is_missed: Bool) -> Text {
+  if is_missed {
+    return "{receiver} hasn't confirmed getting the key by an extra handover."
+  }
+
+  "An extra handover of the key from you to {receiver} has been announced."
+}
+
+fn extra_for_receiver(db: State, extra: ExtraHandover, is_missed: Bool) -> Text {
+  if not is_missed { return "Please confirm when you have the museum's key." }
+  giver = extra.giver else return "Do you have the key? If so, please confirm."
+  "Did {db.name_of(giver)} give you the key? If so, please confirm."
+}
+
+// It can be confirmed however late, so it's never too late to hear that it's off.
+pub fn told_of_extra(db: State, extra: ExtraHandover, is_missed: Bool) -> Told {
+  receiver = db.name_of(extra.receiver)
+  is_off: Text = if extra.giver is some(giver) {
+    "The extra handover from {db.name_of(giver)} to {receiver} is off."
   } else {
-    "The handover to {db.name_of(receiver)}, as the key's first holder, is off."
+    "The handover to {receiver}, as the key's first holder, is off."
   }
 
-  told = Told {
-    topic: "extra {db.key.holder else ""} {receiver}",
-    retraction: (wall_time.latest, text),
+  Told {
+    topic: if is_missed { :missed_extra(extra) } else { :extra(extra) },
+    retraction: (wall_time.latest, is_off),
   }
-
-  (copy told, Told { ..told, topic: "missed {told.topic}" })
 }
 
-// Each flag that's the last that someone has heard of its visit, after their id.
-fn mailed_flags(db: State) -> List<(Text, Told)> {
-  var flags = List<(Text, Told)>()
-  for row in db.told.all() {
-    for told in row.value() {
-      if told.topic.starts_with("flagged ") { flags.push((row.key(), told)) }
+// ## Visits
+
+fn about_visits(db: State, ahead: Forecast, secretaries: [Text]) -> List<Notice> {
+  proved require ahead.describes(db) and ahead.plan == db.plan
+
+  spec now = ahead.situation.now
+  claim every stop: Stop {
+    if promises.is_booked(db, now, stop) and not promises.is_safe(db, now, ahead.moment, stop) {
+      warns_of(result, stop, secretaries)
     }
   }
 
-  flags
-}
-
-fn about_visit(visit: ShownVisit, secretaries: [Text], flags: [(Text, Told)]) -> List<Notice> {
-  claim if visit.status is :flagged(_) { warns_of(result, stop_of(visit), secretaries) }
-
-  what = "{visit.party} on {words.day_and_hours(visit.span)}"
-  topic = "{visit.id} {visit.span.starts.minutes} {visit.span.ends.minutes}"
-  told = Told { topic, retraction: (visit.span.ends, "You're no longer guiding {what}.") }
-  var found: List<Notice> = [Notice { to: visit.guide.id, text: "You're guiding {what}.", told }]
-
-  // A visit that has been moved has another topic or another guide, so its old flag lapses.
-  flag = Told { topic: "flagged {topic}", guide: visit.guide.id }
-  mailed = flags
-    .filter(((_, it)) => it.topic == flag.topic and (it.guide is none or it.guide == flag.guide))
-    .map(it => copy it.0)
-  :flagged(reason) = visit.status else {
-    (all_clear, cleared) =
-      ("The visit by {what} is on track again.", Told { topic: "cleared {topic}" })
-    return found + mailed.map(to => Notice { to, text: all_clear, told: cleared })
-  }
-
-  // Someone who is no longer a secretary keeps their notice, so as to hear when it clears.
-  text = "The visit by {what} is flagged. {reason}"
-  warned = Set.of(secretaries + [visit.guide.id] + mailed)
-  for to in warned {
-    invariant every other in warned {
-      _rest.has(other) or has_warning(found, stop_of(visit), other)
+  (visits, flags) = (db.visits_to_come(ahead.situation.now), mail_record.flags(db))
+  var found = List<Notice>()
+  for done, (id, visit) in visits {
+    invariant every i in 0..done {
+      stop = forecast.stop_of(visits[i].0, visits[i].1)
+      promises.is_safe(db, now, ahead.moment, stop) or warns_of(found, stop, secretaries)
     }
 
-    found.push(Notice { to, text, told: flag })
+    found.append(about_visit(journey.show_visit(db, ahead, id, visit), secretaries, flags))
   }
 
   found
 }
 
-// ## What an earlier release mailed
+fn about_visit(visit: ShownVisit, secretaries: [Text], flags: [MailedFlag]) -> List<Notice> {
+  claim if visit.status is :flagged(_) { warns_of(result, stop_of(visit), secretaries) }
 
-// Converts its topics, so that nothing is news again, and all can be taken back. The server does
-// this as it starts, while the handovers are still as that release left them.
-pub fn adopt_earlier_topics(edit db: State) {
-  for handover in copy db.plan { adopt_planned(edit db, handover) }
-  if copy db.key.announced_to is some(receiver) { adopt_extra(edit db, receiver) }
+  ShownVisit { id, span, .. } = visit
+  (guide, what) = (visit.guide.id, "{visit.party} on {words.day_and_hours(span)}")
+  retraction = (span.ends, "You're no longer guiding {what}.")
+  guiding = Notice {
+    to: guide,
+    text: "You're guiding {what}.",
+    told: Told { topic: :guiding(id, span), retraction },
+  }
+
+  stop = Stop { visit: id, guide, span }
+  warned = flags.filter(flag => flag.is_for(stop)).map(flag => copy flag.to)
+  about_flag = if visit.status is :flagged(reason) {
+    // Someone who is no longer a secretary keeps their notice, so as to hear when it clears.
+    flag = Told { topic: :flagged(id, span), guide }
+    to_each(secretaries + [guide] + warned, "The visit by {what} is flagged. {reason}", flag)
+  } else {
+    all_clear = Told { topic: :on_track_again(id, span) }
+    to_each(warned, "The visit by {what} is on track again.", all_clear)
+  }
+
+  [guiding] + about_flag
 }
 
-// Its topics left out a handover's end.
-fn adopt_planned(edit db: State, handover: Handover) {
-  (earlier, ends) = (topic_without_end(handover), handover.span.ends)
-  for id in [copy handover.giver, copy handover.receiver] {
-    _ = db.told.update(
-      id,
-      told => for edit it in told {
-        if it.topic.ends_with(earlier) { it.topic.add(" {(it.retraction?.0 else ends).minutes}") }
-      },
-    )
+// Someone who is listed twice gets one notice.
+fn to_each(volunteers: [Text], text: Str, told: Told) -> List<Notice> {
+  claim every to in volunteers {
+    any notice in result { notice.to == to and notice.told == told }
   }
-}
 
-// It saved no way to take back an extra handover.
-fn adopt_extra(edit db: State, receiver: Str) {
-  (announced, missed) = told_of_extra(db, receiver)
-  for id in [Text(receiver), db.key.holder else ""] {
-    _ = db.told.update(
-      id,
-      told => for edit it in told {
-        if it.topic == "announced" and id == receiver { it = copy announced }
-        if it.topic == "missed extra {receiver}" { it = copy missed }
-      },
-    )
+  var found = List<Notice>()
+  for to in volunteers {
+    if not found.any(notice => notice.to == to) { found.push(Notice { to, text, told }) }
   }
+
+  found
 }
 
 // ## What's claimed of it
@@ -272,8 +241,9 @@ spec fn warns_of(found: [Notice], stop: Stop, secretaries: [Text]) -> Bool {
 }
 
 spec fn has_warning(found: [Notice], stop: Stop, to: Str) -> Bool {
-  topic = "{stop.visit} {stop.span.starts.minutes} {stop.span.ends.minutes}"
-  any notice in found { notice.to == to and notice.told.topic == "flagged {topic}" }
+  any notice in found {
+    notice.to == to and notice.told.topic == :flagged(stop.visit, stop.span)
+  }
 }
 
 spec fn stop_of(visit: ShownVisit) -> Stop {

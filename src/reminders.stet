@@ -62,8 +62,7 @@ fn news(current: [Notice], told: [Told], now: WallTime) -> List<Text> {
 
   var lines = List<Text>()
   for earlier in told {
-    if current.any(notice => notice.told.topic == earlier.topic) { continue }
-    if current.any(notice => notice.replaces == earlier.topic) { continue }
+    if current.any(notice => notice.told.topic.continues(earlier.topic)) { continue }
     if earlier.retraction is some((until, text)) and now < until { lines.push(text) }
   }
 

@@ -1,23 +1,18 @@
 // How mail gets through while the relay is down. The notices_of_*.tests files have what it says.
 import random
 import server/scenarios { checkpoint, set_peer, wait }
-import ../share/wall_time { at, day }
+import ../share/wall_time { day }
 import ./mailbox { lines_to, mail_after }
 import ./main { play }
-import ./notices { rows_with_handover }
 import ./occasions
 import ./village { Village }
 
 with scenarios
 
-test "a handover that an earlier release mailed is only said to be off once it's dropped" {
-  reminder = Told { topic: "", retraction: (at("03-02 21:00"), "It's off.") }
-  var db = rows_with_handover("03-02 19:30-21:00", reminder)
-  is_dropped = each(false, true)
-  if is_dropped { db.plan = [] }
-  theirs = notices.current(db, day("03-01").start_of_day(), []).filter(it => it.to == "cy")
-  expect news(theirs, db.told.get("cy") else [], at("03-01 00:00")).join("")
-    == (if is_dropped { "It's off." } else { "" })
+// The lines that a round of mail would send them from these rows. Sue is the secretary.
+pub fn next_mail(db: State, to: Str, now: WallTime) -> List<Text> {
+  current = notices.current(db, now.date().at(now.time_of_day()), ["sue"])
+  news(current.filter(notice => notice.to == to), db.told.get(to) else [], now)
 }
 
 test "news that was held up arrives in the order that it happened" {

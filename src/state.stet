@@ -15,6 +15,7 @@ import ./forecast { Forecast }
 import ./planning/chain { Handover }
 import ./promises
 import ./roles { Role }
+import ./topics { Topic }
 
 // A form shows the message that follows each `where`.
 pub type UserName = Text
@@ -132,7 +133,16 @@ pub data Contact { line: ContactLine, notes: Notes }
 // Something that a volunteer has been mailed about. If it stops applying before the time in
 // `retraction`, they're sent that text. A flag also has its visit's `guide`, unless an earlier
 // release saved it.
-pub data Told { topic: Text, retraction: (WallTime, Text)? = none, guide: Text? = none }
+pub data Told { topic: Topic, retraction: (WallTime, Text)? = none, guide: Text? = none }
+
+pub Told is store.Row {
+  version = 2
+  fn upgrade(take earlier: ToldV1) -> Told {
+    Told { topic: :as_text(earlier.topic), retraction: earlier.retraction, guide: earlier.guide }
+  }
+}
+
+pub data ToldV1 { topic: Text, retraction: (WallTime, Text)? = none, guide: Text? = none }
 
 pub type State {
   pub museum: Museum = Museum {},
