@@ -91,10 +91,13 @@ test "a booking that's overtaken on its way is refused, and what was typed stays
 
 test "a volunteer isn't offered the form" {
   play(() => {
-    tab = Village().ann.client.open_tab("/")
+    village = Village()
+    tab = village.ann.client.open_tab("/")
     expect not tab.is_visible("Book a visit")
     tab.visit("/visits/new")
     expect not tab.is_visible("Book it")
+    tab.visit("/visits/{village.book("School", village.ann, "03-05 10:00-11:00")}/move")
+    expect not tab.is_visible("Save the change")
   })
 }
 

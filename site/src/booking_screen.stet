@@ -7,13 +7,14 @@ import ../../src/availability
 import ../../src/visits { Party }
 import ./layout { Field, Shell }
 import ./slot_picker { Choice, SlotPicker }
+import ./trip_fields { plan_terms }
 
 view BookingScreen(date: Date? = none) at "/visits/new" in Shell {
   // This is refused for anyone but the secretary, who then isn't shown a form that can't be sent.
   live _ = await Server.availability.guides("", none)
   var choice = Choice { date }
   live found = Server.availability.guides("", @choice.hours())
-  live trial = Server.availability.with_trips("", @choice.proposal(@found))
+  live terms = plan_terms("", @choice.slot_so_far(), @choice.verdict_in(@found), @choice.trips)
   var draft = Draft<Party>.blank()
 
   <title>"Book a visit"</title>
@@ -26,15 +27,15 @@ view BookingScreen(date: Date? = none) at "/visits/new" in Shell {
       id = await Server.visits.book(
         @choice.slot(),
         form,
-        asked: @choice.asked(@found, @trial),
-        new_trips: @choice.new_trips(@found),
+        asked: @terms.asked,
+        new_trips: @terms.new_trips(),
       )
       form.reset()
       toasts.show("The visit is booked.", kind: :success)
       router.push("/visits/{id}")
     }
   >
-    <SlotPicker choice={edit @choice} found={@found} trial={@trial}>
+    <SlotPicker choice={edit @choice} found={@found} terms={@terms}>
       <h2>"Who is coming?"</h2>
       <PartyFields party={edit @draft}/>
       <div class="row"><button class="primary">"Book it"</button></div>

@@ -3,13 +3,11 @@ import avatar { Avatar }
 import calls
 import time { Date, TimeOfDay }
 import ../../share/words
-import ../../src/availability { Availability, GuideOption, Proposal, Trial, Verdict }
+import ../../src/availability { Availability, GuideOption, Verdict }
 import ../../src/booking { Hours, Slot }
-import ../../src/suggestions { Suggestion }
-import ../../src/trips { NewTrip }
 import ./journey_line { PlanChanges }
 import ./layout { Field }
-import ./trip_fields { TripEntry, TripFields }
+import ./trip_fields { TripEntry, TripFields, plan_terms }
 
 // A slot that may not be filled in yet.
 pub data Choice {
@@ -29,6 +27,8 @@ pub fn Choice.hours(self) -> Hours? {
   Hours { date: try @date, from: try @from, until: try @until }
 }
 
+pub fn Choice.slot_so_far(self) -> Slot? { Slot { hours: try @hours(), guide: try @guide } }
+
 pub fn Choice.slot(self) -> Slot {
   hours = @hours() else fail calls.invalid("Choose a day and a time.")
   Slot { hours, guide: @guide else fail calls.invalid("Choose a guide.") }
@@ -38,30 +38,14 @@ fn Choice.option_in(self, found: Availability?) -> GuideOption? {
   copy found?.guides.first_where(option => option.guide.id == @guide)
 }
 
-fn Choice.suggested(self, found: Availability?) -> List<Suggestion> {
-  if @option_in(found)?.verdict is some(:needs_trips(_, suggested)) { copy suggested } else { [] }
-}
+pub fn Choice.verdict_in(self, found: Availability?) -> Verdict? { @option_in(found)?.verdict }
 
-pub fn Choice.new_trips(self, found: Availability?) -> List<NewTrip> {
-  trip_fields.new_trips(@trips, @suggested(found))
-}
-
-pub fn Choice.proposal(self, found: Availability?) -> Proposal? {
-  trip_fields.proposal(Slot { hours: try @hours(), guide: try @guide }, @trips, @suggested(found))
-}
-
-// Whom the picker is telling the secretary to ask first.
-pub fn Choice.asked(self, found: Availability?, trial: Trial?) -> Text? {
-  :possible(changes) = (try @option_in(found)).verdict else return trip_fields.asked(trial)
-  changes.ask_first?.id
-}
-
-// `found` is who can guide at the chosen hours, `trial` is what the chosen trips would do, and
-// `visit` is the id of the one that's being moved. `children` is the rest of the form.
+// `found` is who can guide at the chosen hours, and `visit` is the id of the one that's being
+// moved. `children` is the rest of the form.
 pub view SlotPicker(
   edit choice: Choice,
   found: Availability?,
-  trial: Trial?,
+  terms: plan_terms,
   visit: Str = "",
   children: view(),
 ) {
@@ -101,7 +85,7 @@ pub view SlotPicker(
         <Outcome
           verdict={option.verdict}
           entries={edit @choice.trips}
-          trial={trial}
+          terms={terms}
           visit={visit}
           slot={Slot { hours, guide: option.guide.id }}
           on.day={@choice.date = value}
@@ -142,7 +126,7 @@ fn summary(verdict: Verdict) -> Text {
 view Outcome(
   verdict: Verdict,
   edit entries: List<TripEntry>,
-  trial: Trial?,
+  terms: plan_terms,
   visit: Str,
   slot: Slot,
   on.day: Date,
@@ -153,10 +137,10 @@ view Outcome(
         <h3>"The key can get there"</h3>
         <PlanChanges changes={changes}/>
       }
-      :needs_trips(reason, suggested) => {
+      :needs_trips(reason, _) => {
         <h3>"That needs {summary(verdict)}"</h3>
         <p class="note">{reason}</p>
-        <TripFields entries={edit @entries} suggested={suggested} trial={trial}/>
+        <TripFields entries={edit @entries} terms={terms}/>
         <OtherDays visit={visit} slot={slot} on.day={on.day(value)}/>
       }
       :refused(reason) => {

@@ -1,8 +1,9 @@
-// The fields for the special trips that a visit needs, and what saving them would change.
+// The special trips that a visit needs, for each form that books, moves, rescues or brings one
+// back.
 import calls
 import time { Date, TimeOfDay }
 import ../../share/words
-import ../../src/availability { Proposal, Trial }
+import ../../src/availability { Proposal, Verdict }
 import ../../src/booking { Hours, Slot }
 import ../../src/directory { Person }
 import ../../src/state { Place }
@@ -31,7 +32,27 @@ fn TripEntry.hours(self) -> Hours? {
   Hours { date: try @date, from: try @from, until: try @until }
 }
 
-pub fn new_trips(entries: [TripEntry], suggested: [Suggestion]) -> List<NewTrip> {
+// What a form that plans a visit shows and sends, given the server's verdict on its slot and the
+// trips that have been entered. `visit` is the id of that visit, or "" for a new one.
+pub helper plan_terms(visit: Str, slot: Slot?, verdict: Verdict?, entries: [TripEntry]) {
+  pub live suggested: List<Suggestion> = if verdict is some(:needs_trips(_, needed)) {
+    copy needed
+  } else {
+    []
+  }
+
+  pub live trial = Server.availability.with_trips(visit, proposal(slot, entries, @suggested))
+
+  // Whom the form is telling the secretary to ask first.
+  pub live asked: Text? = match (verdict, @trial) {
+    (some(:possible(changes)), _) | (_, some(:possible(changes))) => changes.ask_first?.id
+    else => none
+  }
+
+  pub fn new_trips() -> List<NewTrip> { trips_entered(entries, @suggested) }
+}
+
+fn trips_entered(entries: [TripEntry], suggested: [Suggestion]) -> List<NewTrip> {
   suggested.map(suggestion => {
     found = entries.first_where(it => it.is_for(suggestion))
     (some(entry), some(hours)) = (found, found.map(it => it.hours()) else none)
@@ -42,21 +63,16 @@ pub fn new_trips(entries: [TripEntry], suggested: [Suggestion]) -> List<NewTrip>
 }
 
 // This leaves out the places, so that typing one doesn't have the whole plan worked out again.
-pub fn proposal(slot: Slot, entries: [TripEntry], suggested: [Suggestion]) -> Proposal? {
+fn proposal(slot: Slot?, entries: [TripEntry], suggested: [Suggestion]) -> Proposal? {
   if suggested.is_empty() { return none }
   unplaced = entries.map(it => TripEntry { ..it, place: "" })
-  Proposal { slot, new_trips: new_trips(unplaced, suggested) catch _ { return none } }
+  Proposal { slot: try slot, new_trips: trips_entered(unplaced, suggested) catch _ { return none } }
 }
 
-// Whom the fields are telling the secretary to ask first.
-pub fn asked(trial: Trial?) -> Text? {
-  :possible(changes) = try trial else return none
-  changes.ask_first?.id
-}
-
-pub view TripFields(edit entries: List<TripEntry>, suggested: [Suggestion], trial: Trial?) {
+pub view TripFields(edit entries: List<TripEntry>, terms: plan_terms) {
   live everyone = Server.directory.volunteers()
-  live unentered = suggested.filter(suggestion => not @entries.any(it => it.is_for(suggestion)))
+  live unentered =
+    terms.suggested.filter(suggestion => not @entries.any(it => it.is_for(suggestion)))
 
   task start_entries {
     restart on @unentered
@@ -69,13 +85,13 @@ pub view TripFields(edit entries: List<TripEntry>, suggested: [Suggestion], tria
 
   people = @everyone else return
 
-  for suggestion in suggested key "{suggestion.giver.id} {suggestion.receiver.id}" {
+  for suggestion in terms.suggested key "{suggestion.giver.id} {suggestion.receiver.id}" {
     at = @entries.find_where(it => it.is_for(suggestion)) else continue
     // allow(old-index): Entries are only added at the end.
     <OneTrip entry={edit @entries[at]} suggestion={suggestion} people={people}/>
   }
   <div class="stack trial" role="status">
-    match trial else :incomplete {
+    match terms.trial else :incomplete {
       :incomplete => <p class="muted">"Enter the day and hours to see what would change."</p>
       :refused(reason) => <p class="note">{reason}</p>
       :possible(changes) => {

@@ -2,10 +2,10 @@
 import calls
 import widgets/toasts
 import ../../share/words
-import ../../src/availability
+import ../../src/availability { Verdict }
 import ../../src/repairs { TripOffer }
 import ../../src/visits
-import ./trip_fields { TripEntry, TripFields }
+import ./trip_fields { TripEntry, TripFields, plan_terms }
 
 // It opens on the visit whose id is `first`, or else on the soonest.
 pub view TripOffers(offers: [TripOffer], first: Str) {
@@ -35,8 +35,8 @@ pub view TripOffers(offers: [TripOffer], first: Str) {
 view RescueForm(offer: TripOffer) {
   var entries = List<TripEntry>()
   live decision = calls.deciding_on(offer.slot)
-  live proposal = trip_fields.proposal(offer.slot, @entries, offer.suggested)
-  live trial = Server.availability.with_trips(offer.visit.id, @proposal)
+  live verdict = Verdict.needs_trips(reason: "", suggested: offer.suggested)
+  live terms = plan_terms(offer.visit.id, offer.slot, @verdict, @entries)
 
   <form
     on.submit={
@@ -44,14 +44,14 @@ view RescueForm(offer: TripOffer) {
         offer.visit.id,
         @decision.seen,
         offer.slot,
-        asked: trip_fields.asked(@trial),
-        new_trips: trip_fields.new_trips(@entries, offer.suggested),
+        asked: @terms.asked,
+        new_trips: @terms.new_trips(),
       )
       form.reset()
       toasts.show("The plan has been changed.", kind: :success)
     }
   >
-    <TripFields entries={edit @entries} suggested={offer.suggested} trial={@trial}/>
+    <TripFields entries={edit @entries} terms={@terms}/>
     <footer><button class="primary">"Arrange it"</button></footer>
   </form>
 }

@@ -16,6 +16,7 @@ import ./journey_line { JourneyLine, VisitBadge }
 import ./layout { Shell }
 import ./parts { PersonChip, PhoneLink }
 import ./slot_picker { Choice, SlotPicker }
+import ./trip_fields { plan_terms }
 import ./undo_offer { UndoOffer }
 
 view VisitScreen(id: Text) at "/visits/{id}" in Shell {
@@ -118,11 +119,13 @@ view PartyEditor(id: Str, party: Party, on.close) {
 
 view MoveScreen(id: Text) at "/visits/{id}/move" in Shell {
   live page = await Server.visit_lists.one(id)
+
+  // Any volunteer may read the visit. This is refused for them, so they aren't shown the form.
   live _ = await Server.availability.guides(id, none)
   live decision = calls.deciding_on(@page.slot)
   var choice = Choice.of(@page.slot)
   live found = Server.availability.guides(id, @choice.hours())
-  live trial = Server.availability.with_trips(id, @choice.proposal(@found))
+  live terms = plan_terms(id, @choice.slot_so_far(), @choice.verdict_in(@found), @choice.trips)
 
   <title>"Change a visit"</title>
   <h1>"Change the visit by {@page.visit.party}"</h1>
@@ -133,14 +136,14 @@ view MoveScreen(id: Text) at "/visits/{id}/move" in Shell {
         id,
         @decision.seen,
         @choice.slot(),
-        asked: @choice.asked(@found, @trial),
-        new_trips: @choice.new_trips(@found),
+        asked: @terms.asked,
+        new_trips: @terms.new_trips(),
       )
       toasts.show("The visit has been changed.", kind: :success)
       router.push("/visits/{id}")
     }
   >
-    <SlotPicker choice={edit @choice} found={@found} trial={@trial} visit={id}>
+    <SlotPicker choice={edit @choice} found={@found} terms={@terms} visit={id}>
       <h2>"As it's booked now"</h2>
       <p>"{words.day_and_hours(@page.visit.span)}, guided by {@page.visit.guide.name}."</p>
       <div class="row">
