@@ -4,7 +4,7 @@ import calls
 
 pub type Role = volunteer | secretary | admin
 
-// The gap is for roles that you add later, since a saved rank can't change its meaning.
+// Ranks are saved with the accounts, so these numbers can't change. Those in between aren't used.
 pub table Role.rank(self) -> Int {
   :volunteer => 0
   :secretary => 1

@@ -1,5 +1,5 @@
-// The page. Each screen is a view with an address. To add one, write it in a file of its own and
-// import that file here.
+// The page. Each screen is a view with an address. Only those in the files imported here are
+// served.
 import calls { CallError }
 import site
 import ./layout { Doorstep }
