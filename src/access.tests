@@ -203,18 +203,25 @@ fn call_off_a_trip(secretary: Villager, volunteer: Villager, date: Str) {
   volunteer.client.send(Server.trips.call_off(volunteer.client.send(Server.trips.to_call_off())[0]))
 }
 
-// Uses each route about visits. It leaves one booked as it first was, so that the search can make
-// the same edit again, and one cancelled.
+// Uses each route about visits. It leaves two booked as they first were, so that the search can
+// make the same changes again, and one cancelled.
 fn arrange_visits(secretary: TestClient, guide: Villager, name: Str, date: Str) {
   (morning, afternoon) = (slot(guide, "{date} 10:00-11:00"), slot(guide, "{date} 14:00-15:00"))
   party = Party { name, size: 2, contact: "{name} phone" }
   kept = secretary.send(Server.visits.book(morning, party))
   secretary.send(Server.visits.move(kept, Seen.of(morning), afternoon))
   secretary.send(Server.visits.move(kept, Seen.of(afternoon), morning))
-  larger = Party { ..party, size: 3 }
-  _ = secretary.send(Server.visits.change_party(kept, Edit.of(party, larger)))
-  _ = secretary.send(Server.visits.change_party(kept, Edit.of(larger, party)))
+  edit_a_party(secretary, slot(guide, "{date} 08:00-09:00"), name)
   cancel_undo_and_cancel(secretary, secretary.send(Server.visits.book(afternoon, party)), afternoon)
+}
+
+// An edit is refused unless it starts from just what's saved, and the search often leaves out a
+// field that has a default. So this party has no contact details, or it would seldom save one.
+fn edit_a_party(secretary: TestClient, when: Slot, name: Str) {
+  (party, larger) = (Party { name, size: 2 }, Party { name, size: 3 })
+  id = secretary.send(Server.visits.book(when, party))
+  _ = secretary.send(Server.visits.change_party(id, Edit.of(party, larger)))
+  _ = secretary.send(Server.visits.change_party(id, Edit.of(larger, party)))
 }
 
 fn cancel_undo_and_cancel(secretary: TestClient, id: Str, booked: Slot) {
