@@ -33,6 +33,8 @@ export mutation book(
   asked: Text? = none,
   new_trips: NewTrips = [],
 ) -> Text {
+  claim if promises.has_missed_extra(old db, (old tx).now) { fails }
+
   id = tx.new_id()
   opening = booking.opening_for(db, tx.now, id, slot)
   make_room(edit db, opening, asked, new_trips)
@@ -53,6 +55,8 @@ export mutation move(
   asked: Text? = none,
   new_trips: NewTrips = [],
 ) {
+  claim if promises.has_missed_extra(old db, (old tx).now) { fails }
+
   saved = visit_to_come(db, tx.now, id, seen)
   opening = booking.opening_for(db, tx.now, id, slot)
   make_room(edit db, opening, asked, new_trips)
